@@ -1,0 +1,3 @@
+# Parley
+
+A terminal editor for a game character's branching conversation.

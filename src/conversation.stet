@@ -1,0 +1,53 @@
+// The outline of a conversation, and the edits that can be made to it.
+//
+// The lines are kept in the order that they're shown, each with its depth. A *row* is a position in
+// that list, and a *branch* is a line with all that's nested in it, which is a run of rows.
+import ./line { Id, Line }
+
+pub type Conversation { pub readonly lines: List<Line> = [], pub readonly next_id: Id = 1 }
+
+// Why a list of lines isn't a conversation.
+pub type Flaw = repeated_id(Id) | id_too_high(Id) | too_deep(Id) | bad_target(Id)
+
+pub Flaw is Shown {
+  fn text(self) -> LogLine {
+    match self {
+      :repeated_id(id) => "two lines have the id {id}"
+      :id_too_high(id) => "the id {id} isn't below next_id"
+      :too_deep(id) => "line {id} is too deep for the line above it"
+      :bad_target(id) => "the jump {id} doesn't go to a speech"
+    }
+  }
+}
+
+pub fn Conversation.new() -> Conversation { Conversation {} }
+
+pub fn Conversation.of(take lines: List<Line>, next_id: Id) -> Conversation {
+  var rows = Map<Id, Size>()
+  for row, line in lines {
+    if rows.has(line.id) { fail Flaw.repeated_id(line.id) }
+    if line.id >= next_id { fail Flaw.id_too_high(line.id) }
+    if line.depth > max_depth_at(lines, row) { fail Flaw.too_deep(line.id) }
+    rows[line.id] = row
+  }
+
+  for line in lines {
+    target = line.target() else continue
+    if not (rows.get(target) is some(row) and lines[row].is_speech()) {
+      fail Flaw.bad_target(line.id)
+    }
+  }
+
+  Conversation { lines, next_id }
+}
+
+fn max_depth_at(lines: [Line], row: Size) -> Int {
+  if row == 0 { 0 } else { lines[row - 1].max_next_depth() }
+}
+
+pub fn Conversation.row_of(self, id: Id) -> Size? { @lines.find_where(line => line.id == id) }
+
+// Returns the line that a jump goes to.
+pub fn Conversation.line(self, id: Id) -> read Line {
+  @lines[@row_of(id) else panic("there's no line {id}")]
+}

@@ -1,0 +1,64 @@
+// Builds conversations for tests from text such as this, where a line's id is its line number:
+//
+//     Marta: What will it be? | reveals ale
+//       > An ale. | requires !paid | sets paid | mentions ale
+//         -> 1
+import ./conversation { Conversation }
+import ./line { Content, FlagValues, Jump, Line, Name, Reply, Speech }
+
+pub fn outline(text: Str) -> Conversation {
+  var lines = List<Line>()
+  for row, written in text.lines() {
+    depth = (written.size - written.trim_start().size) / 2
+    lines.push(Line { id: row + 1, depth, content: Frozen.of(content(written.trim())) })
+  }
+
+  Conversation.of(lines, lines.size + 1) catch e { panic("{e}") }
+}
+
+pub fn content(written: Str) -> Content {
+  if written.strip_prefix("-> ") is some(id) {
+    return :jump(Jump { target: id.to_int() else panic("bad jump") })
+  }
+
+  parts = written.split('|').map(part => part.trim())
+  (reveals, mentions) = (tags(parts, "reveals "), tags(parts, "mentions "))
+  if parts[0].strip_prefix("> ") is some(text) {
+    (requires, sets) = (flags(parts, "requires "), flags(parts, "sets "))
+    return :reply(Reply { text, requires, sets, reveals, mentions })
+  }
+
+  (speaker, some(text)) = parts[0].cut_text(": ") else panic("bad speech")
+  :speech(Speech { speaker, text, reveals, mentions })
+}
+
+fn tags(parts: [Str], prefix: Str) -> List<Name> {
+  parts.filter_map(part => part.strip_prefix(prefix)).flat_map(list => list.words().map(name))
+}
+
+fn name(word: Str) -> Name { word }
+
+fn flags(parts: [Str], prefix: Str) -> FlagValues {
+  words = parts.filter_map(part => part.strip_prefix(prefix)).flat_map(list => list.words().list())
+  Map.of(words, word => (name(word.trim_prefix("!")), not word.starts_with("!")))
+}
+
+// The ids in order, each after a dot for every level of its depth, as in "1 .2 ..3".
+pub fn shape(talk: Conversation) -> Text {
+  talk.lines.map(line => "{".".repeat(line.depth)}{line.id}").join(" ")
+}
+
+// A conversation with nothing wrong in it.
+pub fn tavern() -> Conversation {
+  outline("""
+    Marta: What will it be?
+      > An ale. | requires !paid | sets paid
+        Marta: Old Tam went missing. | reveals Tam
+          -> 1
+      > Any work? | requires paid
+        Marta: Find him.
+          > Where did Tam go? | mentions Tam
+            Bard: To the mill.
+      > Goodbye.
+    """)
+}
