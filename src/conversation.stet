@@ -20,6 +20,13 @@ pub Flaw is Shown {
   }
 }
 
+// Somewhere to put a branch, given by the row of another. `inside` is after that one's other lines.
+pub data Place { side: Side, row: Size }
+pub type Side = before | after | inside
+
+// Why an edit can't be made.
+pub type Refusal = inside_itself | inside_jump
+
 pub fn Conversation.new() -> Conversation { Conversation {} }
 
 pub fn Conversation.of(take lines: List<Line>, next_id: Id) -> Conversation {
@@ -50,4 +57,59 @@ pub fn Conversation.row_of(self, id: Id) -> Size? { @lines.find_where(line => li
 // Returns the line that a jump goes to.
 pub fn Conversation.line(self, id: Id) -> read Line {
   @lines[@row_of(id) else panic("there's no line {id}")]
+}
+
+// Returns the row after the last one in this row's branch.
+pub fn Conversation.branch_end(self, row: Size) -> Size {
+  require row < @lines.size
+
+  var end = row + 1
+  while end < @lines.size and @lines[end].depth > @lines[row].depth { end += 1 }
+  end
+}
+
+pub fn Conversation.parent(self, row: Size) -> Size? {
+  @lines[..row].find_last_where(line => line.depth < @lines[row].depth)
+}
+
+pub fn Conversation.previous_sibling(self, row: Size) -> Size? {
+  above = try @lines[..row].find_last_where(line => line.depth <= @lines[row].depth)
+  if @lines[above].depth == @lines[row].depth { above } else { none }
+}
+
+pub fn Conversation.next_sibling(self, row: Size) -> Size? {
+  below = @branch_end(row)
+  if @lines.get(below)?.depth == @lines[row].depth { below } else { none }
+}
+
+// Returns the row that a line put at this place would go in front of, and its depth there.
+fn Conversation.gap_at(self, place: Place) -> (Size, Size) {
+  anchor = @lines[place.row]
+  match place.side {
+    :before => (place.row, anchor.depth)
+    :after => (@branch_end(place.row), anchor.depth)
+    :inside => {
+      if anchor.target() is not none { fail Refusal.inside_jump }
+      (@branch_end(place.row), anchor.depth + 1)
+    }
+  }
+}
+
+// Moves the branch at `row`, and returns the row where it now starts.
+pub fn Conversation.move(edit self, row: Size, place: Place) -> Size {
+  require row < @lines.size, place.row < @lines.size
+
+  end = @branch_end(row)
+  if row <= place.row < end { fail Refusal.inside_itself }
+
+  (gap, depth) = @gap_at(place)
+  shift = depth - @lines[row].depth
+  branch = @lines[row..end].map(line => Line { ..line, depth: line.depth + shift })
+  if gap <= row {
+    @lines = @lines[..gap] + branch + @lines[gap..row] + @lines[end..]
+    gap
+  } else {
+    @lines = @lines[..row] + @lines[end..gap] + branch + @lines[gap..]
+    gap - branch.size
+  }
 }

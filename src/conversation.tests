@@ -1,4 +1,4 @@
-import ./outlines { content, shape, tavern }
+import ./outlines { Sketch, content, shape, sketched, tavern }
 
 fn line_of(id: Id, depth: Size, written: Str) -> Line {
   Line { id, depth, content: Frozen.of(content(written)) }
@@ -24,4 +24,64 @@ test "a jump has to go to a speech" {
   expect Conversation.of([line_of(1, 0, "-> 2")], 9) fails :bad_target(1)
   expect Conversation.of([line_of(1, 0, "-> 1")], 9) fails :bad_target(1)
   expect Conversation.of([line_of(1, 0, "> Hi."), line_of(2, 1, "-> 1")], 9) fails :bad_target(2)
+}
+
+fn moved(row: Size, side: Side, anchor: Size) -> Conversation {
+  var talk = tavern()
+  new_row = talk.move(row, Place { side, row: anchor })
+  expect talk.lines[new_row].id == row + 1
+  talk
+}
+
+test "a branch moves with all that's nested in it" {
+  expect shape(moved(4, :before, 1)) == "1 .5 ..6 ...7 ....8 .2 ..3 ...4 .9"
+  expect shape(moved(1, :after, 8)) == "1 .5 ..6 ...7 ....8 .9 .2 ..3 ...4"
+  expect shape(moved(6, :inside, 0)) == "1 .2 ..3 ...4 .5 ..6 .9 .7 ..8"
+  expect shape(moved(4, :inside, 1)) == "1 .2 ..3 ...4 ..5 ...6 ....7 .....8 .9"
+  expect shape(moved(1, :after, 0)) == "1 .5 ..6 ...7 ....8 .9 2 .3 ..4"
+}
+
+test "a branch can't go inside itself or inside a jump" {
+  expect moved(4, each(Side.all), each(4..8)) fails :inside_itself
+  expect moved(8, :inside, 3) fails :inside_jump
+}
+
+test "a line's neighbors are found" {
+  talk = tavern()
+  expect talk.parent(8) == 0 and talk.parent(0) is none
+  expect talk.previous_sibling(4) == 1 and talk.previous_sibling(1) is none
+  expect talk.next_sibling(4) == 8 and talk.next_sibling(2) is none
+}
+
+fn parent_id(talk: Conversation, id: Id) -> Id? {
+  talk.parent(talk.row_of(id) else panic("lost a line")).map(row => talk.lines[row].id)
+}
+
+test "a move changes one line's parent at most" (
+  sketches: List<Sketch>,
+  from: u8,
+  to: u8,
+  side: Side,
+) {
+  before = sketched(sketches)
+  (row, anchor) = (from % before.lines.size, to % before.lines.size)
+  var after = copy before
+  _ = after.move(row, Place { side, row: anchor }) catch _ {
+    expect after == before
+    return
+  }
+
+  expect Conversation.of(after.lines, after.next_id).lines.size == before.lines.size
+  for line in before.lines {
+    expect after.line(line.id).content == line.content
+    expected = if line.id != row + 1 {
+      parent_id(before, line.id)
+    } else if side is :inside {
+      anchor + 1
+    } else {
+      parent_id(before, anchor + 1)
+    }
+
+    expect parent_id(after, line.id) == expected
+  }
 }

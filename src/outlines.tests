@@ -62,3 +62,49 @@ pub fn tavern() -> Conversation {
       > Goodbye.
     """)
 }
+
+// The choices that a generated line is made from. They're few, so that lines often share a flag.
+pub data Sketch { kind: Kind, rise: Small, target: u8, requires: Flags, sets: Flags, topic: Topic }
+pub type Kind = speech | reply | another_reply | jump
+pub type Small = Int where 0 <= it <= 3
+pub type Flags = (Bool?, Bool?)
+pub type Topic = nothing | reveals(Bool) | mentions(Bool) | both(Bool)
+
+// Builds a conversation that starts with a speech, and then has a line for each sketch.
+pub fn sketched(sketches: [Sketch]) -> Conversation {
+  var speeches: List<Int> = [1]
+  for at, sketch in sketches {
+    if sketch.kind is :speech { speeches.push(at + 2) }
+  }
+
+  var text = "Ann: Hello.\n", max_depth = 1
+  for at, sketch in sketches {
+    depth = max(max_depth - sketch.rise, 0)
+    max_depth = if sketch.kind is :jump { depth } else { depth + 1 }
+    flag_tags = "| requires {flag_words(sketch.requires)} | sets {flag_words(sketch.sets)}"
+    written = match sketch.kind {
+      :speech => "{["Ann", "Bo"][at % 2]}: Speech {at}. {topic_words(sketch.topic)}"
+      :reply | :another_reply => "> Reply {at}. {flag_tags} {topic_words(sketch.topic)}"
+      :jump => "-> {speeches[sketch.target % speeches.size]}"
+    }
+
+    text.add("{"  ".repeat(depth)}{written}\n")
+  }
+
+  outline(text)
+}
+
+fn flag_words(values: Flags) -> Text { "{flag_word("a", values.0)} {flag_word("b", values.1)}" }
+
+fn flag_word(flag: Str, value: Bool?) -> Text {
+  if value is some(is_on) { "{if is_on { "" } else { "!" }}{flag}" } else { "" }
+}
+
+fn topic_words(topic: Topic) -> Text {
+  match topic {
+    :nothing => ""
+    :reveals(which) => "| reveals {which}"
+    :mentions(which) => "| mentions {which}"
+    :both(which) => "| reveals {which} | mentions {which}"
+  }
+}

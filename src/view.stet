@@ -10,9 +10,51 @@ const muted = Style { dim: true }
 
 // This runs again after every key, so the state is only changed inside a handler.
 pub fn show(edit app: App) {
+  ui.intercept_keys(_ => {
+    app.notice.clear()
+    false
+  })
+
   outline(edit app)
-  if ui.is_pressed(:char('q'), help: "quit") { ui.quit() }
+  status_line(app)
+  match app.mode {
+    :browsing => browsing_keys(edit app)
+    :carrying(row) => carrying_keys(edit app, row)
+  }
+
   ui.key_help()
+}
+
+fn status_line(app: App) {
+  if not app.notice.is_empty() { return ui.label(app.notice, style: Style { color: :yellow }) }
+
+  ui.label(match app.mode {
+    :carrying(row) => "Moving #{app.talk.lines[row].id}. Select a line to put it by."
+    else => ""
+  })
+}
+
+fn browsing_keys(edit app: App) {
+  if app.selected() is not none { line_keys(edit app) }
+  if ui.is_pressed(:char('u'), help: "undo") { app.undo() }
+  if ui.is_pressed(:char('U')) { app.redo() }
+  if ui.is_pressed(:char('q'), help: "quit") { ui.quit() }
+}
+
+// The keys that act on the selected line.
+fn line_keys(edit app: App) {
+  if ui.is_pressed(:char('m'), help: "move") { app.mode = :carrying(app.cursor) }
+  if ui.is_pressed(:char('K')) { app.nudge(:up) }
+  if ui.is_pressed(:char('J')) { app.nudge(:down) }
+  if ui.is_pressed(:char('<')) { app.nudge(:left) }
+  if ui.is_pressed(:char('>')) { app.nudge(:right) }
+}
+
+fn carrying_keys(edit app: App, row: Size) {
+  if ui.is_pressed(:char('i'), help: "put inside") { app.put(row, :inside) }
+  if ui.is_pressed(:char('b'), help: "before") { app.put(row, :before) }
+  if ui.is_pressed(:char('a'), help: "after") { app.put(row, :after) }
+  if ui.is_pressed(:escape, help: "cancel") { app.mode = :browsing }
 }
 
 fn outline(edit app: App) {
