@@ -1,6 +1,7 @@
 // The state of the editor, and what the user can do to it. It knows nothing about the screen.
 import ./conversation { Conversation, Place, Refusal, Side }
-import ./line { Line }
+import ./form { Form }
+import ./line { Content, Line }
 
 // A version of the conversation, and the row that was selected in it.
 type Version { talk: Frozen<Conversation>, cursor: Size }
@@ -9,6 +10,12 @@ pub type Mode =
   | browsing
   // The user is choosing where to put the branch at this row.
   | carrying(Size)
+  | typing(Draft)
+
+// Where a line that's being written will go. The first line of all has no place.
+pub type Destination = new(Place?) | existing(Size)
+
+pub data Draft { destination: Destination, form: Form, starts_at_text: Bool, mistake: Text = "" }
 
 pub type Nudge = up | down | left | right
 
@@ -49,6 +56,7 @@ fn explain(refusal: Refusal) -> Text {
   match refusal {
     :inside_itself => "Choose a line outside the branch that you're moving."
     :inside_jump => "Nothing can be nested in a jump."
+    :not_a_speech => "A jump has to go to a speech."
   }
 }
 
@@ -89,4 +97,50 @@ pub fn App.nudge(edit self, nudge: Nudge) {
 pub fn App.put(edit self, row: Size, side: Side) {
   place = Place { side, row: @cursor }
   @apply((edit talk) => talk.move(row, place))
+}
+
+// Opens the form for a new line on this side of the selected one.
+pub fn App.start_line(edit self, side: Side, is_reply: Bool) {
+  place = @place_for_new_line(side) catch refusal { return @notice.add(explain(refusal)) }
+  form = Form { is_reply, speaker: @last_speaker() else "" }
+  starts_at_text = is_reply or not form.speaker.is_empty()
+  @mode = :typing(Draft { destination: :new(place), form, starts_at_text })
+}
+
+// Checks the place now, so that nobody types a line that will be refused.
+fn App.place_for_new_line(self, side: Side) -> Place? {
+  selected = try @selected()
+  if side is :inside and selected.target() is not none { fail Refusal.inside_jump }
+  Place { side, row: @cursor }
+}
+
+// The speaker of the nearest speech at or above the selection.
+fn App.last_speaker(self) -> Text? {
+  nearest = try @talk.lines.first_items(@cursor + 1).last_where(line => line.is_speech())
+  if nearest.content is :speech(speech) { speech.speaker } else { none }
+}
+
+pub fn App.start_editing(edit self) {
+  form = Form.of(@talk.lines[@cursor].content.value) else return
+  @mode = :typing(Draft { destination: :existing(@cursor), form, starts_at_text: true })
+}
+
+pub fn App.accept_draft(edit self) {
+  :typing(draft) = edit @mode else return
+  content = draft.form.content() catch mistake {
+    draft.mistake = mistake.message
+    return
+  }
+
+  @write(copy draft.destination, content)
+}
+
+fn App.write(edit self, destination: Destination, content: Content) {
+  @apply((edit talk) => match destination {
+    :new(place) => talk.add(place, content)
+    :existing(row) => {
+      talk.rewrite(row, content)
+      row
+    }
+  })
 }

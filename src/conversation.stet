@@ -2,7 +2,7 @@
 //
 // The lines are kept in the order that they're shown, each with its depth. A *row* is a position in
 // that list, and a *branch* is a line with all that's nested in it, which is a run of rows.
-import ./line { Id, Line }
+import ./line { Content, Id, Line }
 
 pub type Conversation { pub readonly lines: List<Line> = [], pub readonly next_id: Id = 1 }
 
@@ -25,7 +25,7 @@ pub data Place { side: Side, row: Size }
 pub type Side = before | after | inside
 
 // Why an edit can't be made.
-pub type Refusal = inside_itself | inside_jump
+pub type Refusal = inside_itself | inside_jump | not_a_speech
 
 pub fn Conversation.new() -> Conversation { Conversation {} }
 
@@ -111,5 +111,32 @@ pub fn Conversation.move(edit self, row: Size, place: Place) -> Size {
   } else {
     @lines = @lines[..row] + @lines[end..gap] + branch + @lines[gap..]
     gap - branch.size
+  }
+}
+
+// Adds a line, and returns its row. With no place, it goes at the top.
+pub fn Conversation.add(edit self, place: Place?, take content: Content) -> Size {
+  require if place is some(given) { given.row < @lines.size }
+
+  @check_target(content)
+  (row, depth): (Size, Size) = if place is some(given) { @gap_at(given) } else { (0, 0) }
+  id = @next_id
+  @next_id += 1
+  @lines.insert(row, Line { id, depth, content: Frozen.of(content) })
+  row
+}
+
+// Changes what a line says, or where a jump goes.
+pub fn Conversation.rewrite(edit self, row: Size, take content: Content) {
+  require row < @lines.size, line.is_same_kind(@lines[row].content.value, content)
+
+  @check_target(content)
+  @lines[row].content = Frozen.of(content)
+}
+
+fn Conversation.check_target(self, content: Content) {
+  if content is :jump(jump)
+      and not @lines.any(each => each.id == jump.target and each.is_speech()) {
+    fail Refusal.not_a_speech
   }
 }

@@ -11,10 +11,10 @@ pub type Words = Text where is_words(it), "must be one line of text, with no spa
 pub type Name = Text where is_name(it), "must be a name with no comma, that doesn't start with !"
 
 fn is_words(text: Str) -> Bool {
-  not text.is_empty()
-    and unicode.trim(text) == text
-    and text.chars.all(char => char is not '\x00'..='\x1f' | '\u{7f}'..='\u{9f}')
+  not text.is_empty() and unicode.trim(text) == text and not text.chars.any(is_control)
 }
+
+pub fn is_control(char: Char) -> Bool { char is '\x00'..='\x1f' | '\u{7f}'..='\u{9f}' }
 
 fn is_name(text: Str) -> Bool {
   is_words(text) and not text.has(',') and not text.starts_with("!")
@@ -68,4 +68,8 @@ pub fn Line.mentions(self) -> [Name] {
     :reply(reply) => reply.mentions
     :jump(_) => []
   }
+}
+
+pub fn is_same_kind(a: Content, b: Content) -> Bool {
+  (a, b) is (:speech(_), :speech(_)) | (:reply(_), :reply(_)) | (:jump(_), :jump(_))
 }

@@ -3,6 +3,7 @@ import extra/term_ui as ui
 import extra/tui { Run, Style }
 import ./app { App }
 import ./conversation { Conversation }
+import ./form_view
 import ./line { Line }
 import ./wording
 
@@ -20,6 +21,7 @@ pub fn show(edit app: App) {
   match app.mode {
     :browsing => browsing_keys(edit app)
     :carrying(row) => carrying_keys(edit app, row)
+    :typing(_) => form_view.show(edit app)
   }
 
   ui.key_help()
@@ -35,6 +37,10 @@ fn status_line(app: App) {
 }
 
 fn browsing_keys(edit app: App) {
+  if ui.is_pressed(:char('s'), help: "speech") { app.start_line(:inside, is_reply: false) }
+  if ui.is_pressed(:char('r'), help: "reply") { app.start_line(:inside, is_reply: true) }
+  if ui.is_pressed(:char('S')) { app.start_line(:after, is_reply: false) }
+  if ui.is_pressed(:char('R')) { app.start_line(:after, is_reply: true) }
   if app.selected() is not none { line_keys(edit app) }
   if ui.is_pressed(:char('u'), help: "undo") { app.undo() }
   if ui.is_pressed(:char('U')) { app.redo() }
@@ -43,6 +49,7 @@ fn browsing_keys(edit app: App) {
 
 // The keys that act on the selected line.
 fn line_keys(edit app: App) {
+  if ui.is_pressed(:char('e'), help: "edit") { app.start_editing() }
   if ui.is_pressed(:char('m'), help: "move") { app.mode = :carrying(app.cursor) }
   if ui.is_pressed(:char('K')) { app.nudge(:up) }
   if ui.is_pressed(:char('J')) { app.nudge(:down) }
@@ -59,6 +66,8 @@ fn carrying_keys(edit app: App, row: Size) {
 
 fn outline(edit app: App) {
   ui.panel("Outline", height: :fill, () => {
+    if app.talk.lines.is_empty() { return ui.text("Press s to write the first speech.") }
+
     selected = ui.list("outline", app.talk.lines.size, app.cursor, row => {
       line = app.talk.lines[row]
       gutter = Run { text: "{"#{line.id}".pad_start(4)} {"  ".repeat(line.depth)}", style: muted }

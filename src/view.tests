@@ -64,3 +64,35 @@ test "edits are undone and redone, until there's a new one" {
   expect shape_after("{down}JJuuU") == shape_after("{down}J")
   expect shape_after("{down}Ju<U") == shape_after("{down}<")
 }
+
+test "a conversation is written from nothing" {
+  var editor = editor_of(Conversation.new())
+  expect editor.press("").contains("Press s")
+  editor.press("sMarta\tWell?\tale\r")
+  editor.press("rAn ale.\t!paid\tpaid\t\tale\r")
+  editor.press("sHere.\r{up}RBye.\r")
+  expect editor.app.talk.value == outlines.outline("""
+    Marta: Well? | reveals ale
+      > An ale. | requires !paid | sets paid | mentions ale
+        Marta: Here.
+      > Bye.
+    """)
+}
+
+test "a line is edited, and Esc leaves it as it was" {
+  var editor = editor_of(tavern())
+  expect editor.press("e Speak up.\r").contains("#1 Marta: What will it be? Speak up.")
+  expect not editor.press("e Oops{escape}").contains("Oops")
+}
+
+test "a mistake keeps the form open, with what was typed" {
+  var editor = editor_of(tavern())
+  screen = editor.press("rHello.\ta, !a\r")
+  expect screen.contains("a can't be both yes and no.") and screen.contains("Hello.")
+  expect editor.app.talk.value == tavern()
+}
+
+test "no line can be started inside a jump" {
+  var editor = editor_of(tavern())
+  expect editor.press("{down.repeat(3)}r").contains("Nothing can be nested in a jump.")
+}

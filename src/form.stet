@@ -1,0 +1,90 @@
+// A speech or a reply as it's being typed, and the reading of what was typed.
+import unicode
+import ./line { Content, FlagValues, Name, Reply, Speech, Words }
+import ./wording
+
+pub data Form {
+  is_reply: Bool,
+  speaker: Text = "",
+  text: Text = "",
+  requires: Text = "",
+  sets: Text = "",
+  reveals: Text = "",
+  mentions: Text = "",
+}
+
+// What the user has to correct.
+pub data Mistake { message: Text }
+
+// Returns none for a jump, which has nothing to type.
+pub fn Form.of(content: Content) -> Form? {
+  match content {
+    :speech(speech) => Form {
+      is_reply: false,
+      speaker: speech.speaker,
+      text: speech.text,
+      reveals: speech.reveals.join(", "),
+      mentions: speech.mentions.join(", "),
+    }
+    :reply(reply) => Form {
+      is_reply: true,
+      text: reply.text,
+      requires: wording.flag_list(reply.requires),
+      sets: wording.flag_list(reply.sets),
+      reveals: reply.reveals.join(", "),
+      mentions: reply.mentions.join(", "),
+    }
+    :jump(_) => none
+  }
+}
+
+pub fn Form.content(self) -> Content {
+  text = words(@text) else fail Mistake { message: "The line needs some text." }
+  (reveals, mentions) = (topics(@reveals), topics(@mentions))
+  if @is_reply {
+    return :reply(Reply { text, requires: flags(@requires), sets: flags(@sets), reveals, mentions })
+  }
+
+  speaker = words(@speaker) else fail Mistake { message: "The speech needs a speaker." }
+  :speech(Speech { speaker, text, reveals, mentions })
+}
+
+// Returns none if it's blank.
+fn words(typed: Str) -> Words? { Words.of(tidy(typed)) }
+
+// A paste can hold tabs and line breaks, which become spaces.
+fn tidy(typed: Str) -> Text {
+  var text = ""
+  for char in typed.chars {
+    text.push_char(if line.is_control(char) { ' ' } else { char })
+  }
+
+  unicode.trim(text)
+}
+
+fn items(typed: Str) -> List<Text> {
+  typed.split(',').map(tidy).filter(item => not item.is_empty())
+}
+
+fn topics(typed: Str) -> List<Name> {
+  var found = List<Name>()
+  for item in items(typed) {
+    found.push_unique(Name.of(item) else fail Mistake { message: "A topic can't start with !." })
+  }
+
+  found
+}
+
+fn flags(typed: Str) -> FlagValues {
+  var found: FlagValues = Map()
+  for item in items(typed) {
+    name = Name.of(tidy(item.trim_prefix("!")))
+      else fail Mistake { message: "Write a flag as paid for yes, or !paid for no." }
+
+    value = not item.starts_with("!")
+    if found.get(name) == not value { fail Mistake { message: "{name} can't be both yes and no." } }
+    found[name] = value
+  }
+
+  found
+}
