@@ -1,7 +1,7 @@
 // The state of the editor, and what the user can do to it. It knows nothing about the screen.
 import ./conversation { Conversation, Place, Refusal, Side }
 import ./form { Form }
-import ./line { Content, Line }
+import ./line { Content, Jump, Line }
 
 // A version of the conversation, and the row that was selected in it.
 type Version { talk: Frozen<Conversation>, cursor: Size }
@@ -10,6 +10,8 @@ pub type Mode =
   | browsing
   // The user is choosing where to put the branch at this row.
   | carrying(Size)
+  // The user is choosing the speech that a jump will go to.
+  | aiming(Destination)
   | typing(Draft)
 
 // Where a line that's being written will go. The first line of all has no place.
@@ -36,8 +38,9 @@ pub fn App.selected(self) -> read Line? { @talk.lines.get(@cursor) }
 
 pub fn App.select(edit self, row: Size) { @cursor = row }
 
-// Every edit goes through here. `change` returns the row to select.
-fn App.apply(edit self, change: fn(edit Conversation) -> Size fails Refusal) {
+// Every edit goes through here. `change` returns the row to select, and `done` is the notice to
+// show if it isn't refused.
+fn App.apply(edit self, done: Str = "", change: fn(edit Conversation) -> Size fails Refusal) {
   var draft = copy @talk.value
   row = change(edit draft) catch refusal {
     @notice = explain(refusal)
@@ -45,6 +48,7 @@ fn App.apply(edit self, change: fn(edit Conversation) -> Size fails Refusal) {
   }
 
   @mode = :browsing
+  @notice = done
   if draft == @talk.value { return }
 
   @earlier.push(@version())
@@ -57,6 +61,7 @@ fn explain(refusal: Refusal) -> Text {
     :inside_itself => "Choose a line outside the branch that you're moving."
     :inside_jump => "Nothing can be nested in a jump."
     :not_a_speech => "A jump has to go to a speech."
+    :jumped_to(jump) => "The jump #{jump} goes there. Change it or delete it first."
   }
 }
 
@@ -121,8 +126,13 @@ fn App.last_speaker(self) -> Text? {
 }
 
 pub fn App.start_editing(edit self) {
-  form = Form.of(@talk.lines[@cursor].content.value) else return
-  @mode = :typing(Draft { destination: :existing(@cursor), form, starts_at_text: true })
+  destination = Destination.existing(@cursor)
+  if Form.of(@talk.lines[@cursor].content.value) is some(form) {
+    @mode = :typing(Draft { destination, form, starts_at_text: true })
+  } else {
+    @mode = :aiming(destination)
+    @follow_jump()
+  }
 }
 
 pub fn App.accept_draft(edit self) {
@@ -142,5 +152,29 @@ fn App.write(edit self, destination: Destination, content: Content) {
       talk.rewrite(row, content)
       row
     }
+  })
+}
+
+pub fn App.start_jump(edit self) {
+  place = @place_for_new_line(:inside) catch refusal { return @notice.add(explain(refusal)) }
+  @mode = :aiming(:new(place))
+}
+
+// Makes the jump go to the selected line.
+pub fn App.aim(edit self, destination: Destination) {
+  @write(destination, :jump(Jump { target: @talk.lines[@cursor].id }))
+}
+
+pub fn App.follow_jump(edit self) {
+  target = @talk.lines[@cursor].target() else return @notice.add("That line isn't a jump.")
+  @select(@talk.row_of(target) else panic("a jump's target is always there"))
+}
+
+pub fn App.delete(edit self) {
+  row = @cursor
+  count = @talk.branch_end(row) - row
+  @apply(done: "Deleted {count.with_noun("line", "lines")}. Press u to undo.", (edit talk) => {
+    talk.remove(row)
+    max(row - 1, 0)
   })
 }

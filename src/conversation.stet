@@ -25,7 +25,7 @@ pub data Place { side: Side, row: Size }
 pub type Side = before | after | inside
 
 // Why an edit can't be made.
-pub type Refusal = inside_itself | inside_jump | not_a_speech
+pub type Refusal = inside_itself | inside_jump | not_a_speech | jumped_to(by: Id)
 
 pub fn Conversation.new() -> Conversation { Conversation {} }
 
@@ -139,4 +139,18 @@ fn Conversation.check_target(self, content: Content) {
       and not @lines.any(each => each.id == jump.target and each.is_speech()) {
     fail Refusal.not_a_speech
   }
+}
+
+// Removes the branch at `row`, unless a jump elsewhere goes into it.
+pub fn Conversation.remove(edit self, row: Size) {
+  require row < @lines.size
+
+  end = @branch_end(row)
+  removed = Set.of(@lines[row..end].map(each => each.id))
+  kept = @lines[..row] + @lines[end..]
+  for each in kept {
+    if each.target() is some(target) and removed.has(target) { fail Refusal.jumped_to(each.id) }
+  }
+
+  @lines = kept
 }

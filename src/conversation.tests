@@ -1,4 +1,4 @@
-import ./outlines { Sketch, content, shape, sketched, tavern }
+import ./outlines { Sketch, content, outline, shape, sketched, tavern }
 
 fn line_of(id: Id, depth: Size, written: Str) -> Line {
   Line { id, depth, content: Frozen.of(content(written)) }
@@ -84,4 +84,19 @@ test "a move changes one line's parent at most" (
 
     expect parent_id(after, line.id) == expected
   }
+}
+
+test "a branch can't be removed while a jump outside it goes there" {
+  var talk = outline("A: One.\n  > Two.\n    A: Three.\n      -> 3\n  > Five.\n    -> 3")
+  expect talk.remove(1) fails :jumped_to(6)
+  talk.remove(5)
+  talk.remove(1)
+  expect shape(talk) == "1 .5"
+}
+
+test "the id of a removed line isn't used again" {
+  var talk = tavern()
+  talk.remove(8)
+  row = talk.add(Place { side: :inside, row: 0 }, content("> Farewell."))
+  expect talk.lines[row].id == 10
 }

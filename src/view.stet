@@ -1,7 +1,7 @@
 // What the screen shows, and what each key does.
 import extra/term_ui as ui
 import extra/tui { Run, Style }
-import ./app { App }
+import ./app { App, Destination }
 import ./conversation { Conversation }
 import ./form_view
 import ./line { Line }
@@ -21,6 +21,7 @@ pub fn show(edit app: App) {
   match app.mode {
     :browsing => browsing_keys(edit app)
     :carrying(row) => carrying_keys(edit app, row)
+    :aiming(destination) => aiming_keys(edit app, destination)
     :typing(_) => form_view.show(edit app)
   }
 
@@ -32,6 +33,7 @@ fn status_line(app: App) {
 
   ui.label(match app.mode {
     :carrying(row) => "Moving #{app.talk.lines[row].id}. Select a line to put it by."
+    :aiming(_) => "Select the speech that the jump should go to."
     else => ""
   })
 }
@@ -49,6 +51,9 @@ fn browsing_keys(edit app: App) {
 
 // The keys that act on the selected line.
 fn line_keys(edit app: App) {
+  if ui.is_pressed(:char('j'), help: "jump") { app.start_jump() }
+  if ui.is_pressed(:char('g')) { app.follow_jump() }
+  if ui.is_pressed(:char('d')) or ui.is_pressed(:delete) { app.delete() }
   if ui.is_pressed(:char('e'), help: "edit") { app.start_editing() }
   if ui.is_pressed(:char('m'), help: "move") { app.mode = :carrying(app.cursor) }
   if ui.is_pressed(:char('K')) { app.nudge(:up) }
@@ -61,6 +66,11 @@ fn carrying_keys(edit app: App, row: Size) {
   if ui.is_pressed(:char('i'), help: "put inside") { app.put(row, :inside) }
   if ui.is_pressed(:char('b'), help: "before") { app.put(row, :before) }
   if ui.is_pressed(:char('a'), help: "after") { app.put(row, :after) }
+  if ui.is_pressed(:escape, help: "cancel") { app.mode = :browsing }
+}
+
+fn aiming_keys(edit app: App, destination: Destination) {
+  if ui.is_pressed(:enter, help: "jump here") { app.aim(destination) }
   if ui.is_pressed(:escape, help: "cancel") { app.mode = :browsing }
 }
 

@@ -96,3 +96,25 @@ test "no line can be started inside a jump" {
   var editor = editor_of(tavern())
   expect editor.press("{down.repeat(3)}r").contains("Nothing can be nested in a jump.")
 }
+
+test "a jump follows its target when that's moved" {
+  var editor = editor_of(tavern())
+  expect editor.press("{down.repeat(8)}j{up.repeat(3)}\r").contains("→ #6 Marta: Find him.")
+  expect editor.press("g<<K").contains("→ #6 Marta: Find him.")
+  expect shape(editor.app.talk.value) == "6 .7 ..8 1 .2 ..3 ...4 .5 .9 ..10"
+}
+
+test "a jump is aimed again, but only at a speech" {
+  var editor = editor_of(tavern())
+  expect editor.press("{down.repeat(3)}e{down}\r").contains("A jump has to go to a speech.")
+  editor.press("{down}\r")
+  expect editor.app.talk.line(4).target() == 3 and editor.app.cursor == 3
+}
+
+test "a branch is deleted, unless a jump goes into it" {
+  var editor = editor_of(tavern())
+  editor.press("{down.repeat(8)}j{up.repeat(3)}\rg")
+  expect editor.press("d").contains("The jump #10 goes there.")
+  expect editor.press("{up.repeat(5)}d").contains("Deleted 10 lines.")
+  expect editor.press("u").contains("Find him.")
+}
