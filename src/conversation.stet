@@ -2,7 +2,7 @@
 //
 // The lines are kept in the order that they're shown, each with its depth. A *row* is a position in
 // that list, and a *branch* is a line with all that's nested in it, which is a run of rows.
-import ./line { Content, Id, Line }
+import ./line { Content, Id, Line, Name }
 
 pub type Conversation { pub readonly lines: List<Line> = [], pub readonly next_id: Id = 1 }
 
@@ -57,6 +57,16 @@ pub fn Conversation.row_of(self, id: Id) -> Size? { @lines.find_where(line => li
 // Returns the line that a jump goes to.
 pub fn Conversation.line(self, id: Id) -> read Line {
   @lines[@row_of(id) else panic("there's no line {id}")]
+}
+
+// Every flag that a reply requires or sets, in the order that they first appear.
+pub fn Conversation.flag_names(self) -> List<Name> {
+  var names = Set<Name>()
+  for each in @lines {
+    if each.content is :reply(reply) { names.extend(reply.requires.keys() + reply.sets.keys()) }
+  }
+
+  names.into_list()
 }
 
 // Returns the row after the last one in this row's branch.

@@ -1,0 +1,52 @@
+// A slow and plain player, written from README.md's rules. It reads the outline itself, and shares
+// nothing with game.stet or with the exploration.
+import ./conversation { Conversation }
+import ./line { Line }
+
+// The id of the line that was just said, or 0 at the start, and the sorted flags that are yes.
+pub data Spot { id: Int = 0, flags: List<Text> = [] }
+
+pub fn line_at(talk: Conversation, id: Int) -> Line {
+  talk.lines.first_where(line => line.id == id) else panic("no line {id}")
+}
+
+fn nested_in(talk: Conversation, id: Int) -> List<Line> {
+  if id == 0 { return talk.lines.filter(line => line.depth == 0) }
+
+  var found = List<Line>(), is_inside = false
+  depth = line_at(talk, id).depth
+  for line in talk.lines {
+    if line.depth <= depth { is_inside = line.id == id }
+    if is_inside and line.depth == depth + 1 { found.push(line) }
+  }
+
+  found
+}
+
+pub fn spots_after(talk: Conversation, spot: Spot) -> List<Spot> {
+  if spot.id != 0 and line_at(talk, spot.id).content is :jump(jump) {
+    return [Spot { id: jump.target, flags: spot.flags }]
+  }
+
+  var choices = List<Spot>()
+  for line in nested_in(talk, spot.id) {
+    :reply(reply) = line.content.value else {
+      return if choices.is_empty() { [Spot { id: line.id, flags: spot.flags }] } else { choices }
+    }
+
+    if not reply.requires.all((name, value) => spot.flags.has(name) == value) { continue }
+
+    var flags = spot.flags.filter(name => not reply.sets.has(name))
+    for name, value in reply.sets {
+      if value { flags.push(name) }
+    }
+
+    choices.push(Spot { id: line.id, flags: flags.sorted() })
+  }
+
+  choices
+}
+
+pub fn is_stuck(talk: Conversation, spot: Spot) -> Bool {
+  spots_after(talk, spot).is_empty() and not nested_in(talk, spot.id).is_empty()
+}
