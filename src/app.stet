@@ -2,6 +2,7 @@
 import ./conversation { Conversation, Place, Refusal, Side }
 import ./form { Form }
 import ./line { Content, Jump, Line }
+import ./playtest { Playtest }
 
 // A version of the conversation, and the row that was selected in it.
 type Version { talk: Frozen<Conversation>, cursor: Size }
@@ -13,6 +14,7 @@ pub type Mode =
   // The user is choosing the speech that a jump will go to.
   | aiming(Destination)
   | typing(Draft)
+  | playing(Playtest, selected_choice: Size)
 
 // Where a line that's being written will go. The first line of all has no place.
 pub type Destination = new(Place?) | existing(Size)
@@ -177,4 +179,12 @@ pub fn App.delete(edit self) {
     talk.remove(row)
     max(row - 1, 0)
   })
+}
+
+pub fn App.start_playing(edit self) { @mode = :playing(Playtest.new(@talk.value), 0) }
+
+// Goes back to the outline, at the last line that was said.
+pub fn App.stop_playing(edit self) {
+  if @mode is :playing(play, _) and play.current().row is some(row) { @select(row) }
+  @mode = :browsing
 }

@@ -2,12 +2,9 @@
 import extra/term_ui as ui
 import extra/tui { Run, Style }
 import ./app { App, Destination }
-import ./conversation { Conversation }
 import ./form_view
-import ./line { Line }
-import ./wording
-
-const muted = Style { dim: true }
+import ./line_view { muted }
+import ./play_view
 
 // This runs again after every key, so the state is only changed inside a handler.
 pub fn show(edit app: App) {
@@ -16,13 +13,17 @@ pub fn show(edit app: App) {
     false
   })
 
-  outline(edit app)
-  status_line(app)
+  if app.mode is not :playing(_, _) {
+    outline(edit app)
+    status_line(app)
+  }
+
   match app.mode {
     :browsing => browsing_keys(edit app)
     :carrying(row) => carrying_keys(edit app, row)
     :aiming(destination) => aiming_keys(edit app, destination)
     :typing(_) => form_view.show(edit app)
+    :playing(_, _) => play_view.show(edit app)
   }
 
   ui.key_help()
@@ -44,6 +45,7 @@ fn browsing_keys(edit app: App) {
   if ui.is_pressed(:char('S')) { app.start_line(:after, is_reply: false) }
   if ui.is_pressed(:char('R')) { app.start_line(:after, is_reply: true) }
   if app.selected() is not none { line_keys(edit app) }
+  if ui.is_pressed(:char('p'), help: "play") { app.start_playing() }
   if ui.is_pressed(:char('u'), help: "undo") { app.undo() }
   if ui.is_pressed(:char('U')) { app.redo() }
   if ui.is_pressed(:char('q'), help: "quit") { ui.quit() }
@@ -81,22 +83,9 @@ fn outline(edit app: App) {
     selected = ui.list("outline", app.talk.lines.size, app.cursor, row => {
       line = app.talk.lines[row]
       gutter = Run { text: "{"#{line.id}".pad_start(4)} {"  ".repeat(line.depth)}", style: muted }
-      ui.styled_text([gutter] + line_runs(app.talk, line), wraps: false)
+      ui.styled_text([gutter] + line_view.runs(app.talk.value, line), wraps: false)
     })
 
     app.select(selected)
   })
-}
-
-fn line_runs(talk: Conversation, line: Line) -> List<Run> {
-  words: List<Run> = match line.content {
-    :speech(speech) => [
-      Run { text: "{speech.speaker}: ", style: Style { bold: true } },
-      Run { text: speech.text },
-    ]
-    :reply(reply) => [Run { text: "> {reply.text}", style: Style { color: :cyan } }]
-    :jump(_) => [Run { text: wording.quote(talk, line), style: Style { color: :magenta } }]
-  }
-
-  words + wording.tags(line).map(tag => Run { text: " [{tag}]", style: Style { color: :yellow } })
 }

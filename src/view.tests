@@ -1,4 +1,5 @@
 // A Session runs the view with no terminal.
+import ./conversation { Conversation }
 import ./outlines { shape, tavern }
 
 const up = "\x1b[A"
@@ -117,4 +118,14 @@ test "a branch is deleted, unless a jump goes into it" {
   expect editor.press("d").contains("The jump #10 goes there.")
   expect editor.press("{up.repeat(5)}d").contains("Deleted 10 lines.")
   expect editor.press("u").contains("Find him.")
+}
+
+test "a conversation is played by numbers or by arrows, and left at the last line said" {
+  var editor = editor_of(tavern())
+  opening = editor.press("p")
+  expect opening.contains("2 > Goodbye.") and opening.contains("locked: > Any work?")
+  expect editor.press("1").contains("Flags: paid")
+  expect editor.press("{down}\r").contains("The conversation ends.")
+  expect editor.press("\x7f11").contains("Bard: To the mill.")
+  expect editor.press(escape).contains("Outline") and editor.app.cursor == 7
 }

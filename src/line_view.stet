@@ -1,0 +1,27 @@
+// How a line looks, on any screen.
+import extra/tui { Run, Style }
+import ./conversation { Conversation }
+import ./line { Line }
+import ./wording
+
+pub const muted = Style { dim: true }
+
+// The columns that any line's number fits in, with its #.
+pub fn id_width(talk: Conversation) -> Size { max("#{talk.next_id}".size, 3) }
+
+pub fn runs(talk: Conversation, line: Line) -> List<Run> {
+  words: List<Run> = match line.content {
+    :speech(speech) => [
+      Run { text: "{speech.speaker}: ", style: Style { bold: true } },
+      Run { text: speech.text },
+    ]
+    :reply(reply) => [Run { text: "> {reply.text}", style: Style { color: :cyan } }]
+    :jump(_) => [Run { text: wording.quote(talk, line), style: Style { color: :magenta } }]
+  }
+
+  words + wording.tags(line).map(tag => Run { text: " [{tag}]", style: Style { color: :yellow } })
+}
+
+pub fn plain(talk: Conversation, line: Line) -> Text {
+  runs(talk, line).map(run => run.text).join("")
+}

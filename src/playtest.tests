@@ -1,0 +1,27 @@
+import ./outlines { outline, tavern }
+
+fn Playtest.rows(self) -> List<Size> { @history.filter_map(state => state.row) }
+
+test "play runs on through speeches and jumps to the next choice" {
+  var play = Playtest.new(tavern())
+  expect play.choices() == [1, 8] and play.locked() == [4]
+  play.choose(1)
+  expect play.rows() == [0, 1, 2, 3, 0] and play.choices() == [4, 8]
+  play.choose(8)
+  expect play.status() == :ended
+}
+
+test "taking back a choice puts the flags back" {
+  var play = Playtest.new(tavern())
+  play.choose(1)
+  expect play.flags() == [("paid", true)]
+  play.take_back()
+  play.take_back()
+  expect play.flags() == [("paid", false)] and play.rows() == [0]
+}
+
+test "play stops at a dead end, and at speeches that go round for ever" {
+  expect Playtest.new(outline("A: Well?\n  > Yes. | requires x")).status() == :dead_end
+  expect Playtest.new(outline("A: Well?\n  -> 1")).status() == :circling
+  expect Playtest.new(outline("")).status() == :ended
+}
