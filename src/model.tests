@@ -50,3 +50,17 @@ pub fn spots_after(talk: Conversation, spot: Spot) -> List<Spot> {
 pub fn is_stuck(talk: Conversation, spot: Spot) -> Bool {
   spots_after(talk, spot).is_empty() and not nested_in(talk, spot.id).is_empty()
 }
+
+// All the spots that a player can get to from this one, which counts too. With a topic, the player
+// goes no further than a line that reveals it.
+pub fn reachable(talk: Conversation, from: Spot, unheard: Str = "") -> List<Spot> {
+  var found: List<Spot> = [from], done = 0
+  while done < found.size {
+    spot = found[done]
+    done += 1
+    if spot.id != 0 and line_at(talk, spot.id).reveals().any(topic => topic == unheard) { continue }
+    for next in spots_after(talk, spot) { found.push_unique(next) }
+  }
+
+  found
+}

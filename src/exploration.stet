@@ -1,0 +1,81 @@
+// Finds every combination of line and flags that can occur, and the shortest routes to them.
+import ./game { Game, State }
+
+// A state is known by its position in `states`, where the start comes first.
+pub type Exploration {
+  pub readonly game: Game,
+  pub readonly states: List<State>,
+  // What can follow each state. If the exploration was cut short, the last states have no entry.
+  pub readonly successors: List<List<Size>>,
+}
+
+// Stops early if it finds more than `max_states`, as each flag can double their number.
+pub fn explore(take game: Game, max_states: Size) -> Exploration {
+  var states: List<State> = [game.start()], successors = List<List<Size>>()
+  var numbers = Map<State, Size>()
+  numbers[states[0]] = 0
+  while successors.size < states.size and states.size <= max_states {
+    var targets = List<Size>()
+    for next in game.next(states[successors.size]) {
+      number = numbers.get_or_insert(next, states.size)
+      if number == states.size { states.push(next) }
+      targets.push(number)
+    }
+
+    successors.push(targets)
+  }
+
+  Exploration { game, states, successors }
+}
+
+pub fn Exploration.is_complete(self) -> Bool { @successors.size == @states.size }
+
+// The states that a player goes through, from the start.
+pub type Route = List<State>
+
+// Returns a shortest route to a goal state, for each row that has one within reach. A route can end
+// at a barrier, but doesn't go on from one. Both lists have an item for each state.
+pub fn Exploration.routes_to(self, is_goal: [Bool], is_barrier: [Bool]) -> List<Route> {
+  require is_goal.size == @states.size, is_barrier.size == @states.size
+
+  (nearest_first, came_from) = @search(is_barrier)
+  var routes = List<Route>(), rows_done = Set<Size?>()
+  for number in nearest_first {
+    if is_goal[number] and rows_done.add(@states[number].row) {
+      routes.push(@trace_back(came_from, number))
+    }
+  }
+
+  routes
+}
+
+// A breadth-first search. It returns the states that it came to, and the one before each of those.
+fn Exploration.search(self, is_barrier: [Bool]) -> (List<Size>, List<Size?>) {
+  var found: List<Size> = [0], came_from: List<Size?> = List.filled(@states.size, none)
+  came_from[0] = 0
+  var done = 0
+  while done < found.size {
+    from = found[done]
+    done += 1
+    if is_barrier[from] or from >= @successors.size { continue }
+
+    for to in @successors[from] {
+      if came_from[to] is none {
+        came_from[to] = from
+        found.push(to)
+      }
+    }
+  }
+
+  (found, came_from)
+}
+
+fn Exploration.trace_back(self, came_from: [Size?], goal: Size) -> Route {
+  var backward: List<State> = [@states[goal]], number = goal
+  while number != 0 {
+    number = came_from[number] else panic("the search came to this state")
+    backward.push(@states[number])
+  }
+
+  backward.reversed()
+}

@@ -1,0 +1,37 @@
+import ./model
+import ./outlines { Sketch, outline, sketched, tavern }
+
+fn rows_of(route: Route) -> List<Size> { route.filter_map(state => state.row) }
+
+test "a line is found once for each set of flags that it can be said with" {
+  found = explore(Game.of(tavern()), 100)
+  expect found.is_complete() and found.states.size == 12
+  expect found.states.count(state => state.row == 0) == 2
+}
+
+test "it's complete only if every state fits in the limit" {
+  expect explore(Game.of(tavern()), 12).is_complete()
+  expect not explore(Game.of(tavern()), each(0..12)).is_complete()
+}
+
+test "a route is the shortest that passes no barrier" {
+  talk = outline("""
+    A: Well?
+      > Short.
+        A: Here.
+      > Long.
+        A: This way.
+          -> 3
+    """)
+  found = explore(Game.of(talk), 100)
+  at_row = found.states.map(state => state.row)
+  is_goal = at_row.map(row => row == 2)
+  expect found.routes_to(is_goal, at_row.map(_ => false)).map(rows_of) == [[0, 1, 2]]
+  expect found.routes_to(is_goal, at_row.map(row => row == 1)).map(rows_of) == [[0, 3, 4, 5, 2]]
+  expect found.routes_to(is_goal, at_row.map(row => row == 0)).is_empty()
+}
+
+test "it finds as many states as the plain model does" (sketches: List<Sketch>) {
+  talk = sketched(sketches)
+  expect explore(Game.of(talk), 1 << 20).states.size == model.reachable(talk, model.Spot {}).size
+}
