@@ -69,6 +69,12 @@ pub fn Conversation.flag_names(self) -> List<Name> {
   names.into_list()
 }
 
+pub fn Conversation.mentioned_topics(self) -> List<Name> {
+  var topics = Set<Name>()
+  for each in @lines { topics.extend(each.mentions()) }
+  topics.into_list()
+}
+
 // Returns the row after the last one in this row's branch.
 pub fn Conversation.branch_end(self, row: Size) -> Size {
   require row < @lines.size
@@ -80,6 +86,18 @@ pub fn Conversation.branch_end(self, row: Size) -> Size {
 
 pub fn Conversation.parent(self, row: Size) -> Size? {
   @lines[..row].find_last_where(line => line.depth < @lines[row].depth)
+}
+
+// Every row's parent, in one pass.
+pub fn Conversation.parents(self) -> List<Size?> {
+  var parents = List<Size?>(), ancestors = List<Size>()
+  for row, each in @lines {
+    ancestors.truncate(each.depth)
+    parents.push(ancestors.last())
+    ancestors.push(row)
+  }
+
+  parents
 }
 
 pub fn Conversation.previous_sibling(self, row: Size) -> Size? {

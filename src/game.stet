@@ -21,9 +21,10 @@ pub type Game { pub readonly flag_names: List<Name>, opening: Exits, nodes: List
 
 pub fn Game.of(talk: Conversation) -> Game {
   var game = Game { flag_names: talk.flag_names(), opening: Exits {}, nodes: [] }
-  var rows = Map<Id, Size>(), ancestors = List<Size>()
+  var rows = Map<Id, Size>()
   for row, line in talk.lines { rows[line.id] = row }
 
+  parents = talk.parents()
   for row, line in talk.lines {
     game.nodes.push(match line.content {
       :speech(_) => Node {}
@@ -34,18 +35,11 @@ pub fn Game.of(talk: Conversation) -> Game {
       }
     })
 
-    ancestors.truncate(line.depth)
-    edit exits = if ancestors.last() is some(parent) {
-      game.nodes[parent].exits
-    } else {
-      game.opening
-    }
+    edit exits = if parents[row] is some(parent) { game.nodes[parent].exits } else { game.opening }
 
     if exits.otherwise is none {
       if line.is_reply() { exits.replies.push(row) } else { exits.otherwise = row }
     }
-
-    ancestors.push(row)
   }
 
   game

@@ -1,0 +1,142 @@
+import ./model { Spot }
+import ./outlines { Sketch, outline, sketched, tavern }
+
+const no_limit = 1 << 40
+
+// The ids of the replies on a problem's route.
+fn choices(talk: Conversation, problem: Problem) -> List<Int> {
+  said = problem.route.filter_map(state => state.row).map(row => talk.lines[row])
+  said.filter(each => each.is_reply()).map(each => each.id)
+}
+
+// Each problem's line, kind and choices.
+fn found_in(written: Str) -> List<(Int, Kind, List<Int>)> {
+  talk = outline(written)
+  check(talk, no_limit).problems.map(each => (each.row + 1, each.kind, choices(talk, each)))
+}
+
+test "a sound conversation has no problems" {
+  expect check(tavern(), no_limit).problems.is_empty() and found_in("").is_empty()
+}
+
+test "an unreachable branch is reported once, with its cause" {
+  expect found_in("""
+    A: Well?
+      > Never. | requires x
+        A: Nor this.
+      > Always.
+      A: No replies.
+      > Too late.
+    A: Elsewhere.
+    """)
+    == [
+      (2, :unreachable(:always_locked), []),
+      (5, :unreachable(:always_a_reply), []),
+      (6, :unreachable(:hidden_by(4)), []),
+      (7, :unreachable(:hidden_by(0)), []),
+    ]
+}
+
+test "a jump can reach into a branch that's unreachable" {
+  talk = outline("A: One.\n  -> 4\nA: Three.\n  A: Four.")
+  expect check(talk, no_limit).is_unreachable == [false, false, true, false]
+}
+
+test "a loop is a problem only with the flags that lock its way out" {
+  expect found_in("""
+    A: Well?
+      > Insult. | sets angry
+        -> 1
+      > Leave. | requires !angry
+    """)
+    == [(1, :endless_loop, [2])]
+  expect found_in("A: Well?\n  -> 1") == [(1, :endless_loop, [])]
+}
+
+test "running out of replies is a dead end" {
+  expect found_in("A: Well?\n  > Once. | requires !x | sets x\n    -> 1") == [(1, :dead_end, [2])]
+}
+
+test "a mention is early if any route to it misses the topic" {
+  expect found_in("""
+    A: Well?
+      > News?
+        A: Tam is gone. | reveals Tam
+          A: Anything else?
+            > Where's Tam? | mentions Tam
+      > No news.
+        A: Good.
+          A: Very good.
+            -> 4
+    """)
+    == [(5, :early_mention("Tam"), [6, 5])]
+}
+
+test "a line's own reveal comes too late for its mention" {
+  expect found_in("A: Tam. | reveals Tam | mentions Tam") == [(1, :early_mention("Tam"), [])]
+}
+
+// Makes the problem's choices in the model, and returns the spots from the start to the problem.
+fn replay(talk: Conversation, problem: Problem) -> List<Spot> {
+  var spots: List<Spot> = [Spot {}], left = choices(talk, problem)
+  while spots.size < problem.route.size {
+    next = model.spots_after(talk, spots[spots.size - 1])
+    wanted = if model.line_at(talk, next[0].id).is_reply() { left.remove(0) } else { next[0].id }
+    spots.push(next.first_where(spot => spot.id == wanted) else panic("{wanted} isn't offered"))
+  }
+
+  spots
+}
+
+fn is_trapped(talk: Conversation, spot: Spot) -> Bool {
+  model.reachable(talk, spot).all(later => not model.spots_after(talk, later).is_empty())
+}
+
+test "every problem is real, wherever the exploration stops" (sketches: List<Sketch>, limit: u8) {
+  talk = sketched(sketches)
+  report = check(talk, Size(limit))
+  if not report.is_complete { expect not report.is_unreachable.has(true) }
+
+  for problem in report.problems {
+    spots = replay(talk, problem)
+    last = spots[spots.size - 1]
+    match problem.kind {
+      :endless_loop => expect last.id == problem.row + 1 and is_trapped(talk, last)
+      :dead_end => expect last.id == problem.row + 1 and model.is_stuck(talk, last)
+      :early_mention(topic) => {
+        expect last.id == problem.row + 1 and talk.lines[problem.row].mentions().has(topic)
+        expect not spots[1..spots.size - 1].any(spot => talk.line(spot.id).reveals().has(topic))
+      }
+      :unreachable(_) => {
+        expect report.is_unreachable[problem.row]
+        expect last.id == (talk.parent(problem.row) else -1) + 1
+      }
+    }
+  }
+}
+
+test "no problem is missed" (sketches: List<Sketch>) {
+  talk = sketched(sketches)
+  report = check(talk, no_limit)
+  reported = report.problems.map(problem => (problem.row + 1, problem.kind))
+  spots = model.reachable(talk, Spot {})
+  for row, each in talk.lines {
+    expect report.is_unreachable[row] == spots.all(spot => spot.id != each.id)
+    if report.is_unreachable[row]
+        and not (talk.parent(row) is some(up) and report.is_unreachable[up]) {
+      expect reported.any(((id, kind)) => id == each.id and kind is :unreachable(_))
+    }
+
+    for topic in each.mentions() {
+      is_early = model.reachable(talk, Spot {}, unheard: topic).any(spot => spot.id == each.id)
+      expect reported.has((each.id, :early_mention(topic))) == is_early
+    }
+  }
+
+  for spot in spots {
+    if model.is_stuck(talk, spot) { expect reported.has((spot.id, :dead_end)) }
+    if is_trapped(talk, spot) {
+      expect model.reachable(talk, spot).any(later => reported.has((later.id, :endless_loop)))
+    }
+  }
+}
