@@ -1,8 +1,10 @@
 // The state of the editor, and what the user can do to it. It knows nothing about the screen.
 import ./conversation { Conversation, Place, Refusal, Side }
+import ./findings { Identity }
 import ./form { Form }
 import ./line { Content, Jump, Line }
 import ./playtest { Playtest }
+import ./problems { Report }
 
 // A version of the conversation, and the row that was selected in it.
 type Version { talk: Frozen<Conversation>, cursor: Size }
@@ -23,6 +25,8 @@ pub data Draft { destination: Destination, form: Form, starts_at_text: Bool, mis
 
 pub type Nudge = up | down | left | right
 
+pub type Analysis = exploring | done(Frozen<Report>) | failed
+
 pub type App {
   pub readonly talk: Frozen<Conversation>,
   // The selected row, or 0 if there are no lines.
@@ -30,6 +34,12 @@ pub type App {
   pub mode: Mode = :browsing,
   // A message for the user, which lasts until their next key.
   pub notice: Text = "",
+  // This is always about `talk` as it is now.
+  pub readonly analysis: Analysis = :exploring,
+  // The position of the selected problem, and whether each is one that the report before lacked.
+  pub readonly problem: Size = 0,
+  pub readonly is_new: Frozen<List<Bool>> = Frozen.of([]),
+  known_problems: Frozen<Set<Identity>>? = none,
   earlier: List<Version> = [],
   undone: List<Version> = [],
 }
@@ -71,6 +81,7 @@ fn App.version(self) -> Version { Version { talk: @talk, cursor: @cursor } }
 
 fn App.show(edit self, version: Version) {
   @talk = version.talk
+  @analysis = :exploring
   @select(version.cursor)
 }
 
@@ -187,4 +198,40 @@ pub fn App.start_playing(edit self) { @mode = :playing(Playtest.new(@talk.value)
 pub fn App.stop_playing(edit self) {
   if @mode is :playing(play, _) and play.current().row is some(row) { @select(row) }
   @mode = :browsing
+}
+
+// Takes the report on the current conversation, or none if there won't be one.
+pub fn App.receive(edit self, outcome: Frozen<Report>?) {
+  report = outcome else {
+    @analysis = :failed
+    return
+  }
+
+  current = findings.identities(@talk.value, report.value)
+  is_new = current.map(each => @known_problems is some(known) and not known.value.has(each))
+  @problem = is_new.find(true) else 0
+  @is_new = Frozen.of(is_new)
+  @known_problems = Frozen.of(Set.of(current))
+  @analysis = :done(report)
+}
+
+pub fn App.report(self) -> read Report? {
+  if @analysis is :done(report) { report.value } else { none }
+}
+
+pub fn App.problem_count(self) -> Size { @report()?.problems.size else 0 }
+
+// Selects a problem, and its line in the outline.
+pub fn App.show_problem(edit self, at: Size) {
+  require at < @problem_count()
+
+  @problem = at
+  if @report() is some(report) { @select(report.problems[at].row) }
+}
+
+// Goes to the selected problem's line, or to the next problem if that line is selected already.
+pub fn App.next_problem(edit self) {
+  report = @report() else return
+  is_there = report.problems[@problem].row == @cursor
+  @show_problem(if is_there { (@problem + 1) % report.problems.size } else { @problem })
 }

@@ -35,3 +35,10 @@ test "it says so if there's no terminal" {
   Terminal.attached = false
   expect main() == 1 and Log.lines.any(line => line.contains("can't use the terminal"))
 }
+
+test "the exploration catches up with a burst of edits" {
+  run_as_written()
+  Stdin.after(1s, "sAnn\tOne.\rSTwo.\rSThree.\r")
+  Stdin.after(2s, "\x03")
+  expect main() == 130 and Stdout.out.contains("Problems: 2")
+}

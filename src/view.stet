@@ -5,6 +5,7 @@ import ./app { App, Destination }
 import ./form_view
 import ./line_view { muted }
 import ./play_view
+import ./problems_view
 
 // This runs again after every key, so the state is only changed inside a handler.
 pub fn show(edit app: App) {
@@ -15,6 +16,7 @@ pub fn show(edit app: App) {
 
   if app.mode is not :playing(_, _) {
     outline(edit app)
+    problems_view.show(edit app)
     status_line(app)
   }
 
@@ -46,6 +48,10 @@ fn browsing_keys(edit app: App) {
   if ui.is_pressed(:char('R')) { app.start_line(:after, is_reply: true) }
   if app.selected() is not none { line_keys(edit app) }
   if ui.is_pressed(:char('p'), help: "play") { app.start_playing() }
+  if app.problem_count() > 0 and ui.is_pressed(:char('n'), help: "next problem") {
+    app.next_problem()
+  }
+
   if ui.is_pressed(:char('u'), help: "undo") { app.undo() }
   if ui.is_pressed(:char('U')) { app.redo() }
   if ui.is_pressed(:char('q'), help: "quit") { ui.quit() }

@@ -1,20 +1,30 @@
 // A Session runs the view with no terminal.
 import ./conversation { Conversation }
 import ./outlines { shape, tavern }
+import ./problems
 
 const up = "\x1b[A"
 const down = "\x1b[B"
 const escape = "\x1b"
 
-type Editor { app: App, session: ui.Session }
+type Editor { app: App, session: ui.Session, max_states: Size = 1000 }
 
 fn editor_of(take talk: Conversation) -> Editor {
   Editor { app: App.new(talk), session: ui.Session.new((80, 24)) }
 }
 
-// Types the keys, and returns the text on the screen.
+// Types the keys, lets the exploration finish, and returns the text on the screen.
 fn Editor.press(edit self, keys: Str) -> ignorable Text {
   @session.send_keys(keys, uses_alt: false)
+  _ = @screen()
+  if @app.analysis is :exploring {
+    @app.receive(Frozen.of(problems.check(@app.talk.value, @max_states)))
+  }
+
+  @screen()
+}
+
+fn Editor.screen(edit self) -> Text {
   @session.render((edit provider) => with ui.View = edit provider { show(edit @app) }).text()
 }
 
@@ -128,4 +138,37 @@ test "a conversation is played by numbers or by arrows, and left at the last lin
   expect editor.press("{down}\r").contains("The conversation ends.")
   expect editor.press("\x7f11").contains("Bard: To the mill.")
   expect editor.press(escape).contains("Outline") and editor.app.cursor == 7
+}
+
+// Moves "Where did Tam go?" up among the first replies.
+const mention_too_soon = "{down.repeat(6)}<<"
+
+test "a move's problem is shown as new, with the choices that reproduce it" {
+  var editor = editor_of(tavern())
+  expect editor.press("").contains("None found in 12 combinations")
+  screen = editor.press(mention_too_soon)
+  expect screen.contains("Problems: 1, 1 new") and screen.contains("Mentions Tam too soon #7")
+  expect screen.contains(`Choose: "Where did Tam go?"`)
+  expect not editor.press("K").contains("new")
+  expect editor.press("uuu").contains("Problems: 0")
+}
+
+test "n goes round the problems, and so do the arrows after Tab" {
+  var editor = editor_of(outlines.outline("A: One.\nA: Two.\nA: Three."))
+  editor.press("")
+  for (keys, row) in [("n", 1), ("n", 2), ("n", 1), ("\t{down}", 2)] {
+    editor.press(keys)
+    expect editor.app.cursor == row
+  }
+}
+
+test "no line is called unreachable during an exploration, or after one that was cut short" {
+  var editor = editor_of(tavern())
+  expect editor.press("{down}<").contains("Unreachable")
+  editor.session.send_keys("K")
+  expect editor.screen().contains("Exploring") and not editor.screen().contains("Unreachable")
+
+  editor.max_states = 2
+  screen = editor.press("")
+  expect screen.contains("Stopped after") and not screen.contains("Unreachable")
 }

@@ -1,0 +1,46 @@
+// A report, in the words that the user reads.
+import ./conversation { Conversation }
+import ./line { Id }
+import ./problems { Kind, Problem, Report }
+
+// A problem is the same one after an edit if it has the same line and headline.
+pub type Identity = (Id, Text)
+
+pub fn identities(talk: Conversation, report: Report) -> List<Identity> {
+  report.problems.map(problem => (talk.lines[problem.row].id, headline(problem.kind)))
+}
+
+pub fn headline(kind: Kind) -> Text {
+  match kind {
+    :endless_loop => "Endless loop"
+    :dead_end => "Dead end"
+    :early_mention(topic) => "Mentions {topic} too soon"
+    :unreachable(_) => "Unreachable"
+  }
+}
+
+pub fn explanation(talk: Conversation, problem: Problem) -> Text {
+  id = talk.lines[problem.row].id
+  match problem.kind {
+    :endless_loop => "From #{id}, every choice leads back there, and none to an ending."
+    :dead_end => "The player has to reply, but every reply is locked."
+    :early_mention(topic) => "The player can get to #{id} before any line reveals {topic}."
+    :unreachable(:always_locked) => "Whenever #{id} could be offered, its requirements aren't met."
+    :unreachable(:always_a_reply) =>
+      "A reply above #{id} is always open, so play never falls to it."
+    :unreachable(:hidden_by(first)) => {
+      "#{talk.lines[first].id} is taken before #{id} is looked at. Nest it in a line, or move it up."
+    }
+  }
+}
+
+// The replies to choose, as in `Choose: "Hello." → "Goodbye."`.
+pub fn choices(talk: Conversation, problem: Problem) -> Text {
+  replies = problem.route.filter_map(state => {
+    if talk.lines[try state.row].content is :reply(reply) { "\"{reply.text}\"" } else { none }
+  })
+
+  if replies.is_empty() { return "It takes no choices to get there." }
+
+  "{if problem.kind is :unreachable(_) { "To get near" } else { "Choose" }}: {replies.join(" → ")}"
+}
