@@ -4,7 +4,7 @@ import ./findings { Identity }
 import ./form { Form }
 import ./line { Content, Jump, Line }
 import ./playtest { Playtest }
-import ./problems { Report }
+import ./problems { Problem, Report }
 
 // A version of the conversation, and the row that was selected in it.
 type Version { talk: Frozen<Conversation>, cursor: Size }
@@ -16,7 +16,15 @@ pub type Mode =
   // The user is choosing the speech that a jump will go to.
   | aiming(Destination)
   | typing(Draft)
-  | playing(Playtest, selected_choice: Size)
+  | playing(Performance)
+
+// A playtest, with the problem that it's meant to show and the position of the selected reply.
+pub data Performance { play: Playtest, problem: Problem?, selected: Size = 0 }
+
+// Selects the reply that the route takes, or else the first.
+pub fn Performance.reset_selection(edit self) {
+  @selected = if @play.suggestion() is some(row) { @play.choices().find(row) else 0 } else { 0 }
+}
 
 // Where a line that's being written will go. The first line of all has no place.
 pub type Destination = new(Place?) | existing(Size)
@@ -192,12 +200,23 @@ pub fn App.delete(edit self) {
   })
 }
 
-pub fn App.start_playing(edit self) { @mode = :playing(Playtest.new(@talk.value), 0) }
+pub fn App.start_playing(edit self) {
+  @mode = :playing(Performance { play: Playtest.new(@talk.value), problem: none })
+}
 
-// Goes back to the outline, at the last line that was said.
+pub fn App.play_problem(edit self) {
+  report = @report() else return
+  problem = report.problems[@problem]
+  var performance = Performance { play: Playtest.new(@talk.value, problem.route), problem }
+  performance.reset_selection()
+  @mode = :playing(performance)
+}
+
+// Goes back to the outline, at the problem if the player got to it, or else at the last line said.
 pub fn App.stop_playing(edit self) {
-  if @mode is :playing(play, _) and play.current().row is some(row) { @select(row) }
-  @mode = :browsing
+  :playing(Performance { play, problem, .. }) = replace(edit @mode, :browsing) else return
+  row = if play.arrival() is not none { problem?.row } else { play.current().row }
+  @select(row else @cursor)
 }
 
 // Takes the report on the current conversation, or none if there won't be one.

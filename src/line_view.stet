@@ -1,4 +1,5 @@
 // How a line looks, on any screen.
+import extra/term_ui as ui
 import extra/tui { Run, Style }
 import ./conversation { Conversation }
 import ./line { Line }
@@ -6,8 +7,10 @@ import ./wording
 
 pub const muted = Style { dim: true }
 
-// The columns that any line's number fits in, with its #.
-pub fn id_width(talk: Conversation) -> Size { max("#{talk.next_id}".size, 3) }
+// Draws a line's number, in a column that's wide enough for any of them.
+pub fn number(talk: Conversation, line: Line) {
+  ui.label("#{line.id}".pad_start(max("#{talk.next_id}".size, 3)), style: muted)
+}
 
 pub fn runs(talk: Conversation, line: Line) -> List<Run> {
   words: List<Run> = match line.content {

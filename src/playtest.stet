@@ -10,11 +10,13 @@ pub type Playtest {
   pub readonly history: List<State>,
   // The size that the history had at each choice.
   choice_points: List<Size> = [],
+  // The route to a problem, if the playtest is for one.
+  route: List<State>,
 }
 
-pub fn Playtest.new(talk: Conversation) -> Playtest {
+pub fn Playtest.new(talk: Conversation, route: [State] = []) -> Playtest {
   game = Game.of(talk)
-  var play = Playtest { history: [game.start()], game: Frozen.of(game) }
+  var play = Playtest { history: [game.start()], game: Frozen.of(game), route }
   play.listen()
   play
 }
@@ -46,6 +48,27 @@ pub fn Playtest.choose(edit self, row: Size) {
   @choice_points.push(@history.size)
   @history.push(@game.say(@current(), row))
   @listen()
+}
+
+// Whether the player has kept to the route, as far as they or it have gone.
+pub fn Playtest.is_on_route(self) -> Bool {
+  steps = min(@history.size, @route.size)
+  steps > 0 and @history[..steps].map(state => state.row) == @route[..steps].map(state => state.row)
+}
+
+// The row of the reply that the route takes next.
+pub fn Playtest.suggestion(self) -> Size? {
+  if @is_on_route() { @route.get(@history.size)?.row } else { none }
+}
+
+// Where the route ended in the history, once the player has followed all of it.
+pub fn Playtest.arrival(self) -> Size? {
+  if @is_on_route() and @history.size >= @route.size { @route.size - 1 } else { none }
+}
+
+pub fn Playtest.finish_route(edit self) {
+  if not @is_on_route() { return }
+  while @route.get(@history.size)?.row is some(row) { @choose(row) }
 }
 
 pub fn Playtest.take_back(edit self) {

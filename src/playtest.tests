@@ -1,4 +1,5 @@
-import ./outlines { outline, tavern }
+import ./outlines { Sketch, outline, sketched, tavern }
+import ./problems
 
 fn Playtest.rows(self) -> List<Size> { @history.filter_map(state => state.row) }
 
@@ -24,4 +25,14 @@ test "play stops at a dead end, and at speeches that go round for ever" {
   expect Playtest.new(outline("A: Well?\n  > Yes. | requires x")).status() == :dead_end
   expect Playtest.new(outline("A: Well?\n  -> 1")).status() == :circling
   expect Playtest.new(outline("")).status() == :ended
+}
+
+test "every problem's route can be played" (sketches: List<Sketch>) {
+  talk = sketched(sketches)
+  for problem in problems.check(talk, 1000).problems {
+    var play = Playtest.new(talk, problem.route)
+    play.finish_route()
+    expect play.arrival() is some(step) and play.history[..step + 1] == problem.route
+    if problem.kind is :dead_end { expect play.status() == :dead_end }
+  }
 }

@@ -14,7 +14,7 @@ pub fn show(edit app: App) {
     false
   })
 
-  if app.mode is not :playing(_, _) {
+  if app.mode is not :playing(_) {
     outline(edit app)
     problems_view.show(edit app)
     status_line(app)
@@ -25,7 +25,7 @@ pub fn show(edit app: App) {
     :carrying(row) => carrying_keys(edit app, row)
     :aiming(destination) => aiming_keys(edit app, destination)
     :typing(_) => form_view.show(edit app)
-    :playing(_, _) => play_view.show(edit app)
+    :playing(_) => play_view.show(edit app)
   }
 
   ui.key_help()
@@ -48,8 +48,9 @@ fn browsing_keys(edit app: App) {
   if ui.is_pressed(:char('R')) { app.start_line(:after, is_reply: true) }
   if app.selected() is not none { line_keys(edit app) }
   if ui.is_pressed(:char('p'), help: "play") { app.start_playing() }
-  if app.problem_count() > 0 and ui.is_pressed(:char('n'), help: "next problem") {
-    app.next_problem()
+  if app.problem_count() > 0 {
+    if ui.is_pressed(:char('n'), help: "next problem") { app.next_problem() }
+    if ui.is_pressed(:enter, help: "play it") { app.play_problem() }
   }
 
   if ui.is_pressed(:char('u'), help: "undo") { app.undo() }

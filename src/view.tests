@@ -172,3 +172,27 @@ test "no line is called unreachable during an exploration, or after one that was
   screen = editor.press("")
   expect screen.contains("Stopped after") and not screen.contains("Unreachable")
 }
+
+const angry_loop = """
+  A: Well?
+    > Leave. | requires !angry
+    > Insult. | sets angry
+      -> 1
+  """
+
+test "Enter alone plays the route to a problem" {
+  var editor = editor_of(outlines.outline(angry_loop))
+  editor.press("")
+  expect editor.press("\r").contains("★ 2 > Insult.")
+  expect editor.press("\r").contains("▸ Endless loop. From #1")
+  editor.press(escape)
+  expect editor.app.cursor == 0
+}
+
+test "a route can be left, rejoined and skipped along" {
+  var editor = editor_of(outlines.outline(angry_loop))
+  editor.press("")
+  expect editor.press("\r1").contains("You've left the route")
+  expect editor.press("\x7f").contains("★ 2")
+  expect editor.press("f").contains("▸ Endless loop.")
+}
