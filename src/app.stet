@@ -17,6 +17,8 @@ pub type Mode =
   | aiming(Destination)
   | typing(Draft)
   | playing(Performance)
+  // The user has asked to quit with changes that aren't saved.
+  | leaving
 
 // A playtest, with the problem that it's meant to show and the position of the selected reply.
 pub data Performance { play: Playtest, problem: Problem?, selected: Size = 0 }
@@ -37,6 +39,8 @@ pub type Analysis = exploring | done(Frozen<Report>) | failed
 
 pub type App {
   pub readonly talk: Frozen<Conversation>,
+  // What was last loaded or saved.
+  pub saved: Frozen<Conversation>,
   // The selected row, or 0 if there are no lines.
   pub readonly cursor: Size = 0,
   pub mode: Mode = :browsing,
@@ -52,7 +56,12 @@ pub type App {
   undone: List<Version> = [],
 }
 
-pub fn App.new(take talk: Conversation) -> App { App { talk: Frozen.of(talk) } }
+pub fn App.new(take talk: Conversation) -> App {
+  loaded = Frozen.of(talk)
+  App { talk: loaded, saved: loaded }
+}
+
+pub fn App.has_unsaved_changes(self) -> Bool { @talk != @saved }
 
 pub fn App.selected(self) -> read Line? { @talk.lines.get(@cursor) }
 
@@ -82,6 +91,7 @@ fn explain(refusal: Refusal) -> Text {
     :inside_jump => "Nothing can be nested in a jump."
     :not_a_speech => "A jump has to go to a speech."
     :jumped_to(jump) => "The jump #{jump} goes there. Change it or delete it first."
+    :out_of_ids => "The file's next_id is too large to number another line."
   }
 }
 

@@ -25,7 +25,7 @@ pub data Place { side: Side, row: Size }
 pub type Side = before | after | inside
 
 // Why an edit can't be made.
-pub type Refusal = inside_itself | inside_jump | not_a_speech | jumped_to(by: Id)
+pub type Refusal = inside_itself | inside_jump | not_a_speech | jumped_to(by: Id) | out_of_ids
 
 pub fn Conversation.new() -> Conversation { Conversation {} }
 
@@ -149,7 +149,7 @@ pub fn Conversation.add(edit self, place: Place?, take content: Content) -> Size
   @check_target(content)
   (row, depth): (Size, Size) = if place is some(given) { @gap_at(given) } else { (0, 0) }
   id = @next_id
-  @next_id += 1
+  @next_id = id.checked_add(1) else fail Refusal.out_of_ids
   @lines.insert(row, Line { id, depth, content: Frozen.of(content) })
   row
 }

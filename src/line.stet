@@ -1,4 +1,5 @@
 // What one row of the outline holds: a speech, a reply or a jump.
+import json { Json }
 import unicode
 
 // A line keeps its number for life, wherever it's moved.
@@ -41,6 +42,9 @@ pub type Content = speech(Speech) | reply(Reply) | jump(Jump)
 
 // The content is shared, so that the versions kept for undo don't each hold all of the text.
 pub data Line { id: Id, depth: Size, content: Frozen<Content> }
+
+pub Line is Json
+pub Content is Json { tag = :member("type") }
 
 pub fn Line.is_speech(self) -> Bool { @content is :speech(_) }
 pub fn Line.is_reply(self) -> Bool { @content is :reply(_) }

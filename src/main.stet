@@ -1,6 +1,6 @@
-// parley
+// parley FOLDER
 //
-// Edits a branching conversation on the terminal.
+// Edits a branching conversation on the terminal, and keeps it in FOLDER.
 import cli
 import io
 import screen_io { ScreenIo }
@@ -9,56 +9,102 @@ import terminal
 import extra/term_ui as ui
 import ./app { App }
 import ./checker { Slots, Tray }
-import ./conversation { Conversation }
+import ./storage
 import ./view
 
-// Edits a branching conversation.
+// Edits the branching conversation in FOLDER, which is made if it's missing.
 data Options {
+  folder: cli.File,
   limit: Size = 1_000_000,  // stop exploring after this many combinations of line and flags
 }
 
-Options is cli.Cli { limit as "--limit N" }
+Options is cli.Cli { folder as "FOLDER", limit as "--limit N" }
 
 // How long the program has to finish after a signal such as SIGTERM.
 const time_to_stop = 5s
 
+fn save(folder: Path, edit app: App) -> Bool {
+  kept = storage.save(folder, app.talk.value, app.saved.value) catch e {
+    app.notice = "Not saved: {e}"
+    return false
+  }
+
+  app.saved = app.talk
+  app.notice = "Saved."
+  if kept is some(name) {
+    app.notice.add(" The file had been changed, and that version is in {name}.")
+  }
+
+  true
+}
+
 // Runs the view until it ends, with the exploration beside it.
-fn edit_and_explore(edit app: App, max_states: Size) -> ui.Ending {
+fn edit_and_explore(edit app: App, folder: Path, max_states: Size) -> ui.Ending {
   changed = tasks.Notify.new()
+  options = ui.Options { redraw_on: changed, uses_alt: false }
   with Tray = Slots.new(changed) {
     tasks.cancel_when(
-      () => ui.run(
-        edit app,
-        ui.Options { redraw_on: changed, uses_alt: false },
-        (edit draft, edit provider) => {
-          checker.exchange(edit draft)
-          with ui.View = edit provider { view.show(edit draft) }
-        },
-      ),
+      () => ui.run(edit app, options, (edit draft, edit provider) => with ui.View = edit provider {
+        checker.exchange(edit draft)
+        view.show(edit draft, (edit current) => save(folder, edit current))
+      }),
       () => checker.work(changed, max_states),
     )
   }
 }
 
-// Takes over the terminal, runs the view until it ends, and then puts the terminal back.
-fn run_on_screen(edit app: App, max_states: Size) -> ui.Ending {
+// Keeps the changes that the user had no chance to save, and says where.
+fn rescue(folder: Path, app: App) -> LogLine {
+  name = storage.rescue(folder, app.talk.value) catch e { return "your changes are lost: {e}" }
+  "your unsaved changes are in {name}. To go on with them, rename it to conversation.json"
+}
+
+// Takes over the terminal, runs the editor until it ends, and then puts the terminal back.
+fn run_on_screen(edit app: App, folder: Path, max_states: Size) -> ui.Ending {
+  var farewell: LogLine? = none
   (ending, received) = terminal.full_screen(time_to_stop, screen => with ScreenIo = screen.io() {
-    edit_and_explore(edit app, max_states)
+    how = edit_and_explore(edit app, folder, max_states)
+
+    // This is done here, so that it happens even if the terminal has gone and can't be put back.
+    if how is :interrupted and app.has_unsaved_changes() {
+      farewell = as_cleanup(() => rescue(folder, app))
+    }
+
+    how
   })
+
+  if farewell is some(message) { Log.line("parley: {message}") }
 
   // If a signal stopped the program, it exits by that signal once main has returned.
   if received is some(signal) { Signals.exit_with_signal(signal) }
   ending
 }
 
+fn lock(folder: Path) -> io.Lock {
+  io.make_folders(folder)
+  io.lock("{folder}/", wait: 0s)
+}
+
 fn main() -> u8 {
   options = cli.read<Options>("parley") catch e { return cli.report(e) }
-  var app = App.new(Conversation.new())
-  ending = run_on_screen(edit app, options.limit) catch e {
+  folder = options.folder.path()
+  _lock = lock(folder) catch e {
+    if e.reason is :busy {
+      return io.report(1, "parley: another editor has that folder open")
+    }
+
+    return io.report(1, "parley: can't open the folder: {e}")
+  }
+
+  talk = storage.load(folder) catch e {
+    return io.report(1, "parley: can't read conversation.json: {e}")
+  }
+
+  var app = App.new(talk)
+  ending = run_on_screen(edit app, folder, options.limit) catch e {
     return io.report(1, "parley: can't use the terminal: {e}")
   }
 
-  // Save the user's work however it ended, but act on what they chose only after a quit.
   match ending {
     :quit => 0
     :interrupted => 130  // as a shell reports Ctrl-C

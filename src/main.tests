@@ -1,44 +1,89 @@
-// These tests run the real main on a fake terminal. Time is simulated, so waiting takes no time.
-import sockets { FakeSignals }
-import system { FakeEnv, FakeLog, FakeStdin, FakeStdout }
-import unix { FakeTerminal }
+// These tests run the real main on a simulated machine, where waiting takes no time.
+import unix
+import extra/tui
+import server/scenarios { HostProcess, becomes_true, main_host, read_file, start_command }
 
-with Env = FakeEnv.new(),
-  Log = FakeLog.new(),
-  Signals = FakeSignals.new(),
-  Stdin = FakeStdin { input: [], stays_open: true },
-  Stdout, Console = FakeStdout.new(),
-  Terminal = FakeTerminal.new()
-
-test "q quits, and the terminal is put back" {
-  // If the q were lost, the program would rightly keep running.
-  run_as_written()
-  Stdin.after(2s, "q")
-  expect main() == 0 and Terminal.mode is :normal
-  expect Stdout.out.contains("Outline")
+fn screen(editor: HostProcess) -> Text {
+  var pane = tui.Pane.new(80, 24, 0)
+  _ = pane.push(editor.terminal_output().bytes)
+  pane.frame(0).text()
 }
 
-test "Ctrl-C isn't a success" {
-  run_as_written()
-  Stdin.after(1s, "\x03")
-  expect main() == 130
+// Types the keys, and waits for the screen to show the text.
+fn press(editor: HostProcess, keys: Str, expected: Str) {
+  editor.type_text(keys)
+  expect becomes_true(5s, () => screen(editor).contains(expected))
 }
 
-test "the terminal is put back after SIGTERM" {
-  run_as_written()  // If the signal were lost, the program would rightly keep running.
-  Signals.after(1s, :term)
-  _ = main()
-  expect Terminal.mode is :normal and Signals.exit_signal == :term
+fn open() -> HostProcess {
+  editor = start_command("inn", has_terminal: true)
+  press(editor, "", "Outline")
+  editor
 }
 
-test "it says so if there's no terminal" {
-  Terminal.attached = false
-  expect main() == 1 and Log.lines.any(line => line.contains("can't use the terminal"))
+fn exit_after(editor: HostProcess, keys: Str) -> Int? {
+  editor.type_text(keys)
+  editor.wait_for_exit(10s)
 }
 
-test "the exploration catches up with a burst of edits" {
-  run_as_written()
-  Stdin.after(1s, "sAnn\tOne.\rSTwo.\rSThree.\r")
-  Stdin.after(2s, "\x03")
-  expect main() == 130 and Stdout.out.contains("Problems: 2")
+fn has_file_with(path: Str, text: Str) -> Bool {
+  read_file(path) is some(held) and held.contains(text)
+}
+
+test "what's saved is there the next time, and what's discarded isn't" with scenarios {
+  scenarios.run(main, autostart: false, () => {
+    expect exit_after(open(), "sAnn\tHello.\rqy") == 0
+    expect exit_after(open(), "e Oops.\rqn") == 0
+    press(open(), "", "#1 Ann: Hello.  ")
+    expect read_file("inn/unsaved-1.json") is none
+  })
+}
+
+test "the exploration catches up with a burst of edits" with scenarios {
+  scenarios.run(main, autostart: false, () => {
+    press(open(), "sAnn\tOne.\rSTwo.\rSThree.\r", "Problems: 2")
+  })
+}
+
+test "unsaved work outlives Ctrl-C and signals" with scenarios {
+  signal: unix.SignalKind? = each(none, :term, :hup)
+  scenarios.run(main, autostart: false, () => {
+    editor = open()
+    press(editor, "sAnn\tHello.\r", "Outline (not saved)")
+    if signal is some(kind) { editor.signal(kind) } else { editor.type_text("\x03") }
+    expect editor.wait_for_exit(10s) is some(code) and code != 0
+    expect has_file_with("inn/unsaved-1.json", "Hello.")
+      and read_file("inn/conversation.json") is none
+  })
+}
+
+test "a second editor is kept out of the folder" with scenarios {
+  scenarios.run(main, autostart: false, () => {
+    first = open()
+    second = start_command("inn", has_terminal: true)
+    expect second.wait_for_exit(10s) == 1 and exit_after(first, "q") == 0
+  })
+}
+
+test "a file that isn't a conversation is left alone" with scenarios {
+  scenarios.run(main, autostart: false, files: [("inn/conversation.json", "shopping list")], () => {
+    expect start_command("inn", has_terminal: true).wait_for_exit(10s) == 1
+    expect read_file("inn/conversation.json") == "shopping list"
+  })
+}
+
+test "if a save fails, the editor says so and stays open" with scenarios {
+  scenarios.run(main, autostart: false, () => {
+    editor = open()
+    main_host().edit_disk(disk => disk.free_bytes = 0)
+    press(editor, "sAnn\tHello.\rqy", "Not saved:")
+    expect editor.exit_code() is none
+  })
+}
+
+test "it says so if there's no terminal" with scenarios {
+  scenarios.run(main, autostart: false, () => {
+    editor = start_command("inn")
+    expect editor.wait_for_exit(10s) == 1 and editor.stderr().contains("can't use the terminal")
+  })
 }

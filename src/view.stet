@@ -7,8 +7,9 @@ import ./line_view { muted }
 import ./play_view
 import ./problems_view
 
-// This runs again after every key, so the state is only changed inside a handler.
-pub fn show(edit app: App) {
+// This runs again after every key, so the state is only changed inside a handler. `save` leaves a
+// notice, and returns whether everything was written.
+pub fn show(edit app: App, save: fn(edit App) -> Bool) {
   ui.intercept_keys(_ => {
     app.notice.clear()
     false
@@ -21,18 +22,19 @@ pub fn show(edit app: App) {
   }
 
   match app.mode {
-    :browsing => browsing_keys(edit app)
+    :browsing => browsing_keys(edit app, save)
     :carrying(row) => carrying_keys(edit app, row)
     :aiming(destination) => aiming_keys(edit app, destination)
     :typing(_) => form_view.show(edit app)
     :playing(_) => play_view.show(edit app)
+    :leaving => leaving_dialog(edit app, save)
   }
 
   ui.key_help()
 }
 
 fn status_line(app: App) {
-  if not app.notice.is_empty() { return ui.label(app.notice, style: Style { color: :yellow }) }
+  if not app.notice.is_empty() { return ui.text(app.notice, style: Style { color: :yellow }) }
 
   ui.label(match app.mode {
     :carrying(row) => "Moving #{app.talk.lines[row].id}. Select a line to put it by."
@@ -41,7 +43,7 @@ fn status_line(app: App) {
   })
 }
 
-fn browsing_keys(edit app: App) {
+fn browsing_keys(edit app: App, save: fn(edit App) -> Bool) {
   if ui.is_pressed(:char('s'), help: "speech") { app.start_line(:inside, is_reply: false) }
   if ui.is_pressed(:char('r'), help: "reply") { app.start_line(:inside, is_reply: true) }
   if ui.is_pressed(:char('S')) { app.start_line(:after, is_reply: false) }
@@ -55,7 +57,25 @@ fn browsing_keys(edit app: App) {
 
   if ui.is_pressed(:char('u'), help: "undo") { app.undo() }
   if ui.is_pressed(:char('U')) { app.redo() }
-  if ui.is_pressed(:char('q'), help: "quit") { ui.quit() }
+  if ui.is_pressed(:char('w'), help: "save") or ui.is_pressed(:char('s'), mods: :ctrl) {
+    _ = save(edit app)
+  }
+
+  if ui.is_pressed(:char('q'), help: "quit") {
+    if app.has_unsaved_changes() { app.mode = :leaving } else { ui.quit() }
+  }
+}
+
+fn leaving_dialog(edit app: App, save: fn(edit App) -> Bool) {
+  ui.dialog("leave", "Save before quitting?", width: :fixed(60), () => {
+    if ui.is_pressed(:char('y'), help: "save and quit") {
+      if save(edit app) { ui.quit() } else { app.mode = :browsing }
+    }
+
+    if ui.is_pressed(:char('n'), help: "discard the changes") { ui.quit() }
+    if ui.is_pressed(:escape, help: "stay") { app.mode = :browsing }
+    ui.key_help()
+  })
 }
 
 // The keys that act on the selected line.
@@ -84,15 +104,19 @@ fn aiming_keys(edit app: App, destination: Destination) {
 }
 
 fn outline(edit app: App) {
-  ui.panel("Outline", height: :fill, () => {
-    if app.talk.lines.is_empty() { return ui.text("Press s to write the first speech.") }
+  ui.panel(
+    if app.has_unsaved_changes() { "Outline (not saved)" } else { "Outline" },
+    height: :fill,
+    () => {
+      if app.talk.lines.is_empty() { return ui.text("Press s to write the first speech.") }
 
-    selected = ui.list("outline", app.talk.lines.size, app.cursor, row => {
-      line = app.talk.lines[row]
-      gutter = Run { text: "{"#{line.id}".pad_start(4)} {"  ".repeat(line.depth)}", style: muted }
-      ui.styled_text([gutter] + line_view.runs(app.talk.value, line), wraps: false)
-    })
+      selected = ui.list("outline", app.talk.lines.size, app.cursor, row => {
+        line = app.talk.lines[row]
+        gutter = Run { text: "{"#{line.id}".pad_start(4)} {"  ".repeat(line.depth)}", style: muted }
+        ui.styled_text([gutter] + line_view.runs(app.talk.value, line), wraps: false)
+      })
 
-    app.select(selected)
-  })
+      app.select(selected)
+    },
+  )
 }

@@ -24,8 +24,15 @@ fn Editor.press(edit self, keys: Str) -> ignorable Text {
   @screen()
 }
 
+fn pretend_to_save(edit app: App) -> Bool {
+  app.saved = app.talk
+  true
+}
+
 fn Editor.screen(edit self) -> Text {
-  @session.render((edit provider) => with ui.View = edit provider { show(edit @app) }).text()
+  @session
+    .render((edit provider) => with ui.View = edit provider { show(edit @app, pretend_to_save) })
+    .text()
 }
 
 test "the outline shows each line, with its number and its tags" {
@@ -195,4 +202,18 @@ test "a route can be left, rejoined and skipped along" {
   expect editor.press("\r1").contains("You've left the route")
   expect editor.press("\x7f").contains("★ 2")
   expect editor.press("f").contains("▸ Endless loop.")
+}
+
+test "q asks first only if there's something to lose" {
+  (keys, quits) = each(
+    ("q", true),
+    ("{down}Jq", false),
+    ("{down}Juq", true),
+    ("{down}Jwq", true),
+    ("{down}Jq{escape}n", false),
+    ("{down}Jqn", true),
+  )
+  var editor = editor_of(tavern())
+  editor.press(keys)
+  expect editor.session.has_quit() == quits
 }

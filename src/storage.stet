@@ -1,0 +1,63 @@
+// Keeps a conversation in its folder.
+import io
+import json { Json }
+import ./conversation { Conversation }
+import ./line { Id, Line }
+
+const file_name = "conversation.json"
+
+data Saved { next_id: Id, lines: List<Line> }
+Saved is Json { is_saved = true }
+
+// Each line has a row of its own in the file, which keeps a diff readable.
+fn encode(talk: Conversation) -> Text {
+  rows = talk.lines.map(each => "\n  {json.encode(each)}")
+  "\{\"next_id\":{talk.next_id},\"lines\":[{rows.join(",")}\n]}\n"
+}
+
+// It's strict, since a misspelled field would otherwise be ignored, and lost at the next save.
+fn decode(bytes: [u8]) -> Conversation {
+  saved = json.decode_strict<Saved>(bytes)
+  Conversation.of(saved.lines, saved.next_id)
+}
+
+fn read_file(folder: Path) -> List<u8>? {
+  io.read("{folder}/{file_name}") catch io.Error { reason: :missing, .. } { none }
+}
+
+// A folder that has no conversation yet gives an empty one.
+pub fn load(folder: Path) -> Conversation {
+  decode(read_file(folder) else return Conversation.new())
+}
+
+// `expected` is what was last loaded or saved. If someone has changed the file since, their version
+// is kept too, and this returns its name.
+pub fn save(folder: Path, talk: Conversation, expected: Conversation) -> Text? {
+  var kept: Text? = none
+  if read_file(folder) is some(bytes) and not holds(bytes, expected) and not holds(bytes, talk) {
+    kept = save_aside(folder, "replaced", bytes)
+  }
+
+  io.save("{folder}/{file_name}", encode(talk))
+  kept
+}
+
+fn holds(bytes: [u8], talk: Conversation) -> Bool {
+  (decode(bytes) == talk) catch _ { false }
+}
+
+// Keeps work that the user neither saved nor gave up, and returns the file's name.
+pub fn rescue(folder: Path, talk: Conversation) -> Text {
+  save_aside(folder, "unsaved", encode(talk))
+}
+
+// Saves under the first numbered name that's free, and returns it.
+fn save_aside(folder: Path, prefix: Str, bytes: [u8]) -> Text {
+  var number = 0
+  loop {
+    number += 1
+    name = "{prefix}-{number}.json"
+    io.save_new("{folder}/{name}", bytes) catch io.Error { reason: :exists, .. } { continue }
+    return name
+  }
+}

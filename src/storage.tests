@@ -1,0 +1,44 @@
+import system { FakeDisk }
+import ./outlines { Sketch, outline, sketched, tavern }
+
+with Fs, Disk, FileInfo, FileControl = FakeDisk.new()
+
+test "the file has a row for each line" {
+  expect encode(outline("A: Hi. | reveals x\n  > Yo. | sets !a\n    -> 1")).lines() == [
+    `{"next_id":4,"lines":[`,
+    `  {"id":1,"depth":0,"content":{"type":"speech","speaker":"A","text":"Hi.","reveals":["x"],"mentions":[]}},`,
+    `  {"id":2,"depth":1,"content":{"type":"reply","text":"Yo.","requires":{},"sets":{"a":false},"reveals":[],"mentions":[]}},`,
+    `  {"id":3,"depth":2,"content":{"type":"jump","target":1}}`,
+    `]}`,
+  ]
+}
+
+test "what's saved reads back the same" (sketches: List<Sketch>, extra: line.Reply) {
+  var talk = sketched(sketches)
+  _ = talk.add(none, :reply(extra))
+  expect decode(encode(talk)) == talk
+}
+
+test "a damaged file is refused" {
+  (from, to) = each(
+    (`"target":1`, `"target":2`),
+    (`"requires"`, `"requries"`),
+    (`"Marta"`, `""`),
+    (`"paid"`, `"a,b"`),
+    (`"depth":1`, `"depth":-1`),
+    ("\n]}", ""),
+  )
+  expect decode(encode(tavern()).replace(from, to)) fails _
+}
+
+test "a version that someone else saved meanwhile is kept" {
+  io.make_folders("inn")
+  expect save("inn", tavern(), Conversation.new()) is none
+  expect save("inn", outline("A: Mine."), tavern()) is none
+  for number in 1..=2 {
+    io.save("inn/conversation.json", "theirs {number}")
+    expect save("inn", tavern(), outline("A: Mine.")) == "replaced-{number}.json"
+  }
+
+  expect io.read_text("inn/replaced-1.json") == "theirs 1" and load("inn") == tavern()
+}
