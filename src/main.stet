@@ -23,6 +23,7 @@ Options is cli.Cli { folder as "FOLDER", limit as "--limit N" }
 // How long the program has to finish after a signal such as SIGTERM.
 const time_to_stop = 5s
 
+// Returns false if the user has to read the notice before quitting.
 fn save(folder: Path, edit app: App) -> Bool {
   kept = storage.save(folder, app.talk.value, app.saved.value) catch e {
     app.notice = "Not saved: {e}"
@@ -30,12 +31,19 @@ fn save(folder: Path, edit app: App) -> Bool {
   }
 
   app.saved = app.talk
-  app.notice = "Saved."
-  if kept is some(name) {
-    app.notice.add(" The file had been changed, and that version is in {name}.")
+  aside = if kept is some(name) {
+    " Changes made outside the editor are kept in {name}."
+  } else {
+    ""
   }
 
-  true
+  count = storage.save_scripts(folder, app.talk.value) catch e {
+    app.notice = "Saved the conversation, but not its scripts: {e}.{aside}"
+    return false
+  }
+
+  app.notice = "Saved the conversation and {count.with_noun("script", "scripts")}.{aside}"
+  kept is none
 }
 
 // Runs the view until it ends, with the exploration beside it.

@@ -35,6 +35,7 @@ test "what's saved is there the next time, and what's discarded isn't" with scen
     expect exit_after(open(), "sAnn\tHello.\rqy") == 0
     expect exit_after(open(), "e Oops.\rqn") == 0
     press(open(), "", "#1 Ann: Hello.  ")
+    expect has_file_with("inn/scripts/ann.txt", "#1 Hello.\n")
     expect read_file("inn/unsaved-1.json") is none
   })
 }
@@ -85,5 +86,22 @@ test "it says so if there's no terminal" with scenarios {
   scenarios.run(main, autostart: false, () => {
     editor = start_command("inn")
     expect editor.wait_for_exit(10s) == 1 and editor.stderr().contains("can't use the terminal")
+  })
+}
+
+test "a crash or a failing disk during a save leaves the old version or the new" with scenarios {
+  scenarios.run(main, autostart: false, () => {
+    expect exit_after(open(), "sAnn\tOld.\rqy") == 0
+    editor = open()
+    press(editor, "e New.\r", "Old. New.")
+    simulate(() => {
+      editor.type_text("qy")
+      _ = editor.wait_for_exit(10s)
+    })
+
+    was_saved = editor.exit_code() == 0
+    editor.signal(:kill)
+    _ = editor.wait_for_exit(10s)
+    press(open(), "", if was_saved { "Ann: Old. New." } else { "Ann: Old." })
   })
 }

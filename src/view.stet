@@ -8,7 +8,7 @@ import ./play_view
 import ./problems_view
 
 // This runs again after every key, so the state is only changed inside a handler. `save` leaves a
-// notice, and returns whether everything was written.
+// notice, and returns false if the user has to read it.
 pub fn show(edit app: App, save: fn(edit App) -> Bool) {
   ui.intercept_keys(_ => {
     app.notice.clear()

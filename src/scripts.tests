@@ -1,0 +1,47 @@
+import ./outlines { Sketch, outline, sketched, tavern }
+
+test "a script has its speaker's lines, with their cues and tags" {
+  scripts = of(tavern())
+  expect scripts.map(script => script.file_name) == ["bard.txt", "marta.txt", "player.txt"]
+  expect scripts[1].text == """
+    Parley script for Marta
+    This file is rewritten at each save.
+
+        after #3 Marta: Old Tam went missing.
+    #1 What will it be?
+
+        after #2 Player: An ale.
+    #3 Old Tam went missing.
+        reveals Tam
+
+        after #5 Player: Any work?
+    #6 Find him.
+
+    """
+}
+
+test "no name leaves the folder, or shares a file with another" {
+  talk = outline("../Old Tam: a\nold tam: b\nOld Tam 2: c\n???: d\n{"é".repeat(300)}: e")
+  expect of(talk).map(script => script.file_name)
+    == ["old-tam.txt", "speaker.txt", "old-tam-2.txt", "old-tam-3.txt", "{"é".repeat(50)}.txt"]
+}
+
+test "every spoken line is in its speaker's script, once" (sketches: List<Sketch>) {
+  talk = sketched(sketches)
+  scripts = of(talk)
+  for each in talk.lines {
+    (speaker, text): (Str, Str) = match each.content {
+      :speech(speech) => (speech.speaker, speech.text)
+      :reply(reply) => ("Player", reply.text)
+      :jump(_) => continue
+    }
+
+    for script in scripts {
+      is_theirs = script.file_name == "{speaker.lower_ascii()}.txt"
+      count = script.text.lines().count(row => row == "#{each.id} {text}")
+      expect count == if is_theirs { 1 } else { 0 }
+    }
+
+    expect scripts.any(script => script.file_name == "{speaker.lower_ascii()}.txt")
+  }
+}
