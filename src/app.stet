@@ -2,7 +2,7 @@
 import ./conversation { Conversation, Place, Refusal, Side }
 import ./findings { Identity }
 import ./form { Form }
-import ./line { Content, Jump, Line }
+import ./line { Content, Id, Jump, Line }
 import ./playtest { Playtest }
 import ./problems { Problem, Report }
 
@@ -52,6 +52,7 @@ pub type App {
   pub readonly problem: Size = 0,
   pub readonly is_new: Frozen<List<Bool>> = Frozen.of([]),
   known_problems: Frozen<Set<Identity>>? = none,
+  folded: Set<Id> = Set(),
   earlier: List<Version> = [],
   undone: List<Version> = [],
 }
@@ -65,7 +66,41 @@ pub fn App.has_unsaved_changes(self) -> Bool { @talk != @saved }
 
 pub fn App.selected(self) -> read Line? { @talk.lines.get(@cursor) }
 
-pub fn App.select(edit self, row: Size) { @cursor = row }
+// Selects a row, and unfolds whatever hides it.
+pub fn App.select(edit self, row: Size) {
+  @cursor = row
+  var inner = row
+  while @talk.parent(inner) is some(outer) {
+    @folded.swap_remove(@talk.lines[outer].id)
+    inner = outer
+  }
+}
+
+fn App.has_nested_lines(self, row: Size) -> Bool {
+  @talk.lines.get(row + 1) is some(next) and next.depth > @talk.lines[row].depth
+}
+
+pub fn App.is_folded(self, row: Size) -> Bool {
+  @folded.has(@talk.lines[row].id) and @has_nested_lines(row)
+}
+
+pub fn App.visible_rows(self) -> List<Size> {
+  var rows = List<Size>(), row = 0
+  while row < @talk.lines.size {
+    rows.push(row)
+    row = if @is_folded(row) { @talk.branch_end(row) } else { row + 1 }
+  }
+
+  rows
+}
+
+// Folds the selected branch. If there's nothing to fold, it selects the parent.
+pub fn App.fold(edit self) {
+  if @has_nested_lines(@cursor) and @folded.add(@talk.lines[@cursor].id) { return }
+  @select(@talk.parent(@cursor) else return)
+}
+
+pub fn App.unfold(edit self) { @folded.swap_remove(@talk.lines[@cursor].id) }
 
 // Every edit goes through here. `change` returns the row to select, and `done` is the notice to
 // show if it isn't refused.
@@ -204,9 +239,10 @@ pub fn App.follow_jump(edit self) {
 pub fn App.delete(edit self) {
   row = @cursor
   count = @talk.branch_end(row) - row
+  above = @talk.previous_sibling(row) else @talk.parent(row) else 0
   @apply(done: "Deleted {count.with_noun("line", "lines")}. Press u to undo.", (edit talk) => {
     talk.remove(row)
-    max(row - 1, 0)
+    above
   })
 }
 

@@ -1,9 +1,9 @@
 // What the screen shows, and what each key does.
 import extra/term_ui as ui
-import extra/tui { Run, Style }
+import extra/tui { Style }
 import ./app { App, Destination }
 import ./form_view
-import ./line_view { muted }
+import ./outline_view
 import ./play_view
 import ./problems_view
 
@@ -16,7 +16,7 @@ pub fn show(edit app: App, save: fn(edit App) -> Bool) {
   })
 
   if app.mode is not :playing(_) {
-    outline(edit app)
+    outline_view.show(edit app)
     problems_view.show(edit app)
     status_line(app)
   }
@@ -101,22 +101,4 @@ fn carrying_keys(edit app: App, row: Size) {
 fn aiming_keys(edit app: App, destination: Destination) {
   if ui.is_pressed(:enter, help: "jump here") { app.aim(destination) }
   if ui.is_pressed(:escape, help: "cancel") { app.mode = :browsing }
-}
-
-fn outline(edit app: App) {
-  ui.panel(
-    if app.has_unsaved_changes() { "Outline (not saved)" } else { "Outline" },
-    height: :fill,
-    () => {
-      if app.talk.lines.is_empty() { return ui.text("Press s to write the first speech.") }
-
-      selected = ui.list("outline", app.talk.lines.size, app.cursor, row => {
-        line = app.talk.lines[row]
-        gutter = Run { text: "{"#{line.id}".pad_start(4)} {"  ".repeat(line.depth)}", style: muted }
-        ui.styled_text([gutter] + line_view.runs(app.talk.value, line), wraps: false)
-      })
-
-      app.select(selected)
-    },
-  )
 }

@@ -1,10 +1,12 @@
 // A Session runs the view with no terminal.
 import ./conversation { Conversation }
-import ./outlines { shape, tavern }
+import ./outlines { Sketch, shape, sketched, tavern }
 import ./problems
 
 const up = "\x1b[A"
 const down = "\x1b[B"
+const left = "\x1b[D"
+const right = "\x1b[C"
 const escape = "\x1b"
 
 type Editor { app: App, session: ui.Session, max_states: Size = 1000 }
@@ -39,8 +41,8 @@ test "the outline shows each line, with its number and its tags" {
   var editor = editor_of(tavern())
   screen = editor.press("")
   expect screen.contains("#1 Marta: What will it be?")
-  expect screen.contains("#2   > An ale. [requires !paid] [sets paid]")
-  expect screen.contains("#4       → #1 Marta: What will it be?")
+  expect screen.contains("#2 · > An ale. [requires !paid] [sets paid]")
+  expect screen.contains("#4 · · · → #1 Marta: What will it be?")
 }
 
 test "the arrows move the selection" {
@@ -216,4 +218,45 @@ test "q asks first only if there's something to lose" {
   var editor = editor_of(tavern())
   editor.press(keys)
   expect editor.session.has_quit() == quits
+}
+
+test "a folded branch is skipped, and opens when a line in it is wanted" {
+  var editor = editor_of(tavern())
+  expect editor.press("{down}{left}").contains("⋯ 2 more")
+  editor.press(down)
+  expect editor.app.cursor == 4
+  expect not editor.press("{left}{left}{left}").contains("Goodbye")
+  expect editor.press(right).contains("Goodbye")
+  expect editor.press("p1{escape}p111{escape}").contains("To the mill.")
+}
+
+test "problems are marked in the margin" {
+  var editor = editor_of(outlines.outline("A: One. | mentions x\nA: Two.\n  A: Three."))
+  screen = editor.press("")
+  expect screen.contains("!  #1") and screen.contains("×  #2") and screen.contains("×  #3")
+}
+
+test "a deep line and a long one can both be read" {
+  written = List.filled_by(100, depth => "{"  ".repeat(depth)}A: Deep {depth}.").join("\n")
+  var editor = editor_of(outlines.outline("{written}{" and on".repeat(30)} FIN"))
+  screen = editor.press("\x1b[F")
+  expect screen.contains("Deep 99.") and screen.contains("FIN")
+}
+
+test "no keys break the outline or the screen" (
+  sketches: List<Sketch>,
+  picks: List<u8>,
+  size: (u8, u8),
+) {
+  var editor = editor_of(sketched(sketches.first_items(12)))
+  editor.session.resize((Int(size.0), Int(size.1)))
+  editor.press("")
+  for pick in picks.first_items(60) {
+    events = editor.session.active_events()
+    editor.session.send_event(events[pick % events.size])
+    editor.press("")
+    talk = editor.app.talk.value
+    expect Conversation.of(talk.lines, talk.next_id) == talk
+    expect editor.app.cursor < max(talk.lines.size, 1)
+  }
 }
