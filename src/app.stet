@@ -19,6 +19,7 @@ pub type Mode =
   | playing(Performance)
   // The user has asked to quit with changes that aren't saved.
   | leaving
+  | helping
 
 // A playtest, with the problem that it's meant to show and the position of the selected reply.
 pub data Performance { play: Playtest, problem: Problem?, selected: Size = 0 }

@@ -1,5 +1,6 @@
 import system { FakeDisk }
 import ./outlines { Sketch, outline, sketched, tavern }
+import ./problems
 
 with Fs, Disk, FileInfo, FileControl = FakeDisk.new()
 
@@ -49,4 +50,11 @@ test "the script of a speaker who has gone is removed, and other files are left"
   expect save_scripts("inn", tavern()) == 3
   expect save_scripts("inn", outline("Tam: Hello.")) == 1
   expect io.list_names("inn/scripts") == ["casting.txt", "takes.txt", "tam.txt"]
+}
+
+const example: [u8] = embed "../examples/tavern/conversation.json"
+
+test "the example is as the editor would save it, and has no problems" {
+  talk = decode(example)
+  expect encode(talk).bytes == example and problems.check(talk, 1000).problems.is_empty()
 }

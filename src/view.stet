@@ -3,6 +3,7 @@ import extra/term_ui as ui
 import extra/tui { Style }
 import ./app { App, Destination }
 import ./form_view
+import ./help_view
 import ./outline_view
 import ./play_view
 import ./problems_view
@@ -28,6 +29,7 @@ pub fn show(edit app: App, save: fn(edit App) -> Bool) {
     :typing(_) => form_view.show(edit app)
     :playing(_) => play_view.show(edit app)
     :leaving => leaving_dialog(edit app, save)
+    :helping => help_view.show(edit app)
   }
 
   ui.key_help()
@@ -39,6 +41,8 @@ fn status_line(app: App) {
   ui.label(match app.mode {
     :carrying(row) => "Moving #{app.talk.lines[row].id}. Select a line to put it by."
     :aiming(_) => "Select the speech that the jump should go to."
+    :browsing if app.problem_count() > 0 =>
+      "Enter plays the route to the problem. n goes to the next."
     else => ""
   })
 }
@@ -51,16 +55,17 @@ fn browsing_keys(edit app: App, save: fn(edit App) -> Bool) {
   if app.selected() is not none { line_keys(edit app) }
   if ui.is_pressed(:char('p'), help: "play") { app.start_playing() }
   if app.problem_count() > 0 {
-    if ui.is_pressed(:char('n'), help: "next problem") { app.next_problem() }
-    if ui.is_pressed(:enter, help: "play it") { app.play_problem() }
+    if ui.is_pressed(:char('n')) { app.next_problem() }
+    if ui.is_pressed(:enter) { app.play_problem() }
   }
 
-  if ui.is_pressed(:char('u'), help: "undo") { app.undo() }
+  if ui.is_pressed(:char('u')) { app.undo() }
   if ui.is_pressed(:char('U')) { app.redo() }
   if ui.is_pressed(:char('w'), help: "save") or ui.is_pressed(:char('s'), mods: :ctrl) {
     _ = save(edit app)
   }
 
+  if ui.is_pressed(:char('?'), help: "help") { app.mode = :helping }
   if ui.is_pressed(:char('q'), help: "quit") {
     if app.has_unsaved_changes() { app.mode = :leaving } else { ui.quit() }
   }

@@ -260,3 +260,10 @@ test "no keys break the outline or the screen" (
     expect editor.app.cursor < max(talk.lines.size, 1)
   }
 }
+
+test "the help fits on the screen" {
+  var editor = editor_of(tavern())
+  screen = editor.press("?")
+  expect screen.contains("select a line") and screen.contains("close")
+  expect not editor.press(escape).contains("select a line")
+}

@@ -1,0 +1,40 @@
+// The dialog that lists the keys and the rules of play.
+import extra/term_ui as ui
+import extra/tui { Style }
+import ./app { App }
+
+const keys: List<(Text, Text)> = [
+  ("↑ ↓ ← →", "select a line, fold it, unfold it"),
+  ("s r j", "add a speech, a reply or a jump inside the line"),
+  ("S R", "add a speech or a reply after it"),
+  ("e d", "edit the line or aim the jump, delete the branch"),
+  ("g", "go to the jump's target"),
+  ("m", "pick the branch up, to put it anywhere"),
+  ("K J < >", "move the branch up, down, out or in"),
+  ("u U", "undo, redo"),
+  ("n Tab", "go to the next problem, or to the list of them"),
+  ("Enter", "play the route to the problem"),
+  ("p", "play from the start"),
+  ("w q", "save the conversation and its scripts, quit"),
+]
+
+const rules = "After a line, those inside it are read from the top, as far as the first speech or "
+  + "jump. The player picks a reply whose flags are met. If none is, that speech or jump is next. "
+  + "A line with nothing inside it is an ending."
+
+pub fn show(edit app: App) {
+  ui.dialog("help", "Help", width: :fixed(72), () => {
+    for (key, action) in keys {
+      ui.row(() => {
+        ui.label(key, style: Style { bold: true }, width: :fixed(10))
+        ui.label(action)
+      })
+    }
+
+    ui.separator()
+    ui.text(rules)
+    ui.text("In the margin, ! marks a problem and × a line that can't be reached.")
+    if ui.is_pressed(:escape, help: "close") or ui.is_pressed(:char('?')) { app.mode = :browsing }
+    ui.key_help()
+  })
+}
