@@ -97,6 +97,7 @@ fn line_keys(edit app: App) {
 }
 
 fn carrying_keys(edit app: App, row: Size) {
+  ui.autofocus("outline")
   if ui.is_pressed(:char('i'), help: "put inside") { app.put(row, :inside) }
   if ui.is_pressed(:char('b'), help: "before") { app.put(row, :before) }
   if ui.is_pressed(:char('a'), help: "after") { app.put(row, :after) }
@@ -104,6 +105,7 @@ fn carrying_keys(edit app: App, row: Size) {
 }
 
 fn aiming_keys(edit app: App, destination: Destination) {
+  ui.autofocus("outline")
   if ui.is_pressed(:enter, help: "jump here") { app.aim(destination) }
   if ui.is_pressed(:escape, help: "cancel") { app.mode = :browsing }
 }

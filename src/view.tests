@@ -267,3 +267,10 @@ test "the help fits on the screen" {
   expect screen.contains("select a line") and screen.contains("close")
   expect not editor.press(escape).contains("select a line")
 }
+
+test "the arrows choose a place in the outline, even if they were in the list of problems" {
+  var editor = editor_of(outlines.outline("A: One.\nA: Two."))
+  editor.press("")
+  editor.press("\t{each("m", "j")}{down}")
+  expect editor.app.cursor == 1 and editor.session.focused_name() == "outline"
+}
