@@ -262,7 +262,12 @@ pub fn App.play_problem(edit self) {
 // Goes back to the outline, at the problem if the player got to it, or else at the last line said.
 pub fn App.stop_playing(edit self) {
   :playing(Performance { play, problem, .. }) = replace(edit @mode, :browsing) else return
-  row = if play.arrival() is not none { problem?.row } else { play.current().row }
+  row = if problem is some(shown) and play.arrival() is not none {
+    shown.row
+  } else {
+    play.current().row
+  }
+
   @select(row else @cursor)
 }
 

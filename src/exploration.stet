@@ -1,5 +1,5 @@
 // Finds every combination of line and flags that can occur, and the shortest routes to them.
-import ./game { Game, State }
+import ./game { Game, Route, State }
 
 // A state is known by its position in `states`, where the start comes first.
 pub type Exploration {
@@ -29,9 +29,6 @@ pub fn explore(take game: Game, max_states: Size) -> Exploration {
 }
 
 pub fn Exploration.is_complete(self) -> Bool { @successors.size == @states.size }
-
-// The states that a player goes through, from the start.
-pub type Route = List<State>
 
 // Returns a shortest route to a goal state, for each row that has one within reach. A route can end
 // at a barrier, but doesn't go on from one. Both lists have an item for each state.
@@ -71,10 +68,10 @@ fn Exploration.search(self, is_barrier: [Bool]) -> (List<Size>, List<Size?>) {
 }
 
 fn Exploration.trace_back(self, came_from: [Size?], goal: Size) -> Route {
-  var backward: List<State> = [@states[goal]], number = goal
+  var backward = List<Size>(), number = goal
   while number != 0 {
+    backward.push(@states[number].row else panic("only the start has no row"))
     number = came_from[number] else panic("the search came to this state")
-    backward.push(@states[number])
   }
 
   backward.reversed()

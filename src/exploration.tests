@@ -1,8 +1,6 @@
 import ./model
 import ./outlines { Sketch, outline, sketched, tavern }
 
-fn rows_of(route: Route) -> List<Size> { route.filter_map(state => state.row) }
-
 test "a line is found once for each set of flags that it can be said with" {
   found = explore(Game.of(tavern()), 100)
   expect found.is_complete() and found.states.size == 12
@@ -26,8 +24,8 @@ test "a route is the shortest that passes no barrier" {
   found = explore(Game.of(talk), 100)
   at_row = found.states.map(state => state.row)
   is_goal = at_row.map(row => row == 2)
-  expect found.routes_to(is_goal, at_row.map(_ => false)).map(rows_of) == [[0, 1, 2]]
-  expect found.routes_to(is_goal, at_row.map(row => row == 1)).map(rows_of) == [[0, 3, 4, 5, 2]]
+  expect found.routes_to(is_goal, at_row.map(_ => false)) == [[0, 1, 2]]
+  expect found.routes_to(is_goal, at_row.map(row => row == 1)) == [[0, 3, 4, 5, 2]]
   expect found.routes_to(is_goal, at_row.map(row => row == 0)).is_empty()
 }
 

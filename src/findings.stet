@@ -36,8 +36,8 @@ pub fn explanation(talk: Conversation, problem: Problem) -> Text {
 
 // The replies to choose, as in `Choose: "Hello." → "Goodbye."`.
 pub fn choices(talk: Conversation, problem: Problem) -> Text {
-  replies = problem.route.filter_map(state => {
-    if talk.lines[try state.row].content is :reply(reply) { "\"{reply.text}\"" } else { none }
+  replies = problem.route.filter_map(row => {
+    if talk.lines[row].content is :reply(reply) { "\"{reply.text}\"" } else { none }
   })
 
   if replies.is_empty() { return "It takes no choices to get there." }

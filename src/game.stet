@@ -10,6 +10,9 @@ import ./line { FlagValues, Id, Name }
 // The row is none before the first line.
 pub data State { row: Size?, flags: List<Bool> }
 
+// The rows that a player goes through, from the start. Its replies are their choices.
+pub type Route = List<Size>
+
 // The rows that may follow a line.
 pub data Exits { replies: List<Size> = [], otherwise: Size? = none }
 

@@ -1,6 +1,6 @@
 // One walk through a conversation, as a player would make it.
 import ./conversation { Conversation }
-import ./game { Game, State }
+import ./game { Game, Route, State }
 
 pub type Status = choosing | ended | dead_end | circling
 
@@ -10,11 +10,11 @@ pub type Playtest {
   pub readonly history: List<State>,
   // The size that the history had at each choice.
   choice_points: List<Size> = [],
-  // The route to a problem, if the playtest is for one.
-  route: List<State>,
+  // The route to a problem, or an empty one if the playtest isn't for one.
+  route: Route,
 }
 
-pub fn Playtest.new(talk: Conversation, route: [State] = []) -> Playtest {
+pub fn Playtest.new(talk: Conversation, route: [Size] = []) -> Playtest {
   game = Game.of(talk)
   var play = Playtest { history: [game.start()], game: Frozen.of(game), route }
   play.listen()
@@ -50,25 +50,33 @@ pub fn Playtest.choose(edit self, row: Size) {
   @listen()
 }
 
+// The rows that have been said.
+pub fn Playtest.rows(self) -> Route { @history.filter_map(state => state.row) }
+
 // Whether the player has kept to the route, as far as they or it have gone.
 pub fn Playtest.is_on_route(self) -> Bool {
-  steps = min(@history.size, @route.size)
-  steps > 0 and @history[..steps].map(state => state.row) == @route[..steps].map(state => state.row)
+  rows = @rows()
+  rows.first_items(@route.size) == @route.first_items(rows.size)
 }
 
 // The row of the reply that the route takes next.
 pub fn Playtest.suggestion(self) -> Size? {
-  if @is_on_route() { @route.get(@history.size)?.row } else { none }
+  if @is_on_route() { @next_on_route() } else { none }
 }
+
+fn Playtest.next_on_route(self) -> Size? { @route.get(@history.size - 1) }
 
 // Where the route ended in the history, once the player has followed all of it.
 pub fn Playtest.arrival(self) -> Size? {
-  if @is_on_route() and @history.size >= @route.size { @route.size - 1 } else { none }
+  if @is_on_route() and @next_on_route() is none { @route.size } else { none }
 }
 
 pub fn Playtest.finish_route(edit self) {
   if not @is_on_route() { return }
-  while @route.get(@history.size)?.row is some(row) { @choose(row) }
+  while @next_on_route() is some(row) {
+    // allow(slow-guard): it reads one menu, and catches a route that can't be played.
+    @choose(row)
+  }
 }
 
 pub fn Playtest.take_back(edit self) {

@@ -1,8 +1,6 @@
 import ./outlines { Sketch, outline, sketched, tavern }
 import ./problems
 
-fn Playtest.rows(self) -> List<Size> { @history.filter_map(state => state.row) }
-
 test "play runs on through speeches and jumps to the next choice" {
   var play = Playtest.new(tavern())
   expect play.choices() == [1, 8] and play.locked() == [4]
@@ -32,7 +30,7 @@ test "every problem's route can be played" (sketches: List<Sketch>) {
   for problem in problems.check(talk, 1000).problems {
     var play = Playtest.new(talk, problem.route)
     play.finish_route()
-    expect play.arrival() is some(step) and play.history[..step + 1] == problem.route
+    expect play.arrival() is some(step) and play.rows()[..step] == problem.route
     if problem.kind is :dead_end { expect play.status() == :dead_end }
   }
 }

@@ -1,8 +1,8 @@
 // Turns an exploration into a list of problems, each with a route that shows it.
 import graph
 import ./conversation { Conversation }
-import ./exploration { Exploration, Route }
-import ./game { Game }
+import ./exploration { Exploration }
+import ./game { Game, Route }
 import ./line { Name }
 
 pub type Kind =
@@ -36,12 +36,13 @@ pub data Report {
 pub fn check(talk: Conversation, max_states: Size) -> Report {
   found = exploration.explore(Game.of(talk), max_states)
   is_unreachable = unreachable_rows(found, talk.lines.size)
-  problems = endless_loops(found)
+  var problems = endless_loops(found)
     + dead_ends(found)
     + talk.mentioned_topics().flat_map(topic => early_mentions(talk, found, topic))
     + stranded_branches(talk, found, is_unreachable)
+  problems.sort_by(problem => problem.row)
   Report {
-    problems: problems.sorted_by(problem => problem.row),
+    problems,
     is_unreachable,
     is_complete: found.is_complete(),
     state_count: found.states.size,
@@ -72,7 +73,7 @@ fn stranded_branches(
   // A parent that's unreachable itself has no route, which leaves out the lines nested in it.
   routes = found.routes_to(found.states.map(state => stranded.has(state.row)), no_barriers(found))
   routes.flat_map(route => {
-    parent = route[route.size - 1].row
+    parent = route.last()
     stranded[parent].map(row => Problem {
       row,
       kind: :unreachable(cause(found.game, parent, row)),
@@ -146,6 +147,6 @@ fn no_barriers(found: Exploration) -> List<Bool> { List.filled(found.states.size
 fn problems_at(routes: [Route], kind: Kind) -> List<Problem> {
   routes.map(route => {
     // The start is a dead end if all the opening replies are locked. That shows at the first.
-    Problem { row: route[route.size - 1].row else 0, kind, route }
+    Problem { row: route.last() else 0, kind, route }
   })
 }
