@@ -5,6 +5,43 @@
 import ./line { Content, Id, Line, Name }
 
 pub type Conversation { pub readonly lines: List<Line> = [], pub readonly next_id: Id = 1 }
+  // An id names one line, and a new line won't get it.
+  claim has_distinct_ids(@lines)
+  claim every each in @lines { each.id < @next_id }
+  // No jump is ever left without its speech.
+  claim every each in @lines { has_target(@lines, each.content.value) }
+  claim is_nested(@lines)
+
+spec fn has_distinct_ids(lines: [Line]) -> Bool {
+  every a in 0..lines.size {
+    every b in 0..a { lines[a].id != lines[b].id }
+  }
+}
+
+spec fn has_target(lines: [Line], content: Content) -> Bool {
+  if content is :jump(jump) {
+    any each in lines { each.id == jump.target and each.content is :speech(_) }
+  } else {
+    true
+  }
+}
+
+// Each line is outermost, or else directly inside a speech or a reply.
+spec fn is_nested(lines: [Line]) -> Bool {
+  every row in 0..lines.size { lines[row].depth <= room_at(lines, row) }
+}
+
+spec fn room_at(lines: [Line], row: Int) -> Int {
+  above = lines.get(row - 1) else return 0
+  if above.content is :jump(_) { above.depth } else { above.depth + 1 }
+}
+
+// Whether one of the lines has this one's id and content, at any depth.
+spec fn holds(lines: [Line], wanted: Line) -> Bool {
+  any each in lines { is_same_line(each, wanted) }
+}
+
+spec fn is_same_line(a: Line, b: Line) -> Bool { a.id == b.id and identical(a.content, b.content) }
 
 // Why a list of lines isn't a conversation.
 pub type Flaw = repeated_id(Id) | id_too_high(Id) | too_deep(Id) | bad_target(Id)
@@ -32,13 +69,17 @@ pub fn Conversation.new() -> Conversation { Conversation {} }
 pub fn Conversation.of(take lines: List<Line>, next_id: Id) -> Conversation {
   var rows = Map<Id, Size>()
   for row, line in lines {
+    invariant every id, at in rows { at < row and lines[at].id == id }
+
     if rows.has(line.id) { fail Flaw.repeated_id(line.id) }
     if line.id >= next_id { fail Flaw.id_too_high(line.id) }
     if line.depth > max_depth_at(lines, row) { fail Flaw.too_deep(line.id) }
     rows[line.id] = row
   }
 
-  for line in lines {
+  for at, line in lines {
+    invariant every each in lines[..at] { has_target(lines, each.content.value) }
+
     target = line.target() else continue
     if not (rows.get(target) is some(row) and lines[row].is_speech()) {
       fail Flaw.bad_target(line.id)
@@ -78,6 +119,10 @@ pub fn Conversation.mentioned_topics(self) -> List<Name> {
 // Returns the row after the last one in this row's branch.
 pub fn Conversation.branch_end(self, row: Size) -> Size {
   require row < @lines.size
+
+  claim row < result <= @lines.size
+  claim every inner in row + 1..result { @lines[inner].depth > @lines[row].depth }
+  claim result == @lines.size or @lines[result].depth <= @lines[row].depth
 
   var end = row + 1
   while end < @lines.size and @lines[end].depth > @lines[row].depth { end += 1 }
@@ -127,19 +172,53 @@ fn Conversation.gap_at(self, place: Place) -> (Size, Size) {
 pub fn Conversation.move(edit self, row: Size, place: Place) -> Size {
   require row < @lines.size, place.row < @lines.size
 
+  // No line is lost, added or changed. A jump's content is its target's id, so it follows that
+  // line.
+  claim @lines.size == old @lines.size and every each in old @lines { holds(@lines, each) }
+  claim if fails { identical(self, old self) }
+  claim fails
+    == (row <= place.row < (old self).branch_end(row)
+      or (place.side is :inside and (old @lines)[place.row].content is :jump(_)))
+
   end = @branch_end(row)
   if row <= place.row < end { fail Refusal.inside_itself }
 
   (gap, depth) = @gap_at(place)
   shift = depth - @lines[row].depth
   branch = @lines[row..end].map(line => Line { ..line, depth: line.depth + shift })
-  if gap <= row {
-    @lines = @lines[..gap] + branch + @lines[gap..row] + @lines[end..]
-    gap
-  } else {
-    @lines = @lines[..row] + @lines[end..gap] + branch + @lines[gap..]
-    gap - branch.size
+  var lines = @lines[..row] + @lines[end..]
+  start = if gap <= row { gap } else { gap - branch.size }
+  lines = lines[..start] + branch + lines[start..]
+  prove every at in 0..lines.size {
+    is_same_line(lines[new_row(at, row, end, start)], @lines[at])
   }
+
+  prove every at in 0..lines.size {
+    is_same_line(lines[at], @lines[new_row(at, start, start + end - row, row)])
+  }
+
+  prove every each in @lines { holds(lines, each) }
+  prove every each in lines { holds(@lines, each) }
+  proof targets_survive(@lines, lines)
+  @lines = lines
+  start
+}
+
+// Where the line at `at` ends up, when the rows from `row` to `end` are moved to begin at `start`.
+spec fn new_row(at: Int, row: Int, end: Int, start: Int) -> Int {
+  if row <= at < end { return start + at - row }
+  among_others = if at < row { at } else { at - (end - row) }
+  if among_others < start { among_others } else { among_others + (end - row) }
+}
+
+proof fn targets_survive(before: [Line], after: [Line]) {
+  require every each in before {
+    holds(after, each) and has_target(before, each.content.value)
+  }
+
+  require every each in after { holds(before, each) }
+
+  claim every each in after { has_target(after, each.content.value) }
 }
 
 // Adds a line, and returns its row. With no place, it goes at the top.
