@@ -52,8 +52,61 @@ fn by_number(values: FlagValues, names: [Name]) -> List<Bool?> {
   names.map(name => if values.get(name) is some(value) { value } else { none })
 }
 
+// The rules again, in the terms that claims use.
+
+spec fn Game.exits_of(self, row: Size?) -> Exits {
+  if row is some(said) { @nodes.get(said)?.exits else Exits {} } else { @opening }
+}
+
+spec fn Game.is_open(self, state: State, row: Size) -> Bool {
+  @nodes.get(row) is some(node)
+    and every flag, wanted in node.requires { wanted is none or state.flags.get(flag) == wanted }
+}
+
+// Whether the line at `row` can be said straight after this state.
+pub spec fn Game.allows(self, state: State, row: Size) -> Bool {
+  exits = @exits_of(state.row)
+  (exits.replies.has(row) and @is_open(state, row))
+    or (exits.otherwise == row and every reply in exits.replies { not @is_open(state, reply) })
+}
+
+spec fn Game.flag_after(self, state: State, row: Size, flag: Int) -> Bool {
+  if @nodes.get(row) is some(node) and node.sets.get(flag) is some(some(value)) { return value }
+  state.flags.get(flag) == true
+}
+
+pub spec fn Game.after(self, state: State, row: Size) -> State {
+  opaque
+
+  claim result.row == row
+
+  State { row, flags: range_list(0, state.flags.size).map(flag => @flag_after(state, row, flag)) }
+}
+
+// Where a player ends up who goes through these rows from `state`, or none if they can't.
+pub spec fn Game.play(self, state: State, rows: [Size]) -> State? {
+  last = rows.last() else return state
+  before = try @play(state, rows[..rows.size - 1])
+  if @allows(before, last) { @after(before, last) } else { none }
+}
+
+pub spec fn Game.initial(self) -> State { State { row: none, flags: @flag_names.map(_ => false) } }
+
+// Where a route from the start ends up, or none if it can't be played.
+pub spec fn Game.outcome(self, route: [Size]) -> State? { @play(@initial(), route) }
+
+pub spec fn Game.goes_on(self, state: State) -> Bool {
+  any row: Size { @allows(state, row) }
+}
+
+pub spec fn Game.is_stuck(self, state: State) -> Bool {
+  @exits_of(state.row).replies.size > 0 and not @goes_on(state)
+}
+
 // Every flag starts as no.
 pub fn Game.start(self) -> State {
+  claim result == @initial()
+
   State { row: none, flags: List.filled(@flag_names.size, false) }
 }
 
@@ -63,6 +116,10 @@ pub fn Game.exits(self, row: Size?) -> read Exits {
 
 // The replies that the player can choose from.
 pub fn Game.open_replies(self, state: State) -> List<Size> {
+  claim every row: Size {
+    result.has(row) == (@exits_of(state.row).replies.has(row) and @is_open(state, row))
+  }
+
   @exits(state.row).replies.filter(row => meets(state.flags, @nodes[row].requires))
 }
 
@@ -76,8 +133,15 @@ fn meets(flags: [Bool], requires: [Bool?]) -> Bool {
 
 // The state after the line at `row` is said.
 pub fn Game.say(self, state: State, row: Size) -> State {
+  claim result == @after(state, row)
+
   var flags = copy state.flags
   for flag, change in @nodes[row].sets {
+    invariant flags.size == state.flags.size
+    invariant every at, value in flags {
+      value == if at < flag { @flag_after(state, row, at) } else { state.flags[at] }
+    }
+
     if change is some(value) { flags[flag] = value }
   }
 
@@ -86,6 +150,14 @@ pub fn Game.say(self, state: State, row: Size) -> State {
 
 // All the states that can come straight after this one.
 pub fn Game.next(self, state: State) -> List<State> {
+  claim every each in result {
+    each.row is some(row) and @allows(state, row) and each == @after(state, row)
+  }
+
+  claim every row: Size {
+    if @allows(state, row) { result.has(@after(state, row)) }
+  }
+
   replies = @open_replies(state)
   if replies.is_empty() and @exits(state.row).otherwise is some(row) { return [@say(state, row)] }
   replies.map(row => @say(state, row))
@@ -93,5 +165,7 @@ pub fn Game.next(self, state: State) -> List<State> {
 
 // Whether the player was meant to reply here, but every reply is locked and nothing else follows.
 pub fn Game.is_dead_end(self, state: State) -> Bool {
+  claim result == @is_stuck(state)
+
   not @exits(state.row).replies.is_empty() and @next(state).is_empty()
 }

@@ -33,7 +33,18 @@ pub data Report {
   state_count: Size,
 }
 
+spec fn is_never_said(game: Game, row: Int) -> Bool {
+  every route: [Size] {
+    if game.outcome(route) is some(state) { state.row != row }
+  }
+}
+
 pub fn check(talk: Conversation, max_states: Size) -> Report {
+  // A line is only called unreachable after a complete exploration, and only if that's so.
+  claim every row, is_set in result.is_unreachable {
+    if is_set { result.is_complete and is_never_said(Game.of(talk), row) }
+  }
+
   found = exploration.explore(Game.of(talk), max_states)
   is_unreachable = unreachable_rows(found, talk.lines.size)
   var problems = endless_loops(found)
@@ -50,10 +61,28 @@ pub fn check(talk: Conversation, max_states: Size) -> Report {
 }
 
 fn unreachable_rows(found: Exploration, row_count: Size) -> List<Bool> {
+  claim result.size == row_count
+  claim every row, is_set in result {
+    if is_set { found.is_complete() and is_never_said(found.game, row) }
+  }
+
   // A line that hasn't been seen may lie in the part that wasn't explored.
   var is_unreachable = List.filled(row_count, found.is_complete())
-  for state in found.states {
+  for at, state in found.states {
+    invariant is_unreachable.size == row_count
+    invariant every row, is_set in is_unreachable {
+      if is_set {
+        found.is_complete() and every seen in found.states[..at] { seen.row != row }
+      }
+    }
+
     if state.row is some(row) { is_unreachable[row] = false }
+  }
+
+  prove every route: [Size] {
+    if found.is_complete() and found.game.outcome(route) is some(state) { found.states.has(state) }
+  } by {
+    exploration.misses_nothing(found, route)
   }
 
   is_unreachable
