@@ -64,42 +64,113 @@ pub fn explore(take game: Game, max_states: Size) -> Exploration {
 
 pub fn Exploration.is_complete(self) -> Bool { @successors.size == @states.size }
 
+// Whether this state is one of those that are marked.
+pub spec fn Exploration.is_marked(self, marks: [Bool], state: State) -> Bool {
+  any number, each in @states { marks.get(number) == true and each == state }
+}
+
+// Whether all that can follow a marked state is known and marked too, except after a barrier.
+pub spec fn Exploration.is_closed(self, marks: [Bool], barriers: Set<Size>) -> Bool {
+  every number, state in @states {
+    if marks.get(number) == true and not is_at(barriers, state) {
+      number < @successors.size and every to in @successors[number] { marks.get(to) == true }
+    }
+  }
+}
+
+// Whether none of these rows is a barrier, apart from the last.
+pub spec fn avoids(rows: [Size], barriers: Set<Size>) -> Bool {
+  every at in 0..rows.size - 1 { not barriers.has(rows[at]) }
+}
+
+spec fn is_at(rows: Set<Size>, state: State) -> Bool { state.row is some(row) and rows.has(row) }
+
+// No way of playing on gets out of a closed set of states, without passing a barrier.
+pub proof fn stays_inside(
+  found: Exploration,
+  marks: [Bool],
+  barriers: Set<Size>,
+  state: State,
+  rows: [Size],
+) {
+  require found.is_closed(marks, barriers)
+
+  claim if found.is_marked(marks, state) and not is_at(barriers, state) and avoids(rows, barriers) {
+    if found.game.play(state, rows) is some(end) { found.is_marked(marks, end) }
+  }
+
+  if rows.size > 0 and found.game.allows(state, rows[0]) {
+    prove if found.is_marked(marks, state) and not is_at(barriers, state) {
+      found.is_marked(marks, found.game.after(state, rows[0]))
+    }
+
+    stays_inside(found, marks, barriers, found.game.after(state, rows[0]), rows[1..])
+  }
+}
+
 // A complete exploration has every state that any route ends in.
 pub proof fn misses_nothing(found: Exploration, route: [Size]) {
   require found.is_complete()
 
   claim if found.game.outcome(route) is some(state) { found.states.has(state) }
+  prove found.is_marked(found.states.map(_ => true), found.states[0])
 
-  if route.size > 0 { misses_nothing(found, route[..route.size - 1]) }
+  stays_inside(found, found.states.map(_ => true), Set(), found.states[0], route)
 }
 
 // Returns a shortest route to a goal state, for each row that has one within reach. A route can end
-// at a barrier, but doesn't go on from one. Both lists have an item for each state.
-pub fn Exploration.routes_to(self, is_goal: [Bool], is_barrier: [Bool]) -> List<Route> {
-  require is_goal.size == @states.size, is_barrier.size == @states.size
+// at one of the barrier rows, but doesn't go on from one.
+pub fn Exploration.routes_to(self, is_goal: [Bool], barriers: Set<Size> = Set()) -> List<Route> {
+  require is_goal.size == @states.size
 
-  (nearest_first, came_from) = @search(is_barrier)
+  claim every route in result {
+    avoids(route, barriers) and @game.outcome(route) is some(end) and @is_marked(is_goal, end)
+  }
+
+  (nearest_first, came_from) = @search(barriers)
   var routes = List<Route>(), rows_done = Set<Size?>()
   for number in nearest_first {
+    invariant every route in routes {
+      avoids(route, barriers) and @game.outcome(route) is some(end) and @is_marked(is_goal, end)
+    }
+
     if is_goal[number] and rows_done.add(@states[number].row) {
-      routes.push(@trace_back(came_from, number))
+      routes.push(@trace_back(came_from, barriers, number))
     }
   }
 
   routes
 }
 
+// Whether each link is a step of play, from a state that isn't at a barrier.
+spec fn Exploration.are_links(self, came_from: [Size?], barriers: Set<Size>) -> Bool {
+  came_from.size == @states.size and every to, link in came_from {
+    if to != 0 and link is some(from) {
+      from < @states.size
+        and is_step(@game, @states[from], @states[to])
+        and not is_at(barriers, @states[from])
+    }
+  }
+}
+
 // A breadth-first search. It returns the states that it came to, and the one before each of those.
-fn Exploration.search(self, is_barrier: [Bool]) -> (List<Size>, List<Size?>) {
+fn Exploration.search(self, barriers: Set<Size>) -> (List<Size>, List<Size?>) {
+  claim @are_links(result.1, barriers)
+
   var found: List<Size> = [0], came_from: List<Size?> = List.filled(@states.size, none)
   came_from[0] = 0
   var done = 0
   while done < found.size {
+    invariant @are_links(came_from, barriers)
+
     from = found[done]
     done += 1
-    if is_barrier[from] or from >= @successors.size { continue }
+    if @states[from].row is some(row) and barriers.has(row) { continue }
+    if from >= @successors.size { continue }
 
     for to in @successors[from] {
+      invariant @are_links(came_from, barriers)
+
       if came_from[to] is none {
         came_from[to] = from
         found.push(to)
@@ -110,10 +181,22 @@ fn Exploration.search(self, is_barrier: [Bool]) -> (List<Size>, List<Size?>) {
   (found, came_from)
 }
 
-fn Exploration.trace_back(self, came_from: [Size?], goal: Size) -> Route {
+fn Exploration.trace_back(self, came_from: [Size?], barriers: Set<Size>, goal: Size) -> Route {
+  proved require @are_links(came_from, barriers)
+  require goal < @states.size
+
+  claim @game.outcome(result) == @states[goal] and avoids(result, barriers)
+
   var backward = List<Size>(), number = goal
   while number != 0 {
+    invariant number < @states.size
+      and @game.play(@states[number], backward.reversed()) == @states[goal]
+    invariant avoids(backward.reversed(), barriers)
+    invariant backward.size == 0 or not is_at(barriers, @states[number])
+
+    spec ahead = backward.reversed()
     backward.push(@states[number].row else panic("only the start has no row"))
+    prove backward.reversed()[1..] == ahead
     number = came_from[number] else panic("the search came to this state")
   }
 

@@ -22,11 +22,10 @@ test "a route is the shortest that passes no barrier" {
           -> 3
     """)
   found = explore(Game.of(talk), 100)
-  at_row = found.states.map(state => state.row)
-  is_goal = at_row.map(row => row == 2)
-  expect found.routes_to(is_goal, at_row.map(_ => false)) == [[0, 1, 2]]
-  expect found.routes_to(is_goal, at_row.map(row => row == 1)) == [[0, 3, 4, 5, 2]]
-  expect found.routes_to(is_goal, at_row.map(row => row == 0)).is_empty()
+  is_goal = found.states.map(state => state.row == 2)
+  expect found.routes_to(is_goal) == [[0, 1, 2]]
+  expect found.routes_to(is_goal, Set.of([1])) == [[0, 3, 4, 5, 2]]
+  expect found.routes_to(is_goal, Set.of([0])).is_empty()
 }
 
 test "it finds as many states as the plain model does" (sketches: List<Sketch>) {

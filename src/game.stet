@@ -85,9 +85,12 @@ pub spec fn Game.after(self, state: State, row: Size) -> State {
 
 // Where a player ends up who goes through these rows from `state`, or none if they can't.
 pub spec fn Game.play(self, state: State, rows: [Size]) -> State? {
-  last = rows.last() else return state
-  before = try @play(state, rows[..rows.size - 1])
-  if @allows(before, last) { @after(before, last) } else { none }
+  claim if result is some(end) {
+    end.row == if rows.size == 0 { state.row } else { rows.last() }
+  }
+
+  first = rows.first() else return state
+  if @allows(state, first) { @play(@after(state, first), rows[1..]) } else { none }
 }
 
 pub spec fn Game.initial(self) -> State { State { row: none, flags: @flag_names.map(_ => false) } }

@@ -2,7 +2,7 @@
 import graph
 import ./conversation { Conversation }
 import ./exploration { Exploration }
-import ./game { Game, Route }
+import ./game { Game, Route, State }
 import ./line { Name }
 
 pub type Kind =
@@ -39,10 +39,53 @@ spec fn is_never_said(game: Game, row: Int) -> Bool {
   }
 }
 
+// Whatever the player does from here, there's always another line.
+spec fn never_ends(game: Game, state: State) -> Bool {
+  every rows: [Size] {
+    if game.play(state, rows) is some(later) { game.goes_on(later) }
+  }
+}
+
+spec fn leads_into_loop(game: Game, route: [Size]) -> Bool {
+  game.outcome(route) is some(state) and never_ends(game, state)
+}
+
+spec fn leads_to_dead_end(game: Game, route: [Size]) -> Bool {
+  game.outcome(route) is some(state) and game.is_stuck(state)
+}
+
+spec fn reveals(talk: Conversation, row: Int, topic: Name) -> Bool {
+  talk.lines.get(row) is some(each) and each.reveals().has(topic)
+}
+
+spec fn leads_to_early_mention(talk: Conversation, game: Game, route: [Size], topic: Name) -> Bool {
+  game.outcome(route) is not none
+    and route.last() is some(last)
+    and talk.lines.get(last) is some(each)
+    and each.mentions().has(topic)
+    and every at in 0..route.size - 1 { not reveals(talk, route[at], topic) }
+}
+
+// Whether the problem's route can be played, and shows what it's said to.
+spec fn is_real(talk: Conversation, game: Game, problem: Problem) -> Bool {
+  match problem.kind {
+    :endless_loop => leads_into_loop(game, problem.route)
+    :dead_end => leads_to_dead_end(game, problem.route)
+    :early_mention(topic) => leads_to_early_mention(talk, game, problem.route, topic)
+    :unreachable(_) => game.outcome(problem.route) is not none and is_never_said(game, problem.row)
+  }
+}
+
 pub fn check(talk: Conversation, max_states: Size) -> Report {
   // A line is only called unreachable after a complete exploration, and only if that's so.
   claim every row, is_set in result.is_unreachable {
     if is_set { result.is_complete and is_never_said(Game.of(talk), row) }
+  }
+
+  // Every problem comes with a route that reproduces it.
+  claim every problem in result.problems { is_real(talk, Game.of(talk), problem) }
+  claim every problem in result.problems {
+    if problem.kind is :unreachable(_) { result.is_complete }
   }
 
   found = exploration.explore(Game.of(talk), max_states)
@@ -93,14 +136,24 @@ fn stranded_branches(
   found: Exploration,
   is_unreachable: [Bool],
 ) -> List<Problem> {
+  claim every problem in result {
+    problem.kind is :unreachable(_)
+      and is_unreachable.get(problem.row) == true
+      and found.game.outcome(problem.route) is not none
+  }
+
   parents = talk.parents()
   var stranded = Map<Size?, List<Size>>()
   for row, parent in parents {
+    invariant every _, rows in stranded {
+      every each in rows { is_unreachable.get(each) == true }
+    }
+
     if is_unreachable[row] { stranded.get_or_insert(parent, []).push(row) }
   }
 
   // A parent that's unreachable itself has no route, which leaves out the lines nested in it.
-  routes = found.routes_to(found.states.map(state => stranded.has(state.row)), no_barriers(found))
+  routes = found.routes_to(found.states.map(state => stranded.has(state.row)))
   routes.flat_map(route => {
     parent = route.last()
     stranded[parent].map(row => Problem {
@@ -122,11 +175,11 @@ fn cause(game: Game, parent: Size?, row: Size) -> Cause {
 // A player who can't finish ends up going round a group of states that all lead to one another, and
 // to nothing else. Each such group is reported at its topmost line.
 fn endless_loops(found: Exploration) -> List<Problem> {
-  groups = graph.Graph
-    .filled_by(found.states.size, (edit edges, number) => {
-      if found.successors.get(number) is some(targets) { edges.add_all(targets) }
-    })
-    .strongly_connected_components().labels
+  claim every problem in result {
+    problem.kind is :endless_loop and leads_into_loop(found.game, problem.route)
+  }
+
+  groups = strong_components(found)
   is_closed = closed_groups(found, groups)
   var top_rows = List.filled(groups.size, Int.max_value())
   for number, group in groups {
@@ -137,13 +190,34 @@ fn endless_loops(found: Exploration) -> List<Problem> {
     is_closed[groups[number]] and found.states[number].row == top_rows[groups[number]]
   })
 
-  problems_at(found.routes_to(is_goal, no_barriers(found)), :endless_loop)
+  prove every number, state in found.states {
+    if is_goal[number] { never_ends(found.game, state) }
+  } by {
+    closed_group_traps(found, groups, is_closed, number)
+  }
+
+  problems_at(found.routes_to(is_goal), :endless_loop)
+}
+
+// Returns each state's group. The proofs assume nothing of how they're grouped.
+fn strong_components(found: Exploration) -> List<u32> {
+  claim result.size == found.states.size
+
+  links = graph.Graph.filled_by(found.states.size, (edit edges, number) => {
+    if found.successors.get(number) is some(targets) { edges.add_all(targets) }
+  })
+
+  links.strongly_connected_components().labels
 }
 
 // A group is closed if each of its states is known to lead on, and only to states of that group.
 fn closed_groups(found: Exploration, groups: [u32]) -> List<Bool> {
+  claim are_closed(found, groups, is_closed: result, checked: groups.size)
+
   var is_closed = List.filled(groups.size, true)
   for number, group in groups {
+    invariant are_closed(found, groups, is_closed, checked: number)
+
     stays = found.successors.get(number) is some(targets)
       and not targets.is_empty()
       and targets.all(target => groups[target] == group)
@@ -153,29 +227,71 @@ fn closed_groups(found: Exploration, groups: [u32]) -> List<Bool> {
   is_closed
 }
 
+spec fn are_closed(found: Exploration, groups: [u32], is_closed: [Bool], checked: Int) -> Bool {
+  every number, group in groups {
+    if number < checked and is_closed.get(group) == true {
+      found.successors.get(number) is some(targets)
+        and targets.size > 0
+        and every target in targets { groups.get(target) == group }
+    }
+  }
+}
+
+proof fn closed_group_traps(found: Exploration, groups: [u32], is_closed: [Bool], number: Int) {
+  require groups.size == found.states.size, 0 <= number < groups.size
+  require are_closed(found, groups, is_closed, groups.size)
+
+  claim if is_closed.get(groups[number]) == true { never_ends(found.game, found.states[number]) }
+
+  if is_closed.get(groups[number]) == true {
+    marks = groups.map(group => group == groups[number])
+    start = found.states[number]
+    prove found.is_closed(marks, Set()) and found.is_marked(marks, start)
+    prove every at, state in found.states {
+      if marks[at] { found.game.goes_on(state) }
+    } by {
+      prove if marks[at] { found.successors[at].has(found.successors[at][0]) }
+    }
+
+    prove every rows: [Size] {
+      if found.game.play(start, rows) is some(end) { found.is_marked(marks, end) }
+    } by {
+      exploration.stays_inside(found, marks, Set(), start, rows)
+    }
+  }
+}
+
 fn dead_ends(found: Exploration) -> List<Problem> {
+  claim every problem in result {
+    problem.kind is :dead_end and leads_to_dead_end(found.game, problem.route)
+  }
+
   is_goal = found.states.map(state => found.game.is_dead_end(state))
-  problems_at(found.routes_to(is_goal, no_barriers(found)), :dead_end)
+  problems_at(found.routes_to(is_goal), :dead_end)
 }
 
 // Hearing of a topic doesn't change what can be said, so it needn't be part of a state. A mention
 // is early if it can be reached without passing a line that reveals the topic.
 fn early_mentions(talk: Conversation, found: Exploration, topic: Name) -> List<Problem> {
-  mentions = states_at(found, talk.lines.map(each => each.mentions().has(topic)))
-  reveals = states_at(found, talk.lines.map(each => each.reveals().has(topic)))
-  problems_at(found.routes_to(mentions, reveals), :early_mention(topic))
-}
+  claim every problem in result {
+    problem.kind == :early_mention(topic)
+      and problem.route.last() == problem.row
+      and leads_to_early_mention(talk, found.game, problem.route, topic)
+  }
 
-// Given an item for each row, returns one for each state.
-fn states_at(found: Exploration, is_wanted: [Bool]) -> List<Bool> {
-  found.states.map(state => state.row is some(row) and is_wanted[row])
-}
+  var revealing = Set<Size>()
+  for row, each in talk.lines {
+    invariant every at: Size { revealing.has(at) == (at < row and reveals(talk, at, topic)) }
 
-fn no_barriers(found: Exploration) -> List<Bool> { List.filled(found.states.size, false) }
+    if each.reveals().has(topic) { revealing.add(row) }
+  }
+
+  is_mention = talk.lines.map(each => each.mentions().has(topic))
+  is_goal = found.states.map(state => state.row is some(row) and is_mention[row])
+  problems_at(found.routes_to(is_goal, revealing), :early_mention(topic))
+}
 
 fn problems_at(routes: [Route], kind: Kind) -> List<Problem> {
-  routes.map(route => {
-    // The start is a dead end if all the opening replies are locked. That shows at the first.
-    Problem { row: route.last() else 0, kind, route }
-  })
+  // The start is a dead end if all the opening replies are locked. That shows at the first.
+  routes.map(route => Problem { row: route.last() else 0, kind, route })
 }
