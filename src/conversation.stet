@@ -111,6 +111,10 @@ pub fn Conversation.flag_names(self) -> List<Name> {
 }
 
 pub fn Conversation.mentioned_topics(self) -> List<Name> {
+  claim every each in @lines {
+    every topic in each.mentions() { result.has(topic) }
+  }
+
   var topics = Set<Name>()
   for each in @lines { topics.extend(each.mentions()) }
   topics.into_list()

@@ -127,9 +127,38 @@ pub fn Exploration.routes_to(self, is_goal: [Bool], barriers: Set<Size> = Set())
     avoids(route, barriers) and @game.outcome(route) is some(end) and @is_marked(is_goal, end)
   }
 
+  // After a complete exploration, no goal that's within reach is left out.
+  claim every other: [Size] {
+    if @is_complete() and avoids(other, barriers) and @game.outcome(other) is some(end) {
+      if every number, state in @states {
+        if state == end { is_goal[number] }
+      } {
+        any route in result { route.last() == other.last() }
+      }
+    }
+  }
+
   (nearest_first, came_from) = @search(barriers)
+  spec marks = came_from.map(link => link is not none)
+  prove @is_marked(marks, @states[0])
+  prove every other: [Size] {
+    if @is_complete() and avoids(other, barriers) and @game.outcome(other) is some(end) {
+      @is_marked(marks, end)
+    }
+  } by {
+    if @is_complete() { stays_inside(self, marks, barriers, @states[0], other) }
+  }
+
   var routes = List<Route>(), rows_done = Set<Size?>()
-  for number in nearest_first {
+  for at, number in nearest_first {
+    invariant every done in nearest_first[..at] {
+      if is_goal.get(done) == true { rows_done.has(@states[done].row) }
+    }
+
+    invariant every row in rows_done {
+      any route in routes { route.last() == row }
+    }
+
     invariant every route in routes {
       avoids(route, barriers) and @game.outcome(route) is some(end) and @is_marked(is_goal, end)
     }
@@ -153,23 +182,61 @@ spec fn Exploration.are_links(self, came_from: [Size?], barriers: Set<Size>) -> 
   }
 }
 
+// Whether the search has come to all that's known to follow this state, or needn't.
+spec fn Exploration.is_followed(
+  self,
+  came_from: [Size?],
+  barriers: Set<Size>,
+  number: Size,
+) -> Bool {
+  if @successors.get(number) is some(targets) and not is_at(barriers, @states[number]) {
+    every to in targets { came_from.get(to) is some(some(_)) }
+  } else {
+    true
+  }
+}
+
 // A breadth-first search. It returns the states that it came to, and the one before each of those.
 fn Exploration.search(self, barriers: Set<Size>) -> (List<Size>, List<Size?>) {
-  claim @are_links(result.1, barriers)
+  claim @are_links(result.1, barriers) and result.1[0] is not none
+  claim every number, link in result.1 {
+    if link is not none { result.0.has(number) }
+  }
+
+  claim if @is_complete() { @is_closed(result.1.map(link => link is not none), barriers) }
 
   var found: List<Size> = [0], came_from: List<Size?> = List.filled(@states.size, none)
   came_from[0] = 0
   var done = 0
   while done < found.size {
     invariant @are_links(came_from, barriers)
+      and came_from[0] is not none
+      and 0 <= done <= found.size
+    invariant every number, link in came_from {
+      if link is not none { found.has(number) }
+    }
+
+    invariant every number in found[..done] { @is_followed(came_from, barriers, number) }
 
     from = found[done]
     done += 1
     if @states[from].row is some(row) and barriers.has(row) { continue }
     if from >= @successors.size { continue }
 
-    for to in @successors[from] {
+    spec found_before = found
+    spec links_before = came_from
+    for at, to in @successors[from] {
       invariant @are_links(came_from, barriers)
+      invariant found.size >= found_before.size and found[..found_before.size] == found_before
+      invariant every number, link in links_before {
+        if link is not none { came_from[number] is not none }
+      }
+
+      invariant every number, link in came_from {
+        if link is not none { found.has(number) }
+      }
+
+      invariant every target in @successors[from][..at] { came_from.get(target) is some(some(_)) }
 
       if came_from[to] is none {
         came_from[to] = from

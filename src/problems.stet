@@ -76,6 +76,32 @@ spec fn is_real(talk: Conversation, game: Game, problem: Problem) -> Bool {
   }
 }
 
+spec fn has_dead_ends(problems: [Problem], game: Game) -> Bool {
+  every route: [Size] {
+    if leads_to_dead_end(game, route) { has_problem(problems, :dead_end, route) }
+  }
+}
+
+spec fn has_early_mentions(
+  problems: [Problem],
+  talk: Conversation,
+  game: Game,
+  topic: Name,
+) -> Bool {
+  every route: [Size] {
+    if leads_to_early_mention(talk, game, route, topic) {
+      has_problem(problems, :early_mention(topic), route)
+    }
+  }
+}
+
+// Whether there's a problem of this kind at the line where this route ends.
+spec fn has_problem(problems: [Problem], kind: Kind, route: [Size]) -> Bool {
+  any problem in problems {
+    problem.kind == kind and problem.route.last() == route.last()
+  }
+}
+
 pub fn check(talk: Conversation, max_states: Size) -> Report {
   // A line is only called unreachable after a complete exploration, and only if that's so.
   claim every row, is_set in result.is_unreachable {
@@ -88,11 +114,19 @@ pub fn check(talk: Conversation, max_states: Size) -> Report {
     if problem.kind is :unreachable(_) { result.is_complete }
   }
 
+  // After a complete exploration, no dead end or early mention has been missed.
+  claim if result.is_complete { has_dead_ends(result.problems, Game.of(talk)) }
+  claim every topic: Name {
+    if result.is_complete {
+      has_early_mentions(result.problems, talk, Game.of(talk), topic)
+    }
+  }
+
   found = exploration.explore(Game.of(talk), max_states)
   is_unreachable = unreachable_rows(found, talk.lines.size)
   var problems = endless_loops(found)
     + dead_ends(found)
-    + talk.mentioned_topics().flat_map(topic => early_mentions(talk, found, topic))
+    + all_early_mentions(talk, found)
     + stranded_branches(talk, found, is_unreachable)
   problems.sort_by(problem => problem.row)
   Report {
@@ -266,8 +300,36 @@ fn dead_ends(found: Exploration) -> List<Problem> {
     problem.kind is :dead_end and leads_to_dead_end(found.game, problem.route)
   }
 
+  claim if found.is_complete() { has_dead_ends(result, found.game) }
+
   is_goal = found.states.map(state => found.game.is_dead_end(state))
   problems_at(found.routes_to(is_goal), :dead_end)
+}
+
+fn all_early_mentions(talk: Conversation, found: Exploration) -> List<Problem> {
+  claim every problem in result {
+    problem.kind is :early_mention(_) and is_real(talk, found.game, problem)
+  }
+
+  claim every topic: Name {
+    if found.is_complete() { has_early_mentions(result, talk, found.game, topic) }
+  }
+
+  topics = talk.mentioned_topics()
+  var problems = List<Problem>()
+  for at, topic in topics {
+    invariant every problem in problems {
+      problem.kind is :early_mention(_) and is_real(talk, found.game, problem)
+    }
+
+    invariant every done in topics[..at] {
+      if found.is_complete() { has_early_mentions(problems, talk, found.game, done) }
+    }
+
+    problems.append(early_mentions(talk, found, topic))
+  }
+
+  problems
 }
 
 // Hearing of a topic doesn't change what can be said, so it needn't be part of a state. A mention
@@ -278,6 +340,8 @@ fn early_mentions(talk: Conversation, found: Exploration, topic: Name) -> List<P
       and problem.route.last() == problem.row
       and leads_to_early_mention(talk, found.game, problem.route, topic)
   }
+
+  claim if found.is_complete() { has_early_mentions(result, talk, found.game, topic) }
 
   var revealing = Set<Size>()
   for row, each in talk.lines {
