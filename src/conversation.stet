@@ -77,9 +77,7 @@ pub fn Conversation.of(take lines: List<Line>, next_id: Id) -> Conversation {
     rows[line.id] = row
   }
 
-  for at, line in lines {
-    invariant every each in lines[..at] { has_target(lines, each.content.value) }
-
+  for line in lines {
     target = line.target() else continue
     if not (rows.get(target) is some(row) and lines[row].is_speech()) {
       fail Flaw.bad_target(line.id)

@@ -36,15 +36,11 @@ pub fn explore(take game: Game, max_states: Size) -> Exploration {
   var numbers = Map<State, Size>()
   numbers[states[0]] = 0
   while successors.size < states.size and states.size <= max_states {
-    invariant states.size > 0 and states[0] == game.initial() and successors.size <= states.size
     invariant every state, number in numbers { number < states.size and states[number] == state }
-    invariant every from, known in successors { lists_next(game, states, from, known) }
 
     var targets = List<Size>()
-    spec before = states
     followers = game.next(states[successors.size])
     for at, next in followers {
-      invariant states.size >= before.size and states[..before.size] == before
       invariant every state, number in numbers { number < states.size and states[number] == state }
       invariant targets.size == at
       invariant every k, to in targets { to < states.size and states[to] == followers[k] }
@@ -55,7 +51,6 @@ pub fn explore(take game: Game, max_states: Size) -> Exploration {
     }
 
     prove lists_next(game, states, successors.size, targets)
-    prove every from, known in successors { lists_next(game, states, from, known) }
     successors.push(targets)
   }
 
@@ -100,10 +95,6 @@ pub proof fn stays_inside(
   }
 
   if rows.size > 0 and found.game.allows(state, rows[0]) {
-    prove if found.is_marked(marks, state) and not is_at(barriers, state) {
-      found.is_marked(marks, found.game.after(state, rows[0]))
-    }
-
     stays_inside(found, marks, barriers, found.game.after(state, rows[0]), rows[1..])
   }
 }
@@ -113,7 +104,6 @@ pub proof fn misses_nothing(found: Exploration, route: [Size]) {
   require found.is_complete()
 
   claim if found.game.outcome(route) is some(state) { found.states.has(state) }
-  prove found.is_marked(found.states.map(_ => true), found.states[0])
 
   stays_inside(found, found.states.map(_ => true), Set(), found.states[0], route)
 }
@@ -157,10 +147,6 @@ pub fn Exploration.routes_to(self, is_goal: [Bool], barriers: Set<Size> = Set())
 
     invariant every row in rows_done {
       any route in routes { route.last() == row }
-    }
-
-    invariant every route in routes {
-      avoids(route, barriers) and @game.outcome(route) is some(end) and @is_marked(is_goal, end)
     }
 
     if is_goal[number] and rows_done.add(@states[number].row) {
@@ -209,13 +195,6 @@ fn Exploration.search(self, barriers: Set<Size>) -> (List<Size>, List<Size?>) {
   came_from[0] = 0
   var done = 0
   while done < found.size {
-    invariant @are_links(came_from, barriers)
-      and came_from[0] is not none
-      and 0 <= done <= found.size
-    invariant every number, link in came_from {
-      if link is not none { found.has(number) }
-    }
-
     invariant every number in found[..done] { @is_followed(came_from, barriers, number) }
 
     from = found[done]
@@ -223,17 +202,10 @@ fn Exploration.search(self, barriers: Set<Size>) -> (List<Size>, List<Size?>) {
     if @states[from].row is some(row) and barriers.has(row) { continue }
     if from >= @successors.size { continue }
 
-    spec found_before = found
     spec links_before = came_from
     for at, to in @successors[from] {
-      invariant @are_links(came_from, barriers)
-      invariant found.size >= found_before.size and found[..found_before.size] == found_before
       invariant every number, link in links_before {
         if link is not none { came_from[number] is not none }
-      }
-
-      invariant every number, link in came_from {
-        if link is not none { found.has(number) }
       }
 
       invariant every target in @successors[from][..at] { came_from.get(target) is some(some(_)) }

@@ -140,11 +140,6 @@ pub fn Game.say(self, state: State, row: Size) -> State {
 
   var flags = copy state.flags
   for flag, change in @nodes[row].sets {
-    invariant flags.size == state.flags.size
-    invariant every at, value in flags {
-      value == if at < flag { @flag_after(state, row, at) } else { state.flags[at] }
-    }
-
     if change is some(value) { flags[flag] = value }
   }
 

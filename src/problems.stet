@@ -146,7 +146,6 @@ fn unreachable_rows(found: Exploration, row_count: Size) -> List<Bool> {
   // A line that hasn't been seen may lie in the part that wasn't explored.
   var is_unreachable = List.filled(row_count, found.is_complete())
   for at, state in found.states {
-    invariant is_unreachable.size == row_count
     invariant every row, is_set in is_unreachable {
       if is_set {
         found.is_complete() and every seen in found.states[..at] { seen.row != row }
@@ -246,12 +245,10 @@ fn strong_components(found: Exploration) -> List<u32> {
 
 // A group is closed if each of its states is known to lead on, and only to states of that group.
 fn closed_groups(found: Exploration, groups: [u32]) -> List<Bool> {
-  claim are_closed(found, groups, is_closed: result, checked: groups.size)
+  claim are_closed(found, groups, result)
 
   var is_closed = List.filled(groups.size, true)
   for number, group in groups {
-    invariant are_closed(found, groups, is_closed, checked: number)
-
     stays = found.successors.get(number) is some(targets)
       and not targets.is_empty()
       and targets.all(target => groups[target] == group)
@@ -261,9 +258,9 @@ fn closed_groups(found: Exploration, groups: [u32]) -> List<Bool> {
   is_closed
 }
 
-spec fn are_closed(found: Exploration, groups: [u32], is_closed: [Bool], checked: Int) -> Bool {
+spec fn are_closed(found: Exploration, groups: [u32], is_closed: [Bool]) -> Bool {
   every number, group in groups {
-    if number < checked and is_closed.get(group) == true {
+    if is_closed.get(group) == true {
       found.successors.get(number) is some(targets)
         and targets.size > 0
         and every target in targets { groups.get(target) == group }
@@ -273,18 +270,15 @@ spec fn are_closed(found: Exploration, groups: [u32], is_closed: [Bool], checked
 
 proof fn closed_group_traps(found: Exploration, groups: [u32], is_closed: [Bool], number: Int) {
   require groups.size == found.states.size, 0 <= number < groups.size
-  require are_closed(found, groups, is_closed, groups.size)
+  require are_closed(found, groups, is_closed)
 
   claim if is_closed.get(groups[number]) == true { never_ends(found.game, found.states[number]) }
 
   if is_closed.get(groups[number]) == true {
     marks = groups.map(group => group == groups[number])
     start = found.states[number]
-    prove found.is_closed(marks, Set()) and found.is_marked(marks, start)
     prove every at, state in found.states {
       if marks[at] { found.game.goes_on(state) }
-    } by {
-      prove if marks[at] { found.successors[at].has(found.successors[at][0]) }
     }
 
     prove every rows: [Size] {
@@ -318,10 +312,6 @@ fn all_early_mentions(talk: Conversation, found: Exploration) -> List<Problem> {
   topics = talk.mentioned_topics()
   var problems = List<Problem>()
   for at, topic in topics {
-    invariant every problem in problems {
-      problem.kind is :early_mention(_) and is_real(talk, found.game, problem)
-    }
-
     invariant every done in topics[..at] {
       if found.is_complete() { has_early_mentions(problems, talk, found.game, done) }
     }
