@@ -1,3 +1,4 @@
+import ./conversation { Place }
 import ./model { Spot }
 import ./outlines { Sketch, outline, sketched }
 
@@ -36,8 +37,22 @@ fn spot_of(talk: Conversation, game: Game, state: State) -> Spot {
   Spot { id: if state.row is some(row) { talk.lines[row].id } else { 0 }, flags: flags.sorted() }
 }
 
-test "play follows the plain model" (sketches: List<Sketch>, picks: [u8; 24]) {
-  talk = sketched(sketches)
+test "play follows the plain model" (
+  sketches: List<Sketch>,
+  picks: [u8; 24],
+  moves: [(u8, u8); 3],
+) {
+  // The moves part the lines' ids from their rows.
+  var talk = sketched(sketches)
+  for (from, to) in moves {
+    _ = talk.move(from % talk.lines.size, Place {
+      side: :before,
+      row: to % talk.lines.size,
+    }) catch _ {
+      continue
+    }
+  }
+
   game = Game.of(talk)
   var state = game.start()
   for pick in picks {

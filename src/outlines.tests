@@ -3,6 +3,7 @@
 //     Marta: What will it be? | reveals ale
 //       > An ale. | requires !paid | sets paid | mentions ale
 //         -> 1
+import random
 import ./conversation { Conversation }
 import ./line { Content, FlagValues, Jump, Line, Name, Reply, Speech }
 
@@ -92,6 +93,36 @@ pub fn sketched(sketches: [Sketch]) -> Conversation {
   }
 
   outline(text)
+}
+
+// Generated sketches lean toward small values, and so seldom go round a loop that changes a flag.
+// This makes a conversation in which that's common.
+pub fn tangled(seed: u64) -> Conversation {
+  var rng = random.new(seed), sketches = List<Sketch>()
+  kinds: List<Kind> = [:speech, :reply, :reply, :jump, :jump]
+  topics: List<Topic> = [:nothing, :nothing, :reveals(true), :mentions(true)]
+  for _ in 0..14 {
+    follows_jump = sketches.last()?.kind == :jump
+    sketches.push(Sketch {
+      kind: if follows_jump or sketches.is_empty() { :reply } else { kinds[rng.below(kinds.size)] },
+      rise: if follows_jump { 1 + rng.below(2) } else { 0 },
+      target: u8(rng.below(256)),
+      requires: (some_flag(edit rng, 6), some_flag(edit rng, 6)),
+      sets: (some_flag(edit rng, 4), some_flag(edit rng, 4)),
+      topic: topics[rng.below(topics.size)],
+    })
+  }
+
+  sketched(sketches)
+}
+
+// Each of yes and no has one chance in `odds`.
+fn some_flag(edit rng: random.Rng, odds: Int) -> Bool? {
+  match rng.below(odds) {
+    0 => true
+    1 => false
+    else => none
+  }
 }
 
 fn flag_words(values: Flags) -> Text { "{flag_word("a", values.0)} {flag_word("b", values.1)}" }

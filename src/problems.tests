@@ -1,5 +1,5 @@
 import ./model { Spot }
-import ./outlines { Sketch, outline, sketched, tavern }
+import ./outlines { Sketch, outline, sketched, tangled, tavern }
 
 const no_limit = 1 << 40
 
@@ -92,9 +92,8 @@ fn is_trapped(talk: Conversation, spot: Spot) -> Bool {
   model.reachable(talk, spot).all(later => not model.spots_after(talk, later).is_empty())
 }
 
-test "every problem is real, wherever the exploration stops" (sketches: List<Sketch>, limit: u8) {
-  talk = sketched(sketches)
-  report = check(talk, Size(limit))
+fn expect_all_real(talk: Conversation, limit: Size) {
+  report = check(talk, limit)
   if not report.is_complete { expect not report.is_unreachable.has(true) }
 
   for problem in report.problems {
@@ -115,8 +114,7 @@ test "every problem is real, wherever the exploration stops" (sketches: List<Ske
   }
 }
 
-test "no problem is missed" (sketches: List<Sketch>) {
-  talk = sketched(sketches)
+fn expect_none_missed(talk: Conversation) {
   report = check(talk, no_limit)
   reported = report.problems.map(problem => (problem.row + 1, problem.kind))
   spots = model.reachable(talk, Spot {})
@@ -139,4 +137,30 @@ test "no problem is missed" (sketches: List<Sketch>) {
       expect model.reachable(talk, spot).any(later => reported.has((later.id, :endless_loop)))
     }
   }
+}
+
+test "every problem is real, wherever the exploration stops" (sketches: List<Sketch>, limit: u8) {
+  expect_all_real(sketched(sketches), Size(limit))
+}
+
+test "no problem is missed" (sketches: List<Sketch>) { expect_none_missed(sketched(sketches)) }
+
+test "the same holds where loops depend on flags" {
+  set_time_limit(120s)
+  var avoidable_loops = 0
+  for seed in 0..1500 {
+    talk = tangled(u64(seed))
+    expect_all_real(talk, seed % 40)
+    expect_all_real(talk, no_limit)
+    expect_none_missed(talk)
+    has_loop = check(talk, no_limit).problems.any(problem => problem.kind is :endless_loop)
+    if has_loop and not is_trapped(talk, Spot {}) { avoidable_loops += 1 }
+  }
+
+  expect avoidable_loops >= 40
+}
+
+test "locked opening replies are a dead end" {
+  expect found_in("> Hi. | requires x")
+    == [(1, :dead_end, []), (1, :unreachable(:always_locked), [])]
 }
