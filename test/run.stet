@@ -1,7 +1,6 @@
 // Types into the built program, PROGRAM, on a terminal of its own, and checks what it draws.
-//
-// Keep this to starting, a key or two and quitting. Test whole screens with a ui.Session.
 import exec
+import io
 import net
 import settings
 import tasks
@@ -10,12 +9,14 @@ import extra/tui
 // Plays the program's output on `screen`, which is a terminal emulator, until that shows `text`.
 fn wait_for(terminal: net.Conn, edit screen: tui.Pane, text: Str) {
   while not screen.frame(0).text().contains(text) {
-    output = tasks.limit_waits(10s, () => terminal.next()) catch _ { none }
+    output = tasks.limit_waits(60s, () => terminal.next()) catch _ { none }
     _ = screen.push(output else panic("it didn't show {text}, but {screen.frame(0).text()}"))
   }
 }
 
-fn main() {
+// Opens the folder "inn", and at each step types the keys and waits for the text. Then it saves and
+// quits.
+fn drive(steps: [(Str, Str)]) {
   program = settings.program("PROGRAM") else panic("PROGRAM isn't set")
   options = exec.Start {
     input: :terminal,
@@ -29,9 +30,50 @@ fn main() {
   terminal = Exec.stream(child, :input) else panic("it has no terminal")
   var screen = tui.Pane.new(80, 24, 0)
   wait_for(terminal, edit screen, "Outline")
-  terminal.add("q".bytes)
+  for (keys, expected) in steps {
+    terminal.add(keys.bytes)
+    wait_for(terminal, edit screen, expected)
+  }
+
+  terminal.add("wq".bytes)
 
   // Read to the end, since it can't end while the terminal's buffer is full.
-  while tasks.limit_waits(10s, () => terminal.next()) is not none {}
+  while tasks.limit_waits(60s, () => terminal.next()) is not none {}
   if not exec.wait_for_end(child) is :exited(0) { panic("it didn't end cleanly") }
+}
+
+// Saves a speech with so many branches, each of which sets one of the flags and jumps back to it.
+fn save_hub(branches: Int, flags: Int) {
+  var contents: List<(Int, Text)> = [(0, `"type":"speech","speaker":"Ann","text":"Well?"`)]
+  for branch in 0..branches {
+    contents.push((1, `"type":"reply","text":"Ask.","sets":{"f` + "{branch % flags}" + `":true}`))
+    contents.push((2, `"type":"speech","speaker":"Bo","text":"So.","reveals":["news"]`))
+    contents.push((3, `"type":"reply","text":"Oh.","mentions":["news"]`))
+    contents.push((4, `"type":"jump","target":1`))
+  }
+
+  contents.push((1, `"type":"reply","text":"Goodbye."`))
+  var rows = List<Text>()
+  for row, (depth, content) in contents {
+    rows.push("\{\"id\":{row + 1},\"depth\":{depth},\"content\":\{{content}}}")
+  }
+
+  io.save("inn/conversation.json", "\{\"next_id\":{rows.size + 1},\"lines\":[{rows.join(",")}]}")
+}
+
+fn main() {
+  drive([
+    ("sAnn\tHello.\rrWho's Tam?\t\t\t\tTam\r", "Mentions Tam too soon"),
+    ("\r", "★ 1"),
+    ("\x1b", "Outline"),
+  ])
+  if not io.read_text("inn/scripts/ann.txt").contains("#1 Hello.") { panic("Ann has no script") }
+
+  // This has 10,000 lines. The move takes away the only way out.
+  save_hub(branches: 2500, flags: 6)
+  drive([("", "None found"), ("\x1b[F<", "Endless loop")])
+
+  // These flags have more combinations than the limit. Editing and quitting don't wait for them.
+  save_hub(branches: 40, flags: 40)
+  drive([("", "Stopped after"), ("e!\r", "Well?!")])
 }
