@@ -68,10 +68,12 @@ spec fn leads_to_early_mention(talk: Conversation, game: Game, route: [Size], to
 
 // Whether the problem's route can be played, and shows what it's said to.
 spec fn is_real(talk: Conversation, game: Game, problem: Problem) -> Bool {
+  ends_at_its_row = problem.row == (problem.route.last() else 0)
   match problem.kind {
-    :endless_loop => leads_into_loop(game, problem.route)
-    :dead_end => leads_to_dead_end(game, problem.route)
-    :early_mention(topic) => leads_to_early_mention(talk, game, problem.route, topic)
+    :endless_loop => ends_at_its_row and leads_into_loop(game, problem.route)
+    :dead_end => ends_at_its_row and leads_to_dead_end(game, problem.route)
+    :early_mention(topic) =>
+      ends_at_its_row and leads_to_early_mention(talk, game, problem.route, topic)
     :unreachable(_) => game.outcome(problem.route) is not none and is_never_said(game, problem.row)
   }
 }
@@ -209,7 +211,9 @@ fn cause(game: Game, parent: Size?, row: Size) -> Cause {
 // to nothing else. Each such group is reported at its topmost line.
 fn endless_loops(found: Exploration) -> List<Problem> {
   claim every problem in result {
-    problem.kind is :endless_loop and leads_into_loop(found.game, problem.route)
+    problem.kind is :endless_loop
+      and problem.row == (problem.route.last() else 0)
+      and leads_into_loop(found.game, problem.route)
   }
 
   groups = strong_components(found)
@@ -291,7 +295,9 @@ proof fn closed_group_traps(found: Exploration, groups: [u32], is_closed: [Bool]
 
 fn dead_ends(found: Exploration) -> List<Problem> {
   claim every problem in result {
-    problem.kind is :dead_end and leads_to_dead_end(found.game, problem.route)
+    problem.kind is :dead_end
+      and problem.row == (problem.route.last() else 0)
+      and leads_to_dead_end(found.game, problem.route)
   }
 
   claim if found.is_complete() { has_dead_ends(result, found.game) }
