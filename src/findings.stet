@@ -22,7 +22,7 @@ pub fn headline(kind: Kind) -> Text {
 pub fn explanation(talk: Conversation, problem: Problem) -> Text {
   id = talk.lines[problem.row].id
   match problem.kind {
-    :endless_loop => "From #{id}, every choice leads back there, and none to an ending."
+    :endless_loop => "From #{id}, no choices ever get to an ending."
     :dead_end => "The player has to reply, but every reply is locked."
     :early_mention(topic) => "The player can get to #{id} before any line reveals {topic}."
     :unreachable(:always_locked) => "Whenever #{id} could be offered, its requirements aren't met."
