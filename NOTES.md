@@ -18,3 +18,22 @@
    something that they haven't heard.
 6. What I saved opens again as I left it, and my work isn't thrown away unless I say so.
 7. Every spoken line is in its speaker's script, once.
+
+## Other rules that a user would notice
+- A jump goes only to a speech, and nothing is nested in a jump.
+- A branch can't be deleted while a jump outside it goes into it.
+- A deleted line's number isn't used again. That of a line whose adding was undone is.
+- A new line goes last among those inside the selected one.
+- Flags and topics are told apart by their exact spelling. They have no comma, and don't start with `!`.
+- A line that both reveals and mentions a topic still needs an earlier line to reveal it.
+- Each kind of problem is listed once for a line, by a shortest route, however many sets of flags
+  lead there. A loop is listed at its topmost line, and an unreachable branch at its outermost.
+- A problem is marked "new" if the last exploration to finish didn't have it.
+- Only one editor can have a folder open.
+- A `conversation.json` that's damaged, or has an unknown field, is refused and left alone.
+- If that file was changed while the editor was open, a save first copies it to `replaced-1.json`.
+  That name and `unsaved-1.json` take the next number that's free.
+- A line that's still being typed in the form isn't part of `unsaved-1.json`.
+- A save overwrites the scripts, and removes those of speakers who no longer have a line. Other
+  files in `scripts/` are left. Speakers whose file names would clash get `-2`, `-3` and so on.
+- Replies are in the script of "Player", along with the speeches of any speaker of that name.

@@ -1,3 +1,62 @@
 # Parley
 
-A terminal editor for a game character's branching conversation.
+A terminal editor for a game character's branching conversation. After each edit it explores every
+combination of line and flags that can occur, lists what's wrong, and lets you play the route to
+each problem.
+
+    stet build
+    cp -r examples/tavern tmp/tavern
+    tmp/main tmp/tavern      # a folder that's missing starts a new conversation
+
+Go down to #8, "Is it about Morwen?", and press `<` twice. The player can now ask about Morwen
+before hearing of her. Enter plays the route there, Esc comes back, and `u` undoes a move.
+
+| Keys | |
+|-|-|
+| arrows | Select a line, fold it, unfold it |
+| `s` `r` `j` | Add a speech, a reply or a jump inside the line. `S` and `R` add one after it |
+| `e` `d` `g` | Edit the line or aim the jump, delete the branch, go to the jump's target |
+| `m` | Pick the branch up, to put it anywhere. `K` `J` `<` `>` move it up, down, out and in |
+| `u` `U` | Undo, redo |
+| `n`, Tab, Enter | Go to the next problem, go to the list of them, play the route to one |
+| `p` `w` `?` `q` | Play from the start, save, show help, quit |
+
+## How a conversation plays
+After a line, the lines nested in it are read from the top, as far as the first speech or jump. The
+player chooses among the replies on the way whose requirements are met. If there are none, that
+speech or jump comes next. The outermost lines open the conversation by the same rule, and a speech
+or reply with nothing nested in it is an ending.
+
+A reply can *require* and *set* flags, written as `paid, !rude`. Every flag starts as no. A speech
+or a reply can *reveal* topics, and *mention* those that the player should know already.
+
+| Problem | Meaning |
+|-|-|
+| Unreachable | No choices get to the line. Its route goes to the line that it's nested in |
+| Endless loop | From here, no choices get to an ending |
+| Mentions a topic too soon | Some route gets here without passing a line that reveals the topic |
+| Dead end | The player has to reply, but every reply is locked |
+
+Each flag can double the work, so the exploration stops after a million combinations, or
+`--limit N`. It then says so, lists the problems that it's sure of, and calls no line unreachable.
+
+## What's saved
+`w` writes `conversation.json` in the folder, and a script for each speaker and the player in
+`scripts/`, such as `scripts/marta.txt`. A script has that speaker's lines, with their numbers and
+cues. If Ctrl-C or a signal ends the editor, unsaved changes go to `unsaved-1.json`.
+
+## What's proved, and what's tested
+Proved, for every conversation (src/conversation.stet and src/problems.stet):
+- No edit leaves a jump without the speech that it goes to. A move keeps every line's number and
+  content, including each jump's target.
+- A line is called unreachable only after a complete exploration, and only if no route gets to it.
+- Each problem's route can be played. It ends in that dead end, at that mention with the topic
+  unheard, or at a point from which no choices ever finish.
+- A complete exploration misses no dead end and no early mention.
+
+The last three are about the table of exits and flags that src/game.stet builds from the outline.
+Building it is only tested, against a separate plain player. So is finding every endless loop and
+every unreachable line, and where an unreachable line's route ends.
+
+Also only tested: where a moved branch lands, the screens and the playtest, that the report on the
+screen is for the latest edit, the scripts, and saving, including through crashes and disk faults.
