@@ -50,13 +50,14 @@ Proved, for every conversation (src/conversation.stet and src/problems.stet):
 - No edit leaves a jump without the speech that it goes to. A move keeps every line's number and
   content, including each jump's target.
 - A line is called unreachable only after a complete exploration, and only if no route gets to it.
-- Each problem's route can be played. It ends in that dead end, at that mention with the topic
-  unheard, or at a point from which no choices ever finish.
+- Each problem's route can be played. Unless it's for an unreachable line, it ends in that dead end,
+  at that mention with the topic unheard, or at a point from which no choices ever finish.
 - A complete exploration misses no dead end and no early mention.
 
 The last three are about the table of exits and flags that src/game.stet builds from the outline.
 Building it is only tested, against a separate plain player. So is finding every endless loop and
 every unreachable line, and where an unreachable line's route ends.
 
-Also only tested: where a moved branch lands, the screens and the playtest, that the report on the
-screen is for the latest edit, the scripts, and saving, including through crashes and disk faults.
+Also only tested: that an exploration within the limit does complete, where a moved branch lands,
+the screens and the playtest, that the report on the screen is for the latest edit, the scripts, and
+saving, including through crashes and disk faults.
