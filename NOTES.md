@@ -1,12 +1,7 @@
 # Notes
 
 ## Open questions about the spec
-- **How does the program know what a line is about?** The modder tags each line with the topics
-  that it reveals and mentions. The words of a line aren't searched for names.
-- **Is a player who has no reply left at an ending?** Taken as no. If a line has replies and all of
-  them are locked, with nothing to fall back on, that's reported as a dead end.
-- **What's a script?** Taken as a text file for an actor or a translator, and not as code for a
-  game's engine, which can read the conversation's own file.
+None.
 
 ## Rules that must always hold
 1. A jump still goes to the same line, wherever I move either of them.
@@ -20,6 +15,9 @@
 7. Every spoken line is in its speaker's script, once.
 
 ## Other rules that a user would notice
+- Topics are tagged by hand. The words of a line aren't searched for names.
+- A line whose replies are all locked, with nothing to fall back on, is a dead end and not an ending.
+- A script is text for people. A game's engine can read the conversation's own file.
 - A jump goes only to a speech, and nothing is nested in a jump.
 - A branch can't be deleted while a jump outside it goes into it.
 - A deleted line's number isn't used again. That of a line whose adding was undone is.
