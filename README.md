@@ -59,5 +59,5 @@ Building it is only tested, against a separate plain player. So is finding every
 every unreachable line, and where an unreachable line's route ends.
 
 Also only tested: that an exploration within the limit does complete, where a moved branch lands,
-the screens and the playtest, that the report on the screen is for the latest edit, the scripts, and
-saving, including through crashes and disk faults.
+the screens and the playtest, that the report on the screen is for the latest edit, that the
+terminal's mode is put back, the scripts, and saving, including through crashes and disk faults.

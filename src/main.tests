@@ -1,5 +1,7 @@
 // These tests run the real main on a simulated machine, where waiting takes no time.
-import unix
+import sockets { FakeSignals }
+import system { FakeDisk, FakeEnv, FakeLog, FakeStdin, FakeStdout }
+import unix { FakeTerminal }
 import extra/tui
 import server/scenarios { HostProcess, becomes_true, main_host, read_file, start_command }
 
@@ -56,6 +58,31 @@ test "unsaved work outlives Ctrl-C and signals" with scenarios {
     expect has_file_with("inn/unsaved-1.json", "Hello.")
       and read_file("inn/conversation.json") is none
   })
+}
+
+type WayOut = q | ctrl_c | sigterm
+
+// The simulated machine doesn't show a terminal's mode, so this runs main on separate fakes.
+test "the terminal's mode is put back on leaving"
+    with Env = FakeEnv { arguments: ["inn"], trusts_arguments: true },
+      Log = FakeLog.new(),
+      Signals = FakeSignals.new(),
+      Stdin = FakeStdin { input: [], stays_open: true },
+      Stdout, Console = FakeStdout.new(),
+      Terminal = FakeTerminal.new(),
+      Fs, Disk, FileInfo, FileControl = FakeDisk.new() {
+  run_as_written()  // If the key or the signal were lost, the editor would rightly keep running.
+  way = each(WayOut.all)
+  match way {
+    :q => Stdin.after(1s, "q")
+    :ctrl_c => Stdin.after(1s, "\x03")
+    :sigterm => Signals.after(1s, :term)
+  }
+
+  expect main() == if way is :q { 0 } else { 130 }
+  expect Signals.exit_signal == if way is :sigterm { :term } else { none }
+  expect Terminal.set_input_mode.calls.any(call => call.args.mode is not :normal)
+  expect Terminal.mode is :normal
 }
 
 test "a second editor is kept out of the folder" with scenarios {
