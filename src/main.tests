@@ -3,7 +3,9 @@ import sockets { FakeSignals }
 import system { FakeDisk, FakeEnv, FakeLog, FakeStdin, FakeStdout }
 import unix { FakeTerminal }
 import extra/tui
-import server/scenarios { HostProcess, becomes_true, main_host, read_file, start_command }
+import server/scenarios {
+  HostProcess, becomes_true, main_host, read_file, start_command, write_file,
+}
 
 fn screen(editor: HostProcess) -> Text {
   var pane = tui.Pane.new(80, 24, 0)
@@ -130,5 +132,77 @@ test "a crash or a failing disk during a save leaves the old version or the new"
     editor.signal(:kill)
     _ = editor.wait_for_exit(10s)
     press(open(), "", if was_saved { "Ann: Old. New." } else { "Ann: Old." })
+  })
+}
+
+const example: [u8] = embed "../examples/tavern/conversation.json"
+
+fn open_tavern() -> HostProcess {
+  write_file("inn/conversation.json", example)
+  open()
+}
+
+// Presses w, and waits for the message. Help is opened first, to clear any earlier one.
+fn save_showing(editor: HostProcess, message: Str) {
+  editor.type_text("?")
+  expect becomes_true(5s, () => not screen(editor).contains("Saved the"))
+  editor.type_text("\x1b")
+  scenarios.wait(1s)
+  press(editor, "w", message)
+}
+
+fn script(name: Str) -> Text {
+  read_file("inn/scripts/{name}") else panic("{name} is missing")
+}
+
+fn script_names() -> List<Text> {
+  main_host()
+    .edit_disk(disk => disk.files.keys())
+    .filter_map(path => path.strip_prefix("inn/scripts/").map(name => "{name}"))
+    .sorted()
+}
+
+test "a translated copy of a script outlives a save" with scenarios {
+  scenarios.run(main, autostart: false, () => {
+    editor = open_tavern()
+    save_showing(editor, "3 scripts.")
+    french = script("marta.txt").replace("What will it be?", "Que prendrez-vous ?")
+    write_file("inn/scripts/marta-french.txt", french)
+    save_showing(editor, "Saved the conversation and 3 scripts.")
+    expect script_names() == ["bard.txt", "marta-french.txt", "marta.txt", "player.txt"]
+    expect script("marta-french.txt") == french
+  })
+}
+
+test "an unedited copy outlives a save by the next editor" with scenarios {
+  scenarios.run(main, autostart: false, () => {
+    expect exit_after(open_tavern(), "wq") == 0
+    original = script("marta.txt")
+    write_file("inn/scripts/marta copy.txt", original)
+    save_showing(open(), "Saved the conversation and 3 scripts.")
+    expect script_names() == ["bard.txt", "marta copy.txt", "marta.txt", "player.txt"]
+    expect script("marta copy.txt") == original
+  })
+}
+
+test "a speaker's script goes with them, and a copy of it stays" with scenarios {
+  scenarios.run(main, autostart: false, () => {
+    expect exit_after(open(), "sAnn\tHello.\rs\x1b[Z\x15Bo\tHi.\rwq") == 0
+    original = script("bo.txt")
+    write_file("inn/scripts/bo-take1.txt", original)
+    expect exit_after(open(), "\x1b[Bdwq") == 0
+    expect script_names() == ["ann.txt", "bo-take1.txt"] and script("bo-take1.txt") == original
+  })
+}
+
+test "a script that's edited in place is rewritten" with scenarios {
+  scenarios.run(main, autostart: false, () => {
+    editor = open_tavern()
+    save_showing(editor, "3 scripts.")
+    original = script("marta.txt")
+    write_file("inn/scripts/marta.txt", original + "Slower here.\n")
+    save_showing(editor, "3 scripts.")
+    expect script_names() == ["bard.txt", "marta.txt", "player.txt"]
+    expect script("marta.txt") == original
   })
 }
