@@ -6,6 +6,8 @@ import extra/tui
 import server/scenarios {
   HostProcess, becomes_true, main_host, read_file, start_command, write_file,
 }
+import ./conversation { Conversation }
+import ./visitor { Visitor }
 
 fn screen(editor: HostProcess) -> Text {
   var pane = tui.Pane.new(80, 24, 0)
@@ -205,4 +207,23 @@ test "a script that's edited in place is rewritten" with scenarios {
     expect script_names() == ["bard.txt", "marta.txt", "player.txt"]
     expect script("marta.txt") == original
   })
+}
+
+// Saves as an editor would that had opened the folder, and changed its conversation to `talk`.
+fn save_afresh(talk: Conversation) -> Text {
+  var app = App.new(talk)
+  app.saved = Frozen.of(storage.load("inn"))
+  _ = save("inn", edit app)
+  app.notice
+}
+
+test "whatever the user does in scripts/, a save leaves their files and a script for each speaker" (
+  seed: u64,
+) with Fs, Disk, FileInfo, FileControl = FakeDisk.new() {
+  var visitor = Visitor.new(seed)
+  for _ in 0..5 {
+    visitor.rummage()
+    expect save_afresh(visitor.recast()).starts_with("Saved the conversation and ")
+    visitor.check_save()
+  }
 }
