@@ -12,7 +12,7 @@ None.
 5. If the exploration finishes and finds nothing, no player can get stuck, or meet a remark about
    something that they haven't heard.
 6. What I saved opens again as I left it, and my work isn't thrown away unless I say so.
-7. Every spoken line is in its speaker's script, once.
+7. After a save, every spoken line is in its speaker's script, once.
 
 ## Other rules that a user would notice
 - Topics are tagged by hand. The words of a line aren't searched for names.
@@ -32,6 +32,7 @@ None.
 - If that file was changed while the editor was open, a save first copies it to `replaced-1.json`.
   That name and `unsaved-1.json` take the next number that's free.
 - A line that's still being typed in the form isn't part of `unsaved-1.json`.
-- A save overwrites the scripts, and removes those of speakers who no longer have a line. Other
-  files in `scripts/` are left. Speakers whose file names would clash get `-2`, `-3` and so on.
+- Speakers whose file names would clash get `-2`, `-3` and so on.
+- A `parley-scripts.json` that's damaged, or has an unknown field, is left alone. A save then writes
+  the conversation but no scripts, and says so.
 - Replies are in the script of "Player", along with the speeches of any speaker of that name.

@@ -45,6 +45,18 @@ Each flag can double the work, so the exploration stops after a million combinat
 `scripts/`, such as `scripts/marta.txt`. A script has that speaker's lines, with their numbers and
 cues. If Ctrl-C or a signal ends the editor, unsaved changes go to `unsaved-1.json`.
 
+A save rewrites the editor's scripts, even if you've edited them, and removes those of speakers who
+no longer have a line. A copy of a script, or a renamed one, is your file, and is left alone.
+
+The editor lists the scripts that it wrote in `parley-scripts.json`, so keep that with the folder.
+**A file is the editor's only if its name is in that list, and its first two rows are still the ones
+written there.** That rule has limits:
+- If you change those two rows, the script becomes your file, and is kept.
+- If you put a copy of a script back over it with those rows intact, even a translation, that looks
+  like an edit in place, and it's rewritten.
+- In a folder with no list, such as one saved by an earlier version, the list is taken to be the
+  usual names for the speakers in `conversation.json` before the save. Any other script is kept.
+
 ## What's proved, and what's tested
 Proved, for every conversation (src/conversation.stet and src/problems.stet):
 - No edit leaves a jump without the speech that it goes to. A move keeps every line's number and

@@ -9,6 +9,7 @@ import terminal
 import extra/term_ui as ui
 import ./app { App }
 import ./checker { Slots, Tray }
+import ./shelf
 import ./storage
 import ./view
 
@@ -30,14 +31,14 @@ fn save(folder: Path, edit app: App) -> Bool {
     return false
   }
 
-  app.saved = app.talk
+  previous = replace(edit app.saved, app.talk)
   aside = if kept is some(name) {
     " Changes made outside the editor are kept in {name}."
   } else {
     ""
   }
 
-  count = storage.save_scripts(folder, app.talk.value) catch e {
+  count = shelf.save(folder, app.talk.value, previous.value) catch e {
     app.notice = "Saved the conversation, but not its scripts: {e}.{aside}"
     return false
   }

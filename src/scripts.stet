@@ -4,33 +4,48 @@ import ./conversation { Conversation }
 import ./line { Id, Line }
 import ./wording
 
-// Every script starts with this, which tells one from a file that someone else put beside it.
-pub const heading = "Parley script for "
-
 // File systems allow 255 bytes, and a save needs some for its temporary name.
 const max_stem_bytes = 100
 
-pub data Script { file_name: Text, text: Text }
+// Which file has whose script.
+pub data Script { file_name: Text, speaker: Text }
 
 pub fn of(talk: Conversation) -> List<Script> {
-  cues = cues_by_id(talk)
-  var parts = Map<Text, List<Text>>()
+  var speakers = Set<Text>(), taken = Set<Text>()
   for each in talk.lines {
-    (speaker, text): (Str, Str) = match each.content {
-      :speech(speech) => (speech.speaker, speech.text)
-      :reply(reply) => (wording.player, reply.text)
-      :jump(_) => continue
-    }
-
-    parts.get_or_insert(speaker, []).push(entry(each, text, cues))
+    (speaker, _) = utterance(each) else continue
+    speakers.add(speaker)
   }
 
   // The speakers are sorted, so that moving a branch doesn't change who gets which name.
-  var taken = Set<Text>()
-  parts.keys().sorted().map(speaker => Script {
-    file_name: free_name(speaker, edit taken),
-    text: "{heading}{speaker}\nThis file is rewritten at each save.\n{parts[speaker].join("")}",
-  })
+  speakers.keys()
+    .sorted()
+    .map(speaker => Script { file_name: free_name(speaker, edit taken), speaker })
+}
+
+// The rows that a speaker's script starts with.
+pub fn heading(speaker: Str) -> Text {
+  "Parley script for {speaker}\nThis file is rewritten at each save.\n"
+}
+
+pub fn texts_by_speaker(talk: Conversation) -> Map<Text, Text> {
+  cues = cues_by_id(talk)
+  var texts = Map<Text, Text>()
+  for each in talk.lines {
+    (speaker, text) = utterance(each) else continue
+    texts.get_or_insert_by(speaker, () => heading(speaker)).add(entry(each, text, cues))
+  }
+
+  texts
+}
+
+// Who says a line, and what they say.
+fn utterance(spoken: Line) -> (Str, Str)? {
+  match spoken.content {
+    :speech(speech) => (speech.speaker, speech.text)
+    :reply(reply) => (wording.player, reply.text)
+    :jump(_) => none
+  }
 }
 
 // A line's cues are the line that it's nested in, and those from which a jump goes to it.

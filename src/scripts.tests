@@ -1,9 +1,8 @@
 import ./outlines { Sketch, outline, sketched, tavern }
 
 test "a script has its speaker's lines, with their cues and tags" {
-  scripts = of(tavern())
-  expect scripts.map(script => script.file_name) == ["bard.txt", "marta.txt", "player.txt"]
-  expect scripts[1].text == """
+  expect of(tavern()).map(script => script.file_name) == ["bard.txt", "marta.txt", "player.txt"]
+  expect texts_by_speaker(tavern())["Marta"] == """
     Parley script for Marta
     This file is rewritten at each save.
 
@@ -28,7 +27,7 @@ test "no name leaves the folder, or shares a file with another" {
 
 test "every spoken line is in its speaker's script, once" (sketches: List<Sketch>) {
   talk = sketched(sketches)
-  scripts = of(talk)
+  (scripts, texts) = (of(talk), texts_by_speaker(talk))
   for each in talk.lines {
     (speaker, text): (Str, Str) = match each.content {
       :speech(speech) => (speech.speaker, speech.text)
@@ -38,7 +37,7 @@ test "every spoken line is in its speaker's script, once" (sketches: List<Sketch
 
     for script in scripts {
       is_theirs = script.file_name == "{speaker.lower_ascii()}.txt"
-      count = script.text.lines().count(row => row == "#{each.id} {text}")
+      count = texts[script.speaker].lines().count(row => row == "#{each.id} {text}")
       expect count == if is_theirs { 1 } else { 0 }
     }
 

@@ -1,9 +1,8 @@
-// Keeps a conversation and its scripts in their folder.
+// Keeps a conversation in its folder.
 import io
 import json { Json }
 import ./conversation { Conversation }
 import ./line { Id, Line }
-import ./scripts
 
 const file_name = "conversation.json"
 
@@ -61,29 +60,4 @@ fn save_aside(folder: Path, prefix: Str, bytes: [u8]) -> Text {
     io.save_new("{folder}/{name}", bytes) catch io.Error { reason: :exists, .. } { continue }
     return name
   }
-}
-
-// Writes a script for each speaker, removes those of speakers who've gone, and returns how many
-// there are.
-pub fn save_scripts(folder: Path, talk: Conversation) -> Size {
-  shelf: Path = "{folder}/scripts"
-  io.make_folders(shelf)
-  current = scripts.of(talk)
-  for script in current { io.save("{shelf}/{script.file_name}", script.text) }
-
-  for entry in io.list(shelf) {
-    if entry.stat.kind is not :file or current.any(script => script.file_name == entry.name) {
-      continue
-    }
-
-    if is_script(shelf, entry.name) { io.remove("{shelf}/{entry.name}") }
-  }
-
-  current.size
-}
-
-fn is_script(shelf: Path, name: Str) -> Bool {
-  name.ends_with(".txt")
-    and io.open("{shelf}/{name}").read_exact(0, scripts.heading.size) is some(start)
-    and start == scripts.heading
 }

@@ -44,14 +44,6 @@ test "a version that someone else saved meanwhile is kept" {
   expect io.read_text("inn/replaced-1.json") == "theirs 1" and load("inn") == tavern()
 }
 
-test "the script of a speaker who has gone is removed, and other files are left" {
-  io.make_folders("inn/scripts/takes.txt")
-  io.save("inn/scripts/casting.txt", "Marta is to be played by Jo.")
-  expect save_scripts("inn", tavern()) == 3
-  expect save_scripts("inn", outline("Tam: Hello.")) == 1
-  expect io.list_names("inn/scripts") == ["casting.txt", "takes.txt", "tam.txt"]
-}
-
 const example: [u8] = embed "../examples/tavern/conversation.json"
 
 test "the example is as the editor would save it, and has no problems" {

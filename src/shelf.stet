@@ -1,0 +1,67 @@
+// Keeps the scripts in scripts/, among files that belong to the user.
+//
+// A copy of a script looks just like one, and the user can put another file in a script's place. So
+// a file is the editor's only if it's in the list of what the editor wrote, and still has the
+// heading of the speaker that it's listed for.
+import io
+import json { Json }
+import ./conversation { Conversation }
+import ./scripts { Script }
+
+const list_name = "parley-scripts.json"
+
+data Written { scripts: List<Script> }
+Written is Json { is_saved = true }
+
+pub data DamagedList {}
+
+pub DamagedList is Shown {
+  fn text(self) -> LogLine { "parley-scripts.json isn't a list of scripts" }
+}
+
+// Writes a script for each speaker, removes those of speakers who've gone, and returns how many
+// there are. `previous` is the conversation that the folder had before this save.
+pub fn save(folder: Path, talk: Conversation, previous: Conversation) -> Size {
+  shelf: Path = "{folder}/scripts"
+  io.make_folders(shelf)
+
+  // Earlier versions kept no list, but gave each speaker the usual name.
+  var listed = read_list(folder)
+  own = still_there(shelf, listed else scripts.of(previous))
+  (current, texts) = (scripts.of(talk), scripts.texts_by_speaker(talk))
+
+  // A script is listed before it's written and until it's removed, so a crash can't disown one.
+  update_list(folder, edit listed, Set.of(current + own).keys())
+  for script in current { io.save("{shelf}/{script.file_name}", texts[script.speaker]) }
+  for name in file_names(own).difference(file_names(current)) { io.remove("{shelf}/{name}") }
+  update_list(folder, edit listed, current)
+  current.size
+}
+
+fn file_names(of: [Script]) -> Set<Text> { Set.of(of.map(script => script.file_name)) }
+
+fn read_list(folder: Path) -> List<Script>? {
+  bytes = io.read("{folder}/{list_name}") catch io.Error { reason: :missing, .. } { return none }
+  written = json.decode_strict<Written>(bytes) catch _ { fail DamagedList {} }
+  written.scripts
+}
+
+fn update_list(folder: Path, edit listed: List<Script>?, wanted: List<Script>) {
+  if listed == wanted { return }
+  io.save("{folder}/{list_name}", json.pretty(json.encode(Written { scripts: wanted })) + "\n")
+  listed = wanted
+}
+
+// The names come from a listing, since some disks would also open a file that's been renamed to
+// another case.
+fn still_there(shelf: Path, listed: [Script]) -> List<Script> {
+  files = Set.of(io.list(shelf).filter(entry => entry.stat.kind is :file).map(entry => entry.name))
+  listed.filter(script => files.has(script.file_name) and has_heading(shelf, script))
+}
+
+// A text editor may have added a byte-order mark, or changed the line endings.
+fn has_heading(shelf: Path, script: Script) -> Bool {
+  heading = scripts.heading(script.speaker)
+  start = io.open("{shelf}/{script.file_name}").into_reader(max_bytes: 2 * heading.size).read_all()
+  start.utf8_lossy().trim_prefix("\u{feff}").replace("\r\n", "\n").starts_with(heading)
+}

@@ -1,0 +1,60 @@
+import system { FakeDisk }
+import ./outlines { outline, tavern }
+
+with Fs, Disk, FileInfo, FileControl = FakeDisk.new()
+
+fn names() -> List<Text> { io.list_names("inn/scripts") }
+
+// Writes a script as the versions that kept no list did.
+fn write_old(name: Str, speaker: Str) {
+  io.make_folders("inn/scripts")
+  io.save(
+    "inn/scripts/{name}",
+    "Parley script for {speaker}\nThis file is rewritten at each save.\n\n#1 Old.\n",
+  )
+}
+
+test "the script of a speaker who has gone is removed, and other files are left" {
+  io.make_folders("inn/scripts/takes.txt")
+  io.save("inn/scripts/casting.txt", "Marta is to be played by Jo.")
+  expect save("inn", tavern(), Conversation.new()) == 3
+  expect save("inn", outline("Tam: Hello."), tavern()) == 1
+  expect names() == ["casting.txt", "takes.txt", "tam.txt"]
+}
+
+test "a copy stays even under the name that its script once had" {
+  _ = save("inn", outline("Bo: Hi."), Conversation.new())
+  io.copy_file("inn/scripts/bo.txt", "inn/scripts/bo-take1.txt")
+  _ = save("inn", outline("Ann: Hi."), outline("Bo: Hi."))
+  io.rename("inn/scripts/bo-take1.txt", "inn/scripts/bo.txt")
+  _ = save("inn", outline("Ann: Hi."), outline("Ann: Hi."))
+  expect names() == ["ann.txt", "bo.txt"]
+}
+
+test "a script is still the editor's with Windows line endings and a byte-order mark" {
+  _ = save("inn", outline("Bo: Hi."), Conversation.new())
+  text = io.read_text("inn/scripts/bo.txt")
+  io.save("inn/scripts/bo.txt", "\u{feff}" + text.replace("\n", "\r\n"))
+  _ = save("inn", outline("Ann: Hi."), outline("Bo: Hi."))
+  expect names() == ["ann.txt"]
+}
+
+test "a folder from before the list keeps one set of scripts, and the copies in it" {
+  for (name, speaker) in [("ann.txt", "Ann"), ("ann-2.txt", "ann"), ("bo.txt", "Bo")] {
+    write_old(name, speaker)
+  }
+
+  write_old("bo-2.txt", "Bo")
+  write_old("ann-french.txt", "Ann (French)")
+  _ = save("inn", outline("Ann: New.\nann: Newer."), outline("Ann: Old.\nann: Old.\nBo: Old."))
+  expect names() == ["ann-2.txt", "ann-french.txt", "ann.txt", "bo-2.txt"]
+  expect io.read_text("inn/scripts/ann-2.txt").ends_with("#2 Newer.\n")
+}
+
+test "a list that's damaged, or is some other file, is left alone" {
+  io.make_folders("inn")
+  text = each("", "shopping", `{"scripts":[],"notes":"mine"}`)
+  io.save("inn/parley-scripts.json", text)
+  expect save("inn", tavern(), tavern()) fails DamagedList {}
+  expect io.read_text("inn/parley-scripts.json") == text and names().is_empty()
+}
