@@ -227,3 +227,21 @@ test "whatever the user does in scripts/, a save leaves their files and a script
     visitor.check_save()
   }
 }
+
+test "a script steps aside for the user's file, until that has gone" with scenarios {
+  scenarios.run(main, autostart: false, () => {
+    write_file("inn/scripts/bard.txt", "Casting: a light tenor.")
+    editor = open_tavern()
+    for _ in 0..2 {
+      save_showing(editor, "3 scripts.")
+      expect script("bard.txt") == "Casting: a light tenor."
+      expect script_names() == ["bard-2.txt", "bard.txt", "marta.txt", "player.txt"]
+      expect script("bard-2.txt").contains("#15 Only Pip") and screen(editor).contains("bard-2.txt")
+    }
+
+    scenarios.remove_file("inn/scripts/bard.txt")
+    save_showing(editor, "3 scripts.")
+    expect script_names() == ["bard.txt", "marta.txt", "player.txt"]
+    expect script("bard.txt").contains("#15 Only Pip") and not screen(editor).contains("bard")
+  })
+}
