@@ -223,8 +223,8 @@ test "whatever the user does in scripts/, a save leaves their files and a script
   var visitor = Visitor.new(seed)
   for _ in 0..5 {
     visitor.rummage()
-    expect save_afresh(visitor.recast()).starts_with("Saved the conversation and ")
-    visitor.check_save()
+    message = save_afresh(visitor.recast())
+    visitor.check_save(message)
   }
 }
 

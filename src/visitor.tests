@@ -8,7 +8,10 @@ import ./outlines { outline }
 // Each speaker with the start of their file's name, in the order in which they get names.
 const cast: List<(Text, Text)> = [("Ann", "ann"), ("Ann 2", "ann-2"), ("Bo", "bo"), ("ann", "ann")]
 
-const file_names: List<Text> = ["ann copy.txt", "ann-7.txt", "bo-2.txt", "cy.txt", "notes"]
+const file_names: List<Text> = [
+  "ann.txt", "ann-2.txt", "ann-3.txt", "ann-2-2.txt", "bo.txt", "ann copy.txt", "ann-7.txt",
+  "bo-2.txt", "cy.txt", "notes",
+]
 
 pub type Visitor {
   rng: random.Rng,
@@ -71,25 +74,37 @@ fn Visitor.remove(edit self, name: Str) {
   _ = @own_files.swap_remove(name)
 }
 
-// After a save, the folder has our files as we left them, a script for each speaker under the first
-// name that's free, and nothing else.
-pub fn Visitor.check_save(edit self) {
-  @written.clear()
-  for (speaker, stem) in @speakers {
+// Gives each speaker in turn the first name that's free.
+fn Visitor.name_scripts(self, taken: [Text]) -> List<Text> {
+  var names = List<Text>()
+  for (_, stem) in @speakers {
     var name = "{stem}.txt", number = 1
-    while @own_files.has(name) or @written.has(name) {
+    while taken.has(name) or names.has(name) {
       number += 1
       name = "{stem}-{number}.txt"
     }
 
-    @written[name] = speaker
-    @origins[name] = speaker
+    names.push(name)
   }
 
-  expect io.list_names("inn/scripts") == (@own_files.keys() + @written.keys()).sorted()
+  names
+}
+
+// After a save, the folder has our files as we left them, a script for each speaker, and nothing
+// else. The message gives the scripts that would have other names if our files weren't there.
+pub fn Visitor.check_save(edit self, message: Str) {
+  (names, usual_names) = (@name_scripts(@own_files.keys()), @name_scripts([]))
+  expect message.starts_with("Saved the conversation and {names.size} script")
+  expect io.list_names("inn/scripts") == (@own_files.keys() + names).sorted()
   for name, text in @own_files { expect io.read_text("inn/scripts/{name}") == text }
-  for row, (name, speaker) in @written.map((name, speaker) => (name, speaker)) {
+
+  @written.clear()
+  for row, (speaker, _) in @speakers {
+    name = names[row]
     expect io.read_text("inn/scripts/{name}").lines().last_items(3)
       == ["This file is rewritten at each save.", "", "#{row + 1} I'm {speaker}."]
+    expect message.contains(" {name}") == (name != usual_names[row])
+    @written[name] = speaker
+    @origins[name] = speaker
   }
 }
