@@ -13,6 +13,8 @@ None.
    something that they haven't heard.
 6. What I saved opens again as I left it, and my work isn't thrown away unless I say so.
 7. After a save, every spoken line is in its speaker's script, once.
+8. A save never changes or removes a file that the editor didn't write. It changes or removes a
+   script only under the very name that it wrote it under.
 
 ## Other rules that a user would notice
 - Topics are tagged by hand. The words of a line aren't searched for names.
@@ -33,6 +35,8 @@ None.
   That name and `unsaved-1.json` take the next number that's free.
 - A line that's still being typed in the form isn't part of `unsaved-1.json`.
 - Speakers whose file names would clash get `-2`, `-3` and so on.
+- A folder, a link or an unreadable file that has a script's name is the user's.
+- "Save and quit" stays open to show its message if a script has just had to take another name.
 - A `parley-scripts.json` that's damaged, or has an unknown field, is left alone. A save then writes
   the conversation but no scripts, and says so.
 - Replies are in the script of "Player", along with the speeches of any speaker of that name.

@@ -46,7 +46,9 @@ Each flag can double the work, so the exploration stops after a million combinat
 cues. If Ctrl-C or a signal ends the editor, unsaved changes go to `unsaved-1.json`.
 
 A save rewrites the editor's scripts, even if you've edited them, and removes those of speakers who
-no longer have a line. A copy of a script, or a renamed one, is your file, and is left alone.
+no longer have a line. A copy of a script, or a renamed one, is your file, and is left alone. If a
+file of yours has the name that a script would get, the script takes the next free one, such as
+`bard-2.txt`, and the save's message gives it. It goes back to its usual name once that's free.
 
 The editor lists the scripts that it wrote in `parley-scripts.json`, so keep that with the folder.
 **A file is the editor's only if its name is in that list, and its first two rows are still the ones

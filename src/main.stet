@@ -38,13 +38,17 @@ fn save(folder: Path, edit app: App) -> Bool {
     ""
   }
 
-  count = shelf.save(folder, app.talk.value, previous.value) catch e {
+  shelved = shelf.save(folder, app.talk.value, previous.value) catch e {
     app.notice = "Saved the conversation, but not its scripts: {e}.{aside}"
     return false
   }
 
-  app.notice = "Saved the conversation and {count.with_noun("script", "scripts")}.{aside}"
-  kept is none
+  app.notice = "Saved the conversation and {shelved.count.with_noun("script", "scripts")}.{aside}"
+  if not shelved.displaced.is_empty() {
+    app.notice.add(" To keep your files, it used {shelved.displaced.join(", ")}.")
+  }
+
+  kept is none and not shelved.is_newly_displaced
 }
 
 // Runs the view until it ends, with the exploration beside it.

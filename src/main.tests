@@ -245,3 +245,11 @@ test "a script steps aside for the user's file, until that has gone" with scenar
     expect script("bard.txt").contains("#15 Only Pip") and not screen(editor).contains("bard")
   })
 }
+
+test "saving to quit waits for a script's new name to be read, but only once" with scenarios {
+  scenarios.run(main, autostart: false, files: [("inn/scripts/ann.txt", "Casting.")], () => {
+    editor = open()
+    press(editor, "sAnn\tHello.\rqy", "To keep your files, it used ann-2.txt.")
+    expect editor.exit_code() is none and exit_after(editor, "e Again.\rqy") == 0
+  })
+}

@@ -10,7 +10,10 @@ const max_stem_bytes = 100
 // Which file has whose script.
 pub data Script { file_name: Text, speaker: Text }
 
-pub fn of(talk: Conversation) -> List<Script> {
+// The scripts under their usual names, which they have if no other file is in the way.
+pub fn of(talk: Conversation) -> List<Script> { avoiding(talk, _ => false) }
+
+pub fn avoiding<E>(talk: Conversation, is_in_the_way: fn(Str) -> Bool fails E) -> List<Script> {
   var speakers = Set<Text>(), taken = Set<Text>()
   for each in talk.lines {
     (speaker, _) = utterance(each) else continue
@@ -20,7 +23,7 @@ pub fn of(talk: Conversation) -> List<Script> {
   // The speakers are sorted, so that moving a branch doesn't change who gets which name.
   speakers.keys()
     .sorted()
-    .map(speaker => Script { file_name: free_name(speaker, edit taken), speaker })
+    .map(speaker => Script { file_name: free_name(speaker, edit taken, is_in_the_way), speaker })
 }
 
 // The rows that a speaker's script starts with.
@@ -72,7 +75,11 @@ fn entry(spoken: Line, text: Str, cues: Map<Id, Set<Text>>) -> Text {
 }
 
 // A name has only letters, digits and dashes, in one case, so it's safe on any disk.
-fn free_name(speaker: Str, edit taken: Set<Text>) -> Text {
+fn free_name<E>(
+  speaker: Str,
+  edit taken: Set<Text>,
+  is_in_the_way: fn(Str) -> Bool fails E,
+) -> Text {
   var spaced = ""
   for char in unicode.name_key(speaker).chars {
     spaced.push_char(if unicode.is_letter(char) or char.is_digit() { char } else { ' ' })
@@ -81,7 +88,7 @@ fn free_name(speaker: Str, edit taken: Set<Text>) -> Text {
   words = spaced.first_bytes(max_stem_bytes).words().list()
   stem: Text = if words.is_empty() { "speaker" } else { words.join("-") }
   var name = "{stem}.txt", number = 1
-  while not taken.add(name) {
+  while not taken.add(name) or is_in_the_way(name) {
     number += 1
     name = "{stem}-{number}.txt"
   }

@@ -19,23 +19,47 @@ pub DamagedList is Shown {
   fn text(self) -> LogLine { "parley-scripts.json isn't a list of scripts" }
 }
 
-// Writes a script for each speaker, removes those of speakers who've gone, and returns how many
-// there are. `previous` is the conversation that the folder had before this save.
-pub fn save(folder: Path, talk: Conversation, previous: Conversation) -> Size {
+pub data Outcome {
+  count: Size,
+  // The names of the scripts that the user's files kept from their usual ones.
+  displaced: List<Text>,
+  // Whether any of those names is new at this save.
+  is_newly_displaced: Bool,
+}
+
+// Writes a script for each speaker, and removes those of speakers who've gone. `previous` is the
+// conversation that the folder had before this save.
+pub fn save(folder: Path, talk: Conversation, previous: Conversation) -> Outcome {
   shelf: Path = "{folder}/scripts"
   io.make_folders(shelf)
 
   // Earlier versions kept no list, but gave each speaker the usual name.
   var listed = read_list(folder)
-  own = still_there(shelf, listed else scripts.of(previous))
-  (current, texts) = (scripts.of(talk), scripts.texts_by_speaker(talk))
+  own = Set.of(still_there(shelf, listed else scripts.of(previous)))
+  own_names = file_names(own.keys())
+
+  // Only the disk knows which names are the same, as Bard.txt and bard.txt may be.
+  current = scripts.avoiding(talk, name => {
+    not own_names.has(name) and io.stat_no_follow("{shelf}/{name}") is not none
+  })
 
   // A script is listed before it's written and until it's removed, so a crash can't disown one.
-  update_list(folder, edit listed, Set.of(current + own).keys())
-  for script in current { io.save("{shelf}/{script.file_name}", texts[script.speaker]) }
-  for name in file_names(own).difference(file_names(current)) { io.remove("{shelf}/{name}") }
+  update_list(folder, edit listed, Set.of(current).union(own).keys())
+  texts = scripts.texts_by_speaker(talk)
+  for script in current {
+    (path, text): (Path, Str) = ("{shelf}/{script.file_name}", texts[script.speaker])
+    if own_names.has(script.file_name) { io.save(path, text) } else { io.save_new(path, text) }
+  }
+
+  for name in own_names.difference(file_names(current)) { io.remove("{shelf}/{name}") }
   update_list(folder, edit listed, current)
-  current.size
+
+  displaced = Set.of(current).difference(Set.of(scripts.of(talk)))
+  Outcome {
+    count: current.size,
+    displaced: displaced.keys().map(script => script.file_name),
+    is_newly_displaced: not own.has_all(displaced),
+  }
 }
 
 fn file_names(of: [Script]) -> Set<Text> { Set.of(of.map(script => script.file_name)) }
@@ -59,9 +83,14 @@ fn still_there(shelf: Path, listed: [Script]) -> List<Script> {
   listed.filter(script => files.has(script.file_name) and has_heading(shelf, script))
 }
 
-// A text editor may have added a byte-order mark, or changed the line endings.
+// A text editor may have added a byte-order mark, or changed the line endings. A file that we may
+// not read can't show that it's a script.
 fn has_heading(shelf: Path, script: Script) -> Bool {
   heading = scripts.heading(script.speaker)
-  start = io.open("{shelf}/{script.file_name}").into_reader(max_bytes: 2 * heading.size).read_all()
+  file = io.open("{shelf}/{script.file_name}") catch io.Error { reason: :denied, .. } {
+    return false
+  }
+
+  start = file.reader(max_bytes: 2 * heading.size).read_all()
   start.utf8_lossy().trim_prefix("\u{feff}").replace("\r\n", "\n").starts_with(heading)
 }

@@ -1,3 +1,4 @@
+import file_details
 import system { FakeDisk }
 import ./outlines { outline, tavern }
 
@@ -17,8 +18,8 @@ fn write_old(name: Str, speaker: Str) {
 test "the script of a speaker who has gone is removed, and other files are left" {
   io.make_folders("inn/scripts/takes.txt")
   io.save("inn/scripts/casting.txt", "Marta is to be played by Jo.")
-  expect save("inn", tavern(), Conversation.new()) == 3
-  expect save("inn", outline("Tam: Hello."), tavern()) == 1
+  expect save("inn", tavern(), Conversation.new()).count == 3
+  expect save("inn", outline("Tam: Hello."), tavern()).count == 1
   expect names() == ["casting.txt", "takes.txt", "tam.txt"]
 }
 
@@ -57,4 +58,30 @@ test "a list that's damaged, or is some other file, is left alone" {
   io.save("inn/parley-scripts.json", text)
   expect save("inn", tavern(), tavern()) fails DamagedList {}
   expect io.read_text("inn/parley-scripts.json") == text and names().is_empty()
+}
+
+type Obstacle = folder | link_to_script | broken_link | unreadable | other_case
+
+test "a script steps aside for anything that has its name" {
+  write_old("take1.txt", "Bo")
+  match each(Obstacle.all) {
+    :folder => io.make_folders("inn/scripts/bo.txt")
+    :link_to_script => file_details.make_symlink("take1.txt", "inn/scripts/bo.txt")
+    :broken_link => file_details.make_symlink("nowhere.txt", "inn/scripts/bo.txt")
+    :unreadable => {
+      write_old("bo.txt", "Bo")
+      file_details.chmod("inn/scripts/bo.txt", 0)
+    }
+    :other_case => {
+      Fs.ignores_case = true
+      write_old("Bo.txt", "Bo")
+    }
+  }
+
+  talk = outline("Bo: Hi.")
+  for _ in 0..2 {
+    expect save("inn", talk, talk).displaced == ["bo-2.txt"] and names().size == 3
+  }
+
+  expect io.read_text("inn/scripts/take1.txt").ends_with("#1 Old.\n")
 }
