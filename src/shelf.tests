@@ -1,4 +1,5 @@
 import file_details
+import file_trees
 import system { FakeDisk }
 import ./outlines { outline, tavern }
 
@@ -84,4 +85,26 @@ test "a script steps aside for anything that has its name" {
   }
 
   expect io.read_text("inn/scripts/take1.txt").ends_with("#1 Old.\n")
+}
+
+test "a save that's cut short anywhere loses no file of the user's, and leaves no stray script" {
+  (before, after) = (outline("ann: A.\nBo: B.\nCy: C."), outline("Ann: A.\nann: B.\nBo: C."))
+  io.make_folders("inn/scripts")
+  io.save("inn/scripts/bo.txt", "Casting.")
+  _ = save("inn", before, Conversation.new())
+  io.copy_file("inn/scripts/cy.txt", "inn/scripts/ann-2.txt")
+  copied = io.read("inn/scripts/ann-2.txt")
+
+  // This gives ann.txt to another speaker, adds ann-3.txt, rewrites bo-2.txt and removes cy.txt.
+  changes = each(0..=40)
+  Disk.power_loss_after = changes
+  _ = save("inn", after, before) catch _ { expect changes < 40 }
+  Disk.restart(each(0..4))
+
+  // The power cut can leave io.save's hidden draft of a file behind.
+  _ = save("inn", outline("Di: D."), after)
+  expect names().filter(name => not file_trees.is_unfinished(name))
+    == ["ann-2.txt", "bo.txt", "di.txt"]
+  expect io.read("inn/scripts/ann-2.txt") == copied
+    and io.read_text("inn/scripts/bo.txt") == "Casting."
 }
