@@ -13,8 +13,8 @@ None.
    something that they haven't heard.
 6. What I saved opens again as I left it, and my work isn't thrown away unless I say so.
 7. After a save, every spoken line is in its speaker's script, once.
-8. A save never changes or removes a file that the editor didn't write. It changes or removes a
-   script only under the very name that it wrote it under.
+8. A save never changes or removes a file that the editor didn't write, other than the
+   `conversation.json` that I'm saving. A script is the editor's only under the name that it gave it.
 
 ## Other rules that a user would notice
 - Topics are tagged by hand. The words of a line aren't searched for names.

@@ -55,7 +55,7 @@ The editor lists the scripts that it wrote in `parley-scripts.json`, so keep tha
 written there.** That rule has limits:
 - If you change those two rows, the script becomes your file, and is kept.
 - If you put a copy of a script back over it with those rows intact, even a translation, that looks
-  like an edit in place, and it's rewritten.
+  like an edit in place, and it's rewritten. So is any file that replaces a script during a save.
 - In a folder with no list, such as one saved by an earlier version, the list is taken to be the
   usual names for the speakers in `conversation.json` before the save. Any other script is kept.
 
@@ -75,3 +75,4 @@ every unreachable line, and where an unreachable line's route ends.
 Also only tested: that an exploration within the limit does complete, where a moved branch lands,
 the screens and the playtest, that the report on the screen is for the latest edit, that the
 terminal's mode is put back, the scripts, and saving, including through crashes and disk faults.
+That a save leaves your files alone is tested against random copies, renames and edits of scripts.
