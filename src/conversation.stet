@@ -11,6 +11,12 @@ pub type Conversation { pub readonly lines: List<Line> = [], pub readonly next_i
   // No jump is ever left without its speech.
   claim every each in @lines { has_target(@lines, each.content.value) }
   claim is_nested(@lines)
+  // A deleted line's id is never used again, since it stays below `next_id` and no new id is.
+  claim every method {
+    @next_id >= old @next_id and every each in @lines {
+      each.id >= old @next_id or any earlier in old @lines { earlier.id == each.id }
+    }
+  }
 
 spec fn has_distinct_ids(lines: [Line]) -> Bool {
   every a in 0..lines.size {
@@ -42,6 +48,17 @@ spec fn holds(lines: [Line], wanted: Line) -> Bool {
 }
 
 spec fn is_same_line(a: Line, b: Line) -> Bool { a.id == b.id and identical(a.content, b.content) }
+
+// The lines that are left without the rows from `row` to `end`.
+spec fn outside(lines: [Line], row: Int, end: Int) -> [Line] {
+  require 0 <= row <= end <= lines.size
+
+  lines[..row] + lines[end..]
+}
+
+spec fn is_inside_jump(lines: [Line], place: Place) -> Bool {
+  place.side is :inside and lines.get(place.row) is some(anchor) and anchor.content is :jump(_)
+}
 
 // Why a list of lines isn't a conversation.
 pub type Flaw = repeated_id(Id) | id_too_high(Id) | too_deep(Id) | bad_target(Id)
@@ -179,8 +196,7 @@ pub fn Conversation.move(edit self, row: Size, place: Place) -> Size {
   claim @lines.size == old @lines.size and every each in old @lines { holds(@lines, each) }
   claim if fails { identical(self, old self) }
   claim fails
-    == (row <= place.row < (old self).branch_end(row)
-      or (place.side is :inside and (old @lines)[place.row].content is :jump(_)))
+    == (row <= place.row < (old self).branch_end(row) or is_inside_jump(old @lines, place))
 
   end = @branch_end(row)
   if row <= place.row < end { fail Refusal.inside_itself }
@@ -227,6 +243,20 @@ proof fn targets_survive(before: [Line], after: [Line]) {
 pub fn Conversation.add(edit self, place: Place?, take content: Content) -> Size {
   require if place is some(given) { given.row < @lines.size }
 
+  // The new line gets the next id, and the others are just as they were.
+  claim if succeeds {
+    result < @lines.size
+      and @lines[result].id == old @next_id
+      and identical(@lines[result].content.value, old content)
+      and identical(outside(@lines, result, result + 1), old @lines)
+  }
+
+  claim if fails { identical(self, old self) }
+  claim fails
+    == (not has_target(old @lines, old content)
+      or (place is some(given) and is_inside_jump(old @lines, given))
+      or old @next_id == Int.max_value())
+
   @check_target(content)
   (row, depth): (Size, Size) = if place is some(given) { @gap_at(given) } else { (0, 0) }
   id = @next_id
@@ -238,6 +268,14 @@ pub fn Conversation.add(edit self, place: Place?, take content: Content) -> Size
 // Changes what a line says, or where a jump goes.
 pub fn Conversation.rewrite(edit self, row: Size, take content: Content) {
   require row < @lines.size, line.is_same_kind(@lines[row].content.value, content)
+
+  // The line keeps its id and its place, and the others are just as they were.
+  claim @lines.size == old @lines.size and @next_id == old @next_id
+  claim @lines[row].id == old @lines[row].id and @lines[row].depth == old @lines[row].depth
+  claim identical(outside(@lines, row, row + 1), outside(old @lines, row, row + 1))
+  claim if succeeds { identical(@lines[row].content.value, old content) }
+  claim if fails { identical(self, old self) }
+  claim fails == not has_target(old @lines, old content)
 
   @check_target(content)
   @lines[row].content = Frozen.of(content)
@@ -253,6 +291,15 @@ fn Conversation.check_target(self, content: Content) {
 // Removes the branch at `row`, unless a jump elsewhere goes into it.
 pub fn Conversation.remove(edit self, row: Size) {
   require row < @lines.size
+
+  // The whole branch goes, and the other lines are just as they were.
+  spec branch = (old @lines)[row..(old self).branch_end(row)]
+  spec others = outside(old @lines, row, row + branch.size)
+  claim if succeeds { identical(@lines, others) and @next_id == old @next_id }
+  claim if fails { identical(self, old self) }
+  claim fails == any each in others {
+    each.content is :jump(jump) and any inner in branch { inner.id == jump.target }
+  }
 
   end = @branch_end(row)
   removed = Set.of(@lines[row..end].map(each => each.id))

@@ -20,6 +20,14 @@ test "what's saved reads back the same" (sketches: List<Sketch>, extra: line.Rep
   expect decode(encode(talk)) == talk
 }
 
+test "a deleted line's number isn't used again after the file is reopened" {
+  var talk = tavern()
+  talk.remove(each(0, 8))
+  var reopened = decode(encode(talk))
+  row = reopened.add(none, outlines.content("A: New."))
+  expect reopened.lines[row].id == 10
+}
+
 test "a damaged file is refused" {
   (from, to) = each(
     (`"target":1`, `"target":2`),
