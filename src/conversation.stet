@@ -49,6 +49,35 @@ spec fn holds(lines: [Line], wanted: Line) -> Bool {
 
 spec fn is_same_line(a: Line, b: Line) -> Bool { a.id == b.id and identical(a.content, b.content) }
 
+// Whether all the rows between these two are nested in the first.
+spec fn spans(lines: [Line], row: Int, end: Int) -> Bool {
+  0 <= row < end <= lines.size
+    and every inner in row + 1..end { lines[inner].depth > lines[row].depth }
+}
+
+// Whether the rows from `row` to `end` are a line and all that's nested in it.
+spec fn is_branch(lines: [Line], row: Int, end: Int) -> Bool {
+  spans(lines, row, end) and (end == lines.size or lines[end].depth <= lines[row].depth)
+}
+
+// Whether the line at `row` is directly inside `parent`, or with none, is outermost.
+pub spec fn is_child(lines: [Line], row: Int, parent: Size?) -> Bool {
+  each = lines.get(row) else return false
+  outer = parent else return each.depth == 0
+  spans(lines, outer, row) and each.depth == lines[outer].depth + 1
+}
+
+// Whether the rows from `row` to `end` are a branch that's just before the anchor's, just after it,
+// or the last one directly inside it.
+spec fn lies_at(lines: [Line], row: Int, end: Int, side: Side, anchor: Int) -> Bool {
+  is_branch(lines, row, end) and 0 <= anchor < lines.size and match side {
+    :before => anchor == end and lines[row].depth == lines[anchor].depth
+    :after => is_branch(lines, anchor, row) and lines[row].depth == lines[anchor].depth
+    :inside =>
+      is_branch(lines, anchor, end) and anchor < row and lines[row].depth == lines[anchor].depth + 1
+  }
+}
+
 // The lines that are left without the rows from `row` to `end`.
 spec fn outside(lines: [Line], row: Int, end: Int) -> [Line] {
   require 0 <= row <= end <= lines.size
@@ -194,6 +223,26 @@ pub fn Conversation.move(edit self, row: Size, place: Place) -> Size {
   // No line is lost, added or changed. A jump's content is its target's id, so it follows that
   // line.
   claim @lines.size == old @lines.size and every each in old @lines { holds(@lines, each) }
+
+  // The branch lands at the place, in the shape that it had. The rest keep their order and depth.
+  spec count = (old self).branch_end(row) - row
+  claim if succeeds {
+    anchor = new_row(place.row, row, row + count, result)
+    lies_at(@lines, result, result + count, place.side, anchor)
+  }
+
+  claim if succeeds {
+    every at in 0..count {
+      (now, earlier) = (@lines[result + at], (old @lines)[row + at])
+      is_same_line(now, earlier)
+        and now.depth - @lines[result].depth == earlier.depth - (old @lines)[row].depth
+    }
+  }
+
+  claim if succeeds {
+    identical(outside(@lines, result, result + count), outside(old @lines, row, row + count))
+  }
+
   claim if fails { identical(self, old self) }
   claim fails
     == (row <= place.row < (old self).branch_end(row) or is_inside_jump(old @lines, place))
@@ -249,6 +298,15 @@ pub fn Conversation.add(edit self, place: Place?, take content: Content) -> Size
       and @lines[result].id == old @next_id
       and identical(@lines[result].content.value, old content)
       and identical(outside(@lines, result, result + 1), old @lines)
+  }
+
+  claim if succeeds {
+    if place is some(given) {
+      anchor = if given.row < result { given.row } else { given.row + 1 }
+      lies_at(@lines, result, result + 1, given.side, anchor)
+    } else {
+      result == 0
+    }
   }
 
   claim if fails { identical(self, old self) }
