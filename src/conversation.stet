@@ -146,12 +146,24 @@ pub fn Conversation.line(self, id: Id) -> read Line {
 
 // Every flag that a reply requires or sets, in the order that they first appear.
 pub fn Conversation.flag_names(self) -> List<Name> {
+  claim every each in @lines {
+    every flag in required_flags(each) { result.has(flag) }
+  }
+
   var names = Set<Name>()
-  for each in @lines {
+  for row, each in @lines {
+    invariant every done in @lines[..row] {
+      every flag in required_flags(done) { names.has(flag) }
+    }
+
     if each.content is :reply(reply) { names.extend(reply.requires.keys() + reply.sets.keys()) }
   }
 
   names.into_list()
+}
+
+spec fn required_flags(each: Line) -> [Name] {
+  if each.content is :reply(reply) { reply.requires.keys() } else { [] }
 }
 
 pub fn Conversation.mentioned_topics(self) -> List<Name> {
@@ -183,8 +195,16 @@ pub fn Conversation.parent(self, row: Size) -> Size? {
 
 // Every row's parent, in one pass.
 pub fn Conversation.parents(self) -> List<Size?> {
+  claim result.size == @lines.size
+  claim every row, parent in result { is_child(@lines, row, parent) }
+
   var parents = List<Size?>(), ancestors = List<Size>()
   for row, each in @lines {
+    invariant ancestors.size == if row == 0 { 0 } else { @lines[row - 1].depth + 1 }
+    invariant every depth, outer in ancestors {
+      spans(@lines, outer, row) and @lines[outer].depth == depth
+    }
+
     ancestors.truncate(each.depth)
     parents.push(ancestors.last())
     ancestors.push(row)

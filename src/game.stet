@@ -3,8 +3,11 @@
 // After a line, the lines nested in it are read from the top, as far as the first speech or jump.
 // The player chooses among the replies on the way whose requirements are met. If there are none,
 // that speech or jump comes next. The outermost lines open the conversation by the same rule.
-import ./conversation { Conversation }
-import ./line { FlagValues, Id, Name }
+part proofs/game
+
+import ./conversation { Conversation, is_child }
+import ./line { FlagValues, Id, Line, Name }
+import ./rules
 
 // A combination of line and flags: the row that has just been said, and each flag's value after it.
 // The row is none before the first line.
@@ -23,12 +26,24 @@ data Node { exits: Exits = Exits {}, requires: List<Bool?> = [], sets: List<Bool
 pub type Game { pub readonly flag_names: List<Name>, opening: Exits, nodes: List<Node> }
 
 pub fn Game.of(talk: Conversation) -> Game {
+  claim result.is_table_of(talk.lines)
+
   var game = Game { flag_names: talk.flag_names(), opening: Exits {}, nodes: [] }
   var rows = Map<Id, Size>()
-  for row, line in talk.lines { rows[line.id] = row }
+  for row, line in talk.lines {
+    invariant every at in 0..row { rows.get(talk.lines[at].id) == at }
+
+    rows[line.id] = row
+  }
 
   parents = talk.parents()
   for row, line in talk.lines {
+    invariant game.nodes.size == row
+    invariant every at, node in game.nodes { has_flags_of(node, talk.lines[at], game.flag_names) }
+    invariant are_exits(game.opening, talk.lines, none, row)
+    invariant every at, node in game.nodes { are_exits(node.exits, talk.lines, at, row) }
+
+    proof has_one_parent(talk, row, parents[row])
     game.nodes.push(match line.content {
       :speech(_) => Node {}
       :jump(jump) => Node { exits: Exits { otherwise: rows[jump.target] } }
@@ -38,6 +53,7 @@ pub fn Game.of(talk: Conversation) -> Game {
       }
     })
 
+    prove are_exits(game.nodes[row].exits, talk.lines, row, row)
     edit exits = if parents[row] is some(parent) { game.nodes[parent].exits } else { game.opening }
 
     if exits.otherwise is none {
@@ -52,7 +68,44 @@ fn by_number(values: FlagValues, names: [Name]) -> List<Bool?> {
   names.map(name => if values.get(name) is some(value) { value } else { none })
 }
 
-// The rules again, in the terms that claims use.
+// Whether this is the table for these lines.
+pub spec fn Game.is_table_of(self, lines: [Line]) -> Bool {
+  opaque
+
+  @nodes.size == lines.size
+    and are_exits(@opening, lines, none, lines.size)
+    and every row, node in @nodes {
+      are_exits(node.exits, lines, row, lines.size) and has_flags_of(node, lines[row], @flag_names)
+    }
+}
+
+// Whether these are the exits of the line at `from`, leaving out the nested lines from `end` on.
+spec fn are_exits(exits: Exits, lines: [Line], from: Size?, end: Int) -> Bool {
+  if rules.target_at(lines, from) is some(target) {
+    return exits.replies.size == 0 and exits.otherwise is not none and every row: Size {
+      (exits.otherwise == row) == (lines.get(row) is some(each) and each.id == target)
+    }
+  }
+
+  every row: Size {
+    is_read = row < end and rules.is_read(lines, from, row)
+    exits.replies.has(row) == (is_read and rules.is_reply(lines, row))
+      and (exits.otherwise == row) == (is_read and not rules.is_reply(lines, row))
+  }
+}
+
+spec fn has_flags_of(node: Node, each: Line, names: [Name]) -> Bool {
+  :reply(reply) = each.content.value else return node.sets.size == 0
+  are_numbered(node.requires, reply.requires, names)
+    and are_numbered(node.sets, reply.sets, names)
+    and every name, _ in reply.requires { names.has(name) }
+}
+
+spec fn are_numbered(numbered: [Bool?], values: FlagValues, names: [Name]) -> Bool {
+  numbered.size == names.size and every flag, name in names { numbered[flag] == values.get(name) }
+}
+
+// How the table is played, in the terms that claims use.
 
 spec fn Game.exits_of(self, row: Size?) -> Exits {
   if row is some(said) { @nodes.get(said)?.exits else Exits {} } else { @opening }
@@ -104,6 +157,39 @@ pub spec fn Game.goes_on(self, state: State) -> Bool {
 
 pub spec fn Game.is_stuck(self, state: State) -> Bool {
   @exits_of(state.row).replies.size > 0 and not @goes_on(state)
+}
+
+// Playing from the table is the same as playing from the outline.
+pub proof fn plays_by_the_rules(game: Game, lines: [Line], route: [Size]) {
+  require game.is_table_of(lines)
+
+  claim (game.outcome(route) is not none) == rules.is_playable(lines, route)
+  claim if game.outcome(route) is some(state) {
+    state.row == route.last()
+      and game.goes_on(state) == rules.goes_on(lines, route)
+      and game.is_stuck(state) == rules.is_stuck(lines, route)
+  }
+
+  same_routes(game, lines, route)
+  if game.outcome(route) is some(state) {
+    prove every row: Size {
+      game.allows(state, row) == rules.can_follow(lines, route, row)
+    } by {
+      same_steps(game, lines, route, state, row)
+    }
+
+    same_endings(game.exits_of(state.row), lines, state.row)
+  }
+}
+
+pub proof fn plays_in_turn(game: Game, state: State, first: [Size], second: [Size]) {
+  claim game.play(state, first + second)
+    == if game.play(state, first) is some(middle) { game.play(middle, second) } else { none }
+
+  if first.size > 0 {
+    prove (first + second)[1..] == first[1..] + second
+    plays_in_turn(game, game.after(state, first[0]), first[1..], second)
+  }
 }
 
 // Every flag starts as no.
