@@ -1,5 +1,6 @@
 // Finds every combination of line and flags that can occur, and the shortest routes to them.
 import ./game { Game, Route, State }
+import ./rules { Walk }
 
 // A state is known by its position in `states`, where the start comes first.
 pub type Exploration {
@@ -118,12 +119,12 @@ pub fn Exploration.routes_to(self, is_goal: [Bool], barriers: Set<Size> = Set())
   }
 
   // After a complete exploration, no goal that's within reach is left out.
-  claim every other: [Size] {
-    if @is_complete() and avoids(other, barriers) and @game.outcome(other) is some(end) {
+  claim every other: Walk {
+    if @is_complete() and avoids(other.rows, barriers) and @game.outcome(other.rows) is some(end) {
       if every number, state in @states {
         if state == end { is_goal[number] }
       } {
-        any route in result { route.last() == other.last() }
+        any route in result { route.last() == other.rows.last() }
       }
     }
   }
@@ -131,12 +132,12 @@ pub fn Exploration.routes_to(self, is_goal: [Bool], barriers: Set<Size> = Set())
   (nearest_first, came_from) = @search(barriers)
   spec marks = came_from.map(link => link is not none)
   prove @is_marked(marks, @states[0])
-  prove every other: [Size] {
-    if @is_complete() and avoids(other, barriers) and @game.outcome(other) is some(end) {
+  prove every other: Walk {
+    if @is_complete() and avoids(other.rows, barriers) and @game.outcome(other.rows) is some(end) {
       @is_marked(marks, end)
     }
   } by {
-    if @is_complete() { stays_inside(self, marks, barriers, @states[0], other) }
+    if @is_complete() { stays_inside(self, marks, barriers, @states[0], other.rows) }
   }
 
   var routes = List<Route>(), rows_done = Set<Size?>()

@@ -7,7 +7,7 @@ part proofs/game
 
 import ./conversation { Conversation, is_child }
 import ./line { FlagValues, Id, Line, Name }
-import ./rules
+import ./rules { Walk }
 
 // A combination of line and flags: the row that has just been said, and each flag's value after it.
 // The row is none before the first line.
@@ -159,9 +159,28 @@ pub spec fn Game.is_stuck(self, state: State) -> Bool {
   @exits_of(state.row).replies.size > 0 and not @goes_on(state)
 }
 
+// Whatever the player does from here, there's always another line.
+pub spec fn Game.never_ends(self, state: State) -> Bool {
+  every walk: Walk {
+    if @play(state, walk.rows) is some(later) { @goes_on(later) }
+  }
+}
+
+pub proof fn plays_in_turn(game: Game, state: State, first: [Size], second: [Size]) {
+  claim game.play(state, first + second)
+    == if game.play(state, first) is some(middle) { game.play(middle, second) } else { none }
+
+  if first.size > 0 {
+    prove (first + second)[1..] == first[1..] + second
+    plays_in_turn(game, game.after(state, first[0]), first[1..], second)
+  }
+}
+
 // Playing from the table is the same as playing from the outline.
 pub proof fn plays_by_the_rules(game: Game, lines: [Line], route: [Size]) {
   require game.is_table_of(lines)
+
+  about game.is_table_of(lines), rules.is_playable(lines, route)
 
   claim (game.outcome(route) is not none) == rules.is_playable(lines, route)
   claim if game.outcome(route) is some(state) {
@@ -182,13 +201,23 @@ pub proof fn plays_by_the_rules(game: Game, lines: [Line], route: [Size]) {
   }
 }
 
-pub proof fn plays_in_turn(game: Game, state: State, first: [Size], second: [Size]) {
-  claim game.play(state, first + second)
-    == if game.play(state, first) is some(middle) { game.play(middle, second) } else { none }
+pub proof fn loops_by_the_rules(game: Game, lines: [Line], route: [Size]) {
+  require game.is_table_of(lines)
 
-  if first.size > 0 {
-    prove (first + second)[1..] == first[1..] + second
-    plays_in_turn(game, game.after(state, first[0]), first[1..], second)
+  about game.is_table_of(lines), rules.leads_into_loop(lines, route)
+
+  claim rules.leads_into_loop(lines, route)
+    == (game.outcome(route) is some(state) and game.never_ends(state))
+
+  plays_by_the_rules(game, lines, route)
+  if game.outcome(route) is some(state) {
+    prove every more: Walk {
+      (rules.is_playable(lines, route + more.rows) and not rules.goes_on(lines, route + more.rows))
+        == (game.play(state, more.rows) is some(later) and not game.goes_on(later))
+    } by {
+      plays_in_turn(game, game.initial(), route, more.rows)
+      plays_by_the_rules(game, lines, route + more.rows)
+    }
   }
 }
 

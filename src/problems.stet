@@ -3,7 +3,8 @@ import graph
 import ./conversation { Conversation }
 import ./exploration { Exploration }
 import ./game { Game, Route, State }
-import ./line { Name }
+import ./line { Line, Name }
+import ./rules { Walk }
 
 pub type Kind =
   // No choice from here on ever reaches an ending.
@@ -33,66 +34,28 @@ pub data Report {
   state_count: Size,
 }
 
-spec fn is_never_said(game: Game, row: Int) -> Bool {
-  every route: [Size] {
-    if game.outcome(route) is some(state) { state.row != row }
-  }
-}
-
-// Whatever the player does from here, there's always another line.
-spec fn never_ends(game: Game, state: State) -> Bool {
-  every rows: [Size] {
-    if game.play(state, rows) is some(later) { game.goes_on(later) }
-  }
-}
-
-spec fn leads_into_loop(game: Game, route: [Size]) -> Bool {
-  game.outcome(route) is some(state) and never_ends(game, state)
-}
-
-spec fn leads_to_dead_end(game: Game, route: [Size]) -> Bool {
-  game.outcome(route) is some(state) and game.is_stuck(state)
-}
-
-spec fn reveals(talk: Conversation, row: Int, topic: Name) -> Bool {
-  talk.lines.get(row) is some(each) and each.reveals().has(topic)
-}
-
-spec fn leads_to_early_mention(talk: Conversation, game: Game, route: [Size], topic: Name) -> Bool {
-  game.outcome(route) is not none
-    and route.last() is some(last)
-    and talk.lines.get(last) is some(each)
-    and each.mentions().has(topic)
-    and every at in 0..route.size - 1 { not reveals(talk, route[at], topic) }
-}
-
 // Whether the problem's route can be played, and shows what it's said to.
-spec fn is_real(talk: Conversation, game: Game, problem: Problem) -> Bool {
-  ends_at_its_row = problem.row == (problem.route.last() else 0)
+spec fn is_real(lines: [Line], problem: Problem) -> Bool {
+  route = problem.route
+  ends_at_its_row = problem.row == (route.last() else 0)
   match problem.kind {
-    :endless_loop => ends_at_its_row and leads_into_loop(game, problem.route)
-    :dead_end => ends_at_its_row and leads_to_dead_end(game, problem.route)
-    :early_mention(topic) =>
-      ends_at_its_row and leads_to_early_mention(talk, game, problem.route, topic)
-    :unreachable(_) => game.outcome(problem.route) is not none and is_never_said(game, problem.row)
+    :endless_loop => ends_at_its_row and rules.leads_into_loop(lines, route)
+    :dead_end => ends_at_its_row and rules.leads_to_dead_end(lines, route)
+    :early_mention(topic) => ends_at_its_row and rules.leads_to_early_mention(lines, route, topic)
+    :unreachable(_) => rules.is_playable(lines, route) and not rules.can_be_said(lines, problem.row)
   }
 }
 
-spec fn has_dead_ends(problems: [Problem], game: Game) -> Bool {
-  every route: [Size] {
-    if leads_to_dead_end(game, route) { has_problem(problems, :dead_end, route) }
+spec fn has_dead_ends(problems: [Problem], lines: [Line]) -> Bool {
+  every walk: Walk {
+    if rules.leads_to_dead_end(lines, walk.rows) { has_problem(problems, :dead_end, walk.rows) }
   }
 }
 
-spec fn has_early_mentions(
-  problems: [Problem],
-  talk: Conversation,
-  game: Game,
-  topic: Name,
-) -> Bool {
-  every route: [Size] {
-    if leads_to_early_mention(talk, game, route, topic) {
-      has_problem(problems, :early_mention(topic), route)
+spec fn has_early_mentions(problems: [Problem], lines: [Line], topic: Name) -> Bool {
+  every walk: Walk {
+    if rules.leads_to_early_mention(lines, walk.rows, topic) {
+      has_problem(problems, :early_mention(topic), walk.rows)
     }
   }
 }
@@ -107,27 +70,27 @@ spec fn has_problem(problems: [Problem], kind: Kind, route: [Size]) -> Bool {
 pub fn check(talk: Conversation, max_states: Size) -> Report {
   // A line is only called unreachable after a complete exploration, and only if that's so.
   claim every row, is_set in result.is_unreachable {
-    if is_set { result.is_complete and is_never_said(Game.of(talk), row) }
+    if is_set {
+      result.is_complete and not rules.can_be_said(talk.lines, row)
+    }
   }
 
   // Every problem comes with a route that reproduces it.
-  claim every problem in result.problems { is_real(talk, Game.of(talk), problem) }
+  claim every problem in result.problems { is_real(talk.lines, problem) }
   claim every problem in result.problems {
     if problem.kind is :unreachable(_) { result.is_complete }
   }
 
   // After a complete exploration, no dead end or early mention has been missed.
-  claim if result.is_complete { has_dead_ends(result.problems, Game.of(talk)) }
+  claim if result.is_complete { has_dead_ends(result.problems, talk.lines) }
   claim every topic: Name {
-    if result.is_complete {
-      has_early_mentions(result.problems, talk, Game.of(talk), topic)
-    }
+    if result.is_complete { has_early_mentions(result.problems, talk.lines, topic) }
   }
 
   found = exploration.explore(Game.of(talk), max_states)
-  is_unreachable = unreachable_rows(found, talk.lines.size)
-  var problems = endless_loops(found)
-    + dead_ends(found)
+  is_unreachable = unreachable_rows(talk, found)
+  var problems = endless_loops(talk, found)
+    + dead_ends(talk, found)
     + all_early_mentions(talk, found)
     + stranded_branches(talk, found, is_unreachable)
   problems.sort_by(problem => problem.row)
@@ -139,14 +102,18 @@ pub fn check(talk: Conversation, max_states: Size) -> Report {
   }
 }
 
-fn unreachable_rows(found: Exploration, row_count: Size) -> List<Bool> {
-  claim result.size == row_count
+fn unreachable_rows(talk: Conversation, found: Exploration) -> List<Bool> {
+  proved require found.game.is_table_of(talk.lines)
+
+  claim result.size == talk.lines.size
   claim every row, is_set in result {
-    if is_set { found.is_complete() and is_never_said(found.game, row) }
+    if is_set {
+      found.is_complete() and not rules.can_be_said(talk.lines, row)
+    }
   }
 
   // A line that hasn't been seen may lie in the part that wasn't explored.
-  var is_unreachable = List.filled(row_count, found.is_complete())
+  var is_unreachable = List.filled(talk.lines.size, found.is_complete())
   for at, state in found.states {
     invariant every row, is_set in is_unreachable {
       if is_set {
@@ -157,10 +124,12 @@ fn unreachable_rows(found: Exploration, row_count: Size) -> List<Bool> {
     if state.row is some(row) { is_unreachable[row] = false }
   }
 
-  prove every route: [Size] {
-    if found.is_complete() and found.game.outcome(route) is some(state) { found.states.has(state) }
+  prove every walk: Walk {
+    if found.is_complete() and found.game.outcome(walk.rows) is some(state) {
+      found.states.has(state)
+    }
   } by {
-    exploration.misses_nothing(found, route)
+    exploration.misses_nothing(found, walk.rows)
   }
 
   is_unreachable
@@ -171,10 +140,12 @@ fn stranded_branches(
   found: Exploration,
   is_unreachable: [Bool],
 ) -> List<Problem> {
+  proved require found.game.is_table_of(talk.lines)
+
   claim every problem in result {
     problem.kind is :unreachable(_)
       and is_unreachable.get(problem.row) == true
-      and found.game.outcome(problem.route) is not none
+      and rules.is_playable(talk.lines, problem.route)
   }
 
   parents = talk.parents()
@@ -209,11 +180,11 @@ fn cause(game: Game, parent: Size?, row: Size) -> Cause {
 
 // A player who can't finish ends up going round a group of states that all lead to one another, and
 // to nothing else. Each such group is reported at its topmost line.
-fn endless_loops(found: Exploration) -> List<Problem> {
+fn endless_loops(talk: Conversation, found: Exploration) -> List<Problem> {
+  proved require found.game.is_table_of(talk.lines)
+
   claim every problem in result {
-    problem.kind is :endless_loop
-      and problem.row == (problem.route.last() else 0)
-      and leads_into_loop(found.game, problem.route)
+    problem.kind is :endless_loop and is_real(talk.lines, problem)
   }
 
   groups = strong_components(found)
@@ -228,7 +199,7 @@ fn endless_loops(found: Exploration) -> List<Problem> {
   })
 
   prove every number, state in found.states {
-    if is_goal[number] { never_ends(found.game, state) }
+    if is_goal[number] { found.game.never_ends(state) }
   } by {
     closed_group_traps(found, groups, is_closed, number)
   }
@@ -276,7 +247,7 @@ proof fn closed_group_traps(found: Exploration, groups: [u32], is_closed: [Bool]
   require groups.size == found.states.size, 0 <= number < groups.size
   require are_closed(found, groups, is_closed)
 
-  claim if is_closed.get(groups[number]) == true { never_ends(found.game, found.states[number]) }
+  claim if is_closed.get(groups[number]) == true { found.game.never_ends(found.states[number]) }
 
   if is_closed.get(groups[number]) == true {
     marks = groups.map(group => group == groups[number])
@@ -285,41 +256,41 @@ proof fn closed_group_traps(found: Exploration, groups: [u32], is_closed: [Bool]
       if marks[at] { found.game.goes_on(state) }
     }
 
-    prove every rows: [Size] {
-      if found.game.play(start, rows) is some(end) { found.is_marked(marks, end) }
+    prove every walk: Walk {
+      if found.game.play(start, walk.rows) is some(end) { found.is_marked(marks, end) }
     } by {
-      exploration.stays_inside(found, marks, Set(), start, rows)
+      exploration.stays_inside(found, marks, Set(), start, walk.rows)
     }
   }
 }
 
-fn dead_ends(found: Exploration) -> List<Problem> {
-  claim every problem in result {
-    problem.kind is :dead_end
-      and problem.row == (problem.route.last() else 0)
-      and leads_to_dead_end(found.game, problem.route)
-  }
+fn dead_ends(talk: Conversation, found: Exploration) -> List<Problem> {
+  proved require found.game.is_table_of(talk.lines)
 
-  claim if found.is_complete() { has_dead_ends(result, found.game) }
+  claim every problem in result { problem.kind is :dead_end and is_real(talk.lines, problem) }
+
+  claim if found.is_complete() { has_dead_ends(result, talk.lines) }
 
   is_goal = found.states.map(state => found.game.is_dead_end(state))
   problems_at(found.routes_to(is_goal), :dead_end)
 }
 
 fn all_early_mentions(talk: Conversation, found: Exploration) -> List<Problem> {
+  proved require found.game.is_table_of(talk.lines)
+
   claim every problem in result {
-    problem.kind is :early_mention(_) and is_real(talk, found.game, problem)
+    problem.kind is :early_mention(_) and is_real(talk.lines, problem)
   }
 
   claim every topic: Name {
-    if found.is_complete() { has_early_mentions(result, talk, found.game, topic) }
+    if found.is_complete() { has_early_mentions(result, talk.lines, topic) }
   }
 
   topics = talk.mentioned_topics()
   var problems = List<Problem>()
   for at, topic in topics {
     invariant every done in topics[..at] {
-      if found.is_complete() { has_early_mentions(problems, talk, found.game, done) }
+      if found.is_complete() { has_early_mentions(problems, talk.lines, done) }
     }
 
     problems.append(early_mentions(talk, found, topic))
@@ -331,17 +302,21 @@ fn all_early_mentions(talk: Conversation, found: Exploration) -> List<Problem> {
 // Hearing of a topic doesn't change what can be said, so it needn't be part of a state. A mention
 // is early if it can be reached without passing a line that reveals the topic.
 fn early_mentions(talk: Conversation, found: Exploration, topic: Name) -> List<Problem> {
+  proved require found.game.is_table_of(talk.lines)
+
   claim every problem in result {
     problem.kind == :early_mention(topic)
       and problem.route.last() == problem.row
-      and leads_to_early_mention(talk, found.game, problem.route, topic)
+      and rules.leads_to_early_mention(talk.lines, problem.route, topic)
   }
 
-  claim if found.is_complete() { has_early_mentions(result, talk, found.game, topic) }
+  claim if found.is_complete() { has_early_mentions(result, talk.lines, topic) }
 
   var revealing = Set<Size>()
   for row, each in talk.lines {
-    invariant every at: Size { revealing.has(at) == (at < row and reveals(talk, at, topic)) }
+    invariant every at: Size {
+      revealing.has(at) == (at < row and rules.reveals(talk.lines, at, topic))
+    }
 
     if each.reveals().has(topic) { revealing.add(row) }
   }

@@ -5,6 +5,9 @@
 import ./conversation { is_child }
 import ./line { Line, Name }
 
+// Any number of rows. A claim about every `[Size]` would only cover as many as fit in memory.
+pub spec data Walk { rows: List<Size> }
+
 pub spec fn is_reply(lines: [Line], row: Int) -> Bool {
   lines.get(row) is some(each) and each.content is :reply(_)
 }
@@ -55,12 +58,16 @@ pub spec fn can_follow(lines: [Line], route: [Size], row: Int) -> Bool {
 }
 
 pub spec fn is_playable(lines: [Line], route: [Size]) -> Bool {
+  opaque
+
   last = route.last() else return true
   earlier = route[..route.size - 1]
   is_playable(lines, earlier) and can_follow(lines, earlier, last)
 }
 
 pub spec fn goes_on(lines: [Line], route: [Size]) -> Bool {
+  opaque
+
   any row: Size { can_follow(lines, route, row) }
 }
 
@@ -70,5 +77,47 @@ pub spec fn is_ending(lines: [Line], row: Size?) -> Bool {
 }
 
 pub spec fn is_stuck(lines: [Line], route: [Size]) -> Bool {
+  opaque
+
   not goes_on(lines, route) and not is_ending(lines, route.last())
+}
+
+pub spec fn can_be_said(lines: [Line], row: Int) -> Bool {
+  any walk: Walk { is_playable(lines, walk.rows) and walk.rows.last() == row }
+}
+
+// Whatever the player does after this route, there's always another line.
+pub spec fn leads_into_loop(lines: [Line], route: [Size]) -> Bool {
+  is_playable(lines, route) and every more: Walk {
+    if is_playable(lines, route + more.rows) { goes_on(lines, route + more.rows) }
+  }
+}
+
+pub spec fn leads_to_dead_end(lines: [Line], route: [Size]) -> Bool {
+  is_playable(lines, route) and is_stuck(lines, route)
+}
+
+pub spec fn reveals(lines: [Line], row: Int, topic: Name) -> Bool {
+  each = lines.get(row) else return false
+  match each.content {
+    :speech(speech) => speech.reveals.has(topic)
+    :reply(reply) => reply.reveals.has(topic)
+    :jump(_) => false
+  }
+}
+
+pub spec fn mentions(lines: [Line], row: Int, topic: Name) -> Bool {
+  each = lines.get(row) else return false
+  match each.content {
+    :speech(speech) => speech.mentions.has(topic)
+    :reply(reply) => reply.mentions.has(topic)
+    :jump(_) => false
+  }
+}
+
+pub spec fn leads_to_early_mention(lines: [Line], route: [Size], topic: Name) -> Bool {
+  is_playable(lines, route)
+    and route.last() is some(last)
+    and mentions(lines, last, topic)
+    and every at in 0..route.size - 1 { not reveals(lines, route[at], topic) }
 }
