@@ -1,5 +1,5 @@
 // Finds every combination of line and flags that can occur, and the shortest routes to them.
-import ./game { Game, Route, State }
+import ./game { Game, Route, State, leads_along, leads_through }
 import ./rules { Walk }
 
 // A state is known by its position in `states`, where the start comes first.
@@ -11,6 +11,7 @@ pub type Exploration {
 }
   claim @states.size > 0 and @states[0] == @game.initial() and @successors.size <= @states.size
   claim every from, targets in @successors { lists_next(@game, @states, from, targets) }
+  claim every state in @states { @game.leads_to(@game.initial(), state) }
 
 // Whether `targets` are exactly the states that can follow this one.
 pub spec fn lists_next(game: Game, states: [State], from: Int, targets: [Size]) -> Bool {
@@ -36,13 +37,21 @@ pub fn explore(take game: Game, max_states: Size) -> Exploration {
   var states: List<State> = [game.start()], successors = List<List<Size>>()
   var numbers = Map<State, Size>()
   numbers[states[0]] = 0
+  proof leads_along(game, game.initial(), [])
   while successors.size < states.size and states.size <= max_states {
+    invariant every state in states { game.leads_to(game.initial(), state) }
     invariant every state, number in numbers { number < states.size and states[number] == state }
 
     var targets = List<Size>()
     followers = game.next(states[successors.size])
+    prove every next in followers { game.leads_to(game.initial(), next) } by {
+      leads_along(game, states[successors.size], [next.row else 0])
+      leads_through(game, game.initial(), states[successors.size], next)
+    }
+
     for at, next in followers {
       invariant every state, number in numbers { number < states.size and states[number] == state }
+      invariant every state in states { game.leads_to(game.initial(), state) }
       invariant targets.size == at
       invariant every k, to in targets { to < states.size and states[to] == followers[k] }
 

@@ -176,6 +176,34 @@ pub proof fn plays_in_turn(game: Game, state: State, first: [Size], second: [Siz
   }
 }
 
+// Whether some way of playing on gets from one state to the other, in any number of steps.
+pub spec fn Game.leads_to(self, from: State, to: State) -> Bool {
+  opaque
+
+  any walk: Walk { @play(from, walk.rows) == to }
+}
+
+pub proof fn leads_along(game: Game, from: State, rows: [Size]) {
+  claim if game.play(from, rows) is some(to) { game.leads_to(from, to) }
+
+  prove game.play(from, Walk { rows }.rows) == game.play(from, rows)
+}
+
+pub proof fn leads_through(game: Game, from: State, middle: State, to: State) {
+  claim if game.leads_to(from, middle) and game.leads_to(middle, to) { game.leads_to(from, to) }
+
+  prove every first: Walk {
+    every second: Walk {
+      if game.play(from, first.rows) == middle and game.play(middle, second.rows) == to {
+        game.leads_to(from, to)
+      }
+    }
+  } by {
+    plays_in_turn(game, from, first.rows, second.rows)
+    leads_along(game, from, first.rows + second.rows)
+  }
+}
+
 // Playing from the table is the same as playing from the outline.
 pub proof fn plays_by_the_rules(game: Game, lines: [Line], route: [Size]) {
   require game.is_table_of(lines)
@@ -198,6 +226,16 @@ pub proof fn plays_by_the_rules(game: Game, lines: [Line], route: [Size]) {
     }
 
     same_endings(game.exits_of(state.row), lines, state.row)
+  }
+}
+
+pub proof fn occurs_by_the_rules(game: Game, lines: [Line], state: State) {
+  require game.is_table_of(lines), game.leads_to(game.initial(), state)
+
+  claim if state.row is some(row) { rules.can_be_said(lines, row) }
+
+  prove every walk: Walk {
+    if game.outcome(walk.rows) == state { rules.is_playable(lines, walk.rows) }
   }
 }
 

@@ -1,6 +1,6 @@
 // Turns an exploration into a list of problems, each with a route that shows it.
 import graph
-import ./conversation { Conversation }
+import ./conversation { Conversation, is_child }
 import ./exploration { Exploration }
 import ./game { Game, Route, State }
 import ./line { Line, Name }
@@ -42,7 +42,30 @@ spec fn is_real(lines: [Line], problem: Problem) -> Bool {
     :endless_loop => ends_at_its_row and rules.leads_into_loop(lines, route)
     :dead_end => ends_at_its_row and rules.leads_to_dead_end(lines, route)
     :early_mention(topic) => ends_at_its_row and rules.leads_to_early_mention(lines, route, topic)
-    :unreachable(_) => rules.is_playable(lines, route) and not rules.can_be_said(lines, problem.row)
+    :unreachable(why) => not rules.can_be_said(lines, problem.row)
+      and rules.is_playable(lines, route)
+      and is_child(lines, problem.row, route.last())
+      and is_cause(lines, route.last(), problem.row, why)
+  }
+}
+
+// Whether this is why a line can't be reached, though its parent can.
+spec fn is_cause(lines: [Line], parent: Size?, row: Size, why: Cause) -> Bool {
+  match why {
+    :always_locked => rules.is_read(lines, parent, row) and rules.is_reply(lines, row)
+    :always_a_reply => rules.is_read(lines, parent, row) and not rules.is_reply(lines, row)
+    :hidden_by(first) =>
+      first < row and rules.is_read(lines, parent, first) and not rules.is_reply(lines, first)
+  }
+}
+
+// Whether each unreachable line is listed, unless the line that it's nested in is unreachable too.
+spec fn has_stranded(problems: [Problem], lines: [Line], is_unreachable: [Bool]) -> Bool {
+  every row, is_set in is_unreachable {
+    if is_set {
+      (any problem in problems { problem.row == row and problem.kind is :unreachable(_) })
+        or any parent in 0..row { is_child(lines, row, parent) and is_unreachable[parent] }
+    }
   }
 }
 
@@ -68,11 +91,10 @@ spec fn has_problem(problems: [Problem], kind: Kind, route: [Size]) -> Bool {
 }
 
 pub fn check(talk: Conversation, max_states: Size) -> Report {
-  // A line is only called unreachable after a complete exploration, and only if that's so.
+  // A line is only called unreachable after a complete exploration, and then exactly if that's so.
+  claim result.is_unreachable.size == talk.lines.size
   claim every row, is_set in result.is_unreachable {
-    if is_set {
-      result.is_complete and not rules.can_be_said(talk.lines, row)
-    }
+    is_set == (result.is_complete and not rules.can_be_said(talk.lines, row))
   }
 
   // Every problem comes with a route that reproduces it.
@@ -81,7 +103,8 @@ pub fn check(talk: Conversation, max_states: Size) -> Report {
     if problem.kind is :unreachable(_) { result.is_complete }
   }
 
-  // After a complete exploration, no dead end or early mention has been missed.
+  // After a complete exploration, no problem has been missed.
+  claim has_stranded(result.problems, talk.lines, result.is_unreachable)
   claim if result.is_complete { has_dead_ends(result.problems, talk.lines) }
   claim every topic: Name {
     if result.is_complete { has_early_mentions(result.problems, talk.lines, topic) }
@@ -107,18 +130,14 @@ fn unreachable_rows(talk: Conversation, found: Exploration) -> List<Bool> {
 
   claim result.size == talk.lines.size
   claim every row, is_set in result {
-    if is_set {
-      found.is_complete() and not rules.can_be_said(talk.lines, row)
-    }
+    is_set == (found.is_complete() and not rules.can_be_said(talk.lines, row))
   }
 
   // A line that hasn't been seen may lie in the part that wasn't explored.
   var is_unreachable = List.filled(talk.lines.size, found.is_complete())
   for at, state in found.states {
     invariant every row, is_set in is_unreachable {
-      if is_set {
-        found.is_complete() and every seen in found.states[..at] { seen.row != row }
-      }
+      is_set == (found.is_complete() and every seen in found.states[..at] { seen.row != row })
     }
 
     if state.row is some(row) { is_unreachable[row] = false }
@@ -132,6 +151,12 @@ fn unreachable_rows(talk: Conversation, found: Exploration) -> List<Bool> {
     exploration.misses_nothing(found, walk.rows)
   }
 
+  prove every state in found.states {
+    if state.row is some(row) { rules.can_be_said(talk.lines, row) }
+  } by {
+    game.occurs_by_the_rules(found.game, talk.lines, state)
+  }
+
   is_unreachable
 }
 
@@ -141,18 +166,25 @@ fn stranded_branches(
   is_unreachable: [Bool],
 ) -> List<Problem> {
   proved require found.game.is_table_of(talk.lines)
+  proved require is_unreachable.size == talk.lines.size and every row, is_set in is_unreachable {
+    is_set == (found.is_complete() and not rules.can_be_said(talk.lines, row))
+  }
 
   claim every problem in result {
-    problem.kind is :unreachable(_)
-      and is_unreachable.get(problem.row) == true
-      and rules.is_playable(talk.lines, problem.route)
+    problem.kind is :unreachable(_) and found.is_complete() and is_real(talk.lines, problem)
   }
+
+  claim has_stranded(result, talk.lines, is_unreachable)
 
   parents = talk.parents()
   var stranded = Map<Size?, List<Size>>()
   for row, parent in parents {
-    invariant every _, rows in stranded {
-      every each in rows { is_unreachable.get(each) == true }
+    invariant every outer, rows in stranded {
+      every each in rows { is_unreachable.get(each) == true and parents[each] == outer }
+    }
+
+    invariant every done in 0..row {
+      if is_unreachable[done] { stranded.get(parents[done]) is some(rows) and rows.has(done) }
     }
 
     if is_unreachable[row] { stranded.get_or_insert(parent, []).push(row) }
@@ -160,17 +192,28 @@ fn stranded_branches(
 
   // A parent that's unreachable itself has no route, which leaves out the lines nested in it.
   routes = found.routes_to(found.states.map(state => stranded.has(state.row)))
+  prove rules.is_playable(talk.lines, Walk { rows: [] }.rows)
+  prove every row, parent in parents {
+    if is_unreachable[row] and not (parent is some(outer) and is_unreachable[outer]) {
+      any route in routes { route.last() == parent }
+    }
+  }
+
   routes.flat_map(route => {
     parent = route.last()
     stranded[parent].map(row => Problem {
       row,
-      kind: :unreachable(cause(found.game, parent, row)),
+      kind: :unreachable(cause(talk, found.game, parent, row)),
       route,
     })
   })
 }
 
-fn cause(game: Game, parent: Size?, row: Size) -> Cause {
+fn cause(talk: Conversation, game: Game, parent: Size?, row: Size) -> Cause {
+  claim if game.is_table_of(talk.lines) and is_child(talk.lines, row, parent) {
+    is_cause(talk.lines, parent, row, result)
+  }
+
   match game.exits(parent).otherwise {
     some(first) if first < row => :hidden_by(first)
     some(first) if first == row => :always_a_reply
