@@ -54,13 +54,22 @@ pub fn is_stuck(talk: Conversation, spot: Spot) -> Bool {
 // All the spots that a player can get to from this one, which counts too. With a topic, the player
 // goes no further than a line that reveals it.
 pub fn reachable(talk: Conversation, from: Spot, unheard: Str = "") -> List<Spot> {
-  var found: List<Spot> = [from], done = 0
+  distances(talk, from, unheard).keys()
+}
+
+// The same spots, nearest first, each with the fewest lines that it takes to get there.
+pub fn distances(talk: Conversation, from: Spot, unheard: Str = "") -> Map<Spot, Int> {
+  var found: List<Spot> = [from], steps = Map.of_pairs([(from, 0)]), done = 0
   while done < found.size {
     spot = found[done]
     done += 1
     if spot.id != 0 and line_at(talk, spot.id).reveals().any(topic => topic == unheard) { continue }
-    for next in spots_after(talk, spot) { found.push_unique(next) }
+    for next in spots_after(talk, spot) {
+      if steps.has(next) { continue }
+      steps[next] = steps[spot] + 1
+      found.push(next)
+    }
   }
 
-  found
+  steps
 }

@@ -160,6 +160,57 @@ test "the same holds where loops depend on flags" {
   expect avoidable_loops >= 40
 }
 
+// Whether the player always can come back here, and never can get to a line above this one.
+fn is_top_of_loop(talk: Conversation, spot: Spot) -> Bool {
+  ahead = model.reachable(talk, spot)
+  ahead.size > 1
+    and ahead.all(later => later.id >= spot.id)
+    and ahead.reversed().all(later => model.reachable(talk, later).has(spot))
+}
+
+test "a problem is listed once, by a shortest route, and a loop at its topmost line" {
+  set_time_limit(120s)
+  for seed in 0..600 {
+    talk = tangled(u64(seed))
+    problems = check(talk, no_limit).problems
+    listed = problems.map(problem => (problem.row + 1, problem.kind))
+    expect listed.all(one => listed.count(other => other == one) == 1)
+    expect problems.map(problem => problem.row).is_sorted()
+
+    tops = model.reachable(talk, Spot {}).filter(spot => is_top_of_loop(talk, spot))
+    expect tops.all(top => listed.has((top.id, :endless_loop)))
+    for problem in problems {
+      unheard: Str = if problem.kind is :early_mention(topic) { topic } else { "" }
+      steps = model.distances(talk, Spot {}, unheard)
+      nearest = steps.keys().first_where(spot => match problem.kind {
+        :endless_loop => spot.id == problem.row + 1 and tops.has(spot)
+        :dead_end => spot.id == problem.row + 1 and model.is_stuck(talk, spot)
+        :early_mention(_) => spot.id == problem.row + 1
+        :unreachable(_) => spot.id == (talk.parent(problem.row) else -1) + 1
+      })
+
+      expect nearest is some(spot) and steps[spot] == problem.route.size
+    }
+  }
+}
+
+test "a loop that only leads into another isn't listed, and separate loops are" {
+  expect found_in("""
+    A: Well?
+      > Again.
+        -> 1
+      > Left.
+        A: Round.
+          -> 5
+      > Right.
+        -> 10
+    A: And round.
+      A: We go.
+        -> 9
+    """)
+    == [(5, :endless_loop, [4]), (9, :endless_loop, [7])]
+}
+
 test "locked opening replies are a dead end" {
   expect found_in("> Hi. | requires x")
     == [(1, :dead_end, []), (1, :unreachable(:always_locked), [])]
