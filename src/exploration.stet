@@ -138,6 +138,14 @@ pub fn Exploration.routes_to(self, is_goal: [Bool], barriers: Set<Size> = Set())
     }
   }
 
+  prove every other: Walk {
+    if @is_complete() and @game.outcome(other.rows) is some(end) { @states.has(end) }
+  } by {
+    misses_nothing(self, other.rows)
+  }
+
+  if not is_goal.has(true) { return [] }
+
   (nearest_first, came_from) = @search(barriers)
   spec marks = came_from.map(link => link is not none)
   prove @is_marked(marks, @states[0])

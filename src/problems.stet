@@ -1,9 +1,9 @@
 // Turns an exploration into a list of problems, each with a route that shows it.
-import graph
 import ./conversation { Conversation, is_child }
 import ./exploration { Exploration }
 import ./game { Game, Route, State }
 import ./line { Line, Name }
+import ./loops
 import ./rules { Walk }
 
 pub type Kind =
@@ -221,8 +221,6 @@ fn cause(talk: Conversation, game: Game, parent: Size?, row: Size) -> Cause {
   }
 }
 
-// A player who can't finish ends up going round a group of states that all lead to one another, and
-// to nothing else. Each such group is reported at its topmost line.
 fn endless_loops(talk: Conversation, found: Exploration) -> List<Problem> {
   proved require found.game.is_table_of(talk.lines)
 
@@ -230,81 +228,7 @@ fn endless_loops(talk: Conversation, found: Exploration) -> List<Problem> {
     problem.kind is :endless_loop and is_real(talk.lines, problem)
   }
 
-  groups = strong_components(found)
-  is_closed = closed_groups(found, groups)
-  var top_rows = List.filled(groups.size, Int.max_value())
-  for number, group in groups {
-    if found.states[number].row is some(row) { top_rows[group] = min(top_rows[group], row) }
-  }
-
-  is_goal = List.filled_by(groups.size, number => {
-    is_closed[groups[number]] and found.states[number].row == top_rows[groups[number]]
-  })
-
-  prove every number, state in found.states {
-    if is_goal[number] { found.game.never_ends(state) }
-  } by {
-    closed_group_traps(found, groups, is_closed, number)
-  }
-
-  problems_at(found.routes_to(is_goal), :endless_loop)
-}
-
-// Returns each state's group. The proofs assume nothing of how they're grouped.
-fn strong_components(found: Exploration) -> List<u32> {
-  claim result.size == found.states.size
-
-  links = graph.Graph.filled_by(found.states.size, (edit edges, number) => {
-    if found.successors.get(number) is some(targets) { edges.add_all(targets) }
-  })
-
-  links.strongly_connected_components().labels
-}
-
-// A group is closed if each of its states is known to lead on, and only to states of that group.
-fn closed_groups(found: Exploration, groups: [u32]) -> List<Bool> {
-  claim are_closed(found, groups, result)
-
-  var is_closed = List.filled(groups.size, true)
-  for number, group in groups {
-    stays = found.successors.get(number) is some(targets)
-      and not targets.is_empty()
-      and targets.all(target => groups[target] == group)
-    if not stays { is_closed[group] = false }
-  }
-
-  is_closed
-}
-
-spec fn are_closed(found: Exploration, groups: [u32], is_closed: [Bool]) -> Bool {
-  every number, group in groups {
-    if is_closed.get(group) == true {
-      found.successors.get(number) is some(targets)
-        and targets.size > 0
-        and every target in targets { groups.get(target) == group }
-    }
-  }
-}
-
-proof fn closed_group_traps(found: Exploration, groups: [u32], is_closed: [Bool], number: Int) {
-  require groups.size == found.states.size, 0 <= number < groups.size
-  require are_closed(found, groups, is_closed)
-
-  claim if is_closed.get(groups[number]) == true { found.game.never_ends(found.states[number]) }
-
-  if is_closed.get(groups[number]) == true {
-    marks = groups.map(group => group == groups[number])
-    start = found.states[number]
-    prove every at, state in found.states {
-      if marks[at] { found.game.goes_on(state) }
-    }
-
-    prove every walk: Walk {
-      if found.game.play(start, walk.rows) is some(end) { found.is_marked(marks, end) }
-    } by {
-      exploration.stays_inside(found, marks, Set(), start, walk.rows)
-    }
-  }
+  problems_at(found.routes_to(loops.tops(found)), :endless_loop)
 }
 
 fn dead_ends(talk: Conversation, found: Exploration) -> List<Problem> {
