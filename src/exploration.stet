@@ -11,6 +11,9 @@ pub type Exploration {
 }
   claim @states.size > 0 and @states[0] == @game.initial() and @successors.size <= @states.size
   claim every from, targets in @successors { lists_next(@game, @states, from, targets) }
+  claim every a in 0..@states.size {
+    every b in 0..a { @states[a] != @states[b] }
+  }
   claim every state in @states { @game.leads_to(@game.initial(), state) }
 
 // Whether `targets` are exactly the states that can follow this one.
@@ -39,6 +42,7 @@ pub fn explore(take game: Game, max_states: Size) -> Exploration {
   numbers[states[0]] = 0
   proof leads_along(game, game.initial(), [])
   while successors.size < states.size and states.size <= max_states {
+    invariant every number, state in states { numbers.get(state) == number }
     invariant every state in states { game.leads_to(game.initial(), state) }
     invariant every state, number in numbers { number < states.size and states[number] == state }
 
@@ -52,6 +56,7 @@ pub fn explore(take game: Game, max_states: Size) -> Exploration {
     for at, next in followers {
       invariant every state, number in numbers { number < states.size and states[number] == state }
       invariant every state in states { game.leads_to(game.initial(), state) }
+      invariant every number, state in states { numbers.get(state) == number }
       invariant targets.size == at
       invariant every k, to in targets { to < states.size and states[to] == followers[k] }
 

@@ -15,11 +15,7 @@ pub fn tops(found: Exploration) -> List<Bool> {
     if is_top { is_trapped(found, number) }
   }
 
-  claim every number in 0..found.states.size {
-    if found.is_complete() and is_trapped(found, number) {
-      any top, is_top in result { is_top and leads(found, number, top) }
-    }
-  }
+  claim if found.is_complete() { covers_traps(found, result) }
 
   // No state that the first pass keeps leads to one that it kept earlier, and the second pass drops
   // those that lead to a later one. That leaves one state in each group.
@@ -27,6 +23,15 @@ pub fn tops(found: Exploration) -> List<Bool> {
   kept = thin_out(found, backward, trapped_states(found, backward))
   roots = thin_out(found, backward, kept.reversed())
   mark_tops(found, roots)
+}
+
+// Whether each state from which play never stops leads to one that's marked.
+pub spec fn covers_traps(found: Exploration, marks: [Bool]) -> Bool {
+  every number in 0..found.states.size {
+    if is_trapped(found, number) {
+      any top, is_top in marks { is_top and leads(found, number, top) }
+    }
+  }
 }
 
 spec fn is_trapped(found: Exploration, number: Int) -> Bool {

@@ -1,4 +1,6 @@
 // Turns an exploration into a list of problems, each with a route that shows it.
+part proofs/problems
+
 import ./conversation { Conversation, is_child }
 import ./exploration { Exploration }
 import ./game { Game, Route, State }
@@ -69,6 +71,20 @@ spec fn has_stranded(problems: [Problem], lines: [Line], is_unreachable: [Bool])
   }
 }
 
+// Whether a player who's caught in a loop can always play on to a line where one is listed.
+spec fn has_loops(problems: [Problem], lines: [Line]) -> Bool {
+  every walk: Walk {
+    if rules.leads_into_loop(lines, walk.rows) { leads_to_listed_loop(problems, lines, walk.rows) }
+  }
+}
+
+spec fn leads_to_listed_loop(problems: [Problem], lines: [Line], route: [Size]) -> Bool {
+  any more: Walk {
+    rules.is_playable(lines, route + more.rows)
+      and has_problem(problems, :endless_loop, route + more.rows)
+  }
+}
+
 spec fn has_dead_ends(problems: [Problem], lines: [Line]) -> Bool {
   every walk: Walk {
     if rules.leads_to_dead_end(lines, walk.rows) { has_problem(problems, :dead_end, walk.rows) }
@@ -90,6 +106,17 @@ spec fn has_problem(problems: [Problem], kind: Kind, route: [Size]) -> Bool {
   }
 }
 
+// Whatever a player has chosen so far, they can still finish, and they've heard of all that the
+// latest line mentions. Every line can be said.
+spec fn is_flawless(lines: [Line]) -> Bool {
+  (every row in 0..lines.size { rules.can_be_said(lines, row) }) and every walk: Walk {
+    if rules.is_playable(lines, walk.rows) {
+      rules.can_finish(lines, walk.rows)
+        and every topic: Name { not rules.leads_to_early_mention(lines, walk.rows, topic) }
+    }
+  }
+}
+
 pub fn check(talk: Conversation, max_states: Size) -> Report {
   // A line is only called unreachable after a complete exploration, and then exactly if that's so.
   claim result.is_unreachable.size == talk.lines.size
@@ -105,9 +132,15 @@ pub fn check(talk: Conversation, max_states: Size) -> Report {
 
   // After a complete exploration, no problem has been missed.
   claim has_stranded(result.problems, talk.lines, result.is_unreachable)
+  claim if result.is_complete { has_loops(result.problems, talk.lines) }
   claim if result.is_complete { has_dead_ends(result.problems, talk.lines) }
   claim every topic: Name {
     if result.is_complete { has_early_mentions(result.problems, talk.lines, topic) }
+  }
+
+  // So if it finds nothing, no player comes to harm, and no line is wasted.
+  claim if result.is_complete and result.problems.size == 0 { is_flawless(talk.lines) } by {
+    nothing_found(talk.lines, result.problems, result.is_unreachable)
   }
 
   found = exploration.explore(Game.of(talk), max_states)
@@ -228,7 +261,35 @@ fn endless_loops(talk: Conversation, found: Exploration) -> List<Problem> {
     problem.kind is :endless_loop and is_real(talk.lines, problem)
   }
 
-  problems_at(found.routes_to(loops.tops(found)), :endless_loop)
+  claim if found.is_complete() { has_loops(result, talk.lines) }
+
+  is_top = loops.tops(found)
+  routes = found.routes_to(is_top)
+  problems = problems_at(routes, :endless_loop)
+  prove every number, top in found.states {
+    if found.is_complete() and is_top[number] { is_loop_listed_at(problems, top.row) }
+  } by {
+    prove every other, state in found.states {
+      if state == top { other == number }
+    }
+
+    prove any walk: Walk { found.game.outcome(walk.rows) == top }
+    prove every walk: Walk {
+      if found.game.outcome(walk.rows) == top {
+        any route in routes { route.last() == top.row }
+      }
+    }
+  }
+
+  prove every walk: Walk {
+    if found.is_complete() and rules.leads_into_loop(talk.lines, walk.rows) {
+      leads_to_listed_loop(problems, talk.lines, walk.rows)
+    }
+  } by {
+    loop_is_listed(talk.lines, found, is_top, problems, walk.rows)
+  }
+
+  problems
 }
 
 fn dead_ends(talk: Conversation, found: Exploration) -> List<Problem> {

@@ -93,6 +93,13 @@ pub spec fn leads_into_loop(lines: [Line], route: [Size]) -> Bool {
   }
 }
 
+// Whether some choices get from the end of this route to an ending.
+pub spec fn can_finish(lines: [Line], route: [Size]) -> Bool {
+  any more: Walk {
+    is_playable(lines, route + more.rows) and is_ending(lines, (route + more.rows).last())
+  }
+}
+
 pub spec fn leads_to_dead_end(lines: [Line], route: [Size]) -> Bool {
   is_playable(lines, route) and is_stuck(lines, route)
 }
