@@ -4,8 +4,8 @@
 //       > An ale. | requires !paid | sets paid | mentions ale
 //         -> 1
 import random
-import ./conversation { Conversation }
-import ./line { Content, FlagValues, Jump, Line, Name, Reply, Speech }
+import ./conversation { Conversation, Place, Side }
+import ./line { Content, FlagValues, Jump, Line, Name, Reply, Speech, Words }
 
 pub fn outline(text: Str) -> Conversation {
   var lines = List<Line>()
@@ -114,6 +114,37 @@ pub fn tangled(seed: u64) -> Conversation {
   }
 
   sketched(sketches)
+}
+
+// Moves a few branches, which parts the lines' ids from their rows.
+pub fn shuffled(take talk: Conversation, edit rng: random.Rng) -> Conversation {
+  for _ in 0..3 {
+    place = Place { side: Side.all[rng.below(3)], row: rng.below(talk.lines.size) }
+    _ = talk.move(rng.below(talk.lines.size), place) catch _ { continue }
+  }
+
+  talk
+}
+
+// Gives each speech one of these speakers, and each speech or reply one of these texts.
+pub fn reworded(
+  talk: Conversation,
+  speakers: [Words],
+  texts: [Words],
+  edit rng: random.Rng,
+) -> Conversation {
+  lines = talk.lines.map(each => {
+    (speaker, text) = (speakers[rng.below(speakers.size)], texts[rng.below(texts.size)])
+    changed: Content = match each.content {
+      :speech(speech) => :speech(Speech { ..speech, speaker, text })
+      :reply(reply) => :reply(Reply { ..reply, text })
+      :jump(jump) => :jump(jump)
+    }
+
+    Line { ..each, content: Frozen.of(changed) }
+  })
+
+  Conversation.of(lines, talk.next_id) catch e { panic("{e}") }
 }
 
 // Each of yes and no has one chance in `odds`.

@@ -14,16 +14,61 @@ pub data Script { file_name: Text, speaker: Text }
 pub fn of(talk: Conversation) -> List<Script> { avoiding(talk, _ => false) }
 
 pub fn avoiding<E>(talk: Conversation, is_in_the_way: fn(Str) -> Bool fails E) -> List<Script> {
-  var speakers = Set<Text>(), taken = Set<Text>()
-  for each in talk.lines {
+  // Whoever has a line has one script, and no two scripts share a file.
+  claim if succeeds {
+    every each in talk.lines {
+      if speaker_of(each) is some(speaker) {
+        any script in result { script.speaker == speaker }
+      }
+    }
+  }
+
+  claim if succeeds { are_distinct(result) }
+
+  var speakers = Set<Text>()
+  for row, each in talk.lines {
+    invariant every done in talk.lines[..row] {
+      if speaker_of(done) is some(name) { speakers.has(name) }
+    }
+
     (speaker, _) = utterance(each) else continue
     speakers.add(speaker)
   }
 
   // The speakers are sorted, so that moving a branch doesn't change who gets which name.
-  speakers.keys()
-    .sorted()
-    .map(speaker => Script { file_name: free_name(speaker, edit taken, is_in_the_way), speaker })
+  cast = speakers.keys().sorted()
+  prove every a in 0..cast.size {
+    every b in 0..a { cast[a] != cast[b] }
+  }
+
+  prove every speaker in speakers { cast.has(speaker) }
+  var scripts = List<Script>(), taken = Set<Text>()
+  for at, speaker in cast {
+    invariant scripts.size == at and are_distinct(scripts)
+    invariant every k, script in scripts {
+      script.speaker == cast[k] and taken.has(script.file_name)
+    }
+
+    scripts.push(Script { file_name: free_name(speaker, edit taken, is_in_the_way), speaker })
+  }
+
+  scripts
+}
+
+spec fn speaker_of(each: Line) -> Str? {
+  match each.content {
+    :speech(speech) => speech.speaker
+    :reply(_) => "Player"
+    :jump(_) => none
+  }
+}
+
+spec fn are_distinct(scripts: [Script]) -> Bool {
+  every a, one in scripts {
+    every other in scripts[..a] {
+      one.file_name != other.file_name and one.speaker != other.speaker
+    }
+  }
 }
 
 // The rows that a speaker's script starts with.
@@ -80,6 +125,9 @@ fn free_name<E>(
   edit taken: Set<Text>,
   is_in_the_way: fn(Str) -> Bool fails E,
 ) -> Text {
+  claim taken.has_all(old taken)
+  claim if succeeds { taken.has(result) and not (old taken).has(result) }
+
   var spaced = ""
   for char in unicode.name_key(speaker).chars {
     spaced.push_char(if unicode.is_letter(char) or char.is_digit() { char } else { ' ' })

@@ -1,7 +1,9 @@
 import file_details
 import file_trees
+import random
 import system { FakeDisk }
-import ./outlines { outline, tavern }
+import ./line { Words }
+import ./outlines { outline, reworded, shuffled, tangled, tavern }
 
 with Fs, Disk, FileInfo, FileControl = FakeDisk.new()
 
@@ -107,4 +109,78 @@ test "a save that's cut short anywhere loses no file of the user's, and leaves n
     == ["ann-2.txt", "bo.txt", "di.txt"]
   expect io.read("inn/scripts/ann-2.txt") == copied
     and io.read_text("inn/scripts/bo.txt") == "Casting."
+}
+
+// Within each group, the speakers' file names clash, or one's name is the next free one of another.
+const clashes: List<List<Words>> = [
+  ["Ann", "ann", "ANN!", "Ann 2", "ann-2"],
+  ["Player", "player", "Player 2", "../Player"],
+  ["???", "…", "Speaker"],
+  ["Zo\u{eb}", "Zoe\u{308}", "ZO\u{cb}"],
+  ["é".repeat(200), "é".repeat(200) + " the Elder"],
+]
+
+// Lines often have the same words, and some look like other rows of a script.
+const sayings: List<Words> = [
+  "Yes.",
+  "No.",
+  "#1 Yes.",
+  "Parley script for Ann",
+  "after #2 Ann: No.",
+]
+
+// The rows that each speaker's script should have for their lines.
+fn spoken_rows(talk: Conversation) -> Map<Text, List<Text>> {
+  var rows = Map<Text, List<Text>>()
+  for each in talk.lines {
+    match each.content {
+      :speech(speech) => rows.get_or_insert(speech.speaker, []).push("#{each.id} {speech.text}")
+      :reply(reply) => rows.get_or_insert("Player", []).push("#{each.id} {reply.text}")
+      :jump(_) => {}
+    }
+  }
+
+  rows
+}
+
+// The same, as an actor would read them from the folder. A script's first row says whose it is.
+fn shelved_rows() -> Map<Text, List<Text>> {
+  var rows = Map<Text, List<Text>>()
+  for name in names() {
+    text = io.read_text("inn/scripts/{name}")
+    speaker = text.lines()[0].strip_prefix("Parley script for ") else continue
+    expect not rows.has(speaker)
+    rows[speaker] = text.lines().filter(row => row.starts_with("#")).map(row => "{row}")
+  }
+
+  rows
+}
+
+test "after a save, each line is in its speaker's script once, however their names clash" (
+  seed: u64,
+) {
+  var rng = random.new(seed), previous = Conversation.new()
+  Fs.ignores_case = rng.below(2) == 0
+  mine = ["ann.txt", "player.txt", "speaker-2.txt"].filter(_ => rng.below(2) == 0)
+  io.make_folders("inn/scripts")
+  for name in mine { io.save("inn/scripts/{name}", "Casting.") }
+
+  // From one save to the next, speakers come and go, and so take over one another's files.
+  speakers = clashes[rng.below(clashes.size)] + clashes[rng.below(clashes.size)]
+  for _ in 0..3 {
+    talk =
+      reworded(shuffled(tangled(u64(rng.below(1 << 30))), edit rng), speakers, sayings, edit rng)
+    count = save("inn", talk, previous).count
+    expect shelved_rows() == spoken_rows(talk)
+    expect count == spoken_rows(talk).size and names().size == count + mine.size
+    expect mine.all(name => io.read_text("inn/scripts/{name}") == "Casting.")
+    previous = talk
+  }
+}
+
+test "replies share a script with a speaker called Player, but not with one called player" {
+  _ = save("inn", outline("player: Hm.\n  > Hm.\n    Player: Hm.\n  > Hm."), Conversation.new())
+  expect names() == ["player-2.txt", "player.txt"]
+  expect shelved_rows()["Player"] == ["#2 Hm.", "#3 Hm.", "#4 Hm."]
+  expect shelved_rows()["player"] == ["#1 Hm."]
 }
