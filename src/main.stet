@@ -26,6 +26,10 @@ const time_to_stop = 5s
 
 // Returns false if the user has to read the notice before quitting.
 fn save(folder: Path, edit app: App) -> Bool {
+  // Work only counts as saved once it has been written.
+  claim if result or not identical(app.saved, old app.saved) { storage.save returned _ }
+  claim before storage.save(_, written, _) { identical(written, (old app).talk.value) }
+
   kept = storage.save(folder, app.talk.value, app.saved.value) catch e {
     app.notice = "Not saved: {e}"
     return false

@@ -64,6 +64,22 @@ test "unsaved work outlives Ctrl-C and signals" with scenarios {
   })
 }
 
+test "unsaved work outlives the end of the input, and leaves what was rescued before"
+    with scenarios {
+  scenarios.run(main, autostart: false, () => {
+    for text in ["First.", "Second."] {
+      editor = open()
+      press(editor, "sAnn\t{text}\r", "Outline (not saved)")
+      editor.close_input()
+      expect editor.wait_for_exit(10s) is some(code) and code != 0
+    }
+
+    expect has_file_with("inn/unsaved-1.json", "First.")
+    write_file("inn/conversation.json", read_file("inn/unsaved-2.json") else panic("it's lost"))
+    press(open(), "", "#1 Ann: Second.")
+  })
+}
+
 type WayOut = q | ctrl_c | sigterm
 
 // The simulated machine doesn't show a terminal's mode, so this runs main on separate fakes.
@@ -110,6 +126,27 @@ test "if a save fails, the editor says so and stays open" with scenarios {
     main_host().edit_disk(disk => disk.free_bytes = 0)
     press(editor, "sAnn\tHello.\rqy", "Not saved:")
     expect editor.exit_code() is none
+    press(editor, "q", "Save before quitting?")
+  })
+}
+
+test "saving to quit stays open if the scripts couldn't be written" with scenarios {
+  scenarios.run(main, autostart: false, files: [("inn/parley-scripts.json", "shopping")], () => {
+    editor = open()
+    press(editor, "sAnn\tHello.\rqy", "but not its scripts")
+    expect editor.exit_code() is none and has_file_with("inn/conversation.json", "Hello.")
+  })
+}
+
+test "a word that's changed outside the editor is kept, and saving to quit says where"
+    with scenarios {
+  scenarios.run(main, autostart: false, () => {
+    editor = open_tavern()
+    theirs = example.utf8_lossy().replace("What will it be?", "What can it be?!")
+    write_file("inn/conversation.json", theirs)
+    press(editor, "e Mine.\rqy", "replaced-1.json")
+    expect editor.exit_code() is none and read_file("inn/replaced-1.json") == theirs
+    expect has_file_with("inn/conversation.json", "Mine.")
   })
 }
 
@@ -194,6 +231,14 @@ test "a speaker's script goes with them, and a copy of it stays" with scenarios 
     write_file("inn/scripts/bo-take1.txt", original)
     expect exit_after(open(), "\x1b[Bdwq") == 0
     expect script_names() == ["ann.txt", "bo-take1.txt"] and script("bo-take1.txt") == original
+  })
+}
+
+test "in a folder with no list, a speaker's script still goes with them" with scenarios {
+  scenarios.run(main, autostart: false, () => {
+    expect exit_after(open(), "sAnn\tHello.\rs\x1b[Z\x15Bo\tHi.\rwq") == 0
+    scenarios.remove_file("inn/parley-scripts.json")
+    expect exit_after(open(), "\x1b[Bdwq") == 0 and script_names() == ["ann.txt"]
   })
 }
 

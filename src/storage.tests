@@ -1,3 +1,4 @@
+import file_details
 import system { FakeDisk }
 import ./outlines { Sketch, outline, sketched, tavern }
 import ./problems
@@ -14,9 +15,14 @@ test "the file has a row for each line" {
   ]
 }
 
-test "what's saved reads back the same" (sketches: List<Sketch>, extra: line.Reply) {
+test "what's saved reads back the same" (
+  sketches: List<Sketch>,
+  extra: line.Reply,
+  speech: line.Speech,
+) {
   var talk = sketched(sketches)
   _ = talk.add(none, :reply(extra))
+  _ = talk.add(none, :speech(speech))
   expect decode(encode(talk)) == talk
 }
 
@@ -50,6 +56,16 @@ test "a version that someone else saved meanwhile is kept" {
   }
 
   expect io.read_text("inn/replaced-1.json") == "theirs 1" and load("inn") == tavern()
+}
+
+test "a file that can't be read isn't taken for a missing one" {
+  io.make_folders("inn")
+  io.save("inn/conversation.json", encode(tavern()))
+  file_details.chmod("inn/conversation.json", 0)
+  expect load("inn") fails io.Error { reason: :denied, .. }
+  expect save("inn", outline("A: Mine."), Conversation.new()) fails io.Error { reason: :denied, .. }
+  file_details.chmod("inn/conversation.json", 0o600)
+  expect load("inn") == tavern()
 }
 
 const example: [u8] = embed "../examples/tavern/conversation.json"
