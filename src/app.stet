@@ -57,6 +57,8 @@ pub type App {
   earlier: List<Version> = [],
   undone: List<Version> = [],
 }
+  // A report never outlives the version that it's about.
+  claim every method { identical(@talk, old @talk) or @analysis is :exploring }
 
 pub fn App.new(take talk: Conversation) -> App {
   loaded = Frozen.of(talk)

@@ -23,6 +23,8 @@ pub fn Slots.new(changed: tasks.Notify) -> Slots { Slots { changed } }
 
 // Returns the outcome for this conversation if it's ready, and otherwise sees that it's on its way.
 fn Slots.ask(edit self, talk: Frozen<Conversation>) -> Outcome? {
+  claim if result is some(outcome) { outcome.talk == talk }
+
   if @outcome?.talk == talk { return @outcome }
   if @last_asked != talk {
     @last_asked = talk

@@ -52,6 +52,16 @@ test "the exploration catches up with a burst of edits" with scenarios {
   })
 }
 
+test "no line is called unreachable if --limit stops the exploration" with scenarios {
+  scenarios.run(main, autostart: false, () => {
+    editor = start_command("inn --limit 1", has_terminal: true)
+    press(editor, "", "Outline")
+    press(editor, "sAnn\tOne.\rSTwo.\r", "#2 Ann: Two.")
+    press(editor, "", "Stopped after")
+    expect not screen(editor).contains("Unreachable") and not screen(editor).contains("×")
+  })
+}
+
 test "unsaved work outlives Ctrl-C and signals" with scenarios {
   signal: unix.SignalKind? = each(none, :term, :hup)
   scenarios.run(main, autostart: false, () => {

@@ -25,6 +25,12 @@ test "play stops at a dead end, and at speeches that go round for ever" {
   expect Playtest.new(outline("")).status() == :ended
 }
 
+test "play runs to the end of a long monologue" {
+  play =
+    Playtest.new(outline(List.filled_by(500, depth => "{"  ".repeat(depth)}A: On.").join("\n")))
+  expect play.status() == :ended and play.rows().size == 500
+}
+
 test "every problem's route can be played" (sketches: List<Sketch>) {
   talk = sketched(sketches)
   for problem in problems.check(talk, 1000).problems {

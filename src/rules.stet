@@ -2,7 +2,7 @@
 //
 // These read the outline itself, and share nothing with the table that game.stet plays from. A
 // *route* is the rows that have been said so far, and the flags are worked out from that.
-import ./conversation { is_child }
+import ./conversation { Conversation, is_child }
 import ./line { Line, Name }
 
 // Any number of rows. A claim about every `[Size]` would only cover as many as fit in memory.
@@ -55,6 +55,13 @@ pub spec fn can_follow(lines: [Line], route: [Size], row: Int) -> Bool {
   if is_reply(lines, row) { return is_offered(lines, route, row) }
   is_read(lines, route.last(), row)
     and every reply in 0..row { not is_offered(lines, route, reply) }
+}
+
+// Play only forks where the player chooses, so the same choices always give the same route.
+pub proof fn only_replies_fork(talk: Conversation, route: [Size], one: Size, other: Size) {
+  require can_follow(talk.lines, route, one), can_follow(talk.lines, route, other)
+
+  claim one == other or (is_reply(talk.lines, one) and is_reply(talk.lines, other))
 }
 
 pub spec fn is_playable(lines: [Line], route: [Size]) -> Bool {

@@ -1,6 +1,8 @@
 // A Session runs the view with no terminal.
+import random
 import ./conversation { Conversation }
-import ./outlines { Sketch, shape, sketched, tavern }
+import ./findings
+import ./outlines { Sketch, shape, shuffled, sketched, tangled, tavern }
 import ./problems
 
 const up = "\x1b[A"
@@ -196,6 +198,51 @@ test "Enter alone plays the route to a problem" {
   expect editor.press("\r").contains("▸ Endless loop. From #1")
   editor.press(escape)
   expect editor.app.cursor == 0
+}
+
+test "Enter alone gets to every problem, after branches have moved" (seed: u64) {
+  var rng = random.new(seed)
+  talk = shuffled(tangled(seed), edit rng)
+  var editor = editor_of(talk)
+  editor.press("")
+  for at, problem in problems.check(talk, 1000).problems {
+    (headline, id) = (findings.headline(problem.kind), talk.lines[problem.row].id)
+    editor.app.show_problem(at)
+    expect editor.press("").contains("▸ {headline} #{id} ")
+
+    var screen = editor.press("\r")
+    for _ in 0..problem.route.count(row => talk.lines[row].is_reply()) {
+      expect screen.contains("to get to #{id}: {headline}.")
+      screen = editor.press("\r")
+    }
+
+    expect screen.contains("▸ {headline}.")
+    expect editor.app.mode is :playing(now)
+      and now.play.rows()[..problem.route.size] == problem.route
+    if problem.kind is :dead_end { expect screen.contains("Dead end: every reply is locked.") }
+    editor.press(escape)
+    expect editor.app.cursor == problem.row
+  }
+}
+
+// Each line's id differs from its row once the first is moved to the end.
+const cellar = """
+  > Never. | requires never
+  A: Well?
+    > Leave. | requires !down
+    > Go down. | requires key !down | sets down
+      A: It's dark.
+        -> 5
+    > Take the key. | sets key
+      -> 2
+  """
+
+test "a problem's choices are listed in order, and its lines go by their ids" {
+  var editor = editor_of(outlines.outline(cellar))
+  screen = editor.press("J")
+  expect screen.contains("From #5, no choices")
+  expect screen.contains(`Choose: "Take the key." → "Go down." `)
+  expect editor.press("nn").contains("#2 is taken before #1 is looked at.")
 }
 
 test "a route can be left, rejoined and skipped along" {
