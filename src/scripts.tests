@@ -1,3 +1,4 @@
+import ./conversation { Place }
 import ./outlines { Sketch, outline, sketched, tavern }
 
 test "a script has its speaker's lines, with their cues and tags" {
@@ -17,6 +18,13 @@ test "a script has its speaker's lines, with their cues and tags" {
     #6 Find him.
 
     """
+}
+
+test "a line keeps its cue when its branch is moved" {
+  var talk = tavern()
+  _ = talk.move(4, Place { side: :before, row: 1 })
+  expect texts_by_speaker(talk)["Bard"].lines()[2..]
+    == ["", "    after #7 Player: Where did Tam go?", "#8 To the mill."]
 }
 
 test "no name leaves the folder, or shares a file with another" {
