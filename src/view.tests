@@ -245,6 +245,19 @@ test "a problem's choices are listed in order, and its lines go by their ids" {
   expect editor.press("nn").contains("#2 is taken before #1 is looked at.")
 }
 
+test "a route that's too long for the panel is played by Enter, past the replies that leave it" {
+  var written = ""
+  for step in 0..30 {
+    indent = "  ".repeat(step)
+    written.add("{indent}> Leave.\n{indent}> Step {step}.\n")
+  }
+
+  var editor = editor_of(outlines.outline(written + "{"  ".repeat(30)}A: Tam. | mentions Tam"))
+  expect editor.press("").contains(`Choose: "Step 0." → "Step 1."`)
+  for step in 0..30 { expect editor.press("\r").contains("★ 2 > Step {step}.") }
+  expect editor.press("\r").contains("▸ Mentions Tam too soon.")
+}
+
 test "a route can be left, rejoined and skipped along" {
   var editor = editor_of(outlines.outline(angry_loop))
   editor.press("")
