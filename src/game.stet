@@ -171,7 +171,6 @@ pub proof fn plays_in_turn(game: Game, state: State, first: [Size], second: [Siz
     == if game.play(state, first) is some(middle) { game.play(middle, second) } else { none }
 
   if first.size > 0 {
-    prove (first + second)[1..] == first[1..] + second
     plays_in_turn(game, game.after(state, first[0]), first[1..], second)
   }
 }
@@ -185,8 +184,6 @@ pub spec fn Game.leads_to(self, from: State, to: State) -> Bool {
 
 pub proof fn leads_along(game: Game, from: State, rows: [Size]) {
   claim if game.play(from, rows) is some(to) { game.leads_to(from, to) }
-
-  prove game.play(from, Walk { rows }.rows) == game.play(from, rows)
 }
 
 pub proof fn leads_through(game: Game, from: State, middle: State, to: State) {
@@ -200,7 +197,6 @@ pub proof fn leads_through(game: Game, from: State, middle: State, to: State) {
     }
   } by {
     plays_in_turn(game, from, first.rows, second.rows)
-    leads_along(game, from, first.rows + second.rows)
   }
 }
 
@@ -229,16 +225,7 @@ pub proof fn plays_by_the_rules(game: Game, lines: [Line], route: [Size]) {
   }
 }
 
-pub proof fn occurs_by_the_rules(game: Game, lines: [Line], state: State) {
-  require game.is_table_of(lines), game.leads_to(game.initial(), state)
-
-  claim if state.row is some(row) { rules.can_be_said(lines, row) }
-
-  prove every walk: Walk {
-    if game.outcome(walk.rows) == state { rules.is_playable(lines, walk.rows) }
-  }
-}
-
+// A route leads into a loop of the outline exactly if it leads into one of the table.
 pub proof fn loops_by_the_rules(game: Game, lines: [Line], route: [Size]) {
   require game.is_table_of(lines)
 
@@ -247,14 +234,12 @@ pub proof fn loops_by_the_rules(game: Game, lines: [Line], route: [Size]) {
   claim rules.leads_into_loop(lines, route)
     == (game.outcome(route) is some(state) and game.never_ends(state))
 
-  plays_by_the_rules(game, lines, route)
   if game.outcome(route) is some(state) {
     prove every more: Walk {
       (rules.is_playable(lines, route + more.rows) and not rules.goes_on(lines, route + more.rows))
         == (game.play(state, more.rows) is some(later) and not game.goes_on(later))
     } by {
       plays_in_turn(game, game.initial(), route, more.rows)
-      plays_by_the_rules(game, lines, route + more.rows)
     }
   }
 }

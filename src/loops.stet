@@ -93,11 +93,6 @@ fn trapped_states(found: Exploration, backward: [List<Size>]) -> List<Size> {
   never_stops = may_stop.map(is_set => not is_set)
 
   proof all_lead_back(found, backward, stops, marked, marked.size)
-  prove every number, is_set in never_stops {
-    if is_set {
-      not is_stop[number] and are_targets_marked(found.successors, number, never_stops)
-    }
-  }
 
   prove every number, is_set in never_stops {
     if is_set { is_trapped(found, number) }
@@ -211,6 +206,7 @@ fn spread(links: [List<Size>], edit marks: [Bool], starts: [Size]) -> List<Size>
   var order = copy starts, done = 0
   for start in starts { marks[start] = true }
   while done < order.size {
+    // `order` has the new marks, and those of its first `done` states have been passed on.
     invariant is_searched(links, starts, old marks, marks, order, done)
 
     from = order[done]

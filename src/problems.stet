@@ -186,8 +186,6 @@ fn unreachable_rows(talk: Conversation, found: Exploration) -> List<Bool> {
 
   prove every state in found.states {
     if state.row is some(row) { rules.can_be_said(talk.lines, row) }
-  } by {
-    game.occurs_by_the_rules(found.game, talk.lines, state)
   }
 
   is_unreachable
@@ -269,10 +267,6 @@ fn endless_loops(talk: Conversation, found: Exploration) -> List<Problem> {
   prove every number, top in found.states {
     if found.is_complete() and is_top[number] { is_loop_listed_at(problems, top.row) }
   } by {
-    prove every other, state in found.states {
-      if state == top { other == number }
-    }
-
     prove any walk: Walk { found.game.outcome(walk.rows) == top }
     prove every walk: Walk {
       if found.game.outcome(walk.rows) == top {

@@ -31,11 +31,7 @@ proof fn same_routes(game: Game, lines: [Line], route: [Size]) {
     earlier = route[..route.size - 1]
     same_routes(game, lines, earlier)
     plays_in_turn(game, game.initial(), earlier, [last])
-    prove earlier + [last] == route
-    if game.outcome(earlier) is some(state) {
-      same_steps(game, lines, earlier, state, last)
-      if last < lines.size { same_flags(game, lines, earlier, state, last) }
-    }
+    if game.outcome(earlier) is some(state) { same_steps(game, lines, earlier, state, last) }
   }
 }
 
@@ -44,7 +40,6 @@ proof fn same_steps(game: Game, lines: [Line], route: [Size], state: State, row:
 
   claim game.allows(state, row) == rules.can_follow(lines, route, row)
 
-  prove are_exits(game.exits_of(state.row), lines, state.row, lines.size)
   prove every reply: Size {
     if rules.is_reply(lines, reply) {
       game.is_open(state, reply) == rules.is_unlocked(lines, route, reply)
@@ -52,23 +47,8 @@ proof fn same_steps(game: Game, lines: [Line], route: [Size], state: State, row:
   }
 }
 
-proof fn same_flags(game: Game, lines: [Line], route: [Size], state: State, row: Size) {
-  require game.is_table_of(lines), game.is_after(lines, route, state), row < lines.size
-
-  claim game.is_after(lines, route + [row], game.after(state, row))
-
-  prove (route + [row])[..route.size] == route
-  prove every flag, name in game.flag_names {
-    game.flag_after(state, row, flag) == rules.flag_after(lines, route + [row], name)
-  }
-}
-
 proof fn same_endings(exits: Exits, lines: [Line], row: Size?) {
   require are_exits(exits, lines, row, lines.size)
 
   claim rules.is_ending(lines, row) == (exits.replies.size == 0 and exits.otherwise is none)
-
-  if range_list(0, lines.size).find_where(inner => is_child(lines, inner, row)) is some(first) {
-    prove rules.is_read(lines, row, first)
-  }
 }

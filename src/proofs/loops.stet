@@ -32,14 +32,6 @@ spec fn is_searched(
     and is_search_order(links, starts, order)
 }
 
-proof fn leads_to_itself(found: Exploration, number: Size) {
-  require number < found.states.size
-
-  claim leads(found, number, number)
-
-  leads_along(found.game, found.states[number], [])
-}
-
 proof fn link_leads(found: Exploration, from: Size, to: Size) {
   require has_link(found.successors, from, to)
 
@@ -75,8 +67,6 @@ proof fn stays_trapped(found: Exploration, from: Int, to: Int) {
     }
   } by {
     game.plays_in_turn(played, start, first.rows, second.rows)
-    prove played.play(start, Walk { rows: first.rows + second.rows }.rows)
-      == played.play(middle, second.rows)
   }
 }
 
@@ -96,7 +86,6 @@ proof fn all_lead_back(
   if count > 0 {
     all_lead_back(found, backward, starts, order, count - 1)
     last = order[count - 1]
-    leads_to_itself(found, last)
     if order[..count - 1].first_where(earlier => has_link(backward, earlier, last))
         is some(earlier) {
       link_leads(found, last, earlier)
@@ -110,7 +99,6 @@ proof fn all_follow(found: Exploration, root: Size, order: [Size], count: Int) {
 
   claim every at in 0..count { leads(found, root, order[at]) }
 
-  leads_to_itself(found, root)
   if count > 0 {
     all_follow(found, root, order, count - 1)
     last = order[count - 1]
@@ -125,8 +113,6 @@ proof fn stop_is_no_trap(found: Exploration, stop: Size) {
   require found.successors.get(stop) is some(targets) and targets.size == 0
 
   claim not is_trapped(found, stop)
-
-  prove found.game.play(found.states[stop], Walk { rows: [] }.rows) == found.states[stop]
 }
 
 // Play never stops in a set of states that all lead on, and only to one another.

@@ -16,20 +16,14 @@ proof fn loop_is_listed(
 
   claim leads_to_listed_loop(problems, lines, route)
 
-  game.loops_by_the_rules(found.game, lines, route)
   exploration.misses_nothing(found, route)
   if found.game.outcome(route) is some(state) {
-    prove any top in found.states {
-      found.game.leads_to(state, top) and is_loop_listed_at(problems, top.row)
-    }
-
     prove every more: Walk {
       if found.game.play(state, more.rows) is some(top) and is_loop_listed_at(problems, top.row) {
         leads_to_listed_loop(problems, lines, route)
       }
     } by {
       game.plays_in_turn(found.game, found.game.initial(), route, more.rows)
-      game.plays_by_the_rules(found.game, lines, route + more.rows)
     }
   }
 }
@@ -50,15 +44,4 @@ proof fn nothing_found(lines: [Line], problems: [Problem], is_unreachable: [Bool
 
   // The topmost unreachable line would have been listed.
   prove is_unreachable.find(true) is none
-  prove every walk: Walk {
-    every more: Walk { not rules.leads_to_dead_end(lines, walk.rows + more.rows) }
-  } by {
-    prove not rules.leads_to_dead_end(lines, Walk { rows: walk.rows + more.rows }.rows)
-  }
-
-  prove every walk: Walk {
-    if rules.is_playable(lines, walk.rows) { rules.can_finish(lines, walk.rows) }
-  } by {
-    prove not rules.leads_into_loop(lines, walk.rows)
-  }
 }
