@@ -247,14 +247,14 @@ test "a problem's choices are listed in order, and its lines go by their ids" {
 
 test "a route that's too long for the panel is played by Enter, past the replies that leave it" {
   var written = ""
-  for step in 0..30 {
+  for step in 0..40 {
     indent = "  ".repeat(step)
     written.add("{indent}> Leave.\n{indent}> Step {step}.\n")
   }
 
-  var editor = editor_of(outlines.outline(written + "{"  ".repeat(30)}A: Tam. | mentions Tam"))
+  var editor = editor_of(outlines.outline(written + "{"  ".repeat(40)}A: Tam. | mentions Tam"))
   expect editor.press("").contains(`Choose: "Step 0." → "Step 1."`)
-  for step in 0..30 { expect editor.press("\r").contains("★ 2 > Step {step}.") }
+  for step in 0..40 { expect editor.press("\r").contains("★ 2 > Step {step}.") }
   expect editor.press("\r").contains("▸ Mentions Tam too soon.")
 }
 
