@@ -37,6 +37,8 @@ or a reply can *reveal* topics, and *mention* those that the player should know 
 | Mentions a topic too soon | Some route gets here without passing a line that reveals the topic |
 | Dead end | The player has to reply, but every reply is locked |
 
+A list of choices that's too long for the panel is cut off there. Enter plays all of it.
+
 Each flag can double the work, so the exploration stops after a million combinations, or
 `--limit N`. It then says so, lists the problems that it's sure of, and calls no line unreachable.
 
@@ -60,19 +62,42 @@ written there.** That rule has limits:
   usual names for the speakers in `conversation.json` before the save. Any other script is kept.
 
 ## What's proved, and what's tested
-Proved, for every conversation (src/conversation.stet and src/problems.stet):
+The proofs cover every conversation, in calls that return. They don't rule out a crash.
+
+Proved of edits (src/conversation.stet):
 - No edit leaves a jump without the speech that it goes to. A move keeps every line's number and
   content, including each jump's target.
-- A line is called unreachable only after a complete exploration, and only if no route gets to it.
-- Each problem's route can be played. Unless it's for an unreachable line, it ends in that dead end,
-  at that mention with the topic unheard, or at a point from which no choices ever finish.
-- A complete exploration misses no dead end and no early mention.
+- A moved branch keeps its shape. It lands just before, just after or last inside the line that it's
+  put by, and so does a new line.
+- Moving, adding, rewriting and deleting leave the other lines as they were, in order and depth.
+- No edit gives a line a number that has been used. An edit that's refused changes nothing.
 
-The last three are about the table of exits and flags that src/game.stet builds from the outline.
-Building it is only tested, against a separate plain player. So is finding every endless loop and
-every unreachable line, and where an unreachable line's route ends.
+That the keys ask for the right edit is only tested. So are undo and redo, and that a deleted number
+stays used when the folder is opened again.
 
-Also only tested: that an exploration within the limit does complete, where a moved branch lands,
-the screens and the playtest, that the report on the screen is for the latest edit, that the
-terminal's mode is put back, the scripts, and saving, including through crashes and disk faults.
-That a save leaves your files alone is tested against random copies, renames and edits of scripts.
+Proved of problems (`check` in src/problems.stet), by the rules in "How a conversation plays", which
+src/rules.stet states on the outline itself:
+- A line is called unreachable only after a complete exploration, and then exactly if no route gets
+  to it. It's listed, unless the line that it's nested in is unreachable too.
+- Each problem's route can be played, and play only forks at a choice of replies. The route ends in
+  that dead end, at that mention with the topic unheard, at a point from which no choices ever
+  finish, or at the line that the unreachable one is nested in.
+- A complete exploration misses no dead end and no early mention. A player who's caught in a loop
+  can always play on to a line where one is listed.
+- If a complete exploration finds nothing, every line can be said, no mention comes too soon, and a
+  player can still get to an ending whatever they've chosen so far.
+
+It's only tested that an exploration within the limit does complete, that a problem is listed once
+and by a shortest route, and that a loop is listed at its topmost line. The screens and the playtest
+are only tested too. An edit is proved to drop the report before it, but that the next one shown is
+for the latest edit is only tested.
+
+Proved of saving (src/main.stet and src/scripts.stet):
+- A save doesn't count your work as saved if writing the conversation failed.
+- Each speaker who has a line, including the player, is given one file name that no other is given.
+
+The rest of saving is only tested: that a conversation opens as it was saved, including through
+crashes and disk faults, that unsaved work and outside changes are kept, and that each line is in
+its speaker's script once, on drawn conversations whose speakers' names clash. That a save leaves
+your files alone is tested against random copies, renames and edits of scripts. That the terminal's
+mode is put back is tested too.
