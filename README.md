@@ -70,7 +70,7 @@ Proved of edits (src/conversation.stet):
 - A moved branch keeps its shape. It lands just before, just after or last inside the line that it's
   put by, and so does a new line.
 - Moving, adding, rewriting and deleting leave the other lines as they were, in order and depth.
-- No edit gives a line a number that has been used. An edit that's refused changes nothing.
+- No new line gets the number of a deleted one. An edit that's refused changes nothing.
 
 That the keys ask for the right edit is only tested. So are undo and redo, and that a deleted number
 stays used when the folder is opened again.
