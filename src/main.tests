@@ -308,3 +308,13 @@ test "saving to quit waits for a script's new name to be read, but only once" wi
     expect editor.exit_code() is none and exit_after(editor, "e Again.\rqy") == 0
   })
 }
+
+test "Alt-D in the form deletes a word, and not the branch" with scenarios {
+  scenarios.run(main, autostart: false, () => {
+    editor = open_tavern()
+    press(editor, "e Twice.", "Mind the step. Twice.")
+    editor.type_text("\x01\x1bd")  // Ctrl-A goes to the start, and a terminal sends Alt as Esc.
+    press(editor, "Back\r", "#1 Marta: Back to the Drowned Rat. Mind the step. Twice.")
+    expect screen(editor).contains("#2 · Marta: What will it be?")
+  })
+}
