@@ -318,3 +318,29 @@ test "Alt-D in the form deletes a word, and not the branch" with scenarios {
     expect screen(editor).contains("#2 · Marta: What will it be?")
   })
 }
+
+// What a terminal sends for the keys that aren't Esc, Enter, Ctrl-C or Ctrl-Z.
+fn other_keys() -> List<Text> {
+  bytes = List.filled_by(127, at => u8(at + 1)).filter(byte => not "\x1b\r\x03\x1a".has(byte))
+  sequences = ["A", "B", "C", "D", "H", "F", "Z", "3~", "5~", "6~", "1;3C", "1;3D", "1;5D"]
+  bytes.map(byte => "{Char(byte)}") + sequences.map(end => "\x1b[{end}") + ["é"]
+}
+
+test "only Esc and Enter close the form, so no other key can act on the outline" with scenarios {
+  set_time_limit(120s)
+  alt: Str = each("", "\x1b")
+  scenarios.run(main, autostart: false, () => {
+    editor = open_tavern()
+    press(editor, "e", "Edit speech")
+    for key in other_keys() {
+      editor.type_text("{alt}{key}")
+      scenarios.wait(2s)
+      shown = screen(editor)
+      expect shown.contains("Edit speech") and not shown.contains("(not saved)")
+    }
+
+    editor.type_text("\x1b")
+    expect becomes_true(5s, () => not screen(editor).contains("Edit speech"))
+    expect exit_after(editor, "q") == 0
+  })
+}
