@@ -58,7 +58,7 @@ fn save(folder: Path, edit app: App) -> Bool {
 // Runs the view until it ends, with the exploration beside it.
 fn edit_and_explore(edit app: App, folder: Path, max_states: Size) -> ui.Ending {
   changed = tasks.Notify.new()
-  options = ui.Options { redraw_on: changed, uses_alt: false }
+  options = ui.Options { redraw_on: changed }
   with Tray = Slots.new(changed) {
     tasks.cancel_when(
       () => ui.run(edit app, options, (edit draft, edit provider) => with ui.View = edit provider {

@@ -17,7 +17,8 @@ fn editor_of(take talk: Conversation) -> Editor {
   Editor { app: App.new(talk), session: ui.Session.new((80, 24)) }
 }
 
-// Types the keys, lets the exploration finish, and returns the text on the screen.
+// Types the keys, lets the exploration finish, and returns the text on the screen. An Esc here is
+// always a key of its own, as if the user had paused after it. main.tests tries Alt.
 fn Editor.press(edit self, keys: Str) -> ignorable Text {
   @session.send_keys(keys, uses_alt: false)
   _ = @screen()
