@@ -344,3 +344,21 @@ test "only Esc and Enter close the form, so no other key can act on the outline"
     expect exit_after(editor, "q") == 0
   })
 }
+
+fn remove_folder() {
+  main_host().edit_disk(disk => {
+    disk.files.retain((path, _) => not path.starts_with("inn/"))
+    disk.folders.retain((path, _) => not path.starts_with("inn"))
+  })
+}
+
+test "unsaved work outlives Ctrl-C after its folder has gone" with scenarios {
+  scenarios.run(main, autostart: false, () => {
+    editor = open_tavern()
+    press(editor, "e Mine.\r", "Outline (not saved)")
+    remove_folder()
+    press(editor, "w", "no such file or folder")
+    expect exit_after(editor, "\x03") == 130
+    expect has_file_with("inn/unsaved-1.json", "Mine.")
+  })
+}
