@@ -362,3 +362,42 @@ test "unsaved work outlives Ctrl-C after its folder has gone" with scenarios {
     expect has_file_with("inn/unsaved-1.json", "Mine.")
   })
 }
+
+type Mishap = folder_gone | file_in_its_place | disk_full | access_denied | name_taken
+
+fn suffer(mishap: Mishap) {
+  if mishap is :folder_gone | :file_in_its_place { remove_folder() }
+  match mishap {
+    :folder_gone => {}
+    :file_in_its_place => write_file("inn", "shopping")
+    :disk_full => main_host().edit_disk(disk => disk.free_bytes = 0)
+    :access_denied => main_host().edit_disk(disk => disk.denied = ["inn"])
+    :name_taken => write_file("inn/unsaved-1.json/notes.txt", "shopping")
+  }
+}
+
+// What the user can get back from an editor that has ended: the file that it named, or else what
+// it left on the terminal above its message.
+fn left_behind(editor: HostProcess) -> Text {
+  if editor.stderr().words().first_where(word => word.contains("unsaved-")) is some(word) {
+    if read_file(word.trim_chars(ascii_set(`".:`))) is some(text) { return text }
+  }
+
+  (_, printed) = editor.terminal_output().cut_text("\x1b[?1049l")  // This ends the full screen.
+  (printed else "").cut_text("parley: ").0.replace("\r\n", "\n")
+}
+
+test "whatever has happened to the folder, an interrupted editor hands back all of the work"
+    with scenarios {
+  mishap = each(Mishap.all)
+  signal: unix.SignalKind? = each(none, :term)
+  scenarios.run(main, autostart: false, () => {
+    editor = open_tavern()
+    press(editor, "e Mine.\r", "Outline (not saved)")
+    suffer(mishap)
+    if signal is some(kind) { editor.signal(kind) } else { editor.type_text("\x03") }
+    expect editor.wait_for_exit(10s) == if signal is none { 130 } else { 143 }
+    expect left_behind(editor)
+      == example.utf8_lossy().replace("Rat. Mind the step.", "Rat. Mind the step. Mine.")
+  })
+}
