@@ -33,6 +33,7 @@ None.
 - A `conversation.json` that's damaged, or has an unknown field, is refused and left alone.
 - If that file was changed while the editor was open, a save first copies it to `replaced-1.json`.
   That name and `unsaved-1.json` take the next number that's free.
+- If the folder has gone, a save fails and says so. It's made again only to hold `unsaved-1.json`.
 - A line that's still being typed in the form isn't part of `unsaved-1.json`.
 - Speakers whose file names would clash get `-2`, `-3` and so on.
 - A folder, a link or an unreadable file that has a script's name is the user's.

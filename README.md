@@ -45,7 +45,8 @@ Each flag can double the work, so the exploration stops after a million combinat
 ## What's saved
 `w` writes `conversation.json` in the folder, and a script for each speaker and the player in
 `scripts/`, such as `scripts/marta.txt`. A script has that speaker's lines, with their numbers and
-cues. If Ctrl-C or a signal ends the editor, unsaved changes go to `unsaved-1.json`.
+cues. If Ctrl-C or a signal ends the editor, unsaved changes go to `unsaved-1.json` in the folder.
+If that can't be written, the conversation is printed on the terminal for you to copy.
 
 A save rewrites the editor's scripts, even if you've edited them, and removes those of speakers who
 no longer have a line. A copy of a script, or a renamed one, is your file, and is left alone. If a

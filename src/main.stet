@@ -70,27 +70,47 @@ fn edit_and_explore(edit app: App, folder: Path, max_states: Size) -> ui.Ending 
   }
 }
 
-// Keeps the changes that the user had no chance to save, and says where.
-fn rescue(folder: Path, app: App) -> LogLine {
-  name = storage.rescue(folder, app.talk.value) catch e { return "your changes are lost: {e}" }
-  "your unsaved changes are in {name}. To go on with them, rename it to conversation.json"
+// What became of the changes that the user had no chance to save.
+type Rescue = kept(name: Text) | failed(io.Error)
+
+fn rescue(folder: Path, app: App) -> Rescue {
+  :kept(storage.rescue(folder, app.talk.value) catch e { return :failed(e) })
+}
+
+// Says where the changes are. If the disk wouldn't take them, the terminal is the last place left.
+fn hand_back(folder: Path, app: App, outcome: Rescue) {
+  match outcome {
+    :kept(name) => {
+      file: Path = "{folder}/{name}"
+      Log.line("parley: your unsaved changes are in {file}")
+      Log.line("To go on with them, rename that to conversation.json.")
+    }
+    :failed(cause) => {
+      io.write_stdout(storage.encode(app.talk.value)) catch _ {
+        return Log.line("parley: your changes are lost: {cause}")
+      }
+
+      Log.line("parley: can't save your changes: {cause}")
+      Log.line("To go on with them, copy the text above into conversation.json.")
+    }
+  }
 }
 
 // Takes over the terminal, runs the editor until it ends, and then puts the terminal back.
 fn run_on_screen(edit app: App, folder: Path, max_states: Size) -> ui.Ending {
-  var farewell: LogLine? = none
+  var rescued: Rescue? = none
   (ending, received) = terminal.full_screen(time_to_stop, screen => with ScreenIo = screen.io() {
     how = edit_and_explore(edit app, folder, max_states)
 
     // This is done here, so that it happens even if the terminal has gone and can't be put back.
     if how is :interrupted and app.has_unsaved_changes() {
-      farewell = as_cleanup(() => rescue(folder, app))
+      rescued = as_cleanup(() => rescue(folder, app))
     }
 
     how
   })
 
-  if farewell is some(message) { Log.line("parley: {message}") }
+  if rescued is some(outcome) { hand_back(folder, app, outcome) }
 
   // If a signal stopped the program, it exits by that signal once main has returned.
   if received is some(signal) { Signals.exit_with_signal(signal) }

@@ -10,7 +10,7 @@ data Saved { next_id: Id, lines: List<Line> }
 Saved is Json { is_saved = true }
 
 // Each line has a row of its own in the file, which keeps a diff readable.
-fn encode(talk: Conversation) -> Text {
+pub fn encode(talk: Conversation) -> Text {
   rows = talk.lines.map(each => "\n  {json.encode(each)}")
   "\{\"next_id\":{talk.next_id},\"lines\":[{rows.join(",")}\n]}\n"
 }
@@ -46,8 +46,10 @@ fn holds(bytes: [u8], talk: Conversation) -> Bool {
   (decode(bytes) == talk) catch _ { false }
 }
 
-// Keeps work that the user neither saved nor gave up, and returns the file's name.
+// Keeps work that the user neither saved nor gave up, and returns the file's name. The folder may
+// have been moved or removed since it was opened.
 pub fn rescue(folder: Path, talk: Conversation) -> Text {
+  io.make_folders(folder)
   save_aside(folder, "unsaved", encode(talk))
 }
 
