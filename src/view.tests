@@ -335,3 +335,16 @@ test "the arrows choose a place in the outline, even if they were in the list of
   editor.press("\t{each("m", "j")}{down}")
   expect editor.app.cursor == 1 and editor.session.focused_name() == "outline"
 }
+
+const page_up = "\x1b[5~"
+const page_down = "\x1b[6~"
+
+test "a problem's line can be paged back to while replies are on offer" {
+  story = List.filled_by(20, at => "{"  ".repeat(at + 1)}A: And so on.").join("\n")
+  var editor =
+    editor_of(outlines.outline("A: Tam did it. | mentions Tam\n{story}\n{"  ".repeat(21)}> Oh."))
+  editor.press("")
+  expect not editor.press("\r").contains("Tam did it.")
+  expect editor.press(page_up).contains("▸  #1 A: Tam did it.")
+  expect not editor.press(page_down).contains("Tam did it.")
+}
