@@ -348,3 +348,56 @@ test "a problem's line can be paged back to while replies are on offer" {
   expect editor.press(page_up).contains("▸  #1 A: Tam did it.")
   expect not editor.press(page_down).contains("Tam did it.")
 }
+
+// Scenes of a few speeches and a menu, whose first reply goes on. No spoken word comes twice.
+fn long_story(edit rng: random.Rng) -> Conversation {
+  var written = "", depth = 0
+  for _ in 0..4 {
+    for _ in 0..=rng.below(8) {
+      words = List.filled_by(1 + rng.below(30), at => "w{depth}-{at}.")
+      written.add("{"  ".repeat(depth)}A: {words.join(" ")}\n")
+      depth += 1
+    }
+
+    for _ in 0..rng.below(9) { written.add("{"  ".repeat(depth)}> No. | requires never\n") }
+    written.add("{"  ".repeat(depth)}> w{depth}.\n")
+    depth += 1
+  }
+
+  outlines.outline(written)
+}
+
+fn Editor.spoken_words(self) -> List<Text> {
+  :playing(now) = @app.mode else panic("it isn't playing")
+  now.play.rows().flat_map(row => match @app.talk.lines[row].content {
+    :speech(speech) => speech.text.words().map(word => "{word}")
+    :reply(reply) => [reply.text]
+    :jump(_) => []
+  })
+}
+
+// Presses the key until the screen stops changing, and returns all that was shown.
+fn Editor.page_through(edit self, key: Str) -> Text {
+  var screens = Set.of([@press("")])
+  while screens.add(@press(key)) {}
+  screens.keys().join("\n")
+}
+
+test "the playtest shows the latest word after each step, and paging shows every other" (
+  seed: u64,
+) {
+  var rng = random.new(seed)
+  var editor = editor_of(long_story(edit rng))
+  editor.session.resize((80, 20 + rng.below(10)))
+  for step in ["p", "1", "1", "\x7f", "1", "1", "1"] {
+    screen = editor.press(step)
+    words = editor.spoken_words()
+    expect screen.contains(words[words.size - 1])
+
+    // The next step is taken from the top, or from the end.
+    for key in [page_up, page_down].first_items(1 + rng.below(2)) {
+      shown = editor.page_through(key)
+      expect words.all(word => shown.contains(word))
+    }
+  }
+}
