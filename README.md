@@ -20,6 +20,7 @@ before hearing of her. Enter plays the route there, Esc comes back, and `u` undo
 | `u` `U` | Undo, redo |
 | `n`, Tab, Enter | Go to the next problem, go to the list of them, play the route to one |
 | `p` `w` `?` `q` | Play from the start, save, show help, quit |
+| Page Up, Page Down | While playing, scroll through what's been said |
 
 ## How a conversation plays
 After a line, the lines nested in it are read from the top, as far as the first speech or jump. The

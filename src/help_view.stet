@@ -15,6 +15,7 @@ const keys: List<(Text, Text)> = [
   ("n Tab", "go to the next problem, or to the list of them"),
   ("Enter", "play the route to the problem"),
   ("p", "play from the start"),
+  ("PgUp PgDn", "while playing, scroll through what's been said"),
   ("w q", "save the conversation and its scripts, quit"),
 ]
 

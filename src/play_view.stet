@@ -42,7 +42,7 @@ fn transcript(talk: Conversation, now: Performance) {
   }
 
   arrival = now.play.arrival()
-  ui.panel("Playtest", height: :fill, () => {
+  ui.panel("Playtest", height: :fill, () => ui.with_size((_, rows) => {
     ui.scroll_list("transcript", said.size, follows_end: true, takes_focus: false, at => {
       (step, row) = said[at]
       ui.row(gap: 1, () => {
@@ -51,7 +51,21 @@ fn transcript(talk: Conversation, now: Performance) {
         ui.styled_text(line_view.runs(talk, talk.lines[row]), width: :fill)
       })
     })
-  })
+
+    // The list of replies has the focus, and would take these keys.
+    ui.intercept_keys(event => {
+      match event {
+        :key(:page_up, _) => ui.scroll_by("transcript", -rows)
+        :key(:page_down, _) => ui.scroll_by("transcript", rows)
+        else => return false
+      }
+
+      true
+    })
+
+    // The replies on offer answer the latest line, so that's shown whenever play moves.
+    if ui.has_changed("steps", "{now.play.history.size}") { ui.scroll_to("transcript", said.size) }
+  }))
 }
 
 fn route_line(talk: Conversation, now: Performance) {
