@@ -401,3 +401,13 @@ test "the playtest shows the latest word after each step, and paging shows every
     }
   }
 }
+
+test "a problem's choices say which of two replies with the same words to take" {
+  var editor = editor_of(outlines.outline("""
+    A: Well?
+      > Yes.
+      > Yes.
+        A: Tam. | mentions Tam
+    """))
+  expect editor.press("").contains(`Choose: "Yes." (#3)`)
+}
