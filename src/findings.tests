@@ -1,0 +1,38 @@
+import random
+import ./model { Spot }
+import ./outlines { outline, reworded, shuffled, tangled }
+
+// Whether someone who reads this choice could take it to mean this line.
+fn could_mean(talk: Conversation, choice: Str, id: Int) -> Bool {
+  model.line_at(talk, id).content is :reply(reply)
+    and (choice == "\"{reply.text}\"" or choice == "\"{reply.text}\" (#{id})")
+}
+
+test "the choices, as they're worded, leave the player one way, which is the problem's route" (
+  seed: u64,
+) {
+  var rng = random.new(seed)
+  talk = reworded(shuffled(tangled(seed), edit rng), ["Ann"], ["Yes.", "No."], edit rng)
+  for problem in problems.check(talk, 1000).problems {
+    worded = choices(talk, problem)
+    var left = List<Str>(), spot = Spot {}
+    if worded.cut_text(": ").1 is some(listed) { left = listed.split_text(" → ").list() }
+    for row in problem.route {
+      var next = model.spots_after(talk, spot)
+      if model.line_at(talk, next[0].id).is_reply() {
+        choice = left.remove(0)
+        next.retain(each => could_mean(talk, choice, each.id))
+      }
+
+      expect next.map(each => each.id) == [talk.lines[row].id]
+      spot = next[0]
+    }
+
+    expect left.is_empty()
+  }
+}
+
+test "a reply needs no number if the one with its words is in another menu" {
+  talk = outline("> Yes.\n  > Yes. | mentions Tam\n  > No.\n> No.")
+  expect choices(talk, problems.check(talk, 1000).problems[0]) == `Choose: "Yes." → "Yes."`
+}
