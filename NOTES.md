@@ -28,6 +28,7 @@ None.
 - A line that both reveals and mentions a topic still needs an earlier line to reveal it.
 - Each kind of problem is listed once for a line, by a shortest route, however many sets of flags
   lead there. A loop is listed at its topmost line, and an unreachable branch at its outermost.
+- A problem's choices give a reply's number too, if another in the same line has the same words.
 - A problem is marked "new" if the last exploration to finish didn't have it.
 - Only one editor can have a folder open.
 - A `conversation.json` that's damaged, or has an unknown field, is refused and left alone.

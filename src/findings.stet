@@ -34,10 +34,19 @@ pub fn explanation(talk: Conversation, problem: Problem) -> Text {
   }
 }
 
-// The replies to choose, as in `Choose: "Hello." → "Goodbye."`.
+// The replies to choose, as in `Choose: "Hello." → "Yes." (#7)`. A reply is given its number if its
+// words alone wouldn't say which one is meant.
 pub fn choices(talk: Conversation, problem: Problem) -> Text {
+  parents = talk.parents()
+  var counts = Map<(Size?, Text), Int>()
+  for row, each in talk.lines {
+    if each.content is :reply(reply) { counts.increment((parents[row], reply.text)) }
+  }
+
   replies = problem.route.filter_map(row => {
-    if talk.lines[row].content is :reply(reply) { "\"{reply.text}\"" } else { none }
+    :reply(reply) = talk.lines[row].content.value else return none
+    has_twin = counts[(parents[row], reply.text)] > 1
+    "\"{reply.text}\"{if has_twin { " (#{talk.lines[row].id})" } else { "" }}"
   })
 
   if replies.is_empty() { return "It takes no choices to get there." }
