@@ -94,7 +94,7 @@ and by a shortest route, and that a loop is listed at its topmost line. The scre
 are only tested too. An edit is proved to drop the report before it, but that the next one shown is
 for the latest edit is only tested.
 
-Proved of saving (src/main.stet and src/scripts.stet):
+Proved of saving (src/main.stet, src/storage.stet and src/scripts.stet):
 - A save doesn't count your work as saved if writing the conversation failed.
 - Each speaker who has a line, including the player, is given one file name that no other is given.
 

@@ -33,6 +33,9 @@ pub fn load(folder: Path) -> Conversation {
 // `expected` is what was last loaded or saved. If someone has changed the file since, their version
 // is kept too, and this returns its name.
 pub fn save(folder: Path, talk: Conversation, expected: Conversation) -> Text? {
+  // A write that fails is never hidden from the caller.
+  claim if succeeds { io.save returned _ }
+
   var kept: Text? = none
   if read_file(folder) is some(bytes) and not holds(bytes, expected) and not holds(bytes, talk) {
     kept = save_aside(folder, "replaced", bytes)
