@@ -1,7 +1,19 @@
 # Notes
 
 ## Open questions about the spec
-None.
+The spec doesn't settle these. Each says what the program does today, and then the alternative.
+1. Should a save keep a script that was edited or translated in place? It's overwritten with no
+   warning, as is a file that replaces a script during the save. It could be copied aside first.
+2. Should Ctrl-C or a signal keep a line that's still in the form? It's lost with no message. It
+   could go to a text file, or Ctrl-C could ask first.
+3. Should the editor point out an `unsaved-1.json` when it opens? It doesn't, and if the terminal
+   was closed, nobody saw the message about it.
+4. Should a number that has been saved stay used after an undo? Add a line, save, undo and add
+   another, and the scripts have a different line under that number. Numbers could only go up.
+5. Should `conversation.json` be allowed to be a link? One that stays in the folder opens, but every
+   save says "access is denied". A save could follow it, or opening could refuse it.
+6. Should a flag be allowed a space? `paid !rude`, with its comma forgotten, is taken as one flag.
+   The form could refuse it.
 
 ## Rules that must always hold
 1. A jump still goes to the same line, wherever I move either of them.
@@ -29,7 +41,7 @@ None.
 - Each kind of problem is listed once for a line, by a shortest route, however many sets of flags
   lead there. A loop is listed at its topmost line, and an unreachable branch at its outermost.
 - A problem's choices give a reply's number too, if another in the same line has the same words.
-- A problem is marked "new" if the last exploration to finish didn't have it.
+- A problem is marked "new" if the list before didn't have it, even one that the limit cut short.
 - Only one editor can have a folder open.
 - A `conversation.json` that's damaged, or has an unknown field, is refused and left alone.
 - If that file was changed while the editor was open, a save first copies it to `replaced-1.json`.

@@ -90,9 +90,9 @@ src/rules.stet states on the outline itself:
   player can still get to an ending whatever they've chosen so far.
 
 It's only tested that an exploration within the limit does complete, that a problem is listed once
-and by a shortest route, and that a loop is listed at its topmost line. The screens and the playtest
-are only tested too. An edit is proved to drop the report before it, but that the next one shown is
-for the latest edit is only tested.
+and by a shortest route, and that a loop is listed at its topmost line. The screens, the wording of a
+problem's choices and the playtest are only tested too. An edit is proved to drop the report before
+it, but that the next one shown is for the latest edit is only tested.
 
 Proved of saving (src/main.stet, src/storage.stet and src/scripts.stet):
 - A save doesn't count your work as saved if writing the conversation failed.
