@@ -4,7 +4,7 @@ import system { FakeDisk, FakeEnv, FakeLog, FakeStdin, FakeStdout }
 import unix { FakeTerminal }
 import extra/tui
 import server/scenarios {
-  HostProcess, becomes_true, main_host, read_file, start_command, write_file,
+  HostProcess, becomes_true, main_host, read_file, read_file_bytes, start_command, write_file,
 }
 import ./conversation { Conversation }
 import ./visitor { Visitor }
@@ -399,5 +399,41 @@ test "whatever has happened to the folder, an interrupted editor hands back all 
     expect editor.wait_for_exit(10s) == if signal is none { 130 } else { 143 }
     expect left_behind(editor)
       == example.utf8_lossy().replace("Rat. Mind the step.", "Rat. Mind the step. Mine.")
+  })
+}
+
+const down = "\x1b[B"
+
+test "rescued work is pointed out at each opening, until the first key" with scenarios {
+  scenarios.run(main, autostart: false, () => {
+    closed = open_tavern()
+    press(closed, "e Mine.\r", "Outline (not saved)")
+    closed.signal(:hup)
+    expect closed.wait_for_exit(10s) is not none
+    rescued = read_file_bytes("inn/unsaved-1.json") else panic("it's lost")
+
+    for _ in 0..2 {
+      editor = open()
+      press(editor, "", "None found")
+      scenarios.wait(1m)
+      expect screen(editor).contains("Rescued work is in unsaved-1.json.")
+      expect screen(editor).contains("To go on with it, quit and rename it to conversation.json.")
+      editor.type_text(down)
+      expect becomes_true(5s, () => not screen(editor).contains(".json"))
+      expect exit_after(editor, "wq") == 0 and read_file_bytes("inn/unsaved-1.json") == rescued
+    }
+
+    scenarios.remove_file("inn/unsaved-1.json")
+    editor = open()
+    press(editor, "", "None found")
+    expect not screen(editor).contains("Rescued")
+  })
+}
+
+test "of many rescued files, the first three by number are named" with scenarios {
+  scenarios.run(main, autostart: false, () => {
+    for end in ["2", "3", "9", "10", "11", "old"] { write_file("inn/unsaved-{end}.json", example) }
+    write_file("inn/replaced-1.json", example)
+    press(open_tavern(), "", "in unsaved-2.json, unsaved-3.json, unsaved-9.json and 2 more.")
   })
 }
