@@ -1,4 +1,5 @@
 // These tests run the real main on a simulated machine, where waiting takes no time.
+import random
 import sockets { FakeSignals }
 import system { FakeDisk, FakeEnv, FakeLog, FakeStdin, FakeStdout }
 import unix { FakeTerminal }
@@ -435,5 +436,68 @@ test "of many rescued files, the first three by number are named" with scenarios
     for end in ["2", "3", "9", "10", "11", "old"] { write_file("inn/unsaved-{end}.json", example) }
     write_file("inn/replaced-1.json", example)
     press(open_tavern(), "", "in unsaved-2.json, unsaved-3.json, unsaved-9.json and 2 more.")
+  })
+}
+
+// Names of rescued work, in order of number. The last three are as long as a disk allows.
+fn rescued_names() -> List<Text> {
+  short: List<Text> = ["0", "1", "2", "003", "9", "10", "11", "100", "9223372036854775808"]
+  (short + ["1", "2", "3"].map(digit => digit.repeat(242))).map(number => "unsaved-{number}.json")
+}
+
+const lookalikes: List<Text> = [
+  "unsaved-.json", "unsaved--4.json", "unsaved-+4.json", "unsaved-4a.json", "unsaved-4.5.json",
+  "unsaved-4", "unsaved-4.json.bak", "my-unsaved-4.json", "replaced-4.json", "old/unsaved-4.json",
+]
+
+// The rows between the panels and the keys. It drops the spaces, so a name may run over rows.
+fn message_without_spaces(editor: HostProcess) -> Text {
+  rows = screen(editor).lines()
+  border = rows.find_last_where(row => row.contains("╰")) else panic("there's no panel")
+  rows[border + 1..23].join("").replace(" ", "")
+}
+
+// Fills a folder with this rescued work, in any state, and with files that only look like some.
+// Then it opens the folder, reads the message and saves.
+fn check_opening(names: [Text], edit rng: random.Rng) {
+  var files = Map<Text, Text>()
+  for name in names + lookalikes.filter(_ => rng.below(2) == 0) {
+    match rng.below(3) {
+      0 => files["inn/{name}"] = example.utf8_lossy()
+      1 => files["inn/{name}"] = "damaged"
+      else => files["inn/{name}/notes.txt"] = "It's a folder."
+    }
+  }
+
+  for path, text in files { write_file(path, text) }
+  if rng.below(2) == 0 { write_file("inn/conversation.json", example) }
+  editor = start_command("inn", has_terminal: true)
+  press(editor, "", "None found")
+
+  message = message_without_spaces(editor)
+  named = message.split_text("unsaved-").list()[1..].map(rest => "unsaved-{rest.cut('.').0}.json")
+  expect named == names.first_items(3) and message.is_empty() == names.is_empty()
+  expect message.contains("quitandrenameittoconversation.json.") == not names.is_empty()
+  expect message.contains("more") == (names.size > 3)
+  if names.size > 3 { expect message.contains("and{names.size - 3}more") }
+
+  expect exit_after(editor, "wq") == 0
+  for path, text in files { expect read_file(path) == text }
+}
+
+test "whatever rescued work a folder holds, the editor says so and leaves it alone" (seed: u64)
+    with scenarios {
+  scenarios.run(main, autostart: false, () => {
+    var rng = random.new(seed)
+    odds = 1 + rng.below(8)
+    check_opening(rescued_names().filter(_ => rng.below(odds) == 0), edit rng)
+  })
+}
+
+test "the message about rescued work can be read whole, even with the longest names"
+    with scenarios {
+  scenarios.run(main, autostart: false, () => {
+    var rng = random.new(0)
+    check_opening(rescued_names().last_items(each(0..5)), edit rng)
   })
 }
