@@ -6,13 +6,11 @@ The spec doesn't settle these. Each says what the program does today, and then t
    warning, as is a file that replaces a script during the save. It could be copied aside first.
 2. Should Ctrl-C or a signal keep a line that's still in the form? It's lost with no message. It
    could go to a text file, or Ctrl-C could ask first.
-3. Should the editor point out an `unsaved-1.json` when it opens? It doesn't, and if the terminal
-   was closed, nobody saw the message about it.
-4. Should a number that has been saved stay used after an undo? Add a line, save, undo and add
+3. Should a number that has been saved stay used after an undo? Add a line, save, undo and add
    another, and the scripts have a different line under that number. Numbers could only go up.
-5. Should `conversation.json` be allowed to be a link? One that stays in the folder opens, but every
+4. Should `conversation.json` be allowed to be a link? One that stays in the folder opens, but every
    save says "access is denied". A save could follow it, or opening could refuse it.
-6. Should a flag be allowed a space? `paid !rude`, with its comma forgotten, is taken as one flag.
+5. Should a flag be allowed a space? `paid !rude`, with its comma forgotten, is taken as one flag.
    The form could refuse it.
 
 ## Rules that must always hold
@@ -27,6 +25,7 @@ The spec doesn't settle these. Each says what the program does today, and then t
 7. After a save, every spoken line is in its speaker's script, once.
 8. A save never changes or removes a file that the editor didn't write, other than the
    `conversation.json` that I'm saving. A script is the editor's only under the name that it gave it.
+9. If the folder holds rescued work, I'm told when it opens, and that work is left as it is.
 
 ## Other rules that a user would notice
 - Topics are tagged by hand. The words of a line aren't searched for names.
@@ -46,6 +45,8 @@ The spec doesn't settle these. Each says what the program does today, and then t
 - A `conversation.json` that's damaged, or has an unknown field, is refused and left alone.
 - If that file was changed while the editor was open, a save first copies it to `replaced-1.json`.
   That name and `unsaved-1.json` take the next number that's free.
+- Rescued work goes by its name alone, even if it's damaged or a folder. Its number is any digits.
+- If the folder can't be listed, it still opens, and says that it can't look for rescued work.
 - If the folder has gone, a save fails and says so. It's made again only to hold `unsaved-1.json`.
 - A line that's still being typed in the form isn't part of `unsaved-1.json`.
 - Speakers whose file names would clash get `-2`, `-3` and so on.

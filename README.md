@@ -46,8 +46,13 @@ Each flag can double the work, so the exploration stops after a million combinat
 ## What's saved
 `w` writes `conversation.json` in the folder, and a script for each speaker and the player in
 `scripts/`, such as `scripts/marta.txt`. A script has that speaker's lines, with their numbers and
-cues. If Ctrl-C or a signal ends the editor, unsaved changes go to `unsaved-1.json` in the folder.
-If that can't be written, the conversation is printed on the terminal for you to copy.
+cues.
+
+If Ctrl-C or a signal ends the editor, unsaved changes go to `unsaved-1.json` in the folder. If that
+can't be written, the conversation is printed on the terminal for you to copy. Whenever the folder
+opens with files named `unsaved-`, a number and `.json`, a message names the first three and counts
+the rest, until your first key. To go on with one, quit and rename it to `conversation.json`. Opening
+and saving leave them alone, so remove those that you don't want.
 
 A save rewrites the editor's scripts, even if you've edited them, and removes those of speakers who
 no longer have a line. A copy of a script, or a renamed one, is your file, and is left alone. If a
@@ -101,5 +106,6 @@ Proved of saving (src/main.stet, src/storage.stet and src/scripts.stet):
 The rest of saving is only tested: that a conversation opens as it was saved, including through
 crashes and disk faults, that unsaved work and outside changes are kept, and that each line is in
 its speaker's script once, on drawn conversations whose speakers' names clash. That a save leaves
-your files alone is tested against random copies, renames and edits of scripts. That the terminal's
-mode is put back is tested too.
+your files alone is tested against random copies, renames and edits of scripts. That rescued work is
+pointed out and left alone is tested on drawn folders. That the terminal's mode is put back is tested
+too.

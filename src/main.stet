@@ -24,6 +24,9 @@ Options is cli.Cli { folder as "FOLDER", limit as "--limit N" }
 // How long the program has to finish after a signal such as SIGTERM.
 const time_to_stop = 5s
 
+// How many files of rescued work are named on opening. The rest are counted.
+const max_named = 3
+
 // Returns false if the user has to read the notice before quitting.
 fn save(folder: Path, edit app: App) -> Bool {
   // Work only counts as saved once it has been written.
@@ -96,6 +99,18 @@ fn hand_back(folder: Path, app: App, outcome: Rescue) {
   }
 }
 
+// What to say on opening, since `hand_back` may have spoken to a terminal that had been closed.
+fn rescue_notice(folder: Path) -> Text {
+  names = storage.rescued_names(folder) catch e { return "Can't look for rescued work: {e}" }
+  if names.is_empty() { return "" }
+
+  listed = names.first_items(max_named).join(", ")
+  more = if names.size > max_named { " and {names.size - max_named} more" } else { "" }
+  which = if names.size == 1 { "it" } else { "one" }
+  "Rescued work is in {listed}{more}.\n"
+    + "To go on with {which}, quit and rename it to conversation.json."
+}
+
 // Takes over the terminal, runs the editor until it ends, and then puts the terminal back.
 fn run_on_screen(edit app: App, folder: Path, max_states: Size) -> ui.Ending {
   var rescued: Rescue? = none
@@ -138,6 +153,7 @@ fn main() -> u8 {
   }
 
   var app = App.new(talk)
+  app.notice = rescue_notice(folder)
   ending = run_on_screen(edit app, folder, options.limit) catch e {
     return io.report(1, "parley: can't use the terminal: {e}")
   }

@@ -501,3 +501,10 @@ test "the message about rescued work can be read whole, even with the longest na
     check_opening(rescued_names().last_items(each(0..5)), edit rng)
   })
 }
+
+test "a folder that can't be listed isn't taken for one with no rescued work"
+    with Fs, Disk, FileInfo, FileControl = FakeDisk.new() {
+  io.make_folders("inn")
+  Fs.denied = ["inn"]
+  expect rescue_notice("inn").starts_with("Can't look for rescued work: ")
+}

@@ -56,6 +56,19 @@ pub fn rescue(folder: Path, talk: Conversation) -> Text {
   save_aside(folder, "unsaved", encode(talk))
 }
 
+// The names of the rescued work that the folder holds, in order of number.
+pub fn rescued_names(folder: Path) -> List<Text> uses files.read {
+  numbered = io.list_names(folder).filter_map(name => (try rescue_number(name), name))
+  numbered.sorted_by(((digits, _)) => (digits.size, digits[..])).map(((_, name)) => name)
+}
+
+// The digits in a name such as unsaved-12.json, less leading zeros. They may not fit in an Int.
+fn rescue_number(name: Str) -> Text? {
+  digits = try (try name.strip_prefix("unsaved-")).strip_suffix(".json")
+  if digits.is_empty() or not digits.bytes.all(byte => byte.is_digit()) { return none }
+  digits[digits.skip(0, "0")..]
+}
+
 // Saves under the first numbered name that's free, and returns it.
 fn save_aside(folder: Path, prefix: Str, bytes: [u8]) -> Text {
   var number = 0
