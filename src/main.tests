@@ -508,3 +508,31 @@ test "a folder that can't be listed isn't taken for one with no rescued work"
   Fs.denied = ["inn"]
   expect rescue_notice("inn").starts_with("Can't look for rescued work: ")
 }
+
+test "a saved number isn't given to another line after an undo" with scenarios {
+  scenarios.run(main, autostart: false, () => {
+    editor = open_tavern()
+    press(editor, "rFirst.\rw", "Saved the conversation")
+    expect script("player.txt").contains("#30 First.")
+    expect exit_after(editor, "urSecond.\rwq") == 0
+    expect script("player.txt").contains("#31 Second.") and not script("player.txt").contains("#30")
+  })
+}
+
+test "a saved number stays used when the folder is opened again" with scenarios {
+  scenarios.run(main, autostart: false, () => {
+    expect exit_after(open_tavern(), "rFirst.\rwuwq") == 0
+    press(open(), "rSecond.\r", "#31 · > Second.")
+  })
+}
+
+test "undoing a new line leaves nothing to save, and keeps its number for redo" with scenarios {
+  scenarios.run(main, autostart: false, () => {
+    editor = open_tavern()
+    press(editor, "rFirst.\r", "#30 · > First.")
+    press(editor, "u", "Outline ─")
+    press(editor, "U", "#30 · > First.")
+    press(editor, "urSecond.\r", "#31 · > Second.")
+    expect exit_after(editor, "uq") == 0 and read_file_bytes("inn/conversation.json") == example
+  })
+}
