@@ -59,6 +59,8 @@ pub type App {
 }
   // A report never outlives the version that it's about.
   claim every method { identical(@talk, old @talk) or @analysis is :exploring }
+  // Numbers only go up. Every line so far is below `next_id`, which is what a new one gets.
+  claim every method { @talk.next_id >= old @talk.next_id }
 
 pub fn App.new(take talk: Conversation) -> App {
   loaded = Frozen.of(talk)

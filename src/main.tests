@@ -536,3 +536,34 @@ test "undoing a new line leaves nothing to save, and keeps its number for redo" 
     expect exit_after(editor, "uq") == 0 and read_file_bytes("inn/conversation.json") == example
   })
 }
+
+type Step = add | delete | undo | redo | save | reopen
+
+test "in all the scripts that are ever saved, a number has only one line" (seed: u64)
+    with Fs, Disk, FileInfo, FileControl = FakeDisk.new() {
+  io.make_folders("inn")
+  var rng = random.new(seed), app = App.new(storage.load("inn"))
+  var recordings = Map<Text, Text>()
+  for turn in 0..40 {
+    match Step.all[rng.below(Step.all.size)] {
+      :add => {
+        app.start_line(:after, is_reply: true)
+        if edit app.mode is :typing(draft) { draft.form.text = "Take {turn}." }
+        app.accept_draft()
+        expect app.has_unsaved_changes()
+      }
+      :delete => if app.selected() is not none { app.delete() }
+      :undo => app.undo()
+      :redo => app.redo()
+      :reopen => app = App.new(storage.load("inn"))
+      :save => {
+        expect save("inn", edit app)
+        if app.selected() is none { continue }
+        for row in io.read_text("inn/scripts/player.txt").lines() {
+          (number, some(words)) = row.cut(' ') else continue
+          if number.starts_with("#") { expect recordings.get_or_insert(number, words) == words }
+        }
+      }
+    }
+  }
+}
