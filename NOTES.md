@@ -6,11 +6,9 @@ The spec doesn't settle these. Each says what the program does today, and then t
    warning, as is a file that replaces a script during the save. It could be copied aside first.
 2. Should Ctrl-C or a signal keep a line that's still in the form? It's lost with no message. It
    could go to a text file, or Ctrl-C could ask first.
-3. Should a number that has been saved stay used after an undo? Add a line, save, undo and add
-   another, and the scripts have a different line under that number. Numbers could only go up.
-4. Should `conversation.json` be allowed to be a link? One that stays in the folder opens, but every
+3. Should `conversation.json` be allowed to be a link? One that stays in the folder opens, but every
    save says "access is denied". A save could follow it, or opening could refuse it.
-5. Should a flag be allowed a space? `paid !rude`, with its comma forgotten, is taken as one flag.
+4. Should a flag be allowed a space? `paid !rude`, with its comma forgotten, is taken as one flag.
    The form could refuse it.
 
 ## Rules that must always hold
@@ -26,6 +24,8 @@ The spec doesn't settle these. Each says what the program does today, and then t
 8. A save never changes or removes a file that the editor didn't write, other than the
    `conversation.json` that I'm saving. A script is the editor's only under the name that it gave it.
 9. If the folder holds rescued work, I'm told when it opens, and that work is left as it is.
+10. A number that I've saved is never given to another line, whatever I add, delete, undo, redo or
+    save, and however often I open the folder again.
 
 ## Other rules that a user would notice
 - Topics are tagged by hand. The words of a line aren't searched for names.
@@ -33,7 +33,8 @@ The spec doesn't settle these. Each says what the program does today, and then t
 - A script is text for people. A game's engine can read the conversation's own file.
 - A jump goes only to a speech, and nothing is nested in a jump.
 - A branch can't be deleted while a jump outside it goes into it.
-- A deleted line's number isn't used again. That of a line whose adding was undone is.
+- There's nothing to save whenever the lines are as they were saved, as after adding one and
+  deleting it. A number that was used only since the last save is free at the next opening.
 - A new line goes last among those inside the selected one.
 - Flags and topics are told apart by their exact spelling. They have no comma, and don't start with `!`.
 - A line that both reveals and mentions a topic still needs an earlier line to reveal it.

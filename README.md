@@ -48,6 +48,12 @@ Each flag can double the work, so the exploration stops after a million combinat
 `scripts/`, such as `scripts/marta.txt`. A script has that speaker's lines, with their numbers and
 cues.
 
+Numbers only go up, so you can file recordings and translations by them. Deleting a line or undoing
+its adding doesn't free its number, redo brings it back under its own, and after a save they stay
+used when the folder is opened again. The limit is that the count is kept in `conversation.json`. If
+you swap that file by hand, for an older copy or for rescued work, the numbers follow the file that's
+opened, and one that you saved in the other can go to a different line.
+
 If Ctrl-C or a signal ends the editor, unsaved changes go to `unsaved-1.json` in the folder. If that
 can't be written, the conversation is printed on the terminal for you to copy. Whenever the folder
 opens with files named `unsaved-`, a number and `.json`, a message names the first three and counts
@@ -77,10 +83,12 @@ Proved of edits (src/conversation.stet):
 - A moved branch keeps its shape. It lands just before, just after or last inside the line that it's
   put by, and so does a new line.
 - Moving, adding, rewriting and deleting leave the other lines as they were, in order and depth.
-- No new line gets the number of a deleted one. An edit that's refused changes nothing.
+- A new line gets the next number, which is above every line's. No edit, undo or redo lowers that
+  count (src/app.stet), so while the editor is open, a new line never gets a number that's been used.
+- An edit that's refused changes nothing.
 
-That the keys ask for the right edit is only tested. So are undo and redo, and that a deleted number
-stays used when the folder is opened again.
+That the keys ask for the right edit is only tested. So is that undo and redo bring back the right
+lines, and that a saved number stays used when the folder is opened again.
 
 Proved of problems (`check` in src/problems.stet), by the rules in "How a conversation plays", which
 src/rules.stet states on the outline itself:

@@ -67,7 +67,8 @@ pub fn App.new(take talk: Conversation) -> App {
   App { talk: loaded, saved: loaded }
 }
 
-pub fn App.has_unsaved_changes(self) -> Bool { @talk != @saved }
+// A number that was used up since the last save is in no script, so it's no reason to save.
+pub fn App.has_unsaved_changes(self) -> Bool { @talk.lines != @saved.lines }
 
 pub fn App.selected(self) -> read Line? { @talk.lines.get(@cursor) }
 
@@ -137,8 +138,13 @@ fn explain(refusal: Refusal) -> Text {
 
 fn App.version(self) -> Version { Version { talk: @talk, cursor: @cursor } }
 
+// An older version brings its lines back, but frees none of the numbers that were used since.
 fn App.show(edit self, version: Version) {
+  claim identical(@talk.lines, version.talk.lines)
+
+  next_id = @talk.next_id
   @talk = version.talk
+  if @talk.next_id < next_id { @talk.edit_value(talk => talk.skip_ids_below(next_id)) }
   @analysis = :exploring
   @select(version.cursor)
 }
@@ -217,6 +223,11 @@ pub fn App.accept_draft(edit self) {
 }
 
 fn App.write(edit self, destination: Destination, content: Content) {
+  // A line that wasn't there before has a number that no version has had.
+  claim every each in @talk.lines {
+    each.id >= old @talk.next_id or any earlier in old @talk.lines { earlier.id == each.id }
+  }
+
   @apply((edit talk) => match destination {
     :new(place) => talk.add(place, content)
     :existing(row) => {

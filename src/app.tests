@@ -29,7 +29,7 @@ type Action = add | delete | move | undo | redo
 
 test "undo and redo walk a plain list of the versions" (seed: u64) {
   var rng = random.new(seed), app = App.new(tangled(seed))
-  var versions: List<Conversation> = [tangled(seed)], at = 0
+  var versions: List<List<Line>> = [tangled(seed).lines], at = 0, next_id = tangled(seed).next_id
   for _ in 0..60 {
     action = Action.all[rng.below(Action.all.size)]
     if action is :delete | :move and app.selected() is none { continue }
@@ -44,23 +44,24 @@ test "undo and redo walk a plain list of the versions" (seed: u64) {
     match action {
       :undo => at = max(at - 1, 0)
       :redo => at = min(at + 1, versions.size - 1)
-      else => if app.talk.value != versions[at] {
+      else => if app.talk.lines != versions[at] {
         at += 1
         versions.truncate(at)
-        versions.push(app.talk.value)
+        versions.push(app.talk.lines)
       }
     }
 
-    expect app.talk.value == versions[at]
+    if action is :add { next_id += 1 }
+    expect app.talk.lines == versions[at] and app.talk.next_id == next_id
     expect app.has_unsaved_changes() == (versions[at] != versions[0])
   }
 }
 
-test "a deleted line's number isn't used again, but that of one whose adding was undone is" {
+test "a line's number isn't used again, whether it was deleted or its adding was undone" {
   var app = App.new(tavern())
   app.write(:new(none), content("A: First."))
   is_undone = each(false, true)
   if is_undone { app.undo() } else { app.delete() }
   app.write(:new(none), content("A: Second."))
-  expect app.selected()?.id == if is_undone { 10 } else { 11 }
+  expect app.selected()?.id == 11
 }

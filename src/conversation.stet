@@ -343,6 +343,9 @@ pub fn Conversation.add(edit self, place: Place?, take content: Content) -> Size
   row
 }
 
+// Keeps any new line from getting an id below this one.
+pub fn Conversation.skip_ids_below(edit self, id: Id) { @next_id = max(@next_id, id) }
+
 // Changes what a line says, or where a jump goes.
 pub fn Conversation.rewrite(edit self, row: Size, take content: Content) {
   require row < @lines.size, line.is_same_kind(@lines[row].content.value, content)
