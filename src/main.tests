@@ -567,3 +567,47 @@ test "in all the scripts that are ever saved, a number has only one line" (seed:
     }
   }
 }
+
+// Tab goes to the form's next field, and Ctrl-U empties it.
+const next_field = "\t\x15"
+const edit_goodnight = "\x1b[F\x1b[Ae"
+
+test "flags with no comma between them keep the form open, and change nothing" with scenarios {
+  (fields, typed) = each((1, "!rude !hired"), (2, "paid rude"))
+  scenarios.run(main, autostart: false, () => {
+    editor = open_tavern()
+    keys = "{edit_goodnight}{next_field.repeat(fields)}{typed}\r"
+    press(editor, keys, "Put commas between flags. \"{typed}\" has a space in it.")
+    shown = screen(editor)
+    expect shown.contains("Edit reply") and shown.count(typed) == 2
+    editor.type_text("\x1b")
+    scenarios.wait(1s)
+    expect exit_after(editor, "wq") == 0 and read_file_bytes("inn/conversation.json") == example
+  })
+}
+
+test "spaces around a flag are dropped, and a topic may have one" with scenarios {
+  scenarios.run(main, autostart: false, () => {
+    fields = ["! rude , !hired", "", "old mill"].map(typed => "{next_field}{typed}").join("")
+    expect exit_after(open_tavern(), "{edit_goodnight}{fields}\rwq") == 0
+    expect has_file_with(
+      "inn/conversation.json",
+      `"Goodnight.","requires":{"rude":false,"hired":false},"sets":{},"reveals":["old mill"]`,
+    )
+  })
+}
+
+test "a flag with a space that the file already has can still be used, but no other"
+    with scenarios {
+  scenarios.run(main, autostart: false, () => {
+    sets = `"sets":{"paid":true,"met Marta":true}`
+    write_file("inn/conversation.json", example.utf8_lossy().replace(`"sets":{"paid":true}`, sets))
+    editor = open()
+    press(editor, "", "None found")
+    press(editor, "{down}{down}e Please.\rw", "Saved the conversation")
+    press(editor, "RWho are you?\t!met Marta\rw", "[requires !met Marta]")
+    press(editor, "RHello, Pip.\tmet Pip\r", `"met Pip" has a space in it.`)
+    expect has_file_with("inn/conversation.json", `Please.","requires":{"paid":false},` + sets)
+    expect has_file_with("inn/conversation.json", `"requires":{"met Marta":false}`)
+  })
+}
