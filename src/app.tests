@@ -65,3 +65,52 @@ test "a line's number isn't used again, whether it was deleted or its adding was
   app.write(:new(none), content("A: Second."))
   expect app.selected()?.id == 11
 }
+
+// What may be typed or pasted between two words.
+const gaps: List<Text> = [" ", "  ", "\t", "\n", "\u{a0}", "\u{2003}", "\u{3000}"]
+
+fn padding(edit rng: random.Rng) -> Text {
+  if rng.below(2) == 0 { "" } else { gaps[rng.below(gaps.size)] }
+}
+
+// It has a flag with a space, and a topic that reads like two flags with no comma.
+fn older_conversation() -> Conversation {
+  reply = line.Reply { text: "Hi.", sets: Map.of_pairs([("met Marta", true)]), reveals: ["a b"] }
+  Conversation.of([Line { id: 1, depth: 0, content: Frozen.of(:reply(reply)) }], 2)
+}
+
+test "a reply gets just the flags that were meant, or else the form stays open" (seed: u64) {
+  var rng = random.new(seed), app = App.new(older_conversation())
+  var meant: line.FlagValues = Map(), typed = "", lacks_comma = false
+  for name in ["a", "b", "met Marta", "é"] {
+    if rng.below(3) == 0 { continue }
+    if not meant.is_empty() {
+      is_forgotten = rng.below(3) == 0
+      typed.add(if is_forgotten { gaps[rng.below(gaps.size)] } else { "," })
+      if is_forgotten { lacks_comma = true }
+    }
+
+    meant[name] = rng.below(2) == 0
+    sign = if meant[name] { "" } else { "!" }
+    typed.add("{padding(edit rng)}{sign}{padding(edit rng)}{name}{padding(edit rng)}")
+  }
+
+  is_required = each(false, true)
+  form = if is_required {
+    Form { is_reply: true, text: "Yo.", requires: typed }
+  } else {
+    Form { is_reply: true, text: "Yo.", sets: typed }
+  }
+
+  destination: Destination = each(:new(none), :existing(0))
+  app.mode = :typing(Draft { destination, form, starts_at_text: true })
+  app.accept_draft()
+  if lacks_comma {
+    expect app.talk.value == older_conversation()
+    expect app.mode is :typing(draft) and draft.form == form and draft.mistake.contains("commas")
+  } else {
+    expect app.mode is :browsing
+      and app.talk.lines[0].content is :reply(reply)
+      and meant == if is_required { reply.requires } else { reply.sets }
+  }
+}
