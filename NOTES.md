@@ -8,8 +8,6 @@ The spec doesn't settle these. Each says what the program does today, and then t
    could go to a text file, or Ctrl-C could ask first.
 3. Should `conversation.json` be allowed to be a link? One that stays in the folder opens, but every
    save says "access is denied". A save could follow it, or opening could refuse it.
-4. Should a flag be allowed a space? `paid !rude`, with its comma forgotten, is taken as one flag.
-   The form could refuse it.
 
 ## Rules that must always hold
 1. A jump still goes to the same line, wherever I move either of them.
@@ -26,6 +24,7 @@ The spec doesn't settle these. Each says what the program does today, and then t
 9. If the folder holds rescued work, I'm told when it opens, and that work is left as it is.
 10. A number that I've saved is never given to another line, whatever I add, delete, undo, redo or
     save, and however often I open the folder again.
+11. Every conversation that opened and saved in an earlier version still does, with the same problems.
 
 ## Other rules that a user would notice
 - Topics are tagged by hand. The words of a line aren't searched for names.
@@ -37,6 +36,8 @@ The spec doesn't settle these. Each says what the program does today, and then t
   deleting it. A number that was used only since the last save is free at the next opening.
 - A new line goes last among those inside the selected one.
 - Flags and topics are told apart by their exact spelling. They have no comma, and don't start with `!`.
+- In a flag's name, any white space counts as a space, such as a tab or a no-break space. Once no
+  line has a flag that has one, the form refuses it like any other.
 - A line that both reveals and mentions a topic still needs an earlier line to reveal it.
 - Each kind of problem is listed once for a line, by a shortest route, however many sets of flags
   lead there. A loop is listed at its topmost line, and an unreachable branch at its outermost.

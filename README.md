@@ -31,6 +31,10 @@ or reply with nothing nested in it is an ending.
 A reply can *require* and *set* flags, written as `paid, !rude`. Every flag starts as no. A speech
 or a reply can *reveal* topics, and *mention* those that the player should know already.
 
+A space inside a flag's name is usually a forgotten comma, so the form refuses it, unless the
+conversation already has a flag of just that spelling. A file may have such flags, and a topic may
+have spaces.
+
 | Problem | Meaning |
 |-|-|
 | Unreachable | No choices get to the line. Its route goes to the line that it's nested in |
@@ -89,6 +93,10 @@ Proved of edits (src/conversation.stet):
 
 That the keys ask for the right edit is only tested. So is that undo and redo bring back the right
 lines, and that a saved number stays used when the folder is opened again.
+
+Proved of the form (src/form.stet): a reply that it accepts has no flag with a space in its name,
+other than those that it was given as known. It's only tested that those are the conversation's flags,
+and that the form accepts what it should.
 
 Proved of problems (`check` in src/problems.stet), by the rules in "How a conversation plays", which
 src/rules.stet states on the outline itself:

@@ -214,7 +214,7 @@ pub fn App.start_editing(edit self) {
 
 pub fn App.accept_draft(edit self) {
   :typing(draft) = edit @mode else return
-  content = draft.form.content() catch mistake {
+  content = draft.form.content(@talk.flag_names()) catch mistake {
     draft.mistake = mistake.message
     return
   }

@@ -38,15 +38,28 @@ pub fn Form.of(content: Content) -> Form? {
   }
 }
 
-pub fn Form.content(self) -> Content {
+// `known_flags` are those that the conversation has already.
+pub fn Form.content(self, known_flags: [Name]) -> Content {
+  // Two flags with only a space between them are never taken for a new one.
+  claim if succeeds and result is :reply(reply) {
+    has_no_new_spaces(reply.requires, known_flags) and has_no_new_spaces(reply.sets, known_flags)
+  }
+
   text = words(@text) else fail Mistake { message: "The line needs some text." }
   (reveals, mentions) = (topics(@reveals), topics(@mentions))
   if @is_reply {
-    return :reply(Reply { text, requires: flags(@requires), sets: flags(@sets), reveals, mentions })
+    (requires, sets) = (flags(@requires, known_flags), flags(@sets, known_flags))
+    return :reply(Reply { text, requires, sets, reveals, mentions })
   }
 
   speaker = words(@speaker) else fail Mistake { message: "The speech needs a speaker." }
   :speech(Speech { speaker, text, reveals, mentions })
+}
+
+spec fn has_no_new_spaces(values: FlagValues, known: [Name]) -> Bool {
+  every name, _ in values {
+    known.has(name) or not name.chars.any(char => char.is_space())
+  }
 }
 
 // Returns none if it's blank.
@@ -75,11 +88,16 @@ fn topics(typed: Str) -> List<Name> {
   found
 }
 
-fn flags(typed: Str) -> FlagValues {
+fn flags(typed: Str, known: [Name]) -> FlagValues {
   var found: FlagValues = Map()
   for item in items(typed) {
     name = Name.of(tidy(item.trim_prefix("!")))
       else fail Mistake { message: "Write a flag as paid for yes, or !paid for no." }
+
+    // The advice comes first, so that a long paste can't push it off the screen.
+    if name.chars.any(char => char.is_space()) and not known.has(name) {
+      fail Mistake { message: "Put commas between flags. \"{item}\" has a space in it." }
+    }
 
     value = not item.starts_with("!")
     if found.get(name) == not value { fail Mistake { message: "{name} can't be both yes and no." } }
