@@ -1,4 +1,5 @@
 // These tests run the real main on a simulated machine, where waiting takes no time.
+import file_details
 import random
 import sockets { FakeSignals }
 import system { FakeDisk, FakeEnv, FakeLog, FakeStdin, FakeStdout }
@@ -609,5 +610,23 @@ test "a flag with a space that the file already has can still be used, but no ot
     press(editor, "RHello, Pip.\tmet Pip\r", `"met Pip" has a space in it.`)
     expect has_file_with("inn/conversation.json", `Please.","requires":{"paid":false},` + sets)
     expect has_file_with("inn/conversation.json", `"requires":{"met Marta":false}`)
+  })
+}
+
+test "a conversation.json that's a link to a file beside it is refused" with scenarios {
+  scenarios.run(main, autostart: false, files: [("inn/real.json", example)], () => {
+    file_details.make_symlink("real.json", "inn/conversation.json")
+    editor = start_command("inn", has_terminal: true)
+    expect editor.wait_for_exit(10s) == 1
+    expect editor.stderr().contains("it's a link, and has to be an ordinary file")
+  })
+}
+
+test "a folder that's reached through a link opens and saves" with scenarios {
+  scenarios.run(main, autostart: false, files: [("tavern/conversation.json", example)], () => {
+    file_details.make_symlink("tavern", "inn")
+    expect exit_after(open(), "e Mine.\rqy") == 0
+    expect has_file_with("tavern/conversation.json", "Mine.")
+    expect has_file_with("tavern/scripts/marta.txt", "Mine.")
   })
 }
