@@ -630,3 +630,42 @@ test "a folder that's reached through a link opens and saves" with scenarios {
     expect has_file_with("tavern/scripts/marta.txt", "Mine.")
   })
 }
+
+// What can have the name conversation.json. `hard_link` is an ordinary file with a second name.
+type Occupant = nothing | file | hard_link | folder | link(target: Text)
+
+fn install(occupant: Occupant) {
+  match occupant {
+    :nothing => {}
+    :file => write_file("inn/conversation.json", example)
+    :hard_link => file_details.make_hard_link("inn/real.json", "inn/conversation.json")
+    :folder => io.make_folders("inn/conversation.json")
+    :link(target) => file_details.make_symlink(system.any_path(target), "inn/conversation.json")
+  }
+}
+
+const link_targets: List<Text> = [
+  "real.json", "/here/inn/real.json", "missing.json", "../outside.json", "../missing.json", ".",
+  "conversation.json",
+]
+
+test "whatever conversation.json is, the editor can save it, or refuses and changes nothing"
+    with scenarios {
+  others: List<Occupant> = [:nothing, :file, :hard_link, :folder]
+  occupant = each(others + link_targets.map(target => Occupant.link(target)))
+  files: List<(Str, [u8])> = [("inn/real.json", example), ("outside.json", example)]
+  scenarios.run(main, autostart: false, files: files, () => {
+    install(occupant)
+    if occupant is :nothing | :file | :hard_link {
+      expect exit_after(open(), "rMine.\rqy") == 0
+      expect has_file_with("inn/conversation.json", "Mine.")
+      return
+    }
+
+    before = (io.list("inn"), main_host().edit_disk(disk => disk.files))
+    editor = start_command("inn", has_terminal: true)
+    expect editor.wait_for_exit(10s) == 1
+    expect editor.stderr().contains("it's a link") == (occupant is :link(_))
+    expect (io.list("inn"), main_host().edit_disk(disk => disk.files)) == before
+  })
+}
