@@ -6,8 +6,6 @@ The spec doesn't settle these. Each says what the program does today, and then t
    warning, as is a file that replaces a script during the save. It could be copied aside first.
 2. Should Ctrl-C or a signal keep a line that's still in the form? It's lost with no message. It
    could go to a text file, or Ctrl-C could ask first.
-3. Should `conversation.json` be allowed to be a link? One that stays in the folder opens, but every
-   save says "access is denied". A save could follow it, or opening could refuse it.
 
 ## Rules that must always hold
 1. A jump still goes to the same line, wherever I move either of them.

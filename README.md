@@ -50,7 +50,8 @@ Each flag can double the work, so the exploration stops after a million combinat
 ## What's saved
 `w` writes `conversation.json` in the folder, and a script for each speaker and the player in
 `scripts/`, such as `scripts/marta.txt`. A script has that speaker's lines, with their numbers and
-cues.
+cues. `conversation.json` has to be an ordinary file, and the editor won't open it if it's a link.
+The folder itself may be reached through one.
 
 Numbers only go up, so you can file recordings and translations by them. Deleting a line or undoing
 its adding doesn't free its number, redo brings it back under its own, and after a save they stay
@@ -123,5 +124,5 @@ The rest of saving is only tested: that a conversation opens as it was saved, in
 crashes and disk faults, that unsaved work and outside changes are kept, and that each line is in
 its speaker's script once, on drawn conversations whose speakers' names clash. That a save leaves
 your files alone is tested against random copies, renames and edits of scripts. That rescued work is
-pointed out and left alone is tested on drawn folders. That the terminal's mode is put back is tested
-too.
+pointed out and left alone is tested on drawn folders. That a link is refused, and that the
+terminal's mode is put back, are tested too.

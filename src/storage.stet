@@ -25,8 +25,17 @@ fn read_file(folder: Path) -> List<u8>? {
   io.read("{folder}/{file_name}") catch io.Error { reason: :missing, .. } { none }
 }
 
+pub data Linked {}
+
+pub Linked is Shown {
+  fn text(self) -> LogLine { "it's a link, and has to be an ordinary file" }
+}
+
 // A folder that has no conversation yet gives an empty one.
 pub fn load(folder: Path) -> Conversation {
+  // A link could be read, but never saved.
+  if io.stat_no_follow("{folder}/{file_name}")?.kind == :link { fail Linked {} }
+
   decode(read_file(folder) else return Conversation.new())
 }
 
