@@ -1,11 +1,8 @@
 # Notes
 
 ## Open questions about the spec
-The spec doesn't settle these. Each says what the program does today, and then the alternative.
-1. Should a save keep a script that was edited or translated in place? It's overwritten with no
-   warning, as is a file that replaces a script during the save. It could be copied aside first.
-2. Should Ctrl-C or a signal keep a line that's still in the form? It's lost with no message. It
-   could go to a text file, or Ctrl-C could ask first.
+1. Should a read-only `conversation.json` be pointed out on opening? It opens, so that it can be
+   read and played, and a save says "access is denied" until it's made writable.
 
 ## Rules that must always hold
 1. A jump still goes to the same line, wherever I move either of them.
@@ -15,14 +12,15 @@ The spec doesn't settle these. Each says what the program does today, and then t
 4. If I make the choices that come with a problem, I meet that problem.
 5. If the exploration finishes and finds nothing, no player can get stuck, or meet a remark about
    something that they haven't heard.
-6. What I saved opens again as I left it, and my work isn't thrown away unless I say so.
+6. What I saved opens again as I left it, and my work isn't thrown away unless I say so. A line
+   that's still in the form at Ctrl-C or a signal is the exception.
 7. After a save, every spoken line is in its speaker's script, once.
 8. A save never changes or removes a file that the editor didn't write, other than the
    `conversation.json` that I'm saving. A script is the editor's only under the name that it gave it.
 9. If the folder holds rescued work, I'm told when it opens, and that work is left as it is.
 10. A number that I've saved is never given to another line, whatever I add, delete, undo, redo or
     save, and however often I open the folder again.
-11. Every conversation that opened and saved in an earlier version still does, with the same problems.
+11. Every conversation that opened and saved before still does, with the same problems.
 
 ## Other rules that a user would notice
 - Topics are tagged by hand. The words of a line aren't searched for names.
@@ -34,8 +32,8 @@ The spec doesn't settle these. Each says what the program does today, and then t
   deleting it. A number that was used only since the last save is free at the next opening.
 - A new line goes last among those inside the selected one.
 - Flags and topics are told apart by their exact spelling. They have no comma, and don't start with `!`.
-- In a flag's name, any white space counts as a space, such as a tab or a no-break space. Once no
-  line has a flag that has one, the form refuses it like any other.
+- In a flag's name, any white space counts as a space, such as a tab or a no-break space. Once the
+  last use of a flag with a space is gone, the form refuses it as a new one.
 - A line that both reveals and mentions a topic still needs an earlier line to reveal it.
 - Each kind of problem is listed once for a line, by a shortest route, however many sets of flags
   lead there. A loop is listed at its topmost line, and an unreachable branch at its outermost.
@@ -46,12 +44,11 @@ The spec doesn't settle these. Each says what the program does today, and then t
 - If that file was changed while the editor was open, a save first copies it to `replaced-1.json`.
   That name and `unsaved-1.json` take the next number that's free.
 - Rescued work goes by its name alone, even if it's damaged or a folder. Its number is any digits.
-- If the folder can't be listed, it still opens, and says that it can't look for rescued work.
+- If the search for rescued work fails, the editor says so, and still opens.
 - If the folder has gone, a save fails and says so. It's made again only to hold `unsaved-1.json`.
-- A line that's still being typed in the form isn't part of `unsaved-1.json`.
 - Speakers whose file names would clash get `-2`, `-3` and so on.
 - A folder, a link or an unreadable file that has a script's name is the user's.
 - "Save and quit" stays open to show its message if a script has just had to take another name.
 - A `parley-scripts.json` that's damaged, or has an unknown field, is left alone. A save then writes
-  the conversation but no scripts, and says so.
+  the conversation but no scripts, and says so. So does a save that has to change one that's a link.
 - Replies are in the script of "Player", along with the speeches of any speaker of that name.

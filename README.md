@@ -56,14 +56,16 @@ The folder itself may be reached through one.
 Numbers only go up, so you can file recordings and translations by them. Deleting a line or undoing
 its adding doesn't free its number, redo brings it back under its own, and after a save they stay
 used when the folder is opened again. The limit is that the count is kept in `conversation.json`. If
-you swap that file by hand, for an older copy or for rescued work, the numbers follow the file that's
-opened, and one that you saved in the other can go to a different line.
+you swap that file by hand, for an older copy or for rescued work, the numbers follow the file
+that's opened, and one that you saved in the other can go to a different line.
 
 If Ctrl-C or a signal ends the editor, unsaved changes go to `unsaved-1.json` in the folder. If that
-can't be written, the conversation is printed on the terminal for you to copy. Whenever the folder
-opens with files named `unsaved-`, a number and `.json`, a message names the first three and counts
-the rest, until your first key. To go on with one, quit and rename it to `conversation.json`. Opening
-and saving leave them alone, so remove those that you don't want.
+can't be written, the conversation is printed on the terminal for you to copy. A line that's still
+in the form isn't kept.
+
+Whenever the folder opens with files named `unsaved-`, a number and `.json`, a message names the
+first three and counts the rest, until your first key. To go on with one, quit and rename it to
+`conversation.json`. Opening and saving leave them alone, so remove those that you don't want.
 
 A save rewrites the editor's scripts, even if you've edited them, and removes those of speakers who
 no longer have a line. A copy of a script, or a renamed one, is your file, and is left alone. If a
@@ -89,15 +91,15 @@ Proved of edits (src/conversation.stet):
   put by, and so does a new line.
 - Moving, adding, rewriting and deleting leave the other lines as they were, in order and depth.
 - A new line gets the next number, which is above every line's. No edit, undo or redo lowers that
-  count (src/app.stet), so while the editor is open, a new line never gets a number that's been used.
+  count (src/app.stet), so while the editor is open, a new line never gets a used number.
 - An edit that's refused changes nothing.
 
 That the keys ask for the right edit is only tested. So is that undo and redo bring back the right
 lines, and that a saved number stays used when the folder is opened again.
 
 Proved of the form (src/form.stet): a reply that it accepts has no flag with a space in its name,
-other than those that it was given as known. It's only tested that those are the conversation's flags,
-and that the form accepts what it should.
+other than those that it was given as known. It's only tested that those are the conversation's
+flags, and that the form accepts what it should.
 
 Proved of problems (`check` in src/problems.stet), by the rules in "How a conversation plays", which
 src/rules.stet states on the outline itself:

@@ -669,3 +669,15 @@ test "whatever conversation.json is, the editor can save it, or refuses and chan
     expect (io.list("inn"), main_host().edit_disk(disk => disk.files)) == before
   })
 }
+
+test "a line that's still in the form isn't part of the rescued work" with scenarios {
+  signal: unix.SignalKind? = each(none, :hup)
+  scenarios.run(main, autostart: false, () => {
+    editor = open_tavern()
+    press(editor, "e Mine.\rrHalf a thought", "Half a thought")
+    if signal is some(kind) { editor.signal(kind) } else { editor.type_text("\x03") }
+    expect editor.wait_for_exit(10s) == if signal is none { 130 } else { 129 }
+    expect read_file("inn/unsaved-1.json")
+      == example.utf8_lossy().replace("Rat. Mind the step.", "Rat. Mind the step. Mine.")
+  })
+}
