@@ -1,14 +1,13 @@
 # Notes
 
 ## Open questions about the spec
-1. Should a read-only `conversation.json` be pointed out on opening? It opens, so that it can be
-   read and played, and a save says "access is denied" until it's made writable.
+None.
 
 ## Rules that must always hold
 1. A jump still goes to the same line, wherever I move either of them.
 2. Moving a branch never loses or changes a line.
-3. A line that's called unreachable really can't be reached, and none is called that until the
-   exploration has finished.
+3. A line or an event that's called unreachable really can't be reached, and none is called that
+   until the exploration has finished.
 4. If I make the choices that come with a problem, I meet that problem.
 5. If the exploration finishes and finds nothing, no player can get stuck, or meet a remark about
    something that they haven't heard.
@@ -18,9 +17,15 @@
 8. A save never changes or removes a file that the editor didn't write, other than the
    `conversation.json` that I'm saving. A script is the editor's only under the name that it gave it.
 9. If the folder holds rescued work, I'm told when it opens, and that work is left as it is.
-10. A number that I've saved is never given to another line, whatever I add, delete, undo, redo or
-    save, and however often I open the folder again.
+10. A number that I've saved is never given to another line or event, whatever I add, delete, undo,
+    redo or save, and however often I open the folder again.
 11. Every conversation that opened and saved before still does, with the same problems.
+12. Nothing is forgotten between visits. A flag changes, or a topic is heard, only by a line in a
+    visit or by an event outside one.
+13. Rules 3, 4 and 5 hold over any number of visits and events.
+14. A conversation with one visit and no events has the problems, playtest, saved file and scripts
+    that it had before there were any, apart from explanations that name the flags that nothing sets.
+15. Events stay below all the lines, in order of number, with nothing inside them and no jump to them.
 
 ## Other rules that a user would notice
 - Topics are tagged by hand. The words of a line aren't searched for names.
@@ -28,18 +33,31 @@
 - A script is text for people. A game's engine can read the conversation's own file.
 - A jump goes only to a speech, and nothing is nested in a jump.
 - A branch can't be deleted while a jump outside it goes into it.
-- There's nothing to save whenever the lines are as they were saved, as after adding one and
-  deleting it. A number that was used only since the last save is free at the next opening.
+- There's nothing to save whenever the lines, events and visits are as they were saved, as after
+  adding a line and deleting it. A number that was used only since the last save is free at the next
+  opening.
 - A new line goes last among those inside the selected one.
+- With an event selected, `S` and `R` add an outermost line just above all the events. A branch can
+  be put before the first event, but by no other.
+- A dead end isn't an ending, so no visit follows one.
+- If a visit opens with every reply locked, that's a dead end even if an event could have unlocked
+  one. It's listed at the first line, apart from any dead end inside that line.
 - Flags and topics are told apart by their exact spelling. They have no comma, and don't start with `!`.
 - In a flag's name, any white space counts as a space, such as a tab or a no-break space. Once the
   last use of a flag with a space is gone, the form refuses it as a new one.
 - A line that both reveals and mentions a topic still needs an earlier line to reveal it.
 - Each kind of problem is listed once for a line, by a shortest route, however many sets of flags
   lead there. A loop is listed at its topmost line, and an unreachable branch at its outermost.
+- A route's length counts each line, jump, event and start of a visit, and each time that the player
+  is left to choose between an event and a visit. So do the combinations that the limit counts,
+  apart from the very start.
 - A problem's choices give a reply's number too, if another in the same line has the same words.
+  They leave out the start of the first visit.
+- A flag isn't named as one that nothing sets if any reply or event sets it to yes, even an
+  unreachable one.
 - A problem is marked "new" if the list before didn't have it, even one that the limit cut short.
 - Only one editor can have a folder open.
+- A read-only `conversation.json` opens with no warning, and a save that fails says so.
 - A `conversation.json` that's damaged, or has an unknown field, is refused and left alone.
 - If that file was changed while the editor was open, a save first copies it to `replaced-1.json`.
   That name and `unsaved-1.json` take the next number that's free.
