@@ -26,7 +26,7 @@ pub data Performance { play: Playtest, problem: Problem?, selected: Size = 0 }
 
 // Selects the reply that the route takes, or else the first.
 pub fn Performance.reset_selection(edit self) {
-  @selected = if @play.suggestion() is some(row) { @play.choices().find(row) else 0 } else { 0 }
+  @selected = if @play.suggestion() is some(step) { @play.choices().find(step) else 0 } else { 0 }
 }
 
 // Where a line that's being written will go. The first line of all has no place.
@@ -280,7 +280,7 @@ pub fn App.stop_playing(edit self) {
   row = if problem is some(shown) and play.arrival() is not none {
     shown.row
   } else {
-    play.current().row
+    play.rows().last()
   }
 
   @select(row else @cursor)

@@ -1,6 +1,7 @@
 // Finds every combination of line and flags that can occur, and the shortest routes to them.
-import ./game { Game, Route, State, leads_along, leads_through }
+import ./game { Game, State, leads_along, leads_through }
 import ./rules { Walk }
+import ./step { Route, Step }
 
 // A state is known by its position in `states`, where the start comes first.
 pub type Exploration {
@@ -20,20 +21,21 @@ pub type Exploration {
 pub spec fn lists_next(game: Game, states: [State], from: Int, targets: [Size]) -> Bool {
   0 <= from < states.size
     and every to in targets { to < states.size and is_step(game, states[from], states[to]) }
-    and every row: Size {
-      if game.allows(states[from], row) {
+    and every step: Step {
+      if game.allows(states[from], step) {
         any to in targets {
-          to < states.size and states[to] == game.after(states[from], row)
+          to < states.size and states[to] == game.after(states[from], step)
         }
       }
     }
 }
 
 spec fn is_step(game: Game, from: State, to: State) -> Bool {
-  to.row is some(row) and game.allows(from, row) and to == game.after(from, row)
+  game.allows(from, to.step) and to == game.after(from, to.step)
 }
 
-// Stops early if it finds more than `max_states`, as each flag can double their number.
+// Stops early if it finds more than `max_states` after the start, as each flag can double their
+// number.
 pub fn explore(take game: Game, max_states: Size) -> Exploration {
   claim identical(result.game, old game)
 
@@ -41,7 +43,7 @@ pub fn explore(take game: Game, max_states: Size) -> Exploration {
   var numbers = Map<State, Size>()
   numbers[states[0]] = 0
   proof leads_along(game, game.initial(), [])
-  while successors.size < states.size and states.size <= max_states {
+  while successors.size < states.size and states.size - 1 <= max_states {
     invariant every number, state in states { numbers.get(state) == number }
     invariant every state in states { game.leads_to(game.initial(), state) }
     invariant every state, number in numbers { number < states.size and states[number] == state }
@@ -49,7 +51,7 @@ pub fn explore(take game: Game, max_states: Size) -> Exploration {
     var targets = List<Size>()
     followers = game.next(states[successors.size])
     prove every next in followers { game.leads_to(game.initial(), next) } by {
-      leads_along(game, states[successors.size], [next.row else 0])
+      leads_along(game, states[successors.size], [next.step])
       leads_through(game, game.initial(), states[successors.size], next)
     }
 
@@ -73,6 +75,9 @@ pub fn explore(take game: Game, max_states: Size) -> Exploration {
 
 pub fn Exploration.is_complete(self) -> Bool { @successors.size == @states.size }
 
+// The start isn't counted, since nothing has happened there.
+pub fn Exploration.state_count(self) -> Size { @states.size - 1 }
+
 // Whether this state is one of those that are marked.
 pub spec fn Exploration.is_marked(self, marks: [Bool], state: State) -> Bool {
   any number, each in @states { marks.get(number) == true and each == state }
@@ -81,18 +86,18 @@ pub spec fn Exploration.is_marked(self, marks: [Bool], state: State) -> Bool {
 // Whether all that can follow a marked state is known and marked too, except after a barrier.
 pub spec fn Exploration.is_closed(self, marks: [Bool], barriers: Set<Size>) -> Bool {
   every number, state in @states {
-    if marks.get(number) == true and not is_at(barriers, state) {
+    if marks.get(number) == true and not is_at(barriers, state.step) {
       number < @successors.size and every to in @successors[number] { marks.get(to) == true }
     }
   }
 }
 
-// Whether none of these rows is a barrier, apart from the last.
-pub spec fn avoids(rows: [Size], barriers: Set<Size>) -> Bool {
-  every at in 0..rows.size - 1 { not barriers.has(rows[at]) }
+// Whether none of these steps is at a barrier, apart from the last.
+pub spec fn avoids(steps: [Step], barriers: Set<Size>) -> Bool {
+  every at in 0..steps.size - 1 { not is_at(barriers, steps[at]) }
 }
 
-spec fn is_at(rows: Set<Size>, state: State) -> Bool { state.row is some(row) and rows.has(row) }
+spec fn is_at(rows: Set<Size>, step: Step) -> Bool { step.row() is some(row) and rows.has(row) }
 
 // No way of playing on gets out of a closed set of states, without passing a barrier.
 pub proof fn stays_inside(
@@ -100,21 +105,23 @@ pub proof fn stays_inside(
   marks: [Bool],
   barriers: Set<Size>,
   state: State,
-  rows: [Size],
+  steps: [Step],
 ) {
   require found.is_closed(marks, barriers)
 
-  claim if found.is_marked(marks, state) and not is_at(barriers, state) and avoids(rows, barriers) {
-    if found.game.play(state, rows) is some(end) { found.is_marked(marks, end) }
+  claim if found.is_marked(marks, state)
+      and not is_at(barriers, state.step)
+      and avoids(steps, barriers) {
+    if found.game.play(state, steps) is some(end) { found.is_marked(marks, end) }
   }
 
-  if rows.size > 0 and found.game.allows(state, rows[0]) {
-    stays_inside(found, marks, barriers, found.game.after(state, rows[0]), rows[1..])
+  if steps.size > 0 and found.game.allows(state, steps[0]) {
+    stays_inside(found, marks, barriers, found.game.after(state, steps[0]), steps[1..])
   }
 }
 
 // A complete exploration has every state that any route ends in.
-pub proof fn misses_nothing(found: Exploration, route: [Size]) {
+pub proof fn misses_nothing(found: Exploration, route: [Step]) {
   require found.is_complete()
 
   claim if found.game.outcome(route) is some(state) { found.states.has(state) }
@@ -122,8 +129,8 @@ pub proof fn misses_nothing(found: Exploration, route: [Size]) {
   stays_inside(found, found.states.map(_ => true), Set(), found.states[0], route)
 }
 
-// Returns a shortest route to a goal state, for each row that has one within reach. A route can end
-// at one of the barrier rows, but doesn't go on from one.
+// Returns a shortest route to a goal state, for each step that has one within reach. A route can
+// end at one of the barrier rows, but doesn't go on from one.
 pub fn Exploration.routes_to(self, is_goal: [Bool], barriers: Set<Size> = Set()) -> List<Route> {
   require is_goal.size == @states.size
 
@@ -133,19 +140,21 @@ pub fn Exploration.routes_to(self, is_goal: [Bool], barriers: Set<Size> = Set())
 
   // After a complete exploration, no goal that's within reach is left out.
   claim every other: Walk {
-    if @is_complete() and avoids(other.rows, barriers) and @game.outcome(other.rows) is some(end) {
+    if @is_complete()
+        and avoids(other.steps, barriers)
+        and @game.outcome(other.steps) is some(end) {
       if every number, state in @states {
         if state == end { is_goal[number] }
       } {
-        any route in result { route.last() == other.rows.last() }
+        any route in result { rules.latest(route) == rules.latest(other.steps) }
       }
     }
   }
 
   prove every other: Walk {
-    if @is_complete() and @game.outcome(other.rows) is some(end) { @states.has(end) }
+    if @is_complete() and @game.outcome(other.steps) is some(end) { @states.has(end) }
   } by {
-    misses_nothing(self, other.rows)
+    misses_nothing(self, other.steps)
   }
 
   if not is_goal.has(true) { return [] }
@@ -154,24 +163,26 @@ pub fn Exploration.routes_to(self, is_goal: [Bool], barriers: Set<Size> = Set())
   spec marks = came_from.map(link => link is not none)
   prove @is_marked(marks, @states[0])
   prove every other: Walk {
-    if @is_complete() and avoids(other.rows, barriers) and @game.outcome(other.rows) is some(end) {
+    if @is_complete()
+        and avoids(other.steps, barriers)
+        and @game.outcome(other.steps) is some(end) {
       @is_marked(marks, end)
     }
   } by {
-    if @is_complete() { stays_inside(self, marks, barriers, @states[0], other.rows) }
+    if @is_complete() { stays_inside(self, marks, barriers, @states[0], other.steps) }
   }
 
-  var routes = List<Route>(), rows_done = Set<Size?>()
+  var routes = List<Route>(), steps_done = Set<Step>()
   for at, number in nearest_first {
     invariant every done in nearest_first[..at] {
-      if is_goal.get(done) == true { rows_done.has(@states[done].row) }
+      if is_goal.get(done) == true { steps_done.has(@states[done].step) }
     }
 
-    invariant every row in rows_done {
-      any route in routes { route.last() == row }
+    invariant every step in steps_done {
+      any route in routes { rules.latest(route) == step }
     }
 
-    if is_goal[number] and rows_done.add(@states[number].row) {
+    if is_goal[number] and steps_done.add(@states[number].step) {
       routes.push(@trace_back(came_from, barriers, number))
     }
   }
@@ -185,7 +196,7 @@ spec fn Exploration.are_links(self, came_from: [Size?], barriers: Set<Size>) -> 
     if to != 0 and link is some(from) {
       from < @states.size
         and is_step(@game, @states[from], @states[to])
-        and not is_at(barriers, @states[from])
+        and not is_at(barriers, @states[from].step)
     }
   }
 }
@@ -197,7 +208,7 @@ spec fn Exploration.is_followed(
   barriers: Set<Size>,
   number: Size,
 ) -> Bool {
-  if @successors.get(number) is some(targets) and not is_at(barriers, @states[number]) {
+  if @successors.get(number) is some(targets) and not is_at(barriers, @states[number].step) {
     every to in targets { came_from.get(to) is some(some(_)) }
   } else {
     true
@@ -221,7 +232,7 @@ fn Exploration.search(self, barriers: Set<Size>) -> (List<Size>, List<Size?>) {
 
     from = found[done]
     done += 1
-    if @states[from].row is some(row) and barriers.has(row) { continue }
+    if @states[from].step.row() is some(row) and barriers.has(row) { continue }
     if from >= @successors.size { continue }
 
     spec links_before = came_from
@@ -248,15 +259,15 @@ fn Exploration.trace_back(self, came_from: [Size?], barriers: Set<Size>, goal: S
 
   claim @game.outcome(result) == @states[goal] and avoids(result, barriers)
 
-  var backward = List<Size>(), number = goal
+  var backward = List<Step>(), number = goal
   while number != 0 {
     invariant number < @states.size
       and @game.play(@states[number], backward.reversed()) == @states[goal]
     invariant avoids(backward.reversed(), barriers)
-    invariant backward.size == 0 or not is_at(barriers, @states[number])
+    invariant backward.size == 0 or not is_at(barriers, @states[number].step)
 
     spec ahead = backward.reversed()
-    backward.push(@states[number].row else panic("only the start has no row"))
+    backward.push(@states[number].step)
     prove backward.reversed()[1..] == ahead
     number = came_from[number] else panic("the search came to this state")
   }

@@ -3,14 +3,16 @@ import ./outlines { Sketch, outline, sketched, tavern }
 
 test "a line is found once for each set of flags that it can be said with" {
   found = explore(Game.of(tavern()), 100)
-  expect found.is_complete() and found.states.size == 12
-  expect found.states.count(state => state.row == 0) == 2
+  expect found.is_complete() and found.state_count() == 12
+  expect found.states.count(state => state.step == :line(0)) == 2
 }
 
 test "it's complete only if every state fits in the limit" {
   expect explore(Game.of(tavern()), 12).is_complete()
   expect not explore(Game.of(tavern()), each(0..12)).is_complete()
 }
+
+fn visit(rows: [Size]) -> Route { [Step.opening] + rows.map(row => Step.line(row)) }
 
 test "a route is the shortest that passes no barrier" {
   talk = outline("""
@@ -22,13 +24,13 @@ test "a route is the shortest that passes no barrier" {
           -> 3
     """)
   found = explore(Game.of(talk), 100)
-  is_goal = found.states.map(state => state.row == 2)
-  expect found.routes_to(is_goal) == [[0, 1, 2]]
-  expect found.routes_to(is_goal, Set.of([1])) == [[0, 3, 4, 5, 2]]
+  is_goal = found.states.map(state => state.step == :line(2))
+  expect found.routes_to(is_goal) == [visit([0, 1, 2])]
+  expect found.routes_to(is_goal, Set.of([1])) == [visit([0, 3, 4, 5, 2])]
   expect found.routes_to(is_goal, Set.of([0])).is_empty()
 }
 
 test "it finds as many states as the plain model does" (sketches: List<Sketch>) {
   talk = sketched(sketches)
-  expect explore(Game.of(talk), 1 << 20).states.size == model.reachable(talk, model.Spot {}).size
+  expect explore(Game.of(talk), 1 << 20).state_count() == model.reachable(talk, model.Spot {}).size
 }

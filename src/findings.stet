@@ -43,7 +43,8 @@ pub fn choices(talk: Conversation, problem: Problem) -> Text {
     if each.content is :reply(reply) { counts.increment((parents[row], reply.text)) }
   }
 
-  replies = problem.route.filter_map(row => {
+  replies = problem.route.filter_map(step => {
+    row = try step.row()
     :reply(reply) = talk.lines[row].content.value else return none
     has_twin = counts[(parents[row], reply.text)] > 1
     "\"{reply.text}\"{if has_twin { " (#{talk.lines[row].id})" } else { "" }}"

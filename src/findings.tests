@@ -17,7 +17,7 @@ test "the choices, as they're worded, leave the player one way, which is the pro
     worded = choices(talk, problem)
     var left = List<Str>(), spot = Spot {}
     if worded.cut_text(": ").1 is some(listed) { left = listed.split_text(" → ").list() }
-    for row in problem.route {
+    for row in problem.route.filter_map(step => step.row()) {
       var next = model.spots_after(talk, spot)
       if model.line_at(talk, next[0].id).is_reply() {
         choice = left.remove(0)

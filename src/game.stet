@@ -8,16 +8,16 @@ part proofs/game
 import ./conversation { Conversation, is_child }
 import ./line { FlagValues, Id, Line, Name }
 import ./rules { Walk }
+import ./step { Step }
 
-// A combination of line and flags: the row that has just been said, and each flag's value after it.
-// The row is none before the first line.
-pub data State { row: Size?, flags: List<Bool> }
-
-// The rows that a player goes through, from the start. Its replies are their choices.
-pub type Route = List<Size>
+// A combination of line and flags: the step that has just been taken, and each flag's value after
+// it.
+pub data State { step: Step, flags: List<Bool> }
 
 // The rows that may follow a line.
 pub data Exits { replies: List<Size> = [], otherwise: Size? = none }
+
+const no_exits = Exits {}
 
 // `requires` and `sets` have an item for each flag, which is none if the line ignores that flag.
 data Node { exits: Exits = Exits {}, requires: List<Bool?> = [], sets: List<Bool?> = [] }
@@ -26,7 +26,7 @@ data Node { exits: Exits = Exits {}, requires: List<Bool?> = [], sets: List<Bool
 pub type Game { pub readonly flag_names: List<Name>, opening: Exits, nodes: List<Node> }
 
 pub fn Game.of(talk: Conversation) -> Game {
-  claim result.is_table_of(talk.lines)
+  claim result.is_table_of(talk)
 
   var game = Game { flag_names: talk.flag_names(), opening: Exits {}, nodes: [] }
   var rows = Map<Id, Size>()
@@ -68,10 +68,11 @@ fn by_number(values: FlagValues, names: [Name]) -> List<Bool?> {
   names.map(name => if values.get(name) is some(value) { value } else { none })
 }
 
-// Whether this is the table for these lines.
-pub spec fn Game.is_table_of(self, lines: [Line]) -> Bool {
+// Whether this is the table for this conversation.
+pub spec fn Game.is_table_of(self, talk: Conversation) -> Bool {
   opaque
 
+  lines = talk.lines
   @nodes.size == lines.size
     and are_exits(@opening, lines, none, lines.size)
     and every row, node in @nodes {
@@ -107,8 +108,12 @@ spec fn are_numbered(numbered: [Bool?], values: FlagValues, names: [Name]) -> Bo
 
 // How the table is played, in the terms that claims use.
 
-spec fn Game.exits_of(self, row: Size?) -> Exits {
-  if row is some(said) { @nodes.get(said)?.exits else Exits {} } else { @opening }
+spec fn Game.exits_of(self, step: Step) -> Exits {
+  match step {
+    :away => Exits {}
+    :opening => @opening
+    :line(row) => @nodes.get(row)?.exits else Exits {}
+  }
 }
 
 spec fn Game.is_open(self, state: State, row: Size) -> Bool {
@@ -117,56 +122,69 @@ spec fn Game.is_open(self, state: State, row: Size) -> Bool {
 }
 
 // Whether the line at `row` can be said straight after this state.
-pub spec fn Game.allows(self, state: State, row: Size) -> Bool {
-  exits = @exits_of(state.row)
+pub spec fn Game.can_say(self, state: State, row: Size) -> Bool {
+  exits = @exits_of(state.step)
   (exits.replies.has(row) and @is_open(state, row))
     or (exits.otherwise == row and every reply in exits.replies { not @is_open(state, reply) })
 }
 
-spec fn Game.flag_after(self, state: State, row: Size, flag: Int) -> Bool {
-  if @nodes.get(row) is some(node) and node.sets.get(flag) is some(some(value)) { return value }
+// Whether this step can come straight after this state.
+pub spec fn Game.allows(self, state: State, step: Step) -> Bool {
+  match step {
+    :away => false
+    :opening => state.step is :away
+    :line(row) => @can_say(state, row)
+  }
+}
+
+spec fn Game.flag_after(self, state: State, step: Step, flag: Int) -> Bool {
+  if step.row() is some(row) and @nodes.get(row) is some(node) {
+    if node.sets.get(flag) is some(some(value)) { return value }
+  }
+
   state.flags.get(flag) == true
 }
 
-pub spec fn Game.after(self, state: State, row: Size) -> State {
+pub spec fn Game.after(self, state: State, step: Step) -> State {
   opaque
 
-  claim result.row == row
+  claim result.step == step
 
-  State { row, flags: range_list(0, state.flags.size).map(flag => @flag_after(state, row, flag)) }
+  State { step, flags: range_list(0, state.flags.size).map(flag => @flag_after(state, step, flag)) }
 }
 
-// Where a player ends up who goes through these rows from `state`, or none if they can't.
-pub spec fn Game.play(self, state: State, rows: [Size]) -> State? {
-  claim if result is some(end) {
-    end.row == if rows.size == 0 { state.row } else { rows.last() }
-  }
+// Where a player ends up who takes these steps from `state`, or none if they can't.
+pub spec fn Game.play(self, state: State, steps: [Step]) -> State? {
+  claim if result is some(end) { end.step == (steps.last() else state.step) }
 
-  first = rows.first() else return state
-  if @allows(state, first) { @play(@after(state, first), rows[1..]) } else { none }
+  first = steps.first() else return state
+  if @allows(state, first) { @play(@after(state, first), steps[1..]) } else { none }
 }
 
-pub spec fn Game.initial(self) -> State { State { row: none, flags: @flag_names.map(_ => false) } }
+pub spec fn Game.initial(self) -> State {
+  State { step: :away, flags: @flag_names.map(_ => false) }
+}
 
 // Where a route from the start ends up, or none if it can't be played.
-pub spec fn Game.outcome(self, route: [Size]) -> State? { @play(@initial(), route) }
+pub spec fn Game.outcome(self, route: [Step]) -> State? { @play(@initial(), route) }
 
+// Whether the player is in a visit that has another line.
 pub spec fn Game.goes_on(self, state: State) -> Bool {
-  any row: Size { @allows(state, row) }
+  any row: Size { @can_say(state, row) }
 }
 
 pub spec fn Game.is_stuck(self, state: State) -> Bool {
-  @exits_of(state.row).replies.size > 0 and not @goes_on(state)
+  @exits_of(state.step).replies.size > 0 and not @goes_on(state)
 }
 
-// Whatever the player does from here, there's always another line.
+// Whatever the player does from here, the visit always has another line.
 pub spec fn Game.never_ends(self, state: State) -> Bool {
   every walk: Walk {
-    if @play(state, walk.rows) is some(later) { @goes_on(later) }
+    if @play(state, walk.steps) is some(later) { @goes_on(later) }
   }
 }
 
-pub proof fn plays_in_turn(game: Game, state: State, first: [Size], second: [Size]) {
+pub proof fn plays_in_turn(game: Game, state: State, first: [Step], second: [Step]) {
   claim game.play(state, first + second)
     == if game.play(state, first) is some(middle) { game.play(middle, second) } else { none }
 
@@ -179,11 +197,11 @@ pub proof fn plays_in_turn(game: Game, state: State, first: [Size], second: [Siz
 pub spec fn Game.leads_to(self, from: State, to: State) -> Bool {
   opaque
 
-  any walk: Walk { @play(from, walk.rows) == to }
+  any walk: Walk { @play(from, walk.steps) == to }
 }
 
-pub proof fn leads_along(game: Game, from: State, rows: [Size]) {
-  claim if game.play(from, rows) is some(to) { game.leads_to(from, to) }
+pub proof fn leads_along(game: Game, from: State, steps: [Step]) {
+  claim if game.play(from, steps) is some(to) { game.leads_to(from, to) }
 }
 
 pub proof fn leads_through(game: Game, from: State, middle: State, to: State) {
@@ -191,55 +209,55 @@ pub proof fn leads_through(game: Game, from: State, middle: State, to: State) {
 
   prove every first: Walk {
     every second: Walk {
-      if game.play(from, first.rows) == middle and game.play(middle, second.rows) == to {
+      if game.play(from, first.steps) == middle and game.play(middle, second.steps) == to {
         game.leads_to(from, to)
       }
     }
   } by {
-    plays_in_turn(game, from, first.rows, second.rows)
+    plays_in_turn(game, from, first.steps, second.steps)
   }
 }
 
 // Playing from the table is the same as playing from the outline.
-pub proof fn plays_by_the_rules(game: Game, lines: [Line], route: [Size]) {
-  require game.is_table_of(lines)
+pub proof fn plays_by_the_rules(game: Game, talk: Conversation, route: [Step]) {
+  require game.is_table_of(talk)
 
-  about game.is_table_of(lines), rules.is_playable(lines, route)
+  about game.is_table_of(talk), rules.is_playable(talk, route)
 
-  claim (game.outcome(route) is not none) == rules.is_playable(lines, route)
+  claim (game.outcome(route) is not none) == rules.is_playable(talk, route)
   claim if game.outcome(route) is some(state) {
-    state.row == route.last()
-      and game.goes_on(state) == rules.goes_on(lines, route)
-      and game.is_stuck(state) == rules.is_stuck(lines, route)
+    state.step == rules.latest(route)
+      and game.goes_on(state) == rules.goes_on(talk, route)
+      and game.is_stuck(state) == rules.is_stuck(talk, route)
   }
 
-  same_routes(game, lines, route)
+  same_routes(game, talk, route)
   if game.outcome(route) is some(state) {
     prove every row: Size {
-      game.allows(state, row) == rules.can_follow(lines, route, row)
+      game.can_say(state, row) == rules.can_say(talk.lines, route, row)
     } by {
-      same_steps(game, lines, route, state, row)
+      same_lines(game, talk, route, state, row)
     }
 
-    same_endings(game.exits_of(state.row), lines, state.row)
+    if state.step.is_in_visit() { same_endings(game.exits_of(state.step), talk, state.step) }
   }
 }
 
 // A route leads into a loop of the outline exactly if it leads into one of the table.
-pub proof fn loops_by_the_rules(game: Game, lines: [Line], route: [Size]) {
-  require game.is_table_of(lines)
+pub proof fn loops_by_the_rules(game: Game, talk: Conversation, route: [Step]) {
+  require game.is_table_of(talk)
 
-  about game.is_table_of(lines), rules.leads_into_loop(lines, route)
+  about game.is_table_of(talk), rules.leads_into_loop(talk, route)
 
-  claim rules.leads_into_loop(lines, route)
+  claim rules.leads_into_loop(talk, route)
     == (game.outcome(route) is some(state) and game.never_ends(state))
 
   if game.outcome(route) is some(state) {
     prove every more: Walk {
-      (rules.is_playable(lines, route + more.rows) and not rules.goes_on(lines, route + more.rows))
-        == (game.play(state, more.rows) is some(later) and not game.goes_on(later))
+      (rules.is_playable(talk, route + more.steps) and not rules.goes_on(talk, route + more.steps))
+        == (game.play(state, more.steps) is some(later) and not game.goes_on(later))
     } by {
-      plays_in_turn(game, game.initial(), route, more.rows)
+      plays_in_turn(game, game.initial(), route, more.steps)
     }
   }
 }
@@ -248,20 +266,29 @@ pub proof fn loops_by_the_rules(game: Game, lines: [Line], route: [Size]) {
 pub fn Game.start(self) -> State {
   claim result == @initial()
 
-  State { row: none, flags: List.filled(@flag_names.size, false) }
+  State { step: :away, flags: List.filled(@flag_names.size, false) }
 }
 
-pub fn Game.exits(self, row: Size?) -> read Exits {
-  if row is some(said) { @nodes[said].exits } else { @opening }
-}
-
-// The replies that the player can choose from.
-pub fn Game.open_replies(self, state: State) -> List<Size> {
-  claim every row: Size {
-    result.has(row) == (@exits_of(state.row).replies.has(row) and @is_open(state, row))
+pub fn Game.exits(self, step: Step) -> read Exits {
+  match step {
+    :away => no_exits
+    :opening => @opening
+    :line(row) => @nodes[row].exits
   }
+}
 
-  @exits(state.row).replies.filter(row => meets(state.flags, @nodes[row].requires))
+// The steps that the player can choose from.
+pub fn Game.choices(self, state: State) -> List<Step> {
+  if state.step is :away { return [:opening] }
+
+  @open_rows(state, @exits(state.step).replies).map(row => Step.line(row))
+}
+
+// The ones whose requirements are met.
+fn Game.open_rows(self, state: State, rows: [Size]) -> List<Size> {
+  claim every row: Size { result.has(row) == (rows.has(row) and @is_open(state, row)) }
+
+  rows.filter(row => meets(state.flags, @nodes[row].requires))
 }
 
 fn meets(flags: [Bool], requires: [Bool?]) -> Bool {
@@ -272,36 +299,41 @@ fn meets(flags: [Bool], requires: [Bool?]) -> Bool {
   true
 }
 
-// The state after the line at `row` is said.
-pub fn Game.say(self, state: State, row: Size) -> State {
-  claim result == @after(state, row)
+// What comes next if there's nothing to choose.
+fn Game.fallback(self, step: Step) -> Step? { :line(try @exits(step).otherwise) }
+
+// The state after this step is taken.
+pub fn Game.advance(self, state: State, step: Step) -> State {
+  claim result == @after(state, step)
 
   var flags = copy state.flags
-  for flag, change in @nodes[row].sets {
-    if change is some(value) { flags[flag] = value }
+  if step.row() is some(row) {
+    for flag, change in @nodes[row].sets {
+      if change is some(value) { flags[flag] = value }
+    }
   }
 
-  State { row, flags }
+  State { step, flags }
 }
 
 // All the states that can come straight after this one.
 pub fn Game.next(self, state: State) -> List<State> {
   claim every each in result {
-    each.row is some(row) and @allows(state, row) and each == @after(state, row)
+    @allows(state, each.step) and each == @after(state, each.step)
   }
 
-  claim every row: Size {
-    if @allows(state, row) { result.has(@after(state, row)) }
+  claim every step: Step {
+    if @allows(state, step) { result.has(@after(state, step)) }
   }
 
-  replies = @open_replies(state)
-  if replies.is_empty() and @exits(state.row).otherwise is some(row) { return [@say(state, row)] }
-  replies.map(row => @say(state, row))
+  choices = @choices(state)
+  if choices.is_empty() and @fallback(state.step) is some(step) { return [@advance(state, step)] }
+  choices.map(step => @advance(state, step))
 }
 
 // Whether the player was meant to reply here, but every reply is locked and nothing else follows.
 pub fn Game.is_dead_end(self, state: State) -> Bool {
   claim result == @is_stuck(state)
 
-  not @exits(state.row).replies.is_empty() and @next(state).is_empty()
+  not @exits(state.step).replies.is_empty() and @next(state).is_empty()
 }

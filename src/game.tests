@@ -6,8 +6,8 @@ import ./outlines { Sketch, outline, sketched }
 fn next_ids(written: Str, steps: Int) -> List<Int> {
   game = Game.of(outline(written))
   var state = game.start()
-  for _ in 0..steps { state = game.next(state)[0] }
-  game.next(state).map(next => (next.row else panic("only the start has no row")) + 1)
+  for _ in 0..=steps { state = game.next(state)[0] }
+  game.next(state).map(next => (next.step.row() else panic("it isn't a line")) + 1)
 }
 
 test "the first speech opens the conversation, and a line with nothing in it ends it" {
@@ -34,7 +34,10 @@ fn spot_of(talk: Conversation, game: Game, state: State) -> Spot {
     if state.flags[flag] { flags.push(name) }
   }
 
-  Spot { id: if state.row is some(row) { talk.lines[row].id } else { 0 }, flags: flags.sorted() }
+  Spot {
+    id: if state.step.row() is some(row) { talk.lines[row].id } else { 0 },
+    flags: flags.sorted(),
+  }
 }
 
 test "play follows the plain model" (
@@ -54,11 +57,12 @@ test "play follows the plain model" (
   }
 
   game = Game.of(talk)
-  var state = game.start()
+  opening = game.advance(game.start(), :opening)
+  var state = opening
   for pick in picks {
     (spot, next) = (spot_of(talk, game, state), game.next(state))
     expect next.map(each => spot_of(talk, game, each)) == model.spots_after(talk, spot)
     expect game.is_dead_end(state) == model.is_stuck(talk, spot)
-    state = if next.is_empty() { game.start() } else { next[pick % next.size] }
+    state = if next.is_empty() { opening } else { next[pick % next.size] }
   }
 }

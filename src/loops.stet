@@ -25,7 +25,7 @@ pub fn tops(found: Exploration) -> List<Bool> {
   mark_tops(found, roots)
 }
 
-// Whether each state from which play never stops leads to one that's marked.
+// Whether each state from which the visit never stops leads to one that's marked.
 pub spec fn covers_traps(found: Exploration, marks: [Bool]) -> Bool {
   every number in 0..found.states.size {
     if is_trapped(found, number) {
@@ -76,7 +76,7 @@ fn predecessors(found: Exploration) -> List<List<Size>> {
   backward
 }
 
-// The states from which play never stops. It might stop at any state that wasn't explored.
+// The states from which the visit never stops. It might stop at any state that wasn't explored.
 fn trapped_states(found: Exploration, backward: [List<Size>]) -> List<Size> {
   proved require are_reversed(found.successors, backward)
 
@@ -86,7 +86,7 @@ fn trapped_states(found: Exploration, backward: [List<Size>]) -> List<Size> {
   }
 
   count = found.states.size
-  is_stop = List.filled_by(count, number => found.successors.get(number)?.is_empty() else true)
+  is_stop = List.filled_by(count, number => not has_next_line(found, number))
   stops = marked_numbers(is_stop)
   var may_stop = List.filled(count, false)
   marked = spread(backward, edit may_stop, stops)
@@ -107,6 +107,12 @@ fn trapped_states(found: Exploration, backward: [List<Size>]) -> List<Size> {
   }
 
   marked_numbers(never_stops)
+}
+
+// Whether this state is known to be followed by a line, which is then in the same visit.
+fn has_next_line(found: Exploration, number: Size) -> Bool {
+  found.successors.get(number) is some(targets)
+    and targets.any(to => found.states[to].step is :line(_))
 }
 
 fn marked_numbers(marks: [Bool]) -> List<Size> {
@@ -175,7 +181,8 @@ fn mark_tops(found: Exploration, roots: [Size]) -> List<Bool> {
 
     group = spread(found.successors, edit is_seen, [root])
     proof all_follow(found, root, group, group.size)
-    topmost = group.min_by(number => found.states[number].row else 0) else panic("it has its root")
+    topmost =
+      group.min_by(number => found.states[number].step.row() else 0) else panic("it has its root")
     spec marks_before = is_top
     for done, number in group {
       invariant every top, is_set in is_top {
@@ -188,7 +195,7 @@ fn mark_tops(found: Exploration, roots: [Size]) -> List<Bool> {
 
       invariant if group[..done].has(topmost) { is_top[topmost] }
 
-      if found.states[number].row == found.states[topmost].row { is_top[number] = true }
+      if found.states[number].step == found.states[topmost].step { is_top[number] = true }
     }
   }
 

@@ -38,7 +38,7 @@ fn transcript(talk: Conversation, now: Performance) {
   // The step and the row of each line that was spoken.
   var said = List<(Size, Size)>()
   for step, state in now.play.history {
-    if state.row is some(row) and talk.lines[row].target() is none { said.push((step, row)) }
+    if state.step.row() is some(row) and talk.lines[row].target() is none { said.push((step, row)) }
   }
 
   arrival = now.play.arrival()
@@ -92,7 +92,10 @@ fn choice_list(talk: Conversation, edit now: Performance) {
   height: ui.Length = :at_most(max_rows)
   now.selected = ui.list("choices", choices.size, now.selected, height: height, at => {
     number = Run { text: "{if choices[at] == suggestion { "★" } else { " " }} {at + 1} " }
-    ui.styled_text([number] + line_view.runs(talk, talk.lines[choices[at]]))
+    ui.styled_text(
+      [number]
+        + line_view.runs(talk, talk.lines[choices[at].row() else panic("only replies are chosen")])
+    )
   })
 
   var chosen: Size? = if ui.is_pressed(:enter, help: "say it") { now.selected } else { none }

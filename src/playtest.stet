@@ -1,12 +1,13 @@
 // One walk through a conversation, as a player would make it.
 import ./conversation { Conversation }
-import ./game { Game, Route, State }
+import ./game { Game, State }
+import ./step { Route, Step }
 
 pub type Status = choosing | ended | dead_end | circling
 
 pub type Playtest {
   game: Frozen<Game>,
-  // It begins with the state before the first line, and runs to the next choice or the end.
+  // It begins with the state before any step, and runs to the next choice or the end.
   pub readonly history: List<State>,
   // The size that the history had at each choice.
   choice_points: List<Size> = [],
@@ -14,22 +15,21 @@ pub type Playtest {
   route: Route,
 }
 
-pub fn Playtest.new(talk: Conversation, route: [Size] = []) -> Playtest {
+pub fn Playtest.new(talk: Conversation, route: [Step] = []) -> Playtest {
   game = Game.of(talk)
   var play = Playtest { history: [game.start()], game: Frozen.of(game), route }
-  play.listen()
+  play.go(:opening)
   play
 }
 
 pub fn Playtest.current(self) -> read State { @history[@history.size - 1] }
 
-// The rows of the replies that can be chosen now.
-pub fn Playtest.choices(self) -> List<Size> { @game.open_replies(@current()) }
+pub fn Playtest.choices(self) -> List<Step> { @game.choices(@current()) }
 
 // The rows of the replies that would be offered now, if the flags were different.
 pub fn Playtest.locked(self) -> List<Size> {
   open = Set.of(@choices())
-  @game.exits(@current().row).replies.filter(row => not open.has(row))
+  @game.exits(@current().step).replies.filter(row => not open.has(:line(row)))
 }
 
 pub fn Playtest.status(self) -> Status {
@@ -42,29 +42,30 @@ pub fn Playtest.flags(self) -> List<(Text, Bool)> {
   List.filled_by(@game.flag_names.size, flag => (@game.flag_names[flag], @current().flags[flag]))
 }
 
-pub fn Playtest.choose(edit self, row: Size) {
-  require @choices().has(row)
+pub fn Playtest.choose(edit self, step: Step) {
+  require @choices().has(step)
 
   @choice_points.push(@history.size)
-  @history.push(@game.say(@current(), row))
-  @listen()
+  @go(step)
 }
 
+pub fn Playtest.steps(self) -> Route { @history[1..].map(state => state.step) }
+
 // The rows that have been said.
-pub fn Playtest.rows(self) -> Route { @history.filter_map(state => state.row) }
+pub fn Playtest.rows(self) -> List<Size> { @history.filter_map(state => state.step.row()) }
 
 // Whether the player has kept to the route, as far as they or it have gone.
 pub fn Playtest.is_on_route(self) -> Bool {
-  rows = @rows()
-  rows.first_items(@route.size) == @route.first_items(rows.size)
+  steps = @steps()
+  steps.first_items(@route.size) == @route.first_items(steps.size)
 }
 
-// The row of the reply that the route takes next.
-pub fn Playtest.suggestion(self) -> Size? {
+// The choice that the route takes next.
+pub fn Playtest.suggestion(self) -> Step? {
   if @is_on_route() { @next_on_route() } else { none }
 }
 
-fn Playtest.next_on_route(self) -> Size? { @route.get(@history.size - 1) }
+fn Playtest.next_on_route(self) -> Step? { @route.get(@history.size - 1) }
 
 // Where the route ended in the history, once the player has followed all of it.
 pub fn Playtest.arrival(self) -> Size? {
@@ -73,9 +74,9 @@ pub fn Playtest.arrival(self) -> Size? {
 
 pub fn Playtest.finish_route(edit self) {
   if not @is_on_route() { return }
-  while @next_on_route() is some(row) {
+  while @next_on_route() is some(step) {
     // allow(slow-guard): it reads one menu, and catches a route that can't be played.
-    @choose(row)
+    @choose(step)
   }
 }
 
@@ -83,11 +84,12 @@ pub fn Playtest.take_back(edit self) {
   if @choice_points.pop() is some(size) { @history.truncate(size) }
 }
 
-// Plays on until the player has something to do. Only replies change flags, so a line that comes
-// round again before then would do so for ever, and play stops there.
-fn Playtest.listen(edit self) {
-  var heard = Set<Size?>()
-  while heard.add(@current().row) and @choices().is_empty() {
+// Takes a step, and plays on until the player has something to do. Only choices change flags, so a
+// line that comes round again before then would do so for ever, and play stops there.
+fn Playtest.go(edit self, step: Step) {
+  @history.push(@game.advance(@current(), step))
+  var heard = Set<Step>()
+  while heard.add(@current().step) and @choices().is_empty() {
     @history.push(@game.next(@current()).first() else return)
   }
 }

@@ -3,16 +3,16 @@ import ./problems
 
 test "play runs on through speeches and jumps to the next choice" {
   var play = Playtest.new(tavern())
-  expect play.choices() == [1, 8] and play.locked() == [4]
-  play.choose(1)
-  expect play.rows() == [0, 1, 2, 3, 0] and play.choices() == [4, 8]
-  play.choose(8)
+  expect play.choices() == [:line(1), :line(8)] and play.locked() == [4]
+  play.choose(:line(1))
+  expect play.rows() == [0, 1, 2, 3, 0] and play.choices() == [:line(4), :line(8)]
+  play.choose(:line(8))
   expect play.status() == :ended
 }
 
 test "taking back a choice puts the flags back" {
   var play = Playtest.new(tavern())
-  play.choose(1)
+  play.choose(:line(1))
   expect play.flags() == [("paid", true)]
   play.take_back()
   play.take_back()
@@ -36,7 +36,7 @@ test "every problem's route can be played" (sketches: List<Sketch>) {
   for problem in problems.check(talk, 1000).problems {
     var play = Playtest.new(talk, problem.route)
     play.finish_route()
-    expect play.arrival() is some(step) and play.rows()[..step] == problem.route
+    expect play.arrival() is some(step) and play.steps()[..step] == problem.route
     if problem.kind is :dead_end { expect play.status() == :dead_end }
   }
 }

@@ -3,10 +3,11 @@ part proofs/problems
 
 import ./conversation { Conversation, is_child }
 import ./exploration { Exploration }
-import ./game { Game, Route, State }
+import ./game { Game, State }
 import ./line { Line, Name }
 import ./loops
 import ./rules { Walk }
+import ./step { Route, Step }
 
 pub type Kind =
   // No choice from here on ever reaches an ending.
@@ -24,7 +25,8 @@ pub type Cause =
   // The speech or jump at this row comes first.
   | hidden_by(Size)
 
-// The route ends at `row`. For an unreachable line, it ends at the line that it's nested in.
+// The route ends at `row`. For an unreachable line, it ends at the line that it's nested in, or at
+// a visit's opening if it's outermost.
 pub data Problem { row: Size, kind: Kind, route: Route }
 
 pub data Report {
@@ -37,17 +39,18 @@ pub data Report {
 }
 
 // Whether the problem's route can be played, and shows what it's said to.
-spec fn is_real(lines: [Line], problem: Problem) -> Bool {
-  route = problem.route
-  ends_at_its_row = problem.row == (route.last() else 0)
+spec fn is_real(talk: Conversation, problem: Problem) -> Bool {
+  (route, last) = (problem.route, rules.latest(problem.route))
+  ends_at_its_row = problem.row == (last.row() else 0)
   match problem.kind {
-    :endless_loop => ends_at_its_row and rules.leads_into_loop(lines, route)
-    :dead_end => ends_at_its_row and rules.leads_to_dead_end(lines, route)
-    :early_mention(topic) => ends_at_its_row and rules.leads_to_early_mention(lines, route, topic)
-    :unreachable(why) => not rules.can_be_said(lines, problem.row)
-      and rules.is_playable(lines, route)
-      and is_child(lines, problem.row, route.last())
-      and is_cause(lines, route.last(), problem.row, why)
+    :endless_loop => ends_at_its_row and rules.leads_into_loop(talk, route)
+    :dead_end => ends_at_its_row and rules.leads_to_dead_end(talk, route)
+    :early_mention(topic) => ends_at_its_row and rules.leads_to_early_mention(talk, route, topic)
+    :unreachable(why) => not rules.can_be_reached(talk, problem.row)
+      and rules.is_playable(talk, route)
+      and last.is_in_visit()
+      and is_child(talk.lines, problem.row, last.row())
+      and is_cause(talk.lines, last.row(), problem.row, why)
   }
 }
 
@@ -72,47 +75,47 @@ spec fn has_stranded(problems: [Problem], lines: [Line], is_unreachable: [Bool])
 }
 
 // Whether a player who's caught in a loop can always play on to a line where one is listed.
-spec fn has_loops(problems: [Problem], lines: [Line]) -> Bool {
+spec fn has_loops(problems: [Problem], talk: Conversation) -> Bool {
   every walk: Walk {
-    if rules.leads_into_loop(lines, walk.rows) { leads_to_listed_loop(problems, lines, walk.rows) }
+    if rules.leads_into_loop(talk, walk.steps) { leads_to_listed_loop(problems, talk, walk.steps) }
   }
 }
 
-spec fn leads_to_listed_loop(problems: [Problem], lines: [Line], route: [Size]) -> Bool {
+spec fn leads_to_listed_loop(problems: [Problem], talk: Conversation, route: [Step]) -> Bool {
   any more: Walk {
-    rules.is_playable(lines, route + more.rows)
-      and has_problem(problems, :endless_loop, route + more.rows)
+    rules.is_playable(talk, route + more.steps)
+      and has_problem(problems, :endless_loop, route + more.steps)
   }
 }
 
-spec fn has_dead_ends(problems: [Problem], lines: [Line]) -> Bool {
+spec fn has_dead_ends(problems: [Problem], talk: Conversation) -> Bool {
   every walk: Walk {
-    if rules.leads_to_dead_end(lines, walk.rows) { has_problem(problems, :dead_end, walk.rows) }
+    if rules.leads_to_dead_end(talk, walk.steps) { has_problem(problems, :dead_end, walk.steps) }
   }
 }
 
-spec fn has_early_mentions(problems: [Problem], lines: [Line], topic: Name) -> Bool {
+spec fn has_early_mentions(problems: [Problem], talk: Conversation, topic: Name) -> Bool {
   every walk: Walk {
-    if rules.leads_to_early_mention(lines, walk.rows, topic) {
-      has_problem(problems, :early_mention(topic), walk.rows)
+    if rules.leads_to_early_mention(talk, walk.steps, topic) {
+      has_problem(problems, :early_mention(topic), walk.steps)
     }
   }
 }
 
 // Whether there's a problem of this kind at the line where this route ends.
-spec fn has_problem(problems: [Problem], kind: Kind, route: [Size]) -> Bool {
+spec fn has_problem(problems: [Problem], kind: Kind, route: [Step]) -> Bool {
   any problem in problems {
-    problem.kind == kind and problem.route.last() == route.last()
+    problem.kind == kind and rules.latest(problem.route) == rules.latest(route)
   }
 }
 
-// Whatever a player has chosen so far, they can still finish, and they've heard of all that the
-// latest line mentions. Every line can be said.
-spec fn is_flawless(lines: [Line]) -> Bool {
-  (every row in 0..lines.size { rules.can_be_said(lines, row) }) and every walk: Walk {
-    if rules.is_playable(lines, walk.rows) {
-      rules.can_finish(lines, walk.rows)
-        and every topic: Name { not rules.leads_to_early_mention(lines, walk.rows, topic) }
+// Whatever a player has chosen so far, they can still finish the visit, and they've heard of all
+// that the latest line mentions. Every line can be said.
+spec fn is_flawless(talk: Conversation) -> Bool {
+  (every row in 0..talk.lines.size { rules.can_be_reached(talk, row) }) and every walk: Walk {
+    if rules.is_playable(talk, walk.steps) {
+      (not rules.latest(walk.steps).is_in_visit() or rules.can_finish(talk, walk.steps))
+        and every topic: Name { not rules.leads_to_early_mention(talk, walk.steps, topic) }
     }
   }
 }
@@ -121,26 +124,26 @@ pub fn check(talk: Conversation, max_states: Size) -> Report {
   // A line is only called unreachable after a complete exploration, and then exactly if that's so.
   claim result.is_unreachable.size == talk.lines.size
   claim every row, is_set in result.is_unreachable {
-    is_set == (result.is_complete and not rules.can_be_said(talk.lines, row))
+    is_set == (result.is_complete and not rules.can_be_reached(talk, row))
   }
 
   // Every problem comes with a route that reproduces it.
-  claim every problem in result.problems { is_real(talk.lines, problem) }
+  claim every problem in result.problems { is_real(talk, problem) }
   claim every problem in result.problems {
     if problem.kind is :unreachable(_) { result.is_complete }
   }
 
   // After a complete exploration, no problem has been missed.
   claim has_stranded(result.problems, talk.lines, result.is_unreachable)
-  claim if result.is_complete { has_loops(result.problems, talk.lines) }
-  claim if result.is_complete { has_dead_ends(result.problems, talk.lines) }
+  claim if result.is_complete { has_loops(result.problems, talk) }
+  claim if result.is_complete { has_dead_ends(result.problems, talk) }
   claim every topic: Name {
-    if result.is_complete { has_early_mentions(result.problems, talk.lines, topic) }
+    if result.is_complete { has_early_mentions(result.problems, talk, topic) }
   }
 
   // So if it finds nothing, no player comes to harm, and no line is wasted.
-  claim if result.is_complete and result.problems.size == 0 { is_flawless(talk.lines) } by {
-    nothing_found(talk.lines, result.problems, result.is_unreachable)
+  claim if result.is_complete and result.problems.size == 0 { is_flawless(talk) } by {
+    nothing_found(talk, result.problems, result.is_unreachable)
   }
 
   found = exploration.explore(Game.of(talk), max_states)
@@ -154,38 +157,39 @@ pub fn check(talk: Conversation, max_states: Size) -> Report {
     problems,
     is_unreachable,
     is_complete: found.is_complete(),
-    state_count: found.states.size,
+    state_count: found.state_count(),
   }
 }
 
 fn unreachable_rows(talk: Conversation, found: Exploration) -> List<Bool> {
-  proved require found.game.is_table_of(talk.lines)
+  proved require found.game.is_table_of(talk)
 
   claim result.size == talk.lines.size
   claim every row, is_set in result {
-    is_set == (found.is_complete() and not rules.can_be_said(talk.lines, row))
+    is_set == (found.is_complete() and not rules.can_be_reached(talk, row))
   }
 
   // A line that hasn't been seen may lie in the part that wasn't explored.
   var is_unreachable = List.filled(talk.lines.size, found.is_complete())
   for at, state in found.states {
     invariant every row, is_set in is_unreachable {
-      is_set == (found.is_complete() and every seen in found.states[..at] { seen.row != row })
+      is_set
+        == (found.is_complete() and every seen in found.states[..at] { seen.step.row() != row })
     }
 
-    if state.row is some(row) { is_unreachable[row] = false }
+    if state.step.row() is some(row) { is_unreachable[row] = false }
   }
 
   prove every walk: Walk {
-    if found.is_complete() and found.game.outcome(walk.rows) is some(state) {
+    if found.is_complete() and found.game.outcome(walk.steps) is some(state) {
       found.states.has(state)
     }
   } by {
-    exploration.misses_nothing(found, walk.rows)
+    exploration.misses_nothing(found, walk.steps)
   }
 
   prove every state in found.states {
-    if state.row is some(row) { rules.can_be_said(talk.lines, row) }
+    if state.step.row() is some(row) { rules.can_be_reached(talk, row) }
   }
 
   is_unreachable
@@ -196,56 +200,65 @@ fn stranded_branches(
   found: Exploration,
   is_unreachable: [Bool],
 ) -> List<Problem> {
-  proved require found.game.is_table_of(talk.lines)
+  proved require found.game.is_table_of(talk)
   proved require is_unreachable.size == talk.lines.size and every row, is_set in is_unreachable {
-    is_set == (found.is_complete() and not rules.can_be_said(talk.lines, row))
+    is_set == (found.is_complete() and not rules.can_be_reached(talk, row))
   }
 
   claim every problem in result {
-    problem.kind is :unreachable(_) and found.is_complete() and is_real(talk.lines, problem)
+    problem.kind is :unreachable(_) and found.is_complete() and is_real(talk, problem)
   }
 
   claim has_stranded(result, talk.lines, is_unreachable)
 
   parents = talk.parents()
-  var stranded = Map<Size?, List<Size>>()
+  var stranded = Map<Step, List<Size>>()
   for row, parent in parents {
     invariant every outer, rows in stranded {
-      every each in rows { is_unreachable.get(each) == true and parents[each] == outer }
+      every each in rows {
+        is_unreachable.get(each) == true and approach(parents[each]) == outer
+      }
     }
 
     invariant every done in 0..row {
-      if is_unreachable[done] { stranded.get(parents[done]) is some(rows) and rows.has(done) }
+      if is_unreachable[done] {
+        stranded.get(approach(parents[done])) is some(rows) and rows.has(done)
+      }
     }
 
-    if is_unreachable[row] { stranded.get_or_insert(parent, []).push(row) }
+    if is_unreachable[row] { stranded.get_or_insert(approach(parent), []).push(row) }
   }
 
   // A parent that's unreachable itself has no route, which leaves out the lines nested in it.
-  routes = found.routes_to(found.states.map(state => stranded.has(state.row)))
-  prove rules.is_playable(talk.lines, Walk { rows: [] }.rows)
+  routes = found.routes_to(found.states.map(state => stranded.has(state.step)))
+  prove rules.is_playable(talk, Walk { steps: [:opening] }.steps)
   prove every row, parent in parents {
     if is_unreachable[row] and not (parent is some(outer) and is_unreachable[outer]) {
-      any route in routes { route.last() == parent }
+      any route in routes { rules.latest(route) == approach(parent) }
     }
   }
 
   routes.flat_map(route => {
-    parent = route.last()
-    stranded[parent].map(row => Problem {
+    last = route.last() else :away
+    stranded[last].map(row => Problem {
       row,
-      kind: :unreachable(cause(talk, found.game, parent, row)),
+      kind: :unreachable(cause(talk, found.game, last, row)),
       route,
     })
   })
 }
 
-fn cause(talk: Conversation, game: Game, parent: Size?, row: Size) -> Cause {
-  claim if game.is_table_of(talk.lines) and is_child(talk.lines, row, parent) {
-    is_cause(talk.lines, parent, row, result)
+// The step after which a line with this parent is looked at.
+fn approach(parent: Size?) -> Step {
+  if parent is some(outer) { :line(outer) } else { :opening }
+}
+
+fn cause(talk: Conversation, game: Game, last: Step, row: Size) -> Cause {
+  claim if game.is_table_of(talk) and last.is_in_visit() and is_child(talk.lines, row, last.row()) {
+    is_cause(talk.lines, last.row(), row, result)
   }
 
-  match game.exits(parent).otherwise {
+  match game.exits(last).otherwise {
     some(first) if first < row => :hidden_by(first)
     some(first) if first == row => :always_a_reply
     else => :always_locked
@@ -253,66 +266,62 @@ fn cause(talk: Conversation, game: Game, parent: Size?, row: Size) -> Cause {
 }
 
 fn endless_loops(talk: Conversation, found: Exploration) -> List<Problem> {
-  proved require found.game.is_table_of(talk.lines)
+  proved require found.game.is_table_of(talk)
 
-  claim every problem in result {
-    problem.kind is :endless_loop and is_real(talk.lines, problem)
-  }
+  claim every problem in result { problem.kind is :endless_loop and is_real(talk, problem) }
 
-  claim if found.is_complete() { has_loops(result, talk.lines) }
+  claim if found.is_complete() { has_loops(result, talk) }
 
   is_top = loops.tops(found)
   routes = found.routes_to(is_top)
   problems = problems_at(routes, :endless_loop)
   prove every number, top in found.states {
-    if found.is_complete() and is_top[number] { is_loop_listed_at(problems, top.row) }
+    if found.is_complete() and is_top[number] { is_loop_listed_at(problems, top.step) }
   } by {
-    prove any walk: Walk { found.game.outcome(walk.rows) == top }
+    prove any walk: Walk { found.game.outcome(walk.steps) == top }
     prove every walk: Walk {
-      if found.game.outcome(walk.rows) == top {
-        any route in routes { route.last() == top.row }
+      if found.game.outcome(walk.steps) == top {
+        any route in routes { rules.latest(route) == top.step }
       }
     }
   }
 
   prove every walk: Walk {
-    if found.is_complete() and rules.leads_into_loop(talk.lines, walk.rows) {
-      leads_to_listed_loop(problems, talk.lines, walk.rows)
+    if found.is_complete() and rules.leads_into_loop(talk, walk.steps) {
+      leads_to_listed_loop(problems, talk, walk.steps)
     }
   } by {
-    loop_is_listed(talk.lines, found, is_top, problems, walk.rows)
+    loop_is_listed(talk, found, is_top, problems, walk.steps)
   }
 
   problems
 }
 
 fn dead_ends(talk: Conversation, found: Exploration) -> List<Problem> {
-  proved require found.game.is_table_of(talk.lines)
+  proved require found.game.is_table_of(talk)
 
-  claim every problem in result { problem.kind is :dead_end and is_real(talk.lines, problem) }
+  claim every problem in result { problem.kind is :dead_end and is_real(talk, problem) }
 
-  claim if found.is_complete() { has_dead_ends(result, talk.lines) }
+  claim if found.is_complete() { has_dead_ends(result, talk) }
 
   is_goal = found.states.map(state => found.game.is_dead_end(state))
   problems_at(found.routes_to(is_goal), :dead_end)
 }
 
 fn all_early_mentions(talk: Conversation, found: Exploration) -> List<Problem> {
-  proved require found.game.is_table_of(talk.lines)
+  proved require found.game.is_table_of(talk)
 
-  claim every problem in result {
-    problem.kind is :early_mention(_) and is_real(talk.lines, problem)
-  }
+  claim every problem in result { problem.kind is :early_mention(_) and is_real(talk, problem) }
 
   claim every topic: Name {
-    if found.is_complete() { has_early_mentions(result, talk.lines, topic) }
+    if found.is_complete() { has_early_mentions(result, talk, topic) }
   }
 
   topics = talk.mentioned_topics()
   var problems = List<Problem>()
   for at, topic in topics {
     invariant every done in topics[..at] {
-      if found.is_complete() { has_early_mentions(problems, talk.lines, done) }
+      if found.is_complete() { has_early_mentions(problems, talk, done) }
     }
 
     problems.append(early_mentions(talk, found, topic))
@@ -324,15 +333,15 @@ fn all_early_mentions(talk: Conversation, found: Exploration) -> List<Problem> {
 // Hearing of a topic doesn't change what can be said, so it needn't be part of a state. A mention
 // is early if it can be reached without passing a line that reveals the topic.
 fn early_mentions(talk: Conversation, found: Exploration, topic: Name) -> List<Problem> {
-  proved require found.game.is_table_of(talk.lines)
+  proved require found.game.is_table_of(talk)
 
   claim every problem in result {
     problem.kind == :early_mention(topic)
-      and problem.route.last() == problem.row
-      and rules.leads_to_early_mention(talk.lines, problem.route, topic)
+      and rules.latest(problem.route) == :line(problem.row)
+      and rules.leads_to_early_mention(talk, problem.route, topic)
   }
 
-  claim if found.is_complete() { has_early_mentions(result, talk.lines, topic) }
+  claim if found.is_complete() { has_early_mentions(result, talk, topic) }
 
   var revealing = Set<Size>()
   for row, each in talk.lines {
@@ -344,11 +353,11 @@ fn early_mentions(talk: Conversation, found: Exploration, topic: Name) -> List<P
   }
 
   is_mention = talk.lines.map(each => each.mentions().has(topic))
-  is_goal = found.states.map(state => state.row is some(row) and is_mention[row])
+  is_goal = found.states.map(state => state.step is :line(row) and is_mention[row])
   problems_at(found.routes_to(is_goal, revealing), :early_mention(topic))
 }
 
 fn problems_at(routes: [Route], kind: Kind) -> List<Problem> {
-  // The start is a dead end if all the opening replies are locked. That shows at the first.
-  routes.map(route => Problem { row: route.last() else 0, kind, route })
+  // A visit's opening is a dead end if all of its replies are locked. That shows at the first.
+  routes.map(route => Problem { row: route.last()?.row() else 0, kind, route })
 }

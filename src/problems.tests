@@ -5,7 +5,7 @@ const no_limit = 1 << 40
 
 // The ids of the replies on a problem's route.
 fn choices(talk: Conversation, problem: Problem) -> List<Int> {
-  said = problem.route.map(row => talk.lines[row])
+  said = problem.route.filter_map(step => talk.lines[try step.row()])
   said.filter(each => each.is_reply()).map(each => each.id)
 }
 
@@ -79,7 +79,7 @@ test "a line's own reveal comes too late for its mention" {
 // Makes the problem's choices in the model, and returns the spots from the start to the problem.
 fn replay(talk: Conversation, problem: Problem) -> List<Spot> {
   var spots: List<Spot> = [Spot {}], left = choices(talk, problem)
-  while spots.size <= problem.route.size {
+  while spots.size < problem.route.size {
     next = model.spots_after(talk, spots[spots.size - 1])
     wanted = if model.line_at(talk, next[0].id).is_reply() { left.remove(0) } else { next[0].id }
     spots.push(next.first_where(spot => spot.id == wanted) else panic("{wanted} isn't offered"))
@@ -189,7 +189,7 @@ test "a problem is listed once, by a shortest route, and a loop at its topmost l
         :unreachable(_) => spot.id == (talk.parent(problem.row) else -1) + 1
       })
 
-      expect nearest is some(spot) and steps[spot] == problem.route.size
+      expect nearest is some(spot) and steps[spot] + 1 == problem.route.size
     }
   }
 }

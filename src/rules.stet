@@ -1,12 +1,16 @@
 // How a conversation plays, as README.md says it, for claims to use.
 //
 // These read the outline itself, and share nothing with the table that game.stet plays from. A
-// *route* is the rows that have been said so far, and the flags are worked out from that.
+// *route* is the steps that have been taken so far, and the flags are worked out from that.
 import ./conversation { Conversation, is_child }
 import ./line { Line, Name }
+import ./step { Step }
 
-// Any number of rows. A claim about every `[Size]` would only cover as many as fit in memory.
-pub spec data Walk { rows: List<Size> }
+// Any number of steps. A claim about every `[Step]` would only cover as many as fit in memory.
+pub spec data Walk { steps: List<Step> }
+
+// Where a route leaves the player, who starts away from the conversation.
+pub spec fn latest(route: [Step]) -> Step { route.last() else :away }
 
 pub spec fn is_reply(lines: [Line], row: Int) -> Bool {
   lines.get(row) is some(each) and each.content is :reply(_)
@@ -26,89 +30,111 @@ pub spec fn is_read(lines: [Line], parent: Size?, row: Int) -> Bool {
 }
 
 // A flag is as the latest reply to set it left it, and starts as no.
-pub spec fn flag_after(lines: [Line], route: [Size], flag: Name) -> Bool {
+pub spec fn flag_after(lines: [Line], route: [Step], flag: Name) -> Bool {
   last = route.last() else return false
-  if lines.get(last) is some(each) and each.content is :reply(reply) {
+  if last.row() is some(row) and lines.get(row) is some(each) and each.content is :reply(reply) {
     if reply.sets.get(flag) is some(value) { return value }
   }
 
   flag_after(lines, route[..route.size - 1], flag)
 }
 
-pub spec fn is_unlocked(lines: [Line], route: [Size], row: Int) -> Bool {
+pub spec fn is_unlocked(lines: [Line], route: [Step], row: Int) -> Bool {
   lines.get(row) is some(each)
     and each.content is :reply(reply)
     and every flag, value in reply.requires { flag_after(lines, route, flag) == value }
 }
 
-// Whether the player can choose the reply at `row`.
-pub spec fn is_offered(lines: [Line], route: [Size], row: Int) -> Bool {
-  is_read(lines, route.last(), row) and is_unlocked(lines, route, row)
+// Whether the player can choose the reply at `row`, in a visit.
+pub spec fn is_offered(lines: [Line], route: [Step], row: Int) -> Bool {
+  is_read(lines, latest(route).row(), row) and is_unlocked(lines, route, row)
 }
 
 // Whether the line at `row` can be said straight after this route.
-pub spec fn can_follow(lines: [Line], route: [Size], row: Int) -> Bool {
-  if target_at(lines, route.last()) is some(target) {
+pub spec fn can_say(lines: [Line], route: [Step], row: Int) -> Bool {
+  if not latest(route).is_in_visit() { return false }
+
+  said = latest(route).row()
+  if target_at(lines, said) is some(target) {
     return lines.get(row) is some(each) and each.id == target
   }
 
   if is_reply(lines, row) { return is_offered(lines, route, row) }
-  is_read(lines, route.last(), row)
-    and every reply in 0..row { not is_offered(lines, route, reply) }
+  is_read(lines, said, row) and every reply in 0..row { not is_offered(lines, route, reply) }
+}
+
+// Whether this step can come straight after this route.
+pub spec fn can_follow(talk: Conversation, route: [Step], step: Step) -> Bool {
+  match step {
+    :away => false
+    :opening => latest(route) is :away
+    :line(row) => can_say(talk.lines, route, row)
+  }
 }
 
 // Play only forks where the player chooses, so the same choices always give the same route.
-pub proof fn only_replies_fork(talk: Conversation, route: [Size], one: Size, other: Size) {
-  require can_follow(talk.lines, route, one), can_follow(talk.lines, route, other)
+pub proof fn only_choices_fork(talk: Conversation, route: [Step], one: Step, other: Step) {
+  require can_follow(talk, route, one), can_follow(talk, route, other)
 
-  claim one == other or (is_reply(talk.lines, one) and is_reply(talk.lines, other))
+  claim one == other or (is_choice(talk.lines, one) and is_choice(talk.lines, other))
 }
 
-pub spec fn is_playable(lines: [Line], route: [Size]) -> Bool {
+spec fn is_choice(lines: [Line], step: Step) -> Bool { step is :line(row) and is_reply(lines, row) }
+
+pub spec fn is_playable(talk: Conversation, route: [Step]) -> Bool {
   opaque
 
   last = route.last() else return true
   earlier = route[..route.size - 1]
-  is_playable(lines, earlier) and can_follow(lines, earlier, last)
+  is_playable(talk, earlier) and can_follow(talk, earlier, last)
 }
 
-pub spec fn goes_on(lines: [Line], route: [Size]) -> Bool {
+// Whether the player is in a visit that has another line.
+pub spec fn goes_on(talk: Conversation, route: [Step]) -> Bool {
   opaque
 
-  any row: Size { can_follow(lines, route, row) }
+  any row: Size { can_say(talk.lines, route, row) }
 }
 
-// A speech or a reply with nothing nested in it is an ending, and so is an empty conversation.
-pub spec fn is_ending(lines: [Line], row: Size?) -> Bool {
-  target_at(lines, row) is none and every inner in 0..lines.size { not is_child(lines, inner, row) }
+// A speech or a reply with nothing nested in it is an ending, and so is a visit with no lines.
+pub spec fn is_ending(lines: [Line], step: Step) -> Bool {
+  step.is_in_visit()
+    and target_at(lines, step.row()) is none
+    and every inner in 0..lines.size { not is_child(lines, inner, step.row()) }
 }
 
-pub spec fn is_stuck(lines: [Line], route: [Size]) -> Bool {
+pub spec fn is_stuck(talk: Conversation, route: [Step]) -> Bool {
   opaque
 
-  not goes_on(lines, route) and not is_ending(lines, route.last())
+  latest(route).is_in_visit()
+    and not goes_on(talk, route)
+    and not is_ending(talk.lines, latest(route))
 }
 
-pub spec fn can_be_said(lines: [Line], row: Int) -> Bool {
-  any walk: Walk { is_playable(lines, walk.rows) and walk.rows.last() == row }
-}
-
-// Whatever the player does after this route, there's always another line.
-pub spec fn leads_into_loop(lines: [Line], route: [Size]) -> Bool {
-  is_playable(lines, route) and every more: Walk {
-    if is_playable(lines, route + more.rows) { goes_on(lines, route + more.rows) }
+pub spec fn can_be_reached(talk: Conversation, row: Int) -> Bool {
+  any walk: Walk {
+    is_playable(talk, walk.steps) and latest(walk.steps).row() == row
   }
 }
 
-// Whether some choices get from the end of this route to an ending.
-pub spec fn can_finish(lines: [Line], route: [Size]) -> Bool {
+// Whatever the player does after this route, the visit always has another line.
+pub spec fn leads_into_loop(talk: Conversation, route: [Step]) -> Bool {
+  is_playable(talk, route) and every more: Walk {
+    if is_playable(talk, route + more.steps) { goes_on(talk, route + more.steps) }
+  }
+}
+
+// Whether some choices get from the end of this route to an ending, within the visit.
+pub spec fn can_finish(talk: Conversation, route: [Step]) -> Bool {
   any more: Walk {
-    is_playable(lines, route + more.rows) and is_ending(lines, (route + more.rows).last())
+    (every step in more.steps { step is :line(_) })
+      and is_playable(talk, route + more.steps)
+      and is_ending(talk.lines, latest(route + more.steps))
   }
 }
 
-pub spec fn leads_to_dead_end(lines: [Line], route: [Size]) -> Bool {
-  is_playable(lines, route) and is_stuck(lines, route)
+pub spec fn leads_to_dead_end(talk: Conversation, route: [Step]) -> Bool {
+  is_playable(talk, route) and is_stuck(talk, route)
 }
 
 pub spec fn reveals(lines: [Line], row: Int, topic: Name) -> Bool {
@@ -129,9 +155,11 @@ pub spec fn mentions(lines: [Line], row: Int, topic: Name) -> Bool {
   }
 }
 
-pub spec fn leads_to_early_mention(lines: [Line], route: [Size], topic: Name) -> Bool {
-  is_playable(lines, route)
-    and route.last() is some(last)
-    and mentions(lines, last, topic)
-    and every at in 0..route.size - 1 { not reveals(lines, route[at], topic) }
+pub spec fn leads_to_early_mention(talk: Conversation, route: [Step], topic: Name) -> Bool {
+  is_playable(talk, route)
+    and latest(route) is :line(last)
+    and mentions(talk.lines, last, topic)
+    and every at in 0..route.size - 1 {
+      not (route[at].row() is some(row) and reveals(talk.lines, row, topic))
+    }
 }

@@ -212,14 +212,14 @@ test "Enter alone gets to every problem, after branches have moved" (seed: u64) 
     expect editor.press("").contains("▸ {headline} #{id} ")
 
     var screen = editor.press("\r")
-    for _ in 0..problem.route.count(row => talk.lines[row].is_reply()) {
+    for _ in 0..problem.route.count(step => step is :line(row) and talk.lines[row].is_reply()) {
       expect screen.contains("to get to #{id}: {headline}.")
       screen = editor.press("\r")
     }
 
     expect screen.contains("▸ {headline}.")
     expect editor.app.mode is :playing(now)
-      and now.play.rows()[..problem.route.size] == problem.route
+      and now.play.steps()[..problem.route.size] == problem.route
     if problem.kind is :dead_end { expect screen.contains("Dead end: every reply is locked.") }
     editor.press(escape)
     expect editor.app.cursor == problem.row

@@ -12,43 +12,45 @@ proof fn has_one_parent(talk: Conversation, row: Int, parent: Size?) {
 }
 
 // Whether this is the state that the outline's own rules give after this route.
-spec fn Game.is_after(self, lines: [Line], route: [Size], state: State) -> Bool {
-  state.row == route.last()
-    and (if state.row is some(row) { row < lines.size } else { true })
+spec fn Game.is_after(self, lines: [Line], route: [Step], state: State) -> Bool {
+  state.step == rules.latest(route)
+    and (if state.step.row() is some(row) { row < lines.size } else { true })
     and state.flags.size == @flag_names.size
     and every flag, name in @flag_names {
       state.flags[flag] == rules.flag_after(lines, route, name)
     }
 }
 
-proof fn same_routes(game: Game, lines: [Line], route: [Size]) {
-  require game.is_table_of(lines)
+proof fn same_routes(game: Game, talk: Conversation, route: [Step]) {
+  require game.is_table_of(talk)
 
-  claim (game.outcome(route) is not none) == rules.is_playable(lines, route)
-  claim if game.outcome(route) is some(state) { game.is_after(lines, route, state) }
+  claim (game.outcome(route) is not none) == rules.is_playable(talk, route)
+  claim if game.outcome(route) is some(state) { game.is_after(talk.lines, route, state) }
 
   if route.last() is some(last) {
     earlier = route[..route.size - 1]
-    same_routes(game, lines, earlier)
+    same_routes(game, talk, earlier)
     plays_in_turn(game, game.initial(), earlier, [last])
-    if game.outcome(earlier) is some(state) { same_steps(game, lines, earlier, state, last) }
-  }
-}
-
-proof fn same_steps(game: Game, lines: [Line], route: [Size], state: State, row: Size) {
-  require game.is_table_of(lines), game.is_after(lines, route, state)
-
-  claim game.allows(state, row) == rules.can_follow(lines, route, row)
-
-  prove every reply: Size {
-    if rules.is_reply(lines, reply) {
-      game.is_open(state, reply) == rules.is_unlocked(lines, route, reply)
+    if game.outcome(earlier) is some(state) and last is :line(row) {
+      same_lines(game, talk, earlier, state, row)
     }
   }
 }
 
-proof fn same_endings(exits: Exits, lines: [Line], row: Size?) {
-  require are_exits(exits, lines, row, lines.size)
+proof fn same_lines(game: Game, talk: Conversation, route: [Step], state: State, row: Size) {
+  require game.is_table_of(talk), game.is_after(talk.lines, route, state)
 
-  claim rules.is_ending(lines, row) == (exits.replies.size == 0 and exits.otherwise is none)
+  claim game.can_say(state, row) == rules.can_say(talk.lines, route, row)
+
+  prove every reply: Size {
+    if rules.is_reply(talk.lines, reply) {
+      game.is_open(state, reply) == rules.is_unlocked(talk.lines, route, reply)
+    }
+  }
+}
+
+proof fn same_endings(exits: Exits, talk: Conversation, step: Step) {
+  require step.is_in_visit(), are_exits(exits, talk.lines, step.row(), talk.lines.size)
+
+  claim rules.is_ending(talk.lines, step) == (exits.replies.size == 0 and exits.otherwise is none)
 }

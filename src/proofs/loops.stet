@@ -37,7 +37,7 @@ proof fn link_leads(found: Exploration, from: Size, to: Size) {
 
   claim leads(found, from, to)
 
-  leads_along(found.game, found.states[from], [found.states[to].row else 0])
+  leads_along(found.game, found.states[from], [found.states[to].step])
 }
 
 proof fn leads_on(found: Exploration, from: Int, middle: Int, to: Int) {
@@ -60,13 +60,13 @@ proof fn stays_trapped(found: Exploration, from: Int, to: Int) {
   (played, start, middle) = (found.game, found.states[from], found.states[to])
   prove every first: Walk {
     every second: Walk {
-      if played.play(start, first.rows) == middle
-          and played.play(middle, second.rows) is some(end) {
+      if played.play(start, first.steps) == middle
+          and played.play(middle, second.steps) is some(end) {
         played.goes_on(end)
       }
     }
   } by {
-    game.plays_in_turn(played, start, first.rows, second.rows)
+    game.plays_in_turn(played, start, first.steps, second.steps)
   }
 }
 
@@ -110,17 +110,17 @@ proof fn all_follow(found: Exploration, root: Size, order: [Size], count: Int) {
 }
 
 proof fn stop_is_no_trap(found: Exploration, stop: Size) {
-  require found.successors.get(stop) is some(targets) and targets.size == 0
+  require stop < found.successors.size, not has_next_line(found, stop)
 
   claim not is_trapped(found, stop)
 }
 
-// Play never stops in a set of states that all lead on, and only to one another.
+// A visit never stops in a set of states that all have a next line, and lead only to one another.
 proof fn closed_set_traps(found: Exploration, marks: [Bool], number: Int) {
   require marks.size == found.states.size, marks.get(number) == true
   require every from, is_set in marks {
     if is_set {
-      are_targets_marked(found.successors, from, marks) and found.successors[from].size > 0
+      are_targets_marked(found.successors, from, marks) and has_next_line(found, from)
     }
   }
 
@@ -132,8 +132,8 @@ proof fn closed_set_traps(found: Exploration, marks: [Bool], number: Int) {
   }
 
   prove every walk: Walk {
-    if found.game.play(start, walk.rows) is some(end) { found.is_marked(marks, end) }
+    if found.game.play(start, walk.steps) is some(end) { found.is_marked(marks, end) }
   } by {
-    exploration.stays_inside(found, marks, Set(), start, walk.rows)
+    exploration.stays_inside(found, marks, Set(), start, walk.steps)
   }
 }
