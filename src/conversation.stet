@@ -4,7 +4,12 @@
 // that list, and a *branch* is a line with all that's nested in it, which is a run of rows.
 import ./line { Content, Id, Line, Name }
 
-pub type Conversation { pub readonly lines: List<Line> = [], pub readonly next_id: Id = 1 }
+pub type Conversation {
+  pub readonly lines: List<Line> = [],
+  pub readonly next_id: Id = 1,
+  // Whether the player may come back after an ending.
+  pub readonly has_many_visits: Bool = false,
+}
   // An id names one line, and a new line won't get it.
   claim has_distinct_ids(@lines)
   claim every each in @lines { each.id < @next_id }
@@ -17,6 +22,7 @@ pub type Conversation { pub readonly lines: List<Line> = [], pub readonly next_i
       each.id >= old @next_id or any earlier in old @lines { earlier.id == each.id }
     }
   }
+  claim every method except [switch_visits] { @has_many_visits == old @has_many_visits }
 
 spec fn has_distinct_ids(lines: [Line]) -> Bool {
   every a in 0..lines.size {
@@ -112,7 +118,11 @@ pub type Refusal = inside_itself | inside_jump | not_a_speech | jumped_to(by: Id
 
 pub fn Conversation.new() -> Conversation { Conversation {} }
 
-pub fn Conversation.of(take lines: List<Line>, next_id: Id) -> Conversation {
+pub fn Conversation.of(
+  take lines: List<Line>,
+  next_id: Id,
+  has_many_visits: Bool = false,
+) -> Conversation {
   var rows = Map<Id, Size>()
   for row, line in lines {
     invariant every id, at in rows { at < row and lines[at].id == id }
@@ -130,7 +140,7 @@ pub fn Conversation.of(take lines: List<Line>, next_id: Id) -> Conversation {
     }
   }
 
-  Conversation { lines, next_id }
+  Conversation { lines, next_id, has_many_visits }
 }
 
 fn max_depth_at(lines: [Line], row: Size) -> Int {
@@ -345,6 +355,14 @@ pub fn Conversation.add(edit self, place: Place?, take content: Content) -> Size
 
 // Keeps any new line from getting an id below this one.
 pub fn Conversation.skip_ids_below(edit self, id: Id) { @next_id = max(@next_id, id) }
+
+// Switches between one visit and many.
+pub fn Conversation.switch_visits(edit self) {
+  claim @has_many_visits != old @has_many_visits
+  claim identical(@lines, old @lines) and @next_id == old @next_id
+
+  @has_many_visits = not @has_many_visits
+}
 
 // Changes what a line says, or where a jump goes.
 pub fn Conversation.rewrite(edit self, row: Size, take content: Content) {

@@ -1,5 +1,5 @@
 import ./model
-import ./outlines { Sketch, outline, sketched, tavern }
+import ./outlines { Sketch, extended, outline, sketched, tavern }
 
 test "a line is found once for each set of flags that it can be said with" {
   found = explore(Game.of(tavern()), 100)
@@ -30,7 +30,7 @@ test "a route is the shortest that passes no barrier" {
   expect found.routes_to(is_goal, Set.of([0])).is_empty()
 }
 
-test "it finds as many states as the plain model does" (sketches: List<Sketch>) {
-  talk = sketched(sketches)
-  expect explore(Game.of(talk), 1 << 20).state_count() == model.reachable(talk, model.Spot {}).size
+test "it finds as many states as the plain model does" (sketches: List<Sketch>, seed: u64) {
+  talk = each(sketched(sketches), extended(sketched(sketches), seed))
+  expect explore(Game.of(talk), 1 << 20).states.size == model.reachable(talk, model.Spot {}).size
 }

@@ -34,8 +34,8 @@ pub fn explanation(talk: Conversation, problem: Problem) -> Text {
   }
 }
 
-// The replies to choose, as in `Choose: "Hello." → "Yes." (#7)`. A reply is given its number if its
-// words alone wouldn't say which one is meant.
+// What to choose, as in `Choose: "Hello." → visit 2 → "Yes." (#7)`. A reply is given its number if
+// its words alone wouldn't say which one is meant.
 pub fn choices(talk: Conversation, problem: Problem) -> Text {
   parents = talk.parents()
   var counts = Map<(Size?, Text), Int>()
@@ -43,14 +43,22 @@ pub fn choices(talk: Conversation, problem: Problem) -> Text {
     if each.content is :reply(reply) { counts.increment((parents[row], reply.text)) }
   }
 
-  replies = problem.route.filter_map(step => {
-    row = try step.row()
-    :reply(reply) = talk.lines[row].content.value else return none
-    has_twin = counts[(parents[row], reply.text)] > 1
-    "\"{reply.text}\"{if has_twin { " (#{talk.lines[row].id})" } else { "" }}"
-  })
+  var listed = List<Text>(), visit = 0
+  for step in problem.route {
+    match step {
+      :away => {}
+      :opening => {
+        visit += 1
+        if visit > 1 { listed.push("visit {visit}") }
+      }
+      :line(row) => if talk.lines[row].content is :reply(reply) {
+        has_twin = counts[(parents[row], reply.text)] > 1
+        listed.push("\"{reply.text}\"{if has_twin { " (#{talk.lines[row].id})" } else { "" }}")
+      }
+    }
+  }
 
-  if replies.is_empty() { return "It takes no choices to get there." }
+  if listed.is_empty() { return "It takes no choices to get there." }
 
-  "{if problem.kind is :unreachable(_) { "To get near" } else { "Choose" }}: {replies.join(" → ")}"
+  "{if problem.kind is :unreachable(_) { "To get near" } else { "Choose" }}: {listed.join(" → ")}"
 }

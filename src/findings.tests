@@ -1,6 +1,6 @@
 import random
 import ./model { Spot }
-import ./outlines { outline, reworded, shuffled, tangled }
+import ./outlines { extended, outline, reworded, shuffled, tangled, with_many_visits }
 
 // Whether someone who reads this choice could take it to mean this line.
 fn could_mean(talk: Conversation, choice: Str, id: Int) -> Bool {
@@ -12,19 +12,23 @@ test "the choices, as they're worded, leave the player one way, which is the pro
   seed: u64,
 ) {
   var rng = random.new(seed)
-  talk = reworded(shuffled(tangled(seed), edit rng), ["Ann"], ["Yes.", "No."], edit rng)
+  drawn = each(tangled(seed), extended(tangled(seed), seed))
+  talk = reworded(shuffled(drawn, edit rng), ["Ann"], ["Yes.", "No."], edit rng)
   for problem in problems.check(talk, 1000).problems {
     worded = choices(talk, problem)
-    var left = List<Str>(), spot = Spot {}
+    var left = List<Str>(), spot = Spot {}, visits = 0
     if worded.cut_text(": ").1 is some(listed) { left = listed.split_text(" → ").list() }
-    for row in problem.route.filter_map(step => step.row()) {
+    for step in problem.route {
       var next = model.spots_after(talk, spot)
-      if model.line_at(talk, next[0].id).is_reply() {
+      if spot.id == model.away {
+        visits += 1
+        if visits > 1 { expect left.remove(0) == "visit {visits}" }
+      } else if next[0].id > 0 and model.line_at(talk, next[0].id).is_reply() {
         choice = left.remove(0)
         next.retain(each => could_mean(talk, choice, each.id))
       }
 
-      expect next.map(each => each.id) == [talk.lines[row].id]
+      expect next.map(each => each.id) == [model.id_of(talk, step)]
       spot = next[0]
     }
 
@@ -35,4 +39,14 @@ test "the choices, as they're worded, leave the player one way, which is the pro
 test "a reply needs no number if the one with its words is in another menu" {
   talk = outline("> Yes.\n  > Yes. | mentions Tam\n  > No.\n> No.")
   expect choices(talk, problems.check(talk, 1000).problems[0]) == `Choose: "Yes." → "Yes."`
+}
+
+test "each return is numbered" {
+  talk = with_many_visits(outline("""
+    A: Well?
+      > One. | requires !a | sets a
+      > Two. | requires a !b | sets b
+    """))
+  expect choices(talk, problems.check(talk, 1000).problems[0])
+    == `Choose: "One." → visit 2 → "Two." → visit 3`
 }

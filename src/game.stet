@@ -3,6 +3,8 @@
 // After a line, the lines nested in it are read from the top, as far as the first speech or jump.
 // The player chooses among the replies on the way whose requirements are met. If there are none,
 // that speech or jump comes next. The outermost lines open the conversation by the same rule.
+//
+// The player starts away from the conversation. With many visits, an ending takes them away again.
 part proofs/game
 
 import ./conversation { Conversation, is_child }
@@ -19,16 +21,29 @@ pub data Exits { replies: List<Size> = [], otherwise: Size? = none }
 
 const no_exits = Exits {}
 
+fn Exits.is_empty(self) -> Bool { @replies.is_empty() and @otherwise is none }
+
 // `requires` and `sets` have an item for each flag, which is none if the line ignores that flag.
 data Node { exits: Exits = Exits {}, requires: List<Bool?> = [], sets: List<Bool?> = [] }
 
 // A conversation in a form that's quick to play, with rows for its ids and numbers for its flags.
-pub type Game { pub readonly flag_names: List<Name>, opening: Exits, nodes: List<Node> }
+pub type Game {
+  pub readonly flag_names: List<Name>,
+  has_many_visits: Bool,
+  opening: Exits,
+  nodes: List<Node>,
+}
 
 pub fn Game.of(talk: Conversation) -> Game {
   claim result.is_table_of(talk)
 
-  var game = Game { flag_names: talk.flag_names(), opening: Exits {}, nodes: [] }
+  var game = Game {
+    flag_names: talk.flag_names(),
+    has_many_visits: talk.has_many_visits,
+    opening: Exits {},
+    nodes: [],
+  }
+
   var rows = Map<Id, Size>()
   for row, line in talk.lines {
     invariant every at in 0..row { rows.get(talk.lines[at].id) == at }
@@ -73,7 +88,8 @@ pub spec fn Game.is_table_of(self, talk: Conversation) -> Bool {
   opaque
 
   lines = talk.lines
-  @nodes.size == lines.size
+  @has_many_visits == talk.has_many_visits
+    and @nodes.size == lines.size
     and are_exits(@opening, lines, none, lines.size)
     and every row, node in @nodes {
       are_exits(node.exits, lines, row, lines.size) and has_flags_of(node, lines[row], @flag_names)
@@ -131,7 +147,7 @@ pub spec fn Game.can_say(self, state: State, row: Size) -> Bool {
 // Whether this step can come straight after this state.
 pub spec fn Game.allows(self, state: State, step: Step) -> Bool {
   match step {
-    :away => false
+    :away => @has_many_visits and state.step.is_in_visit() and @exits_of(state.step).is_empty()
     :opening => state.step is :away
     :line(row) => @can_say(state, row)
   }
@@ -300,7 +316,11 @@ fn meets(flags: [Bool], requires: [Bool?]) -> Bool {
 }
 
 // What comes next if there's nothing to choose.
-fn Game.fallback(self, step: Step) -> Step? { :line(try @exits(step).otherwise) }
+fn Game.fallback(self, step: Step) -> Step? {
+  exits = @exits(step)
+  if exits.otherwise is some(row) { return :line(row) }
+  if @has_many_visits and exits.is_empty() { :away } else { none }
+}
 
 // The state after this step is taken.
 pub fn Game.advance(self, state: State, step: Step) -> State {

@@ -1,6 +1,6 @@
 import ./conversation { Place }
 import ./model { Spot }
-import ./outlines { Sketch, outline, sketched }
+import ./outlines { Sketch, extended, outline, sketched }
 
 // The ids of the lines that can come next, after always taking the first for so many steps.
 fn next_ids(written: Str, steps: Int) -> List<Int> {
@@ -34,19 +34,17 @@ fn spot_of(talk: Conversation, game: Game, state: State) -> Spot {
     if state.flags[flag] { flags.push(name) }
   }
 
-  Spot {
-    id: if state.step.row() is some(row) { talk.lines[row].id } else { 0 },
-    flags: flags.sorted(),
-  }
+  Spot { id: model.id_of(talk, state.step), flags: flags.sorted() }
 }
 
 test "play follows the plain model" (
   sketches: List<Sketch>,
   picks: [u8; 24],
   moves: [(u8, u8); 3],
+  seed: u64,
 ) {
   // The moves part the lines' ids from their rows.
-  var talk = sketched(sketches)
+  var talk = each(sketched(sketches), extended(sketched(sketches), seed))
   for (from, to) in moves {
     _ = talk.move(from % talk.lines.size, Place {
       side: :before,
@@ -57,12 +55,11 @@ test "play follows the plain model" (
   }
 
   game = Game.of(talk)
-  opening = game.advance(game.start(), :opening)
-  var state = opening
+  var state = game.start()
   for pick in picks {
     (spot, next) = (spot_of(talk, game, state), game.next(state))
     expect next.map(each => spot_of(talk, game, each)) == model.spots_after(talk, spot)
     expect game.is_dead_end(state) == model.is_stuck(talk, spot)
-    state = if next.is_empty() { opening } else { next[pick % next.size] }
+    state = if next.is_empty() { game.start() } else { next[pick % next.size] }
   }
 }

@@ -2,16 +2,30 @@
 // nothing with game.stet or with the exploration.
 import ./conversation { Conversation }
 import ./line { Line }
+import ./step { Step }
 
-// The id of the line that was just said, or 0 at the start, and the sorted flags that are yes.
-pub data Spot { id: Int = 0, flags: List<Text> = [] }
+// What a spot has in place of an id, before a visit and as one opens.
+pub const away = -1
+pub const opening = 0
+
+// The id of the line that was just said, and the sorted flags that are yes.
+pub data Spot { id: Int = away, flags: List<Text> = [] }
+
+// The id that a spot has after this step.
+pub fn id_of(talk: Conversation, step: Step) -> Int {
+  match step {
+    :away => away
+    :opening => opening
+    :line(row) => talk.lines[row].id
+  }
+}
 
 pub fn line_at(talk: Conversation, id: Int) -> Line {
   talk.lines.first_where(line => line.id == id) else panic("no line {id}")
 }
 
 fn nested_in(talk: Conversation, id: Int) -> List<Line> {
-  if id == 0 { return talk.lines.filter(line => line.depth == 0) }
+  if id == opening { return talk.lines.filter(line => line.depth == 0) }
 
   var found = List<Line>(), is_inside = false
   depth = line_at(talk, id).depth
@@ -24,7 +38,17 @@ fn nested_in(talk: Conversation, id: Int) -> List<Line> {
 }
 
 pub fn spots_after(talk: Conversation, spot: Spot) -> List<Spot> {
-  if spot.id != 0 and line_at(talk, spot.id).content is :jump(jump) {
+  if spot.id == away { return [Spot { ..spot, id: opening }] }
+
+  next = lines_after(talk, spot)
+  has_ended = next.is_empty() and not is_stuck(talk, spot)
+  if has_ended and talk.has_many_visits { [Spot { ..spot, id: away }] } else { next }
+}
+
+// Where the visit can go next.
+pub fn lines_after(talk: Conversation, spot: Spot) -> List<Spot> {
+  if spot.id == away { return [] }
+  if spot.id != opening and line_at(talk, spot.id).content is :jump(jump) {
     return [Spot { id: jump.target, flags: spot.flags }]
   }
 
@@ -48,7 +72,7 @@ pub fn spots_after(talk: Conversation, spot: Spot) -> List<Spot> {
 }
 
 pub fn is_stuck(talk: Conversation, spot: Spot) -> Bool {
-  spots_after(talk, spot).is_empty() and not nested_in(talk, spot.id).is_empty()
+  spot.id != away and lines_after(talk, spot).is_empty() and not nested_in(talk, spot.id).is_empty()
 }
 
 // All the spots that a player can get to from this one, which counts too. With a topic, the player
@@ -63,7 +87,7 @@ pub fn distances(talk: Conversation, from: Spot, unheard: Str = "") -> Map<Spot,
   while done < found.size {
     spot = found[done]
     done += 1
-    if spot.id != 0 and line_at(talk, spot.id).reveals().any(topic => topic == unheard) { continue }
+    if spot.id > 0 and line_at(talk, spot.id).reveals().any(topic => topic == unheard) { continue }
     for next in spots_after(talk, spot) {
       if steps.has(next) { continue }
       steps[next] = steps[spot] + 1

@@ -49,6 +49,11 @@ pub fn shape(talk: Conversation) -> Text {
   talk.lines.map(line => "{".".repeat(line.depth)}{line.id}").join(" ")
 }
 
+pub fn with_many_visits(take talk: Conversation) -> Conversation {
+  if not talk.has_many_visits { talk.switch_visits() }
+  talk
+}
+
 // A conversation with nothing wrong in it.
 pub fn tavern() -> Conversation {
   outline("""
@@ -116,6 +121,13 @@ pub fn tangled(seed: u64) -> Conversation {
   sketched(sketches)
 }
 
+// Half of these have many visits.
+pub fn extended(take talk: Conversation, seed: u64) -> Conversation {
+  var rng = random.new(seed)
+  if rng.below(2) == 0 { talk.switch_visits() }
+  talk
+}
+
 // Moves a few branches, which parts the lines' ids from their rows.
 pub fn shuffled(take talk: Conversation, edit rng: random.Rng) -> Conversation {
   for _ in 0..3 {
@@ -144,7 +156,7 @@ pub fn reworded(
     Line { ..each, content: Frozen.of(changed) }
   })
 
-  Conversation.of(lines, talk.next_id) catch e { panic("{e}") }
+  Conversation.of(lines, talk.next_id, talk.has_many_visits) catch e { panic("{e}") }
 }
 
 // Each of yes and no has one chance in `odds`.

@@ -1,5 +1,5 @@
 import ./model { Spot }
-import ./outlines { Sketch, outline, sketched, tangled, tavern }
+import ./outlines { Sketch, extended, outline, sketched, tangled, tavern, with_many_visits }
 
 const no_limit = 1 << 40
 
@@ -78,10 +78,11 @@ test "a line's own reveal comes too late for its mention" {
 
 // Makes the problem's choices in the model, and returns the spots from the start to the problem.
 fn replay(talk: Conversation, problem: Problem) -> List<Spot> {
-  var spots: List<Spot> = [Spot {}], left = choices(talk, problem)
-  while spots.size < problem.route.size {
-    next = model.spots_after(talk, spots[spots.size - 1])
-    wanted = if model.line_at(talk, next[0].id).is_reply() { left.remove(0) } else { next[0].id }
+  var spots: List<Spot> = [Spot {}]
+  for step in problem.route {
+    (next, wanted) = (model.spots_after(talk, spots[spots.size - 1]), model.id_of(talk, step))
+    is_chosen = wanted == model.opening or (wanted > 0 and talk.line(wanted).is_reply())
+    expect is_chosen or next.size == 1
     spots.push(next.first_where(spot => spot.id == wanted) else panic("{wanted} isn't offered"))
   }
 
@@ -89,7 +90,12 @@ fn replay(talk: Conversation, problem: Problem) -> List<Spot> {
 }
 
 fn is_trapped(talk: Conversation, spot: Spot) -> Bool {
-  model.reachable(talk, spot).all(later => not model.spots_after(talk, later).is_empty())
+  model.reachable(talk, spot).all(later => not model.lines_after(talk, later).is_empty())
+}
+
+// The id of the spot at which an unreachable line's route ends.
+fn approach_id(talk: Conversation, row: Size) -> Int {
+  if talk.parent(row) is some(up) { talk.lines[up].id } else { model.opening }
 }
 
 fn expect_all_real(talk: Conversation, limit: Size) {
@@ -104,11 +110,13 @@ fn expect_all_real(talk: Conversation, limit: Size) {
       :dead_end => expect last.id == problem.row + 1 and model.is_stuck(talk, last)
       :early_mention(topic) => {
         expect last.id == problem.row + 1 and talk.lines[problem.row].mentions().has(topic)
-        expect not spots[1..spots.size - 1].any(spot => talk.line(spot.id).reveals().has(topic))
+        expect not spots[..spots.size - 1].any(
+          spot => spot.id > 0 and talk.line(spot.id).reveals().has(topic)
+        )
       }
       :unreachable(_) => {
         expect report.is_unreachable[problem.row]
-        expect last.id == (talk.parent(problem.row) else -1) + 1
+        expect last.id == approach_id(talk, problem.row)
       }
     }
   }
@@ -154,7 +162,7 @@ test "the same holds where loops depend on flags" {
     expect_all_real(talk, no_limit)
     expect_none_missed(talk)
     has_loop = check(talk, no_limit).problems.any(problem => problem.kind is :endless_loop)
-    if has_loop and not is_trapped(talk, Spot {}) { avoidable_loops += 1 }
+    if has_loop and not is_trapped(talk, Spot { id: model.opening }) { avoidable_loops += 1 }
   }
 
   expect avoidable_loops >= 40
@@ -163,15 +171,16 @@ test "the same holds where loops depend on flags" {
 // Whether the player always can come back here, and never can get to a line above this one.
 fn is_top_of_loop(talk: Conversation, spot: Spot) -> Bool {
   ahead = model.reachable(talk, spot)
-  ahead.size > 1
+  is_trapped(talk, spot)
     and ahead.all(later => later.id >= spot.id)
     and ahead.reversed().all(later => model.reachable(talk, later).has(spot))
 }
 
 test "a problem is listed once, by a shortest route, and a loop at its topmost line" {
   set_time_limit(120s)
+  is_extended = each(false, true)
   for seed in 0..600 {
-    talk = tangled(u64(seed))
+    talk = if is_extended { extended(tangled(u64(seed)), u64(seed)) } else { tangled(u64(seed)) }
     problems = check(talk, no_limit).problems
     listed = problems.map(problem => (problem.row + 1, problem.kind))
     expect listed.all(one => listed.count(other => other == one) == 1)
@@ -186,10 +195,10 @@ test "a problem is listed once, by a shortest route, and a loop at its topmost l
         :endless_loop => spot.id == problem.row + 1 and tops.has(spot)
         :dead_end => spot.id == problem.row + 1 and model.is_stuck(talk, spot)
         :early_mention(_) => spot.id == problem.row + 1
-        :unreachable(_) => spot.id == (talk.parent(problem.row) else -1) + 1
+        :unreachable(_) => spot.id == approach_id(talk, problem.row)
       })
 
-      expect nearest is some(spot) and steps[spot] + 1 == problem.route.size
+      expect nearest is some(spot) and steps[spot] == problem.route.size
     }
   }
 }
@@ -214,4 +223,37 @@ test "a loop that only leads into another isn't listed, and separate loops are" 
 test "locked opening replies are a dead end" {
   expect found_in("> Hi. | requires x")
     == [(1, :dead_end, []), (1, :unreachable(:always_locked), [])]
+}
+
+test "the same holds over many visits" (sketches: List<Sketch>, seed: u64, limit: u8) {
+  talk = extended(sketched(sketches), seed)
+  expect_all_real(talk, Size(limit))
+  expect_all_real(talk, no_limit)
+  expect_none_missed(talk)
+}
+
+test "a line that needs a second visit is unreachable only with one" {
+  talk = outline("A: Well?\n  > Hello. | sets met\n  > Me again. | requires met")
+  expect check(talk, no_limit).is_unreachable == [false, false, true]
+  expect check(with_many_visits(talk), no_limit).problems.is_empty()
+}
+
+test "coming back isn't a loop, even if there's nothing to choose" {
+  talk = with_many_visits(outline(each("", "A: Hello.")))
+  expect check(talk, no_limit).problems.is_empty()
+}
+
+test "a topic that was heard in one visit is still known in the next" {
+  talk = outline("""
+    A: Well?
+      > News? | sets asked
+        A: Tam is gone. | reveals Tam
+      > Where's Tam? | requires asked | mentions Tam
+    """)
+  expect check(with_many_visits(talk), no_limit).problems.is_empty()
+}
+
+test "no visit follows a dead end" {
+  talk = outline("A: Well?\n  > Hi. | sets x\n    > No. | requires !x\n  > Again. | requires x")
+  expect check(with_many_visits(talk), no_limit).is_unreachable == [false, false, true, true]
 }

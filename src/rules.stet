@@ -29,7 +29,7 @@ pub spec fn is_read(lines: [Line], parent: Size?, row: Int) -> Bool {
   }
 }
 
-// A flag is as the latest reply to set it left it, and starts as no.
+// A flag is as the latest reply to set it left it, in any visit, and starts as no.
 pub spec fn flag_after(lines: [Line], route: [Step], flag: Name) -> Bool {
   last = route.last() else return false
   if last.row() is some(row) and lines.get(row) is some(each) and each.content is :reply(reply) {
@@ -66,7 +66,7 @@ pub spec fn can_say(lines: [Line], route: [Step], row: Int) -> Bool {
 // Whether this step can come straight after this route.
 pub spec fn can_follow(talk: Conversation, route: [Step], step: Step) -> Bool {
   match step {
-    :away => false
+    :away => talk.has_many_visits and is_ending(talk.lines, latest(route))
     :opening => latest(route) is :away
     :line(row) => can_say(talk.lines, route, row)
   }

@@ -6,19 +6,21 @@ import ./line { Id, Line }
 
 const file_name = "conversation.json"
 
-data Saved { next_id: Id, lines: List<Line> }
+data Saved { next_id: Id, many_visits: Bool = false, lines: List<Line> }
 Saved is Json { is_saved = true }
 
-// Each line has a row of its own in the file, which keeps a diff readable.
+// Each line has a row of its own in the file, which keeps a diff readable. One visit is left
+// unsaid, so that such a file is just as earlier versions wrote it.
 pub fn encode(talk: Conversation) -> Text {
   rows = talk.lines.map(each => "\n  {json.encode(each)}")
-  "\{\"next_id\":{talk.next_id},\"lines\":[{rows.join(",")}\n]}\n"
+  visits = if talk.has_many_visits { `"many_visits":true,` } else { "" }
+  "\{\"next_id\":{talk.next_id},{visits}\"lines\":[{rows.join(",")}\n]}\n"
 }
 
 // It's strict, since a misspelled field would otherwise be ignored, and lost at the next save.
 fn decode(bytes: [u8]) -> Conversation {
   saved = json.decode_strict<Saved>(bytes)
-  Conversation.of(saved.lines, saved.next_id)
+  Conversation.of(saved.lines, saved.next_id, saved.many_visits)
 }
 
 fn read_file(folder: Path) -> List<u8>? {

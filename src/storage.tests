@@ -1,6 +1,6 @@
 import file_details
 import system { FakeDisk }
-import ./outlines { Sketch, outline, sketched, tavern }
+import ./outlines { Sketch, extended, outline, sketched, tavern, with_many_visits }
 import ./problems
 
 with Fs, Disk, FileInfo, FileControl = FakeDisk.new()
@@ -15,12 +15,18 @@ test "the file has a row for each line" {
   ]
 }
 
+test "the file says so if there are many visits" {
+  expect encode(with_many_visits(tavern())).lines()[0]
+    == `{"next_id":10,"many_visits":true,"lines":[`
+}
+
 test "what's saved reads back the same" (
   sketches: List<Sketch>,
   extra: line.Reply,
   speech: line.Speech,
+  seed: u64,
 ) {
-  var talk = sketched(sketches)
+  var talk = extended(sketched(sketches), seed)
   _ = talk.add(none, :reply(extra))
   _ = talk.add(none, :speech(speech))
   expect decode(encode(talk)) == talk

@@ -52,5 +52,5 @@ proof fn same_lines(game: Game, talk: Conversation, route: [Step], state: State,
 proof fn same_endings(exits: Exits, talk: Conversation, step: Step) {
   require step.is_in_visit(), are_exits(exits, talk.lines, step.row(), talk.lines.size)
 
-  claim rules.is_ending(talk.lines, step) == (exits.replies.size == 0 and exits.otherwise is none)
+  claim rules.is_ending(talk.lines, step) == exits.is_empty()
 }
