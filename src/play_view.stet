@@ -6,6 +6,7 @@ import ./conversation { Conversation }
 import ./findings
 import ./line_view { muted }
 import ./playtest { Playtest }
+import ./step { Step }
 
 const max_rows = 7
 const alarm = Style { color: :red, bold: true }
@@ -15,7 +16,7 @@ pub fn show(edit app: App) {
   :playing(now) = edit app.mode else return
   transcript(talk.value, now)
   route_line(talk.value, now)
-  ui.panel("You", () => {
+  ui.panel(menu_title(now.play), () => {
     choice_list(talk.value, edit now)
     locked_list(talk.value, now.play)
   })
@@ -34,21 +35,39 @@ pub fn show(edit app: App) {
   if ui.is_pressed(:escape, help: "outline") { app.stop_playing() }
 }
 
-fn transcript(talk: Conversation, now: Performance) {
-  // The step and the row of each line that was spoken.
-  var said = List<(Size, Size)>()
-  for step, state in now.play.history {
-    if state.step.row() is some(row) and talk.lines[row].target() is none { said.push((step, row)) }
+// What the transcript shows of a step.
+type Entry = row(Size) | visit(Int)
+
+// Each entry comes with its position in the history.
+fn entries(talk: Conversation, play: Playtest) -> List<(Size, Entry)> {
+  var found = List<(Size, Entry)>(), visits = 0
+  for position, state in play.history {
+    if state.step is :opening and talk.has_many_visits {
+      visits += 1
+      found.push((position, :visit(visits)))
+    } else if state.step.row() is some(row) and talk.lines[row].target() is none {
+      found.push((position, :row(row)))
+    }
   }
 
+  found
+}
+
+fn transcript(talk: Conversation, now: Performance) {
+  said = entries(talk, now.play)
   arrival = now.play.arrival()
   ui.panel("Playtest", height: :fill, () => ui.with_size((_, rows) => {
     ui.scroll_list("transcript", said.size, follows_end: true, takes_focus: false, at => {
-      (step, row) = said[at]
+      (position, entry) = said[at]
       ui.row(gap: 1, () => {
-        ui.label(if step == arrival { "▸" } else { " " }, style: alarm)
-        line_view.number(talk, talk.lines[row])
-        ui.styled_text(line_view.runs(talk, talk.lines[row]), width: :fill)
+        ui.label(if position == arrival { "▸" } else { " " }, style: alarm)
+        match entry {
+          :visit(number) => ui.label("── Visit {number} ──", style: muted)
+          :row(row) => {
+            line_view.number(talk, talk.lines[row])
+            ui.styled_text(line_view.runs(talk, talk.lines[row]), width: :fill)
+          }
+        }
       })
     })
 
@@ -74,10 +93,15 @@ fn route_line(talk: Conversation, now: Performance) {
   if now.play.arrival() is not none {
     ui.text("▸ {headline}. {findings.explanation(talk, problem)}", style: alarm)
   } else if now.play.is_on_route() {
-    ui.text("Choose the replies marked ★ to get to #{talk.lines[problem.row].id}: {headline}.")
+    what = if talk.has_many_visits { "what's" } else { "the replies" }
+    ui.text("Choose {what} marked ★ to get to #{talk.lines[problem.row].id}: {headline}.")
   } else {
     ui.text("You've left the route to the problem. Backspace takes a choice back.")
   }
+}
+
+fn menu_title(play: Playtest) -> Text {
+  if play.current().step is :away { "Visit {play.visits()} has ended" } else { "You" }
 }
 
 fn choice_list(talk: Conversation, edit now: Performance) {
@@ -92,19 +116,22 @@ fn choice_list(talk: Conversation, edit now: Performance) {
   height: ui.Length = :at_most(max_rows)
   now.selected = ui.list("choices", choices.size, now.selected, height: height, at => {
     number = Run { text: "{if choices[at] == suggestion { "★" } else { " " }} {at + 1} " }
-    ui.styled_text(
-      [number]
-        + line_view.runs(talk, talk.lines[choices[at].row() else panic("only replies are chosen")])
-    )
+    ui.styled_text([number] + choice_runs(talk, now.play, choices[at]))
   })
 
-  var chosen: Size? = if ui.is_pressed(:enter, help: "say it") { now.selected } else { none }
+  action = if now.play.current().step is :away { "do it" } else { "say it" }
+  var chosen: Size? = if ui.is_pressed(:enter, help: action) { now.selected } else { none }
   for at, digit in "123456789".char_list().first_items(choices.size) {
     if ui.is_pressed(:char(digit)) { chosen = at }
   }
 
   now.play.choose(choices[chosen else return])
   now.reset_selection()
+}
+
+fn choice_runs(talk: Conversation, play: Playtest, step: Step) -> List<Run> {
+  row = step.row() else return [Run { text: "Start visit {play.visits() + 1}" }]
+  line_view.runs(talk, talk.lines[row])
 }
 
 fn locked_list(talk: Conversation, play: Playtest) {

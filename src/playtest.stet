@@ -1,4 +1,4 @@
-// One walk through a conversation, as a player would make it.
+// One walk through a conversation and its visits, as a player would make it.
 import ./conversation { Conversation }
 import ./game { Game, State }
 import ./step { Route, Step }
@@ -37,6 +37,9 @@ pub fn Playtest.status(self) -> Status {
   if @game.is_dead_end(@current()) { return :dead_end }
   if @game.next(@current()).is_empty() { :ended } else { :circling }
 }
+
+// How many visits have begun.
+pub fn Playtest.visits(self) -> Size { @history.count(state => state.step is :opening) }
 
 pub fn Playtest.flags(self) -> List<(Text, Bool)> {
   List.filled_by(@game.flag_names.size, flag => (@game.flag_names[flag], @current().flags[flag]))

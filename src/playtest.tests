@@ -1,4 +1,4 @@
-import ./outlines { Sketch, outline, sketched, tavern }
+import ./outlines { Sketch, extended, outline, sketched, tavern, with_many_visits }
 import ./problems
 
 test "play runs on through speeches and jumps to the next choice" {
@@ -31,12 +31,27 @@ test "play runs to the end of a long monologue" {
   expect play.status() == :ended and play.rows().size == 500
 }
 
-test "every problem's route can be played" (sketches: List<Sketch>) {
-  talk = sketched(sketches)
+test "every problem's route can be played" (sketches: List<Sketch>, seed: u64) {
+  talk = each(sketched(sketches), extended(sketched(sketches), seed))
   for problem in problems.check(talk, 1000).problems {
     var play = Playtest.new(talk, problem.route)
     play.finish_route()
     expect play.arrival() is some(step) and play.steps()[..step] == problem.route
     if problem.kind is :dead_end { expect play.status() == :dead_end }
   }
+}
+
+test "with many visits, an ending offers the next, which keeps the flags" {
+  var play = Playtest.new(with_many_visits(tavern()))
+  play.choose(:line(1))
+  play.choose(:line(8))
+  expect play.choices() == [:opening] and play.visits() == 1
+  play.choose(:opening)
+  expect play.visits() == 2 and play.flags() == [("paid", true)] and play.locked() == [1]
+}
+
+test "with many visits, a dead end or a loop still stops play" {
+  (written, status) =
+    each(("> Yes. | requires x", Status.dead_end), ("A: Well?\n  -> 1", :circling))
+  expect Playtest.new(with_many_visits(outline(written))).status() == status
 }

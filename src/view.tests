@@ -2,8 +2,9 @@
 import random
 import ./conversation { Conversation }
 import ./findings
-import ./outlines { Sketch, shape, shuffled, sketched, tangled, tavern }
+import ./outlines { Sketch, extended, shape, shuffled, sketched, tangled, tavern, with_many_visits }
 import ./problems
+import ./step { Step }
 
 const up = "\x1b[A"
 const down = "\x1b[B"
@@ -201,9 +202,14 @@ test "Enter alone plays the route to a problem" {
   expect editor.app.cursor == 0
 }
 
+// The first visit starts by itself.
+fn choice_count(talk: Conversation, route: [Step]) -> Int {
+  route.count(step => step is :opening or (step is :line(row) and talk.lines[row].is_reply())) - 1
+}
+
 test "Enter alone gets to every problem, after branches have moved" (seed: u64) {
   var rng = random.new(seed)
-  talk = shuffled(tangled(seed), edit rng)
+  talk = shuffled(each(tangled(seed), extended(tangled(seed), seed)), edit rng)
   var editor = editor_of(talk)
   editor.press("")
   for at, problem in problems.check(talk, 1000).problems {
@@ -212,7 +218,7 @@ test "Enter alone gets to every problem, after branches have moved" (seed: u64) 
     expect editor.press("").contains("▸ {headline} #{id} ")
 
     var screen = editor.press("\r")
-    for _ in 0..problem.route.count(step => step is :line(row) and talk.lines[row].is_reply()) {
+    for _ in 0..choice_count(talk, problem.route) {
       expect screen.contains("to get to #{id}: {headline}.")
       screen = editor.press("\r")
     }
@@ -410,4 +416,15 @@ test "a problem's choices say which of two replies with the same words to take" 
         A: Tam. | mentions Tam
     """))
   expect editor.press("").contains(`Choose: "Yes." (#3)`)
+}
+
+test "the playtest goes on to the next visit, and shows where each begins" {
+  var editor = editor_of(with_many_visits(tavern()))
+  ended = editor.press("p2")
+  expect ended.contains("── Visit 1 ──") and not ended.contains("── Visit 2 ──")
+  expect ended.contains("Visit 1 has ended") and ended.contains("1 Start visit 2")
+  expect editor.press("1").contains("── Visit 2 ──")
+  expect editor.press("\x7f") == ended
+  editor.press(escape)
+  expect editor.app.cursor == 8
 }
