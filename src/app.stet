@@ -68,7 +68,9 @@ pub fn App.new(take talk: Conversation) -> App {
 }
 
 // A number that was used up since the last save is in no script, so it's no reason to save.
-pub fn App.has_unsaved_changes(self) -> Bool { @talk.lines != @saved.lines }
+pub fn App.has_unsaved_changes(self) -> Bool {
+  @talk.lines != @saved.lines or @talk.has_many_visits != @saved.has_many_visits
+}
 
 pub fn App.selected(self) -> read Line? { @talk.lines.get(@cursor) }
 
@@ -138,9 +140,11 @@ fn explain(refusal: Refusal) -> Text {
 
 fn App.version(self) -> Version { Version { talk: @talk, cursor: @cursor } }
 
-// An older version brings its lines back, but frees none of the numbers that were used since.
+// An older version brings its lines and visits back, but frees none of the numbers that were used
+// since.
 fn App.show(edit self, version: Version) {
   claim identical(@talk.lines, version.talk.lines)
+  claim @talk.has_many_visits == version.talk.has_many_visits
 
   next_id = @talk.next_id
   @talk = version.talk
@@ -259,6 +263,14 @@ pub fn App.delete(edit self) {
   @apply(done: "Deleted {count.with_noun("line", "lines")}. Press u to undo.", (edit talk) => {
     talk.remove(row)
     above
+  })
+}
+
+pub fn App.switch_visits(edit self) {
+  row = @cursor
+  @apply((edit talk) => {
+    talk.switch_visits()
+    row
   })
 }
 

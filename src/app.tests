@@ -25,11 +25,13 @@ fn App.move_at_random(edit self, edit rng: random.Rng) {
   @put(rng.below(@talk.lines.size), Side.all[rng.below(3)])
 }
 
-type Action = add | delete | move | undo | redo
+fn App.contents(self) -> (List<Line>, Bool) { (@talk.lines, @talk.has_many_visits) }
+
+type Action = add | delete | move | switch_visits | undo | redo
 
 test "undo and redo walk a plain list of the versions" (seed: u64) {
   var rng = random.new(seed), app = App.new(tangled(seed))
-  var versions: List<List<Line>> = [tangled(seed).lines], at = 0, next_id = tangled(seed).next_id
+  var versions = List.filled(1, app.contents()), at = 0, next_id = tangled(seed).next_id
   for _ in 0..60 {
     action = Action.all[rng.below(Action.all.size)]
     if action is :delete | :move and app.selected() is none { continue }
@@ -37,6 +39,7 @@ test "undo and redo walk a plain list of the versions" (seed: u64) {
       :add => app.write(:new(none), content("A: New."))
       :delete => app.delete()
       :move => app.move_at_random(edit rng)
+      :switch_visits => app.switch_visits()
       :undo => app.undo()
       :redo => app.redo()
     }
@@ -44,15 +47,15 @@ test "undo and redo walk a plain list of the versions" (seed: u64) {
     match action {
       :undo => at = max(at - 1, 0)
       :redo => at = min(at + 1, versions.size - 1)
-      else => if app.talk.lines != versions[at] {
+      else => if app.contents() != versions[at] {
         at += 1
         versions.truncate(at)
-        versions.push(app.talk.lines)
+        versions.push(app.contents())
       }
     }
 
     if action is :add { next_id += 1 }
-    expect app.talk.lines == versions[at] and app.talk.next_id == next_id
+    expect app.contents() == versions[at] and app.talk.next_id == next_id
     expect app.has_unsaved_changes() == (versions[at] != versions[0])
   }
 }

@@ -9,8 +9,9 @@ import ./line_view { muted }
 const max_levels = 12
 
 pub fn show(edit app: App) {
-  title = if app.has_unsaved_changes() { "Outline (not saved)" } else { "Outline" }
-  ui.panel(title, height: :fill, () => {
+  unsaved = if app.has_unsaved_changes() { " (not saved)" } else { "" }
+  visits = if app.talk.has_many_visits { " · many visits" } else { "" }
+  ui.panel("Outline{unsaved}{visits}", height: :fill, () => {
     line = app.selected() else return ui.text("Press s to write the first speech, or ? for help.")
     step = max_levels / 2
     first_level = max(line.depth / step - 1, 0) * step

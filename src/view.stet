@@ -53,6 +53,7 @@ fn browsing_keys(edit app: App, save: fn(edit App) -> Bool) {
   if ui.is_pressed(:char('S')) { app.start_line(:after, is_reply: false) }
   if ui.is_pressed(:char('R')) { app.start_line(:after, is_reply: true) }
   if app.selected() is not none { line_keys(edit app) }
+  if ui.is_pressed(:char('v')) { app.switch_visits() }
   if ui.is_pressed(:char('p'), help: "play") { app.start_playing() }
   if app.problem_count() > 0 {
     if ui.is_pressed(:char('n')) { app.next_problem() }

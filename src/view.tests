@@ -281,6 +281,11 @@ test "q asks first only if there's something to lose" {
     ("{down}Jwq", true),
     ("{down}Jq{escape}n", false),
     ("{down}Jqn", true),
+    ("vq", false),
+    ("vvq", true),
+    ("vuq", true),
+    ("vwq", true),
+    ("vwuq", false),
   )
   var editor = editor_of(tavern())
   editor.press(keys)
@@ -323,7 +328,7 @@ test "no keys break the outline or the screen" (
     editor.session.send_event(events[pick % events.size])
     editor.press("")
     talk = editor.app.talk.value
-    expect Conversation.of(talk.lines, talk.next_id) == talk
+    expect Conversation.of(talk.lines, talk.next_id, talk.has_many_visits) == talk
     expect editor.app.cursor < max(talk.lines.size, 1)
   }
 }
@@ -427,4 +432,20 @@ test "the playtest goes on to the next visit, and shows where each begins" {
   expect editor.press("\x7f") == ended
   editor.press(escape)
   expect editor.app.cursor == 8
+}
+
+test "v switches between one visit and many, which is explored afresh and undone" {
+  var editor = editor_of(outlines.outline("A: Well?\n  > Once. | requires !x | sets x"))
+  expect not editor.press(down).contains("many visits")
+  for (key, is_many) in [("v", true), ("u", false), ("U", true), ("v", false)] {
+    screen = editor.press(key)
+    expect screen.contains("Outline (not saved) · many visits") == is_many
+    expect screen.contains("Dead end") == is_many and editor.app.cursor == 1
+  }
+}
+
+test "an empty conversation can have many visits" {
+  var editor = editor_of(Conversation.new())
+  expect editor.press("v").contains("many visits")
+  expect editor.press("p1").contains("Start visit 3")
 }
