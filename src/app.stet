@@ -132,6 +132,9 @@ fn explain(refusal: Refusal) -> Text {
   match refusal {
     :inside_itself => "Choose a line outside the branch that you're moving."
     :inside_jump => "Nothing can be nested in a jump."
+    :inside_event => "Nothing can be nested in an event."
+    :below_event => "Lines stay above the events."
+    :event_is_fixed => "An event can't be moved. Events stay below the lines, in order of number."
     :not_a_speech => "A jump has to go to a speech."
     :jumped_to(jump) => "The jump #{jump} goes there. Change it or delete it first."
     :out_of_ids => "The file's next_id is too large to number another line."

@@ -1,7 +1,8 @@
 // The outline of a conversation, and the edits that can be made to it.
 //
 // The lines are kept in the order that they're shown, each with its depth. A *row* is a position in
-// that list, and a *branch* is a line with all that's nested in it, which is a run of rows.
+// that list, and a *branch* is a line with all that's nested in it, which is a run of rows. The
+// events have the last rows.
 import ./line { Content, Id, Line, Name }
 
 pub type Conversation {
@@ -16,6 +17,7 @@ pub type Conversation {
   // No jump is ever left without its speech.
   claim every each in @lines { has_target(@lines, each.content.value) }
   claim is_nested(@lines)
+  claim has_events_last(@lines)
   // A deleted line's id is never used again, since it stays below `next_id` and no new id is.
   claim every method {
     @next_id >= old @next_id and every each in @lines {
@@ -45,7 +47,18 @@ spec fn is_nested(lines: [Line]) -> Bool {
 
 spec fn room_at(lines: [Line], row: Int) -> Int {
   above = lines.get(row - 1) else return 0
-  if above.content is :jump(_) { above.depth } else { above.depth + 1 }
+  if above.content is :jump(_) | :event(_) { above.depth } else { above.depth + 1 }
+}
+
+// The events are outermost and below all the lines, in order of number.
+spec fn has_events_last(lines: [Line]) -> Bool {
+  every row, each in lines {
+    if each.content is :event(_) {
+      each.depth == 0 and every below in row + 1..lines.size {
+        lines[below].content is :event(_) and lines[below].id > each.id
+      }
+    }
+  }
 }
 
 // Whether one of the lines has this one's id and content, at any depth.
@@ -91,12 +104,23 @@ spec fn outside(lines: [Line], row: Int, end: Int) -> [Line] {
   lines[..row] + lines[end..]
 }
 
-spec fn is_inside_jump(lines: [Line], place: Place) -> Bool {
-  place.side is :inside and lines.get(place.row) is some(anchor) and anchor.content is :jump(_)
+spec fn is_event_at(lines: [Line], row: Int) -> Bool {
+  lines.get(row) is some(each) and each.content is :event(_)
+}
+
+// Whether a line that was put here would be inside a jump, or else below an event.
+spec fn is_off_limits(lines: [Line], place: Place) -> Bool {
+  (place.side is :inside and lines.get(place.row) is some(anchor) and anchor.content is :jump(_))
+    or is_event_at(lines, if place.side is :before { place.row - 1 } else { place.row })
 }
 
 // Why a list of lines isn't a conversation.
-pub type Flaw = repeated_id(Id) | id_too_high(Id) | too_deep(Id) | bad_target(Id)
+pub type Flaw =
+  | repeated_id(Id)
+  | id_too_high(Id)
+  | too_deep(Id)
+  | bad_target(Id)
+  | misplaced_event(Id)
 
 pub Flaw is Shown {
   fn text(self) -> LogLine {
@@ -105,6 +129,7 @@ pub Flaw is Shown {
       :id_too_high(id) => "the id {id} isn't below next_id"
       :too_deep(id) => "line {id} is too deep for the line above it"
       :bad_target(id) => "the jump {id} doesn't go to a speech"
+      :misplaced_event(id) => "the event {id} has to be at depth 0, after the lines, in order of id"
     }
   }
 }
@@ -114,7 +139,15 @@ pub data Place { side: Side, row: Size }
 pub type Side = before | after | inside
 
 // Why an edit can't be made.
-pub type Refusal = inside_itself | inside_jump | not_a_speech | jumped_to(by: Id) | out_of_ids
+pub type Refusal =
+  | inside_itself
+  | inside_jump
+  | inside_event
+  | below_event
+  | event_is_fixed
+  | not_a_speech
+  | jumped_to(by: Id)
+  | out_of_ids
 
 pub fn Conversation.new() -> Conversation { Conversation {} }
 
@@ -130,6 +163,11 @@ pub fn Conversation.of(
     if rows.has(line.id) { fail Flaw.repeated_id(line.id) }
     if line.id >= next_id { fail Flaw.id_too_high(line.id) }
     if line.depth > max_depth_at(lines, row) { fail Flaw.too_deep(line.id) }
+    if line.is_event() and line.depth > 0 { fail Flaw.misplaced_event(line.id) }
+    if lines.get(row - 1) is some(above) and above.is_event() {
+      if not (line.is_event() and line.id > above.id) { fail Flaw.misplaced_event(above.id) }
+    }
+
     rows[line.id] = row
   }
 
@@ -154,26 +192,22 @@ pub fn Conversation.line(self, id: Id) -> read Line {
   @lines[@row_of(id) else panic("there's no line {id}")]
 }
 
-// Every flag that a reply requires or sets, in the order that they first appear.
+// Every flag that a reply or an event requires or sets, in the order that they first appear.
 pub fn Conversation.flag_names(self) -> List<Name> {
   claim every each in @lines {
-    every flag in required_flags(each) { result.has(flag) }
+    every flag in each.requires().keys() { result.has(flag) }
   }
 
   var names = Set<Name>()
   for row, each in @lines {
     invariant every done in @lines[..row] {
-      every flag in required_flags(done) { names.has(flag) }
+      every flag in done.requires().keys() { names.has(flag) }
     }
 
-    if each.content is :reply(reply) { names.extend(reply.requires.keys() + reply.sets.keys()) }
+    names.extend(each.requires().keys() + each.sets().keys())
   }
 
   names.into_list()
-}
-
-spec fn required_flags(each: Line) -> [Name] {
-  if each.content is :reply(reply) { reply.requires.keys() } else { [] }
 }
 
 pub fn Conversation.mentioned_topics(self) -> List<Name> {
@@ -233,16 +267,27 @@ pub fn Conversation.next_sibling(self, row: Size) -> Size? {
   if @lines.get(below)?.depth == @lines[row].depth { below } else { none }
 }
 
+// Fails if no line can go at this place.
+pub fn Conversation.check_place(self, place: Place) {
+  anchor = @lines[place.row]
+  match place.side {
+    :before => if place.row > 0 and @lines[place.row - 1].is_event() { fail Refusal.below_event }
+    :after => if anchor.is_event() { fail Refusal.below_event }
+    :inside => {
+      if anchor.target() is not none { fail Refusal.inside_jump }
+      if anchor.is_event() { fail Refusal.inside_event }
+    }
+  }
+}
+
 // Returns the row that a line put at this place would go in front of, and its depth there.
 fn Conversation.gap_at(self, place: Place) -> (Size, Size) {
+  @check_place(place)
   anchor = @lines[place.row]
   match place.side {
     :before => (place.row, anchor.depth)
     :after => (@branch_end(place.row), anchor.depth)
-    :inside => {
-      if anchor.target() is not none { fail Refusal.inside_jump }
-      (@branch_end(place.row), anchor.depth + 1)
-    }
+    :inside => (@branch_end(place.row), anchor.depth + 1)
   }
 }
 
@@ -275,7 +320,11 @@ pub fn Conversation.move(edit self, row: Size, place: Place) -> Size {
 
   claim if fails { identical(self, old self) }
   claim fails
-    == (row <= place.row < (old self).branch_end(row) or is_inside_jump(old @lines, place))
+    == (row <= place.row < (old self).branch_end(row)
+      or is_off_limits(old @lines, place)
+      or is_event_at(old @lines, row))
+
+  if @lines[row].is_event() { fail Refusal.event_is_fixed }
 
   end = @branch_end(row)
   if row <= place.row < end { fail Refusal.inside_itself }
@@ -318,7 +367,8 @@ proof fn targets_survive(before: [Line], after: [Line]) {
   claim every each in after { has_target(after, each.content.value) }
 }
 
-// Adds a line, and returns its row. With no place, it goes at the top.
+// Adds a line, and returns its row. With no place, it goes at the top. An event can't be given a
+// place, and goes at the bottom.
 pub fn Conversation.add(edit self, place: Place?, take content: Content) -> Size {
   require if place is some(given) { given.row < @lines.size }
 
@@ -335,18 +385,24 @@ pub fn Conversation.add(edit self, place: Place?, take content: Content) -> Size
       anchor = if given.row < result { given.row } else { given.row + 1 }
       lies_at(@lines, result, result + 1, given.side, anchor)
     } else {
-      result == 0
+      result == if old content is :event(_) { old @lines.size } else { 0 }
     }
   }
 
   claim if fails { identical(self, old self) }
   claim fails
     == (not has_target(old @lines, old content)
-      or (place is some(given) and is_inside_jump(old @lines, given))
+      or (place is some(given) and (old content is :event(_) or is_off_limits(old @lines, given)))
       or old @next_id == Int.max_value())
 
   @check_target(content)
-  (row, depth): (Size, Size) = if place is some(given) { @gap_at(given) } else { (0, 0) }
+  (row, depth): (Size, Size) = match (place, content is :event(_)) {
+    (some(given), false) => @gap_at(given)
+    (some(_), true) => fail Refusal.event_is_fixed
+    (none, false) => (0, 0)
+    (none, true) => (@lines.size, 0)
+  }
+
   id = @next_id
   @next_id = id.checked_add(1) else fail Refusal.out_of_ids
   @lines.insert(row, Line { id, depth, content: Frozen.of(content) })

@@ -100,3 +100,33 @@ test "the id of a removed line isn't used again" {
   row = talk.add(Place { side: :inside, row: 0 }, content("> Farewell."))
   expect talk.lines[row].id == 10
 }
+
+test "events have to come last, in order, with nothing in them and no jump to them" {
+  (hello, rain, snow) =
+    (line_of(1, 0, "A: Hello."), line_of(2, 0, "* Rain"), line_of(3, 0, "* Snow"))
+  expect shape(Conversation.of([hello, rain, snow], 9)) == "1 2 3"
+  expect Conversation.of([rain, hello], 9) fails :misplaced_event(2)
+  expect Conversation.of([hello, snow, rain], 9) fails :misplaced_event(3)
+  expect Conversation.of([hello, line_of(2, 1, "* Rain")], 9) fails :misplaced_event(2)
+  expect Conversation.of([rain, line_of(3, 1, "> Hi.")], 9) fails :too_deep(3)
+  expect Conversation.of([line_of(1, 0, "-> 2"), rain], 9) fails :bad_target(1)
+}
+
+test "a new event goes last, and a new line above the events" {
+  var talk = outline("A: One.\n* Rain")
+  _ = talk.add(none, content("* Snow"))
+  _ = talk.add(Place { side: :after, row: 0 }, content("A: Two."))
+  _ = talk.add(Place { side: :before, row: 2 }, content("A: Three."))
+  expect shape(talk) == "1 4 5 2 3"
+}
+
+test "no edit moves an event, or puts a line inside or below one" {
+  var talk = outline("A: One.\n* Rain\n* Snow")
+  anywhere = Place { side: each(Side.all), row: each(0..3) }
+  expect talk.move(each(1, 2), anywhere) fails :event_is_fixed
+  expect talk.add(anywhere, content("* Hail")) fails :event_is_fixed
+  expect talk.move(0, Place { side: :inside, row: 1 }) fails :inside_event
+  expect talk.move(0, Place { side: :after, row: 1 }) fails :below_event
+  expect talk.add(Place { side: :before, row: 2 }, content("> Hi.")) fails :below_event
+  expect talk.add(none, content("-> 2")) fails :not_a_speech
+}

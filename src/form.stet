@@ -34,7 +34,7 @@ pub fn Form.of(content: Content) -> Form? {
       reveals: reply.reveals.join(", "),
       mentions: reply.mentions.join(", "),
     }
-    :jump(_) => none
+    :jump(_) | :event(_) => none
   }
 }
 

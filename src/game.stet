@@ -60,7 +60,7 @@ pub fn Game.of(talk: Conversation) -> Game {
 
     proof has_one_parent(talk, row, parents[row])
     game.nodes.push(match line.content {
-      :speech(_) => Node {}
+      :speech(_) | :event(_) => Node {}
       :jump(jump) => Node { exits: Exits { otherwise: rows[jump.target] } }
       :reply(reply) => Node {
         requires: by_number(reply.requires, game.flag_names),
@@ -69,6 +69,8 @@ pub fn Game.of(talk: Conversation) -> Game {
     })
 
     prove are_exits(game.nodes[row].exits, talk.lines, row, row)
+    if line.is_event() { continue }
+
     edit exits = if parents[row] is some(parent) { game.nodes[parent].exits } else { game.opening }
 
     if exits.otherwise is none {

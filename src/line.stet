@@ -1,4 +1,4 @@
-// What one row of the outline holds: a speech, a reply or a jump.
+// What one row of the outline holds: a speech, a reply, a jump or an event.
 import json { Json }
 import unicode
 
@@ -38,7 +38,16 @@ pub data Reply {
 }
 
 pub data Jump { target: Id }
-pub type Content = speech(Speech) | reply(Reply) | jump(Jump)
+
+// What may happen while the player is away from the conversation.
+pub data Event {
+  text: Words,
+  requires: FlagValues = Map(),
+  sets: FlagValues = Map(),
+  reveals: List<Name> = [],
+}
+
+pub type Content = speech(Speech) | reply(Reply) | jump(Jump) | event(Event)
 
 // The content is shared, so that the versions kept for undo don't each hold all of the text.
 pub data Line { id: Id, depth: Size, content: Frozen<Content> }
@@ -48,20 +57,40 @@ pub Content is Json { tag = :member("type") }
 
 pub fn Line.is_speech(self) -> Bool { @content is :speech(_) }
 pub fn Line.is_reply(self) -> Bool { @content is :reply(_) }
+pub fn Line.is_event(self) -> Bool { @content is :event(_) }
 
 pub fn Line.target(self) -> Id? {
   if @content is :jump(jump) { jump.target } else { none }
 }
 
-// The deepest that the next row can be. Nothing is nested in a jump.
+// The deepest that the next row can be. Nothing is nested in a jump or an event.
 pub fn Line.max_next_depth(self) -> Int {
-  if @content is :jump(_) { @depth } else { @depth + 1 }
+  if @content is :jump(_) | :event(_) { @depth } else { @depth + 1 }
+}
+
+const no_flags: FlagValues = Map()
+
+pub fn Line.requires(self) -> read FlagValues {
+  match @content {
+    :reply(reply) => reply.requires
+    :event(event) => event.requires
+    :speech(_) | :jump(_) => no_flags
+  }
+}
+
+pub fn Line.sets(self) -> read FlagValues {
+  match @content {
+    :reply(reply) => reply.sets
+    :event(event) => event.sets
+    :speech(_) | :jump(_) => no_flags
+  }
 }
 
 pub fn Line.reveals(self) -> [Name] {
   match @content {
     :speech(speech) => speech.reveals
     :reply(reply) => reply.reveals
+    :event(event) => event.reveals
     :jump(_) => []
   }
 }
@@ -70,10 +99,13 @@ pub fn Line.mentions(self) -> [Name] {
   match @content {
     :speech(speech) => speech.mentions
     :reply(reply) => reply.mentions
-    :jump(_) => []
+    :jump(_) | :event(_) => []
   }
 }
 
 pub fn is_same_kind(a: Content, b: Content) -> Bool {
-  (a, b) is (:speech(_), :speech(_)) | (:reply(_), :reply(_)) | (:jump(_), :jump(_))
+  (a, b) is (:speech(_), :speech(_))
+    | (:reply(_), :reply(_))
+    | (:jump(_), :jump(_))
+    | (:event(_), :event(_))
 }

@@ -20,6 +20,7 @@ pub fn runs(talk: Conversation, line: Line) -> List<Run> {
     ]
     :reply(reply) => [Run { text: "> {reply.text}", style: Style { color: :cyan } }]
     :jump(_) => [Run { text: wording.quote(talk, line), style: Style { color: :magenta } }]
+    :event(_) => [Run { text: "◆ {wording.quote(talk, line)}", style: Style { color: :green } }]
   }
 
   words + wording.tags(line).map(tag => Run { text: " [{tag}]", style: Style { color: :yellow } })

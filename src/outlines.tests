@@ -3,9 +3,10 @@
 //     Marta: What will it be? | reveals ale
 //       > An ale. | requires !paid | sets paid | mentions ale
 //         -> 1
+//     * The ale wears off | requires paid | sets !paid
 import random
 import ./conversation { Conversation, Place, Side }
-import ./line { Content, FlagValues, Jump, Line, Name, Reply, Speech, Words }
+import ./line { Content, Event, FlagValues, Jump, Line, Name, Reply, Speech, Words }
 
 pub fn outline(text: Str) -> Conversation {
   var lines = List<Line>()
@@ -24,8 +25,12 @@ pub fn content(written: Str) -> Content {
 
   parts = written.split('|').map(part => part.trim())
   (reveals, mentions) = (tags(parts, "reveals "), tags(parts, "mentions "))
+  (requires, sets) = (flags(parts, "requires "), flags(parts, "sets "))
+  if parts[0].strip_prefix("* ") is some(text) {
+    return :event(Event { text, requires, sets, reveals })
+  }
+
   if parts[0].strip_prefix("> ") is some(text) {
-    (requires, sets) = (flags(parts, "requires "), flags(parts, "sets "))
     return :reply(Reply { text, requires, sets, reveals, mentions })
   }
 
@@ -138,7 +143,7 @@ pub fn shuffled(take talk: Conversation, edit rng: random.Rng) -> Conversation {
   talk
 }
 
-// Gives each speech one of these speakers, and each speech or reply one of these texts.
+// Gives each speech one of these speakers, and all but the jumps one of these texts.
 pub fn reworded(
   talk: Conversation,
   speakers: [Words],
@@ -151,6 +156,7 @@ pub fn reworded(
       :speech(speech) => :speech(Speech { ..speech, speaker, text })
       :reply(reply) => :reply(Reply { ..reply, text })
       :jump(jump) => :jump(jump)
+      :event(event) => :event(Event { ..event, text })
     }
 
     Line { ..each, content: Frozen.of(changed) }

@@ -142,6 +142,7 @@ pub spec fn reveals(lines: [Line], row: Int, topic: Name) -> Bool {
   match each.content {
     :speech(speech) => speech.reveals.has(topic)
     :reply(reply) => reply.reveals.has(topic)
+    :event(event) => event.reveals.has(topic)
     :jump(_) => false
   }
 }
@@ -151,7 +152,7 @@ pub spec fn mentions(lines: [Line], row: Int, topic: Name) -> Bool {
   match each.content {
     :speech(speech) => speech.mentions.has(topic)
     :reply(reply) => reply.mentions.has(topic)
-    :jump(_) => false
+    :jump(_) | :event(_) => false
   }
 }
 

@@ -59,7 +59,7 @@ spec fn speaker_of(each: Line) -> Str? {
   match each.content {
     :speech(speech) => speech.speaker
     :reply(_) => "Player"
-    :jump(_) => none
+    :jump(_) | :event(_) => none
   }
 }
 
@@ -92,7 +92,7 @@ fn utterance(spoken: Line) -> (Str, Str)? {
   match spoken.content {
     :speech(speech) => (speech.speaker, speech.text)
     :reply(reply) => (wording.player, reply.text)
-    :jump(_) => none
+    :jump(_) | :event(_) => none
   }
 }
 

@@ -40,7 +40,7 @@ test "every spoken line is in its speaker's script, once" (sketches: List<Sketch
     (speaker, text): (Str, Str) = match each.content {
       :speech(speech) => (speech.speaker, speech.text)
       :reply(reply) => ("Player", reply.text)
-      :jump(_) => continue
+      :jump(_) | :event(_) => continue
     }
 
     for script in scripts {
@@ -51,4 +51,9 @@ test "every spoken line is in its speaker's script, once" (sketches: List<Sketch
 
     expect scripts.any(script => script.file_name == "{speaker.lower_ascii()}.txt")
   }
+}
+
+test "an event is in no script, and makes none" {
+  (plain, eventful) = (outline("A: Hello."), outline("A: Hello.\n* It rains | sets wet"))
+  expect of(eventful) == of(plain) and texts_by_speaker(eventful) == texts_by_speaker(plain)
 }

@@ -136,7 +136,7 @@ fn spoken_rows(talk: Conversation) -> Map<Text, List<Text>> {
     match each.content {
       :speech(speech) => rows.get_or_insert(speech.speaker, []).push("#{each.id} {speech.text}")
       :reply(reply) => rows.get_or_insert("Player", []).push("#{each.id} {reply.text}")
-      :jump(_) => {}
+      :jump(_) | :event(_) => {}
     }
   }
 

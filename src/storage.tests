@@ -15,6 +15,11 @@ test "the file has a row for each line" {
   ]
 }
 
+test "an event has a row after the lines" {
+  expect encode(outline("A: Hi.\n* It rains | requires !a | sets a | reveals x")).lines()[2]
+    == `  {"id":2,"depth":0,"content":{"type":"event","text":"It rains","requires":{"a":false},"sets":{"a":true},"reveals":["x"]}}`
+}
+
 test "the file says so if there are many visits" {
   expect encode(with_many_visits(tavern())).lines()[0]
     == `{"next_id":10,"many_visits":true,"lines":[`
@@ -24,11 +29,14 @@ test "what's saved reads back the same" (
   sketches: List<Sketch>,
   extra: line.Reply,
   speech: line.Speech,
+  event: line.Event,
   seed: u64,
 ) {
   var talk = extended(sketched(sketches), seed)
   _ = talk.add(none, :reply(extra))
   _ = talk.add(none, :speech(speech))
+  expect decode(encode(talk)) == talk
+  _ = talk.add(none, :event(event))
   expect decode(encode(talk)) == talk
 }
 

@@ -383,7 +383,7 @@ fn Editor.spoken_words(self) -> List<Text> {
   now.play.rows().flat_map(row => match @app.talk.lines[row].content {
     :speech(speech) => speech.text.words().map(word => "{word}")
     :reply(reply) => [reply.text]
-    :jump(_) => []
+    :jump(_) | :event(_) => []
   })
 }
 
@@ -448,4 +448,17 @@ test "an empty conversation can have many visits" {
   var editor = editor_of(Conversation.new())
   expect editor.press("v").contains("many visits")
   expect editor.press("p1").contains("Start visit 3")
+}
+
+const errand = """
+  A: Well?
+    > Done it. | requires done
+    > Bye. | sets asked
+  * Runs the errand | requires asked | sets done | reveals news
+  """
+
+test "an event is shown below the lines, with its number and its tags" {
+  var editor = editor_of(outlines.outline(errand))
+  expect editor.press("")
+    .contains("#4 ◆ Event: Runs the errand [requires asked] [sets done] [reveals news]")
 }
