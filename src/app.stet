@@ -21,10 +21,10 @@ pub type Mode =
   | leaving
   | helping
 
-// A playtest, with the problem that it's meant to show and the position of the selected reply.
+// A playtest, with the problem that it's meant to show and the position of the selected choice.
 pub data Performance { play: Playtest, problem: Problem?, selected: Size = 0 }
 
-// Selects the reply that the route takes, or else the first.
+// Selects the choice that the route takes, or else the first.
 pub fn Performance.reset_selection(edit self) {
   @selected = if @play.suggestion() is some(step) { @play.choices().find(step) else 0 } else { 0 }
 }
@@ -289,7 +289,8 @@ pub fn App.play_problem(edit self) {
   @mode = :playing(performance)
 }
 
-// Goes back to the outline, at the problem if the player got to it, or else at the last line said.
+// Goes back to the outline, at the problem if the player got to it, or else at the last line or
+// event.
 pub fn App.stop_playing(edit self) {
   :playing(Performance { play, problem, .. }) = replace(edit @mode, :browsing) else return
   row = if problem is some(shown) and play.arrival() is not none {

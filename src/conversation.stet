@@ -104,7 +104,7 @@ spec fn outside(lines: [Line], row: Int, end: Int) -> [Line] {
   lines[..row] + lines[end..]
 }
 
-spec fn is_event_at(lines: [Line], row: Int) -> Bool {
+pub spec fn is_event_at(lines: [Line], row: Int) -> Bool {
   lines.get(row) is some(each) and each.content is :event(_)
 }
 

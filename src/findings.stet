@@ -26,6 +26,7 @@ pub fn explanation(talk: Conversation, problem: Problem) -> Text {
     :dead_end => "The player has to reply, but every reply is locked."
     :early_mention(topic) => "The player can get to #{id} before any line reveals {topic}."
     :unreachable(:always_locked) => "Whenever #{id} could be offered, its requirements aren't met."
+    :unreachable(:never_possible) => "Whenever #{id} could happen, its requirements aren't met."
     :unreachable(:always_a_reply) =>
       "A reply above #{id} is always open, so play never falls to it."
     :unreachable(:hidden_by(first)) => {
@@ -34,8 +35,8 @@ pub fn explanation(talk: Conversation, problem: Problem) -> Text {
   }
 }
 
-// What to choose, as in `Choose: "Hello." → visit 2 → "Yes." (#7)`. A reply is given its number if
-// its words alone wouldn't say which one is meant.
+// What to choose, as in `Choose: "Bye." → event #9 "It rains" → visit 2 → "Yes." (#7)`. A reply is
+// given its number if its words alone wouldn't say which one is meant.
 pub fn choices(talk: Conversation, problem: Problem) -> Text {
   parents = talk.parents()
   var counts = Map<(Size?, Text), Int>()
@@ -47,6 +48,9 @@ pub fn choices(talk: Conversation, problem: Problem) -> Text {
   for step in problem.route {
     match step {
       :away => {}
+      :event(row) => if talk.lines[row].content is :event(event) {
+        listed.push("event #{talk.lines[row].id} \"{event.text}\"")
+      }
       :opening => {
         visit += 1
         if visit > 1 { listed.push("visit {visit}") }

@@ -1,6 +1,6 @@
 import random
 import ./model { Spot }
-import ./outlines { extended, outline, reworded, shuffled, tangled, with_many_visits }
+import ./outlines { brief, extended, outline, reworded, shuffled, tangled, with_many_visits }
 
 // Whether someone who reads this choice could take it to mean this line.
 fn could_mean(talk: Conversation, choice: Str, id: Int) -> Bool {
@@ -12,7 +12,7 @@ test "the choices, as they're worded, leave the player one way, which is the pro
   seed: u64,
 ) {
   var rng = random.new(seed)
-  drawn = each(tangled(seed), extended(tangled(seed), seed))
+  drawn = each(tangled(seed), extended(tangled(seed), seed), extended(brief(seed), seed))
   talk = reworded(shuffled(drawn, edit rng), ["Ann"], ["Yes.", "No."], edit rng)
   for problem in problems.check(talk, 1000).problems {
     worded = choices(talk, problem)
@@ -20,7 +20,11 @@ test "the choices, as they're worded, leave the player one way, which is the pro
     if worded.cut_text(": ").1 is some(listed) { left = listed.split_text(" → ").list() }
     for step in problem.route {
       var next = model.spots_after(talk, spot)
-      if spot.id == model.away {
+      if step is :event(_) {
+        (id, _) = left.remove(0).trim_prefix("event #").cut(' ')
+        next.retain(each => each.id == id.to_int())
+      } else if spot.id == model.away {
+        next.retain(each => each.id == model.opening)
         visits += 1
         if visits > 1 { expect left.remove(0) == "visit {visits}" }
       } else if next[0].id > 0 and model.line_at(talk, next[0].id).is_reply() {
@@ -49,4 +53,10 @@ test "each return is numbered" {
     """))
   expect choices(talk, problems.check(talk, 1000).problems[0])
     == `Choose: "One." → visit 2 → "Two." → visit 3`
+}
+
+test "an event is marked as one, with its number" {
+  talk = outline("> Bye.\n> Tam? | requires told | mentions Tam\n* Hears gossip | sets told")
+  expect choices(talk, problems.check(talk, 1000).problems[0])
+    == `Choose: event #3 "Hears gossip" → "Tam?"`
 }

@@ -4,10 +4,11 @@
 // The player chooses among the replies on the way whose requirements are met. If there are none,
 // that speech or jump comes next. The outermost lines open the conversation by the same rule.
 //
-// The player starts away from the conversation. With many visits, an ending takes them away again.
+// The player starts away from the conversation, where they choose between the events that can
+// happen and a visit. An event leaves them away again, and with many visits, so does an ending.
 part proofs/game
 
-import ./conversation { Conversation, is_child }
+import ./conversation { Conversation, is_child, is_event_at }
 import ./line { FlagValues, Id, Line, Name }
 import ./rules { Walk }
 import ./step { Step }
@@ -30,6 +31,8 @@ data Node { exits: Exits = Exits {}, requires: List<Bool?> = [], sets: List<Bool
 pub type Game {
   pub readonly flag_names: List<Name>,
   has_many_visits: Bool,
+  // The rows of the events.
+  pub readonly events: List<Size>,
   opening: Exits,
   nodes: List<Node>,
 }
@@ -40,6 +43,7 @@ pub fn Game.of(talk: Conversation) -> Game {
   var game = Game {
     flag_names: talk.flag_names(),
     has_many_visits: talk.has_many_visits,
+    events: [],
     opening: Exits {},
     nodes: [],
   }
@@ -55,21 +59,28 @@ pub fn Game.of(talk: Conversation) -> Game {
   for row, line in talk.lines {
     invariant game.nodes.size == row
     invariant every at, node in game.nodes { has_flags_of(node, talk.lines[at], game.flag_names) }
+    invariant every at: Size {
+      game.events.has(at) == (at < row and is_event_at(talk.lines, at))
+    }
+
     invariant are_exits(game.opening, talk.lines, none, row)
     invariant every at, node in game.nodes { are_exits(node.exits, talk.lines, at, row) }
 
     proof has_one_parent(talk, row, parents[row])
     game.nodes.push(match line.content {
-      :speech(_) | :event(_) => Node {}
+      :speech(_) => Node {}
       :jump(jump) => Node { exits: Exits { otherwise: rows[jump.target] } }
-      :reply(reply) => Node {
-        requires: by_number(reply.requires, game.flag_names),
-        sets: by_number(reply.sets, game.flag_names),
+      :reply(_) | :event(_) => Node {
+        requires: by_number(line.requires(), game.flag_names),
+        sets: by_number(line.sets(), game.flag_names),
       }
     })
 
     prove are_exits(game.nodes[row].exits, talk.lines, row, row)
-    if line.is_event() { continue }
+    if line.is_event() {
+      game.events.push(row)
+      continue
+    }
 
     edit exits = if parents[row] is some(parent) { game.nodes[parent].exits } else { game.opening }
 
@@ -92,6 +103,7 @@ pub spec fn Game.is_table_of(self, talk: Conversation) -> Bool {
   lines = talk.lines
   @has_many_visits == talk.has_many_visits
     and @nodes.size == lines.size
+    and (every row: Size { @events.has(row) == is_event_at(lines, row) })
     and are_exits(@opening, lines, none, lines.size)
     and every row, node in @nodes {
       are_exits(node.exits, lines, row, lines.size) and has_flags_of(node, lines[row], @flag_names)
@@ -114,21 +126,21 @@ spec fn are_exits(exits: Exits, lines: [Line], from: Size?, end: Int) -> Bool {
 }
 
 spec fn has_flags_of(node: Node, each: Line, names: [Name]) -> Bool {
-  :reply(reply) = each.content.value else return node.sets.size == 0
-  are_numbered(node.requires, reply.requires, names)
-    and are_numbered(node.sets, reply.sets, names)
-    and every name, _ in reply.requires { names.has(name) }
-}
-
-spec fn are_numbered(numbered: [Bool?], values: FlagValues, names: [Name]) -> Bool {
-  numbered.size == names.size and every flag, name in names { numbered[flag] == values.get(name) }
+  if each.content is :speech(_) | :jump(_) { return node.sets.size == 0 }
+  node.requires.size == names.size
+    and node.sets.size == names.size
+    and (every flag, name in names {
+      node.requires[flag] == rules.required_by(each, name)
+        and node.sets[flag] == rules.set_by(each, name)
+    })
+    and every name: Name { rules.required_by(each, name) is none or names.has(name) }
 }
 
 // How the table is played, in the terms that claims use.
 
 spec fn Game.exits_of(self, step: Step) -> Exits {
   match step {
-    :away => Exits {}
+    :away | :event(_) => Exits {}
     :opening => @opening
     :line(row) => @nodes.get(row)?.exits else Exits {}
   }
@@ -149,7 +161,9 @@ pub spec fn Game.can_say(self, state: State, row: Size) -> Bool {
 // Whether this step can come straight after this state.
 pub spec fn Game.allows(self, state: State, step: Step) -> Bool {
   match step {
-    :away => @has_many_visits and state.step.is_in_visit() and @exits_of(state.step).is_empty()
+    :away => state.step is :event(_)
+      or (@has_many_visits and state.step.is_in_visit() and @exits_of(state.step).is_empty())
+    :event(row) => state.step is :away and @events.has(row) and @is_open(state, row)
     :opening => state.step is :away
     :line(row) => @can_say(state, row)
   }
@@ -289,7 +303,7 @@ pub fn Game.start(self) -> State {
 
 pub fn Game.exits(self, step: Step) -> read Exits {
   match step {
-    :away => no_exits
+    :away | :event(_) => no_exits
     :opening => @opening
     :line(row) => @nodes[row].exits
   }
@@ -297,7 +311,9 @@ pub fn Game.exits(self, step: Step) -> read Exits {
 
 // The steps that the player can choose from.
 pub fn Game.choices(self, state: State) -> List<Step> {
-  if state.step is :away { return [:opening] }
+  if state.step is :away {
+    return @open_rows(state, @events).map(row => Step.event(row)) + [Step.opening]
+  }
 
   @open_rows(state, @exits(state.step).replies).map(row => Step.line(row))
 }
@@ -321,7 +337,7 @@ fn meets(flags: [Bool], requires: [Bool?]) -> Bool {
 fn Game.fallback(self, step: Step) -> Step? {
   exits = @exits(step)
   if exits.otherwise is some(row) { return :line(row) }
-  if @has_many_visits and exits.is_empty() { :away } else { none }
+  if step is :event(_) or (@has_many_visits and exits.is_empty()) { :away } else { none }
 }
 
 // The state after this step is taken.

@@ -1,14 +1,15 @@
 // A slow and plain player, written from README.md's rules. It reads the outline itself, and shares
 // nothing with game.stet or with the exploration.
 import ./conversation { Conversation }
-import ./line { Line }
+import ./line { FlagValues, Line }
 import ./step { Step }
 
 // What a spot has in place of an id, before a visit and as one opens.
 pub const away = -1
 pub const opening = 0
 
-// The id of the line that was just said, and the sorted flags that are yes.
+// The id of the line that was just said or the event that just happened, and the sorted flags that
+// are yes.
 pub data Spot { id: Int = away, flags: List<Text> = [] }
 
 // The id that a spot has after this step.
@@ -16,7 +17,7 @@ pub fn id_of(talk: Conversation, step: Step) -> Int {
   match step {
     :away => away
     :opening => opening
-    :line(row) => talk.lines[row].id
+    :line(row) | :event(row) => talk.lines[row].id
   }
 }
 
@@ -25,7 +26,9 @@ pub fn line_at(talk: Conversation, id: Int) -> Line {
 }
 
 fn nested_in(talk: Conversation, id: Int) -> List<Line> {
-  if id == opening { return talk.lines.filter(line => line.depth == 0) }
+  if id == opening {
+    return talk.lines.filter(line => line.depth == 0 and not line.is_event())
+  }
 
   var found = List<Line>(), is_inside = false
   depth = line_at(talk, id).depth
@@ -38,11 +41,36 @@ fn nested_in(talk: Conversation, id: Int) -> List<Line> {
 }
 
 pub fn spots_after(talk: Conversation, spot: Spot) -> List<Spot> {
-  if spot.id == away { return [Spot { ..spot, id: opening }] }
+  if spot.id == away {
+    return events_after(talk, spot) + [Spot { ..spot, id: opening }]
+  }
+
+  if is_event(talk, spot.id) { return [Spot { ..spot, id: away }] }
 
   next = lines_after(talk, spot)
   has_ended = next.is_empty() and not is_stuck(talk, spot)
   if has_ended and talk.has_many_visits { [Spot { ..spot, id: away }] } else { next }
+}
+
+pub fn is_event(talk: Conversation, id: Int) -> Bool { id > 0 and line_at(talk, id).is_event() }
+
+fn events_after(talk: Conversation, spot: Spot) -> List<Spot> {
+  talk.lines.filter_map(line => {
+    :event(event) = line.content.value else return none
+    attempt(spot, line.id, event.requires, event.sets)
+  })
+}
+
+// The spot after a reply or an event, or none if it's locked.
+fn attempt(spot: Spot, id: Int, requires: FlagValues, sets: FlagValues) -> Spot? {
+  if not requires.all((name, value) => spot.flags.has(name) == value) { return none }
+
+  var flags = spot.flags.filter(name => not sets.has(name))
+  for name, value in sets {
+    if value { flags.push(name) }
+  }
+
+  Spot { id, flags: flags.sorted() }
 }
 
 // Where the visit can go next.
@@ -58,14 +86,7 @@ pub fn lines_after(talk: Conversation, spot: Spot) -> List<Spot> {
       return if choices.is_empty() { [Spot { id: line.id, flags: spot.flags }] } else { choices }
     }
 
-    if not reply.requires.all((name, value) => spot.flags.has(name) == value) { continue }
-
-    var flags = spot.flags.filter(name => not reply.sets.has(name))
-    for name, value in reply.sets {
-      if value { flags.push(name) }
-    }
-
-    choices.push(Spot { id: line.id, flags: flags.sorted() })
+    choices.push(attempt(spot, line.id, reply.requires, reply.sets) else continue)
   }
 
   choices
@@ -76,7 +97,7 @@ pub fn is_stuck(talk: Conversation, spot: Spot) -> Bool {
 }
 
 // All the spots that a player can get to from this one, which counts too. With a topic, the player
-// goes no further than a line that reveals it.
+// goes no further than a line or an event that reveals it.
 pub fn reachable(talk: Conversation, from: Spot, unheard: Str = "") -> List<Spot> {
   distances(talk, from, unheard).keys()
 }

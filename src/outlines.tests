@@ -126,10 +126,36 @@ pub fn tangled(seed: u64) -> Conversation {
   sketched(sketches)
 }
 
-// Half of these have many visits.
+// A tangled conversation has few endings. This has many, and flags that outlast them.
+pub fn brief(seed: u64) -> Conversation {
+  var rng = random.new(seed), sketches = List<Sketch>()
+  topics: List<Topic> = [:nothing, :nothing, :reveals(true), :mentions(true)]
+  for at in 0..6 {
+    sketches.push(Sketch {
+      kind: :reply,
+      rise: if at == 0 { 0 } else { min(rng.below(4), 1) },
+      target: 0,
+      requires: (some_flag(edit rng, 3), some_flag(edit rng, 4)),
+      sets: (some_flag(edit rng, 3), some_flag(edit rng, 3)),
+      topic: topics[rng.below(topics.size)],
+    })
+  }
+
+  sketched(sketches)
+}
+
+// Adds up to three events, which share the lines' flags and topics. Half of these have many visits.
 pub fn extended(take talk: Conversation, seed: u64) -> Conversation {
   var rng = random.new(seed)
   if rng.below(2) == 0 { talk.switch_visits() }
+  for at in 0..rng.below(4) {
+    requires = flag_words((some_flag(edit rng, 4), some_flag(edit rng, 4)))
+    sets = flag_words((some_flag(edit rng, 4), some_flag(edit rng, 4)))
+    topic = topic_words(if rng.below(2) == 0 { :nothing } else { :reveals(rng.below(2) == 0) })
+    event = content("* Event {at}. | requires {requires} | sets {sets} {topic}")
+    _ = talk.add(none, event) catch _ { panic("an event can always be added") }
+  }
+
   talk
 }
 

@@ -35,14 +35,20 @@ pub fn show(edit app: App) {
   if ui.is_pressed(:escape, help: "outline") { app.stop_playing() }
 }
 
+// Whether there's more to play than the lines of one visit.
+fn has_time_away(talk: Conversation) -> Bool {
+  talk.has_many_visits or talk.lines.last()?.is_event() == true
+}
+
 // What the transcript shows of a step.
 type Entry = row(Size) | visit(Int)
 
 // Each entry comes with its position in the history.
 fn entries(talk: Conversation, play: Playtest) -> List<(Size, Entry)> {
+  shows_visits = has_time_away(talk)
   var found = List<(Size, Entry)>(), visits = 0
   for position, state in play.history {
-    if state.step is :opening and talk.has_many_visits {
+    if state.step is :opening and shows_visits {
       visits += 1
       found.push((position, :visit(visits)))
     } else if state.step.row() is some(row) and talk.lines[row].target() is none {
@@ -93,7 +99,7 @@ fn route_line(talk: Conversation, now: Performance) {
   if now.play.arrival() is not none {
     ui.text("▸ {headline}. {findings.explanation(talk, problem)}", style: alarm)
   } else if now.play.is_on_route() {
-    what = if talk.has_many_visits { "what's" } else { "the replies" }
+    what = if has_time_away(talk) { "what's" } else { "the replies" }
     ui.text("Choose {what} marked ★ to get to #{talk.lines[problem.row].id}: {headline}.")
   } else {
     ui.text("You've left the route to the problem. Backspace takes a choice back.")
@@ -101,7 +107,8 @@ fn route_line(talk: Conversation, now: Performance) {
 }
 
 fn menu_title(play: Playtest) -> Text {
-  if play.current().step is :away { "Visit {play.visits()} has ended" } else { "You" }
+  if not play.is_away() { return "You" }
+  if play.visits() == 0 { "Before visit 1" } else { "Visit {play.visits()} has ended" }
 }
 
 fn choice_list(talk: Conversation, edit now: Performance) {
@@ -119,7 +126,7 @@ fn choice_list(talk: Conversation, edit now: Performance) {
     ui.styled_text([number] + choice_runs(talk, now.play, choices[at]))
   })
 
-  action = if now.play.current().step is :away { "do it" } else { "say it" }
+  action = if now.play.is_away() { "do it" } else { "say it" }
   var chosen: Size? = if ui.is_pressed(:enter, help: action) { now.selected } else { none }
   for at, digit in "123456789".char_list().first_items(choices.size) {
     if ui.is_pressed(:char(digit)) { chosen = at }

@@ -15,21 +15,25 @@ pub type Playtest {
   route: Route,
 }
 
+// With no events, the first visit starts by itself.
 pub fn Playtest.new(talk: Conversation, route: [Step] = []) -> Playtest {
   game = Game.of(talk)
   var play = Playtest { history: [game.start()], game: Frozen.of(game), route }
-  play.go(:opening)
+  if play.game.events.is_empty() { play.go(:opening) }
   play
 }
 
 pub fn Playtest.current(self) -> read State { @history[@history.size - 1] }
 
+pub fn Playtest.is_away(self) -> Bool { @current().step is :away }
+
 pub fn Playtest.choices(self) -> List<Step> { @game.choices(@current()) }
 
-// The rows of the replies that would be offered now, if the flags were different.
+// The rows of the replies or events that would be offered now, if the flags were different.
 pub fn Playtest.locked(self) -> List<Size> {
-  open = Set.of(@choices())
-  @game.exits(@current().step).replies.filter(row => not open.has(:line(row)))
+  open = Set.of(@choices().filter_map(step => step.row()))
+  rows = if @is_away() { @game.events } else { @game.exits(@current().step).replies }
+  rows.filter(row => not open.has(row))
 }
 
 pub fn Playtest.status(self) -> Status {
@@ -54,7 +58,7 @@ pub fn Playtest.choose(edit self, step: Step) {
 
 pub fn Playtest.steps(self) -> Route { @history[1..].map(state => state.step) }
 
-// The rows that have been said.
+// The rows of the lines and events so far.
 pub fn Playtest.rows(self) -> List<Size> { @history.filter_map(state => state.step.row()) }
 
 // Whether the player has kept to the route, as far as they or it have gone.

@@ -1,7 +1,7 @@
 // Turns an exploration into a list of problems, each with a route that shows it.
 part proofs/problems
 
-import ./conversation { Conversation, is_child }
+import ./conversation { Conversation, is_child, is_event_at }
 import ./exploration { Exploration }
 import ./game { Game, State }
 import ./line { Line, Name }
@@ -24,9 +24,11 @@ pub type Cause =
   | always_a_reply
   // The speech or jump at this row comes first.
   | hidden_by(Size)
+  // The event's requirements are never met while the player is away.
+  | never_possible
 
 // The route ends at `row`. For an unreachable line, it ends at the line that it's nested in, or at
-// a visit's opening if it's outermost.
+// a visit's opening if it's outermost. For an event, it ends with the player away.
 pub data Problem { row: Size, kind: Kind, route: Route }
 
 pub data Report {
@@ -48,10 +50,15 @@ spec fn is_real(talk: Conversation, problem: Problem) -> Bool {
     :early_mention(topic) => ends_at_its_row and rules.leads_to_early_mention(talk, route, topic)
     :unreachable(why) => not rules.can_be_reached(talk, problem.row)
       and rules.is_playable(talk, route)
-      and last.is_in_visit()
-      and is_child(talk.lines, problem.row, last.row())
+      and is_approach(talk.lines, last, problem.row)
       and is_cause(talk.lines, last.row(), problem.row, why)
   }
+}
+
+// Whether this is the step after which the line or event at `row` is looked at.
+spec fn is_approach(lines: [Line], step: Step, row: Size) -> Bool {
+  if is_event_at(lines, row) { return step is :away }
+  step.is_in_visit() and is_child(lines, row, step.row())
 }
 
 // Whether this is why a line can't be reached, though its parent can.
@@ -61,6 +68,7 @@ spec fn is_cause(lines: [Line], parent: Size?, row: Size, why: Cause) -> Bool {
     :always_a_reply => rules.is_read(lines, parent, row) and not rules.is_reply(lines, row)
     :hidden_by(first) =>
       first < row and rules.is_read(lines, parent, first) and not rules.is_reply(lines, first)
+    :never_possible => is_event_at(lines, row)
   }
 }
 
@@ -110,7 +118,7 @@ spec fn has_problem(problems: [Problem], kind: Kind, route: [Step]) -> Bool {
 }
 
 // Whatever a player has chosen so far, they can still finish the visit, and they've heard of all
-// that the latest line mentions. Every line can be said.
+// that the latest line mentions. Every line can be said, and every event can happen.
 spec fn is_flawless(talk: Conversation) -> Bool {
   (every row in 0..talk.lines.size { rules.can_be_reached(talk, row) }) and every walk: Walk {
     if rules.is_playable(talk, walk.steps) {
@@ -216,25 +224,28 @@ fn stranded_branches(
   for row, parent in parents {
     invariant every outer, rows in stranded {
       every each in rows {
-        is_unreachable.get(each) == true and approach(parents[each]) == outer
+        is_unreachable.get(each) == true and approach(talk.lines[each], parents[each]) == outer
       }
     }
 
     invariant every done in 0..row {
       if is_unreachable[done] {
-        stranded.get(approach(parents[done])) is some(rows) and rows.has(done)
+        stranded.get(approach(talk.lines[done], parents[done])) is some(rows) and rows.has(done)
       }
     }
 
-    if is_unreachable[row] { stranded.get_or_insert(approach(parent), []).push(row) }
+    if is_unreachable[row] {
+      stranded.get_or_insert(approach(talk.lines[row], parent), []).push(row)
+    }
   }
 
   // A parent that's unreachable itself has no route, which leaves out the lines nested in it.
   routes = found.routes_to(found.states.map(state => stranded.has(state.step)))
+  prove rules.is_playable(talk, Walk { steps: [] }.steps)
   prove rules.is_playable(talk, Walk { steps: [:opening] }.steps)
   prove every row, parent in parents {
     if is_unreachable[row] and not (parent is some(outer) and is_unreachable[outer]) {
-      any route in routes { rules.latest(route) == approach(parent) }
+      any route in routes { rules.latest(route) == approach(talk.lines[row], parent) }
     }
   }
 
@@ -248,15 +259,18 @@ fn stranded_branches(
   })
 }
 
-// The step after which a line with this parent is looked at.
-fn approach(parent: Size?) -> Step {
+// The step after which an event, or a line with this parent, is looked at.
+fn approach(each: Line, parent: Size?) -> Step {
+  if each.is_event() { return :away }
   if parent is some(outer) { :line(outer) } else { :opening }
 }
 
 fn cause(talk: Conversation, game: Game, last: Step, row: Size) -> Cause {
-  claim if game.is_table_of(talk) and last.is_in_visit() and is_child(talk.lines, row, last.row()) {
+  claim if game.is_table_of(talk) and is_approach(talk.lines, last, row) {
     is_cause(talk.lines, last.row(), row, result)
   }
+
+  if last is :away { return :never_possible }
 
   match game.exits(last).otherwise {
     some(first) if first < row => :hidden_by(first)
@@ -331,7 +345,7 @@ fn all_early_mentions(talk: Conversation, found: Exploration) -> List<Problem> {
 }
 
 // Hearing of a topic doesn't change what can be said, so it needn't be part of a state. A mention
-// is early if it can be reached without passing a line that reveals the topic.
+// is early if it can be reached without passing a line or an event that reveals the topic.
 fn early_mentions(talk: Conversation, found: Exploration, topic: Name) -> List<Problem> {
   proved require found.game.is_table_of(talk)
 

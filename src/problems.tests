@@ -1,12 +1,12 @@
 import ./model { Spot }
-import ./outlines { Sketch, extended, outline, sketched, tangled, tavern, with_many_visits }
+import ./outlines { Sketch, brief, extended, outline, sketched, tangled, tavern, with_many_visits }
 
 const no_limit = 1 << 40
 
-// The ids of the replies on a problem's route.
+// The ids of the replies and events on a problem's route.
 fn choices(talk: Conversation, problem: Problem) -> List<Int> {
   said = problem.route.filter_map(step => talk.lines[try step.row()])
-  said.filter(each => each.is_reply()).map(each => each.id)
+  said.filter(each => each.is_reply() or each.is_event()).map(each => each.id)
 }
 
 // Each problem's line, kind and choices.
@@ -81,7 +81,7 @@ fn replay(talk: Conversation, problem: Problem) -> List<Spot> {
   var spots: List<Spot> = [Spot {}]
   for step in problem.route {
     (next, wanted) = (model.spots_after(talk, spots[spots.size - 1]), model.id_of(talk, step))
-    is_chosen = wanted == model.opening or (wanted > 0 and talk.line(wanted).is_reply())
+    is_chosen = step is :opening | :event(_) or (wanted > 0 and talk.line(wanted).is_reply())
     expect is_chosen or next.size == 1
     spots.push(next.first_where(spot => spot.id == wanted) else panic("{wanted} isn't offered"))
   }
@@ -93,8 +93,9 @@ fn is_trapped(talk: Conversation, spot: Spot) -> Bool {
   model.reachable(talk, spot).all(later => not model.lines_after(talk, later).is_empty())
 }
 
-// The id of the spot at which an unreachable line's route ends.
+// The id of the spot at which the route to something unreachable ends.
 fn approach_id(talk: Conversation, row: Size) -> Int {
+  if talk.lines[row].is_event() { return model.away }
   if talk.parent(row) is some(up) { talk.lines[up].id } else { model.opening }
 }
 
@@ -178,9 +179,14 @@ fn is_top_of_loop(talk: Conversation, spot: Spot) -> Bool {
 
 test "a problem is listed once, by a shortest route, and a loop at its topmost line" {
   set_time_limit(120s)
-  is_extended = each(false, true)
+  variety = each(0..3)
   for seed in 0..600 {
-    talk = if is_extended { extended(tangled(u64(seed)), u64(seed)) } else { tangled(u64(seed)) }
+    talk = match variety {
+      0 => tangled(u64(seed))
+      1 => extended(tangled(u64(seed)), u64(seed) + 1)
+      else => extended(brief(u64(seed)), u64(seed) + 1)
+    }
+
     problems = check(talk, no_limit).problems
     listed = problems.map(problem => (problem.row + 1, problem.kind))
     expect listed.all(one => listed.count(other => other == one) == 1)
@@ -225,7 +231,7 @@ test "locked opening replies are a dead end" {
     == [(1, :dead_end, []), (1, :unreachable(:always_locked), [])]
 }
 
-test "the same holds over many visits" (sketches: List<Sketch>, seed: u64, limit: u8) {
+test "the same holds over many visits and events" (sketches: List<Sketch>, seed: u64, limit: u8) {
   talk = extended(sketched(sketches), seed)
   expect_all_real(talk, Size(limit))
   expect_all_real(talk, no_limit)
@@ -256,4 +262,55 @@ test "a topic that was heard in one visit is still known in the next" {
 test "no visit follows a dead end" {
   talk = outline("A: Well?\n  > Hi. | sets x\n    > No. | requires !x\n  > Again. | requires x")
   expect check(with_many_visits(talk), no_limit).is_unreachable == [false, false, true, true]
+}
+
+test "the same holds where events and later visits matter" {
+  set_time_limit(120s)
+  var after_events = 0, after_returns = 0, impossible_events = 0
+  for seed in 0..1600 {
+    drawn = if seed % 2 == 0 { tangled(u64(seed)) } else { brief(u64(seed)) }
+    talk = extended(drawn, u64(seed) + 1)
+    expect_all_real(talk, seed % 40)
+    expect_all_real(talk, no_limit)
+    expect_none_missed(talk)
+    for problem in check(talk, no_limit).problems {
+      if problem.route.any(step => step is :event(_)) { after_events += 1 }
+      if problem.route.count(step => step is :opening) > 1 { after_returns += 1 }
+      if problem.kind is :unreachable(:never_possible) { impossible_events += 1 }
+    }
+  }
+
+  expect after_events >= 40 and after_returns >= 40 and impossible_events >= 40
+}
+
+test "events happen before the first visit, in any order and more than once" {
+  expect found_in("""
+    A: Well?
+      > Bye.
+      > Both. | requires a b | mentions Tam
+    * Trades | requires a | sets !a b
+    * Earns | sets a
+    """)
+    == [(3, :early_mention("Tam"), [5, 4, 5, 3])]
+}
+
+test "with one visit, no event happens after the ending" {
+  expect found_in("> Hi. | sets met\n* Waves | requires met")
+    == [(2, :unreachable(:never_possible), [])]
+}
+
+test "no event frees a player who can't leave" {
+  talk = with_many_visits(outline("""
+    A: Well?
+      > Insult. | sets angry
+        -> 1
+      > Leave. | requires !angry
+    * Calms down | sets !angry
+    """))
+  expect check(talk, no_limit).problems.map(problem => problem.kind) == [:endless_loop]
+}
+
+test "events alone are no problem, and aren't opening lines" {
+  expect found_in("* Rain | sets wet").is_empty()
+  expect found_in("> Hi. | requires wet\n* Rain | sets wet") == [(1, :dead_end, [])]
 }

@@ -2,7 +2,7 @@
 //
 // These read the outline itself, and share nothing with the table that game.stet plays from. A
 // *route* is the steps that have been taken so far, and the flags are worked out from that.
-import ./conversation { Conversation, is_child }
+import ./conversation { Conversation, is_child, is_event_at }
 import ./line { Line, Name }
 import ./step { Step }
 
@@ -24,30 +24,50 @@ pub spec fn target_at(lines: [Line], row: Size?) -> Int? {
 
 // The lines nested in one are read from the top, as far as the first speech or jump.
 pub spec fn is_read(lines: [Line], parent: Size?, row: Int) -> Bool {
-  is_child(lines, row, parent) and every above in 0..row {
+  is_child(lines, row, parent) and not is_event_at(lines, row) and every above in 0..row {
     if is_child(lines, above, parent) { is_reply(lines, above) }
   }
 }
 
-// A flag is as the latest reply to set it left it, in any visit, and starts as no.
+// The value that a reply or an event needs a flag to have, if any.
+pub spec fn required_by(each: Line, flag: Name) -> Bool? {
+  match each.content {
+    :reply(reply) => reply.requires.get(flag)
+    :event(event) => event.requires.get(flag)
+    :speech(_) | :jump(_) => none
+  }
+}
+
+// The value that a reply or an event gives a flag, if any.
+pub spec fn set_by(each: Line, flag: Name) -> Bool? {
+  match each.content {
+    :reply(reply) => reply.sets.get(flag)
+    :event(event) => event.sets.get(flag)
+    :speech(_) | :jump(_) => none
+  }
+}
+
+// A flag is as the latest reply or event to set it left it, however long ago, and starts as no.
 pub spec fn flag_after(lines: [Line], route: [Step], flag: Name) -> Bool {
   last = route.last() else return false
-  if last.row() is some(row) and lines.get(row) is some(each) and each.content is :reply(reply) {
-    if reply.sets.get(flag) is some(value) { return value }
+  if last.row() is some(row) and lines.get(row) is some(each) {
+    if set_by(each, flag) is some(value) { return value }
   }
 
   flag_after(lines, route[..route.size - 1], flag)
 }
 
 pub spec fn is_unlocked(lines: [Line], route: [Step], row: Int) -> Bool {
-  lines.get(row) is some(each)
-    and each.content is :reply(reply)
-    and every flag, value in reply.requires { flag_after(lines, route, flag) == value }
+  lines.get(row) is some(each) and every flag: Name {
+    if required_by(each, flag) is some(value) { flag_after(lines, route, flag) == value }
+  }
 }
 
 // Whether the player can choose the reply at `row`, in a visit.
 pub spec fn is_offered(lines: [Line], route: [Step], row: Int) -> Bool {
-  is_read(lines, latest(route).row(), row) and is_unlocked(lines, route, row)
+  is_read(lines, latest(route).row(), row)
+    and is_reply(lines, row)
+    and is_unlocked(lines, route, row)
 }
 
 // Whether the line at `row` can be said straight after this route.
@@ -66,7 +86,11 @@ pub spec fn can_say(lines: [Line], route: [Step], row: Int) -> Bool {
 // Whether this step can come straight after this route.
 pub spec fn can_follow(talk: Conversation, route: [Step], step: Step) -> Bool {
   match step {
-    :away => talk.has_many_visits and is_ending(talk.lines, latest(route))
+    :away =>
+      latest(route) is :event(_) or (talk.has_many_visits and is_ending(talk.lines, latest(route)))
+    :event(row) => latest(route) is :away
+      and is_event_at(talk.lines, row)
+      and is_unlocked(talk.lines, route, row)
     :opening => latest(route) is :away
     :line(row) => can_say(talk.lines, route, row)
   }
@@ -79,7 +103,9 @@ pub proof fn only_choices_fork(talk: Conversation, route: [Step], one: Step, oth
   claim one == other or (is_choice(talk.lines, one) and is_choice(talk.lines, other))
 }
 
-spec fn is_choice(lines: [Line], step: Step) -> Bool { step is :line(row) and is_reply(lines, row) }
+spec fn is_choice(lines: [Line], step: Step) -> Bool {
+  step is :event(_) | :opening or (step is :line(row) and is_reply(lines, row))
+}
 
 pub spec fn is_playable(talk: Conversation, route: [Step]) -> Bool {
   opaque
@@ -98,9 +124,9 @@ pub spec fn goes_on(talk: Conversation, route: [Step]) -> Bool {
 
 // A speech or a reply with nothing nested in it is an ending, and so is a visit with no lines.
 pub spec fn is_ending(lines: [Line], step: Step) -> Bool {
-  step.is_in_visit()
-    and target_at(lines, step.row()) is none
-    and every inner in 0..lines.size { not is_child(lines, inner, step.row()) }
+  step.is_in_visit() and target_at(lines, step.row()) is none and every inner in 0..lines.size {
+    is_event_at(lines, inner) or not is_child(lines, inner, step.row())
+  }
 }
 
 pub spec fn is_stuck(talk: Conversation, route: [Step]) -> Bool {

@@ -2,7 +2,9 @@
 import random
 import ./conversation { Conversation }
 import ./findings
-import ./outlines { Sketch, extended, shape, shuffled, sketched, tangled, tavern, with_many_visits }
+import ./outlines {
+  Sketch, brief, extended, shape, shuffled, sketched, tangled, tavern, with_many_visits,
+}
 import ./problems
 import ./step { Step }
 
@@ -202,14 +204,20 @@ test "Enter alone plays the route to a problem" {
   expect editor.app.cursor == 0
 }
 
-// The first visit starts by itself.
+// With no events, the first visit starts by itself.
 fn choice_count(talk: Conversation, route: [Step]) -> Int {
-  route.count(step => step is :opening or (step is :line(row) and talk.lines[row].is_reply())) - 1
+  count = route.count(
+    step => step is :opening | :event(_) or (step is :line(row) and talk.lines[row].is_reply())
+  )
+  if talk.lines.any(each => each.is_event()) { count } else { count - 1 }
 }
 
 test "Enter alone gets to every problem, after branches have moved" (seed: u64) {
   var rng = random.new(seed)
-  talk = shuffled(each(tangled(seed), extended(tangled(seed), seed)), edit rng)
+  talk = shuffled(
+    each(tangled(seed), extended(tangled(seed), seed), extended(brief(seed), seed)),
+    edit rng,
+  )
   var editor = editor_of(talk)
   editor.press("")
   for at, problem in problems.check(talk, 1000).problems {
@@ -461,4 +469,24 @@ test "an event is shown below the lines, with its number and its tags" {
   var editor = editor_of(outlines.outline(errand))
   expect editor.press("")
     .contains("#4 ◆ Event: Runs the errand [requires asked] [sets done] [reveals news]")
+}
+
+test "before each visit, the playtest offers the events that can happen and shows the rest" {
+  var editor = editor_of(with_many_visits(outlines.outline(errand)))
+  first = editor.press("p")
+  expect first.contains("1 Start visit 1") and first.contains("locked: ◆ Event: Runs the errand")
+  expect not editor.press("1").contains("Event")
+
+  second = editor.press("1")
+  expect second.contains("1 ◆ Event: Runs the errand") and second.contains("2 Start visit 2")
+  expect editor.press("1").contains("#4 ◆ Event: Runs the errand")
+  expect editor.press("2").contains("1 > Done it.")
+  expect editor.press("\x7f\x7f") == second and editor.press("\x7f\x7f\x7f") == first
+}
+
+test "with one visit, the playtest offers no event after the ending" {
+  var editor = editor_of(outlines.outline(errand))
+  screen = editor.press("p11")
+  expect screen.contains("── Visit 1 ──") and screen.contains("The conversation ends.")
+  expect not screen.contains("Event")
 }
