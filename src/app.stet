@@ -1,7 +1,7 @@
 // The state of the editor, and what the user can do to it. It knows nothing about the screen.
 import ./conversation { Conversation, Place, Refusal, Side }
 import ./findings { Identity }
-import ./form { Form }
+import ./form { Form, Kind }
 import ./line { Content, Id, Jump, Line }
 import ./playtest { Playtest }
 import ./problems { Problem, Report }
@@ -29,7 +29,7 @@ pub fn Performance.reset_selection(edit self) {
   @selected = if @play.suggestion() is some(step) { @play.choices().find(step) else 0 } else { 0 }
 }
 
-// Where a line that's being written will go. The first line of all has no place.
+// Where a line that's being written will go. The first line of all has no place, nor has an event.
 pub type Destination = new(Place?) | existing(Size)
 
 pub data Draft { destination: Destination, form: Form, starts_at_text: Bool, mistake: Text = "" }
@@ -132,7 +132,7 @@ fn explain(refusal: Refusal) -> Text {
   match refusal {
     :inside_itself => "Choose a line outside the branch that you're moving."
     :inside_jump => "Nothing can be nested in a jump."
-    :inside_event => "Nothing can be nested in an event."
+    :inside_event => "Nothing can be nested in an event. S or R adds a line above the events."
     :below_event => "Lines stay above the events."
     :event_is_fixed => "An event can't be moved. Events stay below the lines, in order of number."
     :not_a_speech => "A jump has to go to a speech."
@@ -171,6 +171,8 @@ pub fn App.redo(edit self) {
 // Moves the selected branch past a sibling, out of its parent, or into the sibling above it.
 pub fn App.nudge(edit self, nudge: Nudge) {
   row = @cursor
+  if @talk.lines[row].is_event() { return @notice.add(explain(:event_is_fixed)) }
+
   (side, anchor): (Side, Size?) = match nudge {
     :up => (:before, @talk.previous_sibling(row))
     :down => (:after, @talk.next_sibling(row))
@@ -182,6 +184,11 @@ pub fn App.nudge(edit self, nudge: Nudge) {
   @apply((edit talk) => talk.move(row, place))
 }
 
+pub fn App.pick_up(edit self) {
+  if @talk.lines[@cursor].is_event() { return @notice.add(explain(:event_is_fixed)) }
+  @mode = :carrying(@cursor)
+}
+
 // Moves the branch at `row` to this side of the selected line.
 pub fn App.put(edit self, row: Size, side: Side) {
   place = Place { side, row: @cursor }
@@ -189,18 +196,29 @@ pub fn App.put(edit self, row: Size, side: Side) {
 }
 
 // Opens the form for a new line on this side of the selected one.
-pub fn App.start_line(edit self, side: Side, is_reply: Bool) {
+pub fn App.start_line(edit self, side: Side, kind: Kind) {
   place = @place_for_new_line(side) catch refusal { return @notice.add(explain(refusal)) }
-  form = Form { is_reply, speaker: @last_speaker() else "" }
-  starts_at_text = is_reply or not form.speaker.is_empty()
+  form = Form { kind, speaker: @last_speaker() else "" }
+  starts_at_text = kind is :reply or not form.speaker.is_empty()
   @mode = :typing(Draft { destination: :new(place), form, starts_at_text })
+}
+
+pub fn App.start_event(edit self) {
+  @mode =
+    :typing(Draft { destination: :new(none), form: Form { kind: :event }, starts_at_text: true })
 }
 
 // Checks the place now, so that nobody types a line that will be refused.
 fn App.place_for_new_line(self, side: Side) -> Place? {
   selected = try @selected()
-  if side is :inside and selected.target() is not none { fail Refusal.inside_jump }
-  Place { side, row: @cursor }
+  if side is :after and selected.is_event() {
+    // This is the nearest that a line can go, and the only place if there are no others.
+    return Place { side: :before, row: @talk.lines.count(line => not line.is_event()) }
+  }
+
+  place = Place { side, row: @cursor }
+  @talk.check_place(place)
+  place
 }
 
 // The speaker of the nearest speech at or above the selection.
@@ -263,7 +281,13 @@ pub fn App.delete(edit self) {
   row = @cursor
   count = @talk.branch_end(row) - row
   above = @talk.previous_sibling(row) else @talk.parent(row) else 0
-  @apply(done: "Deleted {count.with_noun("line", "lines")}. Press u to undo.", (edit talk) => {
+  what: Text = if @talk.lines[row].is_event() {
+    "the event"
+  } else {
+    count.with_noun("line", "lines")
+  }
+
+  @apply(done: "Deleted {what}. Press u to undo.", (edit talk) => {
     talk.remove(row)
     above
   })

@@ -27,7 +27,7 @@ fn App.move_at_random(edit self, edit rng: random.Rng) {
 
 fn App.contents(self) -> (List<Line>, Bool) { (@talk.lines, @talk.has_many_visits) }
 
-type Action = add | delete | move | switch_visits | undo | redo
+type Action = add | add_event | delete | move | switch_visits | undo | redo
 
 test "undo and redo walk a plain list of the versions" (seed: u64) {
   var rng = random.new(seed), app = App.new(tangled(seed))
@@ -37,6 +37,7 @@ test "undo and redo walk a plain list of the versions" (seed: u64) {
     if action is :delete | :move and app.selected() is none { continue }
     match action {
       :add => app.write(:new(none), content("A: New."))
+      :add_event => app.write(:new(none), content("* New"))
       :delete => app.delete()
       :move => app.move_at_random(edit rng)
       :switch_visits => app.switch_visits()
@@ -54,7 +55,7 @@ test "undo and redo walk a plain list of the versions" (seed: u64) {
       }
     }
 
-    if action is :add { next_id += 1 }
+    if action is :add | :add_event { next_id += 1 }
     expect app.contents() == versions[at] and app.talk.next_id == next_id
     expect app.has_unsaved_changes() == (versions[at] != versions[0])
   }
@@ -100,9 +101,9 @@ test "a reply gets just the flags that were meant, or else the form stays open" 
 
   is_required = each(false, true)
   form = if is_required {
-    Form { is_reply: true, text: "Yo.", requires: typed }
+    Form { kind: :reply, text: "Yo.", requires: typed }
   } else {
-    Form { is_reply: true, text: "Yo.", sets: typed }
+    Form { kind: :reply, text: "Yo.", sets: typed }
   }
 
   destination: Destination = each(:new(none), :existing(0))

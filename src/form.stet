@@ -1,10 +1,12 @@
-// A speech or a reply as it's being typed, and the reading of what was typed.
+// A speech, a reply or an event as it's being typed, and the reading of what was typed.
 import unicode
-import ./line { Content, FlagValues, Name, Reply, Speech, Words }
+import ./line { Content, Event, FlagValues, Name, Reply, Speech, Words }
 import ./wording
 
+pub type Kind = speech | reply | event
+
 pub data Form {
-  is_reply: Bool,
+  kind: Kind,
   speaker: Text = "",
   text: Text = "",
   requires: Text = "",
@@ -20,21 +22,28 @@ pub data Mistake { message: Text }
 pub fn Form.of(content: Content) -> Form? {
   match content {
     :speech(speech) => Form {
-      is_reply: false,
+      kind: :speech,
       speaker: speech.speaker,
       text: speech.text,
       reveals: speech.reveals.join(", "),
       mentions: speech.mentions.join(", "),
     }
     :reply(reply) => Form {
-      is_reply: true,
+      kind: :reply,
       text: reply.text,
       requires: wording.flag_list(reply.requires),
       sets: wording.flag_list(reply.sets),
       reveals: reply.reveals.join(", "),
       mentions: reply.mentions.join(", "),
     }
-    :jump(_) | :event(_) => none
+    :event(event) => Form {
+      kind: :event,
+      text: event.text,
+      requires: wording.flag_list(event.requires),
+      sets: wording.flag_list(event.sets),
+      reveals: event.reveals.join(", "),
+    }
+    :jump(_) => none
   }
 }
 
@@ -45,10 +54,16 @@ pub fn Form.content(self, known_flags: [Name]) -> Content {
     has_no_new_spaces(reply.requires, known_flags) and has_no_new_spaces(reply.sets, known_flags)
   }
 
-  text = words(@text) else fail Mistake { message: "The line needs some text." }
+  claim if succeeds and result is :event(event) {
+    has_no_new_spaces(event.requires, known_flags) and has_no_new_spaces(event.sets, known_flags)
+  }
+
+  noun = if @kind is :event { "event" } else { "line" }
+  text = words(@text) else fail Mistake { message: "The {noun} needs some text." }
   (reveals, mentions) = (topics(@reveals), topics(@mentions))
-  if @is_reply {
+  if @kind is not :speech {
     (requires, sets) = (flags(@requires, known_flags), flags(@sets, known_flags))
+    if @kind is :event { return :event(Event { text, requires, sets, reveals }) }
     return :reply(Reply { text, requires, sets, reveals, mentions })
   }
 

@@ -1,15 +1,15 @@
 import ./outlines { content, tavern }
 
 test "lists are split at commas, and spare spaces are dropped" {
-  form = Form { is_reply: true, text: " Hi\tthere.\n", sets: "a, ! b,,a", mentions: "x , y,x" }
+  form = Form { kind: :reply, text: " Hi\tthere.\n", sets: "a, ! b,,a", mentions: "x , y,x" }
   expect form.content([]) == content("> Hi there. | sets a !b | mentions x y")
 }
 
 test "what can't be read is refused" {
-  expect Form { is_reply: true, text: " \t" }.content([]) fails Mistake { .. }
-  expect Form { is_reply: false, text: "Hi." }.content([]) fails Mistake { .. }
-  expect Form { is_reply: true, text: "Hi.", reveals: "!x" }.content([]) fails Mistake { .. }
-  expect Form { is_reply: true, text: "Hi.", sets: each("!", "!!a", "a, !a") }.content(
+  expect Form { kind: :reply, text: " \t" }.content([]) fails Mistake { .. }
+  expect Form { kind: :speech, text: "Hi." }.content([]) fails Mistake { .. }
+  expect Form { kind: :reply, text: "Hi.", reveals: "!x" }.content([]) fails Mistake { .. }
+  expect Form { kind: :reply, text: "Hi.", sets: each("!", "!!a", "a, !a") }.content(
     []
   ) fails Mistake { .. }
 }
@@ -29,11 +29,21 @@ test "a reply keeps any flags that a file can hold, when it's opened and accepte
 }
 
 test "a flag with a space has to be spelled just as the known one is" {
-  form = Form { is_reply: true, text: "Hi.", sets: each("met marta", "met  Marta", "met Marta b") }
+  form = Form { kind: :reply, text: "Hi.", sets: each("met marta", "met  Marta", "met Marta b") }
   expect form.content(["met Marta", "b"]) fails Mistake { .. }
 }
 
 test "whatever is accepted reads the same when it's opened again" (form: Form) {
   accepted = form.content([]) catch _ { return }
   expect Form.of(accepted) is some(reopened) and reopened.content([]) == accepted
+}
+
+test "an event is read as a reply is" {
+  form = Form { kind: :event, text: " Rain ", requires: "! a", sets: "a, b,,a", reveals: "x , y,x" }
+  event = content("* Rain | requires !a | sets a b | reveals x y")
+  expect form.content([]) == event
+    and Form.of(event) is some(opened)
+    and opened.content([]) == event
+  expect Form { ..form, sets: each("a b", "a, !a", "!") }.content([]) fails Mistake { .. }
+  expect Form { ..form, text: " " }.content([]) fails Mistake { .. }
 }

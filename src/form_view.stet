@@ -1,4 +1,4 @@
-// The dialog in which a speech or a reply is typed.
+// The dialog in which a speech, a reply or an event is typed.
 import extra/term_ui as ui
 import extra/tui { Style }
 import ./app { App, Draft }
@@ -20,26 +20,32 @@ pub fn show(edit app: App) {
 
 fn title(draft: Draft) -> Text {
   action = if draft.destination is :new(_) { "New" } else { "Edit" }
-  "{action} {if draft.form.is_reply { "reply" } else { "speech" }}"
+  "{action} {draft.form.kind.name}"
 }
 
 // Returns true if Enter was pressed in any of them.
 fn fields(edit draft: Draft) -> Bool {
   edit form = draft.form
   var entered = List<Bool>()
-  if not form.is_reply {
+  if form.kind is :speech {
     entered.push(field("Speaker", edit form.speaker, "who says it"))
   }
 
   if draft.starts_at_text { ui.autofocus("Text") }
-  entered.push(field("Text", edit form.text, "what they say"))
-  if form.is_reply {
+  is_event = form.kind is :event
+  entered.push(
+    field("Text", edit form.text, if is_event { "what happens" } else { "what they say" })
+  )
+  if form.kind is not :speech {
     entered.push(field("Requires", edit form.requires, "flags that offer it, as in: paid, !drunk"))
     entered.push(field("Sets", edit form.sets, "flags that it changes, as in: paid, !drunk"))
   }
 
   entered.push(field("Reveals", edit form.reveals, "topics that the player hears of here"))
-  entered.push(field("Mentions", edit form.mentions, "topics that they should know already"))
+  if not is_event {
+    entered.push(field("Mentions", edit form.mentions, "topics that they should know already"))
+  }
+
   entered.has(true)
 }
 

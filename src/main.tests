@@ -548,7 +548,7 @@ test "in all the scripts that are ever saved, a number has only one line" (seed:
   for turn in 0..40 {
     match Step.all[rng.below(Step.all.size)] {
       :add => {
-        app.start_line(:after, is_reply: true)
+        app.start_line(:after, kind: :reply)
         if edit app.mode is :typing(draft) { draft.form.text = "Take {turn}." }
         app.accept_draft()
         expect app.has_unsaved_changes()

@@ -48,10 +48,11 @@ fn status_line(app: App) {
 }
 
 fn browsing_keys(edit app: App, save: fn(edit App) -> Bool) {
-  if ui.is_pressed(:char('s'), help: "speech") { app.start_line(:inside, is_reply: false) }
-  if ui.is_pressed(:char('r'), help: "reply") { app.start_line(:inside, is_reply: true) }
-  if ui.is_pressed(:char('S')) { app.start_line(:after, is_reply: false) }
-  if ui.is_pressed(:char('R')) { app.start_line(:after, is_reply: true) }
+  if ui.is_pressed(:char('s'), help: "speech") { app.start_line(:inside, kind: :speech) }
+  if ui.is_pressed(:char('r'), help: "reply") { app.start_line(:inside, kind: :reply) }
+  if ui.is_pressed(:char('S')) { app.start_line(:after, kind: :speech) }
+  if ui.is_pressed(:char('R')) { app.start_line(:after, kind: :reply) }
+  if ui.is_pressed(:char('E')) { app.start_event() }
   if app.selected() is not none { line_keys(edit app) }
   if ui.is_pressed(:char('v')) { app.switch_visits() }
   if ui.is_pressed(:char('p'), help: "play") { app.start_playing() }
@@ -90,7 +91,7 @@ fn line_keys(edit app: App) {
   if ui.is_pressed(:char('g')) { app.follow_jump() }
   if ui.is_pressed(:char('d')) or ui.is_pressed(:delete) { app.delete() }
   if ui.is_pressed(:char('e'), help: "edit") { app.start_editing() }
-  if ui.is_pressed(:char('m'), help: "move") { app.mode = :carrying(app.cursor) }
+  if ui.is_pressed(:char('m'), help: "move") { app.pick_up() }
   if ui.is_pressed(:char('K')) { app.nudge(:up) }
   if ui.is_pressed(:char('J')) { app.nudge(:down) }
   if ui.is_pressed(:char('<')) { app.nudge(:left) }

@@ -2,6 +2,7 @@
 import random
 import ./conversation { Conversation }
 import ./findings
+import ./line
 import ./outlines {
   Sketch, brief, extended, shape, shuffled, sketched, tangled, tavern, with_many_visits,
 }
@@ -327,8 +328,10 @@ test "no keys break the outline or the screen" (
   sketches: List<Sketch>,
   picks: List<u8>,
   size: (u8, u8),
+  seed: u64?,
 ) {
-  var editor = editor_of(sketched(sketches.first_items(12)))
+  drawn = sketched(sketches.first_items(12))
+  var editor = editor_of(if seed is some(given) { extended(drawn, given) } else { drawn })
   editor.session.resize((Int(size.0), Int(size.1)))
   editor.press("")
   for pick in picks.first_items(60) {
@@ -489,4 +492,53 @@ test "with one visit, the playtest offers no event after the ending" {
   screen = editor.press("p11")
   expect screen.contains("── Visit 1 ──") and screen.contains("The conversation ends.")
   expect not screen.contains("Event")
+}
+
+test "an event is added below all the lines, and is edited, deleted, undone and redone" {
+  var editor = editor_of(outlines.outline("A: Well?\n  > Bye."))
+  form = editor.press("E")
+  expect form.contains("New event")
+    and not form.contains("Mentions")
+    and not form.contains("Speaker")
+  editor.press("Rain\t!wet\twet\tstorm\rESnow\r{up}")
+  expect editor.app.talk.value == outlines.outline(
+    "A: Well?\n  > Bye.\n* Rain | requires !wet | sets wet | reveals storm\n* Snow"
+  )
+  expect editor.press("e falls\r")
+    .contains("#3 ◆ Event: Rain falls [requires !wet] [sets wet] [reveals storm]")
+  expect editor.press("d").contains("Deleted the event.")
+  for (key, expected) in [("", "1 .2 4"), ("u", "1 .2 3 4"), ("U", "1 .2 4"), ("uuu", "1 .2 3")] {
+    editor.press(key)
+    expect shape(editor.app.talk.value) == expected
+  }
+}
+
+const end = "\x1b[F"
+
+test "an event isn't moved or jumped to, and nothing goes inside it or below it" {
+  (keys, message) = each(
+    ("{end}{each("m", "K", "J", "<", ">")}", "An event can't be moved."),
+    ("{end}{each("s", "r", "j")}", "Nothing can be nested in an event."),
+    ("m{end}i", "Nothing can be nested in an event."),
+    ("m{end}a", "Lines stay above the events."),
+    ("J", "Lines stay above the events."),
+    ("j{end}\r", "A jump has to go to a speech."),
+  )
+  var editor = editor_of(outlines.outline(errand))
+  expect editor.press(keys).contains(message) and editor.app.talk.value == outlines.outline(errand)
+}
+
+test "lines can be added to a conversation that has only events" {
+  var editor = editor_of(Conversation.new())
+  editor.press("ERain\rESnow\rSAnn\tHello.\r{end}RHi.\r")
+  expect shape(editor.app.talk.value) == "3 4 1 2"
+}
+
+test "a flag with a space is known even if only an event has it" {
+  event = line.Event { text: "Meets her", sets: Map.of_pairs([("met Marta", true)]) }
+  var talk = Conversation.new()
+  _ = talk.add(none, :event(event))
+  var editor = editor_of(talk)
+  expect editor.press("EWaves\tmet Marta\r").contains("[requires met Marta]")
+  expect editor.press("EBows\tmet Pip\r").contains("Put commas between flags.")
 }
