@@ -1,6 +1,7 @@
 // A report, in the words that the user reads.
 import ./conversation { Conversation }
-import ./line { Id }
+import ./line { Id, Name }
+import ./rules
 import ./problems { Kind, Problem, Report }
 
 // A problem is the same one after an edit if it has the same line and headline.
@@ -20,9 +21,35 @@ pub fn headline(kind: Kind) -> Text {
 }
 
 pub fn explanation(talk: Conversation, problem: Problem) -> Text {
+  why = reason(talk, problem)
+  if problem.kind is not :unreachable(_) { return why }
+
+  unset = flags_never_set(talk, problem.row)
+  if unset.is_empty() { why } else { "{why} Nothing sets {unset.join(" or ")} to yes." }
+}
+
+// The flags that the reply or event at `row` requires to be yes, and that none sets to yes.
+fn flags_never_set(talk: Conversation, row: Size) -> List<Name> {
+  require row < talk.lines.size
+
+  claim every flag: Name {
+    result.has(flag)
+      == (rules.required_by(talk.lines[row], flag) == true
+        and every each in talk.lines { rules.set_by(each, flag) != true })
+  }
+
+  required = talk.lines[row].requires()
+  required.keys()
+    .filter(flag => required[flag] and talk.lines.all(each => each.sets().get(flag) != true))
+}
+
+fn reason(talk: Conversation, problem: Problem) -> Text {
   id = talk.lines[problem.row].id
   match problem.kind {
     :endless_loop => "From #{id}, no choices ever get to an ending."
+    // This and a dead end inside the first line are both listed there.
+    :dead_end if problem.route.size > 1 and problem.route.last() == :opening =>
+      "As the visit opens, the player has to reply, but every reply is locked."
     :dead_end => "The player has to reply, but every reply is locked."
     :early_mention(topic) => "The player can get to #{id} before any line reveals {topic}."
     :unreachable(:always_locked) => "Whenever #{id} could be offered, its requirements aren't met."

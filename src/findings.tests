@@ -60,3 +60,36 @@ test "an event is marked as one, with its number" {
   expect choices(talk, problems.check(talk, 1000).problems[0])
     == `Choose: event #3 "Hears gossip" → "Tam?"`
 }
+
+fn explanations(talk: Conversation) -> List<Text> {
+  problems.check(talk, 1000).problems.map(problem => explanation(talk, problem))
+}
+
+test "an explanation names the flags that are required to be yes, if nothing sets them so" {
+  expect explanations(outline("""
+    A: Well?
+      > Bye. | sets !a
+      > Never. | requires a !b c d
+      A: Else.
+      > Hidden. | requires a
+    * Impossible | requires e c | sets c
+    """))
+    == [
+      "Whenever #3 could be offered, its requirements aren't met. Nothing sets a or d to yes.",
+      "A reply above #4 is always open, so play never falls to it.",
+      "#4 is taken before #5 is looked at. Nest it in a line, or move it up. Nothing sets a to yes.",
+      "Whenever #6 could happen, its requirements aren't met. Nothing sets e to yes.",
+    ]
+}
+
+test "a dead end at a later opening is told from one inside the first line" {
+  talk = with_many_visits(outline("""
+    > Hi. | requires !met
+      > Bye. | requires !sulky | sets met
+    * Sulks | sets sulky
+    """))
+  expect explanations(talk).sorted() == [
+    "As the visit opens, the player has to reply, but every reply is locked.",
+    "The player has to reply, but every reply is locked.",
+  ]
+}
