@@ -681,3 +681,186 @@ test "a line that's still in the form isn't part of the rescued work" with scena
       == example.utf8_lossy().replace("Rat. Mind the step.", "Rat. Mind the step. Mine.")
   })
 }
+
+const quest: [u8] = embed "../examples/quest/conversation.json"
+
+const to_top = "\x1b[H"
+const to_end = "\x1b[F"
+const up = "\x1b[A"
+const backspace = "\x7f"
+
+// These keys make the quest from the example tavern.
+const add_hand_in = "{down}rI found Morwen.\tfound\t\t\tMorwen\rsBless you.\r"
+const add_event = "EFinds Morwen\thired\tfound\r"
+
+fn open_quest(command: Str = "inn") -> HostProcess {
+  write_file("inn/conversation.json", quest)
+  editor = start_command(command, has_terminal: true)
+  expect screen_after(editor, "").contains("many visits")
+  editor
+}
+
+// Types the keys, and returns the screen once it has settled.
+fn screen_after(editor: HostProcess, keys: Str) -> Text {
+  editor.type_text(keys)
+  scenarios.wait(5s)
+  screen(editor)
+}
+
+// The words on a screen, without its borders, so that a sentence can run over rows.
+fn prose(shown: Str) -> Text { shown.replace("│", " ").words().list().join(" ") }
+
+test "the quest is made by keys, and its hand-in is only reached with the event and many visits"
+    with scenarios {
+  scenarios.run(main, autostart: false, () => {
+    editor = open_tavern()
+    alone = prose(screen_after(editor, add_hand_in))
+    expect alone.contains("Problems: 1 ") and alone.contains("Unreachable #30")
+    expect alone.contains("Nothing sets found to yes.")
+
+    for (adding, clearing) in [(add_event, "v"), ("u", "U")] {
+      first = prose(screen_after(editor, adding))
+      both = first + prose(screen_after(editor, "n") + screen_after(editor, "n"))
+      expect first.contains("Problems: 2") and not first.contains("many visits")
+      expect first.contains("Unreachable #30") and first.contains("Unreachable #32")
+      expect both.contains("Whenever #30") and both.contains("Whenever #32")
+      expect not both.contains("Nothing sets")
+      press(editor, clearing, "None found")
+    }
+
+    expect exit_after(editor, "wq") == 0 and read_file_bytes("inn/conversation.json") == quest
+  })
+}
+
+test "an event that needs nothing leads to an early mention, until it reveals the topic"
+    with scenarios {
+  scenarios.run(main, autostart: false, () => {
+    editor = open_quest()
+    shown = prose(screen_after(editor, "{to_end}e{next_field}\r"))
+    expect shown.contains("Problems: 1,") and shown.contains("Mentions Morwen too soon #30")
+    expect shown.contains(`Choose: event #32 "Finds Morwen" → "I found Morwen." ╰`)
+    press(editor, "e\t\t\tMorwen\r", "None found")
+  })
+}
+
+test "a problem in the hand-in is played across the event and the return" with scenarios {
+  scenarios.run(main, autostart: false, () => {
+    editor = open_quest()
+    listed = prose(screen_after(editor, "{to_end}{up}e\t\tmill\r"))
+    expect listed.contains("Problems: 1,") and listed.contains("Mentions mill too soon #31")
+    expect listed.contains(
+      `Choose: "An ale, and have one yourself." → "Any work going?" → "Is it about Morwen?" → `
+        + `"I'll do it." → "Goodnight." → event #32 "Finds Morwen" → visit 2 → "I found Morwen." ╰`
+    )
+
+    start = screen_after(editor, "\r")
+    expect start.contains("locked: ◆ Event: Finds Morwen") and start.contains("★ 1 Start visit 1")
+    var shown = start
+    for _ in 0..9 {
+      (_, some(starred)) = shown.cut_text("│★ ") else panic("nothing has a ★ in {shown}")
+      shown = screen_after(editor, starred[..1])
+    }
+
+    expect shown.contains("▸ #31 Marta: Bless you.") and shown.contains("▸ Mentions mill too soon.")
+    expect shown.contains("#32 ◆ Event: Finds Morwen") and shown.contains("── Visit 2 ──")
+    expect shown.contains("Flags: paid hired !rude found")
+    expect screen_after(editor, backspace.repeat(3)).contains("Flags: paid hired !rude !found")
+    expect screen_after(editor, backspace.repeat(6)) == start
+    expect screen_after(editor, "f") == shown
+  })
+}
+
+test "a second visit can be a dead end, even if an event could prevent it" with scenarios {
+  scenarios.run(main, autostart: false, () => {
+    editor = open()
+    expect screen_after(editor, "sGuard\tHalt.\rrMy pass.\t!passed\tpassed\r")
+      .contains("None found")
+    for keys in ["v", "ELoses it\t\t!passed\r"] {
+      shown = prose(screen_after(editor, keys))
+      expect shown.contains("Problems: 1") and shown.contains("Dead end #1")
+      expect shown.contains(`Choose: "My pass." → visit 2 ╰`)
+    }
+
+    expect screen(editor).contains("#3 ◆ Event: Loses it [sets !passed]")
+  })
+}
+
+test "neither a return nor an event gets the player out of a loop" with scenarios {
+  scenarios.run(main, autostart: false, () => {
+    editor = open_tavern()
+    expect screen_after(editor, "v").contains("None found")
+    for keys in ["{down.repeat(24)}d{to_top}{down.repeat(17)}d", "EForgiven\t\t!rude\r"] {
+      shown = screen_after(editor, keys)
+      expect shown.contains("Problems: 1") and shown.contains("Endless loop #2")
+    }
+
+    expect screen(editor).contains("#30 ◆ Event: Forgiven [sets !rude]")
+  })
+}
+
+test "an event can come before the only visit, and what's refused of it changes nothing"
+    with scenarios {
+  scenarios.run(main, autostart: false, () => {
+    editor = open_tavern()
+    press(editor, "", "None found")
+    shown = prose(screen_after(editor, "EA friend pays\t\tpaid\rw"))
+    expect shown.contains("Problems: 2,")
+    expect shown.contains("Morwen too soon #8") and shown.contains("Morwen too soon #18")
+    expect shown.contains(
+      `Choose: event #30 "A friend pays" → "Any work going?" → "Is it about Morwen?" ╰`
+    )
+
+    press(editor, "m", "An event can't be moved.")
+    press(editor, "s", "Nothing can be nested in an event.")
+    press(editor, "{up}j{to_end}\r", "A jump has to go to a speech.")
+    _ = screen_after(editor, "\x1b")
+    press(editor, "EBrawl\t\tpaid rude\r", `"paid rude" has a space in it.`)
+    expect not screen_after(editor, "\x1b").contains("not saved") and exit_after(editor, "q") == 0
+  })
+}
+
+test "switching the visits is unsaved work, until it's switched back" with scenarios {
+  scenarios.run(main, autostart: false, () => {
+    editor = open_tavern()
+    press(editor, "v", "Outline (not saved) · many visits")
+    press(editor, "q", "Save before quitting?")
+    _ = screen_after(editor, "\x1b")
+    press(editor, "v", "Outline ─")
+    expect exit_after(editor, "q") == 0 and read_file_bytes("inn/conversation.json") == example
+  })
+}
+
+test "the quest opens as it was saved, and its event is in no script and keeps its number"
+    with scenarios {
+  scenarios.run(main, autostart: false, () => {
+    expect exit_after(open_tavern(), "{add_hand_in}{add_event}vwq") == 0
+    expect script_names() == ["bard.txt", "marta.txt", "player.txt"]
+    expect script_names().all(name => not script(name).contains("Finds Morwen"))
+
+    editor = open()
+    shown = screen_after(editor, to_end)
+    expect shown.contains("#32 ◆ Event: Finds Morwen") and shown.contains("Outline · many visits")
+    expect shown.contains("None found") and exit_after(editor, "dwq") == 0
+    press(open(), "rNext.\r", "#33 · > Next.")
+  })
+}
+
+test "events and visits are part of the rescued work" with scenarios {
+  is_quest = each(true, false)
+  scenarios.run(main, autostart: false, () => {
+    editor = open_tavern()
+    press(editor, if is_quest { "{add_hand_in}{add_event}v" } else { "v" }, "many visits")
+    expect exit_after(editor, "\x03") == 130
+    expect has_file_with("inn/unsaved-1.json", `"many_visits":true`)
+    if is_quest { expect read_file_bytes("inn/unsaved-1.json") == quest }
+  })
+}
+
+test "no line or event of the quest is called unreachable if --limit stops the exploration"
+    with scenarios {
+  scenarios.run(main, autostart: false, () => {
+    shown = screen_after(open_quest("inn --limit 20"), to_end)
+    expect shown.contains("Stopped after") and shown.contains("#32 ◆ Event")
+    expect not shown.contains("Unreachable") and not shown.contains("×")
+  })
+}

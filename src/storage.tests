@@ -83,8 +83,10 @@ test "a file that can't be read isn't taken for a missing one" {
 }
 
 const example: [u8] = embed "../examples/tavern/conversation.json"
+const quest: [u8] = embed "../examples/quest/conversation.json"
 
-test "the example is as the editor would save it, and has no problems" {
-  talk = decode(example)
-  expect encode(talk).bytes == example and problems.check(talk, 1000).problems.is_empty()
+test "each example is as the editor would save it, and has no problems" {
+  file = each(example, quest)
+  talk = decode(file)
+  expect encode(talk).bytes == file and problems.check(talk, 1000).problems.is_empty()
 }
