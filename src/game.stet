@@ -66,7 +66,6 @@ pub fn Game.of(talk: Conversation) -> Game {
     invariant are_exits(game.opening, talk.lines, none, row)
     invariant every at, node in game.nodes { are_exits(node.exits, talk.lines, at, row) }
 
-    proof has_one_parent(talk, row, parents[row])
     game.nodes.push(match line.content {
       :speech(_) => Node {}
       :jump(jump) => Node { exits: Exits { otherwise: rows[jump.target] } }
@@ -82,6 +81,7 @@ pub fn Game.of(talk: Conversation) -> Game {
       continue
     }
 
+    proof has_one_parent(talk, row, parents[row])
     edit exits = if parents[row] is some(parent) { game.nodes[parent].exits } else { game.opening }
 
     if exits.otherwise is none {

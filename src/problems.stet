@@ -241,12 +241,12 @@ fn stranded_branches(
 
   // A parent that's unreachable itself has no route, which leaves out the lines nested in it.
   routes = found.routes_to(found.states.map(state => stranded.has(state.step)))
-  prove rules.is_playable(talk, Walk { steps: [] }.steps)
-  prove rules.is_playable(talk, Walk { steps: [:opening] }.steps)
   prove every row, parent in parents {
     if is_unreachable[row] and not (parent is some(outer) and is_unreachable[outer]) {
       any route in routes { rules.latest(route) == approach(talk.lines[row], parent) }
     }
+  } by {
+    has_approach(talk, row, parent)
   }
 
   routes.flat_map(route => {

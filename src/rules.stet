@@ -107,6 +107,30 @@ spec fn is_choice(lines: [Line], step: Step) -> Bool {
   step is :event(_) | :opening or (step is :line(row) and is_reply(lines, row))
 }
 
+// No event happens during a visit, and no line outside one. A visit is only left at an ending, and
+// with one visit, nothing follows that.
+pub proof fn events_stay_outside(talk: Conversation, route: [Step], step: Step) {
+  require can_follow(talk, route, step)
+
+  claim if step.row() is some(row) {
+    row < talk.lines.size and talk.lines[row].is_event() == not latest(route).is_in_visit()
+  }
+
+  claim if latest(route).is_in_visit() and step is not :line(_) {
+    step is :away
+      and talk.has_many_visits
+      and not goes_on(talk, route)
+      and not is_stuck(talk, route)
+  }
+}
+
+// Leaving and coming back changes no flag.
+pub proof fn nothing_is_forgotten(lines: [Line], route: [Step], step: Step, flag: Name) {
+  claim if flag_after(lines, route + [step], flag) != flag_after(lines, route, flag) {
+    step.row() is some(row) and lines.get(row) is some(each) and set_by(each, flag) is not none
+  }
+}
+
 pub spec fn is_playable(talk: Conversation, route: [Step]) -> Bool {
   opaque
 

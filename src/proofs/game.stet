@@ -2,7 +2,7 @@
 part of game
 
 proof fn has_one_parent(talk: Conversation, row: Int, parent: Size?) {
-  require is_child(talk.lines, row, parent)
+  require is_child(talk.lines, row, parent), not is_event_at(talk.lines, row)
 
   claim rules.target_at(talk.lines, parent) is none
   claim every other: Size? { is_child(talk.lines, row, other) == (other == parent) }
@@ -31,9 +31,25 @@ proof fn same_routes(game: Game, talk: Conversation, route: [Step]) {
     earlier = route[..route.size - 1]
     same_routes(game, talk, earlier)
     plays_in_turn(game, game.initial(), earlier, [last])
-    if game.outcome(earlier) is some(state) and last is :line(row) {
-      same_lines(game, talk, earlier, state, row)
+    prove earlier + [last] == route
+    if game.outcome(earlier) is some(state) { same_steps(game, talk, earlier, state, last) }
+  }
+}
+
+proof fn same_steps(game: Game, talk: Conversation, route: [Step], state: State, step: Step) {
+  require game.is_table_of(talk), game.is_after(talk.lines, route, state)
+
+  claim game.allows(state, step) == rules.can_follow(talk, route, step)
+
+  match step {
+    :away => if state.step.is_in_visit() {
+      same_endings(game.exits_of(state.step), talk, state.step)
     }
+    :event(row) => if is_event_at(talk.lines, row) {
+      prove game.is_open(state, row) == rules.is_unlocked(talk.lines, route, row)
+    }
+    :opening => {}
+    :line(row) => same_lines(game, talk, route, state, row)
   }
 }
 

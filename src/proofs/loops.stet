@@ -89,6 +89,9 @@ proof fn all_lead_back(
     if order[..count - 1].first_where(earlier => has_link(backward, earlier, last))
         is some(earlier) {
       link_leads(found, last, earlier)
+    } else {
+      prove count - 1 < starts.size
+      leads_along(found.game, found.states[last], [])
     }
   }
 }
@@ -105,6 +108,9 @@ proof fn all_follow(found: Exploration, root: Size, order: [Size], count: Int) {
     if order[..count - 1].first_where(earlier => has_link(found.successors, earlier, last))
         is some(earlier) {
       link_leads(found, earlier, last)
+    } else {
+      prove count == 1
+      leads_along(found.game, found.states[last], [])
     }
   }
 }
@@ -113,6 +119,11 @@ proof fn stop_is_no_trap(found: Exploration, stop: Size) {
   require stop < found.successors.size, not has_next_line(found, stop)
 
   claim not is_trapped(found, stop)
+
+  state = found.states[stop]
+  prove every row: Size { not found.game.allows(state, :line(row)) }
+  prove not found.game.goes_on(state)
+  prove found.game.play(state, Walk { steps: [] }.steps) == state
 }
 
 // A visit never stops in a set of states that all have a next line, and lead only to one another.

@@ -44,4 +44,53 @@ proof fn nothing_found(talk: Conversation, problems: [Problem], is_unreachable: 
 
   // The topmost unreachable line would have been listed.
   prove is_unreachable.find(true) is none
+  prove every walk: Walk {
+    if rules.is_playable(talk, walk.steps) and rules.latest(walk.steps).is_in_visit() {
+      rules.can_finish(talk, walk.steps)
+    }
+  } by {
+    prove every more: Walk {
+      if rules.is_playable(talk, walk.steps + more.steps)
+          and not rules.goes_on(talk, walk.steps + more.steps) {
+        rules.can_finish(talk, walk.steps)
+      }
+    } by {
+      leaves_by_an_ending(talk, walk.steps, more.steps)
+      prove not rules.leads_to_dead_end(talk, Walk { steps: walk.steps + more.steps }.steps)
+    }
+  }
+}
+
+// A player who plays on from a visit is still in it, or else has passed one of its endings.
+proof fn leaves_by_an_ending(talk: Conversation, route: [Step], more: [Step]) {
+  require rules.latest(route).is_in_visit(), rules.is_playable(talk, route + more)
+
+  claim rules.can_finish(talk, route) or every step in more { step is :line(_) }
+
+  if more.last() is some(last) {
+    earlier = more[..more.size - 1]
+    prove (route + more)[..(route + more).size - 1] == route + earlier
+    prove rules.is_playable(talk, route + earlier) and rules.can_follow(talk, route + earlier, last)
+    leaves_by_an_ending(talk, route, Walk { steps: earlier }.steps)
+  }
+}
+
+proof fn has_approach(talk: Conversation, row: Size, parent: Size?) {
+  require is_child(talk.lines, row, parent)
+  require if parent is some(outer) { rules.can_be_reached(talk, outer) }
+
+  claim any walk: Walk {
+    rules.is_playable(talk, walk.steps)
+      and rules.latest(walk.steps) == approach(talk.lines[row], parent)
+  }
+
+  prove rules.is_playable(talk, Walk { steps: [] }.steps)
+  prove rules.is_playable(talk, Walk { steps: [:opening] }.steps)
+
+  if parent is some(outer) {
+    prove not is_event_at(talk.lines, outer)
+    prove every walk: Walk {
+      if rules.is_playable(talk, walk.steps) { rules.latest(walk.steps) != :event(outer) }
+    }
+  }
 }
