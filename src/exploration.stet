@@ -56,8 +56,6 @@ pub fn explore(take game: Game, max_states: Size) -> Exploration {
     }
 
     for at, next in followers {
-      invariant every state, number in numbers { number < states.size and states[number] == state }
-      invariant every number, state in states { numbers.get(state) == number }
       invariant targets.size == at
       invariant every k, to in targets { to < states.size and states[to] == followers[k] }
 

@@ -137,12 +137,10 @@ fn thin_out(found: Exploration, backward: [List<Size>], candidates: [Size]) -> L
   claim every number in candidates { leads_to_any(found, number, result) }
 
   var kept = List<Size>(), is_covered = List.filled(found.states.size, false)
-  for at, number in candidates {
+  for number in candidates {
     invariant every other, is_set in is_covered {
       if is_set { leads_to_any(found, other, kept) }
     }
-
-    invariant every done in candidates[..at] { is_covered.get(done) == true }
 
     if is_covered[number] { continue }
     kept.push(number)
@@ -169,12 +167,14 @@ fn mark_tops(found: Exploration, roots: [Size]) -> List<Bool> {
   var is_top = List.filled(found.states.size, false)
   var is_seen = List.filled(found.states.size, false)
   for at, root in roots {
+    // Each mark is ahead of some root.
     invariant every top, is_set in is_top {
       if is_set {
         any each in roots { leads(found, each, top) }
       }
     }
 
+    // Each root so far has a mark ahead of it.
     invariant every done in roots[..at] {
       any top, is_set in is_top { is_set and leads(found, done, top) }
     }
@@ -185,10 +185,6 @@ fn mark_tops(found: Exploration, roots: [Size]) -> List<Bool> {
       group.min_by(number => found.states[number].step.row() else 0) else panic("it has its root")
     spec marks_before = is_top
     for done, number in group {
-      invariant every top, is_set in is_top {
-        if is_set { marks_before[top] or group.has(top) }
-      }
-
       invariant every top, is_set in marks_before {
         if is_set { is_top[top] }
       }

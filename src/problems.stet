@@ -293,11 +293,6 @@ fn endless_loops(talk: Conversation, found: Exploration) -> List<Problem> {
     if found.is_complete() and is_top[number] { is_loop_listed_at(problems, top.step) }
   } by {
     prove any walk: Walk { found.game.outcome(walk.steps) == top }
-    prove every walk: Walk {
-      if found.game.outcome(walk.steps) == top {
-        any route in routes { rules.latest(route) == top.step }
-      }
-    }
   }
 
   prove every walk: Walk {

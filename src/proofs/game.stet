@@ -31,7 +31,6 @@ proof fn same_routes(game: Game, talk: Conversation, route: [Step]) {
     earlier = route[..route.size - 1]
     same_routes(game, talk, earlier)
     plays_in_turn(game, game.initial(), earlier, [last])
-    prove earlier + [last] == route
     if game.outcome(earlier) is some(state) { same_steps(game, talk, earlier, state, last) }
   }
 }

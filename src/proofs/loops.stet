@@ -90,7 +90,6 @@ proof fn all_lead_back(
         is some(earlier) {
       link_leads(found, last, earlier)
     } else {
-      prove count - 1 < starts.size
       leads_along(found.game, found.states[last], [])
     }
   }
@@ -109,7 +108,6 @@ proof fn all_follow(found: Exploration, root: Size, order: [Size], count: Int) {
         is some(earlier) {
       link_leads(found, earlier, last)
     } else {
-      prove count == 1
       leads_along(found.game, found.states[last], [])
     }
   }
@@ -122,7 +120,6 @@ proof fn stop_is_no_trap(found: Exploration, stop: Size) {
 
   state = found.states[stop]
   prove every row: Size { not found.game.allows(state, :line(row)) }
-  prove not found.game.goes_on(state)
   prove found.game.play(state, Walk { steps: [] }.steps) == state
 }
 

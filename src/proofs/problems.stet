@@ -56,7 +56,6 @@ proof fn nothing_found(talk: Conversation, problems: [Problem], is_unreachable: 
       }
     } by {
       leaves_by_an_ending(talk, walk.steps, more.steps)
-      prove not rules.leads_to_dead_end(talk, Walk { steps: walk.steps + more.steps }.steps)
     }
   }
 }
@@ -69,12 +68,11 @@ proof fn leaves_by_an_ending(talk: Conversation, route: [Step], more: [Step]) {
 
   if more.last() is some(last) {
     earlier = more[..more.size - 1]
-    prove (route + more)[..(route + more).size - 1] == route + earlier
-    prove rules.is_playable(talk, route + earlier) and rules.can_follow(talk, route + earlier, last)
     leaves_by_an_ending(talk, route, Walk { steps: earlier }.steps)
   }
 }
 
+// An event, or a line whose parent can be reached, has a route to where it's looked at.
 proof fn has_approach(talk: Conversation, row: Size, parent: Size?) {
   require is_child(talk.lines, row, parent)
   require if parent is some(outer) { rules.can_be_reached(talk, outer) }
@@ -84,13 +82,5 @@ proof fn has_approach(talk: Conversation, row: Size, parent: Size?) {
       and rules.latest(walk.steps) == approach(talk.lines[row], parent)
   }
 
-  prove rules.is_playable(talk, Walk { steps: [] }.steps)
   prove rules.is_playable(talk, Walk { steps: [:opening] }.steps)
-
-  if parent is some(outer) {
-    prove not is_event_at(talk.lines, outer)
-    prove every walk: Walk {
-      if rules.is_playable(talk, walk.steps) { rules.latest(walk.steps) != :event(outer) }
-    }
-  }
 }
