@@ -864,3 +864,15 @@ test "no line or event of the quest is called unreachable if --limit stops the e
     expect not shown.contains("Unreachable") and not shown.contains("×")
   })
 }
+
+test "a read-only conversation opens with no warning, and a save that fails says so"
+    with scenarios {
+  scenarios.run(main, autostart: false, files: [("inn/conversation.json", example)], () => {
+    file_details.chmod("inn/conversation.json", 0o444)
+    editor = open()
+    press(editor, "", "None found")
+    expect message_without_spaces(editor).is_empty()
+    press(editor, "vw", "Not saved:")
+    expect read_file_bytes("inn/conversation.json") == example
+  })
+}

@@ -43,7 +43,8 @@ fn drive(steps: [(Str, Str)]) {
 }
 
 // Saves a speech with so many branches, each of which sets one of the flags and jumps back to it.
-fn save_hub(branches: Int, flags: Int) {
+// Each event clears one.
+fn save_hub(branches: Int, flags: Int, events: Int = 0) {
   var contents: List<(Int, Text)> = [(0, `"type":"speech","speaker":"Ann","text":"Well?"`)]
   for branch in 0..branches {
     contents.push((1, `"type":"reply","text":"Ask.","sets":{"f` + "{branch % flags}" + `":true}`))
@@ -53,6 +54,10 @@ fn save_hub(branches: Int, flags: Int) {
   }
 
   contents.push((1, `"type":"reply","text":"Goodbye."`))
+  for event in 0..events {
+    contents.push((0, `"type":"event","text":"Rain.","sets":{"f` + "{event % flags}" + `":false}`))
+  }
+
   var rows = List<Text>()
   for row, (depth, content) in contents {
     rows.push("\{\"id\":{row + 1},\"depth\":{depth},\"content\":\{{content}}}")
@@ -76,4 +81,13 @@ fn main() {
   // These flags have more combinations than the limit. Editing and quitting don't wait for them.
   save_hub(branches: 40, flags: 40)
   drive([("", "Stopped after"), ("e!\r", "Well?!")])
+
+  // This has 10,000 lines and 2,500 events, and is given many visits.
+  save_hub(branches: 2500, flags: 6, events: 2500)
+  drive([
+    ("", "None found"),
+    ("vESnow.\tnever\r", "Nothing sets never"),
+    ("\r", "Before visit 1"),
+    ("\x1b", "Outline"),
+  ])
 }
