@@ -15,7 +15,8 @@ None.
    that's still in the form at Ctrl-C or a signal is the exception.
 7. After a save, every spoken line is in its speaker's script, once.
 8. A save never changes or removes a file that the editor didn't write, other than the
-   `conversation.json` that I'm saving. A script is the editor's only under the name that it gave it.
+   `conversation.json` that I'm saving. A script is the editor's only under the name that it gave
+   it.
 9. If the folder holds rescued work, I'm told when it opens, and that work is left as it is.
 10. A number that I've saved is never given to another line or event, whatever I add, delete, undo,
     redo or save, and however often I open the folder again.
@@ -24,12 +25,15 @@ None.
     visit or by an event outside one.
 13. Rules 3, 4 and 5 hold over any number of visits and events.
 14. A conversation with one visit and no events has the problems, playtest, saved file and scripts
-    that it had before there were any, apart from explanations that name the flags that nothing sets.
-15. Events stay below all the lines, in order of number, with nothing inside them and no jump to them.
+    that it had before there were any, apart from explanations that name the flags that nothing
+    sets.
+15. Events stay below all the lines, in order of number, with nothing inside them and no jump to
+    them.
 
 ## Other rules that a user would notice
 - Topics are tagged by hand. The words of a line aren't searched for names.
-- A line whose replies are all locked, with nothing to fall back on, is a dead end and not an ending.
+- A line whose replies are all locked, with nothing to fall back on, is a dead end and not an
+  ending.
 - A script is text for people. A game's engine can read the conversation's own file.
 - A jump goes only to a speech, and nothing is nested in a jump.
 - A branch can't be deleted while a jump outside it goes into it.
@@ -42,7 +46,8 @@ None.
 - A dead end isn't an ending, so no visit follows one.
 - If a visit opens with every reply locked, that's a dead end even if an event could have unlocked
   one. It's listed at the first line, apart from any dead end inside that line.
-- Flags and topics are told apart by their exact spelling. They have no comma, and don't start with `!`.
+- Flags and topics are told apart by their exact spelling. They have no comma, and don't start with
+  `!`.
 - In a flag's name, any white space counts as a space, such as a tab or a no-break space. Once the
   last use of a flag with a space is gone, the form refuses it as a new one.
 - A line that both reveals and mentions a topic still needs an earlier line to reveal it.

@@ -11,10 +11,15 @@ each problem.
 Go down to #8, "Is it about Morwen?", and press `<` twice. The player can now ask about Morwen
 before hearing of her. Enter plays the route there, Esc comes back, and `u` undoes a move.
 
+`examples/quest` is the same tavern with its hand-in. The player leaves, finds Morwen and comes
+back. Press `v` there to allow only one visit, and both the finding and the hand-in become
+unreachable.
+
 | Keys | |
 |-|-|
 | arrows | Select a line, fold it, unfold it |
 | `s` `r` `j` | Add a speech, a reply or a jump inside the line. `S` and `R` add one after it |
+| `E` `v` | Add an event, switch between one visit and many |
 | `e` `d` `g` | Edit the line or aim the jump, delete the branch, go to the jump's target |
 | `m` | Pick the branch up, to put it anywhere. `K` `J` `<` `>` move it up, down, out and in |
 | `u` `U` | Undo, redo |
@@ -35,23 +40,62 @@ A space inside a flag's name is usually a forgotten comma, so the form refuses i
 conversation already has a flag of just that spelling. A file may have such flags, and a topic may
 have spaces.
 
+### Events and visits
+An *event* is something that may happen away from the conversation, such as finding Morwen. It can
+require and set flags and reveal topics, as a reply can. Events are numbered from the same count as
+lines, and stay below them all, in order of number. You can edit and delete one, but not move it,
+jump to it or put anything inside it. With one selected, `S` and `R` add a line above the events.
+
+A conversation has one *visit*, or many if the outline's title says so. Switching is an edit, which
+is undone and saved like any other.
+- Before a visit, including the first, events may happen in any order and any number of times, each
+  only when its requirements are met. None has to happen.
+- A visit opens from the outermost lines, and no event happens during it.
+- With many visits, the player may come back after any ending, as often as they like. They keep
+  their flags and the topics that they've heard. With one visit, nothing happens after the ending.
+
+Before each visit, the playtest offers the events that can happen and the start of the visit, and
+shows the other events as locked. With no events, the first visit starts by itself.
+
+### Problems
 | Problem | Meaning |
 |-|-|
-| Unreachable | No choices get to the line. Its route goes to the line that it's nested in |
-| Endless loop | From here, no choices get to an ending |
-| Mentions a topic too soon | Some route gets here without passing a line that reveals the topic |
+| Unreachable | No visit gets to the line, or the event can never happen. A line's route goes to the one that it's nested in |
+| Endless loop | From here, no choices get to an ending of this visit |
+| Mentions a topic too soon | Some route gets here without passing a line or an event that reveals the topic |
 | Dead end | The player has to reply, but every reply is locked |
 
-A list of choices that's too long for the panel is cut off there. Enter plays all of it.
+Dead ends and loops are judged within a visit. Coming back isn't a loop, and no event frees a player
+who can't leave. If an unreachable reply or event requires flags to be yes that nothing sets to yes,
+its explanation names them.
+
+A problem's choices give the replies, the events and each return, in order, as in
+`"Goodnight." → event #32 "Finds Morwen" → visit 2`. An explanation or a list of choices that's too
+long for the panel is cut off there. Enter plays all of the route, and explains it at the end.
 
 Each flag can double the work, so the exploration stops after a million combinations, or
-`--limit N`. It then says so, lists the problems that it's sure of, and calls no line unreachable.
+`--limit N`. It then says so, lists the problems that it's sure of, and calls nothing unreachable.
+That one limit covers all the visits and events.
 
 ## What's saved
 `w` writes `conversation.json` in the folder, and a script for each speaker and the player in
 `scripts/`, such as `scripts/marta.txt`. A script has that speaker's lines, with their numbers and
-cues. `conversation.json` has to be an ordinary file, and the editor won't open it if it's a link.
-The folder itself may be reached through one.
+cues. An event isn't spoken, so it's in no script. `conversation.json` has to be an ordinary file,
+and the editor won't open it if it's a link. The folder itself may be reached through one. If the
+file is read-only, it opens with no warning, and a save that fails says so.
+
+A game's engine reads `conversation.json`. Its `lines` are the outline's rows, in order:
+
+    {"next_id":3,"many_visits":true,"lines":[
+      {"id":1,"depth":0,"content":{"type":"speech","speaker":"Marta","text":"Hello.","reveals":[],"mentions":[]}},
+      {"id":2,"depth":0,"content":{"type":"event","text":"Finds Morwen","requires":{"hired":true},"sets":{"found":true},"reveals":[]}}
+    ]}
+
+- An event is a row whose `type` is `event`. Events come last, at depth 0, in order of `id`. They
+  aren't outermost lines, so an engine has to leave them out when it opens a visit.
+- `many_visits` is `true` if the player may come back, and is left out for one visit.
+- So a conversation with one visit and no events is saved just as before. Earlier versions of the
+  editor refuse a file that has either of these.
 
 Numbers only go up, so you can file recordings and translations by them. Deleting a line or undoing
 its adding doesn't free its number, redo brings it back under its own, and after a save they stay
@@ -92,39 +136,53 @@ Proved of edits (src/conversation.stet):
 - Moving, adding, rewriting and deleting leave the other lines as they were, in order and depth.
 - A new line gets the next number, which is above every line's. No edit, undo or redo lowers that
   count (src/app.stet), so while the editor is open, a new line never gets a used number.
+- Events stay outermost and below all the lines, in order of number. None is moved, and a new one
+  goes last. Switching is the only edit that changes the visits, and it changes nothing else.
 - An edit that's refused changes nothing.
 
 That the keys ask for the right edit is only tested. So is that undo and redo bring back the right
-lines, and that a saved number stays used when the folder is opened again.
+version, and that a saved number stays used when the folder is opened again.
 
-Proved of the form (src/form.stet): a reply that it accepts has no flag with a space in its name,
-other than those that it was given as known. It's only tested that those are the conversation's
-flags, and that the form accepts what it should.
+Proved of the form (src/form.stet): a reply or an event that it accepts has no flag with a space in
+its name, other than those that it was given as known. It's only tested that those are the
+conversation's flags, and that the form accepts what it should.
 
-Proved of problems (`check` in src/problems.stet), by the rules in "How a conversation plays", which
-src/rules.stet states on the outline itself:
-- A line is called unreachable only after a complete exploration, and then exactly if no route gets
-  to it. It's listed, unless the line that it's nested in is unreachable too.
-- Each problem's route can be played, and play only forks at a choice of replies. The route ends in
-  that dead end, at that mention with the topic unheard, at a point from which no choices ever
-  finish, or at the line that the unreachable one is nested in.
+Proved of the rules in "How a conversation plays", which src/rules.stet states on the outline
+itself:
+- No event happens during a visit, and no line is said outside one. A visit is only left at an
+  ending, and only if there are many.
+- A flag changes only by a reply or an event that sets it, so leaving and coming back changes none.
+- Play only forks at a choice of replies, or between events and the start of a visit.
+
+Proved of problems (`check` in src/problems.stet), by those rules, over any number of visits and
+events:
+- A line or an event is called unreachable only after a complete exploration, and then exactly if no
+  route gets to it. It's listed, unless the line that it's nested in is unreachable too.
+- Each problem's route can be played. It ends in that dead end, at that mention with the topic
+  unheard in any visit or event so far, at a point from which no choices ever finish the visit, or
+  where the unreachable line or event would be looked at.
 - A complete exploration misses no dead end and no early mention. A player who's caught in a loop
   can always play on to a line where one is listed.
-- If a complete exploration finds nothing, every line can be said, no mention comes too soon, and a
-  player can still get to an ending whatever they've chosen so far.
+- If a complete exploration finds nothing, every line can be said, every event can happen, no
+  mention comes too soon, and a player can still get to an ending of their visit whatever they've
+  chosen.
+
+The flags that are found for an explanation to name are proved to be just those that the reply or
+event requires to be yes, and that none sets to yes (src/findings.stet).
 
 It's only tested that an exploration within the limit does complete, that a problem is listed once
-and by a shortest route, and that a loop is listed at its topmost line. The screens, the wording of a
-problem's choices and the playtest are only tested too. An edit is proved to drop the report before
-it, but that the next one shown is for the latest edit is only tested.
+and by a shortest route, and that a loop is listed at its topmost line. The screens, the wording of
+a problem's explanation and choices, and the playtest are only tested too. An edit is proved to drop
+the report before it, but that the next one shown is for the latest edit is only tested.
 
 Proved of saving (src/main.stet, src/storage.stet and src/scripts.stet):
 - A save doesn't count your work as saved if writing the conversation failed.
 - Each speaker who has a line, including the player, is given one file name that no other is given.
 
-The rest of saving is only tested: that a conversation opens as it was saved, including through
-crashes and disk faults, that unsaved work and outside changes are kept, and that each line is in
-its speaker's script once, on drawn conversations whose speakers' names clash. That a save leaves
-your files alone is tested against random copies, renames and edits of scripts. That rescued work is
-pointed out and left alone is tested on drawn folders. That a link is refused, and that the
-terminal's mode is put back, are tested too.
+The rest of saving is only tested: that a conversation opens as it was saved, with its events and
+visits, including through crashes and disk faults, that unsaved work and outside changes are kept,
+and that each line is in its speaker's script once, on drawn conversations whose speakers' names
+clash. That no event is in a script is tested too. That a save leaves your files alone is tested
+against random copies, renames and edits of scripts. That rescued work is pointed out and left alone
+is tested on drawn folders. That a link is refused, and that the terminal's mode is put back, are
+tested too.
