@@ -29,6 +29,9 @@ None.
     sets.
 15. Events stay below all the lines, in order of number, with nothing inside them and no jump to
     them.
+16. The route that `P` plays is one that a player could really take in the conversation as it is
+    now, saved or not, and it gets to the selected line.
+17. `P` isn't an edit. It changes no line, problem or file, nor what can be undone or redone.
 
 ## Other rules that a user would notice
 - Topics are tagged by hand. The words of a line aren't searched for names.
@@ -58,6 +61,12 @@ None.
   apart from the very start.
 - A problem's choices give a reply's number too, if another in the same line has the same words.
   They leave out the start of the first visit.
+- `P` says that a line can't be reached only if that's certain, as rule 3 asks. If the limit stops
+  its search first, it says that instead.
+- After `P`, play has got to the line once that's said, even by other choices than the route's. The
+  first time is the one that's marked, and a jump has no mark.
+- `P` shows the latest line, as any playtest does, so after a long run of speeches the marked one is
+  a Page Up away.
 - A flag isn't named as one that nothing sets if any reply or event sets it to yes, even an
   unreachable one.
 - A problem is marked "new" if the list before didn't have it, even one that the limit cut short.
