@@ -35,8 +35,8 @@ spec fn is_step(game: Game, from: State, to: State) -> Bool {
 }
 
 // Stops early if it finds more than `max_states` after the start, as each flag can double their
-// number.
-pub fn explore(take game: Game, max_states: Size) -> Exploration {
+// number. It also stops on coming to the row `until`.
+pub fn explore(take game: Game, max_states: Size, until: Size? = none) -> Exploration {
   claim identical(result.game, old game)
 
   var states: List<State> = [game.start()], successors = List<List<Size>>()
@@ -47,6 +47,8 @@ pub fn explore(take game: Game, max_states: Size) -> Exploration {
     invariant every number, state in states { numbers.get(state) == number }
     invariant every state in states { game.leads_to(game.initial(), state) }
     invariant every state, number in numbers { number < states.size and states[number] == state }
+
+    if until is some(row) and states[successors.size].step.row() == row { break }
 
     var targets = List<Size>()
     followers = game.next(states[successors.size])
