@@ -1,5 +1,6 @@
 // The state of the editor, and what the user can do to it. It knows nothing about the screen.
 import ./conversation { Conversation, Place, Refusal, Side }
+import ./directions { Directions }
 import ./findings { Identity }
 import ./form { Form, Kind }
 import ./line { Content, Id, Jump, Line }
@@ -21,8 +22,27 @@ pub type Mode =
   | leaving
   | helping
 
-// A playtest, with the problem that it's meant to show and the position of the selected choice.
-pub data Performance { play: Playtest, problem: Problem?, selected: Size = 0 }
+// What a playtest's route leads to: a problem, or the line or event at a row.
+pub type Goal = problem(Problem) | line(Size)
+
+pub fn Goal.row(self) -> Size {
+  match self {
+    :problem(problem) => problem.row
+    :line(row) => row
+  }
+}
+
+// A playtest, with what it's meant to show and the position of the selected choice.
+pub data Performance { play: Playtest, goal: Goal?, selected: Size = 0 }
+
+// Where play got to the goal in the history. A problem depends on its route, but any way to a line
+// will do.
+pub fn Performance.arrival(self) -> Size? {
+  match try @goal {
+    :problem(_) => @play.arrival()
+    :line(row) => @play.history.find_where(state => state.step.row() == row)
+  }
+}
 
 // Selects the choice that the route takes, or else the first.
 pub fn Performance.reset_selection(edit self) {
@@ -38,10 +58,14 @@ pub type Nudge = up | down | left | right
 
 pub type Analysis = exploring | done(Frozen<Report>) | failed
 
+pub const default_max_states = 1_000_000
+
 pub type App {
   pub readonly talk: Frozen<Conversation>,
   // What was last loaded or saved.
   pub saved: Frozen<Conversation>,
+  // How many combinations of line and flags a search may try.
+  pub readonly max_states: Size,
   // The selected row, or 0 if there are no lines.
   pub readonly cursor: Size = 0,
   pub mode: Mode = :browsing,
@@ -62,9 +86,9 @@ pub type App {
   // Numbers only go up. Every line so far is below `next_id`, which is what a new one gets.
   claim every method { @talk.next_id >= old @talk.next_id }
 
-pub fn App.new(take talk: Conversation) -> App {
+pub fn App.new(take talk: Conversation, max_states: Size = default_max_states) -> App {
   loaded = Frozen.of(talk)
-  App { talk: loaded, saved: loaded }
+  App { talk: loaded, saved: loaded, max_states }
 }
 
 // A number that was used up since the last save is in no script, so it's no reason to save.
@@ -302,25 +326,47 @@ pub fn App.switch_visits(edit self) {
 }
 
 pub fn App.start_playing(edit self) {
-  @mode = :playing(Performance { play: Playtest.new(@talk.value), problem: none })
+  @mode = :playing(Performance { play: Playtest.new(@talk.value), goal: none })
 }
 
 pub fn App.play_problem(edit self) {
   report = @report() else return
   problem = report.problems[@problem]
-  var performance = Performance { play: Playtest.new(@talk.value, problem.route), problem }
+  @perform(Playtest.new(@talk.value, problem.route), :problem(problem))
+}
+
+fn App.perform(edit self, take play: Playtest, take goal: Goal) {
+  var performance = Performance { play, goal }
   performance.reset_selection()
   @mode = :playing(performance)
 }
 
-// Goes back to the outline, at the problem if the player got to it, or else at the last line or
-// event.
+pub fn App.play_selected(edit self) {
+  @follow(directions.to_row(@talk.value, @cursor, @max_states))
+}
+
+// Plays the route to the selected line, or says why there's none.
+fn App.follow(edit self, found: Directions) {
+  id = @talk.lines[@cursor].id
+  match found {
+    :route(route) => {
+      var play = Playtest.new(@talk.value, route)
+      play.finish_route()
+      @perform(play, :line(@cursor))
+    }
+    :unreachable => @notice = "#{id} can't be reached."
+    :cut_short =>
+      @notice = "The search stopped before it found #{id}. A higher --limit goes further."
+  }
+}
+
+// Goes back to the outline, at the goal if the player got to it, or else at the last line or event.
 pub fn App.stop_playing(edit self) {
-  :playing(Performance { play, problem, .. }) = replace(edit @mode, :browsing) else return
-  row = if problem is some(shown) and play.arrival() is not none {
-    shown.row
+  :playing(now) = replace(edit @mode, :browsing) else return
+  row = if now.goal is some(goal) and now.arrival() is not none {
+    goal.row()
   } else {
-    play.rows().last()
+    now.play.rows().last()
   }
 
   @select(row else @cursor)

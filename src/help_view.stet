@@ -13,7 +13,7 @@ const keys: List<(Text, Text)> = [
   ("K J < >", "move the branch up, down, out or in"),
   ("u U", "undo, redo"),
   ("n Tab", "go to the next problem, or to the list of them"),
-  ("Enter p", "play the route to the problem, play from the start"),
+  ("Enter p P", "play to the problem, from the start, or from the selected line"),
   ("PgUp PgDn", "while playing, scroll through what's been said"),
   ("w q", "save the conversation and its scripts, quit"),
 ]

@@ -7,7 +7,7 @@ import screen_io { ScreenIo }
 import tasks
 import terminal
 import extra/term_ui as ui
-import ./app { App }
+import ./app { App, default_max_states }
 import ./checker { Slots, Tray }
 import ./shelf
 import ./storage
@@ -16,7 +16,8 @@ import ./view
 // Edits the branching conversation in FOLDER, which is made if it's missing.
 data Options {
   folder: cli.File,
-  limit: Size = 1_000_000,  // stop exploring after this many combinations of line and flags
+  // stop exploring after this many combinations of line and flags
+  limit: Size = default_max_states,
 }
 
 Options is cli.Cli { folder as "FOLDER", limit as "--limit N" }
@@ -59,7 +60,8 @@ fn save(folder: Path, edit app: App) -> Bool {
 }
 
 // Runs the view until it ends, with the exploration beside it.
-fn edit_and_explore(edit app: App, folder: Path, max_states: Size) -> ui.Ending {
+fn edit_and_explore(edit app: App, folder: Path) -> ui.Ending {
+  max_states = app.max_states
   changed = tasks.Notify.new()
   options = ui.Options { redraw_on: changed }
   with Tray = Slots.new(changed) {
@@ -112,10 +114,10 @@ fn rescue_notice(folder: Path) -> Text {
 }
 
 // Takes over the terminal, runs the editor until it ends, and then puts the terminal back.
-fn run_on_screen(edit app: App, folder: Path, max_states: Size) -> ui.Ending {
+fn run_on_screen(edit app: App, folder: Path) -> ui.Ending {
   var rescued: Rescue? = none
   (ending, received) = terminal.full_screen(time_to_stop, screen => with ScreenIo = screen.io() {
-    how = edit_and_explore(edit app, folder, max_states)
+    how = edit_and_explore(edit app, folder)
 
     // This is done here, so that it happens even if the terminal has gone and can't be put back.
     if how is :interrupted and app.has_unsaved_changes() {
@@ -152,9 +154,9 @@ fn main() -> u8 {
     return io.report(1, "parley: can't read conversation.json: {e}")
   }
 
-  var app = App.new(talk)
+  var app = App.new(talk, options.limit)
   app.notice = rescue_notice(folder)
-  ending = run_on_screen(edit app, folder, options.limit) catch e {
+  ending = run_on_screen(edit app, folder) catch e {
     return io.report(1, "parley: can't use the terminal: {e}")
   }
 

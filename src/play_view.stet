@@ -22,7 +22,8 @@ pub fn show(edit app: App) {
   })
 
   flag_line(now.play)
-  if now.play.suggestion() is not none and ui.is_pressed(:char('f'), help: "skip to the problem") {
+  skip = if now.goal is some(:problem(_)) { "skip to the problem" } else { "skip to the line" }
+  if now.play.suggestion() is not none and ui.is_pressed(:char('f'), help: skip) {
     now.play.finish_route()
     now.reset_selection()
   }
@@ -61,12 +62,13 @@ fn entries(talk: Conversation, play: Playtest) -> List<(Size, Entry)> {
 
 fn transcript(talk: Conversation, now: Performance) {
   said = entries(talk, now.play)
-  arrival = now.play.arrival()
+  arrival = now.arrival()
+  mark_style = if now.goal is some(:problem(_)) { alarm } else { Style { bold: true } }
   ui.panel("Playtest", height: :fill, () => ui.with_size((_, rows) => {
     ui.scroll_list("transcript", said.size, follows_end: true, takes_focus: false, at => {
       (position, entry) = said[at]
       ui.row(gap: 1, () => {
-        ui.label(if position == arrival { "▸" } else { " " }, style: alarm)
+        ui.label(if position == arrival { "▸" } else { " " }, style: mark_style)
         match entry {
           :visit(number) => ui.label("── Visit {number} ──", style: muted)
           :row(row) => {
@@ -94,15 +96,19 @@ fn transcript(talk: Conversation, now: Performance) {
 }
 
 fn route_line(talk: Conversation, now: Performance) {
-  problem = now.problem else return
-  headline = findings.headline(problem.kind)
-  if now.play.arrival() is not none {
+  goal = now.goal else return
+  number = "#{talk.lines[goal.row()].id}"
+  if now.arrival() is not none {
+    :problem(problem) = goal else return
+    headline = findings.headline(problem.kind)
     ui.text("▸ {headline}. {findings.explanation(talk, problem)}", style: alarm)
   } else if now.play.is_on_route() {
     what = if has_time_away(talk) { "what's" } else { "the replies" }
-    ui.text("Choose {what} marked ★ to get to #{talk.lines[problem.row].id}: {headline}.")
+    why = if goal is :problem(problem) { ": {findings.headline(problem.kind)}" } else { "" }
+    ui.text("Choose {what} marked ★ to get to {number}{why}.")
   } else {
-    ui.text("You've left the route to the problem. Backspace takes a choice back.")
+    place = if goal is :problem(_) { "the problem" } else { number }
+    ui.text("You've left the route to {place}. Backspace takes a choice back.")
   }
 }
 

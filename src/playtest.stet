@@ -11,7 +11,7 @@ pub type Playtest {
   pub readonly history: List<State>,
   // The size that the history had at each choice.
   choice_points: List<Size> = [],
-  // The route to a problem, or an empty one if the playtest isn't for one.
+  // The route to a problem or a line, or an empty one if the playtest isn't for either.
   route: Route,
 }
 

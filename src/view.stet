@@ -88,6 +88,7 @@ fn leaving_dialog(edit app: App, save: fn(edit App) -> Bool) {
 // The keys that act on the selected line.
 fn line_keys(edit app: App) {
   if ui.is_pressed(:char('j'), help: "jump") { app.start_jump() }
+  if ui.is_pressed(:char('P')) { app.play_selected() }
   if ui.is_pressed(:char('g')) { app.follow_jump() }
   if ui.is_pressed(:char('d')) or ui.is_pressed(:delete) { app.delete() }
   if ui.is_pressed(:char('e'), help: "edit") { app.start_editing() }

@@ -1,6 +1,7 @@
 // A Session runs the view with no terminal.
 import random
 import ./conversation { Conversation }
+import ./directions
 import ./findings
 import ./line
 import ./outlines {
@@ -541,4 +542,83 @@ test "a flag with a space is known even if only an event has it" {
   var editor = editor_of(talk)
   expect editor.press("EWaves\tmet Marta\r").contains("[requires met Marta]")
   expect editor.press("EBows\tmet Pip\r").contains("Put commas between flags.")
+}
+
+test "P plays to every line and event that can be reached, and back, and changes nothing" (
+  seed: u64,
+) {
+  var rng = random.new(seed)
+  talk = shuffled(
+    each(tangled(seed), extended(tangled(seed), seed), extended(brief(seed), seed)),
+    edit rng,
+  )
+  var editor = editor_of(talk)
+  editor.session.resize((80, 100))
+  editor.press("vvu")
+  for row, wanted in talk.lines {
+    editor.app.select(row)
+    before = editor.press("")
+    var screen = editor.press("P")
+    :route(route) = directions.to_row(editor.app.talk.value, row, 1000) else {
+      expect screen.contains("#{wanted.id} can't be reached.") and editor.press(escape) == before
+      continue
+    }
+
+    expect editor.app.mode is :playing(now) and now.play.steps()[..route.size] == route
+    expect screen.count("▸") == if wanted.target() is none { 1 } else { 0 }
+    expect screen.contains("▸ {"#{wanted.id}".pad_start(3)} ") == (wanted.target() is none)
+
+    arrived = screen
+    choices = choice_count(talk, route)
+    screen = editor.press("\x7f".repeat(choices))
+    for _ in 0..choices {
+      expect screen.contains("★ to get to #{wanted.id}.") and screen.contains("skip to the line")
+      expect not screen.contains("problem") and not screen.contains("▸")
+      screen = editor.press("\r")
+    }
+
+    expect screen == arrived and editor.press(escape) == before and editor.app.cursor == row
+  }
+
+  expect editor.press("U").contains("Outline") and not editor.app.has_unsaved_changes()
+  expect not editor.press("uu").contains("nothing to undo") and editor.app.talk.value == talk
+}
+
+const two_ways = """
+  A: Well?
+    > Short.
+      A: Here.
+        A: And after.
+    > Long.
+      A: This way.
+        -> 3
+    > Neither.
+  """
+
+test "after P, Esc goes to the line if play got there by any way, and otherwise to the last" {
+  (choice, shown, row) = each(
+    ("", "Choose the replies marked ★ to get to #3.", 0),
+    ("f", "▸  #3 A: Here.", 2),
+    ("2", "▸  #3 A: Here.", 2),
+    ("3", "You've left the route to #3.", 7),
+  )
+  var editor = editor_of(outlines.outline(two_ways))
+  expect editor.press("{down}{down}P\x7f{choice}").contains(shown)
+  editor.press(escape)
+  expect editor.app.cursor == row
+}
+
+test "P on a line that has a problem doesn't call it one, and stops where play goes round" {
+  var editor = editor_of(outlines.outline("A: Tam. | mentions Tam\n  -> 1"))
+  editor.press("")
+  screen = editor.press("P")
+  expect screen.count("▸") == 1 and screen.contains("▸  #1") and screen.contains("goes round")
+  expect not screen.contains("too soon") and not screen.contains("Endless")
+}
+
+test "P doesn't say that a line can't be reached if the limit stopped its search" {
+  var editor = Editor { ..editor_of(tavern()), app: App.new(tavern(), max_states: 4) }
+  screen = editor.press("{down.repeat(7)}P")
+  expect screen.contains("stopped before it found #8.") and not screen.contains("be reached")
+  expect editor.press("{down}P").contains("▸  #9")
 }
