@@ -63,6 +63,8 @@ None.
   They leave out the start of the first visit.
 - `P` says that a line can't be reached only if that's certain, as rule 3 asks. If the limit stops
   its search first, it says that instead.
+- If `P` needs a long search, the outline says so and stays usable. Any key, or a click on another
+  line, gives the search up, and does what it usually does.
 - After `P`, play has got to the line once that's said, even by other choices than the route's. The
   first time is the one that's marked, and a jump has no mark.
 - `P` shows the latest line, as any playtest does, so after a long run of speeches the marked one is

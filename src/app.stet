@@ -17,6 +17,8 @@ pub type Mode =
   // The user is choosing the speech that a jump will go to.
   | aiming(Destination)
   | typing(Draft)
+  // The user is waiting for a route to the selected line, which is looked for in the background.
+  | seeking
   | playing(Performance)
   // The user has asked to quit with changes that aren't saved.
   | leaving
@@ -60,6 +62,9 @@ pub type Analysis = exploring | done(Frozen<Report>) | failed
 
 pub const default_max_states = 1_000_000
 
+// A search of this many takes a few milliseconds, so a key can wait for it.
+const max_quick_states = 10_000
+
 pub type App {
   pub readonly talk: Frozen<Conversation>,
   // What was last loaded or saved.
@@ -100,6 +105,7 @@ pub fn App.selected(self) -> read Line? { @talk.lines.get(@cursor) }
 
 // Selects a row, and unfolds whatever hides it.
 pub fn App.select(edit self, row: Size) {
+  @stop_seeking()
   @cursor = row
   var inner = row
   while @talk.parent(inner) is some(outer) {
@@ -341,8 +347,24 @@ fn App.perform(edit self, take play: Playtest, take goal: Goal) {
   @mode = :playing(performance)
 }
 
+// A short search is made at once, so that any keys that were typed ahead go to the playtest.
 pub fn App.play_selected(edit self) {
-  @follow(directions.to_row(@talk.value, @cursor, @max_states))
+  found = directions.to_row(@talk.value, @cursor, min(@max_states, max_quick_states))
+  if found is :cut_short and @max_states > max_quick_states {
+    @mode = :seeking
+  } else {
+    @follow(found)
+  }
+}
+
+pub fn App.stop_seeking(edit self) {
+  if @mode is :seeking { @mode = :browsing }
+}
+
+// Takes the directions to the selected line, or none if there won't be any.
+pub fn App.receive_directions(edit self, outcome: Directions?) {
+  @stop_seeking()
+  @follow(outcome else return @notice.add("The search crashed, which is a bug."))
 }
 
 // Plays the route to the selected line, or says why there's none.

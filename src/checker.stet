@@ -3,10 +3,15 @@ import cores
 import tasks
 import ./app { App }
 import ./conversation { Conversation }
+import ./directions { Directions }
 import ./problems { Report }
 
-// The report is none if the exploration panicked.
-data Outcome { talk: Frozen<Conversation>, report: Frozen<Report>? }
+// A job is to find a route to the row, or with no row, to find the problems.
+data Job { talk: Frozen<Conversation>, row: Size? }
+
+type Answer = report(Frozen<Report>) | directions(Directions) | panicked
+
+data Outcome { job: Job, answer: Answer }
 
 // What the screen and the background task hand to each other. Only the latest job matters.
 pub shared port Tray = Slots { ask, has_job, take_job, finish }
@@ -14,21 +19,21 @@ pub shared port Tray = Slots { ask, has_job, take_job, finish }
 pub type Slots {
   // Is woken by a new job or a new outcome.
   changed: tasks.Notify,
-  last_asked: Frozen<Conversation>? = none,
-  job: Frozen<Conversation>? = none,
+  last_asked: Job? = none,
+  job: Job? = none,
   outcome: Outcome? = none,
 }
 
 pub fn Slots.new(changed: tasks.Notify) -> Slots { Slots { changed } }
 
-// Returns the outcome for this conversation if it's ready, and otherwise sees that it's on its way.
-fn Slots.ask(edit self, talk: Frozen<Conversation>) -> Outcome? {
-  claim if result is some(outcome) { outcome.talk == talk }
+// Returns the outcome for this job if it's ready, and otherwise sees that it's on its way.
+fn Slots.ask(edit self, job: Job) -> Outcome? {
+  claim if result is some(outcome) { outcome.job == job }
 
-  if @outcome?.talk == talk { return @outcome }
-  if @last_asked != talk {
-    @last_asked = talk
-    @job = talk
+  if @outcome?.job == job { return @outcome }
+  if @last_asked != job {
+    @last_asked = job
+    @job = job
     @changed.wake_all()
   }
 
@@ -36,36 +41,46 @@ fn Slots.ask(edit self, talk: Frozen<Conversation>) -> Outcome? {
 }
 
 fn Slots.has_job(self) -> Bool { @job is not none }
-fn Slots.take_job(edit self) -> Frozen<Conversation>? { @job.take() }
+fn Slots.take_job(edit self) -> Job? { @job.take() }
 
 fn Slots.finish(edit self, take outcome: Outcome) {
   @outcome = outcome
   @changed.wake_all()
 }
 
-// Asks for a report if the app has none, and gives it one that's ready. Call it in every pass.
+// Asks for the route or the report that the app lacks, and gives it one that's ready. The route
+// comes first, since the user is waiting for it. Call this in every pass.
 pub fn exchange(edit app: App) {
-  if app.analysis is :exploring and Tray.ask(app.talk) is some(outcome) {
-    app.receive(outcome.report)
+  if app.mode is :seeking {
+    outcome = Tray.ask(Job { talk: app.talk, row: app.cursor }) else return
+    app.receive_directions(if outcome.answer is :directions(found) { found } else { none })
+  }
+
+  if app.analysis is :exploring {
+    outcome = Tray.ask(Job { talk: app.talk, row: none }) else return
+    app.receive(if outcome.answer is :report(report) { report } else { none })
   }
 }
 
 // Runs until it's canceled. A new job cancels the one before it.
 pub fn work(changed: tasks.Notify, max_states: Size) {
-  while changed.wait_for_item(() => Tray.take_job()) is :ok(talk) {
+  while changed.wait_for_item(() => Tray.take_job()) is :ok(job) {
     (outcome, _) =
-      tasks.race(() => run(talk, max_states), () => changed.wait_until(() => Tray.has_job()))
+      tasks.race(() => run(job, max_states), () => changed.wait_until(() => Tray.has_job()))
     if outcome is some(finished) { Tray.finish(finished) }
   }
 }
 
 // Returns none if it's canceled. A panic here mustn't cost the user their unsaved work.
-fn run(talk: Frozen<Conversation>, max_states: Size) -> Outcome? {
-  report = tasks.isolated(() => {
-    cores.compute(() => Frozen.of(problems.check(talk.value, max_states)))
-  }) catch _ {
-    return Outcome { talk, report: none }
+fn run(job: Job, max_states: Size) -> Outcome? {
+  answer = tasks.isolated(() => cores.compute(() => answer_to(job, max_states))) catch _ {
+    return Outcome { job, answer: :panicked }
   }
 
-  Outcome { talk, report: try report }
+  Outcome { job, answer: try answer }
+}
+
+fn answer_to(job: Job, max_states: Size) -> Answer {
+  row = job.row else return :report(Frozen.of(problems.check(job.talk.value, max_states)))
+  :directions(directions.to_row(job.talk.value, row, max_states))
 }

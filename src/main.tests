@@ -9,6 +9,7 @@ import server/scenarios {
   HostProcess, becomes_true, main_host, read_file, read_file_bytes, start_command, write_file,
 }
 import ./conversation { Conversation }
+import ./outlines
 import ./visitor { Visitor }
 
 fn screen(editor: HostProcess) -> Text {
@@ -1017,5 +1018,21 @@ test "P doesn't call the hand-in unreachable if --limit stops its search" with s
   scenarios.run(main, autostart: false, () => {
     shown = screen_after(open_quest("inn --limit 20"), "{select(31)}P")
     expect shown.contains("The search stopped before it found #31. A higher --limit goes further.")
+  })
+}
+
+test "after a long search, P plays the route or says why it can't, and the problems follow"
+    with scenarios {
+  (command, id, expected) = each(
+    ("inn", 3, "▸  #3 A: At last. Really."),
+    ("inn", 4, "#4 can't be reached."),
+    ("inn --limit 11000", 3, "The search stopped before it found #3."),
+  )
+  scenarios.run(main, autostart: false, () => {
+    write_file("inn/conversation.json", storage.encode(outlines.far_off()))
+    editor = start_command(command, has_terminal: true)
+    press(editor, "", "Outline")
+    press(editor, "{select(3)}e Really.\r{select(id)}P", expected)
+    press(editor, "\x1b", "Problems: ")
   })
 }

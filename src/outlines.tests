@@ -74,6 +74,16 @@ pub fn tavern() -> Conversation {
     """)
 }
 
+// Only a player who has set all of eleven flags gets to #3, so it takes a long search to find.
+pub fn far_off() -> Conversation {
+  flags = List.filled_by(11, at => "f{at}")
+  outline(
+    "A: Well?\n  > Done. | requires {flags.join(" ")}\n    A: At last.\n"
+      + "  > Never. | requires never\n  > Bye.\n"
+      + flags.map(flag => "* Errand | sets {flag}").join("\n")
+  )
+}
+
 // The choices that a generated line is made from. They're few, so that lines often share a flag.
 pub data Sketch { kind: Kind, rise: Small, target: u8, requires: Flags, sets: Flags, topic: Topic }
 pub type Kind = speech | reply | another_reply | jump

@@ -13,6 +13,7 @@ import ./problems_view
 pub fn show(edit app: App, save: fn(edit App) -> Bool) {
   ui.intercept_keys(_ => {
     app.notice.clear()
+    app.stop_seeking()
     false
   })
 
@@ -23,7 +24,7 @@ pub fn show(edit app: App, save: fn(edit App) -> Bool) {
   }
 
   match app.mode {
-    :browsing => browsing_keys(edit app, save)
+    :browsing | :seeking => browsing_keys(edit app, save)
     :carrying(row) => carrying_keys(edit app, row)
     :aiming(destination) => aiming_keys(edit app, destination)
     :typing(_) => form_view.show(edit app)
@@ -41,6 +42,7 @@ fn status_line(app: App) {
   ui.label(match app.mode {
     :carrying(row) => "Moving #{app.talk.lines[row].id}. Select a line to put it by."
     :aiming(_) => "Select the speech that the jump should go to."
+    :seeking => "Looking for a route to #{app.talk.lines[app.cursor].id}… Any key gives up."
     :browsing if app.problem_count() > 0 =>
       "Enter plays the route to the problem. n goes to the next."
     else => ""

@@ -622,3 +622,24 @@ test "P doesn't say that a line can't be reached if the limit stopped its search
   expect screen.contains("stopped before it found #8.") and not screen.contains("be reached")
   expect editor.press("{down}P").contains("▸  #9")
 }
+
+test "P plays at once after an edit, so the keys behind it go to the playtest" {
+  var editor = editor_of(tavern())
+  editor.session.send_keys("{mention_too_soon}P\x7f")
+  expect editor.screen().contains("★ 2 > Where did Tam go?") and editor.app.analysis is :exploring
+}
+
+test "a long search for a route is given up at any key, which does what it usually does" {
+  (key, shown) =
+    each((escape, "Outline"), ("v", "many visits"), ("e", "Speaker"), ("p", "Playtest"))
+  var editor = editor_of(outlines.far_off())
+  expect editor.press("{down}{down}P").contains("Looking for a route to #3…")
+  expect editor.press(key).contains(shown) and editor.app.mode is not :seeking
+}
+
+test "a long search is given up if another line is selected with no key, as by a click" {
+  var editor = editor_of(outlines.far_off())
+  editor.press("{down}{down}P")
+  editor.app.select(0)
+  expect editor.app.mode is :browsing
+}
