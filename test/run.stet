@@ -76,11 +76,19 @@ fn main() {
 
   // This has 10,000 lines. The move takes away the only way out.
   save_hub(branches: 2500, flags: 6)
-  drive([("", "None found"), ("\x1b[F<", "Endless loop")])
+  drive([("", "None found"), ("\x1b[F<", "Endless loop"), ("P", "#10002 can't be reached.")])
 
   // These flags have more combinations than the limit. Editing and quitting don't wait for them.
   save_hub(branches: 40, flags: 40)
   drive([("", "Stopped after"), ("e!\r", "Well?!")])
+
+  // Nor does a near route, or giving up a search that only the limit ends.
+  drive([
+    ("\x1b[FP", "▸ #162"),
+    ("\x1b", "Outline"),
+    ("RNo.\tnever\rP", "The search stopped before it found #163."),
+    ("e!\rPv", "many visits"),
+  ])
 
   // This has 10,000 lines and 2,500 events, and is given many visits.
   save_hub(branches: 2500, flags: 6, events: 2500)
@@ -89,5 +97,8 @@ fn main() {
     ("vESnow.\tnever\r", "Nothing sets never"),
     ("\r", "Before visit 1"),
     ("\x1b", "Outline"),
+    ("\x1b[AP", "▸ #12502"),
+    ("\x1b", "Outline"),
+    ("\x1b[FP", "#12503 can't be reached."),
   ])
 }
