@@ -347,8 +347,15 @@ fn App.perform(edit self, take play: Playtest, take goal: Goal) {
   @mode = :playing(performance)
 }
 
+// Whether the lines, the problems and all that can be undone or redone are the same.
+spec fn is_same_work(app: App, before: App) -> Bool {
+  identical(app, App { ..before, mode: app.mode, notice: app.notice })
+}
+
 // A short search is made at once, so that any keys that were typed ahead go to the playtest.
 pub fn App.play_selected(edit self) {
+  claim is_same_work(self, old self)
+
   found = directions.to_row(@talk.value, @cursor, min(@max_states, max_quick_states))
   if found is :cut_short and @max_states > max_quick_states {
     @mode = :seeking
@@ -363,6 +370,8 @@ pub fn App.stop_seeking(edit self) {
 
 // Takes the directions to the selected line, or none if there won't be any.
 pub fn App.receive_directions(edit self, outcome: Directions?) {
+  claim is_same_work(self, old self)
+
   @stop_seeking()
   @follow(outcome else return @notice.add("The search crashed, which is a bug."))
 }
@@ -384,6 +393,8 @@ fn App.follow(edit self, found: Directions) {
 
 // Goes back to the outline, at the goal if the player got to it, or else at the last line or event.
 pub fn App.stop_playing(edit self) {
+  claim is_same_work(self, App { ..old self, cursor: @cursor, folded: @folded })
+
   :playing(now) = replace(edit @mode, :browsing) else return
   row = if now.goal is some(goal) and now.arrival() is not none {
     goal.row()

@@ -2,6 +2,7 @@
 import ./conversation { Conversation }
 import ./exploration
 import ./game { Game }
+import ./rules
 import ./step { Route }
 
 pub type Directions =
@@ -12,6 +13,12 @@ pub type Directions =
 
 // Looks for a shortest route, as far as `problems.check` would with this limit.
 pub fn to_row(talk: Conversation, row: Size, max_states: Size) -> Directions {
+  claim match result {
+    :route(route) => rules.is_playable(talk, route) and rules.latest(route).row() == row
+    :unreachable => not rules.can_be_reached(talk, row)
+    :cut_short => true
+  }
+
   found = exploration.explore(Game.of(talk), max_states, until: row)
   routes = found.routes_to(found.states.map(state => state.step.row() == row))
   if routes.first() is some(route) { return :route(route) }
