@@ -24,7 +24,8 @@ unreachable.
 | `m` | Pick the branch up, to put it anywhere. `K` `J` `<` `>` move it up, down, out and in |
 | `u` `U` | Undo, redo |
 | `n`, Tab, Enter | Go to the next problem, go to the list of them, play the route to one |
-| `p` `w` `?` `q` | Play from the start, save, show help, quit |
+| `p` `P` | Play from the start, play from the selected line or event |
+| `w` `?` `q` | Save, show help, quit |
 | Page Up, Page Down | While playing, scroll through what's been said |
 
 ## How a conversation plays
@@ -76,6 +77,15 @@ long for the panel is cut off there. Enter plays all of the route, and explains 
 Each flag can double the work, so the exploration stops after a million combinations, or
 `--limit N`. It then says so, lists the problems that it's sure of, and calls nothing unreachable.
 That one limit covers all the visits and events.
+
+### Playing from a line
+`P` plays a shortest route to the selected line or event, through events and visits if need be, in
+the conversation as it is now, saved or not. The line is marked ▸, unless it's a jump, and play goes
+on to the next choice or ending. Backspace takes choices back, and then ★ shows the way again and
+`f` skips to the line. Esc selects the line if play got to it, and otherwise the last line or event.
+
+If there's no route, you stay in the outline, and a message says so. The search has the same limit
+as the exploration, and if that stops it first, the message says that instead.
 
 ## What's saved
 `w` writes `conversation.json` in the folder, and a script for each speaker and the player in
@@ -174,6 +184,16 @@ It's only tested that an exploration within the limit does complete, that a prob
 and by a shortest route, and that a loop is listed at its topmost line. The screens, the wording of
 a problem's explanation and choices, and the playtest are only tested too. An edit is proved to drop
 the report before it, but that the next one shown is for the latest edit is only tested.
+
+Proved of `P` (src/directions.stet and src/app.stet):
+- A route that its search finds can be played, by those rules, and ends at the line or event that
+  was asked for. The search only finds one unreachable if no route gets to it.
+- Opening that playtest, and leaving it, change no line or problem, nor what can be undone or
+  redone.
+
+It's only tested that the route is a shortest one, that a search within the limit gives an answer,
+that the answer is for the selected line after the latest edit, that the playtest follows the route,
+and that `P` leaves the saved file alone.
 
 Proved of saving (src/main.stet, src/storage.stet and src/scripts.stet):
 - A save doesn't count your work as saved if writing the conversation failed.
