@@ -136,7 +136,9 @@ written there.** That rule has limits:
   usual names for the speakers in `conversation.json` before the save. Any other script is kept.
 
 ## What's proved, and what's tested
-The proofs cover every conversation, in calls that return. They don't rule out a crash.
+The proofs cover every conversation, in calls that return. They don't rule out a crash. The keys,
+the screens, the wording of messages and the playtest are only tested, so it isn't proved that a key
+does the right thing, or that an answer is shown as it was found.
 
 Proved of edits (src/conversation.stet):
 - No edit leaves a jump without the speech that it goes to. A move keeps every line's number and
@@ -150,15 +152,13 @@ Proved of edits (src/conversation.stet):
   goes last. Switching is the only edit that changes the visits, and it changes nothing else.
 - An edit that's refused changes nothing.
 
-That the keys ask for the right edit is only tested. So is that undo and redo bring back the right
-version, and that a saved number stays used when the folder is opened again.
+It's only tested that undo and redo bring back the right version, and that a saved number stays used
+when the folder is opened again.
 
-Proved of the form (src/form.stet): a reply or an event that it accepts has no flag with a space in
-its name, other than those that it was given as known. It's only tested that those are the
-conversation's flags, and that the form accepts what it should.
+Proved of the form (src/form.stet): it refuses a flag with a space in its name, unless that's on its
+list of flags already in use. Making that list is only tested, as is accepting what it should.
 
-Proved of the rules in "How a conversation plays", which src/rules.stet states on the outline
-itself:
+Proved of the rules in "How a conversation plays", as src/rules.stet states them:
 - No event happens during a visit, and no line is said outside one. A visit is only left at an
   ending, and only if there are many.
 - A flag changes only by a reply or an event that sets it, so leaving and coming back changes none.
@@ -168,26 +168,26 @@ Proved of problems (`check` in src/problems.stet), by those rules, over any numb
 events:
 - A line or an event is called unreachable only after a complete exploration, and then exactly if no
   route gets to it. It's listed, unless the line that it's nested in is unreachable too.
-- Each problem's route can be played. It ends in that dead end, at that mention with the topic
-  unheard in any visit or event so far, at a point from which no choices ever finish the visit, or
-  where the unreachable line or event would be looked at.
-- A complete exploration misses no dead end and no early mention. A player who's caught in a loop
-  can always play on to a line where one is listed.
+- Each problem's route can be played, and ends at the problem: in the dead end, in the loop, or at
+  the mention with its topic still unheard. For an unreachable line or event, it ends where that
+  would have come next.
+- A complete exploration misses no dead end and no early mention.
+- After one, a player who can get to neither an ending nor a dead end can always play on to a line
+  where a loop is listed. If a loop's only way out is a dead end, just the dead end is listed.
 - If a complete exploration finds nothing, every line can be said, every event can happen, no
   mention comes too soon, and a player can still get to an ending of their visit whatever they've
   chosen.
-
-The flags that are found for an explanation to name are proved to be just those that the reply or
-event requires to be yes, and that none sets to yes (src/findings.stet).
+- For "Nothing sets … to yes", it finds just the flags that the reply or event requires to be yes,
+  and that no reply or event sets to yes (src/findings.stet).
+- An edit clears the list of problems (src/app.stet).
 
 It's only tested that an exploration within the limit does complete, that a problem is listed once
-and by a shortest route, and that a loop is listed at its topmost line. The screens, the wording of
-a problem's explanation and choices, and the playtest are only tested too. An edit is proved to drop
-the report before it, but that the next one shown is for the latest edit is only tested.
+and by a shortest route, that a loop is listed at its topmost line, and that the list shown is for
+the latest edit. Which problems are marked "new" isn't proved either.
 
 Proved of `P` (src/directions.stet and src/app.stet):
 - A route that its search finds can be played, by those rules, and ends at the line or event that
-  was asked for. The search only finds one unreachable if no route gets to it.
+  was asked for. If the search finds that it can't be reached, no route gets to it.
 - Opening that playtest, and leaving it, change no line or problem, nor what can be undone or
   redone.
 
