@@ -49,3 +49,52 @@ I saw each of these. README.md gives the first three as limits.
 - Speakers whose names clash, aren't Latin or are 300 letters long, and a paste of 21,000 letters.
 - 20,000 nested lines, which open, play and save at once. The slowest exploration took 6 s, for a
   menu of 1,000 topics and 8 flags.
+
+## 2027-01-09, at 364f280
+A second look, where the first review didn't. One more small bug, and no wrong answer, crash or lost
+work. The code hasn't changed, so the bug above is still open.
+
+### Bug: at a large menu, the playtest shows nothing of what's been said
+Make a `conversation.json` with this Python. It's a speech with 7 open replies and 8 locked ones.
+
+    import json
+    locks = ["knows_about_mill", "hired_by_marta", "has_lantern", "found_morwen"]
+    rows = [{"type": "speech", "speaker": "Marta", "text": "What will it be?"}]
+    rows += [{"type": "reply", "text": f"Open {n}"} for n in range(7)]
+    rows += [{"type": "reply", "text": f"Locked {n}", "requires": dict.fromkeys(locks, True)}
+             for n in range(8)]
+    lines = [{"id": n + 1, "depth": min(n, 1), "content": row} for n, row in enumerate(rows)]
+    print(json.dumps({"next_id": 17, "lines": lines}))
+
+Open it in a window of 80 by 24, and press Enter to play the route to the first problem.
+- **Right:** "▸ #1 Marta: What will it be?" is above the replies. NOTES.md says that any playtest
+  shows the latest line, and README.md that Page Up and Page Down scroll through what's been said.
+- **Seen:** the Playtest panel is two borders with no row between them, and no paging shows Marta's
+  line. The locked replies keep eight rows. If they require just `paid`, the panel has one row. In a
+  window of 80 by 21, it has none even after a plain `p`.
+
+### For the owner to decide
+1. Flags that nothing requires still use up the limit. Add 13 events to the quest, each setting a
+   flag of its own, and the exploration stops short. With 16, `P` on #31 finds no route, though the
+   route needs none of them. Both say that they stopped.
+2. The playtest shows only seven locked replies, and cuts each at the window's edge, where its
+   requirements are. No key shows the rest.
+3. A new speaker can take another's file name, and the save doesn't say so. In the tavern, add a
+   speech by "(Marta)" and save. `marta.txt` now has just that line, and Marta's are in
+   `marta-2.txt`.
+4. The limit counts combinations, and not their size. A menu of 1,000 replies that unlock one
+   another in turn, each with its own flag and topic, plus 8 that can each be asked once, took 57 s
+   and 2.4 GB to reach it. With 200 such replies and 10 to ask once, it took 5 s and 0.6 GB.
+
+### Tried, in the built program on a terminal
+- 9,000 drawn edits, moves, undos and redos of the quest, against a separate model. At all 360
+  saves, the file and its `next_id` matched, and so did each script's lines and cues.
+- Right-to-left, Chinese, emoji and invisible characters, typed, pasted and edited again. All were
+  saved unchanged. A paste in the outline does nothing, and nor does a click outside the form.
+- Ctrl-Z with unsaved work, followed by `fg`, `kill`, `exit` or closing the window. Also SIGQUIT,
+  closing the window with SIGHUP ignored, and a limit on file size. The work was kept or printed.
+- A folder that's moved and replaced while open. A second editor can then open the new one, but each
+  save keeps the other's version and says so.
+- Files with a byte-order mark, Windows line endings, repeated or misplaced fields, Latin-1 text and
+  the largest `next_id`. Odd file names beside them, and many ways to write the folder and `--limit`.
+- Paging through long speeches, and 41 quick edits during a long exploration.
