@@ -314,3 +314,11 @@ test "events alone are no problem, and aren't opening lines" {
   expect found_in("* Rain | sets wet").is_empty()
   expect found_in("> Hi. | requires wet\n* Rain | sets wet") == [(1, :dead_end, [])]
 }
+
+test "replies whose flags nothing requires don't stop the exploration" {
+  asks = List.filled_by(20, at => "  > Ask. | sets f{at}\n    -> 1\n").join("")
+  report = check(outline("A: Well?\n{asks}  > Bye.\n  > Secret. | requires never"), 1000)
+  expect report.is_complete
+  expect report.problems.map(each => (each.row + 1, each.kind))
+    == [(43, :unreachable(:always_locked))]
+}

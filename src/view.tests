@@ -1,5 +1,7 @@
 // A Session runs the view with no terminal.
+import io
 import random
+import system { FakeDisk }
 import ./conversation { Conversation }
 import ./directions
 import ./findings
@@ -9,6 +11,7 @@ import ./outlines {
 }
 import ./problems
 import ./step { Step }
+import ./storage
 
 const up = "\x1b[A"
 const down = "\x1b[B"
@@ -642,4 +645,58 @@ test "a long search is given up if another line is selected with no key, as by a
   editor.press("{down}{down}P")
   editor.app.select(0)
   expect editor.app.mode is :browsing
+}
+
+const quest: [u8] = embed "../examples/quest/conversation.json"
+
+// The example quest, with 16 more events that each set a flag which nothing requires.
+fn editor_of_deeds() -> Editor {
+  var talk = with Fs, Disk, FileInfo, FileControl = FakeDisk.new() {
+    io.save("conversation.json", quest)
+    storage.load(".")
+  }
+
+  for n in 1..=16 {
+    _ = talk.add(none, outlines.content("* Deed {n} | sets deed{n}"))
+  }
+
+  editor_of(talk)
+}
+
+// The numbers of the lines and events in a playtest's transcript.
+fn numbers_said(screen: Str) -> Text {
+  screen.cut_text("╰").0.words().filter(word => word.starts_with("#")).join(" ")
+}
+
+const to_hand_in = "\x1b[H{down.repeat(30)}"
+
+test "events whose flags nothing requires stop neither the exploration nor P" {
+  var editor = editor_of_deeds()
+  editor.session.resize((80, 50))
+  expect editor.press("").contains("None found")
+  expect numbers_said(editor.press("{to_hand_in}P"))
+    == "#1 #2 #3 #4 #2 #6 #7 #8 #9 #10 #2 #28 #29 #32 #1 #2 #30 #31"
+
+  screen = editor.press("{escape}v")
+  expect screen.contains("Problems: 2,") and not screen.contains("Stopped")
+  expect screen.contains("Unreachable #30") and screen.contains("Unreachable #32")
+}
+
+fn Editor.flags_that_are_yes(self) -> List<Text> {
+  :playing(now) = @app.mode else panic("it isn't playing")
+  now.play.flags().filter(((_, is_on)) => is_on).map(((name, _)) => name)
+}
+
+test "a flag that nothing requires is still played, and counts once something requires it" {
+  var editor = editor_of_deeds()
+  editor.session.resize((80, 50))
+  expect editor.press("p2").contains("!deed1 deed2 !deed3")
+  expect editor.press("\x7f").contains("!deed1 !deed2 !deed3")
+  expect editor.press("{escape}{to_hand_in}{up}e\t, deed1\r").contains("None found")
+
+  (transcript, _) = editor.press("{down}P").cut_text("╰")
+  expect transcript.count("◆") == 2
+    and transcript.contains("#32 ◆")
+    and transcript.contains("#33 ◆")
+  expect editor.flags_that_are_yes() == ["paid", "hired", "found", "deed1"]
 }
