@@ -64,3 +64,15 @@ test "a route is as short as the plain model's, and is found wherever the proble
 
   expect after_events >= 40 and after_returns >= 20 and unreachable >= 40 and cut_short >= 40
 }
+
+test "at any limit, flags that nothing requires change no problem, route or count" (seed: u64) {
+  var rng = random.new(seed)
+  plain = shuffled(extended(each(tangled(seed), brief(seed)), seed), edit rng)
+  flagged = outlines.with_idle_flags(plain, edit rng)
+  for limit in [rng.below(40), 1000] {
+    expect problems.check(flagged, limit) == problems.check(plain, limit)
+    for row in 0..plain.lines.size {
+      expect to_row(flagged, row, limit) == to_row(plain, row, limit)
+    }
+  }
+}

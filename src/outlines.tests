@@ -201,6 +201,23 @@ pub fn reworded(
   Conversation.of(lines, talk.next_id, talk.has_many_visits) catch e { panic("{e}") }
 }
 
+// Has the replies and events also set some of a dozen flags that nothing requires.
+pub fn with_idle_flags(talk: Conversation, edit rng: random.Rng) -> Conversation {
+  lines = talk.lines.map(each => {
+    var sets = copy each.sets()
+    for _ in 0..rng.below(3) { sets["idle{rng.below(12)}"] = rng.below(3) > 0 }
+    changed: Content = match each.content {
+      :reply(reply) => :reply(Reply { ..reply, sets })
+      :event(event) => :event(Event { ..event, sets })
+      :speech(_) | :jump(_) => return each
+    }
+
+    Line { ..each, content: Frozen.of(changed) }
+  })
+
+  Conversation.of(lines, talk.next_id, talk.has_many_visits) catch e { panic("{e}") }
+}
+
 // Each of yes and no has one chance in `odds`.
 fn some_flag(edit rng: random.Rng, odds: Int) -> Bool? {
   match rng.below(odds) {
