@@ -32,6 +32,8 @@ None.
 16. The route that `P` plays is one that a player could really take in the conversation as it is
     now, saved or not, and it gets to the selected line.
 17. `P` isn't an edit. It changes no line, problem or file, nor what can be undone or redone.
+18. Flags that nothing requires never make an exploration or `P` stop short. A finished exploration
+    finds the same problems as if they counted, by routes as short.
 
 ## Other rules that a user would notice
 - Topics are tagged by hand. The words of a line aren't searched for names.
@@ -59,6 +61,7 @@ None.
 - A route's length counts each line, jump, event and start of a visit, and each time that the player
   is left to choose between an event and a visit. So do the combinations that the limit counts,
   apart from the very start.
+- A flag counts against the limit even if all that requires it is unreachable.
 - A problem's choices give a reply's number too, if another in the same line has the same words.
   They leave out the start of the first visit.
 - `P` says that a line can't be reached only if that's certain, as rule 3 asks. If the limit stops

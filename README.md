@@ -74,9 +74,10 @@ A problem's choices give the replies, the events and each return, in order, as i
 `"Goodnight." → event #32 "Finds Morwen" → visit 2`. An explanation or a list of choices that's too
 long for the panel is cut off there. Enter plays all of the route, and explains it at the end.
 
-Each flag can double the work, so the exploration stops after a million combinations, or
-`--limit N`. It then says so, lists the problems that it's sure of, and calls nothing unreachable.
-That one limit covers all the visits and events.
+Each flag that a reply or an event requires can double the work, so the exploration stops after a
+million combinations, or `--limit N`. It then says so, lists the problems that it's sure of, and
+calls nothing unreachable. That one limit covers all the visits and events. A flag that nothing
+requires, as yes or as no, isn't part of a combination, though the playtest sets and shows it.
 
 ### Playing from a line
 `P` plays a shortest route to the selected line or event, through events and visits if need be, in
@@ -180,6 +181,8 @@ events:
 - For "Nothing sets … to yes", it finds just the flags that the reply or event requires to be yes,
   and that no reply or event sets to yes (src/findings.stet).
 - An edit clears the list of problems (src/app.stet).
+- The table that's explored has no flag that nothing requires (src/game.stet). That adding such
+  flags changes no problem, route or count, here or in `P`, is only tested.
 
 It's only tested that an exploration within the limit does complete, that a problem is listed once
 and by a shortest route, that a loop is listed at its topmost line, and that the list shown is for

@@ -210,6 +210,24 @@ pub fn Conversation.flag_names(self) -> List<Name> {
   names.into_list()
 }
 
+// Just the flags that a reply or an event requires, as yes or as no.
+pub fn Conversation.required_flags(self) -> List<Name> {
+  claim every flag: Name {
+    result.has(flag) == any each in @lines { each.requires().has(flag) }
+  }
+
+  var names = Set<Name>()
+  for row, each in @lines {
+    invariant every flag: Name {
+      names.has(flag) == any done in @lines[..row] { done.requires().has(flag) }
+    }
+
+    names.extend(each.requires().keys())
+  }
+
+  names.into_list()
+}
+
 pub fn Conversation.mentioned_topics(self) -> List<Name> {
   claim every each in @lines {
     every topic in each.mentions() { result.has(topic) }

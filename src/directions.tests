@@ -14,7 +14,7 @@ test "a line is only called unreachable if the search finishes" {
 }
 
 test "the search stops at its line, however many combinations lie beyond" {
-  events = List.filled_by(60, at => "* Event | sets f{at}").join("\n")
+  events = List.filled_by(60, at => "* Event | requires !f{at} | sets f{at}").join("\n")
   expect to_row(outline("A: One.\n{events}"), 0, 1 << 40) == :route([:opening, :line(0)])
 }
 

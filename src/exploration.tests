@@ -32,5 +32,6 @@ test "a route is the shortest that passes no barrier" {
 
 test "it finds as many states as the plain model does" (sketches: List<Sketch>, seed: u64) {
   talk = each(sketched(sketches), extended(sketched(sketches), seed))
-  expect explore(Game.of(talk), 1 << 20).states.size == model.reachable(talk, model.Spot {}).size
+  counted = Set.of(model.reachable(talk, model.Spot {}).map(spot => model.counted(talk, spot)))
+  expect explore(Game.of(talk), 1 << 20).states.size == counted.size
 }

@@ -13,8 +13,8 @@ import ./line { FlagValues, Id, Line, Name }
 import ./rules { Walk }
 import ./step { Step }
 
-// A combination of line and flags: the step that has just been taken, and each flag's value after
-// it.
+// A combination of line and flags: the step that has just been taken, and the value after it of
+// each of the game's flags.
 pub data State { step: Step, flags: List<Bool> }
 
 // The rows that may follow a line.
@@ -37,11 +37,29 @@ pub type Game {
   nodes: List<Node>,
 }
 
+// A flag that nothing requires can't change what happens, so this leaves it out of the states.
 pub fn Game.of(talk: Conversation) -> Game {
   claim result.is_table_of(talk)
+  claim every flag in result.flag_names {
+    any each in talk.lines { rules.required_by(each, flag) is not none }
+  }
+
+  Game.tracking(talk, talk.required_flags())
+}
+
+// This plays in the same way, but has more states, so it's for showing the flags and not for a
+// search.
+pub fn Game.with_every_flag(talk: Conversation) -> Game { Game.tracking(talk, talk.flag_names()) }
+
+fn Game.tracking(talk: Conversation, flag_names: [Name]) -> Game {
+  proved require every each in talk.lines {
+    every flag in each.requires().keys() { flag_names.has(flag) }
+  }
+
+  claim result.is_table_of(talk) and result.flag_names == flag_names
 
   var game = Game {
-    flag_names: talk.flag_names(),
+    flag_names,
     has_many_visits: talk.has_many_visits,
     events: [],
     opening: Exits {},

@@ -54,7 +54,7 @@ test "play follows the plain model" (
     }
   }
 
-  game = Game.of(talk)
+  game = Game.with_every_flag(talk)
   var state = game.start()
   for pick in picks {
     (spot, next) = (spot_of(talk, game, state), game.next(state))

@@ -21,6 +21,14 @@ pub fn id_of(talk: Conversation, step: Step) -> Int {
   }
 }
 
+// The spot as the limit counts it, which is without the flags that nothing requires.
+pub fn counted(talk: Conversation, spot: Spot) -> Spot {
+  flags = spot.flags.filter(
+    flag => talk.lines.any(line => line.requires().keys().any(name => name == flag))
+  )
+  Spot { ..spot, flags }
+}
+
 pub fn line_at(talk: Conversation, id: Int) -> Line {
   talk.lines.first_where(line => line.id == id) else panic("no line {id}")
 }

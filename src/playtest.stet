@@ -17,7 +17,7 @@ pub type Playtest {
 
 // With no events, the first visit starts by itself.
 pub fn Playtest.new(talk: Conversation, route: [Step] = []) -> Playtest {
-  game = Game.of(talk)
+  game = Game.with_every_flag(talk)
   var play = Playtest { history: [game.start()], game: Frozen.of(game), route }
   if play.game.events.is_empty() { play.go(:opening) }
   play

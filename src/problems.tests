@@ -169,12 +169,17 @@ test "the same holds where loops depend on flags" {
   expect avoidable_loops >= 40
 }
 
-// Whether the player always can come back here, and never can get to a line above this one.
+// Whether the player always can come back to this combination, and never can get to a line above
+// this one.
 fn is_top_of_loop(talk: Conversation, spot: Spot) -> Bool {
   ahead = model.reachable(talk, spot)
   is_trapped(talk, spot)
     and ahead.all(later => later.id >= spot.id)
-    and ahead.reversed().all(later => model.reachable(talk, later).has(spot))
+    and ahead.reversed().all(later => {
+      model.reachable(talk, later).any(
+        again => again.id == spot.id and model.counted(talk, again) == model.counted(talk, spot)
+      )
+    })
 }
 
 test "a problem is listed once, by a shortest route, and a loop at its topmost line" {

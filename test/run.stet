@@ -43,13 +43,15 @@ fn drive(steps: [(Str, Str)]) {
 }
 
 // Saves a speech with so many branches, each of which sets one of the flags and jumps back to it.
-// Each event clears one.
-fn save_hub(branches: Int, flags: Int, events: Int = 0) {
+// A reply on the way requires that flag, unless they're all idle. Each event clears one.
+fn save_hub(branches: Int, flags: Int, events: Int = 0, are_idle: Bool = false) {
   var contents: List<(Int, Text)> = [(0, `"type":"speech","speaker":"Ann","text":"Well?"`)]
   for branch in 0..branches {
-    contents.push((1, `"type":"reply","text":"Ask.","sets":{"f` + "{branch % flags}" + `":true}`))
+    flag = "\{\"f{branch % flags}\":true}"
+    requires = if are_idle { "" } else { `,"requires":` + flag }
+    contents.push((1, `"type":"reply","text":"Ask.","sets":` + flag))
     contents.push((2, `"type":"speech","speaker":"Bo","text":"So.","reveals":["news"]`))
-    contents.push((3, `"type":"reply","text":"Oh.","mentions":["news"]`))
+    contents.push((3, `"type":"reply","text":"Oh.","mentions":["news"]` + requires))
     contents.push((4, `"type":"jump","target":1`))
   }
 
@@ -77,6 +79,10 @@ fn main() {
   // This has 10,000 lines. The move takes away the only way out.
   save_hub(branches: 2500, flags: 6)
   drive([("", "None found"), ("\x1b[F<", "Endless loop"), ("P", "#10002 can't be reached.")])
+
+  // Nothing requires these flags, so they add no combinations.
+  save_hub(branches: 2500, flags: 2500, are_idle: true)
+  drive([("", "None found"), ("\x1b[F\x1b[A\x1b[AP", "▸ #10000"), ("\x1b", "Outline")])
 
   // These flags have more combinations than the limit. Editing and quitting don't wait for them.
   save_hub(branches: 40, flags: 40)
