@@ -1036,3 +1036,43 @@ test "after a long search, P plays the route or says why it can't, and the probl
     press(editor, "\x1b", "Problems: ")
   })
 }
+
+// The numbers of the lines in a script.
+fn numbers_in(name: Str) -> Text {
+  script(name).lines().filter(row => row.starts_with("#")).map(row => row.cut(' ').0).join(" ")
+}
+
+// These keys add a speech inside the selected line with "s", or after it with "S".
+fn speech_by(speaker: Str, key: Str = "s") -> Text { "{key}\x1b[Z\x15{speaker}\tHello.\r" }
+
+test "a new speaker doesn't take another's script, even after the folder is opened again"
+    with scenarios {
+  scenarios.run(main, autostart: false, () => {
+    first = open_tavern()
+    save_showing(first, "3 scripts.")
+    martas = script("marta.txt")
+    press(first, "{select(29)}{speech_by("(Marta)")}w", "4 scripts.")
+    expect script("marta.txt") == martas and numbers_in("marta-2.txt") == "#30"
+    expect screen(first).contains("The script for (Marta) is marta-2.txt.")
+    expect exit_after(first, "q") == 0
+
+    (second, asides) = (open(), script("marta-2.txt"))
+    press(second, "{select(30)}{speech_by("MARTA")}qy", "The script for MARTA is marta-3.txt.")
+    expect second.exit_code() is none and numbers_in("marta-3.txt") == "#31"
+    expect script("marta.txt") == martas and script("marta-2.txt") == asides
+    expect exit_after(second, "e Again.\rqy") == 0
+  })
+}
+
+test "a script goes back to its usual name once the speaker who had that has gone" with scenarios {
+  scenarios.run(main, autostart: false, () => {
+    editor = open()
+    press(editor, "sMarta?\tHello.\rw", "1 script.")
+    expect script_names() == ["marta.txt"]
+    press(editor, "{speech_by("Marta", "S")}w", "2 scripts.")
+    expect numbers_in("marta.txt") == "#1" and numbers_in("marta-2.txt") == "#2"
+    expect screen(editor).contains("The script for Marta is marta-2.txt.")
+    press(editor, "{to_top}dw", "1 script.")
+    expect script_names() == ["marta.txt"] and numbers_in("marta.txt") == "#2"
+  })
+}
