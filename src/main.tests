@@ -267,12 +267,13 @@ test "a script that's edited in place is rewritten" with scenarios {
   })
 }
 
-// Saves as an editor would that had opened the folder, and changed its conversation to `talk`.
-fn save_afresh(talk: Conversation) -> Text {
+// Saves as an editor would that had opened the folder, and changed its conversation to `talk`. It
+// returns the message, and whether "Save and quit" would stay open.
+fn save_afresh(talk: Conversation) -> (Text, Bool) {
   var app = App.new(talk)
   app.saved = Frozen.of(storage.load("inn"))
-  _ = save("inn", edit app)
-  app.notice
+  may_quit = save("inn", edit app)
+  (app.notice, not may_quit)
 }
 
 test "whatever the user does in scripts/, a save leaves their files and a script for each speaker" (
@@ -281,8 +282,8 @@ test "whatever the user does in scripts/, a save leaves their files and a script
   var visitor = Visitor.new(seed)
   for _ in 0..5 {
     visitor.rummage()
-    message = save_afresh(visitor.recast())
-    visitor.check_save(message)
+    (message, stays_open) = save_afresh(visitor.recast())
+    visitor.check_save(message, stays_open)
   }
 }
 

@@ -111,6 +111,29 @@ test "a save that's cut short anywhere loses no file of the user's, and leaves n
     and io.read_text("inn/scripts/bo.txt") == "Casting."
 }
 
+// The speaker whose script a file is.
+fn speaker_in(name: Str) -> Text {
+  io.read_text("inn/scripts/{name}").lines()[0].trim_prefix("Parley script for ")
+}
+
+test "a save that's cut short anywhere costs no speaker their script's name" {
+  first = outline("Ann?: A.\nBo: B.")
+  second = outline("Ann?: A.\nAnn: A.\nBo: B.")
+  third = outline("Ann: A.\nBo: B.\n(Bo): B.")
+  _ = save("inn", first, Conversation.new())
+  _ = save("inn", second, first)
+
+  // This moves Ann from ann-2.txt to ann.txt, and adds bo-2.txt.
+  changes = each(0..=40)
+  Disk.power_loss_after = changes
+  _ = save("inn", third, second) catch _ { expect changes < 40 }
+  Disk.restart(each(0..4))
+
+  _ = save("inn", outline("Ann: A.\n(Ann): A.\nBo: B.\n(Bo): B.\n((Bo)): B."), third)
+  expect speaker_in("ann.txt") == "Ann" and speaker_in("bo.txt") == "Bo"
+  expect names().count(name => not file_trees.is_unfinished(name)) == 5
+}
+
 // Within each group, the speakers' file names clash, or one's name is the next free one of another.
 const clashes: List<List<Words>> = [
   ["Ann", "ann", "ANN!", "Ann 2", "ann-2"],
