@@ -34,6 +34,7 @@ None.
 17. `P` isn't an edit. It changes no line, problem or file, nor what can be undone or redone.
 18. Flags that nothing requires never make an exploration or `P` stop short. A finished exploration
     finds the same problems as if they counted, by routes as short.
+19. A save never gives one speaker's script name to another while the first still has a line.
 
 ## Other rules that a user would notice
 - Topics are tagged by hand. The words of a line aren't searched for names.
@@ -83,9 +84,16 @@ None.
 - Rescued work goes by its name alone, even if it's damaged or a folder. Its number is any digits.
 - If the search for rescued work fails, the editor says so, and still opens.
 - If the folder has gone, a save fails and says so. It's made again only to hold `unsaved-1.json`.
-- Speakers whose file names would clash get `-2`, `-3` and so on.
+- Speakers whose file names would clash get `-2`, `-3` and so on. A script keeps its number until
+  its usual name is free, even if a lower number is free first.
+- A free name goes to whoever has had a script longest. Newcomers follow, in order of their names.
+- A name stays its speaker's if the script is removed or moved away. One that a speaker leaves for
+  their usual name is free from the next save on.
+- Every save names a script that's kept from its usual name by a file of the user's. One that's kept
+  from it by another script is only named as it's first written.
 - A folder, a link or an unreadable file that has a script's name is the user's.
-- "Save and quit" stays open to show its message if a script has just had to take another name.
+- "Save and quit" stays open whenever a script has just had to take another name, whatever the
+  reason, but not when one goes back to its usual name.
 - A `parley-scripts.json` that's damaged, or has an unknown field, is left alone. A save then writes
   the conversation but no scripts, and says so. So does a save that has to change one that's a link.
 - Replies are in the script of "Player", along with the speeches of any speaker of that name.

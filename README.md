@@ -127,6 +127,10 @@ no longer have a line. A copy of a script, or a renamed one, is your file, and i
 file of yours has the name that a script would get, the script takes the next free one, such as
 `bard-2.txt`, and the save's message gives it. It goes back to its usual name once that's free.
 
+Speakers such as "Marta" and "(Marta)" have the same usual name, `marta.txt`. One who still has a
+line never loses their script's name to another, so the newcomer takes the next free one. That
+save's message gives it, and "Save and quit" stays open to show it.
+
 The editor lists the scripts that it wrote in `parley-scripts.json`, so keep that with the folder.
 **A file is the editor's only if its name is in that list, and its first two rows are still the ones
 written there.** That rule has limits:
@@ -135,6 +139,9 @@ written there.** That rule has limits:
   like an edit in place, and it's rewritten. So is any file that replaces a script during a save.
 - In a folder with no list, such as one saved by an earlier version, the list is taken to be the
   usual names for the speakers in `conversation.json` before the save. Any other script is kept.
+
+Scripts aren't saved through a link that leads out of the folder. If `scripts` is one, a save writes
+the conversation but no scripts, and says so.
 
 ## What's proved, and what's tested
 The proofs cover every conversation, in calls that return. They don't rule out a crash. The keys,
@@ -201,6 +208,8 @@ and that `P` leaves the saved file alone.
 Proved of saving (src/main.stet, src/storage.stet and src/scripts.stet):
 - A save doesn't count your work as saved if writing the conversation failed.
 - Each speaker who has a line, including the player, is given one file name that no other is given.
+  It's never a name that was found to belong to another who still has a line. Finding whose each
+  name is, from the list and the files, is only tested, including through crashes.
 
 The rest of saving is only tested: that a conversation opens as it was saved, with its events and
 visits, including through crashes and disk faults, that unsaved work and outside changes are kept,

@@ -56,7 +56,13 @@ fn save(folder: Path, edit app: App) -> Bool {
     app.notice.add(" To keep your files, it used {shelved.displaced.join(", ")}.")
   }
 
-  kept is none and not shelved.is_newly_displaced
+  for script in shelved.renamed {
+    if not shelved.displaced.has(script.file_name) {
+      app.notice.add(" The script for {script.speaker} is {script.file_name}.")
+    }
+  }
+
+  kept is none and shelved.renamed.is_empty()
 }
 
 // Runs the view until it ends, with the exploration beside it.

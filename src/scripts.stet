@@ -10,10 +10,18 @@ const max_stem_bytes = 100
 // Which file has whose script.
 pub data Script { file_name: Text, speaker: Text }
 
-// The scripts under their usual names, which they have if no other file is in the way.
-pub fn of(talk: Conversation) -> List<Script> { avoiding(talk, _ => false) }
+// The speaker who had each file name before a save, starting with those who've had one longest.
+pub type Holders = Map<Text, Text>
 
-pub fn avoiding<E>(talk: Conversation, is_in_the_way: fn(Str) -> Bool fails E) -> List<Script> {
+// The scripts as they're named in an empty folder.
+pub fn of(talk: Conversation) -> List<Script> { avoiding(talk, Map(), _ => false) }
+
+// Returns the scripts in the order that they were named, which puts the newcomers' last.
+pub fn avoiding<E>(
+  talk: Conversation,
+  holders: Holders,
+  is_in_the_way: fn(Str) -> Bool fails E,
+) -> List<Script> {
   // Whoever has a line has one script, and no two scripts share a file.
   claim if succeeds {
     every each in talk.lines {
@@ -25,6 +33,17 @@ pub fn avoiding<E>(talk: Conversation, is_in_the_way: fn(Str) -> Bool fails E) -
 
   claim if succeeds { are_distinct(result) }
 
+  // Nobody is given the name of another who still has a line.
+  claim if succeeds {
+    every script in result {
+      every each in talk.lines {
+        if speaker_of(each) is some(speaker) and holders.get(script.file_name) is some(holder) {
+          holder != speaker or script.speaker == speaker
+        }
+      }
+    }
+  }
+
   var speakers = Set<Text>()
   for row, each in talk.lines {
     invariant every done in talk.lines[..row] {
@@ -35,8 +54,13 @@ pub fn avoiding<E>(talk: Conversation, is_in_the_way: fn(Str) -> Bool fails E) -
     speakers.add(speaker)
   }
 
-  // The speakers are sorted, so that moving a branch doesn't change who gets which name.
-  cast = speakers.keys().sorted()
+  var last_names = Map<Text, Text>()
+  for name, holder in holders {
+    if speakers.has(holder) { _ = last_names.get_or_insert(holder, name) }
+  }
+
+  // The newcomers are sorted, so that moving a branch doesn't change who gets which name.
+  cast = Set.of(last_names.keys() + speakers.keys().sorted()).keys()
   prove every a in 0..cast.size {
     every b in 0..a { cast[a] != cast[b] }
   }
@@ -49,7 +73,13 @@ pub fn avoiding<E>(talk: Conversation, is_in_the_way: fn(Str) -> Bool fails E) -
       script.speaker == cast[k] and taken.has(script.file_name)
     }
 
-    scripts.push(Script { file_name: free_name(speaker, edit taken, is_in_the_way), speaker })
+    file_name = first_free(speaker, last_names.get(speaker), name => {
+      is_anothers = holders.get(name) is some(holder) and holder != speaker and speakers.has(holder)
+      not (taken.has(name) or is_anothers or is_in_the_way(name))
+    })
+
+    taken.add(file_name)
+    scripts.push(Script { file_name, speaker })
   }
 
   scripts
@@ -119,27 +149,37 @@ fn entry(spoken: Line, text: Str, cues: Map<Id, Set<Text>>) -> Text {
   written
 }
 
-// A name has only letters, digits and dashes, in one case, so it's safe on any disk.
-fn free_name<E>(
-  speaker: Str,
-  edit taken: Set<Text>,
-  is_in_the_way: fn(Str) -> Bool fails E,
-) -> Text {
-  claim taken.has_all(old taken)
-  claim if succeeds { taken.has(result) and not (old taken).has(result) }
+// The name that a speaker's script has if nothing else does.
+pub fn usual_name(speaker: Str) -> Text { "{stem_of(speaker)}.txt" }
 
+// A name has only letters, digits and dashes, in one case, so it's safe on any disk.
+fn stem_of(speaker: Str) -> Text {
   var spaced = ""
   for char in unicode.name_key(speaker).chars {
     spaced.push_char(if unicode.is_letter(char) or char.is_digit() { char } else { ' ' })
   }
 
   words = spaced.first_bytes(max_stem_bytes).words().list()
-  stem: Text = if words.is_empty() { "speaker" } else { words.join("-") }
-  var name = "{stem}.txt", number = 1
-  while not taken.add(name) or is_in_the_way(name) {
+  if words.is_empty() { "speaker" } else { words.join("-") }
+}
+
+// Tries the usual name, then the one that the script had last, and then each number in turn.
+fn first_free<E>(speaker: Str, last_name: Str?, is_free: fn(Str) -> Bool fails E) -> Text {
+  usual = usual_name(speaker)
+  if is_free(usual) { return usual }
+
+  stem = stem_of(speaker)
+  if last_name is some(last) and is_numbered(last, stem) and is_free(last) { return last }
+
+  var number = 1
+  loop {
     number += 1
     name = "{stem}-{number}.txt"
+    if is_free(name) { return name }
   }
+}
 
-  name
+// A last name comes from a file, which anyone can edit.
+fn is_numbered(name: Str, stem: Str) -> Bool {
+  name.strip_prefix("{stem}-")?.strip_suffix(".txt")?.parse_digits(10) is not none
 }

@@ -6,10 +6,11 @@
 import io
 import json { Json }
 import ./conversation { Conversation }
-import ./scripts { Script }
+import ./scripts { Holders, Script }
 
 const list_name = "parley-scripts.json"
 
+// Those who've had a script longest come first.
 data Written { scripts: List<Script> }
 Written is Json { is_saved = true }
 
@@ -23,8 +24,8 @@ pub data Outcome {
   count: Size,
   // The names of the scripts that the user's files kept from their usual ones.
   displaced: List<Text>,
-  // Whether any of those names is new at this save.
-  is_newly_displaced: Bool,
+  // The scripts that have just had to take another name than their usual one, for any reason.
+  renamed: List<Script>,
 }
 
 // Writes a script for each speaker, and removes those of speakers who've gone. `previous` is the
@@ -35,13 +36,14 @@ pub fn save(folder: Path, talk: Conversation, previous: Conversation) -> Outcome
 
   // Earlier versions kept no list, but gave each speaker the usual name.
   var listed = read_list(folder)
-  own = Set.of(still_there(shelf, listed else scripts.of(previous)))
+  earlier = listed else scripts.of(previous)
+  own = Set.of(still_there(shelf, earlier))
   own_names = file_names(own.keys())
 
-  // Only the disk knows which names are the same, as Bard.txt and bard.txt may be.
-  current = scripts.avoiding(talk, name => {
-    not own_names.has(name) and io.stat_no_follow("{shelf}/{name}") is not none
-  })
+  current = scripts.avoiding(talk, holders(earlier, own), name => is_users(shelf, own_names, name))
+  unusual = current.filter(script => script.file_name != scripts.usual_name(script.speaker))
+  displaced =
+    unusual.filter(script => is_users(shelf, own_names, scripts.usual_name(script.speaker)))
 
   // A script is listed before it's written and until it's removed, so a crash can't disown one.
   update_list(folder, edit listed, Set.of(current).union(own).keys())
@@ -54,12 +56,29 @@ pub fn save(folder: Path, talk: Conversation, previous: Conversation) -> Outcome
   for name in own_names.difference(file_names(current)) { io.remove("{shelf}/{name}") }
   update_list(folder, edit listed, current)
 
-  displaced = Set.of(current).difference(Set.of(scripts.of(talk)))
   Outcome {
     count: current.size,
-    displaced: displaced.keys().map(script => script.file_name),
-    is_newly_displaced: not own.has_all(displaced),
+    displaced: displaced.map(script => script.file_name),
+    renamed: unusual.filter(script => not own.has(script)),
   }
+}
+
+// Only the disk knows which names are the same, as Bard.txt and bard.txt may be.
+fn is_users(shelf: Path, own_names: Set<Text>, name: Str) -> Bool {
+  not own_names.has(name) and io.stat_no_follow("{shelf}/{name}") is not none
+}
+
+// A name is still a speaker's if their file has been taken away, as to be recorded. After a crash,
+// a name can be listed twice, and then the file says whose it is.
+fn holders(listed: [Script], own: Set<Script>) -> Holders {
+  var found: Holders = Map()
+  for script in listed {
+    if own.has(script) or not found.has(script.file_name) {
+      found[script.file_name] = script.speaker
+    }
+  }
+
+  found
 }
 
 fn file_names(of: [Script]) -> Set<Text> { Set.of(of.map(script => script.file_name)) }

@@ -90,7 +90,7 @@ test "a script steps aside for anything that has its name" {
 }
 
 test "a save that's cut short anywhere loses no file of the user's, and leaves no stray script" {
-  (before, after) = (outline("ann: A.\nBo: B.\nCy: C."), outline("Ann: A.\nann: B.\nBo: C."))
+  (before, after) = (outline("ann: A.\nBo: B.\nCy: C."), outline("ANN: A.\nAnn: B.\nBo: C."))
   io.make_folders("inn/scripts")
   io.save("inn/scripts/bo.txt", "Casting.")
   _ = save("inn", before, Conversation.new())
@@ -114,6 +114,32 @@ test "a save that's cut short anywhere loses no file of the user's, and leaves n
 // The speaker whose script a file is.
 fn speaker_in(name: Str) -> Text {
   io.read_text("inn/scripts/{name}").lines()[0].trim_prefix("Parley script for ")
+}
+
+test "a script's name stays its speaker's while the file is away, or is the user's for a time" {
+  (alone, both) = (outline("Bo: B."), outline("Bo: B.\n(Bo): B."))
+  _ = save("inn", alone, Conversation.new())
+  if each(true, false) {
+    io.save("inn/scripts/bo.txt", "Casting.")
+    expect save("inn", both, alone).displaced == ["bo-2.txt", "bo-3.txt"]
+  }
+
+  io.remove("inn/scripts/bo.txt")
+  _ = save("inn", both, both)
+  expect speaker_in("bo.txt") == "Bo" and names().size == 2
+}
+
+test "a speaker in the file that was opened has their usual name, even before any script is saved" {
+  _ = save("inn", outline("Bo: B.\n(Bo): B."), outline("Bo: B."))
+  expect speaker_in("bo.txt") == "Bo" and speaker_in("bo-2.txt") == "(Bo)"
+}
+
+test "a list that was edited by hand can't give a script an odd name" {
+  io.make_folders("inn/scripts")
+  io.save("inn/scripts/bo.txt", "Casting.")
+  odd = Script { file_name: each("", "../bo-3.txt", "notes", "bo-/.txt"), speaker: "Bo" }
+  io.save("inn/parley-scripts.json", json.encode(Written { scripts: [odd] }))
+  expect save("inn", outline("Bo: B."), outline("Bo: B.")).displaced == ["bo-2.txt"]
 }
 
 test "a save that's cut short anywhere costs no speaker their script's name" {
@@ -188,7 +214,7 @@ test "after a save, each line is in its speaker's script once, however their nam
   io.make_folders("inn/scripts")
   for name in mine { io.save("inn/scripts/{name}", "Casting.") }
 
-  // From one save to the next, speakers come and go, and so take over one another's files.
+  // From one save to the next, speakers come and go, and take over the files of those who've gone.
   speakers = clashes[rng.below(clashes.size)] + clashes[rng.below(clashes.size)]
   for _ in 0..3 {
     talk =
