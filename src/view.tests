@@ -700,3 +700,28 @@ test "a flag that nothing requires is still played, and counts once something re
     and transcript.contains("#33 ◆")
   expect editor.flags_that_are_yes() == ["paid", "hired", "found", "deed1"]
 }
+
+// The rows inside a playtest's first panel, which has what's been said.
+fn said_rows(screen: Str) -> List<Str> { screen.cut_text("╰").0.lines()[1..] }
+
+// How many locked choices are shown, and how many more are counted.
+fn locked_counts(screen: Str) -> (Int, Int) {
+  more = screen.cut_text("│  and ").1?.cut(' ').0.to_int()
+  (screen.count("│  locked: "), more else 0)
+}
+
+test "a large menu leaves three rows for what's been said" {
+  locks = "knows_about_mill hired_by_marta has_lantern found_morwen"
+  open = List.filled_by(7, at => "  > Open {at + 1}\n").join("")
+  locked = "  > Locked | requires {locks}\n".repeat(8)
+  var editor = editor_of(outlines.outline("Marta: What will it be?\n{open}{locked}"))
+  editor.session.resize((80, each(24, 21)))
+  editor.press("")
+
+  screen = editor.press(each("\r", "p"))
+  said = said_rows(screen)
+  expect said.size >= 3 and said.join("").contains("#1 Marta: What will it be?")
+  (shown, counted) = locked_counts(screen)
+  expect shown + counted == 8 and screen.contains("7 > Open 7")
+  expect editor.press("7").contains("#8 > Open 7")
+}
