@@ -725,3 +725,70 @@ test "a large menu leaves three rows for what's been said" {
   expect shown + counted == 8 and screen.contains("7 > Open 7")
   expect editor.press("7").contains("#8 > Open 7")
 }
+
+fn filler(max_words: Int, edit rng: random.Rng) -> Text { " on".repeat(rng.below(max_words)) }
+
+// A speech and then a menu, in which anything may run over many rows. That includes the explanation
+// of a locked choice, which names its flags. The menu is of replies, or of the events after a
+// visit.
+fn crowded(open: Int, locked: Int, flags: [Text], edit rng: random.Rng) -> Conversation {
+  has_events = rng.below(3) == 0
+  (mark, max_words) = (if has_events { "*" } else { "  >" }, [1, 40, 300][rng.below(3)])
+  var written = "A: So{filler(200, edit rng)} said.\n"
+  for at in 0..open {
+    written.add("{mark} Open{at}{filler(max_words, edit rng)} took{at}.\n")
+  }
+
+  written.add("{mark} Locked | requires {flags.join(" ")}\n".repeat(locked))
+  talk = outlines.outline(written)
+  if has_events { with_many_visits(talk) } else { talk }
+}
+
+fn drawn_flags(edit rng: random.Rng) -> List<Text> {
+  count = 1 + rng.below([3, 12, 60][rng.below(3)])
+  List.filled_by(count, at => "f{at}_{"x".repeat(rng.below(20))}")
+}
+
+// Plays a crowded conversation as far as its menu, in any of the three ways.
+fn Editor.play_to_menu(edit self, edit rng: random.Rng) {
+  @resize_at_random(edit rng)
+  @press("")
+  @press(if @app.problem_count() > 0 { ["p", "P", "\r"][rng.below(3)] } else { "P" })
+  while @app.mode is :playing(now) and now.play.rows().is_empty() { @press("{end}\r") }
+}
+
+fn Editor.resize_at_random(edit self, edit rng: random.Rng) {
+  @session.resize((80 + rng.below(2) * rng.below(60), 21 + rng.below(2) * rng.below(16)))
+}
+
+fn expect_said(screen: Str, last_word: Str) {
+  said = said_rows(screen)
+  expect said.size >= 3 and said.join("").contains(last_word)
+}
+
+test "at 80 by 21 or more, what's been said keeps three rows, and every open choice can be taken" (
+  seed: u64,
+) {
+  set_time_limit(120s)
+  var rng = random.new(seed)
+  (open, locked) = (rng.below(13), rng.below(13))
+  var editor = editor_of(crowded(open, locked, drawn_flags(edit rng), edit rng))
+  editor.play_to_menu(edit rng)
+  for _ in 0..2 {
+    screen = editor.press("")
+    expect_said(screen, "said.")
+    (shown, counted) = locked_counts(screen)
+    expect shown + counted == locked and screen.contains("escape outline")
+
+    // No open choice gives way while more than the one row is left for the locked.
+    menu = screen.lines().filter(row => row.starts_with("│"))[said_rows(screen).size..]
+    if shown > 0 and locked > 1 { expect menu.size - shown - min(counted, 1) >= min(open, 7) }
+    editor.resize_at_random(edit rng)
+  }
+
+  for at in 0..open {
+    expect editor.press("\x1b[H{down.repeat(at)}").contains("Open{at} ")
+    expect_said(editor.press("\r"), "took{at}.")
+    expect_said(editor.press("\x7f"), "said.")
+  }
+}
