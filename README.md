@@ -58,6 +58,14 @@ is undone and saved like any other.
 Before each visit, the playtest offers the events that can happen and the start of the visit, and
 shows the other events as locked. With no events, the first visit starts by itself.
 
+### The playtest's screen
+In a window of 80 by 21 or more, what's been said has at least three rows, and every open choice can
+be taken. If room is short, the locked choices give way first. Then the open ones scroll in fewer
+rows, and last a very long explanation is cut off.
+
+A locked reply or event may be cut short at the window's edge, or left out of the playtest. At most
+seven are shown, and those left out are counted. The outline has them all in full.
+
 ### Problems
 | Problem | Meaning |
 |-|-|

@@ -9,19 +9,37 @@ import ./playtest { Playtest }
 import ./step { Step }
 
 const max_rows = 7
+const min_said_rows = 3
+const min_choice_rows = 3
+const border_size = 2
 const alarm = Style { color: :red, bold: true }
 
 pub fn show(edit app: App) {
   talk = app.talk
   :playing(now) = edit app.mode else return
-  transcript(talk.value, now)
-  route_line(talk.value, now)
-  ui.panel(menu_title(now.play), () => {
-    choice_list(talk.value, edit now)
-    locked_list(talk.value, now.play)
+  ui.with_size((columns, rows) => {
+    (note, locked) = (route_note(talk.value, now), now.play.locked())
+    wanted = Heights {
+      note: if note is some(run) { tui.wrap([run], columns).size } else { 0 },
+      choices: choice_rows(talk.value, now, max(columns - border_size, 0)),
+      locked: min(locked.size, max_rows + 1),
+    }
+
+    // There are two panels, and a row of flags.
+    heights = wanted.fit(rows - min_said_rows - 2 * border_size - 1)
+    transcript(talk.value, now)
+    if note is some(run) {
+      ui.column(height: :at_most(heights.note), () => ui.styled_text([run]))
+    }
+
+    ui.panel(menu_title(now.play), () => {
+      choice_list(talk.value, edit now, heights.choices)
+      locked_list(talk.value, locked, heights.locked)
+    })
+
+    flag_line(now.play)
   })
 
-  flag_line(now.play)
   skip = if now.goal is some(:problem(_)) { "skip to the problem" } else { "skip to the line" }
   if now.play.suggestion() is not none and ui.is_pressed(:char('f'), help: skip) {
     now.play.finish_route()
@@ -34,6 +52,24 @@ pub fn show(edit app: App) {
   }
 
   if ui.is_pressed(:escape, help: "outline") { app.stop_playing() }
+}
+
+// The rows that each part has. What's been said gets the rest.
+data Heights { note: Size, choices: Size, locked: Size }
+
+// The parts give way in turn, each as far as it can while still being of use.
+fn Heights.fit(self, room: Int) -> Heights {
+  var fitted = self, excess = @note + @choices + @locked - room
+  give_way(edit fitted.locked, 1, edit excess)
+  give_way(edit fitted.choices, min_choice_rows, edit excess)
+  give_way(edit fitted.note, 1, edit excess)
+  fitted
+}
+
+fn give_way(edit rows: Size, min_rows: Size, edit excess: Int) {
+  given = max(min(rows - min_rows, excess), 0)
+  rows -= given
+  excess -= given
 }
 
 // Whether there's more to play than the lines of one visit.
@@ -95,20 +131,21 @@ fn transcript(talk: Conversation, now: Performance) {
   }))
 }
 
-fn route_line(talk: Conversation, now: Performance) {
-  goal = now.goal else return
+// How to get to the goal, or the problem that's there.
+fn route_note(talk: Conversation, now: Performance) -> Run? {
+  goal = try now.goal
   number = "#{talk.lines[goal.row()].id}"
   if now.arrival() is not none {
-    :problem(problem) = goal else return
+    :problem(problem) = goal else return none
     headline = findings.headline(problem.kind)
-    ui.text("▸ {headline}. {findings.explanation(talk, problem)}", style: alarm)
+    Run { text: "▸ {headline}. {findings.explanation(talk, problem)}", style: alarm }
   } else if now.play.is_on_route() {
     what = if has_time_away(talk) { "what's" } else { "the replies" }
     why = if goal is :problem(problem) { ": {findings.headline(problem.kind)}" } else { "" }
-    ui.text("Choose {what} marked ★ to get to {number}{why}.")
+    Run { text: "Choose {what} marked ★ to get to {number}{why}." }
   } else {
     place = if goal is :problem(_) { "the problem" } else { number }
-    ui.text("You've left the route to {place}. Backspace takes a choice back.")
+    Run { text: "You've left the route to {place}. Backspace takes a choice back." }
   }
 }
 
@@ -117,7 +154,17 @@ fn menu_title(play: Playtest) -> Text {
   if play.visits() == 0 { "Before visit 1" } else { "Visit {play.visits()} has ended" }
 }
 
-fn choice_list(talk: Conversation, edit now: Performance) {
+// The rows that the open choices would like. With none, one row says why.
+fn choice_rows(talk: Conversation, now: Performance, columns: Size) -> Size {
+  var rows = 0
+  for at, step in now.play.choices().first_items(max_rows) {
+    rows += tui.wrap(choice_runs(talk, now.play, at, step), columns).size
+  }
+
+  rows.clamp(1, max_rows)
+}
+
+fn choice_list(talk: Conversation, edit now: Performance, rows: Size) {
   match now.play.status() {
     :ended => return ui.label("The conversation ends.")
     :dead_end => return ui.label("Dead end: every reply is locked.", style: alarm)
@@ -125,11 +172,10 @@ fn choice_list(talk: Conversation, edit now: Performance) {
     :choosing => {}
   }
 
-  (choices, suggestion) = (now.play.choices(), now.play.suggestion())
-  height: ui.Length = :at_most(max_rows)
+  choices = now.play.choices()
+  height: ui.Length = :at_most(rows)
   now.selected = ui.list("choices", choices.size, now.selected, height: height, at => {
-    number = Run { text: "{if choices[at] == suggestion { "★" } else { " " }} {at + 1} " }
-    ui.styled_text([number] + choice_runs(talk, now.play, choices[at]))
+    ui.styled_text(choice_runs(talk, now.play, at, choices[at]))
   })
 
   action = if now.play.is_away() { "do it" } else { "say it" }
@@ -142,19 +188,24 @@ fn choice_list(talk: Conversation, edit now: Performance) {
   now.reset_selection()
 }
 
-fn choice_runs(talk: Conversation, play: Playtest, step: Step) -> List<Run> {
-  row = step.row() else return [Run { text: "Start visit {play.visits() + 1}" }]
-  line_view.runs(talk, talk.lines[row])
+fn choice_runs(talk: Conversation, play: Playtest, at: Size, step: Step) -> List<Run> {
+  number = Run { text: "{if step == play.suggestion() { "★" } else { " " }} {at + 1} " }
+  row = step.row() else return [number, Run { text: "Start visit {play.visits() + 1}" }]
+  [number] + line_view.runs(talk, talk.lines[row])
 }
 
-fn locked_list(talk: Conversation, play: Playtest) {
-  locked = play.locked()
-  for row in locked.first_items(max_rows) {
+// The last row counts those that are left out, if any are.
+fn locked_list(talk: Conversation, locked: [Size], rows: Size) {
+  shown = if locked.size <= min(rows, max_rows) { locked.size } else { rows - 1 }
+  for row in locked[..shown] {
     ui.label("  locked: {line_view.plain(talk, talk.lines[row])}", style: muted)
   }
 
-  if locked.size > max_rows {
-    ui.label("  and {locked.size - max_rows} more", style: muted)
+  if shown < locked.size {
+    ui.label(
+      "  and {locked.size - shown} more{if shown == 0 { ", all locked" } else { "" }}",
+      style: muted,
+    )
   }
 }
 
