@@ -792,3 +792,28 @@ test "at 80 by 21 or more, what's been said keeps three rows, and every open cho
     expect_said(editor.press("\x7f"), "said.")
   }
 }
+
+// The rows between a playtest's panels and its keys.
+fn flag_rows(screen: Str) -> List<Str> {
+  rows = screen.lines()
+  border = rows.find_last_where(row => row.starts_with("╰")) else panic("there's no panel")
+  rows[border + 1..rows.size - 1]
+}
+
+fn flags_on(screen: Str) -> List<Str> { flag_rows(screen).flat_map(row => row.words().list())[1..] }
+
+test "six long flags can all be read" {
+  names = "paid_for_ale hired_by_marta insulted_the_bard knows_about_mill has_lantern found_morwen"
+  var editor = editor_of(outlines.outline("A: Well?\n  > Yes. | sets {names}"))
+  expect flags_on(editor.press("p")).join(" ") == "!" + names.replace(" ", " !")
+  expect flags_on(editor.press("1")).join(" ") == names
+}
+
+test "twenty flags can all be read after P, at 80 by 21" {
+  var editor = editor_of_deeds()
+  editor.session.resize((80, 21))
+  screen = editor.press("{to_hand_in}P")
+  deeds = List.filled_by(16, at => "!deed{at + 1}").join(" ")
+  expect flags_on(screen).join(" ") == "paid hired !rude found {deeds}"
+  expect_said(screen, "▸ #31 Marta: Bless you.")
+}
