@@ -817,3 +817,55 @@ test "twenty flags can all be read after P, at 80 by 21" {
   expect flags_on(screen).join(" ") == "paid hired !rude found {deeds}"
   expect_said(screen, "▸ #31 Marta: Bless you.")
 }
+
+// Reads the flags, without their spaces, by the key that the screen names if they take one. That
+// key has to leave the rest of the screen and the play as they were.
+fn Editor.read_flags(edit self) -> Text {
+  (first, before) = (@press(""), @playtest())
+  var screen = first, pages = List<Text>()
+  loop {
+    rows = flag_rows(screen)
+    has_key = rows.last()?.contains("m shows the next") == true
+    pages.push(rows[..rows.size - if has_key { 1 } else { 0 }].join("").replace(" ", ""))
+    if has_key { screen = @press("m") }
+    expect panels(screen) == panels(first) and @playtest() == before
+    if screen == first { break }
+  }
+
+  // The screen may have started at any page.
+  start = pages.find_where(page => page.starts_with("Flags:")) else panic("no first page")
+  (pages[start..] + pages[..start]).join("")
+}
+
+fn panels(screen: Str) -> List<Str> {
+  rows = screen.lines()
+  rows[..rows.size - 1 - flag_rows(screen).size]
+}
+
+// The steps so far, and the position of the selected choice.
+fn Editor.playtest(self) -> (List<Step>, Size) {
+  :playing(now) = @app.mode else panic("it isn't playing")
+  (now.play.steps(), now.selected)
+}
+
+test "at 80 by 21 or more, every flag and its value can be read, which changes nothing" (
+  seed: u64,
+) {
+  set_time_limit(120s)
+  var rng = random.new(seed)
+  odd: List<Text> = ["灯".repeat(50), "long".repeat(100), "well-met"]
+  flags = drawn_flags(edit rng) + odd.filter(_ => rng.below(4) == 0)
+  var talk = crowded(rng.below(13), 1 + rng.below(12), flags, edit rng)
+  given = flags.filter(_ => rng.below(2) == 0)
+  _ = talk.add(none, outlines.content("* Gift | sets idle {given.join(" ")}"))
+
+  // The gift is the last choice before the visit's start.
+  var editor = editor_of(talk)
+  editor.resize_at_random(edit rng)
+  editor.press("p")
+  expect editor.read_flags() == "Flags:!{flags.join("!")}!idle"
+  editor.press("{end}{up}\r{end}\r{down}{if rng.below(2) == 0 { page_up } else { "" }}")
+  editor.resize_at_random(edit rng)
+  values = flags.map(flag => if given.has(flag) { flag } else { "!{flag}" })
+  expect editor.read_flags() == "Flags:{values.join("")}idle"
+}
