@@ -36,7 +36,7 @@ None.
     finds the same problems as if they counted, by routes as short.
 19. A save never gives one speaker's script name to another while the first still has a line.
 20. At 80 by 21 or more, the playtest shows the end of what's been said unless I've paged away, in
-    at least three rows, and I can take every open choice.
+    at least three rows, and I can take every open choice and read every flag.
 
 ## Other rules that a user would notice
 - Topics are tagged by hand. The words of a line aren't searched for names.

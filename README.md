@@ -27,6 +27,7 @@ unreachable.
 | `p` `P` | Play from the start, play from the selected line or event |
 | `w` `?` `q` | Save, show help, quit |
 | Page Up, Page Down | While playing, scroll through what's been said |
+| `m`, while playing | Show the next page of flags, if they don't all fit |
 
 ## How a conversation plays
 After a line, the lines nested in it are read from the top, as far as the first speech or jump. The
@@ -60,8 +61,11 @@ shows the other events as locked. With no events, the first visit starts by itse
 
 ### The playtest's screen
 In a window of 80 by 21 or more, what's been said has at least three rows, and every open choice can
-be taken. If room is short, the locked choices give way first. Then the open ones scroll in fewer
-rows, and last a very long explanation is cut off.
+be taken. If room is short, the locked choices give way first, and then the flags. After that the
+open choices scroll in fewer rows, and last a very long explanation is cut off.
+
+The flags are at the bottom, in up to four rows, with a `!` before each that's no. If they don't
+fit, the screen says so, and `m` goes round their pages without changing anything in the play.
 
 A locked reply or event may be cut short at the window's edge, or left out of the playtest. At most
 seven are shown, and those left out are counted. The outline has them all in full.

@@ -11,6 +11,10 @@ import ./step { Step }
 const max_rows = 7
 const min_said_rows = 3
 const min_choice_rows = 3
+const max_flag_rows = 4
+
+// One is for flags, and one names the key for the rest.
+const min_flag_rows = 2
 const border_size = 2
 const alarm = Style { color: :red, bold: true }
 
@@ -19,14 +23,15 @@ pub fn show(edit app: App) {
   :playing(now) = edit app.mode else return
   ui.with_size((columns, rows) => {
     (note, locked) = (route_note(talk.value, now), now.play.locked())
+    flags = flag_rows(now.play, columns)
     wanted = Heights {
       note: if note is some(run) { tui.wrap([run], columns).size } else { 0 },
       choices: choice_rows(talk.value, now, max(columns - border_size, 0)),
       locked: min(locked.size, max_rows + 1),
+      flags: min(flags.size, max_flag_rows),
     }
 
-    // There are two panels, and a row of flags.
-    heights = wanted.fit(rows - min_said_rows - 2 * border_size - 1)
+    heights = wanted.fit(rows - min_said_rows - 2 * border_size)
     transcript(talk.value, now)
     if note is some(run) {
       ui.column(height: :at_most(heights.note), () => ui.styled_text([run]))
@@ -37,7 +42,7 @@ pub fn show(edit app: App) {
       locked_list(talk.value, locked, heights.locked)
     })
 
-    flag_line(now.play)
+    flag_list(flags, edit now.flag_page, heights.flags)
   })
 
   skip = if now.goal is some(:problem(_)) { "skip to the problem" } else { "skip to the line" }
@@ -55,12 +60,13 @@ pub fn show(edit app: App) {
 }
 
 // The rows that each part has. What's been said gets the rest.
-data Heights { note: Size, choices: Size, locked: Size }
+data Heights { note: Size, choices: Size, locked: Size, flags: Size }
 
 // The parts give way in turn, each as far as it can while still being of use.
 fn Heights.fit(self, room: Int) -> Heights {
-  var fitted = self, excess = @note + @choices + @locked - room
+  var fitted = self, excess = @note + @choices + @locked + @flags - room
   give_way(edit fitted.locked, 1, edit excess)
+  give_way(edit fitted.flags, min_flag_rows, edit excess)
   give_way(edit fitted.choices, min_choice_rows, edit excess)
   give_way(edit fitted.note, 1, edit excess)
   fitted
@@ -209,17 +215,37 @@ fn locked_list(talk: Conversation, locked: [Size], rows: Size) {
   }
 }
 
-fn flag_line(play: Playtest) {
-  var runs: List<Run> = [Run { text: if play.flags().is_empty() { "" } else { "Flags:" } }]
-  for (name, is_on) in play.flags() {
-    runs.push(
-      if is_on {
-        Run { text: " {name}", style: Style { color: :green, bold: true } }
-      } else {
-        Run { text: " !{name}", style: muted }
-      }
-    )
+// A flag is only split between rows if it's wider than the window.
+fn flag_rows(play: Playtest, columns: Size) -> List<List<Run>> {
+  flags = play.flags()
+  var rows: List<List<Run>> = [[Run { text: if flags.is_empty() { "" } else { "Flags:" } }]]
+  for (name, is_on) in flags {
+    flag = if is_on {
+      Run { text: name, style: Style { color: :green, bold: true } }
+    } else {
+      Run { text: "!{name}", style: muted }
+    }
+
+    if tui.row_width(rows[rows.size - 1]) + 1 + tui.display_width(flag.text) <= columns {
+      rows[rows.size - 1].append([Run { text: " " }, flag])
+    } else {
+      rows.append(tui.wrap([flag], columns))
+    }
   }
 
-  ui.styled_text(runs, wraps: false)
+  rows
+}
+
+// Flags that don't fit are shown a page at a time, above a row that names the key.
+fn flag_list(rows: [List<Run>], edit page: Size, height: Size) {
+  if rows.size <= height {
+    for row in rows { ui.styled_text(row, wraps: false) }
+    return
+  }
+
+  pages = rows.chunks(height - 1).list()
+  shown = page % pages.size
+  for at in 0..height - 1 { ui.styled_text(pages[shown].get(at) else [], wraps: false) }
+  ui.label("Page {shown + 1} of {pages.size} of the flags. m shows the next.")
+  if ui.is_pressed(:char('m')) { page = shown + 1 }
 }
