@@ -869,3 +869,28 @@ test "at 80 by 21 or more, every flag and its value can be read, which changes n
   values = flags.map(flag => if given.has(flag) { flag } else { "!{flag}" })
   expect editor.read_flags() == "Flags:{values.join("")}idle"
 }
+
+// The steps of the route to each dead end that's marked as new.
+fn Editor.new_dead_ends(self) -> List<List<Step>> {
+  report = @app.report() else panic("there's no report")
+  var routes = List<List<Step>>()
+  for at, problem in report.problems {
+    if problem.kind is :dead_end and @app.is_new.value[at] { routes.push(problem.route) }
+  }
+
+  routes
+}
+
+test "a dead end inside the first line and one as the visit opens are each new in turn" {
+  var editor = editor_of(outlines.outline("> Hello | requires a\n  > Bye\n* Rain | sets a"))
+  editor.press("")
+  inside = editor.press("{down}e\tb\r")
+  expect inside.contains("Problems: 3, 2 new") and inside.contains("new Unreachable #2")
+  expect inside.count("new Dead end #1") == 1
+  expect editor.new_dead_ends() == [[:event(2), :away, :opening, :line(0)]]
+
+  editor.press("{up}e\t\x15\r")
+  opening = editor.press("e\ta\r")
+  expect opening.contains("Problems: 3, 1 new") and opening.count("new Dead end #1") == 1
+  expect editor.new_dead_ends() == [[:opening]]
+}
