@@ -1,4 +1,5 @@
 import random
+import ./model
 import ./outlines { content, shuffled, tangled, tavern }
 
 test "a jump is aimed at the selected speech, and g still finds that after moves" (seed: u64) {
@@ -68,6 +69,46 @@ test "a line's number isn't used again, whether it was deleted or its adding was
   if is_undone { app.undo() } else { app.delete() }
   app.write(:new(none), content("A: Second."))
   expect app.selected()?.id == 11
+}
+
+// What tells a problem from the others, by NOTES.md: its kind, its line, and for a dead end, where
+// the player is stuck.
+fn App.listed(self) -> List<(Text, Id, Int?)> {
+  report = @report() else panic("there's no report")
+  report.problems.map(problem => {
+    id = @talk.lines[problem.row].id
+    match problem.kind {
+      :dead_end => ("dead end", id, model.id_of(@talk.value, problem.route.last() else :away))
+      :endless_loop => ("loop", id, none)
+      :early_mention(topic) => ("mention of {topic}", id, none)
+      :unreachable(_) => ("unreachable", id, none)
+    }
+  })
+}
+
+fn drawn_reply(edit rng: random.Rng) -> Content {
+  flags = ["", "", "a", "!a", "b", "!b"]
+  (requires, sets) = (flags[rng.below(flags.size)], flags[rng.below(flags.size)])
+  content("> Yes. | requires {requires} | sets {sets} | mentions {["", "x", "y"][rng.below(3)]}")
+}
+
+test "a problem is marked new exactly if the list before didn't have it" (seed: u64) {
+  written = "> Hi.\n  > Bye.\n> Ho.\n  A: Well?\n    > Again.\n      -> 4"
+  var rng = random.new(seed), app = App.new(outlines.extended(outlines.outline(written), seed))
+  var before: List<(Text, Id, Int?)>? = none
+  for _ in 0..60 {
+    app.receive(Frozen.of(problems.check(app.talk.value, if rng.below(8) == 0 { 4 } else { 1000 })))
+    now = app.listed()
+    expect app.is_new.value == now.map(each => before is some(known) and not known.has(each))
+    before = now
+
+    row = rng.below(app.talk.lines.size)
+    match rng.below(8) {
+      0 => app.move_at_random(edit rng)
+      1 => app.undo()
+      else => if app.talk.lines[row].is_reply() { app.write(:existing(row), drawn_reply(edit rng)) }
+    }
+  }
 }
 
 // What may be typed or pasted between two words.
