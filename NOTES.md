@@ -78,6 +78,8 @@ None.
 - A flag isn't named as one that nothing sets if any reply or event sets it to yes, even an
   unreachable one.
 - A problem is marked "new" if the list before didn't have it, even one that the limit cut short.
+  Problems are told apart by kind, topic and the line that they're listed at, and a dead end as the
+  visit opens is told from one inside the first line.
 - Only one editor can have a folder open.
 - A read-only `conversation.json` opens with no warning, and a save that fails says so.
 - A `conversation.json` that's damaged, or has an unknown field, is refused and left alone.

@@ -4,11 +4,20 @@ import ./line { Id, Name }
 import ./rules
 import ./problems { Kind, Problem, Report }
 
-// A problem is the same one after an edit if it has the same line and headline.
-pub type Identity = (Id, Text)
+// A problem is the same one after an edit if it has the same line and headline. But a dead end as
+// the visit opens is listed at the first line, which can also have one inside it.
+pub data Identity { id: Id, headline: Text, is_opening_dead_end: Bool }
 
 pub fn identities(talk: Conversation, report: Report) -> List<Identity> {
-  report.problems.map(problem => (talk.lines[problem.row].id, headline(problem.kind)))
+  report.problems.map(problem => Identity {
+    id: talk.lines[problem.row].id,
+    headline: headline(problem.kind),
+    is_opening_dead_end: is_opening_dead_end(problem),
+  })
+}
+
+fn is_opening_dead_end(problem: Problem) -> Bool {
+  problem.kind is :dead_end and problem.route.last() == :opening
 }
 
 pub fn headline(kind: Kind) -> Text {
@@ -48,7 +57,7 @@ fn reason(talk: Conversation, problem: Problem) -> Text {
   match problem.kind {
     :endless_loop => "From #{id}, no choices ever get to an ending."
     // This and a dead end inside the first line are both listed there.
-    :dead_end if problem.route.size > 1 and problem.route.last() == :opening =>
+    :dead_end if problem.route.size > 1 and is_opening_dead_end(problem) =>
       "As the visit opens, the player has to reply, but every reply is locked."
     :dead_end => "The player has to reply, but every reply is locked."
     :early_mention(topic) => "The player can get to #{id} before any line reveals {topic}."
