@@ -791,6 +791,13 @@ test "at 80 by 21 or more, what's been said keeps three rows, and every open cho
     expect_said(editor.press("\r"), "took{at}.")
     expect_said(editor.press("\x7f"), "said.")
   }
+
+  // The end stays in view after a step or a page back to it, whatever happens to the window.
+  for keys in ["", "{page_up}{page_down}{page_down}"] {
+    editor.press(keys)
+    editor.resize_at_random(edit rng)
+    expect_said(editor.press(""), "said.")
+  }
 }
 
 // The rows between a playtest's panels and its keys.
