@@ -9,12 +9,10 @@ import ./playtest { Playtest }
 import ./step { Step }
 
 const max_rows = 7
+const max_flag_rows = 4
 const min_said_rows = 3
 const min_choice_rows = 3
-const max_flag_rows = 4
-
-// One is for flags, and one names the key for the rest.
-const min_flag_rows = 2
+const min_flag_rows = 2  // One is for flags, and one names the key for the rest.
 const border_size = 2
 const alarm = Style { color: :red, bold: true }
 
@@ -22,11 +20,11 @@ pub fn show(edit app: App) {
   talk = app.talk
   :playing(now) = edit app.mode else return
   ui.with_size((columns, rows) => {
-    (note, locked) = (route_note(talk.value, now), now.play.locked())
-    flags = flag_rows(now.play, columns)
+    (choices, locked) = (now.play.choices(), now.play.locked())
+    (note, flags) = (route_note(talk.value, now), flag_rows(now.play, columns))
     wanted = Heights {
       note: if note is some(run) { tui.wrap([run], columns).size } else { 0 },
-      choices: choice_rows(talk.value, now, max(columns - border_size, 0)),
+      choices: choice_rows(talk.value, now.play, choices, max(columns - border_size, 0)),
       locked: min(locked.size, max_rows + 1),
       flags: min(flags.size, max_flag_rows),
     }
@@ -38,7 +36,7 @@ pub fn show(edit app: App) {
     }
 
     ui.panel(menu_title(now.play), () => {
-      choice_list(talk.value, edit now, heights.choices)
+      choice_list(talk.value, edit now, choices, heights.choices)
       locked_list(talk.value, locked, heights.locked)
     })
 
@@ -161,16 +159,16 @@ fn menu_title(play: Playtest) -> Text {
 }
 
 // The rows that the open choices would like. With none, one row says why.
-fn choice_rows(talk: Conversation, now: Performance, columns: Size) -> Size {
+fn choice_rows(talk: Conversation, play: Playtest, choices: [Step], columns: Size) -> Size {
   var rows = 0
-  for at, step in now.play.choices().first_items(max_rows) {
-    rows += tui.wrap(choice_runs(talk, now.play, at, step), columns).size
+  for at, step in choices.first_items(max_rows) {
+    rows += tui.wrap(choice_runs(talk, play, at, step), columns).size
   }
 
   rows.clamp(1, max_rows)
 }
 
-fn choice_list(talk: Conversation, edit now: Performance, rows: Size) {
+fn choice_list(talk: Conversation, edit now: Performance, choices: [Step], rows: Size) {
   match now.play.status() {
     :ended => return ui.label("The conversation ends.")
     :dead_end => return ui.label("Dead end: every reply is locked.", style: alarm)
@@ -178,7 +176,6 @@ fn choice_list(talk: Conversation, edit now: Performance, rows: Size) {
     :choosing => {}
   }
 
-  choices = now.play.choices()
   height: ui.Length = :at_most(rows)
   now.selected = ui.list("choices", choices.size, now.selected, height: height, at => {
     ui.styled_text(choice_runs(talk, now.play, at, choices[at]))
@@ -190,6 +187,7 @@ fn choice_list(talk: Conversation, edit now: Performance, rows: Size) {
     if ui.is_pressed(:char(digit)) { chosen = at }
   }
 
+  // allow(slow-guard): it reads one menu, and only when a choice is made.
   now.play.choose(choices[chosen else return])
   now.reset_selection()
 }
