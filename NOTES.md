@@ -26,7 +26,7 @@ None.
 13. Rules 3, 4 and 5 hold over any number of visits and events.
 14. A conversation with one visit and no events has the problems, playtest, saved file and scripts
     that it had before there were any, apart from explanations that name the flags that nothing
-    sets.
+    sets, and what rules 18 to 20 change.
 15. Events stay below all the lines, in order of number, with nothing inside them and no jump to
     them.
 16. The route that `P` plays is one that a player could really take in the conversation as it is
@@ -90,7 +90,8 @@ None.
 - If the folder has gone, a save fails and says so. It's made again only to hold `unsaved-1.json`.
 - Speakers whose file names would clash get `-2`, `-3` and so on. A script keeps its number until
   its usual name is free, even if a lower number is free first.
-- A free name goes to whoever has had a script longest. Newcomers follow, in order of their names.
+- If several speakers want a free name, it goes to whoever has had a script longest. Newcomers come
+  last, in order of their names.
 - A name stays its speaker's if the script is removed or moved away. One that a speaker leaves for
   their usual name is free from the next save on.
 - Every save names a script that's kept from its usual name by a file of the user's. One that's kept

@@ -91,6 +91,9 @@ million combinations, or `--limit N`. It then says so, lists the problems that i
 calls nothing unreachable. That one limit covers all the visits and events. A flag that nothing
 requires, as yes or as no, isn't part of a combination, though the playtest sets and shows it.
 
+The limit counts combinations, and not their size, so hundreds of flags can take much time and
+memory before it's reached.
+
 ### Playing from a line
 `P` plays a shortest route to the selected line or event, through events and visits if need be, in
 the conversation as it is now, saved or not. The line is marked ▸, unless it's a jump, and play goes
@@ -150,7 +153,8 @@ written there.** That rule has limits:
 - If you put a copy of a script back over it with those rows intact, even a translation, that looks
   like an edit in place, and it's rewritten. So is any file that replaces a script during a save.
 - In a folder with no list, such as one saved by an earlier version, the list is taken to be the
-  usual names for the speakers in `conversation.json` before the save. Any other script is kept.
+  names that the speakers in `conversation.json`, before the save, would get in an empty folder. Any
+  other script is kept.
 
 Scripts aren't saved through a link that leads out of the folder. If `scripts` is one, a save writes
 the conversation but no scripts, and says so.
@@ -200,8 +204,8 @@ events:
 - For "Nothing sets … to yes", it finds just the flags that the reply or event requires to be yes,
   and that no reply or event sets to yes (src/findings.stet).
 - An edit clears the list of problems (src/app.stet).
-- The table that's explored has no flag that nothing requires (src/game.stet). That adding such
-  flags changes no problem, route or count, here or in `P`, is only tested.
+- The rules are put in a form to explore that has no flag which nothing requires (src/game.stet).
+  It's only tested that adding such flags changes no problem, route or count, here or in `P`.
 
 It's only tested that an exploration within the limit does complete, that a problem is listed once
 and by a shortest route, that a loop is listed at its topmost line, and that the list shown is for

@@ -1,4 +1,6 @@
 # Reviews
+Each is of the program as it was at the commit that it names. The bug in each has since been fixed,
+as have the first's point 4, and the second's points 1 and 3.
 
 ## 2027-01-09, at d586bf6
 One small bug. I saw no wrong route, no crash, and no lost work beyond the limits that README.md

@@ -34,7 +34,7 @@ pub fn save(folder: Path, talk: Conversation, previous: Conversation) -> Outcome
   shelf: Path = "{folder}/scripts"
   io.make_folders(shelf)
 
-  // Earlier versions kept no list, but gave each speaker the usual name.
+  // Earlier versions kept no list, but named the scripts as in an empty folder.
   var listed = read_list(folder)
   earlier = listed else scripts.of(previous)
   own = Set.of(still_there(shelf, earlier))
