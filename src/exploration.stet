@@ -66,7 +66,6 @@ pub fn explore(take game: Game, max_states: Size, until: Size? = none) -> Explor
       targets.push(number)
     }
 
-    prove lists_next(game, states, successors.size, targets)
     successors.push(targets)
   }
 

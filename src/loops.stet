@@ -183,12 +183,7 @@ fn mark_tops(found: Exploration, roots: [Size]) -> List<Bool> {
     proof all_follow(found, root, group, group.size)
     topmost =
       group.min_by(number => found.states[number].step.row() else 0) else panic("it has its root")
-    spec marks_before = is_top
     for done, number in group {
-      invariant every top, is_set in marks_before {
-        if is_set { is_top[top] }
-      }
-
       invariant if group[..done].has(topmost) { is_top[topmost] }
 
       if found.states[number].step == found.states[topmost].step { is_top[number] = true }

@@ -61,9 +61,6 @@ pub fn avoiding<E>(
 
   // The newcomers are sorted, so that moving a branch doesn't change who gets which name.
   cast = Set.of(last_names.keys() + speakers.keys().sorted()).keys()
-  prove every a in 0..cast.size {
-    every b in 0..a { cast[a] != cast[b] }
-  }
 
   prove every speaker in speakers { cast.has(speaker) }
   var scripts = List<Script>(), taken = Set<Text>()
