@@ -1,10 +1,10 @@
 import random
-import ./model
-import ./outlines { content, shuffled, tangled, tavern }
+import ./test_helpers/model
+import ./test_helpers/outlines { content, sample, shuffled, tangled }
 
 test "a jump is aimed at the selected speech, and g still finds that after moves" (seed: u64) {
   var rng = random.new(seed)
-  var app = App.new(shuffled(tavern(), edit rng))
+  var app = App.new(shuffled(sample(), edit rng))
   target: Id = each(1, 3, 6, 8)
   app.select_id(9)
   app.start_jump()
@@ -63,7 +63,7 @@ test "undo and redo walk a plain list of the versions" (seed: u64) {
 }
 
 test "a line's number isn't used again, whether it was deleted or its adding was undone" {
-  var app = App.new(tavern())
+  var app = App.new(sample())
   app.write(:new(none), content("A: First."))
   is_undone = each(false, true)
   if is_undone { app.undo() } else { app.delete() }

@@ -1,9 +1,9 @@
-import ./outlines { tavern }
+import ./test_helpers/outlines { sample }
 
 // Each step is an edit, an undo or a redo, and then a pause in which the exploration may finish.
 test "a report is always about the conversation as it is now" (steps: [(u8, Bool); 8]) {
   changed = tasks.Notify.new()
-  var app = App.new(tavern())
+  var app = App.new(sample())
   with Tray = Slots.new(changed) {
     tasks.cancel_when(
       () => {
@@ -36,7 +36,7 @@ test "a route is always to the selected line, in the conversation as it is now" 
   steps: [(u8, u8, Bool); 12],
 ) {
   changed = tasks.Notify.new()
-  var app = App.new(tavern())
+  var app = App.new(sample())
   with Tray = Slots.new(changed) {
     tasks.cancel_when(
       () => {

@@ -1,12 +1,12 @@
-import ./outlines { Sketch, content, outline, shape, sketched, tavern }
+import ./test_helpers/outlines { Sketch, content, outline, sample, shape, sketched }
 
 fn line_of(id: Id, depth: Size, written: Str) -> Line {
   Line { id, depth, content: Frozen.of(content(written)) }
 }
 
 test "lines are found by their ids" {
-  expect shape(tavern()) == "1 .2 ..3 ...4 .5 ..6 ...7 ....8 .9"
-  expect tavern().row_of(5) == 4 and tavern().row_of(10) is none
+  expect shape(sample()) == "1 .2 ..3 ...4 .5 ..6 ...7 ....8 .9"
+  expect sample().row_of(5) == 4 and sample().row_of(10) is none
 }
 
 test "lines that aren't an outline are refused" {
@@ -27,7 +27,7 @@ test "a jump has to go to a speech" {
 }
 
 fn moved(row: Size, side: Side, anchor: Size) -> Conversation {
-  var talk = tavern()
+  var talk = sample()
   new_row = talk.move(row, Place { side, row: anchor })
   expect talk.lines[new_row].id == row + 1
   talk
@@ -47,7 +47,7 @@ test "a branch can't go inside itself or inside a jump" {
 }
 
 test "a line's neighbors are found" {
-  talk = tavern()
+  talk = sample()
   expect talk.parent(8) == 0 and talk.parent(0) is none
   expect talk.previous_sibling(4) == 1 and talk.previous_sibling(1) is none
   expect talk.next_sibling(4) == 8 and talk.next_sibling(2) is none
@@ -95,7 +95,7 @@ test "a branch can't be removed while a jump outside it goes there" {
 }
 
 test "the id of a removed line isn't used again" {
-  var talk = tavern()
+  var talk = sample()
   talk.remove(8)
   row = talk.add(Place { side: :inside, row: 0 }, content("> Farewell."))
   expect talk.lines[row].id == 10

@@ -1,11 +1,11 @@
 import random
-import ./model { Spot }
-import ./outlines { brief, extended, outline, shuffled, tangled, tavern }
 import ./problems
+import ./test_helpers/model { Spot }
+import ./test_helpers/outlines { brief, extended, outline, sample, shuffled, tangled }
 
 test "the route to a line or a jump ends there" {
-  expect to_row(tavern(), 0, 100) == :route([:opening, :line(0)])
-  expect to_row(tavern(), 3, 100) == :route([:opening, :line(0), :line(1), :line(2), :line(3)])
+  expect to_row(sample(), 0, 100) == :route([:opening, :line(0)])
+  expect to_row(sample(), 3, 100) == :route([:opening, :line(0), :line(1), :line(2), :line(3)])
 }
 
 test "a line is only called unreachable if the search finishes" {

@@ -1,15 +1,15 @@
-import ./model
-import ./outlines { Sketch, extended, outline, sketched, tavern }
+import ./test_helpers/model
+import ./test_helpers/outlines { Sketch, extended, outline, sample, sketched }
 
 test "a line is found once for each set of flags that it can be said with" {
-  found = explore(Game.of(tavern()), 100)
+  found = explore(Game.of(sample()), 100)
   expect found.is_complete() and found.state_count() == 12
   expect found.states.count(state => state.step == :line(0)) == 2
 }
 
 test "it's complete only if every state fits in the limit" {
-  expect explore(Game.of(tavern()), 12).is_complete()
-  expect not explore(Game.of(tavern()), each(0..12)).is_complete()
+  expect explore(Game.of(sample()), 12).is_complete()
+  expect not explore(Game.of(sample()), each(0..12)).is_complete()
 }
 
 fn visit(rows: [Size]) -> Route { [Step.opening] + rows.map(row => Step.line(row)) }

@@ -1,6 +1,8 @@
 import random
-import ./model { Spot }
-import ./outlines { brief, extended, outline, reworded, shuffled, tangled, with_many_visits }
+import ./test_helpers/model { Spot }
+import ./test_helpers/outlines {
+  brief, extended, outline, reworded, shuffled, tangled, with_many_visits,
+}
 
 // Whether someone who reads this choice could take it to mean this line.
 fn could_mean(talk: Conversation, choice: Str, id: Int) -> Bool {

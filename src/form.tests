@@ -1,4 +1,4 @@
-import ./outlines { content, tavern }
+import ./test_helpers/outlines { content, sample }
 
 test "lists are split at commas, and spare spaces are dropped" {
   form = Form { kind: :reply, text: " Hi\tthere.\n", sets: "a, ! b,,a", mentions: "x , y,x" }
@@ -15,7 +15,7 @@ test "what can't be read is refused" {
 }
 
 test "a line that's opened and accepted is unchanged" {
-  for line in tavern().lines {
+  for line in sample().lines {
     if Form.of(line.content.value) is some(form) { expect form.content([]) == line.content.value }
   }
 }

@@ -1,6 +1,6 @@
 import ./conversation { Place }
-import ./model { Spot }
-import ./outlines { Sketch, extended, outline, sketched }
+import ./test_helpers/model { Spot }
+import ./test_helpers/outlines { Sketch, extended, outline, sketched }
 
 // The ids of the lines that can come next, after always taking the first for so many steps.
 fn next_ids(written: Str, steps: Int) -> List<Int> {

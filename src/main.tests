@@ -9,8 +9,9 @@ import server/scenarios {
   HostProcess, becomes_true, main_host, read_file, read_file_bytes, start_command, write_file,
 }
 import ./conversation { Conversation }
-import ./outlines
-import ./visitor { Visitor }
+import ./test_helpers/examples
+import ./test_helpers/outlines
+import ./test_helpers/visitor { Visitor }
 
 fn screen(editor: HostProcess) -> Text {
   var pane = tui.Pane.new(80, 24, 0)
@@ -155,7 +156,7 @@ test "a word that's changed outside the editor is kept, and saving to quit says 
     with scenarios {
   scenarios.run(main, autostart: false, () => {
     editor = open_tavern()
-    theirs = example.utf8_lossy().replace("What will it be?", "What can it be?!")
+    theirs = examples.tavern.utf8_lossy().replace("What will it be?", "What can it be?!")
     write_file("inn/conversation.json", theirs)
     press(editor, "e Mine.\rqy", "replaced-1.json")
     expect editor.exit_code() is none and read_file("inn/replaced-1.json") == theirs
@@ -187,10 +188,8 @@ test "a crash or a failing disk during a save leaves the old version or the new"
   })
 }
 
-const example: [u8] = embed "../examples/tavern/conversation.json"
-
 fn open_tavern() -> HostProcess {
-  write_file("inn/conversation.json", example)
+  write_file("inn/conversation.json", examples.tavern)
   open()
 }
 
@@ -402,7 +401,7 @@ test "whatever has happened to the folder, an interrupted editor hands back all 
     if signal is some(kind) { editor.signal(kind) } else { editor.type_text("\x03") }
     expect editor.wait_for_exit(10s) == if signal is none { 130 } else { 143 }
     expect left_behind(editor)
-      == example.utf8_lossy().replace("Rat. Mind the step.", "Rat. Mind the step. Mine.")
+      == examples.tavern.utf8_lossy().replace("Rat. Mind the step.", "Rat. Mind the step. Mine.")
   })
 }
 
@@ -436,8 +435,11 @@ test "rescued work is pointed out at each opening, until the first key" with sce
 
 test "of many rescued files, the first three by number are named" with scenarios {
   scenarios.run(main, autostart: false, () => {
-    for end in ["2", "3", "9", "10", "11", "old"] { write_file("inn/unsaved-{end}.json", example) }
-    write_file("inn/replaced-1.json", example)
+    for end in ["2", "3", "9", "10", "11", "old"] {
+      write_file("inn/unsaved-{end}.json", examples.tavern)
+    }
+
+    write_file("inn/replaced-1.json", examples.tavern)
     press(open_tavern(), "", "in unsaved-2.json, unsaved-3.json, unsaved-9.json and 2 more.")
   })
 }
@@ -466,14 +468,14 @@ fn check_opening(names: [Text], edit rng: random.Rng) {
   var files = Map<Text, Text>()
   for name in names + lookalikes.filter(_ => rng.below(2) == 0) {
     match rng.below(3) {
-      0 => files["inn/{name}"] = example.utf8_lossy()
+      0 => files["inn/{name}"] = examples.tavern.utf8_lossy()
       1 => files["inn/{name}"] = "damaged"
       else => files["inn/{name}/notes.txt"] = "It's a folder."
     }
   }
 
   for path, text in files { write_file(path, text) }
-  if rng.below(2) == 0 { write_file("inn/conversation.json", example) }
+  if rng.below(2) == 0 { write_file("inn/conversation.json", examples.tavern) }
   editor = start_command("inn", has_terminal: true)
   press(editor, "", "None found")
 
@@ -536,7 +538,8 @@ test "undoing a new line leaves nothing to save, and keeps its number for redo" 
     press(editor, "u", "Outline ─")
     press(editor, "U", "#30 · > First.")
     press(editor, "urSecond.\r", "#31 · > Second.")
-    expect exit_after(editor, "uq") == 0 and read_file_bytes("inn/conversation.json") == example
+    expect exit_after(editor, "uq") == 0
+      and read_file_bytes("inn/conversation.json") == examples.tavern
   })
 }
 
@@ -585,7 +588,8 @@ test "flags with no comma between them keep the form open, and change nothing" w
     expect shown.contains("Edit reply") and shown.count(typed) == 2
     editor.type_text("\x1b")
     scenarios.wait(1s)
-    expect exit_after(editor, "wq") == 0 and read_file_bytes("inn/conversation.json") == example
+    expect exit_after(editor, "wq") == 0
+      and read_file_bytes("inn/conversation.json") == examples.tavern
   })
 }
 
@@ -604,7 +608,10 @@ test "a flag with a space that the file already has can still be used, but no ot
     with scenarios {
   scenarios.run(main, autostart: false, () => {
     sets = `"sets":{"paid":true,"met Marta":true}`
-    write_file("inn/conversation.json", example.utf8_lossy().replace(`"sets":{"paid":true}`, sets))
+    write_file(
+      "inn/conversation.json",
+      examples.tavern.utf8_lossy().replace(`"sets":{"paid":true}`, sets),
+    )
     editor = open()
     press(editor, "", "None found")
     press(editor, "{down}{down}e Please.\rw", "Saved the conversation")
@@ -616,7 +623,7 @@ test "a flag with a space that the file already has can still be used, but no ot
 }
 
 test "a conversation.json that's a link to a file beside it is refused" with scenarios {
-  scenarios.run(main, autostart: false, files: [("inn/real.json", example)], () => {
+  scenarios.run(main, autostart: false, files: [("inn/real.json", examples.tavern)], () => {
     file_details.make_symlink("real.json", "inn/conversation.json")
     editor = start_command("inn", has_terminal: true)
     expect editor.wait_for_exit(10s) == 1
@@ -625,12 +632,17 @@ test "a conversation.json that's a link to a file beside it is refused" with sce
 }
 
 test "a folder that's reached through a link opens and saves" with scenarios {
-  scenarios.run(main, autostart: false, files: [("tavern/conversation.json", example)], () => {
-    file_details.make_symlink("tavern", "inn")
-    expect exit_after(open(), "e Mine.\rqy") == 0
-    expect has_file_with("tavern/conversation.json", "Mine.")
-    expect has_file_with("tavern/scripts/marta.txt", "Mine.")
-  })
+  scenarios.run(
+    main,
+    autostart: false,
+    files: [("tavern/conversation.json", examples.tavern)],
+    () => {
+      file_details.make_symlink("tavern", "inn")
+      expect exit_after(open(), "e Mine.\rqy") == 0
+      expect has_file_with("tavern/conversation.json", "Mine.")
+      expect has_file_with("tavern/scripts/marta.txt", "Mine.")
+    },
+  )
 }
 
 // What can have the name conversation.json. `hard_link` is an ordinary file with a second name.
@@ -639,7 +651,7 @@ type Occupant = nothing | file | hard_link | folder | link(target: Text)
 fn install(occupant: Occupant) {
   match occupant {
     :nothing => {}
-    :file => write_file("inn/conversation.json", example)
+    :file => write_file("inn/conversation.json", examples.tavern)
     :hard_link => file_details.make_hard_link("inn/real.json", "inn/conversation.json")
     :folder => io.make_folders("inn/conversation.json")
     :link(target) => file_details.make_symlink(system.any_path(target), "inn/conversation.json")
@@ -655,7 +667,7 @@ test "whatever conversation.json is, the editor can save it, or refuses and chan
     with scenarios {
   others: List<Occupant> = [:nothing, :file, :hard_link, :folder]
   occupant = each(others + link_targets.map(target => Occupant.link(target)))
-  files: List<(Str, [u8])> = [("inn/real.json", example), ("outside.json", example)]
+  files: List<(Str, [u8])> = [("inn/real.json", examples.tavern), ("outside.json", examples.tavern)]
   scenarios.run(main, autostart: false, files: files, () => {
     install(occupant)
     if occupant is :nothing | :file | :hard_link {
@@ -680,11 +692,9 @@ test "a line that's still in the form isn't part of the rescued work" with scena
     if signal is some(kind) { editor.signal(kind) } else { editor.type_text("\x03") }
     expect editor.wait_for_exit(10s) == if signal is none { 130 } else { 129 }
     expect read_file("inn/unsaved-1.json")
-      == example.utf8_lossy().replace("Rat. Mind the step.", "Rat. Mind the step. Mine.")
+      == examples.tavern.utf8_lossy().replace("Rat. Mind the step.", "Rat. Mind the step. Mine.")
   })
 }
-
-const quest: [u8] = embed "../examples/quest/conversation.json"
 
 const to_top = "\x1b[H"
 const to_end = "\x1b[F"
@@ -696,7 +706,7 @@ const add_hand_in = "{down}rI found Morwen.\tfound\t\t\tMorwen\rsBless you.\r"
 const add_event = "EFinds Morwen\thired\tfound\r"
 
 fn open_quest(command: Str = "inn") -> HostProcess {
-  write_file("inn/conversation.json", quest)
+  write_file("inn/conversation.json", examples.quest)
   editor = start_command(command, has_terminal: true)
   expect screen_after(editor, "").contains("many visits")
   editor
@@ -730,7 +740,8 @@ test "the quest is made by keys, and its hand-in is only reached with the event 
       press(editor, clearing, "None found")
     }
 
-    expect exit_after(editor, "wq") == 0 and read_file_bytes("inn/conversation.json") == quest
+    expect exit_after(editor, "wq") == 0
+      and read_file_bytes("inn/conversation.json") == examples.quest
   })
 }
 
@@ -828,7 +839,8 @@ test "switching the visits is unsaved work, until it's switched back" with scena
     press(editor, "q", "Save before quitting?")
     _ = screen_after(editor, "\x1b")
     press(editor, "v", "Outline ─")
-    expect exit_after(editor, "q") == 0 and read_file_bytes("inn/conversation.json") == example
+    expect exit_after(editor, "q") == 0
+      and read_file_bytes("inn/conversation.json") == examples.tavern
   })
 }
 
@@ -854,7 +866,9 @@ test "events and visits are part of the rescued work" with scenarios {
     press(editor, if is_quest { "{add_hand_in}{add_event}v" } else { "v" }, "many visits")
     expect exit_after(editor, "\x03") == 130
     expect has_file_with("inn/unsaved-1.json", `"many_visits":true`)
-    if is_quest { expect read_file_bytes("inn/unsaved-1.json") == quest }
+    if is_quest {
+      expect read_file_bytes("inn/unsaved-1.json") == examples.quest
+    }
   })
 }
 
@@ -869,13 +883,13 @@ test "no line or event of the quest is called unreachable if --limit stops the e
 
 test "a read-only conversation opens with no warning, and a save that fails says so"
     with scenarios {
-  scenarios.run(main, autostart: false, files: [("inn/conversation.json", example)], () => {
+  scenarios.run(main, autostart: false, files: [("inn/conversation.json", examples.tavern)], () => {
     file_details.chmod("inn/conversation.json", 0o444)
     editor = open()
     press(editor, "", "None found")
     expect message_without_spaces(editor).is_empty()
     press(editor, "vw", "Not saved:")
-    expect read_file_bytes("inn/conversation.json") == example
+    expect read_file_bytes("inn/conversation.json") == examples.tavern
   })
 }
 
@@ -909,7 +923,8 @@ test "P plays to the selected line, and Esc comes back to it with nothing to sav
     expect screen_after(editor, "1").contains("Flags: paid hired")
     _ = screen_after(editor, "\x1b")
     expect_selected(editor, 9)
-    expect exit_after(editor, "q") == 0 and read_file_bytes("inn/conversation.json") == example
+    expect exit_after(editor, "q") == 0
+      and read_file_bytes("inn/conversation.json") == examples.tavern
   })
 }
 

@@ -1,8 +1,8 @@
-import ./outlines { Sketch, extended, outline, sketched, tavern, with_many_visits }
 import ./problems
+import ./test_helpers/outlines { Sketch, extended, outline, sample, sketched, with_many_visits }
 
 test "play runs on through speeches and jumps to the next choice" {
-  var play = Playtest.new(tavern())
+  var play = Playtest.new(sample())
   expect play.choices() == [:line(1), :line(8)] and play.locked() == [4]
   play.choose(:line(1))
   expect play.rows() == [0, 1, 2, 3, 0] and play.choices() == [:line(4), :line(8)]
@@ -11,7 +11,7 @@ test "play runs on through speeches and jumps to the next choice" {
 }
 
 test "taking back a choice puts the flags back" {
-  var play = Playtest.new(tavern())
+  var play = Playtest.new(sample())
   play.choose(:line(1))
   expect play.flags() == [("paid", true)]
   play.take_back()
@@ -42,7 +42,7 @@ test "every problem's route can be played" (sketches: List<Sketch>, seed: u64) {
 }
 
 test "with many visits, an ending offers the next, which keeps the flags" {
-  var play = Playtest.new(with_many_visits(tavern()))
+  var play = Playtest.new(with_many_visits(sample()))
   play.choose(:line(1))
   play.choose(:line(8))
   expect play.choices() == [:opening] and play.visits() == 1

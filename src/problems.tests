@@ -1,5 +1,7 @@
-import ./model { Spot }
-import ./outlines { Sketch, brief, extended, outline, sketched, tangled, tavern, with_many_visits }
+import ./test_helpers/model { Spot }
+import ./test_helpers/outlines {
+  Sketch, brief, extended, outline, sample, sketched, tangled, with_many_visits,
+}
 
 const no_limit = 1 << 40
 
@@ -16,7 +18,7 @@ fn found_in(written: Str) -> List<(Int, Kind, List<Int>)> {
 }
 
 test "a sound conversation has no problems" {
-  expect check(tavern(), no_limit).problems.is_empty() and found_in("").is_empty()
+  expect check(sample(), no_limit).problems.is_empty() and found_in("").is_empty()
 }
 
 test "an unreachable branch is reported once, with its cause" {

@@ -1,9 +1,9 @@
 import ./conversation { Place }
-import ./outlines { Sketch, outline, sketched, tavern }
+import ./test_helpers/outlines { Sketch, outline, sample, sketched }
 
 test "a script has its speaker's lines, with their cues and tags" {
-  expect of(tavern()).map(script => script.file_name) == ["bard.txt", "marta.txt", "player.txt"]
-  expect texts_by_speaker(tavern())["Marta"] == """
+  expect of(sample()).map(script => script.file_name) == ["bard.txt", "marta.txt", "player.txt"]
+  expect texts_by_speaker(sample())["Marta"] == """
     Parley script for Marta
     This file is rewritten at each save.
 
@@ -21,7 +21,7 @@ test "a script has its speaker's lines, with their cues and tags" {
 }
 
 test "a line keeps its cue when its branch is moved" {
-  var talk = tavern()
+  var talk = sample()
   _ = talk.move(4, Place { side: :before, row: 1 })
   expect texts_by_speaker(talk)["Bard"].lines()[2..]
     == ["", "    after #7 Player: Where did Tam go?", "#8 To the mill."]

@@ -3,7 +3,7 @@ import file_trees
 import random
 import system { FakeDisk }
 import ./line { Words }
-import ./outlines { outline, reworded, shuffled, tangled, tavern }
+import ./test_helpers/outlines { outline, reworded, sample, shuffled, tangled }
 
 with Fs, Disk, FileInfo, FileControl = FakeDisk.new()
 
@@ -21,8 +21,8 @@ fn write_old(name: Str, speaker: Str) {
 test "the script of a speaker who has gone is removed, and other files are left" {
   io.make_folders("inn/scripts/takes.txt")
   io.save("inn/scripts/casting.txt", "Marta is to be played by Jo.")
-  expect save("inn", tavern(), Conversation.new()).count == 3
-  expect save("inn", outline("Tam: Hello."), tavern()).count == 1
+  expect save("inn", sample(), Conversation.new()).count == 3
+  expect save("inn", outline("Tam: Hello."), sample()).count == 1
   expect names() == ["casting.txt", "takes.txt", "tam.txt"]
 }
 
@@ -59,7 +59,7 @@ test "a list that's damaged, or is some other file, is left alone" {
   io.make_folders("inn")
   text = each("", "shopping", `{"scripts":[],"notes":"mine"}`)
   io.save("inn/parley-scripts.json", text)
-  expect save("inn", tavern(), tavern()) fails DamagedList {}
+  expect save("inn", sample(), sample()) fails DamagedList {}
   expect io.read_text("inn/parley-scripts.json") == text and names().is_empty()
 }
 

@@ -1,7 +1,8 @@
 import file_details
 import system { FakeDisk }
-import ./outlines { Sketch, extended, outline, sketched, tavern, with_many_visits }
 import ./problems
+import ./test_helpers/examples
+import ./test_helpers/outlines { Sketch, extended, outline, sample, sketched, with_many_visits }
 
 with Fs, Disk, FileInfo, FileControl = FakeDisk.new()
 
@@ -21,7 +22,7 @@ test "an event has a row after the lines" {
 }
 
 test "the file says so if there are many visits" {
-  expect encode(with_many_visits(tavern())).lines()[0]
+  expect encode(with_many_visits(sample())).lines()[0]
     == `{"next_id":10,"many_visits":true,"lines":[`
 }
 
@@ -41,7 +42,7 @@ test "what's saved reads back the same" (
 }
 
 test "a deleted line's number isn't used again after the file is reopened" {
-  var talk = tavern()
+  var talk = sample()
   talk.remove(each(0, 8))
   var reopened = decode(encode(talk))
   row = reopened.add(none, outlines.content("A: New."))
@@ -57,36 +58,33 @@ test "a damaged file is refused" {
     (`"depth":1`, `"depth":-1`),
     ("\n]}", ""),
   )
-  expect decode(encode(tavern()).replace(from, to)) fails _
+  expect decode(encode(sample()).replace(from, to)) fails _
 }
 
 test "a version that someone else saved meanwhile is kept" {
   io.make_folders("inn")
-  expect save("inn", tavern(), Conversation.new()) is none
-  expect save("inn", outline("A: Mine."), tavern()) is none
+  expect save("inn", sample(), Conversation.new()) is none
+  expect save("inn", outline("A: Mine."), sample()) is none
   for number in 1..=2 {
     io.save("inn/conversation.json", "theirs {number}")
-    expect save("inn", tavern(), outline("A: Mine.")) == "replaced-{number}.json"
+    expect save("inn", sample(), outline("A: Mine.")) == "replaced-{number}.json"
   }
 
-  expect io.read_text("inn/replaced-1.json") == "theirs 1" and load("inn") == tavern()
+  expect io.read_text("inn/replaced-1.json") == "theirs 1" and load("inn") == sample()
 }
 
 test "a file that can't be read isn't taken for a missing one" {
   io.make_folders("inn")
-  io.save("inn/conversation.json", encode(tavern()))
+  io.save("inn/conversation.json", encode(sample()))
   file_details.chmod("inn/conversation.json", 0)
   expect load("inn") fails io.Error { reason: :denied, .. }
   expect save("inn", outline("A: Mine."), Conversation.new()) fails io.Error { reason: :denied, .. }
   file_details.chmod("inn/conversation.json", 0o600)
-  expect load("inn") == tavern()
+  expect load("inn") == sample()
 }
 
-const example: [u8] = embed "../examples/tavern/conversation.json"
-const quest: [u8] = embed "../examples/quest/conversation.json"
-
 test "each example is as the editor would save it, and has no problems" {
-  file = each(example, quest)
+  file = each(examples.tavern, examples.quest)
   talk = decode(file)
   expect encode(talk).bytes == file and problems.check(talk, 1000).problems.is_empty()
 }

@@ -6,12 +6,13 @@ import ./conversation { Conversation }
 import ./directions
 import ./findings
 import ./line
-import ./outlines {
-  Sketch, brief, extended, shape, shuffled, sketched, tangled, tavern, with_many_visits,
-}
 import ./problems
 import ./step { Step }
 import ./storage
+import ./test_helpers/examples
+import ./test_helpers/outlines {
+  Sketch, brief, extended, sample, shape, shuffled, sketched, tangled, with_many_visits,
+}
 
 const up = "\x1b[A"
 const down = "\x1b[B"
@@ -49,7 +50,7 @@ fn Editor.screen(edit self) -> Text {
 }
 
 test "the outline shows each line, with its number and its tags" {
-  var editor = editor_of(tavern())
+  var editor = editor_of(sample())
   screen = editor.press("")
   expect screen.contains("#1 Marta: What will it be?")
   expect screen.contains("#2 · > An ale. [requires !paid] [sets paid]")
@@ -57,20 +58,20 @@ test "the outline shows each line, with its number and its tags" {
 }
 
 test "the arrows move the selection" {
-  var editor = editor_of(tavern())
+  var editor = editor_of(sample())
   editor.press(down.repeat(2))
   expect editor.app.cursor == 2
 }
 
 fn shape_after(keys: Str) -> Text {
-  var editor = editor_of(tavern())
+  var editor = editor_of(sample())
   editor.press(keys)
   shape(editor.app.talk.value)
 }
 
 test "a branch is nudged up, down, out and in" {
   expect shape_after("{down}J") == "1 .5 ..6 ...7 ....8 .2 ..3 ...4 .9"
-  expect shape_after("{down}JK") == shape(tavern())
+  expect shape_after("{down}JK") == shape(sample())
   expect shape_after("{down}<") == "1 .5 ..6 ...7 ....8 .9 2 .3 ..4"
   expect shape_after("{down.repeat(8)}>") == "1 .2 ..3 ...4 .5 ..6 ...7 ....8 ..9"
 }
@@ -80,18 +81,18 @@ test "a branch is picked up and put somewhere else" {
   expect shape_after("{pick_up}i") == "1 .2 ..3 ...4 .5 ..6 ..7 ...8 .9"
   expect shape_after("{pick_up}b") == "1 .2 ..3 ...4 .7 ..8 .5 ..6 .9"
   expect shape_after("{pick_up}a") == "1 .2 ..3 ...4 .5 ..6 .7 ..8 .9"
-  expect shape_after("{pick_up}{escape}i") == shape(tavern())
+  expect shape_after("{pick_up}{escape}i") == shape(sample())
 }
 
 test "a move that's refused says why, until the next key" {
-  var editor = editor_of(tavern())
+  var editor = editor_of(sample())
   expect editor.press("K").contains("can't go any further")
   expect editor.press("m{down}i").contains("outside the branch")
   expect editor.press(down).contains("Moving #1.")
 }
 
 test "edits are undone and redone, until there's a new one" {
-  expect shape_after("{down}JJuuu") == shape(tavern())
+  expect shape_after("{down}JJuuu") == shape(sample())
   expect shape_after("{down}JJuuU") == shape_after("{down}J")
   expect shape_after("{down}Ju<U") == shape_after("{down}<")
 }
@@ -111,39 +112,39 @@ test "a conversation is written from nothing" {
 }
 
 test "a line is edited, and Esc leaves it as it was" {
-  var editor = editor_of(tavern())
+  var editor = editor_of(sample())
   expect editor.press("e Speak up.\r").contains("#1 Marta: What will it be? Speak up.")
   expect not editor.press("e Oops{escape}").contains("Oops")
 }
 
 test "a mistake keeps the form open, with what was typed" {
-  var editor = editor_of(tavern())
+  var editor = editor_of(sample())
   screen = editor.press("rHello.\ta, !a\r")
   expect screen.contains("a can't be both yes and no.") and screen.contains("Hello.")
-  expect editor.app.talk.value == tavern()
+  expect editor.app.talk.value == sample()
 }
 
 test "no line can be started inside a jump" {
-  var editor = editor_of(tavern())
+  var editor = editor_of(sample())
   expect editor.press("{down.repeat(3)}r").contains("Nothing can be nested in a jump.")
 }
 
 test "a jump follows its target when that's moved" {
-  var editor = editor_of(tavern())
+  var editor = editor_of(sample())
   expect editor.press("{down.repeat(8)}j{up.repeat(3)}\r").contains("→ #6 Marta: Find him.")
   expect editor.press("g<<K").contains("→ #6 Marta: Find him.")
   expect shape(editor.app.talk.value) == "6 .7 ..8 1 .2 ..3 ...4 .5 .9 ..10"
 }
 
 test "a jump is aimed again, but only at a speech" {
-  var editor = editor_of(tavern())
+  var editor = editor_of(sample())
   expect editor.press("{down.repeat(3)}e{down}\r").contains("A jump has to go to a speech.")
   editor.press("{down}\r")
   expect editor.app.talk.line(4).target() == 3 and editor.app.cursor == 3
 }
 
 test "a branch is deleted, unless a jump goes into it" {
-  var editor = editor_of(tavern())
+  var editor = editor_of(sample())
   editor.press("{down.repeat(8)}j{up.repeat(3)}\rg")
   expect editor.press("d").contains("The jump #10 goes there.")
   expect editor.press("{up.repeat(5)}d").contains("Deleted 10 lines.")
@@ -151,7 +152,7 @@ test "a branch is deleted, unless a jump goes into it" {
 }
 
 test "a conversation is played by numbers or by arrows, and left at the last line said" {
-  var editor = editor_of(tavern())
+  var editor = editor_of(sample())
   opening = editor.press("p")
   expect opening.contains("2 > Goodbye.") and opening.contains("locked: > Any work?")
   expect editor.press("1").contains("Flags: paid")
@@ -164,7 +165,7 @@ test "a conversation is played by numbers or by arrows, and left at the last lin
 const mention_too_soon = "{down.repeat(6)}<<"
 
 test "a move's problem is shown as new, with the choices that reproduce it" {
-  var editor = editor_of(tavern())
+  var editor = editor_of(sample())
   expect editor.press("").contains("None found in 12 combinations")
   screen = editor.press(mention_too_soon)
   expect screen.contains("Problems: 1, 1 new") and screen.contains("Mentions Tam too soon #7")
@@ -183,7 +184,7 @@ test "n goes round the problems, and so do the arrows after Tab" {
 }
 
 test "no line is called unreachable during an exploration, or after one that was cut short" {
-  var editor = editor_of(tavern())
+  var editor = editor_of(sample())
   expect editor.press("{down}<").contains("Unreachable")
   editor.session.send_keys("K")
   expect editor.screen().contains("Exploring") and not editor.screen().contains("Unreachable")
@@ -300,13 +301,13 @@ test "q asks first only if there's something to lose" {
     ("vwq", true),
     ("vwuq", false),
   )
-  var editor = editor_of(tavern())
+  var editor = editor_of(sample())
   editor.press(keys)
   expect editor.session.has_quit() == quits
 }
 
 test "a folded branch is skipped, and opens when a line in it is wanted" {
-  var editor = editor_of(tavern())
+  var editor = editor_of(sample())
   expect editor.press("{down}{left}").contains("⋯ 2 more")
   editor.press(down)
   expect editor.app.cursor == 4
@@ -349,7 +350,7 @@ test "no keys break the outline or the screen" (
 }
 
 test "the help fits on the screen" {
-  var editor = editor_of(tavern())
+  var editor = editor_of(sample())
   screen = editor.press("?")
   expect screen.contains("select a line") and screen.contains("close")
   expect not editor.press(escape).contains("select a line")
@@ -439,7 +440,7 @@ test "a problem's choices say which of two replies with the same words to take" 
 }
 
 test "the playtest goes on to the next visit, and shows where each begins" {
-  var editor = editor_of(with_many_visits(tavern()))
+  var editor = editor_of(with_many_visits(sample()))
   ended = editor.press("p2")
   expect ended.contains("── Visit 1 ──") and not ended.contains("── Visit 2 ──")
   expect ended.contains("Visit 1 has ended") and ended.contains("1 Start visit 2")
@@ -620,14 +621,14 @@ test "P on a line that has a problem doesn't call it one, and stops where play g
 }
 
 test "P doesn't say that a line can't be reached if the limit stopped its search" {
-  var editor = Editor { ..editor_of(tavern()), app: App.new(tavern(), max_states: 4) }
+  var editor = Editor { ..editor_of(sample()), app: App.new(sample(), max_states: 4) }
   screen = editor.press("{down.repeat(7)}P")
   expect screen.contains("stopped before it found #8.") and not screen.contains("be reached")
   expect editor.press("{down}P").contains("▸  #9")
 }
 
 test "P plays at once after an edit, so the keys behind it go to the playtest" {
-  var editor = editor_of(tavern())
+  var editor = editor_of(sample())
   editor.session.send_keys("{mention_too_soon}P\x7f")
   expect editor.screen().contains("★ 2 > Where did Tam go?") and editor.app.analysis is :exploring
 }
@@ -647,12 +648,10 @@ test "a long search is given up if another line is selected with no key, as by a
   expect editor.app.mode is :browsing
 }
 
-const quest: [u8] = embed "../examples/quest/conversation.json"
-
 // The example quest, with 16 more events that each set a flag which nothing requires.
 fn editor_of_deeds() -> Editor {
   var talk = with Fs, Disk, FileInfo, FileControl = FakeDisk.new() {
-    io.save("conversation.json", quest)
+    io.save("conversation.json", examples.quest)
     storage.load(".")
   }
 

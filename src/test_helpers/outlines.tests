@@ -5,8 +5,8 @@
 //         -> 1
 //     * The ale wears off | requires paid | sets !paid
 import random
-import ./conversation { Conversation, Place, Side }
-import ./line { Content, Event, FlagValues, Jump, Line, Name, Reply, Speech, Words }
+import ../conversation { Conversation, Place, Side }
+import ../line { Content, Event, FlagValues, Jump, Line, Name, Reply, Speech, Words }
 
 pub fn outline(text: Str) -> Conversation {
   var lines = List<Line>()
@@ -59,8 +59,8 @@ pub fn with_many_visits(take talk: Conversation) -> Conversation {
   talk
 }
 
-// A conversation with nothing wrong in it.
-pub fn tavern() -> Conversation {
+// A short conversation with nothing wrong in it.
+pub fn sample() -> Conversation {
   outline("""
     Marta: What will it be?
       > An ale. | requires !paid | sets paid

@@ -1,8 +1,8 @@
 // A slow and plain player, written from README.md's rules. It reads the outline itself, and shares
 // nothing with game.stet or with the exploration.
-import ./conversation { Conversation }
-import ./line { FlagValues, Line }
-import ./step { Step }
+import ../conversation { Conversation }
+import ../line { FlagValues, Line }
+import ../step { Step }
 
 // What a spot has in place of an id, before a visit and as one opens.
 pub const away = -1

@@ -2,7 +2,7 @@
 // It's written from README.md's rules, and shares nothing with the code that saves.
 import io
 import random
-import ./conversation { Conversation }
+import ../conversation { Conversation }
 import ./outlines { outline }
 
 // Each speaker with the start of their file's name, in the order in which newcomers get names.
