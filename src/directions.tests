@@ -1,7 +1,7 @@
 import random
 import ./problems
 import ./test_helpers/model { Spot }
-import ./test_helpers/outlines { brief, extended, outline, sample, shuffled, tangled }
+import ./test_helpers/outlines { drawn, extended_varieties, outline, sample, shuffled }
 
 test "the route to a line or a jump ends there" {
   expect to_row(sample(), 0, 100) == :route([:opening, :line(0)])
@@ -35,8 +35,7 @@ test "a route is as short as the plain model's, and is found wherever the proble
   var after_events = 0, after_returns = 0, unreachable = 0, cut_short = 0
   for seed in 0..600 {
     var rng = random.new(u64(seed))
-    drawn = if seed % 2 == 0 { tangled(u64(seed)) } else { brief(u64(seed)) }
-    talk = shuffled(extended(drawn, u64(seed) + 1), edit rng)
+    talk = shuffled(drawn(extended_varieties[seed % 2], u64(seed)), edit rng)
     limit = if seed % 3 == 0 { rng.below(40) } else { 1 << 40 }
     report = problems.check(talk, limit)
     explored = exploration.explore(Game.of(talk), limit).states
@@ -67,7 +66,7 @@ test "a route is as short as the plain model's, and is found wherever the proble
 
 test "at any limit, flags that nothing requires change no problem, route or count" (seed: u64) {
   var rng = random.new(seed)
-  plain = shuffled(extended(each(tangled(seed), brief(seed)), seed), edit rng)
+  plain = shuffled(drawn(each(extended_varieties), seed), edit rng)
   flagged = outlines.with_idle_flags(plain, edit rng)
   for limit in [rng.below(40), 1000] {
     expect problems.check(flagged, limit) == problems.check(plain, limit)

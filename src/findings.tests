@@ -1,8 +1,6 @@
 import random
 import ./test_helpers/model { Spot }
-import ./test_helpers/outlines {
-  brief, extended, outline, reworded, shuffled, tangled, with_many_visits,
-}
+import ./test_helpers/outlines { Variety, drawn, outline, reworded, shuffled, with_many_visits }
 
 // Whether someone who reads this choice could take it to mean this line.
 fn could_mean(talk: Conversation, choice: Str, id: Int) -> Bool {
@@ -14,8 +12,8 @@ test "the choices, as they're worded, leave the player one way, which is the pro
   seed: u64,
 ) {
   var rng = random.new(seed)
-  drawn = each(tangled(seed), extended(tangled(seed), seed), extended(brief(seed), seed))
-  talk = reworded(shuffled(drawn, edit rng), ["Ann"], ["Yes.", "No."], edit rng)
+  moved = shuffled(drawn(each(Variety.all), seed), edit rng)
+  talk = reworded(moved, ["Ann"], ["Yes.", "No."], edit rng)
   for problem in problems.check(talk, 1000).problems {
     worded = choices(talk, problem)
     var left = List<Str>(), spot = Spot {}, visits = 0

@@ -1,6 +1,7 @@
 import ./test_helpers/model { Spot }
 import ./test_helpers/outlines {
-  Sketch, brief, extended, outline, sample, sketched, tangled, with_many_visits,
+  Sketch, Variety, drawn, extended, extended_varieties, outline, sample, sketched, tangled,
+  with_many_visits,
 }
 
 const no_limit = 1 << 40
@@ -55,8 +56,30 @@ test "a loop is a problem only with the flags that lock its way out" {
   expect found_in("A: Well?\n  -> 1") == [(1, :endless_loop, [])]
 }
 
+test "a loop that only leads into another isn't listed, and separate loops are" {
+  expect found_in("""
+    A: Well?
+      > Again.
+        -> 1
+      > Left.
+        A: Round.
+          -> 5
+      > Right.
+        -> 10
+    A: And round.
+      A: We go.
+        -> 9
+    """)
+    == [(5, :endless_loop, [4]), (9, :endless_loop, [7])]
+}
+
 test "running out of replies is a dead end" {
   expect found_in("A: Well?\n  > Once. | requires !x | sets x\n    -> 1") == [(1, :dead_end, [2])]
+}
+
+test "locked opening replies are a dead end" {
+  expect found_in("> Hi. | requires x")
+    == [(1, :dead_end, []), (1, :unreachable(:always_locked), [])]
 }
 
 test "a mention is early if any route to it misses the topic" {
@@ -76,6 +99,72 @@ test "a mention is early if any route to it misses the topic" {
 
 test "a line's own reveal comes too late for its mention" {
   expect found_in("A: Tam. | reveals Tam | mentions Tam") == [(1, :early_mention("Tam"), [])]
+}
+
+test "replies whose flags nothing requires don't stop the exploration" {
+  asks = List.filled_by(20, at => "  > Ask. | sets f{at}\n    -> 1\n").join("")
+  report = check(outline("A: Well?\n{asks}  > Bye.\n  > Secret. | requires never"), 1000)
+  expect report.is_complete
+  expect report.problems.map(each => (each.row + 1, each.kind))
+    == [(43, :unreachable(:always_locked))]
+}
+
+test "a line that needs a second visit is unreachable only with one" {
+  talk = outline("A: Well?\n  > Hello. | sets met\n  > Me again. | requires met")
+  expect check(talk, no_limit).is_unreachable == [false, false, true]
+  expect check(with_many_visits(talk), no_limit).problems.is_empty()
+}
+
+test "coming back isn't a loop, even if there's nothing to choose" {
+  talk = with_many_visits(outline(each("", "A: Hello.")))
+  expect check(talk, no_limit).problems.is_empty()
+}
+
+test "a topic that was heard in one visit is still known in the next" {
+  talk = outline("""
+    A: Well?
+      > News? | sets asked
+        A: Tam is gone. | reveals Tam
+      > Where's Tam? | requires asked | mentions Tam
+    """)
+  expect check(with_many_visits(talk), no_limit).problems.is_empty()
+}
+
+test "no visit follows a dead end" {
+  talk = outline("A: Well?\n  > Hi. | sets x\n    > No. | requires !x\n  > Again. | requires x")
+  expect check(with_many_visits(talk), no_limit).is_unreachable == [false, false, true, true]
+}
+
+test "events happen before the first visit, in any order and more than once" {
+  expect found_in("""
+    A: Well?
+      > Bye.
+      > Both. | requires a b | mentions Tam
+    * Trades | requires a | sets !a b
+    * Earns | sets a
+    """)
+    == [(3, :early_mention("Tam"), [5, 4, 5, 3])]
+}
+
+test "with one visit, no event happens after the ending" {
+  expect found_in("> Hi. | sets met\n* Waves | requires met")
+    == [(2, :unreachable(:never_possible), [])]
+}
+
+test "no event frees a player who can't leave" {
+  talk = with_many_visits(outline("""
+    A: Well?
+      > Insult. | sets angry
+        -> 1
+      > Leave. | requires !angry
+    * Calms down | sets !angry
+    """))
+  expect check(talk, no_limit).problems.map(problem => problem.kind) == [:endless_loop]
+}
+
+test "events alone are no problem, and aren't opening lines" {
+  expect found_in("* Rain | sets wet").is_empty()
+  expect found_in("> Hi. | requires wet\n* Rain | sets wet") == [(1, :dead_end, [])]
 }
 
 // Makes the problem's choices in the model, and returns the spots from the start to the problem.
@@ -156,7 +245,7 @@ test "every problem is real, wherever the exploration stops" (sketches: List<Ske
 
 test "no problem is missed" (sketches: List<Sketch>) { expect_none_missed(sketched(sketches)) }
 
-test "the same holds where loops depend on flags" {
+test "every problem is real and none is missed, where loops depend on flags" {
   set_time_limit(120s)
   var avoidable_loops = 0
   for seed in 0..1500 {
@@ -169,6 +258,35 @@ test "the same holds where loops depend on flags" {
   }
 
   expect avoidable_loops >= 40
+}
+
+test "every problem is real and none is missed, over many visits and events" (
+  sketches: List<Sketch>,
+  seed: u64,
+  limit: u8,
+) {
+  talk = extended(sketched(sketches), seed)
+  expect_all_real(talk, Size(limit))
+  expect_all_real(talk, no_limit)
+  expect_none_missed(talk)
+}
+
+test "every problem is real and none is missed, where events and later visits matter" {
+  set_time_limit(120s)
+  var after_events = 0, after_returns = 0, impossible_events = 0
+  for seed in 0..1600 {
+    talk = drawn(extended_varieties[seed % 2], u64(seed))
+    expect_all_real(talk, seed % 40)
+    expect_all_real(talk, no_limit)
+    expect_none_missed(talk)
+    for problem in check(talk, no_limit).problems {
+      if problem.route.any(step => step is :event(_)) { after_events += 1 }
+      if problem.route.count(step => step is :opening) > 1 { after_returns += 1 }
+      if problem.kind is :unreachable(:never_possible) { impossible_events += 1 }
+    }
+  }
+
+  expect after_events >= 40 and after_returns >= 40 and impossible_events >= 40
 }
 
 // Whether the player always can come back to this combination, and never can get to a line above
@@ -186,14 +304,9 @@ fn is_top_of_loop(talk: Conversation, spot: Spot) -> Bool {
 
 test "a problem is listed once, by a shortest route, and a loop at its topmost line" {
   set_time_limit(120s)
-  variety = each(0..3)
+  variety = each(Variety.all)
   for seed in 0..600 {
-    talk = match variety {
-      0 => tangled(u64(seed))
-      1 => extended(tangled(u64(seed)), u64(seed) + 1)
-      else => extended(brief(u64(seed)), u64(seed) + 1)
-    }
-
+    talk = drawn(variety, u64(seed))
     problems = check(talk, no_limit).problems
     listed = problems.map(problem => (problem.row + 1, problem.kind))
     expect listed.all(one => listed.count(other => other == one) == 1)
@@ -214,118 +327,4 @@ test "a problem is listed once, by a shortest route, and a loop at its topmost l
       expect nearest is some(spot) and steps[spot] == problem.route.size
     }
   }
-}
-
-test "a loop that only leads into another isn't listed, and separate loops are" {
-  expect found_in("""
-    A: Well?
-      > Again.
-        -> 1
-      > Left.
-        A: Round.
-          -> 5
-      > Right.
-        -> 10
-    A: And round.
-      A: We go.
-        -> 9
-    """)
-    == [(5, :endless_loop, [4]), (9, :endless_loop, [7])]
-}
-
-test "locked opening replies are a dead end" {
-  expect found_in("> Hi. | requires x")
-    == [(1, :dead_end, []), (1, :unreachable(:always_locked), [])]
-}
-
-test "the same holds over many visits and events" (sketches: List<Sketch>, seed: u64, limit: u8) {
-  talk = extended(sketched(sketches), seed)
-  expect_all_real(talk, Size(limit))
-  expect_all_real(talk, no_limit)
-  expect_none_missed(talk)
-}
-
-test "a line that needs a second visit is unreachable only with one" {
-  talk = outline("A: Well?\n  > Hello. | sets met\n  > Me again. | requires met")
-  expect check(talk, no_limit).is_unreachable == [false, false, true]
-  expect check(with_many_visits(talk), no_limit).problems.is_empty()
-}
-
-test "coming back isn't a loop, even if there's nothing to choose" {
-  talk = with_many_visits(outline(each("", "A: Hello.")))
-  expect check(talk, no_limit).problems.is_empty()
-}
-
-test "a topic that was heard in one visit is still known in the next" {
-  talk = outline("""
-    A: Well?
-      > News? | sets asked
-        A: Tam is gone. | reveals Tam
-      > Where's Tam? | requires asked | mentions Tam
-    """)
-  expect check(with_many_visits(talk), no_limit).problems.is_empty()
-}
-
-test "no visit follows a dead end" {
-  talk = outline("A: Well?\n  > Hi. | sets x\n    > No. | requires !x\n  > Again. | requires x")
-  expect check(with_many_visits(talk), no_limit).is_unreachable == [false, false, true, true]
-}
-
-test "the same holds where events and later visits matter" {
-  set_time_limit(120s)
-  var after_events = 0, after_returns = 0, impossible_events = 0
-  for seed in 0..1600 {
-    drawn = if seed % 2 == 0 { tangled(u64(seed)) } else { brief(u64(seed)) }
-    talk = extended(drawn, u64(seed) + 1)
-    expect_all_real(talk, seed % 40)
-    expect_all_real(talk, no_limit)
-    expect_none_missed(talk)
-    for problem in check(talk, no_limit).problems {
-      if problem.route.any(step => step is :event(_)) { after_events += 1 }
-      if problem.route.count(step => step is :opening) > 1 { after_returns += 1 }
-      if problem.kind is :unreachable(:never_possible) { impossible_events += 1 }
-    }
-  }
-
-  expect after_events >= 40 and after_returns >= 40 and impossible_events >= 40
-}
-
-test "events happen before the first visit, in any order and more than once" {
-  expect found_in("""
-    A: Well?
-      > Bye.
-      > Both. | requires a b | mentions Tam
-    * Trades | requires a | sets !a b
-    * Earns | sets a
-    """)
-    == [(3, :early_mention("Tam"), [5, 4, 5, 3])]
-}
-
-test "with one visit, no event happens after the ending" {
-  expect found_in("> Hi. | sets met\n* Waves | requires met")
-    == [(2, :unreachable(:never_possible), [])]
-}
-
-test "no event frees a player who can't leave" {
-  talk = with_many_visits(outline("""
-    A: Well?
-      > Insult. | sets angry
-        -> 1
-      > Leave. | requires !angry
-    * Calms down | sets !angry
-    """))
-  expect check(talk, no_limit).problems.map(problem => problem.kind) == [:endless_loop]
-}
-
-test "events alone are no problem, and aren't opening lines" {
-  expect found_in("* Rain | sets wet").is_empty()
-  expect found_in("> Hi. | requires wet\n* Rain | sets wet") == [(1, :dead_end, [])]
-}
-
-test "replies whose flags nothing requires don't stop the exploration" {
-  asks = List.filled_by(20, at => "  > Ask. | sets f{at}\n    -> 1\n").join("")
-  report = check(outline("A: Well?\n{asks}  > Bye.\n  > Secret. | requires never"), 1000)
-  expect report.is_complete
-  expect report.problems.map(each => (each.row + 1, each.kind))
-    == [(43, :unreachable(:always_locked))]
 }

@@ -11,7 +11,7 @@ import ./step { Step }
 import ./storage
 import ./test_helpers/examples
 import ./test_helpers/outlines {
-  Sketch, brief, extended, sample, shape, shuffled, sketched, tangled, with_many_visits,
+  Sketch, Variety, drawn, extended, sample, shape, shuffled, sketched, with_many_visits,
 }
 
 const up = "\x1b[A"
@@ -220,10 +220,7 @@ fn choice_count(talk: Conversation, route: [Step]) -> Int {
 
 test "Enter alone gets to every problem, after branches have moved" (seed: u64) {
   var rng = random.new(seed)
-  talk = shuffled(
-    each(tangled(seed), extended(tangled(seed), seed), extended(brief(seed), seed)),
-    edit rng,
-  )
+  talk = shuffled(drawn(each(Variety.all), seed), edit rng)
   var editor = editor_of(talk)
   editor.press("")
   for at, problem in problems.check(talk, 1000).problems {
@@ -335,8 +332,8 @@ test "no keys break the outline or the screen" (
   size: (u8, u8),
   seed: u64?,
 ) {
-  drawn = sketched(sketches.first_items(12))
-  var editor = editor_of(if seed is some(given) { extended(drawn, given) } else { drawn })
+  plain = sketched(sketches.first_items(12))
+  var editor = editor_of(if seed is some(given) { extended(plain, given) } else { plain })
   editor.session.resize((Int(size.0), Int(size.1)))
   editor.press("")
   for pick in picks.first_items(60) {
@@ -552,10 +549,7 @@ test "P plays to every line and event that can be reached, and back, and changes
   seed: u64,
 ) {
   var rng = random.new(seed)
-  talk = shuffled(
-    each(tangled(seed), extended(tangled(seed), seed), extended(brief(seed), seed)),
-    edit rng,
-  )
+  talk = shuffled(drawn(each(Variety.all), seed), edit rng)
   var editor = editor_of(talk)
   editor.session.resize((80, 100))
   editor.press("vvu")

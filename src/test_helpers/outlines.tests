@@ -137,7 +137,7 @@ pub fn tangled(seed: u64) -> Conversation {
 }
 
 // A tangled conversation has few endings. This has many, and flags that outlast them.
-pub fn brief(seed: u64) -> Conversation {
+fn brief(seed: u64) -> Conversation {
   var rng = random.new(seed), sketches = List<Sketch>()
   topics: List<Topic> = [:nothing, :nothing, :reveals(true), :mentions(true)]
   for at in 0..6 {
@@ -167,6 +167,20 @@ pub fn extended(take talk: Conversation, seed: u64) -> Conversation {
   }
 
   talk
+}
+
+pub type Variety = tangled | extended_tangled | extended_brief
+
+// The varieties that may have events and many visits.
+pub const extended_varieties: List<Variety> = [:extended_tangled, :extended_brief]
+
+// The events have a seed of their own, so that their flags don't follow the first lines'.
+pub fn drawn(variety: Variety, seed: u64) -> Conversation {
+  match variety {
+    :tangled => tangled(seed)
+    :extended_tangled => extended(tangled(seed), seed +% 1)
+    :extended_brief => extended(brief(seed), seed +% 1)
+  }
 }
 
 // Moves a few branches, which parts the lines' ids from their rows.
