@@ -10,7 +10,12 @@ import server/scenarios {
 }
 import ./conversation { Conversation }
 import ./test_helpers/examples
+import ./test_helpers/keys {
+  alt, backspace, ctrl_a, ctrl_c, ctrl_u, ctrl_z, down, end, escape, home, next_field, page_up,
+  select, shift_tab, speech_by, up,
+}
 import ./test_helpers/outlines
+import ./test_helpers/screens { entries, footer, prose, without_spaces }
 import ./test_helpers/visitor { Visitor }
 
 fn screen(editor: HostProcess) -> Text {
@@ -71,7 +76,7 @@ test "unsaved work outlives Ctrl-C and signals" with scenarios {
   scenarios.run(main, autostart: false, () => {
     editor = open()
     press(editor, "sAnn\tHello.\r", "Outline (not saved)")
-    if signal is some(kind) { editor.signal(kind) } else { editor.type_text("\x03") }
+    if signal is some(kind) { editor.signal(kind) } else { editor.type_text(ctrl_c) }
     expect editor.wait_for_exit(10s) is some(code) and code != 0
     expect has_file_with("inn/unsaved-1.json", "Hello.")
       and read_file("inn/conversation.json") is none
@@ -109,7 +114,7 @@ test "the terminal's mode is put back on leaving"
   way = each(WayOut.all)
   match way {
     :q => Stdin.after(1s, "q")
-    :ctrl_c => Stdin.after(1s, "\x03")
+    :ctrl_c => Stdin.after(1s, ctrl_c)
     :sigterm => Signals.after(1s, :term)
   }
 
@@ -197,7 +202,7 @@ fn open_tavern() -> HostProcess {
 fn save_showing(editor: HostProcess, message: Str) {
   editor.type_text("?")
   expect becomes_true(5s, () => not screen(editor).contains("Saved the"))
-  editor.type_text("\x1b")
+  editor.type_text(escape)
   scenarios.wait(1s)
   press(editor, "w", message)
 }
@@ -238,19 +243,19 @@ test "an unedited copy outlives a save by the next editor" with scenarios {
 
 test "a speaker's script goes with them, and a copy of it stays" with scenarios {
   scenarios.run(main, autostart: false, () => {
-    expect exit_after(open(), "sAnn\tHello.\rs\x1b[Z\x15Bo\tHi.\rwq") == 0
+    expect exit_after(open(), "sAnn\tHello.\rs{shift_tab}{ctrl_u}Bo\tHi.\rwq") == 0
     original = script("bo.txt")
     write_file("inn/scripts/bo-take1.txt", original)
-    expect exit_after(open(), "\x1b[Bdwq") == 0
+    expect exit_after(open(), "{down}dwq") == 0
     expect script_names() == ["ann.txt", "bo-take1.txt"] and script("bo-take1.txt") == original
   })
 }
 
 test "in a folder with no list, a speaker's script still goes with them" with scenarios {
   scenarios.run(main, autostart: false, () => {
-    expect exit_after(open(), "sAnn\tHello.\rs\x1b[Z\x15Bo\tHi.\rwq") == 0
+    expect exit_after(open(), "sAnn\tHello.\rs{shift_tab}{ctrl_u}Bo\tHi.\rwq") == 0
     scenarios.remove_file("inn/parley-scripts.json")
-    expect exit_after(open(), "\x1b[Bdwq") == 0 and script_names() == ["ann.txt"]
+    expect exit_after(open(), "{down}dwq") == 0 and script_names() == ["ann.txt"]
   })
 }
 
@@ -316,7 +321,7 @@ test "Alt-D in the form deletes a word, and not the branch" with scenarios {
   scenarios.run(main, autostart: false, () => {
     editor = open_tavern()
     press(editor, "e Twice.", "Mind the step. Twice.")
-    editor.type_text("\x01\x1bd")  // Ctrl-A goes to the start, and a terminal sends Alt as Esc.
+    editor.type_text("{ctrl_a}{alt}d")  // Ctrl-A goes to the start.
     press(editor, "Back\r", "#1 Marta: Back to the Drowned Rat. Mind the step. Twice.")
     expect screen(editor).contains("#2 · Marta: What will it be?")
   })
@@ -324,25 +329,26 @@ test "Alt-D in the form deletes a word, and not the branch" with scenarios {
 
 // What a terminal sends for the keys that aren't Esc, Enter, Ctrl-C or Ctrl-Z.
 fn other_keys() -> List<Text> {
-  bytes = List.filled_by(127, at => u8(at + 1)).filter(byte => not "\x1b\r\x03\x1a".has(byte))
+  left_out = "{escape}\r{ctrl_c}{ctrl_z}"
+  bytes = List.filled_by(127, at => u8(at + 1)).filter(byte => not left_out.has(byte))
   sequences = ["A", "B", "C", "D", "H", "F", "Z", "3~", "5~", "6~", "1;3C", "1;3D", "1;5D"]
-  bytes.map(byte => "{Char(byte)}") + sequences.map(end => "\x1b[{end}") + ["é"]
+  bytes.map(byte => "{Char(byte)}") + sequences.map(code => "{escape}[{code}") + ["é"]
 }
 
 test "only Esc and Enter close the form, so no other key can act on the outline" with scenarios {
   set_time_limit(120s)
-  alt: Str = each("", "\x1b")
+  modifier: Str = each("", alt)
   scenarios.run(main, autostart: false, () => {
     editor = open_tavern()
     press(editor, "e", "Edit speech")
     for key in other_keys() {
-      editor.type_text("{alt}{key}")
+      editor.type_text("{modifier}{key}")
       scenarios.wait(2s)
       shown = screen(editor)
       expect shown.contains("Edit speech") and not shown.contains("(not saved)")
     }
 
-    editor.type_text("\x1b")
+    editor.type_text(escape)
     expect becomes_true(5s, () => not screen(editor).contains("Edit speech"))
     expect exit_after(editor, "q") == 0
   })
@@ -361,7 +367,7 @@ test "unsaved work outlives Ctrl-C after its folder has gone" with scenarios {
     press(editor, "e Mine.\r", "Outline (not saved)")
     remove_folder()
     press(editor, "w", "no such file or folder")
-    expect exit_after(editor, "\x03") == 130
+    expect exit_after(editor, ctrl_c) == 130
     expect has_file_with("inn/unsaved-1.json", "Mine.")
   })
 }
@@ -386,7 +392,8 @@ fn left_behind(editor: HostProcess) -> Text {
     if read_file(word.trim_chars(ascii_set(`".:`))) is some(text) { return text }
   }
 
-  (_, printed) = editor.terminal_output().cut_text("\x1b[?1049l")  // This ends the full screen.
+  end_of_full_screen = "{escape}[?1049l"
+  (_, printed) = editor.terminal_output().cut_text(end_of_full_screen)
   (printed else "").cut_text("parley: ").0.replace("\r\n", "\n")
 }
 
@@ -398,14 +405,12 @@ test "whatever has happened to the folder, an interrupted editor hands back all 
     editor = open_tavern()
     press(editor, "e Mine.\r", "Outline (not saved)")
     suffer(mishap)
-    if signal is some(kind) { editor.signal(kind) } else { editor.type_text("\x03") }
+    if signal is some(kind) { editor.signal(kind) } else { editor.type_text(ctrl_c) }
     expect editor.wait_for_exit(10s) == if signal is none { 130 } else { 143 }
     expect left_behind(editor)
       == examples.tavern.utf8_lossy().replace("Rat. Mind the step.", "Rat. Mind the step. Mine.")
   })
 }
-
-const down = "\x1b[B"
 
 test "rescued work is pointed out at each opening, until the first key" with scenarios {
   scenarios.run(main, autostart: false, () => {
@@ -435,8 +440,8 @@ test "rescued work is pointed out at each opening, until the first key" with sce
 
 test "of many rescued files, the first three by number are named" with scenarios {
   scenarios.run(main, autostart: false, () => {
-    for end in ["2", "3", "9", "10", "11", "old"] {
-      write_file("inn/unsaved-{end}.json", examples.tavern)
+    for suffix in ["2", "3", "9", "10", "11", "old"] {
+      write_file("inn/unsaved-{suffix}.json", examples.tavern)
     }
 
     write_file("inn/replaced-1.json", examples.tavern)
@@ -455,13 +460,6 @@ const lookalikes: List<Text> = [
   "unsaved-4", "unsaved-4.json.bak", "my-unsaved-4.json", "replaced-4.json", "old/unsaved-4.json",
 ]
 
-// The rows between the panels and the keys. It drops the spaces, so a name may run over rows.
-fn message_without_spaces(editor: HostProcess) -> Text {
-  rows = screen(editor).lines()
-  border = rows.find_last_where(row => row.contains("╰")) else panic("there's no panel")
-  rows[border + 1..23].join("").replace(" ", "")
-}
-
 // Fills a folder with this rescued work, in any state, and with files that only look like some.
 // Then it opens the folder, reads the message and saves.
 fn check_opening(names: [Text], edit rng: random.Rng) {
@@ -479,7 +477,7 @@ fn check_opening(names: [Text], edit rng: random.Rng) {
   editor = start_command("inn", has_terminal: true)
   press(editor, "", "None found")
 
-  message = message_without_spaces(editor)
+  message = without_spaces(footer(screen(editor)))
   named = message.split_text("unsaved-").list()[1..].map(rest => "unsaved-{rest.cut('.').0}.json")
   expect named == names.first_items(3) and message.is_empty() == names.is_empty()
   expect message.contains("quitandrenameittoconversation.json.") == not names.is_empty()
@@ -574,9 +572,7 @@ test "in all the scripts that are ever saved, a number has only one line" (seed:
   }
 }
 
-// Tab goes to the form's next field, and Ctrl-U empties it.
-const next_field = "\t\x15"
-const edit_goodnight = "\x1b[F\x1b[Ae"
+const edit_goodnight = "{end}{up}e"
 
 test "flags with no comma between them keep the form open, and change nothing" with scenarios {
   (fields, typed) = each((1, "!rude !hired"), (2, "paid rude"))
@@ -586,7 +582,7 @@ test "flags with no comma between them keep the form open, and change nothing" w
     press(editor, keys, "Put commas between flags. \"{typed}\" has a space in it.")
     shown = screen(editor)
     expect shown.contains("Edit reply") and shown.count(typed) == 2
-    editor.type_text("\x1b")
+    editor.type_text(escape)
     scenarios.wait(1s)
     expect exit_after(editor, "wq") == 0
       and read_file_bytes("inn/conversation.json") == examples.tavern
@@ -689,17 +685,12 @@ test "a line that's still in the form isn't part of the rescued work" with scena
   scenarios.run(main, autostart: false, () => {
     editor = open_tavern()
     press(editor, "e Mine.\rrHalf a thought", "Half a thought")
-    if signal is some(kind) { editor.signal(kind) } else { editor.type_text("\x03") }
+    if signal is some(kind) { editor.signal(kind) } else { editor.type_text(ctrl_c) }
     expect editor.wait_for_exit(10s) == if signal is none { 130 } else { 129 }
     expect read_file("inn/unsaved-1.json")
       == examples.tavern.utf8_lossy().replace("Rat. Mind the step.", "Rat. Mind the step. Mine.")
   })
 }
-
-const to_top = "\x1b[H"
-const to_end = "\x1b[F"
-const up = "\x1b[A"
-const backspace = "\x7f"
 
 // These keys make the quest from the example tavern.
 const add_hand_in = "{down}rI found Morwen.\tfound\t\t\tMorwen\rsBless you.\r"
@@ -718,9 +709,6 @@ fn screen_after(editor: HostProcess, keys: Str) -> Text {
   scenarios.wait(5s)
   screen(editor)
 }
-
-// The words on a screen, without its borders, so that a sentence can run over rows.
-fn prose(shown: Str) -> Text { shown.replace("│", " ").words().list().join(" ") }
 
 test "the quest is made by keys, and its hand-in is only reached with the event and many visits"
     with scenarios {
@@ -749,7 +737,7 @@ test "an event that needs nothing leads to an early mention, until it reveals th
     with scenarios {
   scenarios.run(main, autostart: false, () => {
     editor = open_quest()
-    shown = prose(screen_after(editor, "{to_end}e{next_field}\r"))
+    shown = prose(screen_after(editor, "{end}e{next_field}\r"))
     expect shown.contains("Problems: 1,") and shown.contains("Mentions Morwen too soon #30")
     expect shown.contains(`Choose: event #32 "Finds Morwen" → "I found Morwen." ╰`)
     press(editor, "e\t\t\tMorwen\r", "None found")
@@ -759,7 +747,7 @@ test "an event that needs nothing leads to an early mention, until it reveals th
 test "a problem in the hand-in is played across the event and the return" with scenarios {
   scenarios.run(main, autostart: false, () => {
     editor = open_quest()
-    listed = prose(screen_after(editor, "{to_end}{up}e\t\tmill\r"))
+    listed = prose(screen_after(editor, "{end}{up}e\t\tmill\r"))
     expect listed.contains("Problems: 1,") and listed.contains("Mentions mill too soon #31")
     expect listed.contains(
       `Choose: "An ale, and have one yourself." → "Any work going?" → "Is it about Morwen?" → `
@@ -802,7 +790,7 @@ test "neither a return nor an event gets the player out of a loop" with scenario
   scenarios.run(main, autostart: false, () => {
     editor = open_tavern()
     expect screen_after(editor, "v").contains("None found")
-    for keys in ["{down.repeat(24)}d{to_top}{down.repeat(17)}d", "EForgiven\t\t!rude\r"] {
+    for keys in ["{down.repeat(24)}d{home}{down.repeat(17)}d", "EForgiven\t\t!rude\r"] {
       shown = screen_after(editor, keys)
       expect shown.contains("Problems: 1") and shown.contains("Endless loop #2")
     }
@@ -825,10 +813,10 @@ test "an event can come before the only visit, and what's refused of it changes 
 
     press(editor, "m", "An event can't be moved.")
     press(editor, "s", "Nothing can be nested in an event.")
-    press(editor, "{up}j{to_end}\r", "A jump has to go to a speech.")
-    _ = screen_after(editor, "\x1b")
+    press(editor, "{up}j{end}\r", "A jump has to go to a speech.")
+    _ = screen_after(editor, escape)
     press(editor, "EBrawl\t\tpaid rude\r", `"paid rude" has a space in it.`)
-    expect not screen_after(editor, "\x1b").contains("not saved") and exit_after(editor, "q") == 0
+    expect not screen_after(editor, escape).contains("not saved") and exit_after(editor, "q") == 0
   })
 }
 
@@ -837,7 +825,7 @@ test "switching the visits is unsaved work, until it's switched back" with scena
     editor = open_tavern()
     press(editor, "v", "Outline (not saved) · many visits")
     press(editor, "q", "Save before quitting?")
-    _ = screen_after(editor, "\x1b")
+    _ = screen_after(editor, escape)
     press(editor, "v", "Outline ─")
     expect exit_after(editor, "q") == 0
       and read_file_bytes("inn/conversation.json") == examples.tavern
@@ -852,7 +840,7 @@ test "the quest opens as it was saved, and its event is in no script and keeps i
     expect script_names().all(name => not script(name).contains("Finds Morwen"))
 
     editor = open()
-    shown = screen_after(editor, to_end)
+    shown = screen_after(editor, end)
     expect shown.contains("#32 ◆ Event: Finds Morwen") and shown.contains("Outline · many visits")
     expect shown.contains("None found") and exit_after(editor, "dwq") == 0
     press(open(), "rNext.\r", "#33 · > Next.")
@@ -864,7 +852,7 @@ test "events and visits are part of the rescued work" with scenarios {
   scenarios.run(main, autostart: false, () => {
     editor = open_tavern()
     press(editor, if is_quest { "{add_hand_in}{add_event}v" } else { "v" }, "many visits")
-    expect exit_after(editor, "\x03") == 130
+    expect exit_after(editor, ctrl_c) == 130
     expect has_file_with("inn/unsaved-1.json", `"many_visits":true`)
     if is_quest {
       expect read_file_bytes("inn/unsaved-1.json") == examples.quest
@@ -875,7 +863,7 @@ test "events and visits are part of the rescued work" with scenarios {
 test "no line or event of the quest is called unreachable if --limit stops the exploration"
     with scenarios {
   scenarios.run(main, autostart: false, () => {
-    shown = screen_after(open_quest("inn --limit 20"), to_end)
+    shown = screen_after(open_quest("inn --limit 20"), end)
     expect shown.contains("Stopped after") and shown.contains("#32 ◆ Event")
     expect not shown.contains("Unreachable") and not shown.contains("×")
   })
@@ -887,30 +875,16 @@ test "a read-only conversation opens with no warning, and a save that fails says
     file_details.chmod("inn/conversation.json", 0o444)
     editor = open()
     press(editor, "", "None found")
-    expect message_without_spaces(editor).is_empty()
+    expect without_spaces(footer(screen(editor))).is_empty()
     press(editor, "vw", "Not saved:")
     expect read_file_bytes("inn/conversation.json") == examples.tavern
-  })
-}
-
-// The examples' lines are in order of number.
-fn select(id: Int) -> Text { "{to_top}{down.repeat(id - 1)}" }
-
-// The start of each entry in a screen's transcript, such as "#8", "▸#9" or "Visit2".
-fn entries(shown: Str) -> List<Text> {
-  (transcript, _) = shown.cut_text("╰")
-  transcript.lines().filter_map(row => match row.replace("│", " ").words().list() {
-    ["▸", number, ..] => "▸{number}"
-    ["──", "Visit", number, ..] => "Visit{number}"
-    [number, ..] if number.starts_with("#") => "{number}"
-    else => none
   })
 }
 
 // Finds out which line is selected in the outline, by starting to move it.
 fn expect_selected(editor: HostProcess, id: Int) {
   expect screen_after(editor, "m").contains("Moving #{id}.")
-  _ = screen_after(editor, "\x1b")
+  _ = screen_after(editor, escape)
 }
 
 test "P plays to the selected line, and Esc comes back to it with nothing to save" with scenarios {
@@ -921,7 +895,7 @@ test "P plays to the selected line, and Esc comes back to it with nothing to sav
     expect shown.contains("Flags: paid !hired !rude")
     expect shown.contains("1 > I'll do it.") and shown.contains("2 > Let me think.")
     expect screen_after(editor, "1").contains("Flags: paid hired")
-    _ = screen_after(editor, "\x1b")
+    _ = screen_after(editor, escape)
     expect_selected(editor, 9)
     expect exit_after(editor, "q") == 0
       and read_file_bytes("inn/conversation.json") == examples.tavern
@@ -943,7 +917,7 @@ test "after P, choices are taken back to the start, and the ★ shows the way ag
 
     expect screen_after(editor, backspace.repeat(4)).contains("3 > Goodnight.")
     expect screen_after(editor, "3").contains("You've left the route to #10.")
-    _ = screen_after(editor, "\x1b")
+    _ = screen_after(editor, escape)
     expect_selected(editor, 29)
   })
 }
@@ -952,7 +926,7 @@ const first_visit = "Visit1 #1 #2 #3 #4 #2 #6 #7 #8 #9 #10 #2 #28 #29"
 
 // The transcript of a playtest that's just too long for the screen.
 fn both_pages(editor: HostProcess, last_page: Str) -> Text {
-  (top, bottom) = (entries(screen_after(editor, "\x1b[5~")), entries(last_page))
+  (top, bottom) = (entries(screen_after(editor, page_up)), entries(last_page))
   for at in 0..top.size {
     if top[at..] == bottom.first_items(top.size - at) { return (top[..at] + bottom).join(" ") }
   }
@@ -990,7 +964,7 @@ test "P says what can't be reached after an edit, and leaves undo and redo alone
     expect_selected(editor, 31)
     expect screen_after(editor, "{down}P").contains("#32 can't be reached.")
     expect_hand_in(editor, screen_after(editor, "uP"))
-    expect screen_after(editor, "\x1b").contains("Outline · many visits")
+    expect screen_after(editor, escape).contains("Outline · many visits")
     expect screen_after(editor, "U").contains("Outline (not saved) ─")
   })
 }
@@ -1008,7 +982,7 @@ test "P plays a move that isn't saved, and leaves the problems as they were" wit
     shown = screen_after(editor, if is_at_once { "{keys}P" } else { "P" })
     expect entries(shown).join(" ") == "#1 #2 #8 ▸#9"
     expect shown.contains("Flags: !paid !hired !rude")
-    expect screen_after(editor, "\x1b").cut_text("Problems").1 == before.cut_text("Problems").1
+    expect screen_after(editor, escape).cut_text("Problems").1 == before.cut_text("Problems").1
   })
 }
 
@@ -1017,7 +991,7 @@ test "P plays to a jump, which isn't shown" with scenarios {
     editor = open_tavern()
     shown = screen_after(editor, "{select(5)}P")
     expect entries(shown).join(" ") == "#1 #2 #3 #4 #2" and shown.contains("Flags: paid ")
-    _ = screen_after(editor, "\x1b")
+    _ = screen_after(editor, escape)
     expect_selected(editor, 5)
   })
 }
@@ -1049,7 +1023,7 @@ test "after a long search, P plays the route or says why it can't, and the probl
     editor = start_command(command, has_terminal: true)
     press(editor, "", "Outline")
     press(editor, "{select(3)}e Really.\r{select(id)}P", expected)
-    press(editor, "\x1b", "Problems: ")
+    press(editor, escape, "Problems: ")
   })
 }
 
@@ -1057,9 +1031,6 @@ test "after a long search, P plays the route or says why it can't, and the probl
 fn numbers_in(name: Str) -> Text {
   script(name).lines().filter(row => row.starts_with("#")).map(row => row.cut(' ').0).join(" ")
 }
-
-// These keys add a speech inside the selected line with "s", or after it with "S".
-fn speech_by(speaker: Str, key: Str = "s") -> Text { "{key}\x1b[Z\x15{speaker}\tHello.\r" }
 
 test "a new speaker doesn't take another's script, even after the folder is opened again"
     with scenarios {
@@ -1088,7 +1059,7 @@ test "a script goes back to its usual name once the speaker who had that has gon
     press(editor, "{speech_by("Marta", "S")}w", "2 scripts.")
     expect numbers_in("marta.txt") == "#1" and numbers_in("marta-2.txt") == "#2"
     expect screen(editor).contains("The script for Marta is marta-2.txt.")
-    press(editor, "{to_top}dw", "1 script.")
+    press(editor, "{home}dw", "1 script.")
     expect script_names() == ["marta.txt"] and numbers_in("marta.txt") == "#2"
   })
 }

@@ -10,15 +10,13 @@ import ./problems
 import ./step { Step }
 import ./storage
 import ./test_helpers/examples
+import ./test_helpers/keys {
+  backspace, down, end, escape, home, left, next_field, page_down, page_up, right, select, up,
+}
 import ./test_helpers/outlines {
   Sketch, Variety, drawn, extended, sample, shape, shuffled, sketched, with_many_visits,
 }
-
-const up = "\x1b[A"
-const down = "\x1b[B"
-const left = "\x1b[D"
-const right = "\x1b[C"
-const escape = "\x1b"
+import ./test_helpers/screens { entries, footer, panels, transcript, without_spaces }
 
 type Editor { app: App, session: ui.Session, max_states: Size = 1000 }
 
@@ -157,7 +155,7 @@ test "a conversation is played by numbers or by arrows, and left at the last lin
   expect opening.contains("2 > Goodbye.") and opening.contains("locked: > Any work?")
   expect editor.press("1").contains("Flags: paid")
   expect editor.press("{down}\r").contains("The conversation ends.")
-  expect editor.press("\x7f11").contains("Bard: To the mill.")
+  expect editor.press("{backspace}11").contains("Bard: To the mill.")
   expect editor.press(escape).contains("Outline") and editor.app.cursor == 7
 }
 
@@ -280,7 +278,7 @@ test "a route can be left, rejoined and skipped along" {
   var editor = editor_of(outlines.outline(angry_loop))
   editor.press("")
   expect editor.press("\r1").contains("You've left the route")
-  expect editor.press("\x7f").contains("★ 2")
+  expect editor.press(backspace).contains("★ 2")
   expect editor.press("f").contains("▸ Endless loop.")
 }
 
@@ -322,7 +320,7 @@ test "problems are marked in the margin" {
 test "a deep line and a long one can both be read" {
   written = List.filled_by(100, depth => "{"  ".repeat(depth)}A: Deep {depth}.").join("\n")
   var editor = editor_of(outlines.outline("{written}{" and on".repeat(30)} FIN"))
-  screen = editor.press("\x1b[F")
+  screen = editor.press(end)
   expect screen.contains("Deep 99.") and screen.contains("FIN")
 }
 
@@ -359,9 +357,6 @@ test "the arrows choose a place in the outline, even if they were in the list of
   editor.press("\t{each("m", "j")}{down}")
   expect editor.app.cursor == 1 and editor.session.focused_name() == "outline"
 }
-
-const page_up = "\x1b[5~"
-const page_down = "\x1b[6~"
 
 test "a problem's line can be paged back to while replies are on offer" {
   story = List.filled_by(20, at => "{"  ".repeat(at + 1)}A: And so on.").join("\n")
@@ -413,7 +408,7 @@ test "the playtest shows the latest word after each step, and paging shows every
   var rng = random.new(seed)
   var editor = editor_of(long_story(edit rng))
   editor.session.resize((80, 20 + rng.below(10)))
-  for step in ["p", "1", "1", "\x7f", "1", "1", "1"] {
+  for step in ["p", "1", "1", backspace, "1", "1", "1"] {
     screen = editor.press(step)
     words = editor.spoken_words()
     expect screen.contains(words[words.size - 1])
@@ -442,7 +437,7 @@ test "the playtest goes on to the next visit, and shows where each begins" {
   expect ended.contains("── Visit 1 ──") and not ended.contains("── Visit 2 ──")
   expect ended.contains("Visit 1 has ended") and ended.contains("1 Start visit 2")
   expect editor.press("1").contains("── Visit 2 ──")
-  expect editor.press("\x7f") == ended
+  expect editor.press(backspace) == ended
   editor.press(escape)
   expect editor.app.cursor == 8
 }
@@ -486,7 +481,8 @@ test "before each visit, the playtest offers the events that can happen and show
   expect second.contains("1 ◆ Event: Runs the errand") and second.contains("2 Start visit 2")
   expect editor.press("1").contains("#4 ◆ Event: Runs the errand")
   expect editor.press("2").contains("1 > Done it.")
-  expect editor.press("\x7f\x7f") == second and editor.press("\x7f\x7f\x7f") == first
+  expect editor.press("{backspace}{backspace}") == second
+    and editor.press("{backspace}{backspace}{backspace}") == first
 }
 
 test "with one visit, the playtest offers no event after the ending" {
@@ -514,8 +510,6 @@ test "an event is added below all the lines, and is edited, deleted, undone and 
     expect shape(editor.app.talk.value) == expected
   }
 }
-
-const end = "\x1b[F"
 
 test "an event isn't moved or jumped to, and nothing goes inside it or below it" {
   (keys, message) = each(
@@ -568,7 +562,7 @@ test "P plays to every line and event that can be reached, and back, and changes
 
     arrived = screen
     choices = choice_count(talk, route)
-    screen = editor.press("\x7f".repeat(choices))
+    screen = editor.press(backspace.repeat(choices))
     for _ in 0..choices {
       expect screen.contains("★ to get to #{wanted.id}.") and screen.contains("skip to the line")
       expect not screen.contains("problem") and not screen.contains("▸")
@@ -601,7 +595,7 @@ test "after P, Esc goes to the line if play got there by any way, and otherwise 
     ("3", "You've left the route to #3.", 7),
   )
   var editor = editor_of(outlines.outline(two_ways))
-  expect editor.press("{down}{down}P\x7f{choice}").contains(shown)
+  expect editor.press("{down}{down}P{backspace}{choice}").contains(shown)
   editor.press(escape)
   expect editor.app.cursor == row
 }
@@ -623,7 +617,7 @@ test "P doesn't say that a line can't be reached if the limit stopped its search
 
 test "P plays at once after an edit, so the keys behind it go to the playtest" {
   var editor = editor_of(sample())
-  editor.session.send_keys("{mention_too_soon}P\x7f")
+  editor.session.send_keys("{mention_too_soon}P{backspace}")
   expect editor.screen().contains("★ 2 > Where did Tam go?") and editor.app.analysis is :exploring
 }
 
@@ -656,19 +650,12 @@ fn editor_of_deeds() -> Editor {
   editor_of(talk)
 }
 
-// The numbers of the lines and events in a playtest's transcript.
-fn numbers_said(screen: Str) -> Text {
-  screen.cut_text("╰").0.words().filter(word => word.starts_with("#")).join(" ")
-}
-
-const to_hand_in = "\x1b[H{down.repeat(30)}"
-
 test "events whose flags nothing requires stop neither the exploration nor P" {
   var editor = editor_of_deeds()
   editor.session.resize((80, 50))
   expect editor.press("").contains("None found")
-  expect numbers_said(editor.press("{to_hand_in}P"))
-    == "#1 #2 #3 #4 #2 #6 #7 #8 #9 #10 #2 #28 #29 #32 #1 #2 #30 #31"
+  expect entries(editor.press("{select(31)}P")).join(" ")
+    == "Visit1 #1 #2 #3 #4 #2 #6 #7 #8 #9 #10 #2 #28 #29 #32 Visit2 #1 #2 #30 ▸#31"
 
   screen = editor.press("{escape}v")
   expect screen.contains("Problems: 2,") and not screen.contains("Stopped")
@@ -684,18 +671,13 @@ test "a flag that nothing requires is still played, and counts once something re
   var editor = editor_of_deeds()
   editor.session.resize((80, 50))
   expect editor.press("p2").contains("!deed1 deed2 !deed3")
-  expect editor.press("\x7f").contains("!deed1 !deed2 !deed3")
-  expect editor.press("{escape}{to_hand_in}{up}e\t, deed1\r").contains("None found")
+  expect editor.press(backspace).contains("!deed1 !deed2 !deed3")
+  expect editor.press("{escape}{select(31)}{up}e\t, deed1\r").contains("None found")
 
-  (transcript, _) = editor.press("{down}P").cut_text("╰")
-  expect transcript.count("◆") == 2
-    and transcript.contains("#32 ◆")
-    and transcript.contains("#33 ◆")
+  said = transcript(editor.press("{down}P")).join("")
+  expect said.count("◆") == 2 and said.contains("#32 ◆") and said.contains("#33 ◆")
   expect editor.flags_that_are_yes() == ["paid", "hired", "found", "deed1"]
 }
-
-// The rows inside a playtest's first panel, which has what's been said.
-fn said_rows(screen: Str) -> List<Str> { screen.cut_text("╰").0.lines()[1..] }
 
 // How many locked choices are shown, and how many more are counted.
 fn locked_counts(screen: Str) -> (Int, Int) {
@@ -712,7 +694,7 @@ test "a large menu leaves three rows for what's been said" {
   editor.press("")
 
   screen = editor.press(each("\r", "p"))
-  said = said_rows(screen)
+  said = transcript(screen)
   expect said.size >= 3 and said.join("").contains("#1 Marta: What will it be?")
   (shown, counted) = locked_counts(screen)
   expect shown + counted == 8 and screen.contains("7 > Open 7")
@@ -755,7 +737,7 @@ fn Editor.resize_at_random(edit self, edit rng: random.Rng) {
 }
 
 fn expect_said(screen: Str, last_word: Str) {
-  said = said_rows(screen)
+  said = transcript(screen)
   expect said.size >= 3 and said.join("").contains(last_word)
 }
 
@@ -774,15 +756,15 @@ test "at 80 by 21 or more, what's been said keeps three rows, and every open cho
     expect shown + counted == locked and screen.contains("escape outline")
 
     // No open choice gives way while more than the one row is left for the locked.
-    menu = screen.lines().filter(row => row.starts_with("│"))[said_rows(screen).size..]
+    menu = screen.lines().filter(row => row.starts_with("│"))[transcript(screen).size..]
     if shown > 0 and locked > 1 { expect menu.size - shown - min(counted, 1) >= min(open, 7) }
     editor.resize_at_random(edit rng)
   }
 
   for at in 0..open {
-    expect editor.press("\x1b[H{down.repeat(at)}").contains("Open{at} ")
+    expect editor.press("{home}{down.repeat(at)}").contains("Open{at} ")
     expect_said(editor.press("\r"), "took{at}.")
-    expect_said(editor.press("\x7f"), "said.")
+    expect_said(editor.press(backspace), "said.")
   }
 
   // The end stays in view after a step or a page back to it, whatever happens to the window.
@@ -793,14 +775,7 @@ test "at 80 by 21 or more, what's been said keeps three rows, and every open cho
   }
 }
 
-// The rows between a playtest's panels and its keys.
-fn flag_rows(screen: Str) -> List<Str> {
-  rows = screen.lines()
-  border = rows.find_last_where(row => row.starts_with("╰")) else panic("there's no panel")
-  rows[border + 1..rows.size - 1]
-}
-
-fn flags_on(screen: Str) -> List<Str> { flag_rows(screen).flat_map(row => row.words().list())[1..] }
+fn flags_on(screen: Str) -> List<Str> { footer(screen).flat_map(row => row.words().list())[1..] }
 
 test "six long flags can all be read" {
   names = "paid_for_ale hired_by_marta insulted_the_bard knows_about_mill has_lantern found_morwen"
@@ -812,7 +787,7 @@ test "six long flags can all be read" {
 test "twenty flags can all be read after P, at 80 by 21" {
   var editor = editor_of_deeds()
   editor.session.resize((80, 21))
-  screen = editor.press("{to_hand_in}P")
+  screen = editor.press("{select(31)}P")
   deeds = List.filled_by(16, at => "!deed{at + 1}").join(" ")
   expect flags_on(screen).join(" ") == "paid hired !rude found {deeds}"
   expect_said(screen, "▸ #31 Marta: Bless you.")
@@ -824,9 +799,9 @@ fn Editor.read_flags(edit self) -> Text {
   (first, before) = (@press(""), @playtest())
   var screen = first, pages = List<Text>()
   loop {
-    rows = flag_rows(screen)
+    rows = footer(screen)
     has_key = rows.last()?.contains("m shows the next") == true
-    pages.push(rows[..rows.size - if has_key { 1 } else { 0 }].join("").replace(" ", ""))
+    pages.push(without_spaces(rows[..rows.size - if has_key { 1 } else { 0 }]))
     if has_key { screen = @press("m") }
     expect panels(screen) == panels(first) and @playtest() == before
     if screen == first { break }
@@ -835,11 +810,6 @@ fn Editor.read_flags(edit self) -> Text {
   // The screen may have started at any page.
   start = pages.find_where(page => page.starts_with("Flags:")) else panic("no first page")
   (pages[start..] + pages[..start]).join("")
-}
-
-fn panels(screen: Str) -> List<Str> {
-  rows = screen.lines()
-  rows[..rows.size - 1 - flag_rows(screen).size]
 }
 
 // The steps so far, and the position of the selected choice.
@@ -889,7 +859,7 @@ test "a dead end inside the first line and one as the visit opens are each new i
   expect inside.count("new Dead end #1") == 1
   expect editor.new_dead_ends() == [[:event(2), :away, :opening, :line(0)]]
 
-  editor.press("{up}e\t\x15\r")
+  editor.press("{up}e{next_field}\r")
   opening = editor.press("e\ta\r")
   expect opening.contains("Problems: 3, 1 new") and opening.count("new Dead end #1") == 1
   expect editor.new_dead_ends() == [[:opening]]

@@ -6,6 +6,11 @@ import settings
 import tasks
 import extra/tui
 
+// A script can't import the tests' helpers, so it names its own keys.
+const up = "\x1b[A"
+const end = "\x1b[F"
+const escape = "\x1b"
+
 // Plays the program's output on `screen`, which is a terminal emulator, until that shows `text`.
 fn wait_for(terminal: net.Conn, edit screen: tui.Pane, text: Str) {
   while not screen.frame(0).text().contains(text) {
@@ -72,17 +77,17 @@ fn main() {
   drive([
     ("sAnn\tHello.\rrWho's Tam?\t\t\t\tTam\r", "Mentions Tam too soon"),
     ("\r", "★ 1"),
-    ("\x1b", "Outline"),
+    (escape, "Outline"),
   ])
   if not io.read_text("inn/scripts/ann.txt").contains("#1 Hello.") { panic("Ann has no script") }
 
   // This has 10,000 lines. The move takes away the only way out.
   save_hub(branches: 2500, flags: 6)
-  drive([("", "None found"), ("\x1b[F<", "Endless loop"), ("P", "#10002 can't be reached.")])
+  drive([("", "None found"), ("{end}<", "Endless loop"), ("P", "#10002 can't be reached.")])
 
   // Nothing requires these flags, so they add no combinations.
   save_hub(branches: 2500, flags: 2500, are_idle: true)
-  drive([("", "None found"), ("\x1b[F\x1b[A\x1b[AP", "▸ #10000"), ("\x1b", "Outline")])
+  drive([("", "None found"), ("{end}{up}{up}P", "▸ #10000"), (escape, "Outline")])
 
   // These flags have more combinations than the limit. Editing and quitting don't wait for them.
   save_hub(branches: 40, flags: 40)
@@ -90,8 +95,8 @@ fn main() {
 
   // Nor does a near route, or giving up a search that only the limit ends.
   drive([
-    ("\x1b[FP", "▸ #162"),
-    ("\x1b", "Outline"),
+    ("{end}P", "▸ #162"),
+    (escape, "Outline"),
     ("RNo.\tnever\rP", "The search stopped before it found #163."),
     ("e!\rPv", "many visits"),
   ])
@@ -102,9 +107,9 @@ fn main() {
     ("", "None found"),
     ("vESnow.\tnever\r", "Nothing sets never"),
     ("\r", "Before visit 1"),
-    ("\x1b", "Outline"),
-    ("\x1b[AP", "▸ #12502"),
-    ("\x1b", "Outline"),
-    ("\x1b[FP", "#12503 can't be reached."),
+    (escape, "Outline"),
+    ("{up}P", "▸ #12502"),
+    (escape, "Outline"),
+    ("{end}P", "#12503 can't be reached."),
   ])
 }
