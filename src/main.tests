@@ -1,10 +1,8 @@
-// These tests run the real main on a simulated machine, where waiting takes no time.
 import file_details
 import random
 import sockets { FakeSignals }
 import system { FakeDisk, FakeEnv, FakeLog, FakeStdin, FakeStdout }
 import unix { FakeTerminal }
-import extra/tui
 import server/scenarios {
   HostProcess, becomes_true, main_host, read_file, read_file_bytes, start_command, write_file,
 }
@@ -14,39 +12,16 @@ import ./test_helpers/keys {
   alt, backspace, ctrl_a, ctrl_c, ctrl_u, ctrl_z, down, end, escape, home, next_field, page_up,
   select, shift_tab, speech_by, up,
 }
+import ./test_helpers/machine {
+  exit_after, has_file_with, on_machine, open, open_quest, open_tavern, press, screen_after,
+  screen_of, script, script_names,
+}
 import ./test_helpers/outlines
 import ./test_helpers/screens { entries, footer, prose, without_spaces }
 import ./test_helpers/visitor { Visitor }
 
-fn screen(editor: HostProcess) -> Text {
-  var pane = tui.Pane.new(80, 24, 0)
-  _ = pane.push(editor.terminal_output().bytes)
-  pane.frame(0).text()
-}
-
-// Types the keys, and waits for the screen to show the text.
-fn press(editor: HostProcess, keys: Str, expected: Str) {
-  editor.type_text(keys)
-  expect becomes_true(5s, () => screen(editor).contains(expected))
-}
-
-fn open() -> HostProcess {
-  editor = start_command("inn", has_terminal: true)
-  press(editor, "", "Outline")
-  editor
-}
-
-fn exit_after(editor: HostProcess, keys: Str) -> Int? {
-  editor.type_text(keys)
-  editor.wait_for_exit(10s)
-}
-
-fn has_file_with(path: Str, text: Str) -> Bool {
-  read_file(path) is some(held) and held.contains(text)
-}
-
 test "what's saved is there the next time, and what's discarded isn't" with scenarios {
-  scenarios.run(main, autostart: false, () => {
+  on_machine(() => {
     expect exit_after(open(), "sAnn\tHello.\rqy") == 0
     expect exit_after(open(), "e Oops.\rqn") == 0
     press(open(), "", "#1 Ann: Hello.  ")
@@ -56,24 +31,22 @@ test "what's saved is there the next time, and what's discarded isn't" with scen
 }
 
 test "the exploration catches up with a burst of edits" with scenarios {
-  scenarios.run(main, autostart: false, () => {
-    press(open(), "sAnn\tOne.\rSTwo.\rSThree.\r", "Problems: 2")
-  })
+  on_machine(() => { press(open(), "sAnn\tOne.\rSTwo.\rSThree.\r", "Problems: 2") })
 }
 
 test "no line is called unreachable if --limit stops the exploration" with scenarios {
-  scenarios.run(main, autostart: false, () => {
+  on_machine(() => {
     editor = start_command("inn --limit 1", has_terminal: true)
     press(editor, "", "Outline")
     press(editor, "sAnn\tOne.\rSTwo.\r", "#2 Ann: Two.")
     press(editor, "", "Stopped after")
-    expect not screen(editor).contains("Unreachable") and not screen(editor).contains("×")
+    expect not screen_of(editor).contains("Unreachable") and not screen_of(editor).contains("×")
   })
 }
 
 test "unsaved work outlives Ctrl-C and signals" with scenarios {
   signal: unix.SignalKind? = each(none, :term, :hup)
-  scenarios.run(main, autostart: false, () => {
+  on_machine(() => {
     editor = open()
     press(editor, "sAnn\tHello.\r", "Outline (not saved)")
     if signal is some(kind) { editor.signal(kind) } else { editor.type_text(ctrl_c) }
@@ -85,7 +58,7 @@ test "unsaved work outlives Ctrl-C and signals" with scenarios {
 
 test "unsaved work outlives the end of the input, and leaves what was rescued before"
     with scenarios {
-  scenarios.run(main, autostart: false, () => {
+  on_machine(() => {
     for text in ["First.", "Second."] {
       editor = open()
       press(editor, "sAnn\t{text}\r", "Outline (not saved)")
@@ -125,7 +98,7 @@ test "the terminal's mode is put back on leaving"
 }
 
 test "a second editor is kept out of the folder" with scenarios {
-  scenarios.run(main, autostart: false, () => {
+  on_machine(() => {
     first = open()
     second = start_command("inn", has_terminal: true)
     expect second.wait_for_exit(10s) == 1 and exit_after(first, "q") == 0
@@ -133,14 +106,14 @@ test "a second editor is kept out of the folder" with scenarios {
 }
 
 test "a file that isn't a conversation is left alone" with scenarios {
-  scenarios.run(main, autostart: false, files: [("inn/conversation.json", "shopping list")], () => {
+  on_machine(files: [("inn/conversation.json", "shopping list")], () => {
     expect start_command("inn", has_terminal: true).wait_for_exit(10s) == 1
     expect read_file("inn/conversation.json") == "shopping list"
   })
 }
 
 test "if a save fails, the editor says so and stays open" with scenarios {
-  scenarios.run(main, autostart: false, () => {
+  on_machine(() => {
     editor = open()
     main_host().edit_disk(disk => disk.free_bytes = 0)
     press(editor, "sAnn\tHello.\rqy", "Not saved:")
@@ -150,7 +123,7 @@ test "if a save fails, the editor says so and stays open" with scenarios {
 }
 
 test "saving to quit stays open if the scripts couldn't be written" with scenarios {
-  scenarios.run(main, autostart: false, files: [("inn/parley-scripts.json", "shopping")], () => {
+  on_machine(files: [("inn/parley-scripts.json", "shopping")], () => {
     editor = open()
     press(editor, "sAnn\tHello.\rqy", "but not its scripts")
     expect editor.exit_code() is none and has_file_with("inn/conversation.json", "Hello.")
@@ -159,7 +132,7 @@ test "saving to quit stays open if the scripts couldn't be written" with scenari
 
 test "a word that's changed outside the editor is kept, and saving to quit says where"
     with scenarios {
-  scenarios.run(main, autostart: false, () => {
+  on_machine(() => {
     editor = open_tavern()
     theirs = examples.tavern.utf8_lossy().replace("What will it be?", "What can it be?!")
     write_file("inn/conversation.json", theirs)
@@ -170,14 +143,14 @@ test "a word that's changed outside the editor is kept, and saving to quit says 
 }
 
 test "it says so if there's no terminal" with scenarios {
-  scenarios.run(main, autostart: false, () => {
+  on_machine(() => {
     editor = start_command("inn")
     expect editor.wait_for_exit(10s) == 1 and editor.stderr().contains("can't use the terminal")
   })
 }
 
 test "a crash or a failing disk during a save leaves the old version or the new" with scenarios {
-  scenarios.run(main, autostart: false, () => {
+  on_machine(() => {
     expect exit_after(open(), "sAnn\tOld.\rqy") == 0
     editor = open()
     press(editor, "e New.\r", "Old. New.")
@@ -193,33 +166,17 @@ test "a crash or a failing disk during a save leaves the old version or the new"
   })
 }
 
-fn open_tavern() -> HostProcess {
-  write_file("inn/conversation.json", examples.tavern)
-  open()
-}
-
 // Presses w, and waits for the message. Help is opened first, to clear any earlier one.
 fn save_showing(editor: HostProcess, message: Str) {
   editor.type_text("?")
-  expect becomes_true(5s, () => not screen(editor).contains("Saved the"))
+  expect becomes_true(5s, () => not screen_of(editor).contains("Saved the"))
   editor.type_text(escape)
   scenarios.wait(1s)
   press(editor, "w", message)
 }
 
-fn script(name: Str) -> Text {
-  read_file("inn/scripts/{name}") else panic("{name} is missing")
-}
-
-fn script_names() -> List<Text> {
-  main_host()
-    .edit_disk(disk => disk.files.keys())
-    .filter_map(path => path.strip_prefix("inn/scripts/").map(name => "{name}"))
-    .sorted()
-}
-
 test "a translated copy of a script outlives a save" with scenarios {
-  scenarios.run(main, autostart: false, () => {
+  on_machine(() => {
     editor = open_tavern()
     save_showing(editor, "3 scripts.")
     french = script("marta.txt").replace("What will it be?", "Que prendrez-vous ?")
@@ -231,7 +188,7 @@ test "a translated copy of a script outlives a save" with scenarios {
 }
 
 test "an unedited copy outlives a save by the next editor" with scenarios {
-  scenarios.run(main, autostart: false, () => {
+  on_machine(() => {
     expect exit_after(open_tavern(), "wq") == 0
     original = script("marta.txt")
     write_file("inn/scripts/marta copy.txt", original)
@@ -242,7 +199,7 @@ test "an unedited copy outlives a save by the next editor" with scenarios {
 }
 
 test "a speaker's script goes with them, and a copy of it stays" with scenarios {
-  scenarios.run(main, autostart: false, () => {
+  on_machine(() => {
     expect exit_after(open(), "sAnn\tHello.\rs{shift_tab}{ctrl_u}Bo\tHi.\rwq") == 0
     original = script("bo.txt")
     write_file("inn/scripts/bo-take1.txt", original)
@@ -252,7 +209,7 @@ test "a speaker's script goes with them, and a copy of it stays" with scenarios 
 }
 
 test "in a folder with no list, a speaker's script still goes with them" with scenarios {
-  scenarios.run(main, autostart: false, () => {
+  on_machine(() => {
     expect exit_after(open(), "sAnn\tHello.\rs{shift_tab}{ctrl_u}Bo\tHi.\rwq") == 0
     scenarios.remove_file("inn/parley-scripts.json")
     expect exit_after(open(), "{down}dwq") == 0 and script_names() == ["ann.txt"]
@@ -260,7 +217,7 @@ test "in a folder with no list, a speaker's script still goes with them" with sc
 }
 
 test "a script that's edited in place is rewritten" with scenarios {
-  scenarios.run(main, autostart: false, () => {
+  on_machine(() => {
     editor = open_tavern()
     save_showing(editor, "3 scripts.")
     original = script("marta.txt")
@@ -292,25 +249,26 @@ test "whatever the user does in scripts/, a save leaves their files and a script
 }
 
 test "a script steps aside for the user's file, until that has gone" with scenarios {
-  scenarios.run(main, autostart: false, () => {
+  on_machine(() => {
     write_file("inn/scripts/bard.txt", "Casting: a light tenor.")
     editor = open_tavern()
     for _ in 0..2 {
       save_showing(editor, "3 scripts.")
       expect script("bard.txt") == "Casting: a light tenor."
       expect script_names() == ["bard-2.txt", "bard.txt", "marta.txt", "player.txt"]
-      expect script("bard-2.txt").contains("#15 Only Pip") and screen(editor).contains("bard-2.txt")
+      expect script("bard-2.txt").contains("#15 Only Pip")
+        and screen_of(editor).contains("bard-2.txt")
     }
 
     scenarios.remove_file("inn/scripts/bard.txt")
     save_showing(editor, "3 scripts.")
     expect script_names() == ["bard.txt", "marta.txt", "player.txt"]
-    expect script("bard.txt").contains("#15 Only Pip") and not screen(editor).contains("bard")
+    expect script("bard.txt").contains("#15 Only Pip") and not screen_of(editor).contains("bard")
   })
 }
 
 test "saving to quit waits for a script's new name to be read, but only once" with scenarios {
-  scenarios.run(main, autostart: false, files: [("inn/scripts/ann.txt", "Casting.")], () => {
+  on_machine(files: [("inn/scripts/ann.txt", "Casting.")], () => {
     editor = open()
     press(editor, "sAnn\tHello.\rqy", "To keep your files, it used ann-2.txt.")
     expect editor.exit_code() is none and exit_after(editor, "e Again.\rqy") == 0
@@ -318,12 +276,12 @@ test "saving to quit waits for a script's new name to be read, but only once" wi
 }
 
 test "Alt-D in the form deletes a word, and not the branch" with scenarios {
-  scenarios.run(main, autostart: false, () => {
+  on_machine(() => {
     editor = open_tavern()
     press(editor, "e Twice.", "Mind the step. Twice.")
     editor.type_text("{ctrl_a}{alt}d")  // Ctrl-A goes to the start.
     press(editor, "Back\r", "#1 Marta: Back to the Drowned Rat. Mind the step. Twice.")
-    expect screen(editor).contains("#2 · Marta: What will it be?")
+    expect screen_of(editor).contains("#2 · Marta: What will it be?")
   })
 }
 
@@ -338,18 +296,18 @@ fn other_keys() -> List<Text> {
 test "only Esc and Enter close the form, so no other key can act on the outline" with scenarios {
   set_time_limit(120s)
   modifier: Str = each("", alt)
-  scenarios.run(main, autostart: false, () => {
+  on_machine(() => {
     editor = open_tavern()
     press(editor, "e", "Edit speech")
     for key in other_keys() {
       editor.type_text("{modifier}{key}")
       scenarios.wait(2s)
-      shown = screen(editor)
+      shown = screen_of(editor)
       expect shown.contains("Edit speech") and not shown.contains("(not saved)")
     }
 
     editor.type_text(escape)
-    expect becomes_true(5s, () => not screen(editor).contains("Edit speech"))
+    expect becomes_true(5s, () => not screen_of(editor).contains("Edit speech"))
     expect exit_after(editor, "q") == 0
   })
 }
@@ -362,7 +320,7 @@ fn remove_folder() {
 }
 
 test "unsaved work outlives Ctrl-C after its folder has gone" with scenarios {
-  scenarios.run(main, autostart: false, () => {
+  on_machine(() => {
     editor = open_tavern()
     press(editor, "e Mine.\r", "Outline (not saved)")
     remove_folder()
@@ -401,7 +359,7 @@ test "whatever has happened to the folder, an interrupted editor hands back all 
     with scenarios {
   mishap = each(Mishap.all)
   signal: unix.SignalKind? = each(none, :term)
-  scenarios.run(main, autostart: false, () => {
+  on_machine(() => {
     editor = open_tavern()
     press(editor, "e Mine.\r", "Outline (not saved)")
     suffer(mishap)
@@ -413,7 +371,7 @@ test "whatever has happened to the folder, an interrupted editor hands back all 
 }
 
 test "rescued work is pointed out at each opening, until the first key" with scenarios {
-  scenarios.run(main, autostart: false, () => {
+  on_machine(() => {
     closed = open_tavern()
     press(closed, "e Mine.\r", "Outline (not saved)")
     closed.signal(:hup)
@@ -424,22 +382,23 @@ test "rescued work is pointed out at each opening, until the first key" with sce
       editor = open()
       press(editor, "", "None found")
       scenarios.wait(1m)
-      expect screen(editor).contains("Rescued work is in unsaved-1.json.")
-      expect screen(editor).contains("To go on with it, quit and rename it to conversation.json.")
+      expect screen_of(editor).contains("Rescued work is in unsaved-1.json.")
+      expect screen_of(editor)
+        .contains("To go on with it, quit and rename it to conversation.json.")
       editor.type_text(down)
-      expect becomes_true(5s, () => not screen(editor).contains(".json"))
+      expect becomes_true(5s, () => not screen_of(editor).contains(".json"))
       expect exit_after(editor, "wq") == 0 and read_file_bytes("inn/unsaved-1.json") == rescued
     }
 
     scenarios.remove_file("inn/unsaved-1.json")
     editor = open()
     press(editor, "", "None found")
-    expect not screen(editor).contains("Rescued")
+    expect not screen_of(editor).contains("Rescued")
   })
 }
 
 test "of many rescued files, the first three by number are named" with scenarios {
-  scenarios.run(main, autostart: false, () => {
+  on_machine(() => {
     for suffix in ["2", "3", "9", "10", "11", "old"] {
       write_file("inn/unsaved-{suffix}.json", examples.tavern)
     }
@@ -477,7 +436,7 @@ fn check_opening(names: [Text], edit rng: random.Rng) {
   editor = start_command("inn", has_terminal: true)
   press(editor, "", "None found")
 
-  message = without_spaces(footer(screen(editor)))
+  message = without_spaces(footer(screen_of(editor)))
   named = message.split_text("unsaved-").list()[1..].map(rest => "unsaved-{rest.cut('.').0}.json")
   expect named == names.first_items(3) and message.is_empty() == names.is_empty()
   expect message.contains("quitandrenameittoconversation.json.") == not names.is_empty()
@@ -490,7 +449,7 @@ fn check_opening(names: [Text], edit rng: random.Rng) {
 
 test "whatever rescued work a folder holds, the editor says so and leaves it alone" (seed: u64)
     with scenarios {
-  scenarios.run(main, autostart: false, () => {
+  on_machine(() => {
     var rng = random.new(seed)
     odds = 1 + rng.below(8)
     check_opening(rescued_names().filter(_ => rng.below(odds) == 0), edit rng)
@@ -499,7 +458,7 @@ test "whatever rescued work a folder holds, the editor says so and leaves it alo
 
 test "the message about rescued work can be read whole, even with the longest names"
     with scenarios {
-  scenarios.run(main, autostart: false, () => {
+  on_machine(() => {
     var rng = random.new(0)
     check_opening(rescued_names().last_items(each(0..5)), edit rng)
   })
@@ -513,7 +472,7 @@ test "a folder that can't be listed isn't taken for one with no rescued work"
 }
 
 test "a saved number isn't given to another line after an undo" with scenarios {
-  scenarios.run(main, autostart: false, () => {
+  on_machine(() => {
     editor = open_tavern()
     press(editor, "rFirst.\rw", "Saved the conversation")
     expect script("player.txt").contains("#30 First.")
@@ -523,14 +482,14 @@ test "a saved number isn't given to another line after an undo" with scenarios {
 }
 
 test "a saved number stays used when the folder is opened again" with scenarios {
-  scenarios.run(main, autostart: false, () => {
+  on_machine(() => {
     expect exit_after(open_tavern(), "rFirst.\rwuwq") == 0
     press(open(), "rSecond.\r", "#31 · > Second.")
   })
 }
 
 test "undoing a new line leaves nothing to save, and keeps its number for redo" with scenarios {
-  scenarios.run(main, autostart: false, () => {
+  on_machine(() => {
     editor = open_tavern()
     press(editor, "rFirst.\r", "#30 · > First.")
     press(editor, "u", "Outline ─")
@@ -576,11 +535,11 @@ const edit_goodnight = "{end}{up}e"
 
 test "flags with no comma between them keep the form open, and change nothing" with scenarios {
   (fields, typed) = each((1, "!rude !hired"), (2, "paid rude"))
-  scenarios.run(main, autostart: false, () => {
+  on_machine(() => {
     editor = open_tavern()
     keys = "{edit_goodnight}{next_field.repeat(fields)}{typed}\r"
     press(editor, keys, "Put commas between flags. \"{typed}\" has a space in it.")
-    shown = screen(editor)
+    shown = screen_of(editor)
     expect shown.contains("Edit reply") and shown.count(typed) == 2
     editor.type_text(escape)
     scenarios.wait(1s)
@@ -590,7 +549,7 @@ test "flags with no comma between them keep the form open, and change nothing" w
 }
 
 test "spaces around a flag are dropped, and a topic may have one" with scenarios {
-  scenarios.run(main, autostart: false, () => {
+  on_machine(() => {
     fields = ["! rude , !hired", "", "old mill"].map(typed => "{next_field}{typed}").join("")
     expect exit_after(open_tavern(), "{edit_goodnight}{fields}\rwq") == 0
     expect has_file_with(
@@ -602,7 +561,7 @@ test "spaces around a flag are dropped, and a topic may have one" with scenarios
 
 test "a flag with a space that the file already has can still be used, but no other"
     with scenarios {
-  scenarios.run(main, autostart: false, () => {
+  on_machine(() => {
     sets = `"sets":{"paid":true,"met Marta":true}`
     write_file(
       "inn/conversation.json",
@@ -619,7 +578,7 @@ test "a flag with a space that the file already has can still be used, but no ot
 }
 
 test "a conversation.json that's a link to a file beside it is refused" with scenarios {
-  scenarios.run(main, autostart: false, files: [("inn/real.json", examples.tavern)], () => {
+  on_machine(files: [("inn/real.json", examples.tavern)], () => {
     file_details.make_symlink("real.json", "inn/conversation.json")
     editor = start_command("inn", has_terminal: true)
     expect editor.wait_for_exit(10s) == 1
@@ -664,7 +623,7 @@ test "whatever conversation.json is, the editor can save it, or refuses and chan
   others: List<Occupant> = [:nothing, :file, :hard_link, :folder]
   occupant = each(others + link_targets.map(target => Occupant.link(target)))
   files: List<(Str, [u8])> = [("inn/real.json", examples.tavern), ("outside.json", examples.tavern)]
-  scenarios.run(main, autostart: false, files: files, () => {
+  on_machine(files: files, () => {
     install(occupant)
     if occupant is :nothing | :file | :hard_link {
       expect exit_after(open(), "rMine.\rqy") == 0
@@ -682,7 +641,7 @@ test "whatever conversation.json is, the editor can save it, or refuses and chan
 
 test "a line that's still in the form isn't part of the rescued work" with scenarios {
   signal: unix.SignalKind? = each(none, :hup)
-  scenarios.run(main, autostart: false, () => {
+  on_machine(() => {
     editor = open_tavern()
     press(editor, "e Mine.\rrHalf a thought", "Half a thought")
     if signal is some(kind) { editor.signal(kind) } else { editor.type_text(ctrl_c) }
@@ -696,23 +655,9 @@ test "a line that's still in the form isn't part of the rescued work" with scena
 const add_hand_in = "{down}rI found Morwen.\tfound\t\t\tMorwen\rsBless you.\r"
 const add_event = "EFinds Morwen\thired\tfound\r"
 
-fn open_quest(command: Str = "inn") -> HostProcess {
-  write_file("inn/conversation.json", examples.quest)
-  editor = start_command(command, has_terminal: true)
-  expect screen_after(editor, "").contains("many visits")
-  editor
-}
-
-// Types the keys, and returns the screen once it has settled.
-fn screen_after(editor: HostProcess, keys: Str) -> Text {
-  editor.type_text(keys)
-  scenarios.wait(5s)
-  screen(editor)
-}
-
 test "the quest is made by keys, and its hand-in is only reached with the event and many visits"
     with scenarios {
-  scenarios.run(main, autostart: false, () => {
+  on_machine(() => {
     editor = open_tavern()
     alone = prose(screen_after(editor, add_hand_in))
     expect alone.contains("Problems: 1 ") and alone.contains("Unreachable #30")
@@ -735,7 +680,7 @@ test "the quest is made by keys, and its hand-in is only reached with the event 
 
 test "an event that needs nothing leads to an early mention, until it reveals the topic"
     with scenarios {
-  scenarios.run(main, autostart: false, () => {
+  on_machine(() => {
     editor = open_quest()
     shown = prose(screen_after(editor, "{end}e{next_field}\r"))
     expect shown.contains("Problems: 1,") and shown.contains("Mentions Morwen too soon #30")
@@ -745,7 +690,7 @@ test "an event that needs nothing leads to an early mention, until it reveals th
 }
 
 test "a problem in the hand-in is played across the event and the return" with scenarios {
-  scenarios.run(main, autostart: false, () => {
+  on_machine(() => {
     editor = open_quest()
     listed = prose(screen_after(editor, "{end}{up}e\t\tmill\r"))
     expect listed.contains("Problems: 1,") and listed.contains("Mentions mill too soon #31")
@@ -772,7 +717,7 @@ test "a problem in the hand-in is played across the event and the return" with s
 }
 
 test "a second visit can be a dead end, even if an event could prevent it" with scenarios {
-  scenarios.run(main, autostart: false, () => {
+  on_machine(() => {
     editor = open()
     expect screen_after(editor, "sGuard\tHalt.\rrMy pass.\t!passed\tpassed\r")
       .contains("None found")
@@ -782,12 +727,12 @@ test "a second visit can be a dead end, even if an event could prevent it" with 
       expect shown.contains(`Choose: "My pass." → visit 2 ╰`)
     }
 
-    expect screen(editor).contains("#3 ◆ Event: Loses it [sets !passed]")
+    expect screen_of(editor).contains("#3 ◆ Event: Loses it [sets !passed]")
   })
 }
 
 test "neither a return nor an event gets the player out of a loop" with scenarios {
-  scenarios.run(main, autostart: false, () => {
+  on_machine(() => {
     editor = open_tavern()
     expect screen_after(editor, "v").contains("None found")
     for keys in ["{down.repeat(24)}d{home}{down.repeat(17)}d", "EForgiven\t\t!rude\r"] {
@@ -795,13 +740,13 @@ test "neither a return nor an event gets the player out of a loop" with scenario
       expect shown.contains("Problems: 1") and shown.contains("Endless loop #2")
     }
 
-    expect screen(editor).contains("#30 ◆ Event: Forgiven [sets !rude]")
+    expect screen_of(editor).contains("#30 ◆ Event: Forgiven [sets !rude]")
   })
 }
 
 test "an event can come before the only visit, and what's refused of it changes nothing"
     with scenarios {
-  scenarios.run(main, autostart: false, () => {
+  on_machine(() => {
     editor = open_tavern()
     press(editor, "", "None found")
     shown = prose(screen_after(editor, "EA friend pays\t\tpaid\rw"))
@@ -821,7 +766,7 @@ test "an event can come before the only visit, and what's refused of it changes 
 }
 
 test "switching the visits is unsaved work, until it's switched back" with scenarios {
-  scenarios.run(main, autostart: false, () => {
+  on_machine(() => {
     editor = open_tavern()
     press(editor, "v", "Outline (not saved) · many visits")
     press(editor, "q", "Save before quitting?")
@@ -834,7 +779,7 @@ test "switching the visits is unsaved work, until it's switched back" with scena
 
 test "the quest opens as it was saved, and its event is in no script and keeps its number"
     with scenarios {
-  scenarios.run(main, autostart: false, () => {
+  on_machine(() => {
     expect exit_after(open_tavern(), "{add_hand_in}{add_event}vwq") == 0
     expect script_names() == ["bard.txt", "marta.txt", "player.txt"]
     expect script_names().all(name => not script(name).contains("Finds Morwen"))
@@ -849,7 +794,7 @@ test "the quest opens as it was saved, and its event is in no script and keeps i
 
 test "events and visits are part of the rescued work" with scenarios {
   is_quest = each(true, false)
-  scenarios.run(main, autostart: false, () => {
+  on_machine(() => {
     editor = open_tavern()
     press(editor, if is_quest { "{add_hand_in}{add_event}v" } else { "v" }, "many visits")
     expect exit_after(editor, ctrl_c) == 130
@@ -862,7 +807,7 @@ test "events and visits are part of the rescued work" with scenarios {
 
 test "no line or event of the quest is called unreachable if --limit stops the exploration"
     with scenarios {
-  scenarios.run(main, autostart: false, () => {
+  on_machine(() => {
     shown = screen_after(open_quest("inn --limit 20"), end)
     expect shown.contains("Stopped after") and shown.contains("#32 ◆ Event")
     expect not shown.contains("Unreachable") and not shown.contains("×")
@@ -871,11 +816,11 @@ test "no line or event of the quest is called unreachable if --limit stops the e
 
 test "a read-only conversation opens with no warning, and a save that fails says so"
     with scenarios {
-  scenarios.run(main, autostart: false, files: [("inn/conversation.json", examples.tavern)], () => {
+  on_machine(files: [("inn/conversation.json", examples.tavern)], () => {
     file_details.chmod("inn/conversation.json", 0o444)
     editor = open()
     press(editor, "", "None found")
-    expect without_spaces(footer(screen(editor))).is_empty()
+    expect without_spaces(footer(screen_of(editor))).is_empty()
     press(editor, "vw", "Not saved:")
     expect read_file_bytes("inn/conversation.json") == examples.tavern
   })
@@ -888,7 +833,7 @@ fn expect_selected(editor: HostProcess, id: Int) {
 }
 
 test "P plays to the selected line, and Esc comes back to it with nothing to save" with scenarios {
-  scenarios.run(main, autostart: false, () => {
+  on_machine(() => {
     editor = open_tavern()
     shown = screen_after(editor, "{select(9)}P")
     expect entries(shown).join(" ") == "#1 #2 #3 #4 #2 #6 #7 #8 ▸#9"
@@ -903,7 +848,7 @@ test "P plays to the selected line, and Esc comes back to it with nothing to sav
 }
 
 test "after P, choices are taken back to the start, and the ★ shows the way again" with scenarios {
-  scenarios.run(main, autostart: false, () => {
+  on_machine(() => {
     editor = open_tavern()
     shown = screen_after(editor, "{select(10)}P")
     expect entries(shown).last_items(2) == ["▸#10", "#2"] and shown.contains("Flags: paid hired ")
@@ -941,14 +886,14 @@ fn expect_hand_in(editor: HostProcess, shown: Str) {
 }
 
 test "P plays through an event and a second visit to the hand-in" with scenarios {
-  scenarios.run(main, autostart: false, () => {
+  on_machine(() => {
     editor = open_quest()
     expect_hand_in(editor, screen_after(editor, "{select(31)}P"))
   })
 }
 
 test "P plays to an event" with scenarios {
-  scenarios.run(main, autostart: false, () => {
+  on_machine(() => {
     editor = open_quest()
     shown = screen_after(editor, "{select(32)}P")
     expect shown.contains("Flags: paid hired !rude found") and shown.contains("Start visit 2")
@@ -957,7 +902,7 @@ test "P plays to an event" with scenarios {
 }
 
 test "P says what can't be reached after an edit, and leaves undo and redo alone" with scenarios {
-  scenarios.run(main, autostart: false, () => {
+  on_machine(() => {
     editor = open_quest()
     refused = screen_after(editor, "{select(31)}vP")
     expect refused.contains("#31 can't be reached.") and refused.contains("Outline")
@@ -971,7 +916,7 @@ test "P says what can't be reached after an edit, and leaves undo and redo alone
 
 test "P plays a move that isn't saved, and leaves the problems as they were" with scenarios {
   is_at_once = each(false, true)
-  scenarios.run(main, autostart: false, () => {
+  on_machine(() => {
     editor = open_tavern()
     press(editor, "", "None found")
     keys = "{select(8)}<<{down}"
@@ -987,7 +932,7 @@ test "P plays a move that isn't saved, and leaves the problems as they were" wit
 }
 
 test "P plays to a jump, which isn't shown" with scenarios {
-  scenarios.run(main, autostart: false, () => {
+  on_machine(() => {
     editor = open_tavern()
     shown = screen_after(editor, "{select(5)}P")
     expect entries(shown).join(" ") == "#1 #2 #3 #4 #2" and shown.contains("Flags: paid ")
@@ -997,7 +942,7 @@ test "P plays to a jump, which isn't shown" with scenarios {
 }
 
 test "P does nothing in an empty conversation" with scenarios {
-  scenarios.run(main, autostart: false, () => {
+  on_machine(() => {
     editor = open()
     before = screen_after(editor, "")
     expect screen_after(editor, "P") == before and exit_after(editor, "q") == 0
@@ -1005,7 +950,7 @@ test "P does nothing in an empty conversation" with scenarios {
 }
 
 test "P doesn't call the hand-in unreachable if --limit stops its search" with scenarios {
-  scenarios.run(main, autostart: false, () => {
+  on_machine(() => {
     shown = screen_after(open_quest("inn --limit 20"), "{select(31)}P")
     expect shown.contains("The search stopped before it found #31. A higher --limit goes further.")
   })
@@ -1018,7 +963,7 @@ test "after a long search, P plays the route or says why it can't, and the probl
     ("inn", 4, "#4 can't be reached."),
     ("inn --limit 11000", 3, "The search stopped before it found #3."),
   )
-  scenarios.run(main, autostart: false, () => {
+  on_machine(() => {
     write_file("inn/conversation.json", storage.encode(outlines.far_off()))
     editor = start_command(command, has_terminal: true)
     press(editor, "", "Outline")
@@ -1034,13 +979,13 @@ fn numbers_in(name: Str) -> Text {
 
 test "a new speaker doesn't take another's script, even after the folder is opened again"
     with scenarios {
-  scenarios.run(main, autostart: false, () => {
+  on_machine(() => {
     first = open_tavern()
     save_showing(first, "3 scripts.")
     martas = script("marta.txt")
     press(first, "{select(29)}{speech_by("(Marta)")}w", "4 scripts.")
     expect script("marta.txt") == martas and numbers_in("marta-2.txt") == "#30"
-    expect screen(first).contains("The script for (Marta) is marta-2.txt.")
+    expect screen_of(first).contains("The script for (Marta) is marta-2.txt.")
     expect exit_after(first, "q") == 0
 
     (second, asides) = (open(), script("marta-2.txt"))
@@ -1052,13 +997,13 @@ test "a new speaker doesn't take another's script, even after the folder is open
 }
 
 test "a script goes back to its usual name once the speaker who had that has gone" with scenarios {
-  scenarios.run(main, autostart: false, () => {
+  on_machine(() => {
     editor = open()
     press(editor, "sMarta?\tHello.\rw", "1 script.")
     expect script_names() == ["marta.txt"]
     press(editor, "{speech_by("Marta", "S")}w", "2 scripts.")
     expect numbers_in("marta.txt") == "#1" and numbers_in("marta-2.txt") == "#2"
-    expect screen(editor).contains("The script for Marta is marta-2.txt.")
+    expect screen_of(editor).contains("The script for Marta is marta-2.txt.")
     press(editor, "{home}dw", "1 script.")
     expect script_names() == ["marta.txt"] and numbers_in("marta.txt") == "#2"
   })

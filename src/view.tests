@@ -1,7 +1,7 @@
-// A Session runs the view with no terminal.
 import io
 import random
 import system { FakeDisk }
+import ./app { default_max_states }
 import ./conversation { Conversation }
 import ./directions
 import ./findings
@@ -17,35 +17,7 @@ import ./test_helpers/outlines {
   Sketch, Variety, drawn, extended, sample, shape, shuffled, sketched, with_many_visits,
 }
 import ./test_helpers/screens { entries, footer, panels, transcript, without_spaces }
-
-type Editor { app: App, session: ui.Session, max_states: Size = 1000 }
-
-fn editor_of(take talk: Conversation) -> Editor {
-  Editor { app: App.new(talk), session: ui.Session.new((80, 24)) }
-}
-
-// Types the keys, lets the exploration finish, and returns the text on the screen. An Esc here is
-// always a key of its own, as if the user had paused after it. main.tests tries Alt.
-fn Editor.press(edit self, keys: Str) -> ignorable Text {
-  @session.send_keys(keys, uses_alt: false)
-  _ = @screen()
-  if @app.analysis is :exploring {
-    @app.receive(Frozen.of(problems.check(@app.talk.value, @max_states)))
-  }
-
-  @screen()
-}
-
-fn pretend_to_save(edit app: App) -> Bool {
-  app.saved = app.talk
-  true
-}
-
-fn Editor.screen(edit self) -> Text {
-  @session
-    .render((edit provider) => with ui.View = edit provider { show(edit @app, pretend_to_save) })
-    .text()
-}
+import ./test_helpers/sessions { Editor, editor_of }
 
 test "the outline shows each line, with its number and its tags" {
   var editor = editor_of(sample())
@@ -182,12 +154,12 @@ test "n goes round the problems, and so do the arrows after Tab" {
 }
 
 test "no line is called unreachable during an exploration, or after one that was cut short" {
-  var editor = editor_of(sample())
+  // The first move leaves few enough combinations for this limit, and the second brings more.
+  var editor = editor_of(sample(), max_states: 4)
   expect editor.press("{down}<").contains("Unreachable")
   editor.session.send_keys("K")
   expect editor.screen().contains("Exploring") and not editor.screen().contains("Unreachable")
 
-  editor.max_states = 2
   screen = editor.press("")
   expect screen.contains("Stopped after") and not screen.contains("Unreachable")
 }
@@ -609,7 +581,7 @@ test "P on a line that has a problem doesn't call it one, and stops where play g
 }
 
 test "P doesn't say that a line can't be reached if the limit stopped its search" {
-  var editor = Editor { ..editor_of(sample()), app: App.new(sample(), max_states: 4) }
+  var editor = editor_of(sample(), max_states: 4)
   screen = editor.press("{down.repeat(7)}P")
   expect screen.contains("stopped before it found #8.") and not screen.contains("be reached")
   expect editor.press("{down}P").contains("▸  #9")
@@ -624,13 +596,13 @@ test "P plays at once after an edit, so the keys behind it go to the playtest" {
 test "a long search for a route is given up at any key, which does what it usually does" {
   (key, shown) =
     each((escape, "Outline"), ("v", "many visits"), ("e", "Speaker"), ("p", "Playtest"))
-  var editor = editor_of(outlines.far_off())
+  var editor = editor_of(outlines.far_off(), default_max_states)
   expect editor.press("{down}{down}P").contains("Looking for a route to #3…")
   expect editor.press(key).contains(shown) and editor.app.mode is not :seeking
 }
 
 test "a long search is given up if another line is selected with no key, as by a click" {
-  var editor = editor_of(outlines.far_off())
+  var editor = editor_of(outlines.far_off(), default_max_states)
   editor.press("{down}{down}P")
   editor.app.select(0)
   expect editor.app.mode is :browsing
