@@ -233,7 +233,7 @@ test "a script that's edited in place is rewritten" with scenarios {
 fn save_afresh(talk: Conversation) -> (Text, Bool) {
   var app = App.new(talk)
   app.saved = Frozen.of(storage.load("inn"))
-  may_quit = save("inn", edit app)
+  may_quit = saving.save("inn", edit app)
   (app.notice, not may_quit)
 }
 
@@ -468,7 +468,7 @@ test "a folder that can't be listed isn't taken for one with no rescued work"
     with Fs, Disk, FileInfo, FileControl = FakeDisk.new() {
   io.make_folders("inn")
   Fs.denied = ["inn"]
-  expect rescue_notice("inn").starts_with("Can't look for rescued work: ")
+  expect rescue.notice("inn").starts_with("Can't look for rescued work: ")
 }
 
 test "a saved number isn't given to another line after an undo" with scenarios {
@@ -520,7 +520,7 @@ test "in all the scripts that are ever saved, a number has only one line" (seed:
       :redo => app.redo()
       :reopen => app = App.new(storage.load("inn"))
       :save => {
-        expect save("inn", edit app)
+        expect saving.save("inn", edit app)
         if app.selected() is none { continue }
         for row in io.read_text("inn/scripts/player.txt").lines() {
           (number, some(words)) = row.cut(' ') else continue
