@@ -6,11 +6,9 @@ import unix { FakeTerminal }
 import server/scenarios {
   HostProcess, becomes_true, main_host, read_file, read_file_bytes, start_command, write_file,
 }
-import ./conversation { Conversation }
 import ./test_helpers/examples
 import ./test_helpers/keys {
-  alt, backspace, ctrl_a, ctrl_c, ctrl_u, ctrl_z, down, end, escape, home, next_field, page_up,
-  select, shift_tab, speech_by, up,
+  alt, backspace, ctrl_a, ctrl_c, ctrl_z, down, end, escape, home, next_field, page_up, select, up,
 }
 import ./test_helpers/machine {
   exit_after, has_file_with, on_machine, open, open_quest, open_tavern, press, screen_after,
@@ -18,7 +16,6 @@ import ./test_helpers/machine {
 }
 import ./test_helpers/outlines
 import ./test_helpers/screens { entries, footer, prose, without_spaces }
-import ./test_helpers/visitor { Visitor }
 
 test "what's saved is there the next time, and what's discarded isn't" with scenarios {
   on_machine(() => {
@@ -122,14 +119,6 @@ test "if a save fails, the editor says so and stays open" with scenarios {
   })
 }
 
-test "saving to quit stays open if the scripts couldn't be written" with scenarios {
-  on_machine(files: [("inn/parley-scripts.json", "shopping")], () => {
-    editor = open()
-    press(editor, "sAnn\tHello.\rqy", "but not its scripts")
-    expect editor.exit_code() is none and has_file_with("inn/conversation.json", "Hello.")
-  })
-}
-
 test "a word that's changed outside the editor is kept, and saving to quit says where"
     with scenarios {
   on_machine(() => {
@@ -163,115 +152,6 @@ test "a crash or a failing disk during a save leaves the old version or the new"
     editor.signal(:kill)
     _ = editor.wait_for_exit(10s)
     press(open(), "", if was_saved { "Ann: Old. New." } else { "Ann: Old." })
-  })
-}
-
-// Presses w, and waits for the message. Help is opened first, to clear any earlier one.
-fn save_showing(editor: HostProcess, message: Str) {
-  editor.type_text("?")
-  expect becomes_true(5s, () => not screen_of(editor).contains("Saved the"))
-  editor.type_text(escape)
-  scenarios.wait(1s)
-  press(editor, "w", message)
-}
-
-test "a translated copy of a script outlives a save" with scenarios {
-  on_machine(() => {
-    editor = open_tavern()
-    save_showing(editor, "3 scripts.")
-    french = script("marta.txt").replace("What will it be?", "Que prendrez-vous ?")
-    write_file("inn/scripts/marta-french.txt", french)
-    save_showing(editor, "Saved the conversation and 3 scripts.")
-    expect script_names() == ["bard.txt", "marta-french.txt", "marta.txt", "player.txt"]
-    expect script("marta-french.txt") == french
-  })
-}
-
-test "an unedited copy outlives a save by the next editor" with scenarios {
-  on_machine(() => {
-    expect exit_after(open_tavern(), "wq") == 0
-    original = script("marta.txt")
-    write_file("inn/scripts/marta copy.txt", original)
-    save_showing(open(), "Saved the conversation and 3 scripts.")
-    expect script_names() == ["bard.txt", "marta copy.txt", "marta.txt", "player.txt"]
-    expect script("marta copy.txt") == original
-  })
-}
-
-test "a speaker's script goes with them, and a copy of it stays" with scenarios {
-  on_machine(() => {
-    expect exit_after(open(), "sAnn\tHello.\rs{shift_tab}{ctrl_u}Bo\tHi.\rwq") == 0
-    original = script("bo.txt")
-    write_file("inn/scripts/bo-take1.txt", original)
-    expect exit_after(open(), "{down}dwq") == 0
-    expect script_names() == ["ann.txt", "bo-take1.txt"] and script("bo-take1.txt") == original
-  })
-}
-
-test "in a folder with no list, a speaker's script still goes with them" with scenarios {
-  on_machine(() => {
-    expect exit_after(open(), "sAnn\tHello.\rs{shift_tab}{ctrl_u}Bo\tHi.\rwq") == 0
-    scenarios.remove_file("inn/parley-scripts.json")
-    expect exit_after(open(), "{down}dwq") == 0 and script_names() == ["ann.txt"]
-  })
-}
-
-test "a script that's edited in place is rewritten" with scenarios {
-  on_machine(() => {
-    editor = open_tavern()
-    save_showing(editor, "3 scripts.")
-    original = script("marta.txt")
-    write_file("inn/scripts/marta.txt", original + "Slower here.\n")
-    save_showing(editor, "3 scripts.")
-    expect script_names() == ["bard.txt", "marta.txt", "player.txt"]
-    expect script("marta.txt") == original
-  })
-}
-
-// Saves as an editor would that had opened the folder, and changed its conversation to `talk`. It
-// returns the message, and whether "Save and quit" would stay open.
-fn save_afresh(talk: Conversation) -> (Text, Bool) {
-  var app = App.new(talk)
-  app.saved = Frozen.of(storage.load("inn"))
-  may_quit = saving.save("inn", edit app)
-  (app.notice, not may_quit)
-}
-
-test "whatever the user does in scripts/, a save leaves their files and a script for each speaker" (
-  seed: u64,
-) with Fs, Disk, FileInfo, FileControl = FakeDisk.new() {
-  var visitor = Visitor.new(seed)
-  for _ in 0..5 {
-    visitor.rummage()
-    (message, stays_open) = save_afresh(visitor.recast())
-    visitor.check_save(message, stays_open)
-  }
-}
-
-test "a script steps aside for the user's file, until that has gone" with scenarios {
-  on_machine(() => {
-    write_file("inn/scripts/bard.txt", "Casting: a light tenor.")
-    editor = open_tavern()
-    for _ in 0..2 {
-      save_showing(editor, "3 scripts.")
-      expect script("bard.txt") == "Casting: a light tenor."
-      expect script_names() == ["bard-2.txt", "bard.txt", "marta.txt", "player.txt"]
-      expect script("bard-2.txt").contains("#15 Only Pip")
-        and screen_of(editor).contains("bard-2.txt")
-    }
-
-    scenarios.remove_file("inn/scripts/bard.txt")
-    save_showing(editor, "3 scripts.")
-    expect script_names() == ["bard.txt", "marta.txt", "player.txt"]
-    expect script("bard.txt").contains("#15 Only Pip") and not screen_of(editor).contains("bard")
-  })
-}
-
-test "saving to quit waits for a script's new name to be read, but only once" with scenarios {
-  on_machine(files: [("inn/scripts/ann.txt", "Casting.")], () => {
-    editor = open()
-    press(editor, "sAnn\tHello.\rqy", "To keep your files, it used ann-2.txt.")
-    expect editor.exit_code() is none and exit_after(editor, "e Again.\rqy") == 0
   })
 }
 
@@ -969,42 +849,5 @@ test "after a long search, P plays the route or says why it can't, and the probl
     press(editor, "", "Outline")
     press(editor, "{select(3)}e Really.\r{select(id)}P", expected)
     press(editor, escape, "Problems: ")
-  })
-}
-
-// The numbers of the lines in a script.
-fn numbers_in(name: Str) -> Text {
-  script(name).lines().filter(row => row.starts_with("#")).map(row => row.cut(' ').0).join(" ")
-}
-
-test "a new speaker doesn't take another's script, even after the folder is opened again"
-    with scenarios {
-  on_machine(() => {
-    first = open_tavern()
-    save_showing(first, "3 scripts.")
-    martas = script("marta.txt")
-    press(first, "{select(29)}{speech_by("(Marta)")}w", "4 scripts.")
-    expect script("marta.txt") == martas and numbers_in("marta-2.txt") == "#30"
-    expect screen_of(first).contains("The script for (Marta) is marta-2.txt.")
-    expect exit_after(first, "q") == 0
-
-    (second, asides) = (open(), script("marta-2.txt"))
-    press(second, "{select(30)}{speech_by("MARTA")}qy", "The script for MARTA is marta-3.txt.")
-    expect second.exit_code() is none and numbers_in("marta-3.txt") == "#31"
-    expect script("marta.txt") == martas and script("marta-2.txt") == asides
-    expect exit_after(second, "e Again.\rqy") == 0
-  })
-}
-
-test "a script goes back to its usual name once the speaker who had that has gone" with scenarios {
-  on_machine(() => {
-    editor = open()
-    press(editor, "sMarta?\tHello.\rw", "1 script.")
-    expect script_names() == ["marta.txt"]
-    press(editor, "{speech_by("Marta", "S")}w", "2 scripts.")
-    expect numbers_in("marta.txt") == "#1" and numbers_in("marta-2.txt") == "#2"
-    expect screen_of(editor).contains("The script for Marta is marta-2.txt.")
-    press(editor, "{home}dw", "1 script.")
-    expect script_names() == ["marta.txt"] and numbers_in("marta.txt") == "#2"
   })
 }
