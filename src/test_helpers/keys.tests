@@ -29,3 +29,7 @@ pub fn select(id: Int) -> Text { "{home}{down.repeat(id - 1)}" }
 pub fn speech_by(speaker: Str, key: Str = "s") -> Text {
   "{key}{shift_tab}{ctrl_u}{speaker}\tHello.\r"
 }
+
+// With v, these make the example quest from the example tavern.
+pub const add_hand_in = "{down}rI found Morwen.\tfound\t\t\tMorwen\rsBless you.\r"
+pub const add_event = "EFinds Morwen\thired\tfound\r"
