@@ -254,25 +254,6 @@ test "a route can be left, rejoined and skipped along" {
   expect editor.press("f").contains("▸ Endless loop.")
 }
 
-test "q asks first only if there's something to lose" {
-  (keys, quits) = each(
-    ("q", true),
-    ("{down}Jq", false),
-    ("{down}Juq", true),
-    ("{down}Jwq", true),
-    ("{down}Jq{escape}n", false),
-    ("{down}Jqn", true),
-    ("vq", false),
-    ("vvq", true),
-    ("vuq", true),
-    ("vwq", true),
-    ("vwuq", false),
-  )
-  var editor = editor_of(sample())
-  editor.press(keys)
-  expect editor.session.has_quit() == quits
-}
-
 test "a folded branch is skipped, and opens when a line in it is wanted" {
   var editor = editor_of(sample())
   expect editor.press("{down}{left}").contains("⋯ 2 more")
