@@ -5,121 +5,18 @@ import ./app { default_max_states }
 import ./conversation { Conversation }
 import ./directions
 import ./findings
-import ./line
 import ./problems
 import ./step { Step }
 import ./storage
 import ./test_helpers/examples
 import ./test_helpers/keys {
-  backspace, down, end, escape, home, left, next_field, page_down, page_up, right, select, up,
+  backspace, down, end, escape, home, next_field, page_down, page_up, select, up,
 }
 import ./test_helpers/outlines {
   Sketch, Variety, drawn, extended, sample, shape, shuffled, sketched, with_many_visits,
 }
 import ./test_helpers/screens { entries, footer, panels, transcript, without_spaces }
 import ./test_helpers/sessions { Editor, editor_of }
-
-test "the outline shows each line, with its number and its tags" {
-  var editor = editor_of(sample())
-  screen = editor.press("")
-  expect screen.contains("#1 Marta: What will it be?")
-  expect screen.contains("#2 · > An ale. [requires !paid] [sets paid]")
-  expect screen.contains("#4 · · · → #1 Marta: What will it be?")
-}
-
-test "the arrows move the selection" {
-  var editor = editor_of(sample())
-  editor.press(down.repeat(2))
-  expect editor.app.cursor == 2
-}
-
-fn shape_after(keys: Str) -> Text {
-  var editor = editor_of(sample())
-  editor.press(keys)
-  shape(editor.app.talk.value)
-}
-
-test "a branch is nudged up, down, out and in" {
-  expect shape_after("{down}J") == "1 .5 ..6 ...7 ....8 .2 ..3 ...4 .9"
-  expect shape_after("{down}JK") == shape(sample())
-  expect shape_after("{down}<") == "1 .5 ..6 ...7 ....8 .9 2 .3 ..4"
-  expect shape_after("{down.repeat(8)}>") == "1 .2 ..3 ...4 .5 ..6 ...7 ....8 ..9"
-}
-
-test "a branch is picked up and put somewhere else" {
-  pick_up = "{down.repeat(6)}m{up.repeat(2)}"
-  expect shape_after("{pick_up}i") == "1 .2 ..3 ...4 .5 ..6 ..7 ...8 .9"
-  expect shape_after("{pick_up}b") == "1 .2 ..3 ...4 .7 ..8 .5 ..6 .9"
-  expect shape_after("{pick_up}a") == "1 .2 ..3 ...4 .5 ..6 .7 ..8 .9"
-  expect shape_after("{pick_up}{escape}i") == shape(sample())
-}
-
-test "a move that's refused says why, until the next key" {
-  var editor = editor_of(sample())
-  expect editor.press("K").contains("can't go any further")
-  expect editor.press("m{down}i").contains("outside the branch")
-  expect editor.press(down).contains("Moving #1.")
-}
-
-test "edits are undone and redone, until there's a new one" {
-  expect shape_after("{down}JJuuu") == shape(sample())
-  expect shape_after("{down}JJuuU") == shape_after("{down}J")
-  expect shape_after("{down}Ju<U") == shape_after("{down}<")
-}
-
-test "a conversation is written from nothing" {
-  var editor = editor_of(Conversation.new())
-  expect editor.press("").contains("Press s")
-  editor.press("sMarta\tWell?\tale\r")
-  editor.press("rAn ale.\t!paid\tpaid\t\tale\r")
-  editor.press("sHere.\r{up}RBye.\r")
-  expect editor.app.talk.value == outlines.outline("""
-    Marta: Well? | reveals ale
-      > An ale. | requires !paid | sets paid | mentions ale
-        Marta: Here.
-      > Bye.
-    """)
-}
-
-test "a line is edited, and Esc leaves it as it was" {
-  var editor = editor_of(sample())
-  expect editor.press("e Speak up.\r").contains("#1 Marta: What will it be? Speak up.")
-  expect not editor.press("e Oops{escape}").contains("Oops")
-}
-
-test "a mistake keeps the form open, with what was typed" {
-  var editor = editor_of(sample())
-  screen = editor.press("rHello.\ta, !a\r")
-  expect screen.contains("a can't be both yes and no.") and screen.contains("Hello.")
-  expect editor.app.talk.value == sample()
-}
-
-test "no line can be started inside a jump" {
-  var editor = editor_of(sample())
-  expect editor.press("{down.repeat(3)}r").contains("Nothing can be nested in a jump.")
-}
-
-test "a jump follows its target when that's moved" {
-  var editor = editor_of(sample())
-  expect editor.press("{down.repeat(8)}j{up.repeat(3)}\r").contains("→ #6 Marta: Find him.")
-  expect editor.press("g<<K").contains("→ #6 Marta: Find him.")
-  expect shape(editor.app.talk.value) == "6 .7 ..8 1 .2 ..3 ...4 .5 .9 ..10"
-}
-
-test "a jump is aimed again, but only at a speech" {
-  var editor = editor_of(sample())
-  expect editor.press("{down.repeat(3)}e{down}\r").contains("A jump has to go to a speech.")
-  editor.press("{down}\r")
-  expect editor.app.talk.line(4).target() == 3 and editor.app.cursor == 3
-}
-
-test "a branch is deleted, unless a jump goes into it" {
-  var editor = editor_of(sample())
-  editor.press("{down.repeat(8)}j{up.repeat(3)}\rg")
-  expect editor.press("d").contains("The jump #10 goes there.")
-  expect editor.press("{up.repeat(5)}d").contains("Deleted 10 lines.")
-  expect editor.press("u").contains("Find him.")
-}
 
 test "a conversation is played by numbers or by arrows, and left at the last line said" {
   var editor = editor_of(sample())
@@ -254,27 +151,10 @@ test "a route can be left, rejoined and skipped along" {
   expect editor.press("f").contains("▸ Endless loop.")
 }
 
-test "a folded branch is skipped, and opens when a line in it is wanted" {
-  var editor = editor_of(sample())
-  expect editor.press("{down}{left}").contains("⋯ 2 more")
-  editor.press(down)
-  expect editor.app.cursor == 4
-  expect not editor.press("{left}{left}{left}").contains("Goodbye")
-  expect editor.press(right).contains("Goodbye")
-  expect editor.press("p1{escape}p111{escape}").contains("To the mill.")
-}
-
 test "problems are marked in the margin" {
   var editor = editor_of(outlines.outline("A: One. | mentions x\nA: Two.\n  A: Three."))
   screen = editor.press("")
   expect screen.contains("!  #1") and screen.contains("×  #2") and screen.contains("×  #3")
-}
-
-test "a deep line and a long one can both be read" {
-  written = List.filled_by(100, depth => "{"  ".repeat(depth)}A: Deep {depth}.").join("\n")
-  var editor = editor_of(outlines.outline("{written}{" and on".repeat(30)} FIN"))
-  screen = editor.press(end)
-  expect screen.contains("Deep 99.") and screen.contains("FIN")
 }
 
 test "no keys break the outline or the screen" (
@@ -302,13 +182,6 @@ test "the help fits on the screen" {
   screen = editor.press("?")
   expect screen.contains("select a line") and screen.contains("close")
   expect not editor.press(escape).contains("select a line")
-}
-
-test "the arrows choose a place in the outline, even if they were in the list of problems" {
-  var editor = editor_of(outlines.outline("A: One.\nA: Two."))
-  editor.press("")
-  editor.press("\t{each("m", "j")}{down}")
-  expect editor.app.cursor == 1 and editor.session.focused_name() == "outline"
 }
 
 test "a problem's line can be paged back to while replies are on offer" {
@@ -481,15 +354,6 @@ test "lines can be added to a conversation that has only events" {
   var editor = editor_of(Conversation.new())
   editor.press("ERain\rESnow\rSAnn\tHello.\r{end}RHi.\r")
   expect shape(editor.app.talk.value) == "3 4 1 2"
-}
-
-test "a flag with a space is known even if only an event has it" {
-  event = line.Event { text: "Meets her", sets: Map.of_pairs([("met Marta", true)]) }
-  var talk = Conversation.new()
-  _ = talk.add(none, :event(event))
-  var editor = editor_of(talk)
-  expect editor.press("EWaves\tmet Marta\r").contains("[requires met Marta]")
-  expect editor.press("EBows\tmet Pip\r").contains("Put commas between flags.")
 }
 
 test "P plays to every line and event that can be reached, and back, and changes nothing" (

@@ -12,7 +12,7 @@ pub fn editor_of(take talk: Conversation, max_states: Size = 1000) -> Editor {
 }
 
 // Types the keys, lets the exploration finish, and returns the text on the screen. An Esc here is
-// always a key of its own, as if the user had paused after it. The form's tests try Alt.
+// always a key of its own, as if the user had paused after it. typing.tests tries Alt.
 pub fn Editor.press(edit self, keys: Str) -> ignorable Text {
   @session.send_keys(keys, uses_alt: false)
   _ = @screen()
