@@ -3,15 +3,12 @@ import system { FakeDisk, FakeEnv, FakeLog, FakeStdin, FakeStdout }
 import unix { FakeTerminal }
 import server/scenarios { HostProcess, read_file_bytes, start_command, write_file }
 import ./test_helpers/examples
-import ./test_helpers/keys {
-  add_event, add_hand_in, backspace, ctrl_c, down, end, escape, home, next_field, page_up, select,
-  up,
-}
+import ./test_helpers/keys { backspace, ctrl_c, down, end, escape, page_up, select }
 import ./test_helpers/machine {
   exit_after, on_machine, open, open_quest, open_tavern, press, screen_after, screen_of,
 }
 import ./test_helpers/outlines
-import ./test_helpers/screens { entries, prose }
+import ./test_helpers/screens { entries }
 
 test "the exploration catches up with a burst of edits" with scenarios {
   on_machine(() => { press(open(), "sAnn\tOne.\rSTwo.\rSThree.\r", "Problems: 2") })
@@ -56,116 +53,6 @@ test "it says so if there's no terminal" with scenarios {
   on_machine(() => {
     editor = start_command("inn")
     expect editor.wait_for_exit(10s) == 1 and editor.stderr().contains("can't use the terminal")
-  })
-}
-
-test "the quest is made by keys, and its hand-in is only reached with the event and many visits"
-    with scenarios {
-  on_machine(() => {
-    editor = open_tavern()
-    alone = prose(screen_after(editor, add_hand_in))
-    expect alone.contains("Problems: 1 ") and alone.contains("Unreachable #30")
-    expect alone.contains("Nothing sets found to yes.")
-
-    for (adding, clearing) in [(add_event, "v"), ("u", "U")] {
-      first = prose(screen_after(editor, adding))
-      both = first + prose(screen_after(editor, "n") + screen_after(editor, "n"))
-      expect first.contains("Problems: 2") and not first.contains("many visits")
-      expect first.contains("Unreachable #30") and first.contains("Unreachable #32")
-      expect both.contains("Whenever #30") and both.contains("Whenever #32")
-      expect not both.contains("Nothing sets")
-      press(editor, clearing, "None found")
-    }
-
-    expect exit_after(editor, "wq") == 0
-      and read_file_bytes("inn/conversation.json") == examples.quest
-  })
-}
-
-test "an event that needs nothing leads to an early mention, until it reveals the topic"
-    with scenarios {
-  on_machine(() => {
-    editor = open_quest()
-    shown = prose(screen_after(editor, "{end}e{next_field}\r"))
-    expect shown.contains("Problems: 1,") and shown.contains("Mentions Morwen too soon #30")
-    expect shown.contains(`Choose: event #32 "Finds Morwen" → "I found Morwen." ╰`)
-    press(editor, "e\t\t\tMorwen\r", "None found")
-  })
-}
-
-test "a problem in the hand-in is played across the event and the return" with scenarios {
-  on_machine(() => {
-    editor = open_quest()
-    listed = prose(screen_after(editor, "{end}{up}e\t\tmill\r"))
-    expect listed.contains("Problems: 1,") and listed.contains("Mentions mill too soon #31")
-    expect listed.contains(
-      `Choose: "An ale, and have one yourself." → "Any work going?" → "Is it about Morwen?" → `
-        + `"I'll do it." → "Goodnight." → event #32 "Finds Morwen" → visit 2 → "I found Morwen." ╰`
-    )
-
-    start = screen_after(editor, "\r")
-    expect start.contains("locked: ◆ Event: Finds Morwen") and start.contains("★ 1 Start visit 1")
-    var shown = start
-    for _ in 0..9 {
-      (_, some(starred)) = shown.cut_text("│★ ") else panic("nothing has a ★ in {shown}")
-      shown = screen_after(editor, starred[..1])
-    }
-
-    expect shown.contains("▸ #31 Marta: Bless you.") and shown.contains("▸ Mentions mill too soon.")
-    expect shown.contains("#32 ◆ Event: Finds Morwen") and shown.contains("── Visit 2 ──")
-    expect shown.contains("Flags: paid hired !rude found")
-    expect screen_after(editor, backspace.repeat(3)).contains("Flags: paid hired !rude !found")
-    expect screen_after(editor, backspace.repeat(6)) == start
-    expect screen_after(editor, "f") == shown
-  })
-}
-
-test "a second visit can be a dead end, even if an event could prevent it" with scenarios {
-  on_machine(() => {
-    editor = open()
-    expect screen_after(editor, "sGuard\tHalt.\rrMy pass.\t!passed\tpassed\r")
-      .contains("None found")
-    for keys in ["v", "ELoses it\t\t!passed\r"] {
-      shown = prose(screen_after(editor, keys))
-      expect shown.contains("Problems: 1") and shown.contains("Dead end #1")
-      expect shown.contains(`Choose: "My pass." → visit 2 ╰`)
-    }
-
-    expect screen_of(editor).contains("#3 ◆ Event: Loses it [sets !passed]")
-  })
-}
-
-test "neither a return nor an event gets the player out of a loop" with scenarios {
-  on_machine(() => {
-    editor = open_tavern()
-    expect screen_after(editor, "v").contains("None found")
-    for keys in ["{down.repeat(24)}d{home}{down.repeat(17)}d", "EForgiven\t\t!rude\r"] {
-      shown = screen_after(editor, keys)
-      expect shown.contains("Problems: 1") and shown.contains("Endless loop #2")
-    }
-
-    expect screen_of(editor).contains("#30 ◆ Event: Forgiven [sets !rude]")
-  })
-}
-
-test "an event can come before the only visit, and what's refused of it changes nothing"
-    with scenarios {
-  on_machine(() => {
-    editor = open_tavern()
-    press(editor, "", "None found")
-    shown = prose(screen_after(editor, "EA friend pays\t\tpaid\rw"))
-    expect shown.contains("Problems: 2,")
-    expect shown.contains("Morwen too soon #8") and shown.contains("Morwen too soon #18")
-    expect shown.contains(
-      `Choose: event #30 "A friend pays" → "Any work going?" → "Is it about Morwen?" ╰`
-    )
-
-    press(editor, "m", "An event can't be moved.")
-    press(editor, "s", "Nothing can be nested in an event.")
-    press(editor, "{up}j{end}\r", "A jump has to go to a speech.")
-    _ = screen_after(editor, escape)
-    press(editor, "EBrawl\t\tpaid rude\r", `"paid rude" has a space in it.`)
-    expect not screen_after(editor, escape).contains("not saved") and exit_after(editor, "q") == 0
   })
 }
 

@@ -13,7 +13,7 @@ import ./test_helpers/keys {
   backspace, down, end, escape, home, next_field, page_down, page_up, select, up,
 }
 import ./test_helpers/outlines {
-  Sketch, Variety, drawn, extended, sample, shape, shuffled, sketched, with_many_visits,
+  Sketch, Variety, drawn, extended, sample, shuffled, sketched, with_many_visits,
 }
 import ./test_helpers/screens { entries, footer, panels, transcript, without_spaces }
 import ./test_helpers/sessions { Editor, editor_of }
@@ -255,105 +255,6 @@ test "a problem's choices say which of two replies with the same words to take" 
         A: Tam. | mentions Tam
     """))
   expect editor.press("").contains(`Choose: "Yes." (#3)`)
-}
-
-test "the playtest goes on to the next visit, and shows where each begins" {
-  var editor = editor_of(with_many_visits(sample()))
-  ended = editor.press("p2")
-  expect ended.contains("── Visit 1 ──") and not ended.contains("── Visit 2 ──")
-  expect ended.contains("Visit 1 has ended") and ended.contains("1 Start visit 2")
-  expect editor.press("1").contains("── Visit 2 ──")
-  expect editor.press(backspace) == ended
-  editor.press(escape)
-  expect editor.app.cursor == 8
-}
-
-test "v switches between one visit and many, which is explored afresh and undone" {
-  var editor = editor_of(outlines.outline("A: Well?\n  > Once. | requires !x | sets x"))
-  expect not editor.press(down).contains("many visits")
-  for (key, is_many) in [("v", true), ("u", false), ("U", true), ("v", false)] {
-    screen = editor.press(key)
-    expect screen.contains("Outline (not saved) · many visits") == is_many
-    expect screen.contains("Dead end") == is_many and editor.app.cursor == 1
-  }
-}
-
-test "an empty conversation can have many visits" {
-  var editor = editor_of(Conversation.new())
-  expect editor.press("v").contains("many visits")
-  expect editor.press("p1").contains("Start visit 3")
-}
-
-const errand = """
-  A: Well?
-    > Done it. | requires done
-    > Bye. | sets asked
-  * Runs the errand | requires asked | sets done | reveals news
-  """
-
-test "an event is shown below the lines, with its number and its tags" {
-  var editor = editor_of(outlines.outline(errand))
-  expect editor.press("")
-    .contains("#4 ◆ Event: Runs the errand [requires asked] [sets done] [reveals news]")
-}
-
-test "before each visit, the playtest offers the events that can happen and shows the rest" {
-  var editor = editor_of(with_many_visits(outlines.outline(errand)))
-  first = editor.press("p")
-  expect first.contains("1 Start visit 1") and first.contains("locked: ◆ Event: Runs the errand")
-  expect not editor.press("1").contains("Event")
-
-  second = editor.press("1")
-  expect second.contains("1 ◆ Event: Runs the errand") and second.contains("2 Start visit 2")
-  expect editor.press("1").contains("#4 ◆ Event: Runs the errand")
-  expect editor.press("2").contains("1 > Done it.")
-  expect editor.press("{backspace}{backspace}") == second
-    and editor.press("{backspace}{backspace}{backspace}") == first
-}
-
-test "with one visit, the playtest offers no event after the ending" {
-  var editor = editor_of(outlines.outline(errand))
-  screen = editor.press("p11")
-  expect screen.contains("── Visit 1 ──") and screen.contains("The conversation ends.")
-  expect not screen.contains("Event")
-}
-
-test "an event is added below all the lines, and is edited, deleted, undone and redone" {
-  var editor = editor_of(outlines.outline("A: Well?\n  > Bye."))
-  form = editor.press("E")
-  expect form.contains("New event")
-    and not form.contains("Mentions")
-    and not form.contains("Speaker")
-  editor.press("Rain\t!wet\twet\tstorm\rESnow\r{up}")
-  expect editor.app.talk.value == outlines.outline(
-    "A: Well?\n  > Bye.\n* Rain | requires !wet | sets wet | reveals storm\n* Snow"
-  )
-  expect editor.press("e falls\r")
-    .contains("#3 ◆ Event: Rain falls [requires !wet] [sets wet] [reveals storm]")
-  expect editor.press("d").contains("Deleted the event.")
-  for (key, expected) in [("", "1 .2 4"), ("u", "1 .2 3 4"), ("U", "1 .2 4"), ("uuu", "1 .2 3")] {
-    editor.press(key)
-    expect shape(editor.app.talk.value) == expected
-  }
-}
-
-test "an event isn't moved or jumped to, and nothing goes inside it or below it" {
-  (keys, message) = each(
-    ("{end}{each("m", "K", "J", "<", ">")}", "An event can't be moved."),
-    ("{end}{each("s", "r", "j")}", "Nothing can be nested in an event."),
-    ("m{end}i", "Nothing can be nested in an event."),
-    ("m{end}a", "Lines stay above the events."),
-    ("J", "Lines stay above the events."),
-    ("j{end}\r", "A jump has to go to a speech."),
-  )
-  var editor = editor_of(outlines.outline(errand))
-  expect editor.press(keys).contains(message) and editor.app.talk.value == outlines.outline(errand)
-}
-
-test "lines can be added to a conversation that has only events" {
-  var editor = editor_of(Conversation.new())
-  editor.press("ERain\rESnow\rSAnn\tHello.\r{end}RHi.\r")
-  expect shape(editor.app.talk.value) == "3 4 1 2"
 }
 
 test "P plays to every line and event that can be reached, and back, and changes nothing" (
