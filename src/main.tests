@@ -3,26 +3,12 @@ import system { FakeDisk, FakeEnv, FakeLog, FakeStdin, FakeStdout }
 import unix { FakeTerminal }
 import server/scenarios { HostProcess, read_file_bytes, start_command, write_file }
 import ./test_helpers/examples
-import ./test_helpers/keys { backspace, ctrl_c, down, end, escape, page_up, select }
+import ./test_helpers/keys { backspace, ctrl_c, down, escape, page_up, select }
 import ./test_helpers/machine {
-  exit_after, on_machine, open, open_quest, open_tavern, press, screen_after, screen_of,
+  exit_after, on_machine, open, open_quest, open_tavern, press, screen_after,
 }
 import ./test_helpers/outlines
 import ./test_helpers/screens { entries }
-
-test "the exploration catches up with a burst of edits" with scenarios {
-  on_machine(() => { press(open(), "sAnn\tOne.\rSTwo.\rSThree.\r", "Problems: 2") })
-}
-
-test "no line is called unreachable if --limit stops the exploration" with scenarios {
-  on_machine(() => {
-    editor = start_command("inn --limit 1", has_terminal: true)
-    press(editor, "", "Outline")
-    press(editor, "sAnn\tOne.\rSTwo.\r", "#2 Ann: Two.")
-    press(editor, "", "Stopped after")
-    expect not screen_of(editor).contains("Unreachable") and not screen_of(editor).contains("×")
-  })
-}
 
 type WayOut = q | ctrl_c | sigterm
 
@@ -53,15 +39,6 @@ test "it says so if there's no terminal" with scenarios {
   on_machine(() => {
     editor = start_command("inn")
     expect editor.wait_for_exit(10s) == 1 and editor.stderr().contains("can't use the terminal")
-  })
-}
-
-test "no line or event of the quest is called unreachable if --limit stops the exploration"
-    with scenarios {
-  on_machine(() => {
-    shown = screen_after(open_quest("inn --limit 20"), end)
-    expect shown.contains("Stopped after") and shown.contains("#32 ◆ Event")
-    expect not shown.contains("Unreachable") and not shown.contains("×")
   })
 }
 

@@ -1,21 +1,18 @@
-import io
 import random
-import system { FakeDisk }
 import ./app { default_max_states }
 import ./conversation { Conversation }
 import ./directions
 import ./findings
 import ./problems
 import ./step { Step }
-import ./storage
 import ./test_helpers/examples
 import ./test_helpers/keys {
-  backspace, down, end, escape, home, next_field, page_down, page_up, select, up,
+  backspace, down, end, escape, home, mention_too_soon, page_down, page_up, select, up,
 }
 import ./test_helpers/outlines {
   Sketch, Variety, drawn, extended, sample, shuffled, sketched, with_many_visits,
 }
-import ./test_helpers/screens { entries, footer, panels, transcript, without_spaces }
+import ./test_helpers/screens { footer, panels, transcript, without_spaces }
 import ./test_helpers/sessions { Editor, editor_of }
 
 test "a conversation is played by numbers or by arrows, and left at the last line said" {
@@ -26,39 +23,6 @@ test "a conversation is played by numbers or by arrows, and left at the last lin
   expect editor.press("{down}\r").contains("The conversation ends.")
   expect editor.press("{backspace}11").contains("Bard: To the mill.")
   expect editor.press(escape).contains("Outline") and editor.app.cursor == 7
-}
-
-// Moves "Where did Tam go?" up among the first replies.
-const mention_too_soon = "{down.repeat(6)}<<"
-
-test "a move's problem is shown as new, with the choices that reproduce it" {
-  var editor = editor_of(sample())
-  expect editor.press("").contains("None found in 12 combinations")
-  screen = editor.press(mention_too_soon)
-  expect screen.contains("Problems: 1, 1 new") and screen.contains("Mentions Tam too soon #7")
-  expect screen.contains(`Choose: "Where did Tam go?"`)
-  expect not editor.press("K").contains("new")
-  expect editor.press("uuu").contains("Problems: 0")
-}
-
-test "n goes round the problems, and so do the arrows after Tab" {
-  var editor = editor_of(outlines.outline("A: One.\nA: Two.\nA: Three."))
-  editor.press("")
-  for (keys, row) in [("n", 1), ("n", 2), ("n", 1), ("\t{down}", 2)] {
-    editor.press(keys)
-    expect editor.app.cursor == row
-  }
-}
-
-test "no line is called unreachable during an exploration, or after one that was cut short" {
-  // The first move leaves few enough combinations for this limit, and the second brings more.
-  var editor = editor_of(sample(), max_states: 4)
-  expect editor.press("{down}<").contains("Unreachable")
-  editor.session.send_keys("K")
-  expect editor.screen().contains("Exploring") and not editor.screen().contains("Unreachable")
-
-  screen = editor.press("")
-  expect screen.contains("Stopped after") and not screen.contains("Unreachable")
 }
 
 const angry_loop = """
@@ -110,26 +74,6 @@ test "Enter alone gets to every problem, after branches have moved" (seed: u64) 
   }
 }
 
-// Each line's id differs from its row once the first is moved to the end.
-const cellar = """
-  > Never. | requires never
-  A: Well?
-    > Leave. | requires !down
-    > Go down. | requires key !down | sets down
-      A: It's dark.
-        -> 5
-    > Take the key. | sets key
-      -> 2
-  """
-
-test "a problem's choices are listed in order, and its lines go by their ids" {
-  var editor = editor_of(outlines.outline(cellar))
-  screen = editor.press("J")
-  expect screen.contains("From #5, no choices")
-  expect screen.contains(`Choose: "Take the key." → "Go down." `)
-  expect editor.press("nn").contains("#2 is taken before #1 is looked at.")
-}
-
 test "a route that's too long for the panel is played by Enter, past the replies that leave it" {
   var written = ""
   for step in 0..40 {
@@ -149,12 +93,6 @@ test "a route can be left, rejoined and skipped along" {
   expect editor.press("\r1").contains("You've left the route")
   expect editor.press(backspace).contains("★ 2")
   expect editor.press("f").contains("▸ Endless loop.")
-}
-
-test "problems are marked in the margin" {
-  var editor = editor_of(outlines.outline("A: One. | mentions x\nA: Two.\n  A: Three."))
-  screen = editor.press("")
-  expect screen.contains("!  #1") and screen.contains("×  #2") and screen.contains("×  #3")
 }
 
 test "no keys break the outline or the screen" (
@@ -245,16 +183,6 @@ test "the playtest shows the latest word after each step, and paging shows every
       expect words.all(word => shown.contains(word))
     }
   }
-}
-
-test "a problem's choices say which of two replies with the same words to take" {
-  var editor = editor_of(outlines.outline("""
-    A: Well?
-      > Yes.
-      > Yes.
-        A: Tam. | mentions Tam
-    """))
-  expect editor.press("").contains(`Choose: "Yes." (#3)`)
 }
 
 test "P plays to every line and event that can be reached, and back, and changes nothing" (
@@ -354,39 +282,13 @@ test "a long search is given up if another line is selected with no key, as by a
   expect editor.app.mode is :browsing
 }
 
-// The example quest, with 16 more events that each set a flag which nothing requires.
-fn editor_of_deeds() -> Editor {
-  var talk = with Fs, Disk, FileInfo, FileControl = FakeDisk.new() {
-    io.save("conversation.json", examples.quest)
-    storage.load(".")
-  }
-
-  for n in 1..=16 {
-    _ = talk.add(none, outlines.content("* Deed {n} | sets deed{n}"))
-  }
-
-  editor_of(talk)
-}
-
-test "events whose flags nothing requires stop neither the exploration nor P" {
-  var editor = editor_of_deeds()
-  editor.session.resize((80, 50))
-  expect editor.press("").contains("None found")
-  expect entries(editor.press("{select(31)}P")).join(" ")
-    == "Visit1 #1 #2 #3 #4 #2 #6 #7 #8 #9 #10 #2 #28 #29 #32 Visit2 #1 #2 #30 ▸#31"
-
-  screen = editor.press("{escape}v")
-  expect screen.contains("Problems: 2,") and not screen.contains("Stopped")
-  expect screen.contains("Unreachable #30") and screen.contains("Unreachable #32")
-}
-
 fn Editor.flags_that_are_yes(self) -> List<Text> {
   :playing(now) = @app.mode else panic("it isn't playing")
   now.play.flags().filter(((_, is_on)) => is_on).map(((name, _)) => name)
 }
 
 test "a flag that nothing requires is still played, and counts once something requires it" {
-  var editor = editor_of_deeds()
+  var editor = editor_of(examples.quest_with_deeds())
   editor.session.resize((80, 50))
   expect editor.press("p2").contains("!deed1 deed2 !deed3")
   expect editor.press(backspace).contains("!deed1 !deed2 !deed3")
@@ -503,7 +405,7 @@ test "six long flags can all be read" {
 }
 
 test "twenty flags can all be read after P, at 80 by 21" {
-  var editor = editor_of_deeds()
+  var editor = editor_of(examples.quest_with_deeds())
   editor.session.resize((80, 21))
   screen = editor.press("{select(31)}P")
   deeds = List.filled_by(16, at => "!deed{at + 1}").join(" ")
@@ -556,29 +458,4 @@ test "at 80 by 21 or more, every flag and its value can be read, which changes n
   editor.resize_at_random(edit rng)
   values = flags.map(flag => if given.has(flag) { flag } else { "!{flag}" })
   expect editor.read_flags() == "Flags:{values.join("")}idle"
-}
-
-// The steps of the route to each dead end that's marked as new.
-fn Editor.new_dead_ends(self) -> List<List<Step>> {
-  report = @app.report() else panic("there's no report")
-  var routes = List<List<Step>>()
-  for at, problem in report.problems {
-    if problem.kind is :dead_end and @app.is_new.value[at] { routes.push(problem.route) }
-  }
-
-  routes
-}
-
-test "a dead end inside the first line and one as the visit opens are each new in turn" {
-  var editor = editor_of(outlines.outline("> Hello | requires a\n  > Bye\n* Rain | sets a"))
-  editor.press("")
-  inside = editor.press("{down}e\tb\r")
-  expect inside.contains("Problems: 3, 2 new") and inside.contains("new Unreachable #2")
-  expect inside.count("new Dead end #1") == 1
-  expect editor.new_dead_ends() == [[:event(2), :away, :opening, :line(0)]]
-
-  editor.press("{up}e{next_field}\r")
-  opening = editor.press("e\ta\r")
-  expect opening.contains("Problems: 3, 1 new") and opening.count("new Dead end #1") == 1
-  expect editor.new_dead_ends() == [[:opening]]
 }

@@ -33,3 +33,6 @@ pub fn speech_by(speaker: Str, key: Str = "s") -> Text {
 // With v, these make the example quest from the example tavern.
 pub const add_hand_in = "{down}rI found Morwen.\tfound\t\t\tMorwen\rsBless you.\r"
 pub const add_event = "EFinds Morwen\thired\tfound\r"
+
+// In the sample, moves "Where did Tam go?" up among the first replies.
+pub const mention_too_soon = "{down.repeat(6)}<<"
