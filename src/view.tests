@@ -1,19 +1,15 @@
 import random
-import ./app { default_max_states }
 import ./conversation { Conversation }
-import ./directions
 import ./findings
 import ./problems
 import ./step { Step }
 import ./test_helpers/examples
-import ./test_helpers/keys {
-  backspace, down, end, escape, home, mention_too_soon, page_down, page_up, select, up,
-}
+import ./test_helpers/keys { backspace, down, end, escape, home, page_down, page_up, select, up }
 import ./test_helpers/outlines {
   Sketch, Variety, drawn, extended, sample, shuffled, sketched, with_many_visits,
 }
 import ./test_helpers/screens { footer, panels, transcript, without_spaces }
-import ./test_helpers/sessions { Editor, editor_of }
+import ./test_helpers/sessions { Editor, choice_count, editor_of }
 
 test "a conversation is played by numbers or by arrows, and left at the last line said" {
   var editor = editor_of(sample())
@@ -39,14 +35,6 @@ test "Enter alone plays the route to a problem" {
   expect editor.press("\r").contains("▸ Endless loop. From #1")
   editor.press(escape)
   expect editor.app.cursor == 0
-}
-
-// With no events, the first visit starts by itself.
-fn choice_count(talk: Conversation, route: [Step]) -> Int {
-  count = route.count(
-    step => step is :opening | :event(_) or (step is :line(row) and talk.lines[row].is_reply())
-  )
-  if talk.lines.any(each => each.is_event()) { count } else { count - 1 }
 }
 
 test "Enter alone gets to every problem, after branches have moved" (seed: u64) {
@@ -183,103 +171,6 @@ test "the playtest shows the latest word after each step, and paging shows every
       expect words.all(word => shown.contains(word))
     }
   }
-}
-
-test "P plays to every line and event that can be reached, and back, and changes nothing" (
-  seed: u64,
-) {
-  var rng = random.new(seed)
-  talk = shuffled(drawn(each(Variety.all), seed), edit rng)
-  var editor = editor_of(talk)
-  editor.session.resize((80, 100))
-  editor.press("vvu")
-  for row, wanted in talk.lines {
-    editor.app.select(row)
-    before = editor.press("")
-    var screen = editor.press("P")
-    :route(route) = directions.to_row(editor.app.talk.value, row, 1000) else {
-      expect screen.contains("#{wanted.id} can't be reached.") and editor.press(escape) == before
-      continue
-    }
-
-    expect editor.app.mode is :playing(now) and now.play.steps()[..route.size] == route
-    expect screen.count("▸") == if wanted.target() is none { 1 } else { 0 }
-    expect screen.contains("▸ {"#{wanted.id}".pad_start(3)} ") == (wanted.target() is none)
-
-    arrived = screen
-    choices = choice_count(talk, route)
-    screen = editor.press(backspace.repeat(choices))
-    for _ in 0..choices {
-      expect screen.contains("★ to get to #{wanted.id}.") and screen.contains("skip to the line")
-      expect not screen.contains("problem") and not screen.contains("▸")
-      screen = editor.press("\r")
-    }
-
-    expect screen == arrived and editor.press(escape) == before and editor.app.cursor == row
-  }
-
-  expect editor.press("U").contains("Outline") and not editor.app.has_unsaved_changes()
-  expect not editor.press("uu").contains("nothing to undo") and editor.app.talk.value == talk
-}
-
-const two_ways = """
-  A: Well?
-    > Short.
-      A: Here.
-        A: And after.
-    > Long.
-      A: This way.
-        -> 3
-    > Neither.
-  """
-
-test "after P, Esc goes to the line if play got there by any way, and otherwise to the last" {
-  (choice, shown, row) = each(
-    ("", "Choose the replies marked ★ to get to #3.", 0),
-    ("f", "▸  #3 A: Here.", 2),
-    ("2", "▸  #3 A: Here.", 2),
-    ("3", "You've left the route to #3.", 7),
-  )
-  var editor = editor_of(outlines.outline(two_ways))
-  expect editor.press("{down}{down}P{backspace}{choice}").contains(shown)
-  editor.press(escape)
-  expect editor.app.cursor == row
-}
-
-test "P on a line that has a problem doesn't call it one, and stops where play goes round" {
-  var editor = editor_of(outlines.outline("A: Tam. | mentions Tam\n  -> 1"))
-  editor.press("")
-  screen = editor.press("P")
-  expect screen.count("▸") == 1 and screen.contains("▸  #1") and screen.contains("goes round")
-  expect not screen.contains("too soon") and not screen.contains("Endless")
-}
-
-test "P doesn't say that a line can't be reached if the limit stopped its search" {
-  var editor = editor_of(sample(), max_states: 4)
-  screen = editor.press("{down.repeat(7)}P")
-  expect screen.contains("stopped before it found #8.") and not screen.contains("be reached")
-  expect editor.press("{down}P").contains("▸  #9")
-}
-
-test "P plays at once after an edit, so the keys behind it go to the playtest" {
-  var editor = editor_of(sample())
-  editor.session.send_keys("{mention_too_soon}P{backspace}")
-  expect editor.screen().contains("★ 2 > Where did Tam go?") and editor.app.analysis is :exploring
-}
-
-test "a long search for a route is given up at any key, which does what it usually does" {
-  (key, shown) =
-    each((escape, "Outline"), ("v", "many visits"), ("e", "Speaker"), ("p", "Playtest"))
-  var editor = editor_of(outlines.far_off(), default_max_states)
-  expect editor.press("{down}{down}P").contains("Looking for a route to #3…")
-  expect editor.press(key).contains(shown) and editor.app.mode is not :seeking
-}
-
-test "a long search is given up if another line is selected with no key, as by a click" {
-  var editor = editor_of(outlines.far_off(), default_max_states)
-  editor.press("{down}{down}P")
-  editor.app.select(0)
-  expect editor.app.mode is :browsing
 }
 
 fn Editor.flags_that_are_yes(self) -> List<Text> {

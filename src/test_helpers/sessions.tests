@@ -3,6 +3,7 @@ import extra/term_ui as ui
 import ../app { App }
 import ../conversation { Conversation }
 import ../problems
+import ../step { Step }
 import ../view
 
 pub data Editor { app: App, session: ui.Session }
@@ -34,4 +35,13 @@ pub fn Editor.screen(edit self) -> Text {
 fn pretend_to_save(edit app: App) -> Bool {
   app.saved = app.talk
   true
+}
+
+// How many choices the playtest asks for on a route. With no events, the first visit starts by
+// itself.
+pub fn choice_count(talk: Conversation, route: [Step]) -> Int {
+  count = route.count(
+    step => step is :opening | :event(_) or (step is :line(row) and talk.lines[row].is_reply())
+  )
+  if talk.lines.any(each => each.is_event()) { count } else { count - 1 }
 }
