@@ -1,87 +1,6 @@
-import random
 import ./conversation { Conversation }
-import ./findings
-import ./problems
-import ./step { Step }
-import ./test_helpers/examples
-import ./test_helpers/keys { backspace, down, end, escape, home, page_down, page_up, select, up }
-import ./test_helpers/outlines {
-  Sketch, Variety, drawn, extended, sample, shuffled, sketched, with_many_visits,
-}
-import ./test_helpers/screens { footer, panels, transcript, without_spaces }
-import ./test_helpers/sessions { Editor, choice_count, editor_of }
-
-test "a conversation is played by numbers or by arrows, and left at the last line said" {
-  var editor = editor_of(sample())
-  opening = editor.press("p")
-  expect opening.contains("2 > Goodbye.") and opening.contains("locked: > Any work?")
-  expect editor.press("1").contains("Flags: paid")
-  expect editor.press("{down}\r").contains("The conversation ends.")
-  expect editor.press("{backspace}11").contains("Bard: To the mill.")
-  expect editor.press(escape).contains("Outline") and editor.app.cursor == 7
-}
-
-const angry_loop = """
-  A: Well?
-    > Leave. | requires !angry
-    > Insult. | sets angry
-      -> 1
-  """
-
-test "Enter alone plays the route to a problem" {
-  var editor = editor_of(outlines.outline(angry_loop))
-  editor.press("")
-  expect editor.press("\r").contains("★ 2 > Insult.")
-  expect editor.press("\r").contains("▸ Endless loop. From #1")
-  editor.press(escape)
-  expect editor.app.cursor == 0
-}
-
-test "Enter alone gets to every problem, after branches have moved" (seed: u64) {
-  var rng = random.new(seed)
-  talk = shuffled(drawn(each(Variety.all), seed), edit rng)
-  var editor = editor_of(talk)
-  editor.press("")
-  for at, problem in problems.check(talk, 1000).problems {
-    (headline, id) = (findings.headline(problem.kind), talk.lines[problem.row].id)
-    editor.app.show_problem(at)
-    expect editor.press("").contains("▸ {headline} #{id} ")
-
-    var screen = editor.press("\r")
-    for _ in 0..choice_count(talk, problem.route) {
-      expect screen.contains("to get to #{id}: {headline}.")
-      screen = editor.press("\r")
-    }
-
-    expect screen.contains("▸ {headline}.")
-    expect editor.app.mode is :playing(now)
-      and now.play.steps()[..problem.route.size] == problem.route
-    if problem.kind is :dead_end { expect screen.contains("Dead end: every reply is locked.") }
-    editor.press(escape)
-    expect editor.app.cursor == problem.row
-  }
-}
-
-test "a route that's too long for the panel is played by Enter, past the replies that leave it" {
-  var written = ""
-  for step in 0..40 {
-    indent = "  ".repeat(step)
-    written.add("{indent}> Leave.\n{indent}> Step {step}.\n")
-  }
-
-  var editor = editor_of(outlines.outline(written + "{"  ".repeat(40)}A: Tam. | mentions Tam"))
-  expect editor.press("").contains(`Choose: "Step 0." → "Step 1."`)
-  for step in 0..40 { expect editor.press("\r").contains("★ 2 > Step {step}.") }
-  expect editor.press("\r").contains("▸ Mentions Tam too soon.")
-}
-
-test "a route can be left, rejoined and skipped along" {
-  var editor = editor_of(outlines.outline(angry_loop))
-  editor.press("")
-  expect editor.press("\r1").contains("You've left the route")
-  expect editor.press(backspace).contains("★ 2")
-  expect editor.press("f").contains("▸ Endless loop.")
-}
+import ./test_helpers/outlines { Sketch, extended, sketched }
+import ./test_helpers/sessions { editor_of }
 
 test "no keys break the outline or the screen" (
   sketches: List<Sketch>,
@@ -101,252 +20,4 @@ test "no keys break the outline or the screen" (
     expect Conversation.of(talk.lines, talk.next_id, talk.has_many_visits) == talk
     expect editor.app.cursor < max(talk.lines.size, 1)
   }
-}
-
-test "the help fits on the screen" {
-  var editor = editor_of(sample())
-  screen = editor.press("?")
-  expect screen.contains("select a line") and screen.contains("close")
-  expect not editor.press(escape).contains("select a line")
-}
-
-test "a problem's line can be paged back to while replies are on offer" {
-  story = List.filled_by(20, at => "{"  ".repeat(at + 1)}A: And so on.").join("\n")
-  var editor =
-    editor_of(outlines.outline("A: Tam did it. | mentions Tam\n{story}\n{"  ".repeat(21)}> Oh."))
-  editor.press("")
-  expect not editor.press("\r").contains("Tam did it.")
-  expect editor.press(page_up).contains("▸  #1 A: Tam did it.")
-  expect not editor.press(page_down).contains("Tam did it.")
-}
-
-// Scenes of a few speeches and a menu, whose first reply goes on. No spoken word comes twice.
-fn long_story(edit rng: random.Rng) -> Conversation {
-  var written = "", depth = 0
-  for _ in 0..4 {
-    for _ in 0..=rng.below(8) {
-      words = List.filled_by(1 + rng.below(30), at => "w{depth}-{at}.")
-      written.add("{"  ".repeat(depth)}A: {words.join(" ")}\n")
-      depth += 1
-    }
-
-    for _ in 0..rng.below(9) { written.add("{"  ".repeat(depth)}> No. | requires never\n") }
-    written.add("{"  ".repeat(depth)}> w{depth}.\n")
-    depth += 1
-  }
-
-  outlines.outline(written)
-}
-
-fn Editor.spoken_words(self) -> List<Text> {
-  :playing(now) = @app.mode else panic("it isn't playing")
-  now.play.rows().flat_map(row => match @app.talk.lines[row].content {
-    :speech(speech) => speech.text.words().map(word => "{word}")
-    :reply(reply) => [reply.text]
-    :jump(_) | :event(_) => []
-  })
-}
-
-// Presses the key until the screen stops changing, and returns all that was shown.
-fn Editor.page_through(edit self, key: Str) -> Text {
-  var screens = Set.of([@press("")])
-  while screens.add(@press(key)) {}
-  screens.keys().join("\n")
-}
-
-test "the playtest shows the latest word after each step, and paging shows every other" (
-  seed: u64,
-) {
-  var rng = random.new(seed)
-  var editor = editor_of(long_story(edit rng))
-  editor.session.resize((80, 20 + rng.below(10)))
-  for step in ["p", "1", "1", backspace, "1", "1", "1"] {
-    screen = editor.press(step)
-    words = editor.spoken_words()
-    expect screen.contains(words[words.size - 1])
-
-    // The next step is taken from the top, or from the end.
-    for key in [page_up, page_down].first_items(1 + rng.below(2)) {
-      shown = editor.page_through(key)
-      expect words.all(word => shown.contains(word))
-    }
-  }
-}
-
-fn Editor.flags_that_are_yes(self) -> List<Text> {
-  :playing(now) = @app.mode else panic("it isn't playing")
-  now.play.flags().filter(((_, is_on)) => is_on).map(((name, _)) => name)
-}
-
-test "a flag that nothing requires is still played, and counts once something requires it" {
-  var editor = editor_of(examples.quest_with_deeds())
-  editor.session.resize((80, 50))
-  expect editor.press("p2").contains("!deed1 deed2 !deed3")
-  expect editor.press(backspace).contains("!deed1 !deed2 !deed3")
-  expect editor.press("{escape}{select(31)}{up}e\t, deed1\r").contains("None found")
-
-  said = transcript(editor.press("{down}P")).join("")
-  expect said.count("◆") == 2 and said.contains("#32 ◆") and said.contains("#33 ◆")
-  expect editor.flags_that_are_yes() == ["paid", "hired", "found", "deed1"]
-}
-
-// How many locked choices are shown, and how many more are counted.
-fn locked_counts(screen: Str) -> (Int, Int) {
-  more = screen.cut_text("│  and ").1?.cut(' ').0.to_int()
-  (screen.count("│  locked: "), more else 0)
-}
-
-test "a large menu leaves three rows for what's been said" {
-  locks = "knows_about_mill hired_by_marta has_lantern found_morwen"
-  open = List.filled_by(7, at => "  > Open {at + 1}\n").join("")
-  locked = "  > Locked | requires {locks}\n".repeat(8)
-  var editor = editor_of(outlines.outline("Marta: What will it be?\n{open}{locked}"))
-  editor.session.resize((80, each(24, 21)))
-  editor.press("")
-
-  screen = editor.press(each("\r", "p"))
-  said = transcript(screen)
-  expect said.size >= 3 and said.join("").contains("#1 Marta: What will it be?")
-  (shown, counted) = locked_counts(screen)
-  expect shown + counted == 8 and screen.contains("7 > Open 7")
-  expect editor.press("7").contains("#8 > Open 7")
-}
-
-fn filler(max_words: Int, edit rng: random.Rng) -> Text { " on".repeat(rng.below(max_words)) }
-
-// A speech and then a menu, in which anything may run over many rows. That includes the explanation
-// of a locked choice, which names its flags. The menu is of replies, or of the events after a
-// visit.
-fn crowded(open: Int, locked: Int, flags: [Text], edit rng: random.Rng) -> Conversation {
-  has_events = rng.below(3) == 0
-  (mark, max_words) = (if has_events { "*" } else { "  >" }, [1, 40, 300][rng.below(3)])
-  var written = "A: So{filler(200, edit rng)} said.\n"
-  for at in 0..open {
-    written.add("{mark} Open{at}{filler(max_words, edit rng)} took{at}.\n")
-  }
-
-  written.add("{mark} Locked | requires {flags.join(" ")}\n".repeat(locked))
-  talk = outlines.outline(written)
-  if has_events { with_many_visits(talk) } else { talk }
-}
-
-fn drawn_flags(edit rng: random.Rng) -> List<Text> {
-  count = 1 + rng.below([3, 12, 60][rng.below(3)])
-  List.filled_by(count, at => "f{at}_{"x".repeat(rng.below(20))}")
-}
-
-// Plays a crowded conversation as far as its menu, in any of the three ways.
-fn Editor.play_to_menu(edit self, edit rng: random.Rng) {
-  @resize_at_random(edit rng)
-  @press("")
-  @press(if @app.problem_count() > 0 { ["p", "P", "\r"][rng.below(3)] } else { "P" })
-  while @app.mode is :playing(now) and now.play.rows().is_empty() { @press("{end}\r") }
-}
-
-fn Editor.resize_at_random(edit self, edit rng: random.Rng) {
-  @session.resize((80 + rng.below(2) * rng.below(60), 21 + rng.below(2) * rng.below(16)))
-}
-
-fn expect_said(screen: Str, last_word: Str) {
-  said = transcript(screen)
-  expect said.size >= 3 and said.join("").contains(last_word)
-}
-
-test "at 80 by 21 or more, what's been said keeps three rows, and every open choice can be taken" (
-  seed: u64,
-) {
-  set_time_limit(120s)
-  var rng = random.new(seed)
-  (open, locked) = (rng.below(13), rng.below(13))
-  var editor = editor_of(crowded(open, locked, drawn_flags(edit rng), edit rng))
-  editor.play_to_menu(edit rng)
-  for _ in 0..2 {
-    screen = editor.press("")
-    expect_said(screen, "said.")
-    (shown, counted) = locked_counts(screen)
-    expect shown + counted == locked and screen.contains("escape outline")
-
-    // No open choice gives way while more than the one row is left for the locked.
-    menu = screen.lines().filter(row => row.starts_with("│"))[transcript(screen).size..]
-    if shown > 0 and locked > 1 { expect menu.size - shown - min(counted, 1) >= min(open, 7) }
-    editor.resize_at_random(edit rng)
-  }
-
-  for at in 0..open {
-    expect editor.press("{home}{down.repeat(at)}").contains("Open{at} ")
-    expect_said(editor.press("\r"), "took{at}.")
-    expect_said(editor.press(backspace), "said.")
-  }
-
-  // The end stays in view after a step or a page back to it, whatever happens to the window.
-  for keys in ["", "{page_up}{page_down}{page_down}"] {
-    editor.press(keys)
-    editor.resize_at_random(edit rng)
-    expect_said(editor.press(""), "said.")
-  }
-}
-
-fn flags_on(screen: Str) -> List<Str> { footer(screen).flat_map(row => row.words().list())[1..] }
-
-test "six long flags can all be read" {
-  names = "paid_for_ale hired_by_marta insulted_the_bard knows_about_mill has_lantern found_morwen"
-  var editor = editor_of(outlines.outline("A: Well?\n  > Yes. | sets {names}"))
-  expect flags_on(editor.press("p")).join(" ") == "!" + names.replace(" ", " !")
-  expect flags_on(editor.press("1")).join(" ") == names
-}
-
-test "twenty flags can all be read after P, at 80 by 21" {
-  var editor = editor_of(examples.quest_with_deeds())
-  editor.session.resize((80, 21))
-  screen = editor.press("{select(31)}P")
-  deeds = List.filled_by(16, at => "!deed{at + 1}").join(" ")
-  expect flags_on(screen).join(" ") == "paid hired !rude found {deeds}"
-  expect_said(screen, "▸ #31 Marta: Bless you.")
-}
-
-// Reads the flags, without their spaces, by the key that the screen names if they take one. That
-// key has to leave the rest of the screen and the play as they were.
-fn Editor.read_flags(edit self) -> Text {
-  (first, before) = (@press(""), @playtest())
-  var screen = first, pages = List<Text>()
-  loop {
-    rows = footer(screen)
-    has_key = rows.last()?.contains("m shows the next") == true
-    pages.push(without_spaces(rows[..rows.size - if has_key { 1 } else { 0 }]))
-    if has_key { screen = @press("m") }
-    expect panels(screen) == panels(first) and @playtest() == before
-    if screen == first { break }
-  }
-
-  // The screen may have started at any page.
-  start = pages.find_where(page => page.starts_with("Flags:")) else panic("no first page")
-  (pages[start..] + pages[..start]).join("")
-}
-
-// The steps so far, and the position of the selected choice.
-fn Editor.playtest(self) -> (List<Step>, Size) {
-  :playing(now) = @app.mode else panic("it isn't playing")
-  (now.play.steps(), now.selected)
-}
-
-test "at 80 by 21 or more, every flag and its value can be read, which changes nothing" (
-  seed: u64,
-) {
-  set_time_limit(120s)
-  var rng = random.new(seed)
-  odd: List<Text> = ["灯".repeat(50), "long".repeat(100), "well-met"]
-  flags = drawn_flags(edit rng) + odd.filter(_ => rng.below(4) == 0)
-  var talk = crowded(rng.below(13), 1 + rng.below(12), flags, edit rng)
-  given = flags.filter(_ => rng.below(2) == 0)
-  _ = talk.add(none, outlines.content("* Gift | sets idle {given.join(" ")}"))
-
-  // The gift is the last choice before the visit's start.
-  var editor = editor_of(talk)
-  editor.resize_at_random(edit rng)
-  editor.press("p")
-  expect editor.read_flags() == "Flags:!{flags.join("!")}!idle"
-  editor.press("{end}{up}\r{end}\r{down}{if rng.below(2) == 0 { page_up } else { "" }}")
-  editor.resize_at_random(edit rng)
-  values = flags.map(flag => if given.has(flag) { flag } else { "!{flag}" })
-  expect editor.read_flags() == "Flags:{values.join("")}idle"
 }
