@@ -11,8 +11,10 @@ pub const page_down = "\x1b[6~"
 pub const shift_tab = "\x1b[Z"
 pub const escape = "\x1b"
 pub const backspace = "\x7f"
+pub const delete = "\x1b[3~"
 pub const ctrl_a = "\x01"
 pub const ctrl_c = "\x03"
+pub const ctrl_s = "\x13"
 pub const ctrl_u = "\x15"
 pub const ctrl_z = "\x1a"
 

@@ -15,9 +15,12 @@ pub fn panels(screen: Str) -> List<Str> {
 
 // The rows between the panels and the keys, which have the message or a playtest's flags.
 pub fn footer(screen: Str) -> List<Str> {
-  rows = screen.lines()
+  rows = screen.split('\n').list()  // The keys' row is empty while the form is open.
   rows[panels(screen).size..rows.size - 1]
 }
+
+// The message below the outline and the problems.
+pub fn message(screen: Str) -> Text { prose(footer(screen).join(" ")) }
 
 // The rows inside a playtest's first panel, which has what's been said.
 pub fn transcript(screen: Str) -> List<Str> { screen.cut_text("╰").0.lines()[1..] }

@@ -1,7 +1,10 @@
 // Reading the outline, and adding, moving and deleting its lines.
+import server/scenarios
 import ../conversation { Conversation }
-import ../test_helpers/keys { down, end, escape, left, right, up }
+import ../test_helpers/keys { ctrl_s, delete, down, end, escape, left, right, select, up }
+import ../test_helpers/machine { has_file_with, on_machine, open_tavern, screen_after }
 import ../test_helpers/outlines { sample, shape }
+import ../test_helpers/screens { message }
 import ../test_helpers/sessions { editor_of }
 
 test "the outline shows each line, with its number and its tags" {
@@ -115,4 +118,22 @@ test "edits are undone and redone, until there's a new one" {
   expect shape_after("{down}JJuuu") == shape(sample())
   expect shape_after("{down}JJuuU") == shape_after("{down}J")
   expect shape_after("{down}Ju<U") == shape_after("{down}<")
+}
+
+test "a key that has nothing to do says so, and Delete and Ctrl-S work as d and w do"
+    with scenarios {
+  on_machine(() => {
+    editor = open_tavern()
+    for (keys, said) in [
+      ("u", "There's nothing to undo."),
+      ("U", "There's nothing to redo."),
+      ("g", "That line isn't a jump."),
+      ("{select(28)}{delete}", "Deleted 2 lines. Press u to undo."),
+      (ctrl_s, "Saved the conversation and 3 scripts."),
+    ] {
+      expect message(screen_after(editor, keys)) == said
+    }
+
+    expect not has_file_with("inn/conversation.json", "Goodnight.")
+  })
 }

@@ -2,12 +2,16 @@
 import io
 import random
 import system { FakeDisk }
-import server/scenarios { read_file_bytes }
+import server/scenarios { read_file, read_file_bytes }
 import ../app { App }
 import ../saving
 import ../storage
 import ../test_helpers/examples
-import ../test_helpers/machine { exit_after, on_machine, open, open_tavern, press, script }
+import ../test_helpers/keys { delete, escape }
+import ../test_helpers/machine {
+  exit_after, on_machine, open, open_tavern, press, screen_after, script,
+}
+import ../test_helpers/screens { message }
 
 test "undoing a new line leaves nothing to save, and keeps its number for redo" with scenarios {
   on_machine(() => {
@@ -35,6 +39,18 @@ test "a saved number stays used when the folder is opened again" with scenarios 
   on_machine(() => {
     expect exit_after(open_tavern(), "rFirst.\rwuwq") == 0
     press(open(), "rSecond.\r", "#31 · > Second.")
+  })
+}
+
+test "with no number left, a new line is refused, and stays in the form" with scenarios {
+  full = examples.tavern.utf8_lossy().replace(`"next_id":30`, `"next_id":9223372036854775807`)
+  on_machine(files: [("inn/conversation.json", full)], () => {
+    editor = open()
+    shown = screen_after(editor, "rHi.\r")
+    expect message(shown) == "The file's next_id is too large to number another line."
+    expect shown.contains("New reply") and shown.contains("Hi.")
+    expect not screen_after(editor, escape).contains("not saved")
+    expect exit_after(editor, "wq") == 0 and read_file("inn/conversation.json") == full
   })
 }
 

@@ -3,9 +3,9 @@ import random
 import ../conversation { Conversation }
 import ../step { Step }
 import ../test_helpers/examples
-import ../test_helpers/keys { backspace, down, end, home, page_down, page_up, select, up }
+import ../test_helpers/keys { backspace, down, end, escape, home, page_down, page_up, select, up }
 import ../test_helpers/outlines { with_many_visits }
-import ../test_helpers/screens { footer, panels, transcript, without_spaces }
+import ../test_helpers/screens { footer, panels, prose, transcript, without_spaces }
 import ../test_helpers/sessions { Editor, editor_of }
 
 test "a problem's line can be paged back to while replies are on offer" {
@@ -98,6 +98,26 @@ test "a large menu leaves three rows for what's been said" {
   expect editor.press("7").contains("#8 > Open 7")
 }
 
+// The flags from one number to another, as in "!flag10 !flag11".
+fn numbered_flags(first: Int, last: Int, sign: Str = "") -> Text {
+  List.filled_by(last - first + 1, at => "{sign}flag{first + at}").join(" ")
+}
+
+test "the locked choices and the flags give way before the open choices or the explanation" {
+  locked = "  > Locked | requires knows_about_mill hired_by_marta has_lantern found_morwen"
+  replies = "  > Open\n".repeat(7) + "{locked}\n".repeat(7) + locked
+  var editor = editor_of(outlines.outline("A: Well?\n{replies} | sets {numbered_flags(10, 69)}"))
+  editor.session.resize((80, 21))
+  editor.press("")
+  screen = editor.press("\r")
+  rows = screen.lines()
+  expect transcript(screen).size == 3 and rows[5].starts_with("▸ Unreachable.")
+  expect rows[8].contains("You") and rows[9..16].all(row => row.contains("> Open"))
+  expect prose(rows[16]) == "and 8 more, all locked"
+  expect footer(screen).size == 2
+  expect footer(screen)[1].trim() == "Page 1 of 7 of the flags. m shows the next."
+}
+
 fn filler(max_words: Int, edit rng: random.Rng) -> Text { " on".repeat(rng.below(max_words)) }
 
 // A speech and then a menu, in which anything may run over many rows. That includes the explanation
@@ -183,6 +203,24 @@ test "twenty flags can all be read after P, at 80 by 21" {
   deeds = List.filled_by(16, at => "!deed{at + 1}").join(" ")
   expect flags_on(screen).join(" ") == "paid hired !rude found {deeds}"
   expect_said(screen, "▸ #31 Marta: Bless you.")
+}
+
+test "m goes round the pages of flags, and each playtest starts at the first" {
+  var editor = editor_of(outlines.outline("A: Well?\n  > Yes. | sets {numbered_flags(10, 69)}"))
+  first = "Flags: {numbered_flags(10, 38, "!")} Page 1"
+  second = "{numbered_flags(39, 68, "!")} Page 2"
+  for (keys, page) in [
+    ("p", first),
+    ("m", second),
+    ("m", "!flag69 Page 3"),
+    ("m", first),
+    ("m", second),
+    ("{escape}p", first),
+  ] {
+    shown = footer(editor.press(keys))
+    expect shown.size == 4
+      and prose(shown.join(" ")) == "{page} of 3 of the flags. m shows the next."
+  }
 }
 
 // Reads the flags, without their spaces, by the key that the screen names if they take one. That

@@ -4,8 +4,8 @@ import ../step { Step }
 import ../test_helpers/examples
 import ../test_helpers/keys { down, end, escape, mention_too_soon, next_field, select, up }
 import ../test_helpers/machine { on_machine, open, open_quest, press, screen_after, screen_of }
-import ../test_helpers/outlines { sample }
-import ../test_helpers/screens { entries }
+import ../test_helpers/outlines { sample, with_many_visits }
+import ../test_helpers/screens { entries, prose }
 import ../test_helpers/sessions { Editor, editor_of }
 
 test "problems are marked in the margin" {
@@ -86,6 +86,26 @@ test "a dead end inside the first line and one as the visit opens are each new i
   opening = editor.press("e\ta\r")
   expect opening.contains("Problems: 3, 1 new") and opening.count("new Dead end #1") == 1
   expect editor.new_dead_ends() == [[:opening]]
+}
+
+test "a dead end as the first visit opens is listed at whichever line is first" {
+  var editor = editor_of(outlines.outline("> Hello | requires a\n> Bye | requires a"))
+  listed = prose(editor.press(""))
+  expect listed.contains("Problems: 3 ") and listed.contains("╮ ▸ Dead end #1 ")
+  expect listed.contains(
+    "The player has to reply, but every reply is locked. It takes no choices to get there."
+  )
+
+  moved = editor.press("J")
+  expect moved.contains("Problems: 3, 1 new") and moved.contains("new Dead end #2 ")
+}
+
+test "a dead end as a later visit opens says so" {
+  var editor = editor_of(with_many_visits(outlines.outline("> Hello | requires !a | sets a")))
+  listed = prose(editor.press(""))
+  expect listed.contains("Problems: 1 ") and listed.contains("Dead end #1 ")
+  expect listed.contains("As the visit opens, the player has to reply, but every reply is locked.")
+  expect listed.contains(`Choose: "Hello" → visit 2 ╰`)
 }
 
 test "the exploration catches up with a burst of edits" with scenarios {

@@ -191,12 +191,12 @@ fn check_opening(names: [Text], edit rng: random.Rng) {
   editor = start_command("inn", has_terminal: true)
   press(editor, "", "None found")
 
-  message = without_spaces(footer(screen_of(editor)))
-  named = message.split_text("unsaved-").list()[1..].map(rest => "unsaved-{rest.cut('.').0}.json")
-  expect named == names.first_items(3) and message.is_empty() == names.is_empty()
-  expect message.contains("quitandrenameittoconversation.json.") == not names.is_empty()
-  expect message.contains("more") == (names.size > 3)
-  if names.size > 3 { expect message.contains("and{names.size - 3}more") }
+  said = without_spaces(footer(screen_of(editor)))
+  named = said.split_text("unsaved-").list()[1..].map(rest => "unsaved-{rest.cut('.').0}.json")
+  expect named == names.first_items(3) and said.is_empty() == names.is_empty()
+  expect said.contains("quitandrenameittoconversation.json.") == not names.is_empty()
+  expect said.contains("more") == (names.size > 3)
+  if names.size > 3 { expect said.contains("and{names.size - 3}more") }
 
   expect exit_after(editor, "wq") == 0
   for path, text in files { expect read_file(path) == text }

@@ -7,17 +7,19 @@ import ../saving
 import ../storage
 import ../test_helpers/keys { ctrl_u, down, escape, home, select, shift_tab, speech_by }
 import ../test_helpers/machine {
-  exit_after, has_file_with, on_machine, open, open_tavern, press, screen_of, script, script_names,
+  exit_after, has_file_with, on_machine, open, open_tavern, press, screen_after, screen_of, script,
+  script_names,
 }
+import ../test_helpers/screens { message }
 import ../test_helpers/visitor { Visitor }
 
 // Presses w, and waits for the message. Help is opened first, to clear any earlier one.
-fn save_showing(editor: HostProcess, message: Str) {
+fn save_showing(editor: HostProcess, expected: Str) {
   editor.type_text("?")
   expect becomes_true(5s, () => not screen_of(editor).contains("Saved the"))
   editor.type_text(escape)
   scenarios.wait(1s)
-  press(editor, "w", message)
+  press(editor, "w", expected)
 }
 
 test "a script that's edited in place is rewritten" with scenarios {
@@ -137,6 +139,39 @@ test "a script goes back to its usual name once the speaker who had that has gon
   })
 }
 
+// Gives a speech another speaker.
+fn recast(id: Int, speaker: Str) -> Text { "{select(id)}e{shift_tab}{ctrl_u}{speaker}\r" }
+
+test "a script keeps its number while a lower one is free, and leaves it for its usual name"
+    with scenarios {
+  on_machine(() => {
+    editor = open()
+    press(editor, "sAnn\tHello.\rw", "1 script.")
+    press(editor, "{speech_by("ann")}w", "2 scripts.")
+    press(editor, "{speech_by("(Ann)")}w", "3 scripts.")
+    expect ["ann.txt", "ann-2.txt", "ann-3.txt"].map(name => numbers_in(name)) == ["#1", "#2", "#3"]
+
+    expect message(screen_after(editor, "{recast(2, "Bo")}w"))
+      == "Saved the conversation and 3 scripts."
+    expect script_names() == ["ann-3.txt", "ann.txt", "bo.txt"]
+
+    expect exit_after(editor, "{recast(1, "Bo")}qy") == 0
+    expect script_names() == ["ann.txt", "bo.txt"]
+    expect script("ann.txt").starts_with("Parley script for (Ann)\n")
+  })
+}
+
+test "every save names a script that the user's file displaces, and only the first names a clash"
+    with scenarios {
+  on_machine(files: [("inn/scripts/bard.txt", "Casting.")], () => {
+    editor = open_tavern()
+    always_said = "Saved the conversation and 4 scripts. To keep your files, it used bard-2.txt."
+    expect message(screen_after(editor, "{select(29)}{speech_by("(Marta)")}w"))
+      == "{always_said} The script for (Marta) is marta-2.txt."
+    expect message(screen_after(editor, "w")) == always_said
+  })
+}
+
 test "saving to quit stays open if the scripts couldn't be written" with scenarios {
   on_machine(files: [("inn/parley-scripts.json", "shopping")], () => {
     editor = open()
@@ -160,7 +195,7 @@ test "whatever the user does in scripts/, a save leaves their files and a script
   var visitor = Visitor.new(seed)
   for _ in 0..5 {
     visitor.rummage()
-    (message, stays_open) = save_afresh(visitor.recast())
-    visitor.check_save(message, stays_open)
+    (notice, stays_open) = save_afresh(visitor.recast())
+    visitor.check_save(notice, stays_open)
   }
 }
