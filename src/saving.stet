@@ -1,5 +1,6 @@
 // Saves the conversation and its scripts, and tells the user how that went.
 import ./app { App }
+import ./script_names { Choice, Script }
 import ./shelf
 import ./storage
 
@@ -21,21 +22,31 @@ pub fn save(folder: Path, edit app: App) -> Bool {
     ""
   }
 
-  shelved = shelf.save(folder, app.talk.value, previous.value) catch e {
+  choices = shelf.save(folder, app.talk.value, previous.value) catch e {
     app.notice = "Saved the conversation, but not its scripts: {e}.{aside}"
     return false
   }
 
-  app.notice = "Saved the conversation and {shelved.count.with_noun("script", "scripts")}.{aside}"
-  if not shelved.displaced.is_empty() {
-    app.notice.add(" To keep your files, it used {shelved.displaced.join(", ")}.")
-  }
+  count = choices.size.with_noun("script", "scripts")
+  app.notice = "Saved the conversation and {count}.{aside}{unusual_names(choices)}"
+  kept is none and not choices.any(choice => choice.is_new and choice.reason is not :usual)
+}
 
-  for script in shelved.renamed {
-    if not shelved.displaced.has(script.file_name) {
-      app.notice.add(" The script for {script.speaker} is {script.file_name}.")
+// A name that's due to a file of the user's is given at every save, and any other only when it's
+// new.
+fn unusual_names(choices: [Choice]) -> Text {
+  var displaced = List<Text>(), clashes = ""
+  for choice in choices {
+    Script { file_name, speaker } = choice.script
+    match choice.reason {
+      :usual => {}
+      :users_file => displaced.push(file_name)
+      :other_speaker => if choice.is_new {
+        clashes.add(" The script for {speaker} is {file_name}.")
+      }
     }
   }
 
-  kept is none and shelved.renamed.is_empty()
+  if displaced.is_empty() { return clashes }
+  " To keep your files, it used {displaced.join(", ")}.{clashes}"
 }

@@ -1,8 +1,8 @@
 import ./conversation { Place }
+import ./script_names { in_empty_folder }
 import ./test_helpers/outlines { Sketch, outline, sample, sketched }
 
 test "a script has its speaker's lines, with their cues and tags" {
-  expect of(sample()).map(script => script.file_name) == ["bard.txt", "marta.txt", "player.txt"]
   expect texts_by_speaker(sample())["Marta"] == """
     Parley script for Marta
     This file is rewritten at each save.
@@ -27,15 +27,9 @@ test "a line keeps its cue when its branch is moved" {
     == ["", "    after #7 Player: Where did Tam go?", "#8 To the mill."]
 }
 
-test "no name leaves the folder, or shares a file with another" {
-  talk = outline("../Old Tam: a\nold tam: b\nOld Tam 2: c\n???: d\n{"é".repeat(300)}: e")
-  expect of(talk).map(script => script.file_name)
-    == ["old-tam.txt", "speaker.txt", "old-tam-2.txt", "old-tam-3.txt", "{"é".repeat(50)}.txt"]
-}
-
 test "every spoken line is in its speaker's script, once" (sketches: List<Sketch>) {
   talk = sketched(sketches)
-  (scripts, texts) = (of(talk), texts_by_speaker(talk))
+  (scripts, texts) = (in_empty_folder(talk), texts_by_speaker(talk))
   for each in talk.lines {
     (speaker, text): (Str, Str) = match each.content {
       :speech(speech) => (speech.speaker, speech.text)
@@ -55,5 +49,6 @@ test "every spoken line is in its speaker's script, once" (sketches: List<Sketch
 
 test "an event is in no script, and makes none" {
   (plain, eventful) = (outline("A: Hello."), outline("A: Hello.\n* It rains | sets wet"))
-  expect of(eventful) == of(plain) and texts_by_speaker(eventful) == texts_by_speaker(plain)
+  expect in_empty_folder(eventful) == in_empty_folder(plain)
+  expect texts_by_speaker(eventful) == texts_by_speaker(plain)
 }

@@ -6,7 +6,8 @@
 import io
 import json { Json }
 import ./conversation { Conversation }
-import ./scripts { Holders, Script }
+import ./script_names { Choice, Earlier, Script }
+import ./scripts
 
 const list_name = "parley-scripts.json"
 
@@ -20,68 +21,42 @@ pub DamagedList is Shown {
   fn text(self) -> LogLine { "parley-scripts.json isn't a list of scripts" }
 }
 
-pub data Outcome {
-  count: Size,
-  // The names of the scripts that the user's files kept from their usual ones.
-  displaced: List<Text>,
-  // The scripts that have just had to take another name than their usual one, for any reason.
-  renamed: List<Script>,
-}
-
 // Writes a script for each speaker, and removes those of speakers who've gone. `previous` is the
-// conversation that the folder had before this save.
-pub fn save(folder: Path, talk: Conversation, previous: Conversation) -> Outcome {
+// conversation that the folder had before this save. It returns how each script was named.
+pub fn save(folder: Path, talk: Conversation, previous: Conversation) -> List<Choice> {
   shelf: Path = "{folder}/scripts"
   io.make_folders(shelf)
 
   // Earlier versions kept no list, but named the scripts as in an empty folder.
   var listed = read_list(folder)
-  earlier = listed else scripts.of(previous)
-  own = Set.of(still_there(shelf, earlier))
-  own_names = file_names(own.keys())
-
-  current = scripts.avoiding(talk, holders(earlier, own), name => is_users(shelf, own_names, name))
-  unusual = current.filter(script => script.file_name != scripts.usual_name(script.speaker))
-  displaced =
-    unusual.filter(script => is_users(shelf, own_names, scripts.usual_name(script.speaker)))
+  earlier = look_over(shelf, listed else script_names.in_empty_folder(previous))
+  choices =
+    script_names.choose(talk, earlier, name => io.stat_no_follow("{shelf}/{name}") is not none)
+  current = choices.map(choice => choice.script)
 
   // A script is listed before it's written and until it's removed, so a crash can't disown one.
-  update_list(folder, edit listed, Set.of(current).union(own).keys())
+  update_list(folder, edit listed, Set.of(current + earlier.present.values()).keys())
+  replace_scripts(shelf, talk, earlier, current)
+  update_list(folder, edit listed, current)
+  choices
+}
+
+fn replace_scripts(shelf: Path, talk: Conversation, earlier: Earlier, current: [Script]) {
   texts = scripts.texts_by_speaker(talk)
   for script in current {
     (path, text): (Path, Str) = ("{shelf}/{script.file_name}", texts[script.speaker])
-    if own_names.has(script.file_name) { io.save(path, text) } else { io.save_new(path, text) }
-  }
-
-  for name in own_names.difference(file_names(current)) { io.remove("{shelf}/{name}") }
-  update_list(folder, edit listed, current)
-
-  Outcome {
-    count: current.size,
-    displaced: displaced.map(script => script.file_name),
-    renamed: unusual.filter(script => not own.has(script)),
-  }
-}
-
-// Only the disk knows which names are the same, as Bard.txt and bard.txt may be.
-fn is_users(shelf: Path, own_names: Set<Text>, name: Str) -> Bool {
-  not own_names.has(name) and io.stat_no_follow("{shelf}/{name}") is not none
-}
-
-// A name is still a speaker's if their file has been taken away, as to be recorded. After a crash,
-// a name can be listed twice, and then the file says whose it is.
-fn holders(listed: [Script], own: Set<Script>) -> Holders {
-  var found: Holders = Map()
-  for script in listed {
-    if own.has(script) or not found.has(script.file_name) {
-      found[script.file_name] = script.speaker
+    if earlier.present.has(script.file_name) {
+      io.save(path, text)
+    } else {
+      io.save_new(path, text)
     }
   }
 
-  found
+  in_use = Set.of(current.map(script => script.file_name))
+  for name, _ in earlier.present {
+    if not in_use.has(name) { io.remove("{shelf}/{name}") }
+  }
 }
-
-fn file_names(of: [Script]) -> Set<Text> { Set.of(of.map(script => script.file_name)) }
 
 fn read_list(folder: Path) -> List<Script>? {
   bytes = io.read("{folder}/{list_name}") catch io.Error { reason: :missing, .. } { return none }
@@ -95,11 +70,12 @@ fn update_list(folder: Path, edit listed: List<Script>?, wanted: List<Script>) {
   listed = wanted
 }
 
-// The names come from a listing, since some disks would also open a file that's been renamed to
-// another case.
-fn still_there(shelf: Path, listed: [Script]) -> List<Script> {
+// Finds which of the listed scripts are still there. It goes by a listing of the folder, since some
+// disks would also open a file that's been renamed to another case.
+fn look_over(shelf: Path, listed: [Script]) -> Earlier {
   files = Set.of(io.list(shelf).filter(entry => entry.stat.kind is :file).map(entry => entry.name))
-  listed.filter(script => files.has(script.file_name) and has_heading(shelf, script))
+  present = listed.filter(script => files.has(script.file_name) and has_heading(shelf, script))
+  Earlier.new(listed, present)
 }
 
 // A text editor may have added a byte-order mark, or changed the line endings. A file that we may

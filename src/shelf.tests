@@ -9,6 +9,11 @@ with Fs, Disk, FileInfo, FileControl = FakeDisk.new()
 
 fn names() -> List<Text> { io.list_names("inn/scripts") }
 
+// The names of the scripts that the user's files kept from their usual ones.
+fn displaced(choices: [Choice]) -> List<Text> {
+  choices.filter(choice => choice.reason is :users_file).map(choice => choice.script.file_name)
+}
+
 // Writes a script as the versions that kept no list did.
 fn write_old(name: Str, speaker: Str) {
   io.make_folders("inn/scripts")
@@ -21,8 +26,8 @@ fn write_old(name: Str, speaker: Str) {
 test "the script of a speaker who has gone is removed, and other files are left" {
   io.make_folders("inn/scripts/takes.txt")
   io.save("inn/scripts/casting.txt", "Marta is to be played by Jo.")
-  expect save("inn", sample(), Conversation.new()).count == 3
-  expect save("inn", outline("Tam: Hello."), sample()).count == 1
+  expect save("inn", sample(), Conversation.new()).size == 3
+  expect save("inn", outline("Tam: Hello."), sample()).size == 1
   expect names() == ["casting.txt", "takes.txt", "tam.txt"]
 }
 
@@ -83,7 +88,7 @@ test "a script steps aside for anything that has its name" {
 
   talk = outline("Bo: Hi.")
   for _ in 0..2 {
-    expect save("inn", talk, talk).displaced == ["bo-2.txt"] and names().size == 3
+    expect displaced(save("inn", talk, talk)) == ["bo-2.txt"] and names().size == 3
   }
 
   expect io.read_text("inn/scripts/take1.txt").ends_with("#1 Old.\n")
@@ -121,7 +126,7 @@ test "a script's name stays its speaker's while the file is away, or is the user
   _ = save("inn", alone, Conversation.new())
   if each(true, false) {
     io.save("inn/scripts/bo.txt", "Casting.")
-    expect save("inn", both, alone).displaced == ["bo-2.txt", "bo-3.txt"]
+    expect displaced(save("inn", both, alone)) == ["bo-2.txt", "bo-3.txt"]
   }
 
   io.remove("inn/scripts/bo.txt")
@@ -139,7 +144,7 @@ test "a list that was edited by hand can't give a script an odd name" {
   io.save("inn/scripts/bo.txt", "Casting.")
   odd = Script { file_name: each("", "../bo-3.txt", "notes", "bo-/.txt"), speaker: "Bo" }
   io.save("inn/parley-scripts.json", json.encode(Written { scripts: [odd] }))
-  expect save("inn", outline("Bo: B."), outline("Bo: B.")).displaced == ["bo-2.txt"]
+  expect displaced(save("inn", outline("Bo: B."), outline("Bo: B."))) == ["bo-2.txt"]
 }
 
 test "a save that's cut short anywhere costs no speaker their script's name" {
@@ -219,7 +224,7 @@ test "after a save, each line is in its speaker's script once, however their nam
   for _ in 0..3 {
     talk =
       reworded(shuffled(tangled(u64(rng.below(1 << 30))), edit rng), speakers, sayings, edit rng)
-    count = save("inn", talk, previous).count
+    count = save("inn", talk, previous).size
     expect shelved_rows() == spoken_rows(talk)
     expect count == spoken_rows(talk).size and names().size == count + mine.size
     expect mine.all(name => io.read_text("inn/scripts/{name}") == "Casting.")
