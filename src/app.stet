@@ -1,10 +1,10 @@
 // The state of the editor, and what the user can do to it. It knows nothing about the screen.
 import ./conversation { Conversation, Place, Refusal, Side }
 import ./directions { Directions }
-import ./findings { Identity }
 import ./form { Form, Kind }
 import ./line { Content, Id, Jump, Line }
 import ./playtest { Playtest }
+import ./problem_list { Identity }
 import ./problems { Problem, Report }
 
 // A version of the conversation, and the row that was selected in it.
@@ -413,7 +413,7 @@ pub fn App.receive(edit self, outcome: Frozen<Report>?) {
     return
   }
 
-  current = findings.identities(@talk.value, report.value)
+  current = report.problems.map(problem => problem_list.identity(@talk.value, problem))
   is_new = current.map(each => @known_problems is some(known) and not known.value.has(each))
   @problem = is_new.find(true) else 0
   @is_new = Frozen.of(is_new)

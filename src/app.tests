@@ -78,7 +78,7 @@ fn App.listed(self) -> List<(Text, Id, Int?)> {
   report.problems.map(problem => {
     id = @talk.lines[problem.row].id
     match problem.kind {
-      :dead_end => ("dead end", id, model.id_of(@talk.value, problem.route.last() else :away))
+      :dead_end(_) => ("dead end", id, model.id_of(@talk.value, problem.route.last() else :away))
       :endless_loop => ("loop", id, none)
       :early_mention(topic) => ("mention of {topic}", id, none)
       :unreachable(_) => ("unreachable", id, none)

@@ -1,29 +1,13 @@
 // A report, in the words that the user reads.
 import ./conversation { Conversation }
-import ./line { Id, Name }
+import ./line { Name }
+import ./problems { Kind, Problem }
 import ./rules
-import ./problems { Kind, Problem, Report }
-
-// A problem is the same one after an edit if it has the same line and headline. But a dead end as
-// the visit opens is listed at the first line, which can also have one inside it.
-pub data Identity { id: Id, headline: Text, is_opening_dead_end: Bool }
-
-pub fn identities(talk: Conversation, report: Report) -> List<Identity> {
-  report.problems.map(problem => Identity {
-    id: talk.lines[problem.row].id,
-    headline: headline(problem.kind),
-    is_opening_dead_end: is_opening_dead_end(problem),
-  })
-}
-
-fn is_opening_dead_end(problem: Problem) -> Bool {
-  problem.kind is :dead_end and problem.route.last() == :opening
-}
 
 pub fn headline(kind: Kind) -> Text {
   match kind {
     :endless_loop => "Endless loop"
-    :dead_end => "Dead end"
+    :dead_end(_) => "Dead end"
     :early_mention(topic) => "Mentions {topic} too soon"
     :unreachable(_) => "Unreachable"
   }
@@ -56,10 +40,11 @@ fn reason(talk: Conversation, problem: Problem) -> Text {
   id = talk.lines[problem.row].id
   match problem.kind {
     :endless_loop => "From #{id}, no choices ever get to an ending."
-    // This and a dead end inside the first line are both listed there.
-    :dead_end if problem.route.size > 1 and is_opening_dead_end(problem) =>
+    // After an event or another visit, this could be taken for a dead end inside the first line. If
+    // nothing comes before the opening, the player is plainly stuck at the very start.
+    :dead_end(:at_opening) if problem.route != [:opening] =>
       "As the visit opens, the player has to reply, but every reply is locked."
-    :dead_end => "The player has to reply, but every reply is locked."
+    :dead_end(_) => "The player has to reply, but every reply is locked."
     :early_mention(topic) => "The player can get to #{id} before any line reveals {topic}."
     :unreachable(:always_locked) => "Whenever #{id} could be offered, its requirements aren't met."
     :unreachable(:never_possible) => "Whenever #{id} could happen, its requirements aren't met."

@@ -37,7 +37,7 @@ test "every problem's route can be played" (sketches: List<Sketch>, seed: u64) {
     var play = Playtest.new(talk, problem.route)
     play.finish_route()
     expect play.arrival() is some(step) and play.steps()[..step] == problem.route
-    if problem.kind is :dead_end { expect play.status() == :dead_end }
+    if problem.kind is :dead_end(_) { expect play.status() == :dead_end }
   }
 }
 

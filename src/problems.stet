@@ -12,10 +12,16 @@ import ./step { Route, Step }
 pub type Kind =
   // No choice from here on ever reaches an ending.
   | endless_loop
-  | dead_end
+  // The player has to reply, but every reply is locked.
+  | dead_end(Where)
   | early_mention(topic: Name)
   // This is only given for the outermost line of a branch that can't be reached.
   | unreachable(Cause)
+
+pub type Where =
+  | inside_line
+  // The locked replies are the outermost ones. No line has been said, so it's listed at the first.
+  | at_opening
 
 pub type Cause =
   // The reply's requirements are never met when it could be offered.
@@ -27,8 +33,9 @@ pub type Cause =
   // The event's requirements are never met while the player is away.
   | never_possible
 
-// The route ends at `row`. For an unreachable line, it ends at the line that it's nested in, or at
-// a visit's opening if it's outermost. For an event, it ends with the player away.
+// The problem is listed at `row`, and its route ends where the player meets it. For an unreachable
+// line, that's the line that it's nested in, or a visit's opening if it's outermost. For an event,
+// it's with the player away.
 pub data Problem { row: Size, kind: Kind, route: Route }
 
 pub data Report {
@@ -43,10 +50,12 @@ pub data Report {
 // Whether the problem's route can be played, and shows what it's said to.
 spec fn is_real(talk: Conversation, problem: Problem) -> Bool {
   (route, last) = (problem.route, rules.latest(problem.route))
-  ends_at_its_row = problem.row == (last.row() else 0)
+  ends_at_its_row = last == :line(problem.row)
   match problem.kind {
     :endless_loop => ends_at_its_row and rules.leads_into_loop(talk, route)
-    :dead_end => ends_at_its_row and rules.leads_to_dead_end(talk, route)
+    :dead_end(:inside_line) => ends_at_its_row and rules.leads_to_dead_end(talk, route)
+    :dead_end(:at_opening) =>
+      problem.row == 0 and last is :opening and rules.leads_to_dead_end(talk, route)
     :early_mention(topic) => ends_at_its_row and rules.leads_to_early_mention(talk, route, topic)
     :unreachable(why) => not rules.can_be_reached(talk, problem.row)
       and rules.is_playable(talk, route)
@@ -98,7 +107,10 @@ spec fn leads_to_listed_loop(problems: [Problem], talk: Conversation, route: [St
 
 spec fn has_dead_ends(problems: [Problem], talk: Conversation) -> Bool {
   every walk: Walk {
-    if rules.leads_to_dead_end(talk, walk.steps) { has_problem(problems, :dead_end, walk.steps) }
+    if rules.leads_to_dead_end(talk, walk.steps) {
+      has_problem(problems, :dead_end(:inside_line), walk.steps)
+        or has_problem(problems, :dead_end(:at_opening), walk.steps)
+    }
   }
 }
 
@@ -288,7 +300,7 @@ fn endless_loops(talk: Conversation, found: Exploration) -> List<Problem> {
 
   is_top = loops.tops(found)
   routes = found.routes_to(is_top)
-  problems = problems_at(routes, :endless_loop)
+  problems = routes.map(route => at_last_line(route, :endless_loop))
   prove every number, top in found.states {
     if found.is_complete() and is_top[number] { is_loop_listed_at(problems, top.step) }
   } by {
@@ -309,12 +321,20 @@ fn endless_loops(talk: Conversation, found: Exploration) -> List<Problem> {
 fn dead_ends(talk: Conversation, found: Exploration) -> List<Problem> {
   proved require found.game.is_table_of(talk)
 
-  claim every problem in result { problem.kind is :dead_end and is_real(talk, problem) }
+  claim every problem in result { problem.kind is :dead_end(_) and is_real(talk, problem) }
 
   claim if found.is_complete() { has_dead_ends(result, talk) }
 
   is_goal = found.states.map(state => found.game.is_dead_end(state))
-  problems_at(found.routes_to(is_goal), :dead_end)
+  found.routes_to(is_goal).map(route => dead_end_after(route))
+}
+
+fn dead_end_after(route: Route) -> Problem {
+  if route.last() == :opening {
+    return Problem { row: 0, kind: :dead_end(:at_opening), route }
+  }
+
+  at_last_line(route, :dead_end(:inside_line))
 }
 
 fn all_early_mentions(talk: Conversation, found: Exploration) -> List<Problem> {
@@ -363,10 +383,10 @@ fn early_mentions(talk: Conversation, found: Exploration, topic: Name) -> List<P
 
   is_mention = talk.lines.map(each => each.mentions().has(topic))
   is_goal = found.states.map(state => state.step is :line(row) and is_mention[row])
-  problems_at(found.routes_to(is_goal, revealing), :early_mention(topic))
+  found.routes_to(is_goal, revealing).map(route => at_last_line(route, :early_mention(topic)))
 }
 
-fn problems_at(routes: [Route], kind: Kind) -> List<Problem> {
-  // A visit's opening is a dead end if all of its replies are locked. That shows at the first.
-  routes.map(route => Problem { row: route.last()?.row() else 0, kind, route })
+fn at_last_line(route: Route, kind: Kind) -> Problem {
+  some(:line(row)) = route.last() else panic("the player meets this problem at a line")
+  Problem { row, kind, route }
 }

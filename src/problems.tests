@@ -74,12 +74,13 @@ test "a loop that only leads into another isn't listed, and separate loops are" 
 }
 
 test "running out of replies is a dead end" {
-  expect found_in("A: Well?\n  > Once. | requires !x | sets x\n    -> 1") == [(1, :dead_end, [2])]
+  expect found_in("A: Well?\n  > Once. | requires !x | sets x\n    -> 1")
+    == [(1, :dead_end(:inside_line), [2])]
 }
 
 test "locked opening replies are a dead end" {
   expect found_in("> Hi. | requires x")
-    == [(1, :dead_end, []), (1, :unreachable(:always_locked), [])]
+    == [(1, :dead_end(:at_opening), []), (1, :unreachable(:always_locked), [])]
 }
 
 test "a mention is early if any route to it misses the topic" {
@@ -164,7 +165,7 @@ test "no event frees a player who can't leave" {
 
 test "events alone are no problem, and aren't opening lines" {
   expect found_in("* Rain | sets wet").is_empty()
-  expect found_in("> Hi. | requires wet\n* Rain | sets wet") == [(1, :dead_end, [])]
+  expect found_in("> Hi. | requires wet\n* Rain | sets wet") == [(1, :dead_end(:at_opening), [])]
 }
 
 // Makes the problem's choices in the model, and returns the spots from the start to the problem.
@@ -199,7 +200,7 @@ fn expect_all_real(talk: Conversation, limit: Size) {
     last = spots[spots.size - 1]
     match problem.kind {
       :endless_loop => expect last.id == problem.row + 1 and is_trapped(talk, last)
-      :dead_end => expect last.id == problem.row + 1 and model.is_stuck(talk, last)
+      :dead_end(_) => expect last.id == problem.row + 1 and model.is_stuck(talk, last)
       :early_mention(topic) => {
         expect last.id == problem.row + 1 and talk.lines[problem.row].mentions().has(topic)
         expect not spots[..spots.size - 1].any(
@@ -232,7 +233,7 @@ fn expect_none_missed(talk: Conversation) {
   }
 
   for spot in spots {
-    if model.is_stuck(talk, spot) { expect reported.has((spot.id, :dead_end)) }
+    if model.is_stuck(talk, spot) { expect reported.has((spot.id, :dead_end(:inside_line))) }
     if is_trapped(talk, spot) {
       expect model.reachable(talk, spot).any(later => reported.has((later.id, :endless_loop)))
     }
@@ -319,7 +320,7 @@ test "a problem is listed once, by a shortest route, and a loop at its topmost l
       steps = model.distances(talk, Spot {}, unheard)
       nearest = steps.keys().first_where(spot => match problem.kind {
         :endless_loop => spot.id == problem.row + 1 and tops.has(spot)
-        :dead_end => spot.id == problem.row + 1 and model.is_stuck(talk, spot)
+        :dead_end(_) => spot.id == problem.row + 1 and model.is_stuck(talk, spot)
         :early_mention(_) => spot.id == problem.row + 1
         :unreachable(_) => spot.id == approach_id(talk, problem.row)
       })

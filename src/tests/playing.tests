@@ -91,7 +91,7 @@ test "Enter alone gets to every problem, after branches have moved" (seed: u64) 
     expect screen.contains("▸ {headline}.")
     expect editor.app.mode is :playing(now)
       and now.play.steps()[..problem.route.size] == problem.route
-    if problem.kind is :dead_end { expect screen.contains("Dead end: every reply is locked.") }
+    if problem.kind is :dead_end(_) { expect screen.contains("Dead end: every reply is locked.") }
     editor.press(escape)
     expect editor.app.cursor == problem.row
   }

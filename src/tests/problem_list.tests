@@ -68,7 +68,7 @@ fn Editor.new_dead_ends(self) -> List<List<Step>> {
   report = @app.report() else panic("there's no report")
   var routes = List<List<Step>>()
   for at, problem in report.problems {
-    if problem.kind is :dead_end and @app.is_new.value[at] { routes.push(problem.route) }
+    if problem.kind is :dead_end(_) and @app.is_new.value[at] { routes.push(problem.route) }
   }
 
   routes
