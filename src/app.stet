@@ -4,7 +4,7 @@ import ./directions { Directions }
 import ./form { Form, Kind }
 import ./line { Content, Id, Jump, Line }
 import ./playtest { Playtest }
-import ./problem_list { Identity }
+import ./problem_list { Analysis, ProblemList }
 import ./problems { Problem, Report }
 
 // A version of the conversation, and the row that was selected in it.
@@ -59,8 +59,6 @@ pub data Draft { destination: Destination, form: Form, starts_at_text: Bool, mis
 
 pub type Nudge = up | down | left | right
 
-pub type Analysis = exploring | done(Frozen<Report>) | failed
-
 pub const default_max_states = 1_000_000
 
 // A search of this many takes a few milliseconds, so a key can wait for it.
@@ -78,17 +76,13 @@ pub type App {
   // A message for the user, which lasts until their next key.
   pub notice: Text = "",
   // This is always about `talk` as it is now.
-  pub readonly analysis: Analysis = :exploring,
-  // The position of the selected problem, and whether each is one that the report before lacked.
-  pub readonly problem: Size = 0,
-  pub readonly is_new: Frozen<List<Bool>> = Frozen.of([]),
-  known_problems: Frozen<Set<Identity>>? = none,
+  pub readonly analysis: Analysis = :exploring(none),
   folded: Set<Id> = Set(),
   earlier: List<Version> = [],
   undone: List<Version> = [],
 }
   // A report never outlives the version that it's about.
-  claim every method { identical(@talk, old @talk) or @analysis is :exploring }
+  claim every method { identical(@talk, old @talk) or @analysis is :exploring(_) }
   // Numbers only go up. Every line so far is below `next_id`, which is what a new one gets.
   claim every method { @talk.next_id >= old @talk.next_id }
 
@@ -183,7 +177,7 @@ fn App.show(edit self, version: Version) {
   next_id = @talk.next_id
   @talk = version.talk
   if @talk.next_id < next_id { @talk.edit_value(talk => talk.skip_ids_below(next_id)) }
-  @analysis = :exploring
+  @analysis = :exploring(@analysis.known())
   @select(version.cursor)
 }
 
@@ -337,8 +331,8 @@ pub fn App.start_playing(edit self) {
 }
 
 pub fn App.play_problem(edit self) {
-  report = @report() else return
-  problem = report.problems[@problem]
+  :done(list) = @analysis else return
+  problem = list.selected_problem()
   @perform(Playtest.new(@talk.value, problem.route), :problem(problem))
 }
 
@@ -407,37 +401,32 @@ pub fn App.stop_playing(edit self) {
 }
 
 // Takes the report on the current conversation, or none if there won't be one.
-pub fn App.receive(edit self, outcome: Frozen<Report>?) {
-  report = outcome else {
-    @analysis = :failed
-    return
+pub fn App.receive_report(edit self, outcome: Frozen<Report>?) {
+  known = @analysis.known()
+  @analysis = match outcome {
+    some(report) => :done(ProblemList.new(@talk.value, report, known))
+    none => :failed(known)
   }
-
-  current = report.problems.map(problem => problem_list.identity(@talk.value, problem))
-  is_new = current.map(each => @known_problems is some(known) and not known.value.has(each))
-  @problem = is_new.find(true) else 0
-  @is_new = Frozen.of(is_new)
-  @known_problems = Frozen.of(Set.of(current))
-  @analysis = :done(report)
 }
 
 pub fn App.report(self) -> read Report? {
-  if @analysis is :done(report) { report.value } else { none }
+  if @analysis is :done(list) { list.report.value } else { none }
 }
 
 pub fn App.problem_count(self) -> Size { @report()?.problems.size else 0 }
 
 // Selects a problem, and its line in the outline.
-pub fn App.show_problem(edit self, at: Size) {
+pub fn App.select_problem(edit self, at: Size) {
   require at < @problem_count()
 
-  @problem = at
-  if @report() is some(report) { @select(report.problems[at].row) }
+  :done(list) = edit @analysis else return
+  list.selected = at
+  @select(list.selected_problem().row)
 }
 
 // Goes to the selected problem's line, or to the next problem if that line is selected already.
 pub fn App.next_problem(edit self) {
-  report = @report() else return
-  is_there = report.problems[@problem].row == @cursor
-  @show_problem(if is_there { (@problem + 1) % report.problems.size } else { @problem })
+  :done(list) = @analysis else return
+  is_there = list.selected_problem().row == @cursor
+  @select_problem(if is_there { (list.selected + 1) % @problem_count() } else { list.selected })
 }

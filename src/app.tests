@@ -97,9 +97,12 @@ test "a problem is marked new exactly if the list before didn't have it" (seed: 
   var rng = random.new(seed), app = App.new(outlines.extended(outlines.outline(written), seed))
   var before: List<(Text, Id, Int?)>? = none
   for _ in 0..60 {
-    app.receive(Frozen.of(problems.check(app.talk.value, if rng.below(8) == 0 { 4 } else { 1000 })))
+    app.receive_report(
+      Frozen.of(problems.check(app.talk.value, if rng.below(8) == 0 { 4 } else { 1000 }))
+    )
     now = app.listed()
-    expect app.is_new.value == now.map(each => before is some(known) and not known.has(each))
+    expect app.analysis is :done(list)
+      and list.is_new.value == now.map(each => before is some(known) and not known.has(each))
     before = now
 
     row = rng.below(app.talk.lines.size)

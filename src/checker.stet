@@ -56,9 +56,9 @@ pub fn exchange(edit app: App) {
     app.receive_directions(if outcome.answer is :directions(found) { found } else { none })
   }
 
-  if app.analysis is :exploring {
+  if app.analysis is :exploring(_) {
     outcome = Tray.ask(Job { talk: app.talk, row: none }) else return
-    app.receive(if outcome.answer is :report(report) { report } else { none })
+    app.receive_report(if outcome.answer is :report(report) { report } else { none })
   }
 }
 

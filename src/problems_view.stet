@@ -4,28 +4,29 @@ import extra/tui { Run, Style }
 import ./app { App }
 import ./findings
 import ./line_view { muted }
-import ./problems { Report }
+import ./problem_list { ProblemList }
 import ./wording
 
 // The panel keeps its height, so that the outline doesn't shift at each edit.
-const height = 9
-const max_list_rows = 4
+const panel_height = 9
+const max_list_height = 4
 
 pub fn show(edit app: App) {
-  ui.panel(title(app), height: :fixed(height), () => match copy app.analysis {
-    :exploring => ui.spinner(title: "Exploring…")
-    :failed => ui.text("The exploration crashed, which is a bug. You can still edit and save.")
-    :done(report) => show_report(edit app, report.value)
+  ui.panel(title(app), height: :fixed(panel_height), () => match copy app.analysis {
+    :exploring(_) => ui.spinner(title: "Exploring…")
+    :failed(_) => ui.text("The exploration crashed, which is a bug. You can still edit and save.")
+    :done(list) => show_report(edit app, list)
   })
 }
 
 fn title(app: App) -> Text {
-  :done(report) = app.analysis else return "Problems"
-  new_count = app.is_new.value.count(is_new => is_new)
-  "Problems: {report.problems.size}{if new_count > 0 { ", {new_count} new" } else { "" }}"
+  :done(list) = app.analysis else return "Problems"
+  new_count = list.is_new.value.count(is_new => is_new)
+  "Problems: {list.report.problems.size}{if new_count > 0 { ", {new_count} new" } else { "" }}"
 }
 
-fn show_report(edit app: App, report: Report) {
+fn show_report(edit app: App, list: ProblemList) {
+  report = list.report
   count = report.state_count
   explored =
     "{count.with_commas()} combination{if count == 1 { "" } else { "s" }} of line and flags"
@@ -38,26 +39,27 @@ fn show_report(edit app: App, report: Report) {
     ui.text("None found in {explored}.", style: Style { color: :green })
   }
 
-  if not report.problems.is_empty() { problem_list(edit app, report) }
+  if not report.problems.is_empty() { show_problems(edit app, list) }
 }
 
-fn problem_list(edit app: App, report: Report) {
-  talk = app.talk
-  rows: ui.Length = :at_most(if report.is_complete { max_list_rows } else { max_list_rows - 2 })
-  selected = ui.list("problems", report.problems.size, app.problem, height: rows, at => {
+fn show_problems(edit app: App, list: ProblemList) {
+  (talk, report) = (app.talk, list.report)
+  height: ui.Length =
+    :at_most(if report.is_complete { max_list_height } else { max_list_height - 2 })
+  selected = ui.list("problems", report.problems.size, list.selected, height: height, at => {
     line = talk.lines[report.problems[at].row]
     runs: List<Run> = [
-      Run { text: if at == app.problem { "▸ " } else { "  " } },
-      Run { text: if app.is_new.value[at] { "new " } else { "" }, style: Style { bold: true } },
+      Run { text: if at == list.selected { "▸ " } else { "  " } },
+      Run { text: if list.is_new.value[at] { "new " } else { "" }, style: Style { bold: true } },
       Run { text: findings.headline(report.problems[at].kind), style: Style { color: :red } },
       Run { text: " #{line.id} {wording.quote(talk.value, line)}" },
     ]
     ui.styled_text(runs, wraps: false)
   })
 
-  if selected != app.problem { app.show_problem(selected) }
+  if selected != list.selected { app.select_problem(selected) }
 
-  problem = report.problems[app.problem]
+  problem = report.problems[selected]
   ui.text(findings.explanation(talk.value, problem), style: muted)
   ui.text(findings.choices(talk.value, problem))
 }

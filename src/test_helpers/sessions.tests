@@ -17,8 +17,8 @@ pub fn editor_of(take talk: Conversation, max_states: Size = 1000) -> Editor {
 pub fn Editor.press(edit self, keys: Str) -> ignorable Text {
   @session.send_keys(keys, uses_alt: false)
   _ = @screen()
-  if @app.analysis is :exploring {
-    @app.receive(Frozen.of(problems.check(@app.talk.value, @app.max_states)))
+  if @app.analysis is :exploring(_) {
+    @app.receive_report(Frozen.of(problems.check(@app.talk.value, @app.max_states)))
   }
 
   @screen()

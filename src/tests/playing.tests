@@ -79,7 +79,7 @@ test "Enter alone gets to every problem, after branches have moved" (seed: u64) 
   editor.press("")
   for at, problem in problems.check(talk, 1000).problems {
     (headline, id) = (findings.headline(problem.kind), talk.lines[problem.row].id)
-    editor.app.show_problem(at)
+    editor.app.select_problem(at)
     expect editor.press("").contains("▸ {headline} #{id} ")
 
     var screen = editor.press("\r")

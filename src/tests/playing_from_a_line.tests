@@ -195,7 +195,8 @@ test "P plays a move that isn't saved, and leaves the problems as they were" wit
 test "P plays at once after an edit, so the keys behind it go to the playtest" {
   var editor = editor_of(sample())
   editor.session.send_keys("{mention_too_soon}P{backspace}")
-  expect editor.screen().contains("★ 2 > Where did Tam go?") and editor.app.analysis is :exploring
+  expect editor.screen().contains("★ 2 > Where did Tam go?")
+    and editor.app.analysis is :exploring(_)
 }
 
 test "P says what can't be reached after an edit, and leaves undo and redo alone" with scenarios {

@@ -65,10 +65,10 @@ test "a move's problem is shown as new, with the choices that reproduce it" {
 
 // The steps of the route to each dead end that's marked as new.
 fn Editor.new_dead_ends(self) -> List<List<Step>> {
-  report = @app.report() else panic("there's no report")
+  :done(list) = @app.analysis else panic("there's no list")
   var routes = List<List<Step>>()
-  for at, problem in report.problems {
-    if problem.kind is :dead_end(_) and @app.is_new.value[at] { routes.push(problem.route) }
+  for at, problem in list.report.problems {
+    if problem.kind is :dead_end(_) and list.is_new.value[at] { routes.push(problem.route) }
   }
 
   routes
