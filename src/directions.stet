@@ -19,7 +19,7 @@ pub fn to_row(talk: Conversation, row: Size, max_states: Size) -> Directions {
     :cut_short => true
   }
 
-  found = exploration.explore(Game.of(talk), max_states, until: row)
+  found = exploration.explore(Game.with_required_flags(talk), max_states, until: row)
   routes = found.routes_to(found.states.map(state => state.step.row() == row))
   if routes.first() is some(route) { return :route(route) }
   if found.is_complete() { :unreachable } else { :cut_short }

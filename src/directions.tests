@@ -38,7 +38,7 @@ test "a route is as short as the plain model's, and is found wherever the proble
     talk = shuffled(drawn(extended_varieties[seed % 2], u64(seed)), edit rng)
     limit = if seed % 3 == 0 { rng.below(40) } else { 1 << 40 }
     report = problems.check(talk, limit)
-    explored = exploration.explore(Game.of(talk), limit).states
+    explored = exploration.explore(Game.with_required_flags(talk), limit).states
     steps = model.distances(talk, Spot {})
     for row, line in talk.lines {
       nearest = steps.keys().first_where(spot => spot.id == line.id)

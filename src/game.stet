@@ -37,8 +37,8 @@ pub type Game {
   nodes: List<Node>,
 }
 
-// A flag that nothing requires can't change what happens, so this leaves it out of the states.
-pub fn Game.of(talk: Conversation) -> Game {
+// A flag that nothing requires can't change what happens, so a search leaves it out of the states.
+pub fn Game.with_required_flags(talk: Conversation) -> Game {
   claim result.is_table_of(talk)
   claim every flag in result.flag_names {
     any each in talk.lines { rules.required_by(each, flag) is not none }

@@ -4,7 +4,7 @@ import ./test_helpers/outlines { Sketch, extended, outline, sketched }
 
 // The ids of the lines that can come next, after always taking the first for so many steps.
 fn next_ids(written: Str, steps: Int) -> List<Int> {
-  game = Game.of(outline(written))
+  game = Game.with_required_flags(outline(written))
   var state = game.start()
   for _ in 0..=steps { state = game.next(state)[0] }
   game.next(state).map(next => (next.step.row() else panic("it isn't a line")) + 1)

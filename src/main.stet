@@ -8,7 +8,7 @@ import tasks
 import terminal
 import extra/term_ui as ui
 import ./app { App, default_max_states }
-import ./checker { Slots, Tray }
+import ./background { Slots, Tray }
 import ./rescue
 import ./saving
 import ./storage
@@ -26,18 +26,17 @@ Options is cli.Cli { folder as "FOLDER", limit as "--limit N" }
 // How long the program has to finish after a signal such as SIGTERM.
 const time_to_stop = 5s
 
-// Runs the view until it ends, with the exploration beside it.
-fn edit_and_explore(edit app: App, folder: Path) -> ui.Ending {
-  max_states = app.max_states
+// Runs the view until it ends, with the background searches beside it.
+fn edit_and_search(edit app: App, folder: Path) -> ui.Ending {
   changed = tasks.Notify.new()
   options = ui.Options { redraw_on: changed }
   with Tray = Slots.new(changed) {
     tasks.cancel_when(
       () => ui.run(edit app, options, (edit draft, edit provider) => with ui.View = edit provider {
-        checker.exchange(edit draft)
+        background.exchange(edit draft)
         view.show(edit draft, (edit current) => saving.save(folder, edit current))
       }),
-      () => checker.work(changed, max_states),
+      () => background.work(changed),
     )
   }
 }
@@ -46,7 +45,7 @@ fn edit_and_explore(edit app: App, folder: Path) -> ui.Ending {
 fn run_on_screen(edit app: App, folder: Path) -> ui.Ending {
   var rescued: rescue.Outcome? = none
   (ending, received) = terminal.full_screen(time_to_stop, screen => with ScreenIo = screen.io() {
-    how = edit_and_explore(edit app, folder)
+    how = edit_and_search(edit app, folder)
 
     // This is done here, so that it happens even if the terminal has gone and can't be put back.
     if how is :interrupted and app.has_unsaved_changes() {

@@ -166,7 +166,7 @@ pub fn check(talk: Conversation, max_states: Size) -> Report {
     nothing_found(talk, result.problems, result.is_unreachable)
   }
 
-  found = exploration.explore(Game.of(talk), max_states)
+  found = exploration.explore(Game.with_required_flags(talk), max_states)
   is_unreachable = unreachable_rows(talk, found)
   var problems = endless_loops(talk, found)
     + dead_ends(talk, found)

@@ -3,7 +3,7 @@ import ./test_helpers/outlines { sample }
 // Each step is an edit, an undo or a redo, and then a pause in which the exploration may finish.
 test "a report is always about the conversation as it is now" (steps: [(u8, Bool); 8]) {
   changed = tasks.Notify.new()
-  var app = App.new(sample())
+  var app = App.new(sample(), max_states: 100)
   with Tray = Slots.new(changed) {
     tasks.cancel_when(
       () => {
@@ -25,7 +25,7 @@ test "a report is always about the conversation as it is now" (steps: [(u8, Bool
         exchange(edit app)
         expect app.report() == problems.check(app.talk.value, 100)
       },
-      () => work(changed, 100),
+      () => work(changed),
     )
   }
 }
@@ -36,7 +36,7 @@ test "a route is always to the selected line, in the conversation as it is now" 
   steps: [(u8, u8, Bool); 12],
 ) {
   changed = tasks.Notify.new()
-  var app = App.new(sample())
+  var app = App.new(sample(), max_states: 100)
   with Tray = Slots.new(changed) {
     tasks.cancel_when(
       () => {
@@ -68,7 +68,7 @@ test "a route is always to the selected line, in the conversation as it is now" 
         exchange(edit app)
         expect app.report() == problems.check(app.talk.value, 100)
       },
-      () => work(changed, 100),
+      () => work(changed),
     )
   }
 }

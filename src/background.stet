@@ -1,4 +1,5 @@
-// Explores the conversation in the background, so that a large one never holds up a key.
+// Looks for the problems, and for a route that's far off, in the background, so that a large
+// conversation never holds up a key.
 import cores
 import tasks
 import ./app { App }
@@ -6,8 +7,9 @@ import ./conversation { Conversation }
 import ./directions { Directions }
 import ./problems { Report }
 
-// A job is to find a route to the row, or with no row, to find the problems.
-data Job { talk: Frozen<Conversation>, row: Size? }
+type Question = problems | route_to(row: Size)
+
+data Job { question: Question, talk: Frozen<Conversation>, max_states: Size }
 
 type Answer = report(Frozen<Report>) | directions(Directions) | panicked
 
@@ -52,35 +54,40 @@ fn Slots.finish(edit self, take outcome: Outcome) {
 // comes first, since the user is waiting for it. Call this in every pass.
 pub fn exchange(edit app: App) {
   if app.mode is :seeking {
-    outcome = Tray.ask(Job { talk: app.talk, row: app.cursor }) else return
+    outcome = Tray.ask(job_for(app, :route_to(app.cursor))) else return
     app.receive_directions(if outcome.answer is :directions(found) { found } else { none })
   }
 
   if app.analysis is :exploring(_) {
-    outcome = Tray.ask(Job { talk: app.talk, row: none }) else return
+    outcome = Tray.ask(job_for(app, :problems)) else return
     app.receive_report(if outcome.answer is :report(report) { report } else { none })
   }
 }
 
+fn job_for(app: App, question: Question) -> Job {
+  Job { question, talk: app.talk, max_states: app.max_states }
+}
+
 // Runs until it's canceled. A new job cancels the one before it.
-pub fn work(changed: tasks.Notify, max_states: Size) {
+pub fn work(changed: tasks.Notify) {
   while changed.wait_for_item(() => Tray.take_job()) is :ok(job) {
-    (outcome, _) =
-      tasks.race(() => run(job, max_states), () => changed.wait_until(() => Tray.has_job()))
+    (outcome, _) = tasks.race(() => run(job), () => changed.wait_until(() => Tray.has_job()))
     if outcome is some(finished) { Tray.finish(finished) }
   }
 }
 
 // Returns none if it's canceled. A panic here mustn't cost the user their unsaved work.
-fn run(job: Job, max_states: Size) -> Outcome? {
-  answer = tasks.isolated(() => cores.compute(() => answer_to(job, max_states))) catch _ {
+fn run(job: Job) -> Outcome? {
+  answer = tasks.isolated(() => cores.compute(() => answer_to(job))) catch _ {
     return Outcome { job, answer: :panicked }
   }
 
   Outcome { job, answer: try answer }
 }
 
-fn answer_to(job: Job, max_states: Size) -> Answer {
-  row = job.row else return :report(Frozen.of(problems.check(job.talk.value, max_states)))
-  :directions(directions.to_row(job.talk.value, row, max_states))
+fn answer_to(job: Job) -> Answer {
+  match job.question {
+    :problems => :report(Frozen.of(problems.check(job.talk.value, job.max_states)))
+    :route_to(row) => :directions(directions.to_row(job.talk.value, row, job.max_states))
+  }
 }
