@@ -34,9 +34,8 @@ pub fn Goal.row(self) -> Size {
   }
 }
 
-// A playtest, with what it's meant to show, the position of the selected choice, and the page of
-// flags that's in view.
-pub data Performance { play: Playtest, goal: Goal?, selected: Size = 0, flag_page: Size = 0 }
+// A playtest, with what it's meant to show and the position of the selected choice.
+pub data Performance { play: Playtest, goal: Goal?, selected: Size = 0 }
 
 // Where play got to the goal in the history. A problem depends on its route, but any way to a line
 // will do.

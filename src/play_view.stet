@@ -1,79 +1,47 @@
-// The screen on which a conversation is played.
+// The screen on which a conversation is played, and its keys. A row here is one of the outline's.
 import extra/term_ui as ui
 import extra/tui { Run, Style }
 import ./app { App, Performance }
 import ./conversation { Conversation }
 import ./findings
+import ./flags_view
 import ./line_view { muted }
+import ./play_layout { Contents, border_size, max_choices_height }
 import ./playtest { Playtest }
 import ./step { Step }
 
-const max_rows = 7
-const max_flag_rows = 4
-const min_said_rows = 3
-const min_choice_rows = 3
-const min_flag_rows = 2  // One is for flags, and one names the key for the rest.
-const border_size = 2
 const alarm = Style { color: :red, bold: true }
 
 pub fn show(edit app: App) {
   talk = app.talk
   :playing(now) = edit app.mode else return
-  ui.with_size((columns, rows) => {
-    (choices, locked) = (now.play.choices(), now.play.locked())
-    (note, flags) = (route_note(talk.value, now), flag_rows(now.play, columns))
-    wanted = Heights {
-      note: if note is some(run) { tui.wrap([run], columns).size } else { 0 },
-      choices: choice_rows(talk.value, now.play, choices, max(columns - border_size, 0)),
-      locked: min(locked.size, max_rows + 1),
-      flags: min(flags.size, max_flag_rows),
-    }
-
-    heights = wanted.fit(rows - min_said_rows - 2 * border_size)
-    transcript(talk.value, now)
-    if note is some(run) {
-      ui.column(height: :at_most(heights.note), () => ui.styled_text([run]))
-    }
-
-    ui.panel(menu_title(now.play), () => {
-      choice_list(talk.value, edit now, choices, heights.choices)
-      locked_list(talk.value, locked, heights.locked)
-    })
-
-    flag_list(flags, edit now.flag_page, heights.flags)
-  })
-
-  skip = if now.goal is some(:problem(_)) { "skip to the problem" } else { "skip to the line" }
-  if now.play.suggestion() is not none and ui.is_pressed(:char('f'), help: skip) {
-    now.play.finish_route()
-    now.reset_selection()
-  }
-
-  if ui.is_pressed(:backspace, help: "take back") {
-    now.play.take_back()
-    now.reset_selection()
-  }
-
+  ui.with_size((columns, height) => parts(talk.value, edit now, columns, height))
+  route_keys(edit now)
   if ui.is_pressed(:escape, help: "outline") { app.stop_playing() }
 }
 
-// The rows that each part has. What's been said gets the rest.
-data Heights { note: Size, choices: Size, locked: Size, flags: Size }
+fn parts(talk: Conversation, edit now: Performance, columns: Size, height: Size) {
+  (choices, locked) = (now.play.choices(), now.play.locked())
+  (note, flags) = (route_note(talk, now), flags_view.wrap(now.play.flags(), columns))
+  contents = Contents {
+    note_height: if note is some(run) { tui.wrap([run], columns).size } else { 0 },
+    choices_height: choices_height(talk, now.play, choices, max(columns - border_size, 0)),
+    locked_count: locked.size,
+    flags_height: flags.size,
+  }
 
-// The parts give way in turn, each as far as it can while still being of use.
-fn Heights.fit(self, room: Int) -> Heights {
-  var fitted = self, excess = @note + @choices + @locked + @flags - room
-  give_way(edit fitted.locked, 1, edit excess)
-  give_way(edit fitted.flags, min_flag_rows, edit excess)
-  give_way(edit fitted.choices, min_choice_rows, edit excess)
-  give_way(edit fitted.note, 1, edit excess)
-  fitted
-}
+  layout = play_layout.fit(contents, height)
+  transcript(talk, now)
+  if note is some(run) {
+    ui.column(height: :at_most(layout.note_height), () => ui.styled_text([run]))
+  }
 
-fn give_way(edit rows: Size, min_rows: Size, edit excess: Int) {
-  given = max(min(rows - min_rows, excess), 0)
-  rows -= given
-  excess -= given
+  ui.panel(menu_title(now.play), () => {
+    choice_list(talk, edit now, choices, layout.choices_height)
+    locked_list(talk, locked, layout.locked_shown)
+  })
+
+  flags_view.show(flags, layout.flags_height)
 }
 
 // Whether there's more to play than the lines of one visit.
@@ -104,7 +72,7 @@ fn transcript(talk: Conversation, now: Performance) {
   said = entries(talk, now.play)
   arrival = now.arrival()
   mark_style = if now.goal is some(:problem(_)) { alarm } else { Style { bold: true } }
-  ui.panel("Playtest", height: :fill, () => ui.with_size((_, rows) => {
+  ui.panel("Playtest", height: :fill, () => ui.with_size((_, height) => {
     ui.scroll_list("transcript", said.size, follows_end: true, takes_focus: false, at => {
       (position, entry) = said[at]
       ui.row(gap: 1, () => {
@@ -119,16 +87,7 @@ fn transcript(talk: Conversation, now: Performance) {
       })
     })
 
-    // The list of replies has the focus, and would take these keys.
-    ui.intercept_keys(event => {
-      match event {
-        :key(:page_up, _) => ui.scroll_by("transcript", -rows)
-        :key(:page_down, _) => ui.scroll_by("transcript", rows)
-        else => return false
-      }
-
-      true
-    })
+    paging_keys(height)
 
     // The replies on offer answer the latest line, so that's shown whenever play moves.
     if ui.has_changed("steps", "{now.play.history.size}") { ui.scroll_to("transcript", said.size) }
@@ -158,17 +117,18 @@ fn menu_title(play: Playtest) -> Text {
   if play.visits() == 0 { "Before visit 1" } else { "Visit {play.visits()} has ended" }
 }
 
-// The rows that the open choices would like. With none, one row says why.
-fn choice_rows(talk: Conversation, play: Playtest, choices: [Step], columns: Size) -> Size {
-  var rows = 0
-  for at, step in choices.first_items(max_rows) {
-    rows += tui.wrap(choice_runs(talk, play, at, step), columns).size
+// A menu can have thousands of choices, so this stops measuring once no more would be given room.
+fn choices_height(talk: Conversation, play: Playtest, choices: [Step], columns: Size) -> Size {
+  var height = 0
+  for at, step in choices {
+    if height >= max_choices_height { break }
+    height += tui.wrap(choice_runs(talk, play, at, step), columns).size
   }
 
-  rows.clamp(1, max_rows)
+  height
 }
 
-fn choice_list(talk: Conversation, edit now: Performance, choices: [Step], rows: Size) {
+fn choice_list(talk: Conversation, edit now: Performance, choices: [Step], max_height: Size) {
   match now.play.status() {
     :ended => return ui.label("The conversation ends.")
     :dead_end => return ui.label("Dead end: every reply is locked.", style: alarm)
@@ -176,20 +136,12 @@ fn choice_list(talk: Conversation, edit now: Performance, choices: [Step], rows:
     :choosing => {}
   }
 
-  height: ui.Length = :at_most(rows)
+  height: ui.Length = :at_most(max_height)
   now.selected = ui.list("choices", choices.size, now.selected, height: height, at => {
     ui.styled_text(choice_runs(talk, now.play, at, choices[at]))
   })
 
-  action = if now.play.is_away() { "do it" } else { "say it" }
-  var chosen: Size? = if ui.is_pressed(:enter, help: action) { now.selected } else { none }
-  for at, digit in "123456789".char_list().first_items(choices.size) {
-    if ui.is_pressed(:char(digit)) { chosen = at }
-  }
-
-  // allow(slow-guard): it reads one menu, and only when a choice is made.
-  now.play.choose(choices[chosen else return])
-  now.reset_selection()
+  choice_keys(edit now, choices)
 }
 
 fn choice_runs(talk: Conversation, play: Playtest, at: Size, step: Step) -> List<Run> {
@@ -198,9 +150,7 @@ fn choice_runs(talk: Conversation, play: Playtest, at: Size, step: Step) -> List
   [number] + line_view.runs(talk, talk.lines[row])
 }
 
-// The last row counts those that are left out, if any are.
-fn locked_list(talk: Conversation, locked: [Size], rows: Size) {
-  shown = if locked.size <= min(rows, max_rows) { locked.size } else { rows - 1 }
+fn locked_list(talk: Conversation, locked: [Size], shown: Size) {
   for row in locked[..shown] {
     ui.label("  locked: {line_view.plain(talk, talk.lines[row])}", style: muted)
   }
@@ -213,37 +163,40 @@ fn locked_list(talk: Conversation, locked: [Size], rows: Size) {
   }
 }
 
-// A flag is only split between rows if it's wider than the window.
-fn flag_rows(play: Playtest, columns: Size) -> List<List<Run>> {
-  flags = play.flags()
-  var rows: List<List<Run>> = [[Run { text: if flags.is_empty() { "" } else { "Flags:" } }]]
-  for (name, is_on) in flags {
-    flag = if is_on {
-      Run { text: name, style: Style { color: :green, bold: true } }
-    } else {
-      Run { text: "!{name}", style: muted }
+// These are intercepted, since the list of choices has the focus, and would take them.
+fn paging_keys(page_height: Size) {
+  ui.intercept_keys(event => {
+    match event {
+      :key(:page_up, _) => ui.scroll_by("transcript", -page_height)
+      :key(:page_down, _) => ui.scroll_by("transcript", page_height)
+      else => return false
     }
 
-    if tui.row_width(rows[rows.size - 1]) + 1 + tui.display_width(flag.text) <= columns {
-      rows[rows.size - 1].append([Run { text: " " }, flag])
-    } else {
-      rows.append(tui.wrap([flag], columns))
-    }
-  }
-
-  rows
+    true
+  })
 }
 
-// Flags that don't fit are shown a page at a time, above a row that names the key.
-fn flag_list(rows: [List<Run>], edit page: Size, height: Size) {
-  if rows.size <= height {
-    for row in rows { ui.styled_text(row, wraps: false) }
-    return
+fn choice_keys(edit now: Performance, choices: [Step]) {
+  action = if now.play.is_away() { "do it" } else { "say it" }
+  var chosen: Size? = if ui.is_pressed(:enter, help: action) { now.selected } else { none }
+  for at, digit in "123456789".char_list().first_items(choices.size) {
+    if ui.is_pressed(:char(digit)) { chosen = at }
   }
 
-  pages = rows.chunks(height - 1).list()
-  shown = page % pages.size
-  for at in 0..height - 1 { ui.styled_text(pages[shown].get(at) else [], wraps: false) }
-  ui.label("Page {shown + 1} of {pages.size} of the flags. m shows the next.")
-  if ui.is_pressed(:char('m')) { page = shown + 1 }
+  // allow(slow-guard): it reads one menu, and only when a choice is made.
+  now.play.choose(choices[chosen else return])
+  now.reset_selection()
+}
+
+fn route_keys(edit now: Performance) {
+  skip = if now.goal is some(:problem(_)) { "skip to the problem" } else { "skip to the line" }
+  if now.play.suggestion() is not none and ui.is_pressed(:char('f'), help: skip) {
+    now.play.finish_route()
+    now.reset_selection()
+  }
+
+  if ui.is_pressed(:backspace, help: "take back") {
+    now.play.take_back()
+    now.reset_selection()
+  }
 }

@@ -1,9 +1,12 @@
 // What the playtest shows when there's too much: paging, large menus and many flags.
 import random
+import server/scenarios
 import ../conversation { Conversation }
 import ../step { Step }
+import ../storage
 import ../test_helpers/examples
 import ../test_helpers/keys { backspace, down, end, escape, home, page_down, page_up, select, up }
+import ../test_helpers/machine { on_machine, open, screen_after }
 import ../test_helpers/outlines { with_many_visits }
 import ../test_helpers/screens { footer, panels, prose, transcript, without_spaces }
 import ../test_helpers/sessions { Editor, editor_of }
@@ -221,6 +224,19 @@ test "m goes round the pages of flags, and each playtest starts at the first" {
     expect shown.size == 4
       and prose(shown.join(" ")) == "{page} of 3 of the flags. m shows the next."
   }
+}
+
+test "a playtest starts at the first page of flags, even if Esc and p arrive together"
+    with scenarios {
+  talk = outlines.outline("A: Well?\n  > Yes. | sets {numbered_flags(10, 69)}")
+  on_machine(files: [("inn/conversation.json", storage.encode(talk))], () => {
+    editor = open()
+    expect screen_after(editor, "pm").contains("Page 2 of 3")
+
+    // A plain Esc just before p would be read as Alt-P.
+    unambiguous_escape = "{escape}[27u"
+    expect screen_after(editor, "{unambiguous_escape}p").contains("Page 1 of 3")
+  })
 }
 
 // Reads the flags, without their spaces, by the key that the screen names if they take one. That
