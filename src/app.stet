@@ -1,14 +1,14 @@
 // The state of the editor, and what the user can do to it. It knows nothing about the screen.
 import ./conversation { Conversation, Place, Refusal, Side }
 import ./directions { Directions }
+import ./folds { Folds }
 import ./form { Form, Kind }
-import ./line { Content, Id, Jump, Line }
+import ./line { Content, Jump, Line }
+import ./play_session { Goal, PlaySession }
 import ./playtest { Playtest }
 import ./problem_list { Analysis, ProblemList }
-import ./problems { Problem, Report }
-
-// A version of the conversation, and the row that was selected in it.
-type Version { talk: Frozen<Conversation>, cursor: Size }
+import ./problems { Report }
+import ./versions { Version, Versions }
 
 pub type Mode =
   | browsing
@@ -19,37 +19,10 @@ pub type Mode =
   | typing(Draft)
   // The user is waiting for a route to the selected line, which is looked for in the background.
   | seeking
-  | playing(Performance)
+  | playing(PlaySession)
   // The user has asked to quit with changes that aren't saved.
   | leaving
   | helping
-
-// What a playtest's route leads to: a problem, or the line or event at a row.
-pub type Goal = problem(Problem) | line(Size)
-
-pub fn Goal.row(self) -> Size {
-  match self {
-    :problem(problem) => problem.row
-    :line(row) => row
-  }
-}
-
-// A playtest, with what it's meant to show and the position of the selected choice.
-pub data Performance { play: Playtest, goal: Goal?, selected: Size = 0 }
-
-// Where play got to the goal in the history. A problem depends on its route, but any way to a line
-// will do.
-pub fn Performance.arrival(self) -> Size? {
-  match try @goal {
-    :problem(_) => @play.arrival()
-    :line(row) => @play.history.find_where(state => state.step.row() == row)
-  }
-}
-
-// Selects the choice that the route takes, or else the first.
-pub fn Performance.reset_selection(edit self) {
-  @selected = if @play.suggestion() is some(step) { @play.choices().find(step) else 0 } else { 0 }
-}
 
 // Where a line that's being written will go. The first line of all has no place, nor has an event.
 pub type Destination = new(Place?) | existing(Size)
@@ -76,9 +49,8 @@ pub type App {
   pub notice: Text = "",
   // This is always about `talk` as it is now.
   pub readonly analysis: Analysis = :exploring(none),
-  folded: Set<Id> = Set(),
-  earlier: List<Version> = [],
-  undone: List<Version> = [],
+  pub readonly folds: Folds = Folds.new(),
+  versions: Versions = Versions.new(),
 }
   // A report never outlives the version that it's about.
   claim every method { identical(@talk, old @talk) or @analysis is :exploring(_) }
@@ -101,38 +73,16 @@ pub fn App.selected(self) -> read Line? { @talk.lines.get(@cursor) }
 pub fn App.select(edit self, row: Size) {
   @stop_seeking()
   @cursor = row
-  var inner = row
-  while @talk.parent(inner) is some(outer) {
-    @folded.swap_remove(@talk.lines[outer].id)
-    inner = outer
-  }
-}
-
-fn App.has_nested_lines(self, row: Size) -> Bool {
-  @talk.lines.get(row + 1) is some(next) and next.depth > @talk.lines[row].depth
-}
-
-pub fn App.is_folded(self, row: Size) -> Bool {
-  @folded.has(@talk.lines[row].id) and @has_nested_lines(row)
-}
-
-pub fn App.visible_rows(self) -> List<Size> {
-  var rows = List<Size>(), row = 0
-  while row < @talk.lines.size {
-    rows.push(row)
-    row = if @is_folded(row) { @talk.branch_end(row) } else { row + 1 }
-  }
-
-  rows
+  @folds.uncover(@talk.value, row)
 }
 
 // Folds the selected branch. If there's nothing to fold, it selects the parent.
 pub fn App.fold(edit self) {
-  if @has_nested_lines(@cursor) and @folded.add(@talk.lines[@cursor].id) { return }
+  if @folds.fold(@talk.value, @cursor) { return }
   @select(@talk.parent(@cursor) else return)
 }
 
-pub fn App.unfold(edit self) { @folded.swap_remove(@talk.lines[@cursor].id) }
+pub fn App.unfold(edit self) { @folds.unfold(@talk.value, @cursor) }
 
 // Every edit goes through here. `change` returns the row to select, and `done` is the notice to
 // show if it isn't refused.
@@ -147,9 +97,8 @@ fn App.apply(edit self, done: Str = "", change: fn(edit Conversation) -> Size fa
   @notice = done
   if draft == @talk.value { return }
 
-  @earlier.push(@version())
-  @undone.clear()
-  @show(Version { talk: Frozen.of(draft), cursor: row })
+  @versions.record(@version())
+  @switch_to(Version { talk: Frozen.of(draft), cursor: row })
 }
 
 fn explain(refusal: Refusal) -> Text {
@@ -169,7 +118,7 @@ fn App.version(self) -> Version { Version { talk: @talk, cursor: @cursor } }
 
 // An older version brings its lines and visits back, but frees none of the numbers that were used
 // since.
-fn App.show(edit self, version: Version) {
+fn App.switch_to(edit self, version: Version) {
   claim identical(@talk.lines, version.talk.lines)
   claim @talk.has_many_visits == version.talk.has_many_visits
 
@@ -181,15 +130,11 @@ fn App.show(edit self, version: Version) {
 }
 
 pub fn App.undo(edit self) {
-  version = @earlier.pop() else return @notice.add("There's nothing to undo.")
-  @undone.push(@version())
-  @show(version)
+  @switch_to(@versions.undo(@version()) else return @notice.add("There's nothing to undo."))
 }
 
 pub fn App.redo(edit self) {
-  version = @undone.pop() else return @notice.add("There's nothing to redo.")
-  @earlier.push(@version())
-  @show(version)
+  @switch_to(@versions.redo(@version()) else return @notice.add("There's nothing to redo."))
 }
 
 // Moves the selected branch past a sibling, out of its parent, or into the sibling above it.
@@ -326,19 +271,19 @@ pub fn App.switch_visits(edit self) {
 }
 
 pub fn App.start_playing(edit self) {
-  @mode = :playing(Performance { play: Playtest.new(@talk.value), goal: none })
+  @mode = :playing(PlaySession { play: Playtest.new(@talk.value), goal: none })
 }
 
 pub fn App.play_problem(edit self) {
   :done(list) = @analysis else return
   problem = list.selected_problem()
-  @perform(Playtest.new(@talk.value, problem.route), :problem(problem))
+  @play_toward(Playtest.new(@talk.value, problem.route), :problem(problem))
 }
 
-fn App.perform(edit self, take play: Playtest, take goal: Goal) {
-  var performance = Performance { play, goal }
-  performance.reset_selection()
-  @mode = :playing(performance)
+fn App.play_toward(edit self, take play: Playtest, take goal: Goal) {
+  var session = PlaySession { play, goal }
+  session.reset_selection()
+  @mode = :playing(session)
 }
 
 // Whether the lines, the problems and all that can be undone or redone are the same.
@@ -354,7 +299,7 @@ pub fn App.play_selected(edit self) {
   if found is :cut_short and @max_states > max_quick_states {
     @mode = :seeking
   } else {
-    @follow(found)
+    @play_directions(found)
   }
 }
 
@@ -367,17 +312,17 @@ pub fn App.receive_directions(edit self, outcome: Directions?) {
   claim is_same_work(self, old self)
 
   @stop_seeking()
-  @follow(outcome else return @notice.add("The search crashed, which is a bug."))
+  @play_directions(outcome else return @notice.add("The search crashed, which is a bug."))
 }
 
 // Plays the route to the selected line, or says why there's none.
-fn App.follow(edit self, found: Directions) {
+fn App.play_directions(edit self, found: Directions) {
   id = @talk.lines[@cursor].id
   match found {
     :route(route) => {
       var play = Playtest.new(@talk.value, route)
       play.finish_route()
-      @perform(play, :line(@cursor))
+      @play_toward(play, :line(@cursor))
     }
     :unreachable => @notice = "#{id} can't be reached."
     :cut_short =>
@@ -387,7 +332,7 @@ fn App.follow(edit self, found: Directions) {
 
 // Goes back to the outline, at the goal if the player got to it, or else at the last line or event.
 pub fn App.stop_playing(edit self) {
-  claim is_same_work(self, App { ..old self, cursor: @cursor, folded: @folded })
+  claim is_same_work(self, App { ..old self, cursor: @cursor, folds: @folds })
 
   :playing(now) = replace(edit @mode, :browsing) else return
   row = if now.goal is some(goal) and now.arrival() is not none {

@@ -1,4 +1,5 @@
 import random
+import ./line { Id }
 import ./test_helpers/model
 import ./test_helpers/outlines { content, sample, shuffled, tangled }
 

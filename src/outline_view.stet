@@ -15,7 +15,7 @@ pub fn show(edit app: App) {
     line = app.selected() else return ui.text("Press s to write the first speech, or ? for help.")
     step = max_levels / 2
     first_level = max(line.depth / step - 1, 0) * step
-    rows = app.visible_rows()
+    rows = app.folds.visible_rows(app.talk.value)
     position = rows.find(app.cursor) else panic("selecting a line unfolds what it's in")
     chosen = ui.list("outline", rows.size, position, at => outline_row(app, rows[at], first_level))
     if chosen != position { app.select(rows[chosen]) }
@@ -27,7 +27,7 @@ pub fn show(edit app: App) {
 fn outline_row(app: App, row: Size, first_level: Int) {
   line = app.talk.lines[row]
   var runs = line_view.runs(app.talk.value, line)
-  if app.is_folded(row) {
+  if app.folds.is_folded(app.talk.value, row) {
     runs.push(Run { text: " ⋯ {app.talk.branch_end(row) - row - 1} more", style: muted })
   }
 
@@ -55,6 +55,6 @@ fn mark(app: App, row: Size) -> Str {
   report = app.report() else return ""
   if report.is_unreachable[row] { return "×" }
 
-  end = if app.is_folded(row) { app.talk.branch_end(row) } else { row + 1 }
+  end = if app.folds.is_folded(app.talk.value, row) { app.talk.branch_end(row) } else { row + 1 }
   if report.problems.any(problem => row <= problem.row < end) { "!" } else { "" }
 }

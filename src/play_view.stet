@@ -1,12 +1,13 @@
 // The screen on which a conversation is played, and its keys. A row here is one of the outline's.
 import extra/term_ui as ui
 import extra/tui { Run, Style }
-import ./app { App, Performance }
+import ./app { App }
 import ./conversation { Conversation }
 import ./findings
 import ./flags_view
 import ./line_view { muted }
 import ./play_layout { Contents, border_size, max_choices_height }
+import ./play_session { PlaySession }
 import ./playtest { Playtest }
 import ./step { Step }
 
@@ -20,7 +21,7 @@ pub fn show(edit app: App) {
   if ui.is_pressed(:escape, help: "outline") { app.stop_playing() }
 }
 
-fn parts(talk: Conversation, edit now: Performance, columns: Size, height: Size) {
+fn parts(talk: Conversation, edit now: PlaySession, columns: Size, height: Size) {
   (choices, locked) = (now.play.choices(), now.play.locked())
   (note, flags) = (route_note(talk, now), flags_view.wrap(now.play.flags(), columns))
   contents = Contents {
@@ -68,7 +69,7 @@ fn entries(talk: Conversation, play: Playtest) -> List<(Size, Entry)> {
   found
 }
 
-fn transcript(talk: Conversation, now: Performance) {
+fn transcript(talk: Conversation, now: PlaySession) {
   said = entries(talk, now.play)
   arrival = now.arrival()
   mark_style = if now.goal is some(:problem(_)) { alarm } else { Style { bold: true } }
@@ -95,7 +96,7 @@ fn transcript(talk: Conversation, now: Performance) {
 }
 
 // How to get to the goal, or the problem that's there.
-fn route_note(talk: Conversation, now: Performance) -> Run? {
+fn route_note(talk: Conversation, now: PlaySession) -> Run? {
   goal = try now.goal
   number = "#{talk.lines[goal.row()].id}"
   if now.arrival() is not none {
@@ -128,7 +129,7 @@ fn choices_height(talk: Conversation, play: Playtest, choices: [Step], columns: 
   height
 }
 
-fn choice_list(talk: Conversation, edit now: Performance, choices: [Step], max_height: Size) {
+fn choice_list(talk: Conversation, edit now: PlaySession, choices: [Step], max_height: Size) {
   match now.play.status() {
     :ended => return ui.label("The conversation ends.")
     :dead_end => return ui.label("Dead end: every reply is locked.", style: alarm)
@@ -176,7 +177,7 @@ fn paging_keys(page_height: Size) {
   })
 }
 
-fn choice_keys(edit now: Performance, choices: [Step]) {
+fn choice_keys(edit now: PlaySession, choices: [Step]) {
   action = if now.play.is_away() { "do it" } else { "say it" }
   var chosen: Size? = if ui.is_pressed(:enter, help: action) { now.selected } else { none }
   for at, digit in "123456789".char_list().first_items(choices.size) {
@@ -188,7 +189,7 @@ fn choice_keys(edit now: Performance, choices: [Step]) {
   now.reset_selection()
 }
 
-fn route_keys(edit now: Performance) {
+fn route_keys(edit now: PlaySession) {
   skip = if now.goal is some(:problem(_)) { "skip to the problem" } else { "skip to the line" }
   if now.play.suggestion() is not none and ui.is_pressed(:char('f'), help: skip) {
     now.play.finish_route()
