@@ -187,7 +187,7 @@ fn max_depth_at(lines: [Line], row: Size) -> Int {
 
 pub fn Conversation.row_of(self, id: Id) -> Size? { @lines.find_where(line => line.id == id) }
 
-// Returns the line that a jump goes to.
+// Returns the line with this id, which has to be there, as a jump's target always is.
 pub fn Conversation.line(self, id: Id) -> read Line {
   @lines[@row_of(id) else panic("there's no line {id}")]
 }

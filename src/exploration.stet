@@ -34,8 +34,8 @@ spec fn is_step(game: Game, from: State, to: State) -> Bool {
   game.allows(from, to.step) and to == game.after(from, to.step)
 }
 
-// Stops early if it finds more than `max_states` after the start, as each flag can double their
-// number. It also stops on coming to the row `until`.
+// Stops early if it finds more than `max_states` after the start, as each of the game's flags can
+// double their number. It also stops on coming to the row `until`.
 pub fn explore(take game: Game, max_states: Size, until: Size? = none) -> Exploration {
   claim identical(result.game, old game)
 

@@ -1,4 +1,4 @@
-// A report, in the words that the user reads.
+// A problem, in the words that the user reads.
 import ./conversation { Conversation }
 import ./line { Name }
 import ./problems { Kind, Problem }

@@ -29,7 +29,8 @@ pub fn Playtest.is_away(self) -> Bool { @current().step is :away }
 
 pub fn Playtest.choices(self) -> List<Step> { @game.choices(@current()) }
 
-// The rows of the replies or events that would be offered now, if the flags were different.
+// The outline's rows of the replies or events that would be offered now, if the flags were
+// different.
 pub fn Playtest.locked(self) -> List<Size> {
   open = Set.of(@choices().filter_map(step => step.row()))
   rows = if @is_away() { @game.events } else { @game.exits(@current().step).replies }

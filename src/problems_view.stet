@@ -44,6 +44,8 @@ fn show_report(edit app: App, list: ProblemList) {
 
 fn show_problems(edit app: App, list: ProblemList) {
   (talk, report) = (app.talk, list.report)
+
+  // The warning about the limit takes two of the list's rows.
   height: ui.Length =
     :at_most(if report.is_complete { max_list_height } else { max_list_height - 2 })
   selected = ui.list("problems", report.problems.size, list.selected, height: height, at => {

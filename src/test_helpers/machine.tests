@@ -61,7 +61,7 @@ pub fn script(name: Str) -> Text {
   read_file("inn/scripts/{name}") else panic("{name} is missing")
 }
 
-pub fn script_names() -> List<Text> {
+pub fn files_in_scripts() -> List<Text> {
   main_host()
     .edit_disk(disk => disk.files.keys())
     .filter_map(path => path.strip_prefix("inn/scripts/").map(name => "{name}"))

@@ -110,7 +110,7 @@ pub fn reachable(talk: Conversation, from: Spot, unheard: Str = "") -> List<Spot
   distances(talk, from, unheard).keys()
 }
 
-// The same spots, nearest first, each with the fewest lines that it takes to get there.
+// The same spots, nearest first, each with the fewest steps that it takes to get there.
 pub fn distances(talk: Conversation, from: Spot, unheard: Str = "") -> Map<Spot, Int> {
   var found: List<Spot> = [from], steps = Map.of_pairs([(from, 0)]), done = 0
   while done < found.size {

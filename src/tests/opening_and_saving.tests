@@ -6,8 +6,8 @@ import server/scenarios { main_host, read_file, read_file_bytes, start_command, 
 import ../test_helpers/examples
 import ../test_helpers/keys { add_event, add_hand_in, down, end, escape }
 import ../test_helpers/machine {
-  exit_after, has_file_with, on_machine, open, open_tavern, press, screen_after, screen_of, script,
-  script_names,
+  exit_after, files_in_scripts, has_file_with, on_machine, open, open_tavern, press, screen_after,
+  screen_of, script,
 }
 import ../test_helpers/outlines { sample }
 import ../test_helpers/screens { footer, without_spaces }
@@ -27,8 +27,8 @@ test "the quest opens as it was saved, and its event is in no script and keeps i
     with scenarios {
   on_machine(() => {
     expect exit_after(open_tavern(), "{add_hand_in}{add_event}vwq") == 0
-    expect script_names() == ["bard.txt", "marta.txt", "player.txt"]
-    expect script_names().all(name => not script(name).contains("Finds Morwen"))
+    expect files_in_scripts() == ["bard.txt", "marta.txt", "player.txt"]
+    expect files_in_scripts().all(name => not script(name).contains("Finds Morwen"))
 
     editor = open()
     shown = screen_after(editor, end)

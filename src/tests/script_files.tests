@@ -7,8 +7,8 @@ import ../saving
 import ../storage
 import ../test_helpers/keys { ctrl_u, down, escape, home, select, shift_tab, speech_by }
 import ../test_helpers/machine {
-  exit_after, has_file_with, on_machine, open, open_tavern, press, screen_after, screen_of, script,
-  script_names,
+  exit_after, files_in_scripts, has_file_with, on_machine, open, open_tavern, press, screen_after,
+  screen_of, script,
 }
 import ../test_helpers/screens { message }
 import ../test_helpers/visitor { Visitor }
@@ -29,7 +29,7 @@ test "a script that's edited in place is rewritten" with scenarios {
     original = script("marta.txt")
     write_file("inn/scripts/marta.txt", original + "Slower here.\n")
     save_showing(editor, "3 scripts.")
-    expect script_names() == ["bard.txt", "marta.txt", "player.txt"]
+    expect files_in_scripts() == ["bard.txt", "marta.txt", "player.txt"]
     expect script("marta.txt") == original
   })
 }
@@ -40,7 +40,7 @@ test "a speaker's script goes with them, and a copy of it stays" with scenarios 
     original = script("bo.txt")
     write_file("inn/scripts/bo-take1.txt", original)
     expect exit_after(open(), "{down}dwq") == 0
-    expect script_names() == ["ann.txt", "bo-take1.txt"] and script("bo-take1.txt") == original
+    expect files_in_scripts() == ["ann.txt", "bo-take1.txt"] and script("bo-take1.txt") == original
   })
 }
 
@@ -48,7 +48,7 @@ test "in a folder with no list, a speaker's script still goes with them" with sc
   on_machine(() => {
     expect exit_after(open(), "sAnn\tHello.\rs{shift_tab}{ctrl_u}Bo\tHi.\rwq") == 0
     scenarios.remove_file("inn/parley-scripts.json")
-    expect exit_after(open(), "{down}dwq") == 0 and script_names() == ["ann.txt"]
+    expect exit_after(open(), "{down}dwq") == 0 and files_in_scripts() == ["ann.txt"]
   })
 }
 
@@ -59,7 +59,7 @@ test "a translated copy of a script outlives a save" with scenarios {
     french = script("marta.txt").replace("What will it be?", "Que prendrez-vous ?")
     write_file("inn/scripts/marta-french.txt", french)
     save_showing(editor, "Saved the conversation and 3 scripts.")
-    expect script_names() == ["bard.txt", "marta-french.txt", "marta.txt", "player.txt"]
+    expect files_in_scripts() == ["bard.txt", "marta-french.txt", "marta.txt", "player.txt"]
     expect script("marta-french.txt") == french
   })
 }
@@ -70,7 +70,7 @@ test "an unedited copy outlives a save by the next editor" with scenarios {
     original = script("marta.txt")
     write_file("inn/scripts/marta copy.txt", original)
     save_showing(open(), "Saved the conversation and 3 scripts.")
-    expect script_names() == ["bard.txt", "marta copy.txt", "marta.txt", "player.txt"]
+    expect files_in_scripts() == ["bard.txt", "marta copy.txt", "marta.txt", "player.txt"]
     expect script("marta copy.txt") == original
   })
 }
@@ -82,14 +82,14 @@ test "a script steps aside for the user's file, until that has gone" with scenar
     for _ in 0..2 {
       save_showing(editor, "3 scripts.")
       expect script("bard.txt") == "Casting: a light tenor."
-      expect script_names() == ["bard-2.txt", "bard.txt", "marta.txt", "player.txt"]
+      expect files_in_scripts() == ["bard-2.txt", "bard.txt", "marta.txt", "player.txt"]
       expect script("bard-2.txt").contains("#15 Only Pip")
         and screen_of(editor).contains("bard-2.txt")
     }
 
     scenarios.remove_file("inn/scripts/bard.txt")
     save_showing(editor, "3 scripts.")
-    expect script_names() == ["bard.txt", "marta.txt", "player.txt"]
+    expect files_in_scripts() == ["bard.txt", "marta.txt", "player.txt"]
     expect script("bard.txt").contains("#15 Only Pip") and not screen_of(editor).contains("bard")
   })
 }
@@ -130,12 +130,12 @@ test "a script goes back to its usual name once the speaker who had that has gon
   on_machine(() => {
     editor = open()
     press(editor, "sMarta?\tHello.\rw", "1 script.")
-    expect script_names() == ["marta.txt"]
+    expect files_in_scripts() == ["marta.txt"]
     press(editor, "{speech_by("Marta", "S")}w", "2 scripts.")
     expect numbers_in("marta.txt") == "#1" and numbers_in("marta-2.txt") == "#2"
     expect screen_of(editor).contains("The script for Marta is marta-2.txt.")
     press(editor, "{home}dw", "1 script.")
-    expect script_names() == ["marta.txt"] and numbers_in("marta.txt") == "#2"
+    expect files_in_scripts() == ["marta.txt"] and numbers_in("marta.txt") == "#2"
   })
 }
 
@@ -153,10 +153,10 @@ test "a script keeps its number while a lower one is free, and leaves it for its
 
     expect message(screen_after(editor, "{recast(2, "Bo")}w"))
       == "Saved the conversation and 3 scripts."
-    expect script_names() == ["ann-3.txt", "ann.txt", "bo.txt"]
+    expect files_in_scripts() == ["ann-3.txt", "ann.txt", "bo.txt"]
 
     expect exit_after(editor, "{recast(1, "Bo")}qy") == 0
-    expect script_names() == ["ann.txt", "bo.txt"]
+    expect files_in_scripts() == ["ann.txt", "bo.txt"]
     expect script("ann.txt").starts_with("Parley script for (Ann)\n")
   })
 }
