@@ -41,7 +41,6 @@ Those about play hold over any number of visits and events.
   jump outside it goes into it.
 - A new line goes last among those inside the selected one.
 - A branch can be put before the first event, but by no other.
-- Topics are tagged by hand. The words of a line aren't searched for names.
 - Flags and topics are told apart by their exact spelling. They have no comma, and don't start with
   `!`.
 - In a flag's name, any white space counts as a space, such as a tab or a no-break space. Once the
